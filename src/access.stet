@@ -1,0 +1,61 @@
+// Who is calling, and which tables they may change. Everyone works on the same field, so anyone who
+// is signed in may read all of it.
+
+import json { Json }
+import keys
+import sql { Row }
+import server/auth
+import server/http { Staff }
+import server/row_ids { Id }
+import server/tables
+
+// ## Callers
+
+// In order of rank, since the library knows a role by its number.
+pub type Role = environmental | operator | admin
+pub Role is Json
+pub Role is Row
+
+// The first migration adds this account, which is an admin.
+const admin_id: Str = "1"
+
+data TokenOwner is Row { id: Int, role: Role }
+
+// The admin's token is a setting. Every other is stored, as its hash.
+pub fn sign_in(request: http.SignInRequest, admin_token: keys.Key) -> auth.SignIn<Text> {
+  proof = auth.verify_key("ADMIN_TOKEN", request.bearer(), admin_token) catch e {
+    return auth.key_unavailable(e)
+  }
+
+  if proof is not none {
+    return auth.by_proof_lookup(proof, _ => :found(copy admin_id, Int(Role.admin)))
+  }
+
+  auth.by_hash(request.bearer(), hash => {
+    owner = Accounts.whole().find_by_token<TokenOwner>("token_hash", hash) else return :unknown
+    :found("{owner.id}", Int(owner.role))
+  })
+}
+
+// ## Tables
+
+pub type Accounts {}
+
+Accounts is tables.OfMember {
+  name = "account"
+  member_column = "id"
+}
+
+pub fn accounts_for_admin(admin: Staff<Text>) -> sql.Writable<Accounts, sql.Everyone> {
+  Accounts.whole().for_staff(admin)
+}
+
+pub type Ponds {}
+Ponds is tables.Shared { name = "pond" }
+
+pub Ponds is row_ids.Table {
+  Key = Int
+  fn column() -> row_ids.Column { Ponds.whole().ids_in("id") }
+}
+
+pub fn ponds_for_admin(_: Staff<Text>) -> sql.Writable<Ponds, sql.Everyone> { Ponds.rows() }

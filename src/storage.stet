@@ -1,0 +1,40 @@
+// A pond's storage table, from its survey, which turns a level on its gauge into a volume.
+import json { Json }
+import ./units { Kilolitres, Level, Volume }
+
+pub data Mark { level_m: Level, volume_kl: Volume }
+pub Mark is Json
+
+// The floor is at level 0, and isn't listed. The last mark is where the pond spills.
+pub type Storage = List<Mark>
+  where is_rising(it), "must have 1 to 100 marks, whose levels and volumes rise from above 0"
+
+const floor = Mark { level_m: 0, volume_kl: 0 }
+
+fn is_rising(marks: [Mark]) -> Bool {
+  var below = floor
+  for mark in marks {
+    if mark.level_m <= below.level_m or mark.volume_kl <= below.volume_kl { return false }
+    below = mark
+  }
+
+  1 <= marks.size <= 100
+}
+
+pub fn capacity(marks: Storage) -> Volume { marks[marks.size - 1].volume_kl }
+
+// Interpolates between the marks on each side. Returns none for a level above the last one.
+pub fn volume_at(marks: Storage, level: Level) -> Volume? {
+  var below = floor
+  for mark in marks {
+    if level <= mark.level_m {
+      (rise, span) = (level - below.level_m, mark.level_m - below.level_m)
+      layer = mark.volume_kl - below.volume_kl
+      return below.volume_kl + Kilolitres.units(layer.units * rise.units / span.units)
+    }
+
+    below = mark
+  }
+
+  none
+}
