@@ -1,11 +1,31 @@
 // Quantities are exact. Water is counted in litres and salt in milligrams, so a volume times a
 // salinity needs no rounding. The ranges are far beyond any real pond's.
+import json { Json }
 
 pub type Kilolitres = Decimal(3)
+pub type Kilograms = Decimal(6)
 pub type Metres = Decimal(3)
 
+pub type Water = Kilolitres where it >= 0
+pub type Salt = Kilograms where it >= 0
 pub type Volume = Kilolitres where 0 <= it <= 100_000_000
 pub type Level = Metres where 0 <= it <= 1_000
 
 // In square metres.
 pub type Area = Int where 0 <= it <= 100_000_000
+
+// The most salt that water dissolves, in mg/L. Any more lies on the pond's floor as a solid.
+pub const saturation = 400_000
+
+// Total dissolved solids, in mg/L.
+pub type Salinity = Int where 0 <= it <= saturation
+
+pub fn salt_in(water: Water, salinity: Salinity) -> Salt { Kilograms.units(water.units * salinity) }
+
+// A line of the books. Either amount is negative if it went the other way.
+pub data Load { water: Kilolitres = 0, salt: Kilograms = 0 }
+
+pub Load is Json {
+  water as "water_kl"
+  salt as "salt_kg"
+}

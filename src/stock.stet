@@ -1,0 +1,113 @@
+// What one pond holds. It's taken to be well mixed.
+import ./units { Kilograms, Load, Salinity, Salt, Water, salt_in, saturation }
+
+// Water on its way from one place to another.
+pub data Parcel { water: Water, salt: Salt = 0, needs_sample: Bool = false }
+
+pub type Stock {
+  pub readonly water: Water = 0,
+  pub readonly salt: Salt = 0,  // Both dissolved and solid.
+
+  // What the records say should be here, and isn't. It's negative for a gain.
+  pub readonly unexplained: Load = Load {},
+
+  // Some of the water is of unknown salinity, so `salt` may be too low.
+  pub readonly needs_sample: Bool = false,
+
+  // Water that has gone missing since the last sample, and whose salt is still counted in `salt`.
+  missing: Water = 0,
+}
+
+pub fn Stock.new() -> Stock { Stock {} }
+
+pub fn Stock.dissolved(self) -> Salt { min(@salt, salt_in(@water, saturation)) }
+
+// Rounded up, so that water just above a limit doesn't seem to meet it. A dry pond has none.
+pub fn Stock.salinity(self) -> Salinity? {
+  claim (result is none) == (@water == 0)
+  claim if result is some(salinity) {
+    (salinity - 1) * @water.units < @dissolved().units <= salinity * @water.units
+  }
+
+  if @water == 0 { none } else { @dissolved().units.ceil_div(@water.units) }
+}
+
+// The salt in this much of the pond's water, rounded down.
+fn Stock.salt_with(self, volume: Water) -> Salt {
+  require @water > 0
+
+  @dissolved().mul_div(volume.units, @water.units, :floor) else panic("it's at most saturated")
+}
+
+pub fn Stock.receive(edit self, parcel: Parcel) {
+  @water += parcel.water
+  @salt += parcel.salt
+  if parcel.needs_sample { @needs_sample = true }
+}
+
+pub fn Stock.draw(edit self, volume: Water) -> Parcel {
+  require volume <= @water
+  claim result.water == volume and @water == old @water - volume
+  claim @salt == old @salt - result.salt and @unexplained == old @unexplained
+
+  // The water takes its share of the dissolved salt, to the milligram.
+  claim if volume > 0 {
+    result.salt.units == (old self).dissolved().units * volume.units / (old @water).units
+  }
+
+  if volume == 0 { return Parcel { water: 0 } }
+  salt = @salt_with(volume)
+  @missing -= (@missing.mul_div(volume.units, @water.units, :floor) else never)
+  @water -= volume
+  @salt -= salt
+  Parcel { water: volume, salt, needs_sample: @needs_sample }
+}
+
+// Returns the water that went, which is less than `most` if the pond dries out.
+pub fn Stock.evaporate(edit self, most: Water) -> Water {
+  claim @salt == old @salt and @unexplained == old @unexplained
+  claim result == min(most, old @water) and @water == old @water - result
+
+  gone = min(most, @water)
+  @water -= gone
+  gone
+}
+
+// Takes a measured volume as the truth. Missing water leaves its salt behind, since it may have
+// evaporated. Extra water first makes up for that, so that a gauge's jitter doesn't pile up salt.
+// The rest is taken to be as salty as the pond, since fresh water would hide a breach of a limit.
+pub fn Stock.correct_water(edit self, measured: Water) {
+  claim @water == measured
+  claim @water + @unexplained.water == old @water + old @unexplained.water
+  claim @salt + @unexplained.salt == old @salt + old @unexplained.salt
+  claim if measured <= old @water { @salt == old @salt } else { @salt >= old @salt }
+
+  @unexplained.water += @water - measured
+  accounted = @water + @missing
+  @water = min(measured, accounted)
+  @missing = accounted - @water
+  if measured == @water { return }
+
+  if @water == 0 {
+    @needs_sample = true
+  } else {
+    found = @salt_with(measured - @water)
+    @salt += found
+    @unexplained.salt -= found
+  }
+
+  @water = measured
+}
+
+// Takes a sample as the truth about the dissolved salt. It says nothing of the solid.
+pub fn Stock.correct_salt(edit self, measured: Salinity) {
+  claim @water == old @water and @unexplained.water == old @unexplained.water
+  claim @salt + @unexplained.salt == old @salt + old @unexplained.salt
+  claim if (old @salt).units <= @water.units * saturation { @salt.units == @water.units * measured }
+
+  lost = @dissolved() - salt_in(@water, measured)
+  @salt -= lost
+  @unexplained.salt += lost
+  @missing = 0
+  @needs_sample = false
+}

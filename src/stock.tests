@@ -1,0 +1,67 @@
+// 1,000 kL at 2,000 mg/L.
+fn brackish() -> Stock {
+  var stock = Stock()
+  stock.receive(Parcel { water: 1_000, salt: 2_000 })
+  stock
+}
+
+test "evaporation concentrates the salt, and then leaves it as a solid" {
+  var stock = brackish()
+  expect stock.evaporate(500) == 500 and stock.salinity() == 4_000
+  expect stock.evaporate(499) == 499 and stock.dissolved() == 400
+  expect stock.draw(1).salt == 400
+  expect stock.evaporate(5) == 0 and stock.salinity() is none and stock.salt == 1_600
+
+  stock.receive(Parcel { water: 100 })
+  expect stock.salinity() == 16_000
+}
+
+test "a leak shows as water at the next level, and as salt at the next sample" {
+  var stock = brackish()
+  stock.correct_water(900)
+  expect stock.unexplained == Load { water: 100 }
+  stock.correct_salt(2_000)
+  expect stock.unexplained == Load { water: 100, salt: 200 }
+}
+
+test "water that turns up doesn't dilute the pond" {
+  var stock = brackish()
+  stock.correct_water(2_000)
+  expect stock.salinity() == 2_000 and stock.unexplained == Load { water: -1_000, salt: -2_000 }
+}
+
+test "a gauge's jitter doesn't pile up salt" {
+  var stock = brackish()
+  for _ in 0..100 {
+    stock.correct_water(990)
+    stock.correct_water(1_010)
+  }
+
+  expect stock.salinity() == 2_000
+}
+
+test "water that turns up in a dry pond needs a sample, wherever it goes" {
+  var dry = Stock(), other = brackish()
+  dry.correct_salt(100)
+  dry.correct_water(10)
+  other.receive(dry.draw(1))
+  expect dry.needs_sample and other.needs_sample
+
+  other.correct_salt(2_000)
+  expect not other.needs_sample
+}
+
+test "a sample doesn't write off the solid salt" {
+  var stock = brackish()
+  _ = stock.evaporate(999)
+  stock.correct_salt(350_000)
+  expect stock.unexplained.salt == 50
+}
+
+test "missing water can't come back fresh once its salt has been pumped out" {
+  var stock = brackish()
+  stock.correct_water(500)
+  _ = stock.draw(500)
+  stock.correct_water(100)
+  expect stock.needs_sample
+}
