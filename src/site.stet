@@ -1,12 +1,11 @@
 // What has been built on the field.
 import json { Json }
 import sql { Row }
-import server/row_ids { Id }
-import ./access { Ponds }
 import ./storage { Storage }
 import ./units { Area }
 
-pub type PondId = Id<Ponds>
+pub type PondId = distinct Int
+pub type OutletId = distinct Int
 
 pub type Name = Text where 1 <= it.char_count() <= 100
 

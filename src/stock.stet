@@ -4,6 +4,8 @@ import ./units { Kilograms, Load, Salinity, Salt, Water, salt_in, saturation }
 // Water on its way from one place to another.
 pub data Parcel { water: Water, salt: Salt = 0, needs_sample: Bool = false }
 
+pub fn Parcel.load(self) -> Load { Load { water: @water, salt: @salt } }
+
 pub type Stock {
   pub readonly water: Water = 0,
   pub readonly salt: Salt = 0,  // Both dissolved and solid.

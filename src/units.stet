@@ -29,3 +29,17 @@ pub Load is Json {
   water as "water_kl"
   salt as "salt_kg"
 }
+
+pub fn Load.plus(self, other: Load) -> Load {
+  Load { water: @water + other.water, salt: @salt + other.salt }
+}
+
+pub type Percent = Decimal(2)
+pub type Share = Percent where 0 <= it <= 100
+
+// Rounded down.
+pub fn share_of(amount: Int, share: Share) -> Int {
+  require amount >= 0
+
+  amount.mul_div(share.units, 10_000, :floor) else never
+}

@@ -1,0 +1,156 @@
+// The field's accounts of water and salt at one moment, and how each event changes them.
+import ./site { OutletId, PondId }
+import ./stock { Parcel, Stock }
+import ./units { Kilograms, Kilolitres, Load, Salinity, Share, Volume, Water, salt_in, share_of }
+
+pub data Inflow { pond_id: PondId, volume_kl: Volume, salinity_mg_l: Salinity }
+pub data PondVolume { pond_id: PondId, volume_kl: Volume }
+pub data Sample { pond_id: PondId, salinity_mg_l: Salinity }
+pub data Release { pond_id: PondId, outlet_id: OutletId, volume_kl: Volume }
+
+pub data Transfer { pond_id: PondId, to_pond_id: PondId, volume_kl: Volume }
+  where pond_id != to_pond_id, "must be between two different ponds"
+
+pub data Treatment {
+  feed_pond_id: PondId,
+  clean_pond_id: PondId,
+  brine_pond_id: PondId,
+  feed_kl: Volume,
+  clean_kl: Volume,
+  rejection_percent: Share,
+} where clean_kl <= feed_kl
+
+// Events are in volumes and not depths, so a new survey of a pond doesn't rewrite its past.
+pub type Event =
+  | opening(Inflow)
+  | inflow(Inflow)
+  | rain(PondVolume)
+  | daily_evaporation(PondVolume)
+  | transfer(Transfer)
+  | treatment(Treatment)
+  | release(Release)
+  | level(PondVolume)
+  | sample(Sample)
+
+pub data Account { stock: Stock = Stock(), daily_evaporation: Volume = 0 }
+
+pub type Books {
+  pub readonly at: Moment,
+  pub readonly ponds: Map<PondId, Account> = Map(),
+  pub readonly opening: Load = Load {},
+  pub readonly wells: Load = Load {},
+  pub readonly rain: Water = 0,
+  pub readonly evaporated: Water = 0,
+  pub readonly released: Map<OutletId, Load> = Map(),
+}
+  // All of the salt that came in is in a pond, in a recorded outflow or unexplained.
+  claim @opening.salt + @wells.salt
+    == @ponds.values().sum(pond => pond.stock.salt)
+      + @released.values().sum(load => load.salt)
+      + @ponds.values().sum(pond => pond.stock.unexplained.salt)
+
+  // So is all of the water, unless it has evaporated.
+  claim @opening.water + @wells.water + @rain
+    == @ponds.values().sum(pond => pond.stock.water)
+      + @released.values().sum(load => load.water)
+      + @ponds.values().sum(pond => pond.stock.unexplained.water)
+      + @evaporated
+
+pub fn Books.new() -> Books { Books { at: Moment.epoch() } }
+
+// A pond is empty until an event names it.
+pub fn Books.stock(self, id: PondId) -> Stock { @ponds.get(id)?.stock else Stock() }
+
+// Rounding the running total, and not the interval, gives the same sum however time is divided.
+fn evaporation_between(daily: Volume, from: Moment, to: Moment) -> Water {
+  require Moment.epoch() <= from <= to
+
+  Kilolitres.units(
+    Int(i128(daily.units) * to.seconds() / 86_400 - i128(daily.units) * from.seconds() / 86_400)
+  )
+}
+
+// Lets time pass, and the ponds evaporate.
+pub fn Books.advance(edit self, to: Moment) {
+  require to >= @at
+  claim @at == to
+
+  // Evaporation removes water and never removes salt.
+  claim every id: PondId {
+    @stock(id).salt == (old self).stock(id).salt and @stock(id).water <= (old self).stock(id).water
+  }
+
+  for _, edit pond in @ponds {
+    @evaporated += pond.stock.evaporate(evaporation_between(pond.daily_evaporation, @at, to))
+  }
+
+  @at = to
+}
+
+fn account(edit ponds: Map<PondId, Account>, id: PondId) -> edit Account {
+  ponds.get_or_insert(id, Account {})
+}
+
+// A meter is believed, so if it read more than the books held, the pond must have had more.
+fn pump_out(edit stock: Stock, volume: Volume) -> Parcel {
+  if volume > stock.water { stock.correct_water(volume) }
+  stock.draw(volume)
+}
+
+// Returns the clean water and the brine. Rejection is how much less salty the clean water is than
+// the feed.
+pub fn separate(feed: Parcel, clean_water: Water, rejection: Share) -> (Parcel, Parcel) {
+  require clean_water <= feed.water
+  claim result.0.water == clean_water and result.0.water + result.1.water == feed.water
+  claim result.0.salt + result.1.salt == feed.salt
+
+  // The clean water is never saltier than the feed.
+  claim result.0.salt.units * feed.water.units <= feed.salt.units * clean_water.units
+
+  if clean_water == 0 { return (Parcel { water: 0 }, feed) }
+  untreated = feed.salt.units.mul_div(clean_water.units, feed.water.units, :floor) else never
+  passed = Kilograms.units(share_of(untreated, 100 - rejection))
+  (
+    Parcel { ..feed, water: clean_water, salt: passed },
+    Parcel { ..feed, water: feed.water - clean_water, salt: feed.salt - passed },
+  )
+}
+
+// An event has already happened, so none is refused, even if it overfills a pond.
+pub fn Books.apply(edit self, event: Event) {
+  match event {
+    :opening(held) => {
+      parcel = Parcel { water: held.volume_kl, salt: salt_in(held.volume_kl, held.salinity_mg_l) }
+      account(edit @ponds, held.pond_id).stock.receive(parcel)
+      @opening = @opening.plus(parcel.load())
+    }
+    :inflow(flow) => {
+      parcel = Parcel { water: flow.volume_kl, salt: salt_in(flow.volume_kl, flow.salinity_mg_l) }
+      account(edit @ponds, flow.pond_id).stock.receive(parcel)
+      @wells = @wells.plus(parcel.load())
+    }
+    :rain(fall) => {
+      account(edit @ponds, fall.pond_id).stock.receive(Parcel { water: fall.volume_kl })
+      @rain += fall.volume_kl
+    }
+    :daily_evaporation(rate) =>
+      account(edit @ponds, rate.pond_id).daily_evaporation = rate.volume_kl
+    :transfer(pumped) => {
+      parcel = pump_out(edit account(edit @ponds, pumped.pond_id).stock, pumped.volume_kl)
+      account(edit @ponds, pumped.to_pond_id).stock.receive(parcel)
+    }
+    :treatment(run) => {
+      feed = pump_out(edit account(edit @ponds, run.feed_pond_id).stock, run.feed_kl)
+      (clean, brine) = separate(feed, run.clean_kl, run.rejection_percent)
+      account(edit @ponds, run.clean_pond_id).stock.receive(clean)
+      account(edit @ponds, run.brine_pond_id).stock.receive(brine)
+    }
+    :release(pumped) => {
+      parcel = pump_out(edit account(edit @ponds, pumped.pond_id).stock, pumped.volume_kl)
+      edit total = @released.get_or_insert(pumped.outlet_id, Load {})
+      total = total.plus(parcel.load())
+    }
+    :level(found) => account(edit @ponds, found.pond_id).stock.correct_water(found.volume_kl)
+    :sample(found) => account(edit @ponds, found.pond_id).stock.correct_salt(found.salinity_mg_l)
+  }
+}
