@@ -6,7 +6,6 @@ import keys
 import sql { Row }
 import server/auth
 import server/http { Staff }
-import server/row_ids { Id }
 import server/tables
 
 // ## Callers
@@ -52,10 +51,20 @@ pub fn accounts_for_admin(admin: Staff<Text>) -> sql.Writable<Accounts, sql.Ever
 
 pub type Ponds {}
 Ponds is tables.Shared { name = "pond" }
-
-pub Ponds is row_ids.Table {
-  Key = Int
-  fn column() -> row_ids.Column { Ponds.whole().ids_in("id") }
-}
-
+pub fn ponds() -> sql.Rows<Ponds> { Ponds.rows().read_only() }
 pub fn ponds_for_admin(_: Staff<Text>) -> sql.Writable<Ponds, sql.Everyone> { Ponds.rows() }
+
+pub type Outlets {}
+Outlets is tables.Shared { name = "outlet" }
+pub fn outlets() -> sql.Rows<Outlets> { Outlets.rows().read_only() }
+pub fn outlets_for_admin(_: Staff<Text>) -> sql.Writable<Outlets, sql.Everyone> { Outlets.rows() }
+
+pub type Pipes {}
+Pipes is tables.Shared { name = "pipe" }
+pub fn pipes() -> sql.Rows<Pipes> { Pipes.rows().read_only() }
+pub fn pipes_for_admin(_: Staff<Text>) -> sql.Writable<Pipes, sql.Everyone> { Pipes.rows() }
+
+pub type Plants {}
+Plants is tables.Shared { name = "plant" }
+pub fn plants() -> sql.Rows<Plants> { Plants.rows().read_only() }
+pub fn plants_for_admin(_: Staff<Text>) -> sql.Writable<Plants, sql.Everyone> { Plants.rows() }

@@ -36,6 +36,20 @@ fn pond_body(name: Str) -> Text {
     + `"storage":[{"level_m":1,"volume_kl":10000}]}`
 }
 
+// Ponds 1, 2 and 3 are the plant's feed, clean water and brine. The clean water goes to a farm.
+fn build_field() {
+  for name in ["Feed", "Clean", "Brine"] { build("/ponds", pond_body(name)) }
+  build("/outlets", `{"name":"Farm","salinity_limit_mg_l":1000}`)
+  build("/pipes", `{"name":"To the farm","pond_id":2,"outlet_id":1,"kl_per_hour":100}`)
+  build(
+    "/plants",
+    `{"name":"Osmosis","feed_pond_id":1,"clean_pond_id":2,"brine_pond_id":3,`
+      + `"kl_per_hour":100,"recovery_percent":80,"rejection_percent":98}`,
+  )
+}
+
+fn build(path: Str, body: Str) { expect admin().post(path, body).status() == 201 }
+
 test "only an admin hands out tokens, and a new token ends the last one" {
   with_server(() => {
     ann = add_person("ann", "operator")
@@ -51,6 +65,34 @@ test "a pond needs a name of its own, a rising table and a catchment" {
     expect admin().post("/ponds", pond_body("Feed")).status() == 409
     for (good, bad) in [(`"level_m":1`, `"level_m":0`), (`ment_m2":10000`, `ment_m2":9999`)] {
       expect admin().post("/ponds", pond_body("Brine").replace(good, bad)).status() == 400
+    }
+  })
+}
+
+test "each part of the site can be replaced" {
+  with_server(() => {
+    build_field()
+    for kind in ["ponds", "outlets", "pipes", "plants"] {
+      renamed = admin().get("/site").json_at("{kind}.0").replace(`"name":"`, `"name":"New `)
+      body = renamed.replace(`"id":1,`, "")
+      expect admin().put("/{kind}/1", body).status() == 204
+      expect admin().put("/{kind}/9", body).status() == 404
+      expect admin().get("/site").json_at("{kind}.0") == renamed
+    }
+  })
+}
+
+test "a pipe leads to exactly one other place, which exists" {
+  with_server(() => {
+    build_field()
+    for (ends, status) in [
+      (`"pond_id":1`, 400),
+      (`"pond_id":1,"to_pond_id":1`, 400),
+      (`"pond_id":1,"to_pond_id":2,"outlet_id":1`, 400),
+      (`"pond_id":1,"to_pond_id":9`, 409),
+      (`"pond_id":1,"to_pond_id":2`, 201),
+    ] {
+      expect admin().post("/pipes", `{"name":"P","kl_per_hour":1,` + ends + `}`).status() == status
     }
   })
 }
