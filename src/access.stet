@@ -5,8 +5,9 @@ import json { Json }
 import keys
 import sql { Row }
 import server/auth
-import server/http { Staff }
+import server/http { SignedIn, Staff }
 import server/tables
+import server/verbs
 
 // ## Callers
 
@@ -34,6 +35,18 @@ pub fn sign_in(request: http.SignInRequest, admin_token: keys.Key) -> auth.SignI
     owner = Accounts.whole().find_by_token<TokenOwner>("token_hash", hash) else return :unknown
     :found("{owner.id}", Int(owner.role))
   })
+}
+
+// An operator or an admin.
+pub check Operator { pub account_id: Int }
+
+pub Operator is verbs.Caller<Text> {
+  checks = ["operator"]
+  role = Int(Role.operator)
+
+  fn admit(take by: SignedIn<Text>, _given: (), edit _tx: verbs.NoDatabase) -> Operator {
+    Operator { account_id: by.id.to_int() else panic("sign_in gives an account's number") }
+  }
 }
 
 // ## Tables
@@ -68,3 +81,8 @@ pub type Plants {}
 Plants is tables.Shared { name = "plant" }
 pub fn plants() -> sql.Rows<Plants> { Plants.rows().read_only() }
 pub fn plants_for_admin(_: Staff<Text>) -> sql.Writable<Plants, sql.Everyone> { Plants.rows() }
+
+pub type Records {}
+Records is tables.Shared { name = "record" }
+pub fn records() -> sql.Rows<Records> { Records.rows().read_only() }
+pub fn records_for_operator(_: Operator) -> sql.Writable<Records, sql.Everyone> { Records.rows() }

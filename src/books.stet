@@ -1,5 +1,6 @@
 // The field's accounts of water and salt at one moment, and how each event changes them.
-import ./site { OutletId, PondId }
+import json { Json }
+import ./site { OutletId, Plant, PondId }
 import ./stock { Parcel, Stock }
 import ./units { Kilograms, Kilolitres, Load, Salinity, Share, Volume, Water, salt_in, share_of }
 
@@ -20,6 +21,17 @@ pub data Treatment {
   rejection_percent: Share,
 } where clean_kl <= feed_kl
 
+pub fn Treatment.at_plant(plant: Plant, feed_kl: Volume, clean_kl: Volume) -> Treatment {
+  Treatment {
+    feed_pond_id: plant.feed_pond_id,
+    clean_pond_id: plant.clean_pond_id,
+    brine_pond_id: plant.brine_pond_id,
+    feed_kl,
+    clean_kl,
+    rejection_percent: plant.rejection_percent,
+  }
+}
+
 // Events are in volumes and not depths, so a new survey of a pond doesn't rewrite its past.
 pub type Event =
   | opening(Inflow)
@@ -31,6 +43,19 @@ pub type Event =
   | release(Release)
   | level(PondVolume)
   | sample(Sample)
+
+pub Event is Json { tag = :member("kind") }
+
+pub fn Event.pond_ids(self) -> List<PondId> {
+  match self {
+    :opening(flow) | :inflow(flow) => [flow.pond_id]
+    :rain(amount) | :daily_evaporation(amount) | :level(amount) => [amount.pond_id]
+    :transfer(pumped) => [pumped.pond_id, pumped.to_pond_id]
+    :treatment(run) => [run.feed_pond_id, run.clean_pond_id, run.brine_pond_id]
+    :release(pumped) => [pumped.pond_id]
+    :sample(found) => [found.pond_id]
+  }
+}
 
 pub data Account { stock: Stock = Stock(), daily_evaporation: Volume = 0 }
 

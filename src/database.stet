@@ -86,5 +86,39 @@ pub Migrations is db.Schema {
       "(select count(*) from plant) <= 50",
       message: "A field has at most 50 plants.",
     ),
+    db.step(
+      "create_record",
+      """
+        create table record (
+          id bigserial primary key,
+          at timestamptz not null,
+          stage integer not null,
+          entry jsonb not null,
+          event jsonb not null,
+          pond_ids bigint[] not null,
+          note text,
+          recorded_by bigint not null references account,
+          recorded_at timestamptz not null default now(),
+          void_reason text,
+          voided_by bigint references account,
+          voided_at timestamptz);
+        create unique index record_in_order on record (at, stage, id);
+        create index record_by_pond on record using gin (pond_ids);
+        create unique index opened_once on record (pond_ids)
+          where entry ->> 'kind' = 'opening' and voided_at is null
+        """,
+    ),
+    db_rules.on_delete("record_is_kept", "record", "false"),
+    db_rules.on_update(
+      "record_is_only_voided",
+      "record",
+      """
+        old.voided_at is null and new.voided_at is not null
+        and (new.id, new.at, new.stage, new.entry, new.event, new.pond_ids)
+          = (old.id, old.at, old.stage, old.entry, old.event, old.pond_ids)
+        and (new.note, new.recorded_by, new.recorded_at)
+          is not distinct from (old.note, old.recorded_by, old.recorded_at)
+        """,
+    ),
   ]
 }

@@ -1,4 +1,5 @@
 // These tests run the real server beside an empty database, on a simulated network and clock.
+import error
 import json
 import keys { FakeKeys }
 import tasks
@@ -93,6 +94,98 @@ test "a pipe leads to exactly one other place, which exists" {
       (`"pond_id":1,"to_pond_id":2`, 201),
     ] {
       expect admin().post("/pipes", `{"name":"P","kl_per_hour":1,` + ends + `}`).status() == status
+    }
+  })
+}
+
+// ## Records
+
+// Builds the field, and gives the scene an operator. The clock starts on 2027-03-01.
+fn with_field(scene: fn(TestClient)) {
+  with_server(() => {
+    build_field()
+    scene(add_person("ann", "operator"))
+  })
+}
+
+fn post_record(client: TestClient, day_of_february: Int, fields: Str) -> Reply {
+  client.post("/records", "\{\"at\":\"{february(day_of_february)}\",{fields}}")
+}
+
+fn record(client: TestClient, day_of_february: Int, fields: Str) {
+  expect post_record(client, day_of_february, fields).status() == 201
+}
+
+fn february(day_of_month: Int) -> Text { "2027-02-{day_of_month.zero_pad(2)}T00:00:00Z" }
+
+const well_water: Str = `"kind":"inflow","pond_id":1,"volume_kl":1000,"salinity_mg_l":4000`
+
+test "a record that can't be true is refused" {
+  with_field(ann => {
+    for (fields, code) in [
+      (`"kind":"transfer","pond_id":1,"to_pond_id":9,"volume_kl":1`, "no_such_pond"),
+      (`"kind":"release","pond_id":1,"outlet_id":9,"volume_kl":1`, "no_such_outlet"),
+      (`"kind":"treatment","plant_id":9,"feed_kl":1,"clean_kl":1`, "no_such_plant"),
+      (`"kind":"level","pond_id":1,"level_m":1.001`, "level_too_high"),
+    ] {
+      expect post_record(ann, 1, fields).text_at("code") == code
+    }
+
+    for fields in [
+      `"kind":"transfer","pond_id":1,"to_pond_id":1,"volume_kl":1`,
+      `"kind":"transfer","pond_id":1,"to_pond_id":2,"volume_kl":-1`,
+      `"kind":"treatment","plant_id":1,"feed_kl":1,"clean_kl":2`,
+      `"kind":"sample","pond_id":1,"salinity_mg_l":400001`,
+      `"kind":"sample","pond_id":1,"salinity_mg_l":1,"time":"misnamed"`,
+    ] {
+      expect post_record(ann, 1, fields).status() == 400
+    }
+
+    for at in ["1969-12-31T23:59:59Z", "2027-03-02T00:00:00Z"] {
+      expect ann.post("/records", "\{\"at\":\"{at}\",{well_water}}").text_at("code") == "bad_time"
+    }
+
+    expect ann.get("/records").int_at("items.size") == 0
+  })
+}
+
+test "records are listed in the order that they happened" {
+  with_field(ann => {
+    record(ann, 2, `"kind":"sample","pond_id":1,"salinity_mg_l":4000`)
+    record(ann, 2, `"kind":"level","pond_id":1,"level_m":0.1`)
+    record(ann, 2, `"kind":"transfer","pond_id":1,"to_pond_id":3,"volume_kl":1`)
+    record(ann, 1, well_water)
+    page = ann.get("/records?limit=3")
+    expect [0, 1, 2].map(at => page.int_at("items.{at}.id")) == [4, 3, 2]
+    expect ann.get("/records?after={page.text_at("next")}").text_at("items.0.kind") == "sample"
+    expect ann.get("/records?pond_id=3").int_at("items.size") == 1
+    expect ann.get("/records?from={february(2)}").int_at("items.size") == 3
+    expect ann.get("/records?to={february(2)}").int_at("items.size") == 1
+  })
+}
+
+test "a pond has one opening, until that's voided" {
+  with_field(ann => {
+    opening = `"kind":"opening","pond_id":1,"level_m":0.5,"salinity_mg_l":4000`
+    record(ann, 1, opening)
+    expect post_record(ann, 2, opening).status() == 409
+    expect ann.post("/records/1/void", `{"reason":"Wrong day"}`).status() == 204
+    expect ann.post("/records/1/void", `{"reason":"Again"}`).status() == 409
+    expect ann.post("/records/99/void", `{"reason":"None such"}`).status() == 404
+    record(ann, 2, opening)
+    expect ann.get("/records").text_at("items.0.void_reason") == "Wrong day"
+  })
+}
+
+test "the database refuses to change or delete a record" {
+  with_field(ann => {
+    record(ann, 1, well_water)
+    with db.Pool = db.new_pool(), db.Db = test_db.of_scene() {
+      expect db.transaction(tx => tx.execute("delete from record")) fails error.Error { .. }
+      expect db.transaction(
+        tx => tx.execute("update record set at = now(), voided_at = now()")
+      ) fails error.Error { .. }
+      db.transaction(tx => tx.execute("update record set voided_at = now()"))
     }
   })
 }

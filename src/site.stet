@@ -2,7 +2,7 @@
 import json { Json }
 import sql { Row }
 import ./storage { Storage }
-import ./units { Area, Percent, Salinity, Share, Volume }
+import ./units { Area, DailyEvaporation, Percent, Rainfall, Salinity, Share, Volume, volume_over }
 
 pub type PondId = distinct Int
 pub type OutletId = distinct Int
@@ -24,6 +24,8 @@ pub data Pond is Json, Row {
 } where surface_m2 <= catchment_m2, "must have a catchment that includes its surface"
 
 pub fn Pond.capacity(self) -> Volume { storage.capacity(@storage.value) }
+pub fn Pond.caught(self, rain: Rainfall) -> Volume { volume_over(@catchment_m2, rain) }
+pub fn Pond.evaporated(self, depth: DailyEvaporation) -> Volume { volume_over(@surface_m2, depth) }
 
 // A place where water leaves the field, such as an irrigation scheme.
 pub data Outlet is Json, Row { name: Name, salinity_limit_mg_l: Salinity }

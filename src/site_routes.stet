@@ -34,12 +34,24 @@ data Listing is Json {
   plants: List<Listed<Plant>>,
 }
 
-fn show_site(_: SignedIn<Text>, edit tx: Tx) -> Listing {
+fn show_site(_: SignedIn<Text>, edit tx: Tx) -> Listing { listing(edit tx) }
+
+fn listing(edit tx: Tx) -> Listing {
   Listing {
     ponds: tx.all<Listed<Pond>>("select * from {access.ponds()} order by id"),
     outlets: tx.all<Listed<Outlet>>("select * from {access.outlets()} order by id"),
     pipes: tx.all<Listed<Pipe>>("select * from {access.pipes()} order by id"),
     plants: tx.all<Listed<Plant>>("select * from {access.plants()} order by id"),
+  }
+}
+
+pub fn load(edit tx: Tx) -> Site {
+  Listing { ponds, outlets, pipes, plants } = listing(edit tx)
+  Site {
+    ponds: Map.of(ponds, pond => (PondId(pond.id), pond.item.value)),
+    outlets: Map.of(outlets, outlet => (OutletId(outlet.id), outlet.item.value)),
+    pipes: Map.of(pipes, pipe => (PipeId(pipe.id), pipe.item.value)),
+    plants: Map.of(plants, plant => (PlantId(plant.id), plant.item.value)),
   }
 }
 

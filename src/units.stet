@@ -5,14 +5,22 @@ import json { Json }
 pub type Kilolitres = Decimal(3)
 pub type Kilograms = Decimal(6)
 pub type Metres = Decimal(3)
+pub type Millimetres = Decimal(1)
 
 pub type Water = Kilolitres where it >= 0
 pub type Salt = Kilograms where it >= 0
 pub type Volume = Kilolitres where 0 <= it <= 100_000_000
 pub type Level = Metres where 0 <= it <= 1_000
+pub type Rainfall = Millimetres where 0 <= it <= 5_000
+pub type DailyEvaporation = Millimetres where 0 <= it <= 100
 
 // In square metres.
-pub type Area = Int where 0 <= it <= 100_000_000
+pub type Area = Int where 0 <= it <= 20_000_000
+
+// A millimetre over a square metre is a litre. Part of a litre is rounded up.
+pub fn volume_over(area: Area, depth: Rainfall) -> Volume {
+  Kilolitres.units((area * depth.units).ceil_div(10))
+}
 
 // The most salt that water dissolves, in mg/L. Any more lies on the pond's floor as a solid.
 pub const saturation = 400_000

@@ -1,0 +1,75 @@
+// The saved records, in the order in which things happened.
+import error
+import json { Json }
+import sql { Row }
+import server/db { Tx }
+import server/row
+import ./access { Operator }
+import ./books { Event }
+import ./entry { Entry }
+
+pub type Note = Text where 1 <= it.char_count() <= 1_000
+
+pub data Filing is Json, Row {
+  note: Text?,
+  recorded_by: Int,
+  recorded_at: Moment,
+  void_reason: Text?,
+  voided_by: Int?,
+  voided_at: Moment?,
+}
+
+pub data Record is Row {
+  id: Int,
+  at: Moment,
+  stage: Int,
+  entry: json.AsText<Entry>,
+  event: json.AsText<Event>,
+  filing: Filing,
+}
+
+// Orders the events of one moment. A level has seen that moment's flows, and a sample is of the
+// water that the level found.
+table stage(event: Event) -> Int {
+  :level(_)  => 1
+  :sample(_) => 2
+  else       => 0
+}
+
+// Goes by the database's clock, so that every copy of the server agrees on what's in the past.
+pub fn past_or_now(edit tx: Tx, given: Moment?) -> Moment {
+  now = row.required(tx.one<Moment>("select now()"))
+  at = given else now
+  if at < Moment.epoch() or at > now {
+    fail error.new(422, "A time has to be between 1970 and now.", code: "bad_time")
+  }
+
+  at
+}
+
+pub fn add(
+  edit tx: Tx,
+  by: Operator,
+  at: Moment,
+  entry: Entry,
+  event: Event,
+  note: Note?,
+) -> Record {
+  row.required(tx.execute_one<Record>("""
+    insert into {access.records_for_operator(by)} (at, stage, entry, event, pond_ids, note, recorded_by)
+    values (
+      {at}, {stage(event)}, {json.AsText(entry)}, {json.AsText(event)},
+      {event.pond_ids()}::int8[], {note}, {by.account_id})
+    returning *
+    """))
+}
+
+pub fn void(edit tx: Tx, by: Operator, id: Int, reason: Note) {
+  records = access.records_for_operator(by)
+  record = error.found(tx.find<Record>(records, id))
+  if record.filing.voided_at is not none { fail error.conflict(code: "already_void") }
+  tx.must_change("""
+    update {records} set void_reason = {reason}, voided_by = {by.account_id}, voided_at = now()
+    where id = {id}
+    """)
+}
