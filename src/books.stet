@@ -1,4 +1,5 @@
 // The field's accounts of water and salt at one moment, and how each event changes them.
+import error
 import json { Json }
 import ./site { OutletId, Plant, PondId }
 import ./stock { Parcel, Stock }
@@ -177,5 +178,21 @@ pub fn Books.apply(edit self, event: Event) {
     }
     :level(found) => account(edit @ponds, found.pond_id).stock.correct_water(found.volume_kl)
     :sample(found) => account(edit @ponds, found.pond_id).stock.correct_salt(found.salinity_mg_l)
+  }
+}
+
+// Ten thousand gigalitres and a billion tonnes. Within these, one more event can't overflow.
+const most = Load { water: 10_000_000_000, salt: 1_000_000_000_000 }
+
+// Since the books balance, no amount in them is more than what came in plus what's unexplained.
+pub fn Books.check_range(self) {
+  var size = @opening.plus(@wells).plus(Load { water: @rain })
+  for _, pond in @ponds {
+    size.water += pond.stock.unexplained.water.abs()
+    size.salt += pond.stock.unexplained.salt.abs()
+  }
+
+  if size.water > most.water or size.salt > most.salt {
+    fail error.new(422, "That's more than the books can count.", code: "too_large")
   }
 }

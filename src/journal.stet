@@ -7,6 +7,7 @@ import server/row
 import ./access { Operator }
 import ./books { Event }
 import ./entry { Entry }
+import ./replay
 
 pub type Note = Text where 1 <= it.char_count() <= 1_000
 
@@ -55,13 +56,15 @@ pub fn add(
   event: Event,
   note: Note?,
 ) -> Record {
-  row.required(tx.execute_one<Record>("""
+  record = row.required(tx.execute_one<Record>("""
     insert into {access.records_for_operator(by)} (at, stage, entry, event, pond_ids, note, recorded_by)
     values (
       {at}, {stage(event)}, {json.AsText(entry)}, {json.AsText(event)},
       {event.pond_ids()}::int8[], {note}, {by.account_id})
     returning *
     """))
+  replay.rework(edit tx)
+  record
 }
 
 pub fn void(edit tx: Tx, by: Operator, id: Int, reason: Note) {
@@ -72,4 +75,5 @@ pub fn void(edit tx: Tx, by: Operator, id: Int, reason: Note) {
     update {records} set void_reason = {reason}, voided_by = {by.account_id}, voided_at = now()
     where id = {id}
     """)
+  replay.rework(edit tx)
 }

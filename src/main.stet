@@ -12,12 +12,14 @@ import ./access { Role }
 import ./accounts
 import ./database
 import ./records
+import ./reports
 import ./site_routes
 
 fn add_routes(edit router: http.Router<Text>) {
   accounts.add_routes(edit router)
   site_routes.add_routes(edit router)
   records.add_routes(edit router)
+  reports.add_routes(edit router)
   router.health("/healthz", () => true)
 }
 

@@ -189,3 +189,68 @@ test "the database refuses to change or delete a record" {
     }
   })
 }
+
+// ## Reports
+
+fn load(water_kl: Int, salt_kg: Int) -> Text {
+  "\{\"water_kl\":{water_kl}.000,\"salt_kg\":{salt_kg}.000000}"
+}
+
+// The comments have the figures, worked out by hand.
+const month: List<(Int, Text)> = [
+  (1, `"kind":"opening","pond_id":1,"level_m":0.4,"salinity_mg_l":4000`),  // 4,000 kL, 16 t
+  (1, `"kind":"inflow","pond_id":1,"volume_kl":1000,"salinity_mg_l":4000`),
+  (1, `"kind":"evaporation","pond_id":1,"mm_per_day":10`),
+  (11, `"kind":"evaporation","pond_id":1,"mm_per_day":0`),                 // 4,000 kL at 5,000 mg/L
+  (12, `"kind":"treatment","plant_id":1,"feed_kl":2500,"clean_kl":2000`),  // 200 kg gets through.
+  (13, `"kind":"release","pond_id":2,"outlet_id":1,"volume_kl":1500`),
+  (14, `"kind":"transfer","pond_id":1,"to_pond_id":3,"volume_kl":340`),  // 1,700 kg
+  (15, `"kind":"rain","pond_id":3,"rain_mm":16`),  // The brine is 1,000 kL at 14,000 mg/L.
+  (20, `"kind":"level","pond_id":3,"level_m":0.09`),  // A tenth of it has leaked.
+  (20, `"kind":"sample","pond_id":3,"salinity_mg_l":14000`),
+]
+
+test "a month's salt is all accounted for, in whichever order it's entered" {
+  entries = if each(false, true) { month.reversed() } else { copy month }
+  with_field(ann => {
+    for (on_day, fields) in entries { record(ann, on_day, fields) }
+    expect ann.get("/balance?at={february(11)}").int_at("ponds.0.salinity_mg_l") == 5_000
+
+    balance = ann.get("/balance")
+    expect balance.json_at("opening") == load(4_000, 16_000)
+    expect balance.json_at("wells") == load(1_000, 4_000)
+    expect balance.json_at("rain_kl") == "160.000"
+    expect balance.json_at("held") == load(2_560, 18_450)
+    expect balance.json_at("released") == load(1_500, 150)
+    expect balance.json_at("unexplained") == load(100, 1_400)
+    expect balance.json_at("evaporated_kl") == "1000.000"
+    expect [0, 1, 2].map(at => balance.int_at("ponds.{at}.salinity_mg_l")) == [5_000, 100, 14_000]
+  })
+}
+
+test "a loss is in the period in which it was found, until its reading is voided" {
+  with_field(ann => {
+    for (on_day, fields) in month { record(ann, on_day, fields) }
+    losses = ann.get("/losses?from={february(20)}")
+    expect losses.int_at("ponds.size") == 1 and losses.text_at("ponds.0.name") == "Brine"
+    expect losses.json_at("total") == load(100, 1_400)
+    expect ann.get("/losses?to={february(20)}").int_at("ponds.size") == 0
+    expect ann.get("/losses?from={february(21)}").int_at("ponds.size") == 0
+    expect ann.get("/losses?from={february(21)}&to={february(20)}").status() == 422
+
+    for id in [9, 10] {
+      _ = ann.post("/records/{id}/void", `{"reason":"Wrong pond"}`)
+    }
+
+    expect ann.get("/losses").int_at("ponds.size") == 0
+  })
+}
+
+test "a record that's too much to count is refused, and the books stay readable" {
+  with_field(ann => {
+    flood = `"kind":"inflow","pond_id":1,"volume_kl":100000000,"salinity_mg_l":400000`
+    for _ in 0..25 { record(ann, 2, flood) }
+    expect post_record(ann, 1, flood).text_at("code") == "too_large"
+    expect ann.get("/balance").json_at("held") == load(2_500_000_000, 1_000_000_000_000)
+  })
+}

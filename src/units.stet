@@ -42,6 +42,14 @@ pub fn Load.plus(self, other: Load) -> Load {
   Load { water: @water + other.water, salt: @salt + other.salt }
 }
 
+pub fn Load.minus(self, other: Load) -> Load {
+  Load { water: @water - other.water, salt: @salt - other.salt }
+}
+
+pub fn total(loads: [Load]) -> Load {
+  Load { water: loads.sum(load => load.water), salt: loads.sum(load => load.salt) }
+}
+
 pub type Percent = Decimal(2)
 pub type Share = Percent where 0 <= it <= 100
 
