@@ -5,7 +5,9 @@ import json { Json }
 import keys
 import sql { Row }
 import server/auth
+import server/db { Tx }
 import server/http { SignedIn, Staff }
+import server/row
 import server/tables
 import server/verbs
 
@@ -85,4 +87,24 @@ pub fn plants_for_admin(_: Staff<Text>) -> sql.Writable<Plants, sql.Everyone> { 
 pub type Records {}
 Records is tables.Shared { name = "record" }
 pub fn records() -> sql.Rows<Records> { Records.rows().read_only() }
-pub fn records_for_operator(_: Operator) -> sql.Writable<Records, sql.Everyone> { Records.rows() }
+pub fn records_to_change(_: Turn) -> sql.Writable<Records, sql.Everyone> { Records.rows() }
+
+pub type Checkpoints {}
+Checkpoints is tables.Shared { name = "checkpoint" }
+pub fn checkpoints() -> sql.Rows<Checkpoints> { Checkpoints.rows().read_only() }
+
+pub fn checkpoints_to_change(_: Turn) -> sql.Writable<Checkpoints, sql.Everyone> {
+  Checkpoints.rows()
+}
+
+// Changes to the records take turns, or one could save a checkpoint that misses another's record.
+pub check Turn {}
+
+type JournalLock {}
+JournalLock is tables.Shared { name = "journal_lock" }
+
+// The turn lasts until the transaction ends.
+pub fn wait_for_turn(edit tx: Tx, _: Operator) -> Turn {
+  _ = row.required(tx.one<Int>("select id from {JournalLock.rows()} for update"))
+  Turn {}
+}

@@ -82,6 +82,8 @@ pub type Books {
       + @ponds.values().sum(pond => pond.stock.unexplained.water)
       + @evaporated
 
+pub Books is Json
+
 pub fn Books.new() -> Books { Books { at: Moment.epoch() } }
 
 // A pond is empty until an event names it.

@@ -120,5 +120,18 @@ pub Migrations is db.Schema {
           is not distinct from (old.note, old.recorded_by, old.recorded_at)
         """,
     ),
+    db.step(
+      "create_checkpoint",
+      """
+        create table checkpoint (
+          at timestamptz not null,
+          stage integer not null,
+          id bigint not null references record,
+          books jsonb not null,
+          primary key (at, stage, id));
+        create table journal_lock (id integer primary key);
+        insert into journal_lock values (1)
+        """,
+    ),
   ]
 }

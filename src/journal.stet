@@ -7,7 +7,7 @@ import server/row
 import ./access { Operator }
 import ./books { Event }
 import ./entry { Entry }
-import ./replay
+import ./replay { Position }
 
 pub type Note = Text where 1 <= it.char_count() <= 1_000
 
@@ -21,9 +21,7 @@ pub data Filing is Json, Row {
 }
 
 pub data Record is Row {
-  id: Int,
-  at: Moment,
-  stage: Int,
+  position: Position,
   entry: json.AsText<Entry>,
   event: json.AsText<Event>,
   filing: Filing,
@@ -56,24 +54,26 @@ pub fn add(
   event: Event,
   note: Note?,
 ) -> Record {
+  turn = access.wait_for_turn(edit tx, by)
   record = row.required(tx.execute_one<Record>("""
-    insert into {access.records_for_operator(by)} (at, stage, entry, event, pond_ids, note, recorded_by)
+    insert into {access.records_to_change(turn)} (at, stage, entry, event, pond_ids, note, recorded_by)
     values (
       {at}, {stage(event)}, {json.AsText(entry)}, {json.AsText(event)},
       {event.pond_ids()}::int8[], {note}, {by.account_id})
     returning *
     """))
-  replay.rework(edit tx)
+  replay.rework(edit tx, turn, record.position)
   record
 }
 
 pub fn void(edit tx: Tx, by: Operator, id: Int, reason: Note) {
-  records = access.records_for_operator(by)
+  turn = access.wait_for_turn(edit tx, by)
+  records = access.records_to_change(turn)
   record = error.found(tx.find<Record>(records, id))
   if record.filing.voided_at is not none { fail error.conflict(code: "already_void") }
   tx.must_change("""
     update {records} set void_reason = {reason}, voided_by = {by.account_id}, voided_at = now()
     where id = {id}
     """)
-  replay.rework(edit tx)
+  replay.rework(edit tx, turn, record.position)
 }

@@ -2,6 +2,7 @@
 import error
 import json
 import keys { FakeKeys }
+import sql
 import tasks
 import server/db { Schema }
 import server/scenarios {
@@ -252,5 +253,71 @@ test "a record that's too much to count is refused, and the books stay readable"
     for _ in 0..25 { record(ann, 2, flood) }
     expect post_record(ann, 1, flood).text_at("code") == "too_large"
     expect ann.get("/balance").json_at("held") == load(2_500_000_000, 1_000_000_000_000)
+  })
+}
+
+// ## Checkpoints
+
+fn run_sql(statement: sql.Statement) {
+  with db.Pool = db.new_pool(), db.Db = test_db.of_scene() {
+    db.transaction(tx => tx.execute(statement))
+  }
+}
+
+// Adds a small inflow to the feed pond every 20 minutes, through most of February.
+fn add_long_history() {
+  run_sql("""
+    insert into record (at, stage, entry, event, pond_ids, recorded_by)
+    select timestamptz '2027-02-01Z' + n * interval '20 minutes', 0, flow, flow, array[1], 1
+    from generate_series(1, 1600) n,
+      jsonb_build_object('kind', 'inflow', 'pond_id', 1, 'volume_kl', 1, 'salinity_mg_l', 1000) flow
+    """)
+}
+
+fn balances() -> List<Text> {
+  [5, 10, 16, 28].map(on_day => admin().get("/balance?at={february(on_day)}").body)
+}
+
+fn expect_checkpoints_change_nothing() {
+  expect test_db.rows("select id from checkpoint").size == 3
+  with_checkpoints = balances()
+  run_sql("delete from checkpoint")
+  expect balances() == with_checkpoints
+}
+
+test "a late record or a void leaves no stale checkpoint" {
+  voids = each(false, true)
+  with_field(ann => {
+    add_long_history()
+    for (on_day, fields) in month { record(ann, on_day, fields) }
+    record(ann, 9, `"kind":"level","pond_id":1,"level_m":0.3`)
+    record(ann, 25, `"kind":"level","pond_id":1,"level_m":0.6`)
+    record(ann, 8, `"kind":"sample","pond_id":1,"salinity_mg_l":9000`)
+    if voids {
+      [[some(id)]] = test_db.rows("select min(id) from checkpoint") else panic("there are three")
+      expect ann.post("/records/{id}/void", `{"reason":"Meter fault"}`).status() == 204
+    }
+
+    expect_checkpoints_change_nothing()
+  })
+}
+
+test "operators who record at the same time are all counted" {
+  with_field(ann => {
+    add_long_history()
+    statuses = tasks.map_index(6, i => post_record(ann, 1 + 4 * i, well_water).status())
+    expect statuses.all(status => status == 201)
+    expect ann.get("/balance").json_at("wells") == load(7_600, 25_600)
+    expect_checkpoints_change_nothing()
+  })
+}
+
+test "a record that's sent again with its key is counted once, whatever fails" {
+  set_time_limit(5m)
+  with_field(ann => {
+    keyed = ann.with_header("idempotency-key", "k")
+    _ = simulate(() => post_record(keyed, 1, well_water))
+    expect becomes_true(2m, () => post_record(keyed, 1, well_water).end is :status(201))
+    expect ann.get("/balance").json_at("wells") == load(1_000, 4_000)
   })
 }

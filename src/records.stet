@@ -23,7 +23,7 @@ fn add_record(operator: Operator, edit tx: Tx, new: NewRecord) -> Created<Added>
   at = journal.past_or_now(edit tx, new.at)
   event = new.entry.value.event(site_routes.load(edit tx))
   record = journal.add(edit tx, operator, at, new.entry.value, event, new.note)
-  Created(Added { id: record.id })
+  Created(Added { id: record.position.id })
 }
 
 data Voiding is Json { reason: Note }
@@ -49,8 +49,8 @@ fn list_records(
   page = tx.page<Record>(rows, "at, stage, id", paging.page())
   Page {
     items: page.items.map(record => RecordView {
-      id: record.id,
-      at: record.at,
+      id: record.position.id,
+      at: record.position.at,
       entry: Flat(record.entry.value),
       filing: Flat(record.filing),
     }),

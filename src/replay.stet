@@ -1,9 +1,12 @@
 // Works out the books from the records. They're replayed in the order that they happened, so it
 // doesn't matter how late one was entered.
+//
+// A checkpoint of the books is saved after each full batch, so a read replays one batch at most.
+// A change to the books' arithmetic needs a migration that deletes the checkpoints.
 import json
 import sql { Row }
 import server/db { Tx }
-import ./access
+import ./access { Turn }
 import ./books { Books, Event }
 
 // A place in the order of the records.
@@ -24,7 +27,23 @@ const batch_size = 500
 
 data Step is Row { position: Position, event: json.AsText<Event> }
 
+data Checkpoint is Row { position: Position, books: json.AsText<Books> }
+
+// Moves to the last checkpoint that's on the way to `end`, if there's one.
+fn Replay.skip_toward(edit self, edit tx: Tx, end: Position) {
+  start = @position
+  checkpoint = tx.one<Checkpoint>("""
+    select * from {access.checkpoints()}
+    where (at, stage, id) > ({start.at}, {start.stage}, {start.id})
+      and (at, stage, id) <= ({end.at}, {end.stage}, {end.id})
+    order by at desc, stage desc, id desc limit 1
+    """)
+    else return
+  self = Replay { books: checkpoint.books.value, position: checkpoint.position }
+}
+
 pub fn Replay.run_to(edit self, edit tx: Tx, end: Position) {
+  @skip_toward(edit tx, end)
   while @run_batch(edit tx, end) {}
   @books.advance(end.at)
   @position = end
@@ -56,9 +75,23 @@ pub fn books_at(edit tx: Tx, position: Position) -> Books {
   replay.books
 }
 
-// Follows each change to the records, and fails if the books can no longer be worked out.
-pub fn rework(edit tx: Tx) {
+// Makes the checkpoints afresh from a record that has been added or voided. Fails if the books can
+// no longer be worked out.
+pub fn rework(edit tx: Tx, turn: Turn, changed: Position) {
+  checkpoints = access.checkpoints_to_change(turn)
+  tx.execute("""
+    delete from {checkpoints}
+    where (at, stage, id) >= ({changed.at}, {changed.stage}, {changed.id})
+    """)
+
   last = tx.one<Moment>("select at from {access.records()} order by at desc limit 1")
     else panic("a record was just written")
-  _ = books_at(edit tx, end_of(last))
+  var replay = Replay()
+  replay.skip_toward(edit tx, changed)
+  while replay.run_batch(edit tx, end_of(last)) {
+    tx.insert(checkpoints, Checkpoint {
+      position: replay.position,
+      books: json.AsText(copy replay.books),
+    })
+  }
 }

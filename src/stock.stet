@@ -1,4 +1,5 @@
 // What one pond holds. It's taken to be well mixed.
+import json { Json }
 import ./units { Kilograms, Load, Salinity, Salt, Water, salt_in, saturation }
 
 // Water on its way from one place to another.
@@ -19,6 +20,8 @@ pub type Stock {
   // Water that has gone missing since the last sample, and whose salt is still counted in `salt`.
   missing: Water = 0,
 }
+
+pub Stock is Json
 
 pub fn Stock.new() -> Stock { Stock {} }
 
