@@ -46,3 +46,111 @@ test "evaporation doesn't depend on how time is divided" (daily: Volume, waits: 
   at_once.advance(stepped.at)
   expect stepped.stock(feed).water == at_once.stock(feed).water
 }
+
+// ## A model
+// It follows concentrations in floats, as an engineer's spreadsheet would.
+
+type Place = Int where 0 <= it < 3
+
+type Step =
+  | wells(Place, u8, u16)
+  | rain(Place, u8)
+  | hot_day(Place, u8)
+  | pump(Place, u8)
+  | treat(Place, u8)
+  | irrigate(Place, u8)
+  | leak(Place, u8)
+
+data ModelPond { kl: F64, kg_per_kl: F64, leaked_kg: F64 = 0.0 }
+
+fn ModelPond.mix(edit self, kl: F64, kg_per_kl: F64) {
+  @kg_per_kl = (@kl * @kg_per_kl + kl * kg_per_kl) / (@kl + kl)
+  @kl += kl
+}
+
+fn take_step(edit books: Books, edit model: List<ModelPond>, step: Step) {
+  match step {
+    :wells(at, kl, salinity_mg_l) => {
+      books.apply(:inflow(Inflow { pond_id: PondId(at), volume_kl: Kilolitres(kl), salinity_mg_l }))
+      model[at].mix(F64(kl), F64(salinity_mg_l) / 1_000.0)
+    }
+    :rain(at, kl) => {
+      books.apply(:rain(PondVolume { pond_id: PondId(at), volume_kl: Kilolitres(kl) }))
+      model[at].mix(F64(kl), 0.0)
+    }
+    :hot_day(at, kl) => {
+      books.apply(:daily_evaporation(PondVolume { pond_id: PondId(at), volume_kl: Kilolitres(kl) }))
+      books.advance(books.at + 24h)
+      books.apply(:daily_evaporation(PondVolume { pond_id: PondId(at), volume_kl: 0 }))
+      model[at].mix(-F64(kl), 0.0)
+    }
+    :pump(at, kl) => {
+      to = (at + 1) % 3
+      books.apply(:transfer(Transfer {
+        pond_id: PondId(at),
+        to_pond_id: PondId(to),
+        volume_kl: Kilolitres(kl),
+      }))
+
+      model[at].kl -= F64(kl)
+      model[to].mix(F64(kl), model[at].kg_per_kl)
+    }
+    :treat(at, quarter) => {
+      (fresh, salty) = ((at + 1) % 3, (at + 2) % 3)
+      books.apply(:treatment(Treatment {
+        feed_pond_id: PondId(at),
+        clean_pond_id: PondId(fresh),
+        brine_pond_id: PondId(salty),
+        feed_kl: Kilolitres(quarter) * 4,
+        clean_kl: Kilolitres(quarter) * 3,
+        rejection_percent: 90,
+      }))
+
+      model[at].kl -= 4.0 * F64(quarter)
+      model[fresh].mix(3.0 * F64(quarter), 0.1 * model[at].kg_per_kl)
+      model[salty].mix(F64(quarter), 3.7 * model[at].kg_per_kl)
+    }
+    :irrigate(at, kl) => {
+      books.apply(:release(Release {
+        pond_id: PondId(at),
+        outlet_id: farm,
+        volume_kl: Kilolitres(kl),
+      }))
+
+      model[at].kl -= F64(kl)
+    }
+    :leak(at, kl) => {
+      held_kg = model[at].kl * model[at].kg_per_kl
+      salinity_mg_l = (model[at].kg_per_kl * 1_000.0).round().to_int() else panic("it's small")
+      model[at].kl -= F64(kl)
+      model[at].kg_per_kl = F64(salinity_mg_l) / 1_000.0
+      model[at].leaked_kg += held_kg - model[at].kl * model[at].kg_per_kl
+      left = model[at].kl.to_int() else panic("it's whole")
+      books.apply(:level(PondVolume { pond_id: PondId(at), volume_kl: Kilolitres(left) }))
+      books.apply(:sample(Sample { pond_id: PondId(at), salinity_mg_l }))
+    }
+  }
+}
+
+test "the books agree with the model to the gram" (steps: List<Step>) {
+  var books = Books(), model = List<ModelPond>()
+  for at in 0..3 {
+    books.apply(:opening(Inflow {
+      pond_id: PondId(at),
+      volume_kl: 1_000_000,
+      salinity_mg_l: 5_000 * at,
+    }))
+
+    model.push(ModelPond { kl: 1_000_000.0, kg_per_kl: 5.0 * F64(at) })
+  }
+
+  for step in steps {
+    take_step(edit books, edit model, step)
+    for at, pond in model {
+      stock = books.stock(PondId(at))
+      expect F64(stock.water) == pond.kl
+      expect (F64(stock.salt) - pond.kl * pond.kg_per_kl).abs() < 0.001
+      expect (F64(stock.unexplained.salt) - pond.leaked_kg).abs() < 0.001
+    }
+  }
+}

@@ -256,6 +256,21 @@ test "a record that's too much to count is refused, and the books stay readable"
   })
 }
 
+test "each record shows the salt that it moved, and the loss that it found" {
+  with_field(ann => {
+    for (on_day, fields) in month { record(ann, on_day, fields) }
+    brine = ann.get("/records?pond_id=3")
+    expect [0, 1, 2].map(at => brine.json_at("items.0.effects.{at}.moved"))
+      == [load(-2_500, -12_500), load(2_000, 200), load(500, 12_300)]
+    expect brine.json_at("items.3.effects.0.unexplained") == load(100, 0)
+    expect brine.json_at("items.4.effects.0.unexplained") == load(0, 1_400)
+
+    too_much = post_record(ann, 21, `"kind":"release","pond_id":2,"outlet_id":1,"volume_kl":600`)
+    expect too_much.json_at("effects.0.moved") == load(-600, -60)
+    expect too_much.json_at("effects.0.unexplained") == load(-100, -10)
+  })
+}
+
 // ## Checkpoints
 
 fn run_sql(statement: sql.Statement) {

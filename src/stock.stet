@@ -25,6 +25,8 @@ pub Stock is Json
 
 pub fn Stock.new() -> Stock { Stock {} }
 
+pub fn Stock.load(self) -> Load { Load { water: @water, salt: @salt } }
+
 pub fn Stock.dissolved(self) -> Salt { min(@salt, salt_in(@water, saturation)) }
 
 // Rounded up, so that water just above a limit doesn't seem to meet it. A dry pond has none.
