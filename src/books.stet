@@ -89,6 +89,8 @@ pub fn Books.new() -> Books { Books { at: Moment.epoch() } }
 // A pond is empty until an event names it.
 pub fn Books.stock(self, id: PondId) -> Stock { @ponds.get(id)?.stock else Stock() }
 
+pub fn Books.sent_to(self, id: OutletId) -> Load { @released.get(id) else Load {} }
+
 // Rounding the running total, and not the interval, gives the same sum however time is divided.
 fn evaporation_between(daily: Volume, from: Moment, to: Moment) -> Water {
   require Moment.epoch() <= from <= to
@@ -119,8 +121,43 @@ fn account(edit ponds: Map<PondId, Account>, id: PondId) -> edit Account {
   ponds.get_or_insert(id, Account {})
 }
 
+// In milligrams and in litres, what the ponds hold plus what they can't explain.
+spec fn salt_of(ponds: Map<PondId, Account>) -> Int {
+  ponds.values().sum(pond => pond.stock.salt.units)
+    + ponds.values().sum(pond => pond.stock.unexplained.salt.units)
+}
+
+spec fn water_of(ponds: Map<PondId, Account>) -> Int {
+  ponds.values().sum(pond => pond.stock.water.units)
+    + ponds.values().sum(pond => pond.stock.unexplained.water.units)
+}
+
+spec fn litres_in(ponds: Map<PondId, Account>, id: PondId) -> Int {
+  ponds.get(id)?.stock.water.units else 0
+}
+
+fn pour_in(edit ponds: Map<PondId, Account>, to: PondId, parcel: Parcel) {
+  claim salt_of(ponds) == salt_of(old ponds) + parcel.salt.units
+  claim water_of(ponds) == water_of(old ponds) + parcel.water.units
+  claim every id: PondId {
+    litres_in(ponds, id) == litres_in(old ponds, id) + litres_at(id, to, parcel.water)
+  }
+
+  account(edit ponds, to).stock.receive(parcel)
+}
+
 // A meter is believed, so if it read more than the books held, the pond must have had more.
-fn pump_out(edit stock: Stock, volume: Volume) -> Parcel {
+fn pump_out(edit ponds: Map<PondId, Account>, from: PondId, volume: Volume) -> Parcel {
+  claim result.water == volume
+  claim salt_of(ponds) == salt_of(old ponds) - result.salt.units
+  claim water_of(ponds) == water_of(old ponds) - volume.units
+  claim if volume.units <= litres_in(old ponds, from) {
+    every id: PondId {
+      litres_in(ponds, id) == litres_in(old ponds, id) - litres_at(id, from, volume)
+    }
+  }
+
+  edit stock = account(edit ponds, from).stock
   if volume > stock.water { stock.correct_water(volume) }
   stock.draw(volume)
 }
@@ -144,40 +181,84 @@ pub fn separate(feed: Parcel, clean_water: Water, rejection: Share) -> (Parcel, 
   )
 }
 
+// `amount` if the two are the same pond, and otherwise nothing.
+pub spec fn litres_at(id: PondId, pond_id: PondId, amount: Kilolitres) -> Int {
+  if id == pond_id { amount.units } else { 0 }
+}
+
+pub fn Books.transfer(edit self, pumped: Transfer) {
+  claim if pumped.volume_kl <= (old self).stock(pumped.pond_id).water {
+    every id: PondId {
+      @stock(id).water.units
+        == (old self).stock(id).water.units
+          - litres_at(id, pumped.pond_id, pumped.volume_kl)
+          + litres_at(id, pumped.to_pond_id, pumped.volume_kl)
+    }
+  }
+
+  parcel = pump_out(edit @ponds, pumped.pond_id, pumped.volume_kl)
+  pour_in(edit @ponds, pumped.to_pond_id, parcel)
+}
+
+pub fn Books.treat(edit self, run: Treatment) {
+  claim if run.feed_kl <= (old self).stock(run.feed_pond_id).water {
+    every id: PondId {
+      @stock(id).water.units
+        == (old self).stock(id).water.units
+          - litres_at(id, run.feed_pond_id, run.feed_kl)
+          + litres_at(id, run.clean_pond_id, run.clean_kl)
+          + litres_at(id, run.brine_pond_id, run.feed_kl - run.clean_kl)
+    }
+  }
+
+  feed = pump_out(edit @ponds, run.feed_pond_id, run.feed_kl)
+  (clean, brine) = separate(feed, run.clean_kl, run.rejection_percent)
+  pour_in(edit @ponds, run.clean_pond_id, clean)
+  pour_in(edit @ponds, run.brine_pond_id, brine)
+}
+
+pub fn Books.release(edit self, pumped: Release) {
+  spec source = (old self).stock(pumped.pond_id)
+  spec before = (old self).sent_to(pumped.outlet_id)
+  claim if pumped.volume_kl <= source.water {
+    every id: PondId {
+      @stock(id).water.units
+        == (old self).stock(id).water.units - litres_at(id, pumped.pond_id, pumped.volume_kl)
+    }
+  }
+
+  claim @sent_to(pumped.outlet_id).water == before.water + pumped.volume_kl
+  claim if pumped.volume_kl <= source.water and source.salinity() is some(salinity) {
+    @sent_to(pumped.outlet_id).salt.units <= before.salt.units + pumped.volume_kl.units * salinity
+  }
+
+  parcel = pump_out(edit @ponds, pumped.pond_id, pumped.volume_kl)
+  edit total = @released.get_or_insert(pumped.outlet_id, Load {})
+  total = total.plus(parcel.load())
+}
+
 // An event has already happened, so none is refused, even if it overfills a pond.
 pub fn Books.apply(edit self, event: Event) {
   match event {
     :opening(held) => {
       parcel = Parcel { water: held.volume_kl, salt: salt_in(held.volume_kl, held.salinity_mg_l) }
-      account(edit @ponds, held.pond_id).stock.receive(parcel)
+      pour_in(edit @ponds, held.pond_id, parcel)
       @opening = @opening.plus(parcel.load())
     }
     :inflow(flow) => {
       parcel = Parcel { water: flow.volume_kl, salt: salt_in(flow.volume_kl, flow.salinity_mg_l) }
-      account(edit @ponds, flow.pond_id).stock.receive(parcel)
+      pour_in(edit @ponds, flow.pond_id, parcel)
       @wells = @wells.plus(parcel.load())
     }
     :rain(fall) => {
-      account(edit @ponds, fall.pond_id).stock.receive(Parcel { water: fall.volume_kl })
+      pour_in(edit @ponds, fall.pond_id, Parcel { water: fall.volume_kl })
       @rain += fall.volume_kl
     }
     :daily_evaporation(rate) =>
       account(edit @ponds, rate.pond_id).daily_evaporation = rate.volume_kl
-    :transfer(pumped) => {
-      parcel = pump_out(edit account(edit @ponds, pumped.pond_id).stock, pumped.volume_kl)
-      account(edit @ponds, pumped.to_pond_id).stock.receive(parcel)
-    }
-    :treatment(run) => {
-      feed = pump_out(edit account(edit @ponds, run.feed_pond_id).stock, run.feed_kl)
-      (clean, brine) = separate(feed, run.clean_kl, run.rejection_percent)
-      account(edit @ponds, run.clean_pond_id).stock.receive(clean)
-      account(edit @ponds, run.brine_pond_id).stock.receive(brine)
-    }
-    :release(pumped) => {
-      parcel = pump_out(edit account(edit @ponds, pumped.pond_id).stock, pumped.volume_kl)
-      edit total = @released.get_or_insert(pumped.outlet_id, Load {})
-      total = total.plus(parcel.load())
-    }
+    :transfer(pumped) => @transfer(pumped)
+    :treatment(run) => @treat(run)
+    :release(pumped) => @release(pumped)
     :level(found) => account(edit @ponds, found.pond_id).stock.correct_water(found.volume_kl)
     :sample(found) => account(edit @ponds, found.pond_id).stock.correct_salt(found.salinity_mg_l)
   }

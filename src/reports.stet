@@ -68,7 +68,7 @@ fn show_balance(_: SignedIn<Text>, edit tx: Tx, when: When) -> Balance {
   outlets = site.outlets.map((outlet_id, outlet) => OutletBalance {
     outlet_id,
     name: outlet.name,
-    released: Flat(books.released.get(outlet_id) else Load {}),
+    released: Flat(books.sent_to(outlet_id)),
   })
 
   Balance {

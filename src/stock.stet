@@ -62,6 +62,10 @@ pub fn Stock.draw(edit self, volume: Water) -> Parcel {
     result.salt.units == (old self).dissolved().units * volume.units / (old @water).units
   }
 
+  claim if volume > 0 and (old self).salinity() is some(salinity) {
+    result.salt.units <= volume.units * salinity
+  }
+
   if volume == 0 { return Parcel { water: 0 } }
   salt = @salt_with(volume)
   @missing -= (@missing.mul_div(volume.units, @water.units, :floor) else never)

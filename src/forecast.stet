@@ -1,0 +1,37 @@
+// A coming storm, and the room that it leaves in a pond.
+import json { Json }
+import ./books { Inflow }
+import ./site { Pond, PondId }
+import ./units { Kilolitres, Rainfall, Salinity, Water }
+
+// Up to two weeks.
+pub type Hours = Int where 1 <= it <= 336
+
+pub type WellRate = Kilolitres where 0 <= it <= 100_000
+pub data Well { pond_id: PondId, kl_per_hour: WellRate, salinity_mg_l: Salinity }
+pub type Wells = List<Well> where it.size <= 500
+
+pub data Forecast is Json {
+  rain_mm: Rainfall,
+  hours: Hours,       // Until the rain begins.
+  wells: Wells = [],  // What goes on flowing in until then.
+}
+
+pub fn Well.inflow(self, hours: Hours) -> Inflow {
+  Inflow { pond_id: @pond_id, volume_kl: @kl_per_hour * hours, salinity_mg_l: @salinity_mg_l }
+}
+
+// What a pond could take on top of the wells' water and the rain. It's negative if it would spill.
+// Evaporation isn't counted on, since there may be little before a storm.
+pub fn Forecast.room(self, id: PondId, pond: Pond, held: Water) -> Kilolitres {
+  // In tenths of a litre: filling the room leaves space for all that's coming, and not a litre
+  // more.
+  spec filled = 10 * (held.units + result.units)
+    + pond.catchment_m2 * @rain_mm.units
+    + 10 * @hours * @wells.filter(well => well.pond_id == id).sum(well => well.kl_per_hour.units)
+  spec brim = 10 * pond.storage.value[pond.storage.value.size - 1].volume_kl.units
+  claim brim - 10 < filled <= brim
+
+  each_hour = @wells.filter(well => well.pond_id == id).sum(well => well.kl_per_hour)
+  pond.capacity() - held - each_hour * @hours - pond.caught(@rain_mm)
+}

@@ -1,0 +1,36 @@
+// Pipes and plants, as the planner sees them.
+import ./site { OutletId, PipeId, Plant, PlantId, PondId, Site }
+import ./units { Salinity, Volume }
+
+pub type Route = pond(PipeId, PondId) | outlet(PipeId, OutletId, Salinity) | plant(PlantId, Plant)
+
+pub data Pump { name: Text, from: PondId, route: Route, kl_per_hour: Volume }
+  where if route is :plant(_, plant) { plant.feed_pond_id == from }
+
+// The outlets' come last, so that an hour's releases are decided once its other flows are known.
+pub fn of_site(site: Site) -> List<Pump> {
+  var pumps = site.plants.map((id, plant) => Pump {
+    name: plant.name,
+    from: plant.feed_pond_id,
+    route: :plant(id, plant),
+    kl_per_hour: plant.kl_per_hour,
+  })
+
+  for id, pipe in site.pipes {
+    route: Route = if pipe.outlet_id is some(outlet_id) {
+      :outlet(id, outlet_id, site.outlets[outlet_id].salinity_limit_mg_l)
+    } else {
+      :pond(id, pipe.to_pond_id else panic("a pipe leads somewhere"))
+    }
+
+    pumps.push(Pump { name: pipe.name, from: pipe.pond_id, route, kl_per_hour: pipe.kl_per_hour })
+  }
+
+  pumps.sort_by(pump => pump.limit() is not none)
+  pumps
+}
+
+// The salinity limit, if it leads to an outlet.
+pub fn Pump.limit(self) -> Salinity? {
+  if @route is :outlet(_, _, limit) { limit } else { none }
+}

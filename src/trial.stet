@@ -1,0 +1,136 @@
+// A copy of the books on which pumping is tried. A plan is made only of what `Trial.pump` allowed,
+// so the rules of safety are here, and the planner is free to guess.
+import ./books { Books, Release, Transfer, Treatment, litres_at }
+import ./forecast { Forecast, Well }
+import ./pumps { Pump }
+import ./site { PondId, Recovery, Site }
+import ./units { Kilolitres, Salinity, Volume, Water, saturation, share_of }
+
+pub type Trial {
+  pub readonly books: Books,
+  rooms: Map<PondId, Kilolitres>,  // As `Forecast.room` has it. Only pumping changes it.
+}
+
+pub fn Trial.new(take books: Books, site: Site, forecast: Forecast) -> Trial {
+  var rooms = Map<PondId, Kilolitres>()
+  for id, pond in site.ponds { rooms[id] = forecast.room(id, pond, books.stock(id).water) }
+  Trial { books, rooms }
+}
+
+// A pond that isn't on the site has no room.
+pub fn Trial.room(self, id: PondId) -> Kilolitres { @rooms.get(id) else 0 }
+
+pub fn Trial.spill(self) -> Kilolitres { @rooms.values().sum(room => max(-room, 0)) }
+
+// The saltiest that a pond's water may be. A dry pond has none.
+pub fn Trial.salinity(self, id: PondId) -> Salinity? {
+  stock = @books.stock(id)
+  salinity = try stock.salinity()
+  if stock.needs_sample { saturation } else { salinity }
+}
+
+pub fn Trial.pass_hour(edit self, wells: [Well]) {
+  @books.advance(@books.at + 1h)
+  for well in wells { @books.apply(:inflow(well.inflow(1))) }
+}
+
+// The most feed whose `share` fits in `room`.
+fn feed_to_fill(room: Kilolitres, share: Recovery) -> Kilolitres {
+  Kilolitres.units(room.units * 10_000 / share.units)
+}
+
+fn Trial.safe_volume(self, pump: Pump, wanted: Water) -> Volume {
+  accepted: Kilolitres = match pump.route {
+    :pond(_, to) => @room(to)
+    :outlet(_, _, limit) => if @salinity(pump.from) is some(salinity) and salinity <= limit {
+      wanted
+    } else {
+      0
+    }
+    :plant(_, plant) => min(
+      feed_to_fill(@room(plant.clean_pond_id), plant.recovery_percent),
+      feed_to_fill(@room(plant.brine_pond_id), 100 - plant.recovery_percent),
+    )
+  }
+
+  offered = min(min(wanted, pump.kl_per_hour), @books.stock(pump.from).water)
+  if accepted <= 0 { 0 } else { min(offered, accepted) }
+}
+
+fn Trial.add_room(edit self, pond_id: PondId, change: Kilolitres) {
+  claim identical(@books, old @books)
+  claim every id: PondId {
+    @room(id).units == (old self).room(id).units + litres_at(id, pond_id, change)
+  }
+
+  @rooms[pond_id] = @room(pond_id) + change
+}
+
+fn Trial.treat(edit self, run: Treatment) {
+  require run.feed_kl <= @books.stock(run.feed_pond_id).water
+  claim every id: PondId {
+    @books.stock(id).water + @room(id) == (old @books).stock(id).water + (old self).room(id)
+  }
+
+  claim every id: PondId {
+    @room(id).units
+      == (old self).room(id).units
+        + litres_at(id, run.feed_pond_id, run.feed_kl)
+        - litres_at(id, run.clean_pond_id, run.clean_kl)
+        - litres_at(id, run.brine_pond_id, run.feed_kl - run.clean_kl)
+  }
+
+  @books.treat(run)
+  @add_room(run.feed_pond_id, run.feed_kl)
+  @add_room(run.clean_pond_id, -run.clean_kl)
+  @add_room(run.brine_pond_id, run.clean_kl - run.feed_kl)
+}
+
+// Runs a pump for an hour, and returns as much of `wanted` as it could safely move.
+pub fn Trial.pump(edit self, pump: Pump, wanted: Water) -> Volume {
+  claim result <= wanted and result <= pump.kl_per_hour
+  claim result <= (old @books).stock(pump.from).water
+
+  // Every litre that a pond gains comes out of its room, and one that gains any still has room.
+  claim every id: PondId {
+    @books.stock(id).water + @room(id) == (old @books).stock(id).water + (old self).room(id)
+  }
+
+  claim every id: PondId {
+    if @books.stock(id).water > (old @books).stock(id).water { @room(id) >= 0 }
+  }
+
+  // What reaches an outlet is within its limit.
+  claim if pump.route is :outlet(_, id, limit) {
+    @books.sent_to(id).water == (old @books).sent_to(id).water + result
+      and @books.sent_to(id).salt.units
+        <= (old @books).sent_to(id).salt.units + result.units * limit
+  }
+
+  // Water of unknown salinity only goes to an outlet that takes anything.
+  claim if pump.limit() is some(limit) and limit < saturation and result > 0 {
+    not (old @books).stock(pump.from).needs_sample
+  }
+
+  volume_kl = @safe_volume(pump, wanted)
+  if volume_kl == 0 { return 0 }
+
+  pond_id = pump.from
+  match pump.route {
+    :pond(_, to_pond_id) => {
+      @books.transfer(Transfer { pond_id, to_pond_id, volume_kl })
+      @add_room(pond_id, volume_kl)
+      @add_room(to_pond_id, -volume_kl)
+    }
+    :outlet(_, outlet_id, _) => {
+      @books.release(Release { pond_id, outlet_id, volume_kl })
+      @add_room(pond_id, volume_kl)
+    }
+    :plant(_, plant) => {
+      clean_kl = Kilolitres.units(share_of(volume_kl.units, plant.recovery_percent))
+      @treat(Treatment.at_plant(plant, volume_kl, clean_kl))
+    }
+  }
+
+  volume_kl
+}
