@@ -1,6 +1,6 @@
 // Pipes and plants, as the planner sees them.
 import ./site { OutletId, PipeId, Plant, PlantId, PondId, Site }
-import ./units { Salinity, Volume }
+import ./units { Salinity, Share, Volume, saturation }
 
 pub type Route = pond(PipeId, PondId) | outlet(PipeId, OutletId, Salinity) | plant(PlantId, Plant)
 
@@ -33,4 +33,29 @@ pub fn of_site(site: Site) -> List<Pump> {
 // The salinity limit, if it leads to an outlet.
 pub fn Pump.limit(self) -> Salinity? {
   if @route is :outlet(_, _, limit) { limit } else { none }
+}
+
+pub data Delivery { pond_id: PondId, share: Share, salinity: Salinity }
+
+// The ponds that it fills when it's fed water of this salinity, and the saltiest that each gets.
+pub fn Pump.deliveries(self, feed: Salinity) -> List<Delivery> {
+  match @route {
+    :pond(_, pond_id) => [Delivery { pond_id, share: 100, salinity: feed }]
+    :outlet(_, _, _) => []
+    :plant(_, plant) => {
+      passage = 100 - plant.rejection_percent
+      brine_share = 100 - plant.recovery_percent
+      clean = (feed * passage.units).ceil_div(10_000)
+      brine = min((feed * 10_000).ceil_div(brine_share.units), saturation)
+      [
+        Delivery { pond_id: plant.clean_pond_id, share: plant.recovery_percent, salinity: clean },
+        Delivery { pond_id: plant.brine_pond_id, share: brine_share, salinity: brine },
+      ]
+    }
+  }
+}
+
+// Whether it would send any of these ponds water above that pond's limit.
+pub fn Pump.would_spoil(self, feed: Salinity, limits: Map<PondId, Salinity>) -> Bool {
+  @deliveries(feed).any(sent => limits.get(sent.pond_id) is some(limit) and sent.salinity > limit)
 }

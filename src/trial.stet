@@ -22,17 +22,16 @@ pub fn Trial.room(self, id: PondId) -> Kilolitres { @rooms.get(id) else 0 }
 
 pub fn Trial.spill(self) -> Kilolitres { @rooms.values().sum(room => max(-room, 0)) }
 
-// The saltiest that a pond's water may be. A dry pond has none.
-pub fn Trial.salinity(self, id: PondId) -> Salinity? {
+// The saltiest that a pond's water may be. The first water into a dry pond with salt on its floor
+// would be saturated.
+pub fn Trial.salinity(self, id: PondId) -> Salinity {
   stock = @books.stock(id)
-  salinity = try stock.salinity()
-  if stock.needs_sample { saturation } else { salinity }
+  if stock.needs_sample { return saturation }
+  stock.salinity() else if stock.salt > 0 { saturation } else { 0 }
 }
 
-pub fn Trial.pass_hour(edit self, wells: [Well]) {
-  @books.advance(@books.at + 1h)
-  for well in wells { @books.apply(:inflow(well.inflow(1))) }
-}
+pub fn Trial.evaporate_for_an_hour(edit self) { @books.advance(@books.at + 1h) }
+pub fn Trial.flow_for_an_hour(edit self, well: Well) { @books.apply(:inflow(well.inflow(1))) }
 
 // The most feed whose `share` fits in `room`.
 fn feed_to_fill(room: Kilolitres, share: Recovery) -> Kilolitres {
@@ -42,11 +41,7 @@ fn feed_to_fill(room: Kilolitres, share: Recovery) -> Kilolitres {
 fn Trial.safe_volume(self, pump: Pump, wanted: Water) -> Volume {
   accepted: Kilolitres = match pump.route {
     :pond(_, to) => @room(to)
-    :outlet(_, _, limit) => if @salinity(pump.from) is some(salinity) and salinity <= limit {
-      wanted
-    } else {
-      0
-    }
+    :outlet(_, _, limit) => if @salinity(pump.from) <= limit { wanted } else { 0 }
     :plant(_, plant) => min(
       feed_to_fill(@room(plant.clean_pond_id), plant.recovery_percent),
       feed_to_fill(@room(plant.brine_pond_id), 100 - plant.recovery_percent),

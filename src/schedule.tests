@@ -1,0 +1,61 @@
+import ./books { PondVolume }
+import ./fields { Field }
+
+// Each run, over a dry day, as "pump: hours at rate".
+fn runs(field: Field, take quotas: List<Water>, wells: [Well] = []) -> List<Text> {
+  forecast = Forecast { rain_mm: 0, hours: 24, wells }
+  trial = Trial(field.books, field.site, forecast)
+  Schedule(trial, pumps.of_site(field.site), quotas, forecast).runs.map(run => {
+    "{run.pump}: {run.start_hour}-{run.end_hour} at {run.kl_per_hour.text().without_trailing_zeros()}"
+  })
+}
+
+test "a pump runs flat out, and then finishes its quota" {
+  var field = Field {}
+  (from, to) = (field.pond(5_000, 0), field.pond(0, 0))
+  field.pipe(from, to, 100)
+  expect runs(field, [350]) == ["0: 0-3 at 100", "0: 3-4 at 50"]
+}
+
+test "a release stops before evaporation takes the pond over the limit" {
+  var field = Field {}
+  pond_id = field.pond(1_000, 975)
+  field.books.apply(:daily_evaporation(PondVolume { pond_id, volume_kl: 240 }))
+  field.farm(pond_id, 1_000, 1)
+  expect runs(field, [24]) == ["0: 0-2 at 1"]
+}
+
+test "brine waits until a pond has finished its release" {
+  var field = Field {}
+  (brine, clean) = (field.pond(5_000, 50_000), field.pond(5_000, 100))
+  field.pipe(brine, clean, 1)
+  field.farm(clean, 1_000, 100)
+  expect runs(field, [2, 300]) == ["1: 0-3 at 100", "0: 3-5 at 1"]
+}
+
+test "a pond doesn't release while brine is on its way through another" {
+  var field = Field {}
+  (brine, between, clean) = (field.pond(10, 50_000), field.pond(10, 0), field.pond(10, 0))
+  field.pipe(between, clean, 10)
+  field.pipe(brine, between, 10)
+  field.farm(clean, 1_000, 10)
+  expect runs(field, [10, 10, 10]) == ["0: 0-1 at 10", "1: 0-1 at 10", "2: 1-2 at 10"]
+}
+
+test "a pond doesn't release while water is on its way across a salt crust" {
+  var field = Field {}
+  (fresh, crusted, clean) = (field.pond(10, 0), field.pond(10, 50_000), field.pond(5_000, 0))
+  field.books.apply(:level(PondVolume { pond_id: crusted, volume_kl: 0 }))
+  field.pipe(fresh, crusted, 10)
+  field.pipe(crusted, clean, 10)
+  field.farm(clean, 1_000, 10)
+  expect runs(field, [10, 10, 10]) == ["0: 0-1 at 10", "2: 0-1 at 10", "1: 1-2 at 10"]
+}
+
+test "a pond doesn't release while a salty well flows into it" {
+  var field = Field {}
+  pond_id = field.pond(5_000, 0)
+  field.farm(pond_id, 1_000, 100)
+  expect runs(field, [100], [Well { pond_id, kl_per_hour: 1, salinity_mg_l: 1_001 }]).is_empty()
+  expect runs(field, [100], [Well { pond_id, kl_per_hour: 1, salinity_mg_l: 1_000 }]).size == 1
+}
