@@ -21,6 +21,10 @@ pub fn Well.inflow(self, hours: Hours) -> Inflow {
   Inflow { pond_id: @pond_id, volume_kl: @kl_per_hour * hours, salinity_mg_l: @salinity_mg_l }
 }
 
+pub fn Forecast.from_wells(self, id: PondId) -> Kilolitres {
+  @wells.filter(well => well.pond_id == id).sum(well => well.kl_per_hour) * @hours
+}
+
 // What a pond could take on top of the wells' water and the rain. It's negative if it would spill.
 // Evaporation isn't counted on, since there may be little before a storm.
 pub fn Forecast.room(self, id: PondId, pond: Pond, held: Water) -> Kilolitres {
@@ -32,6 +36,5 @@ pub fn Forecast.room(self, id: PondId, pond: Pond, held: Water) -> Kilolitres {
   spec brim = 10 * pond.storage.value[pond.storage.value.size - 1].volume_kl.units
   claim brim - 10 < filled <= brim
 
-  each_hour = @wells.filter(well => well.pond_id == id).sum(well => well.kl_per_hour)
-  pond.capacity() - held - each_hour * @hours - pond.caught(@rain_mm)
+  pond.capacity() - held - @from_wells(id) - pond.caught(@rain_mm)
 }

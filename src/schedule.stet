@@ -35,6 +35,13 @@ pub fn Schedule.new(
 
 pub fn Run.volume(self) -> Kilolitres { @kl_per_hour * (@end_hour - @start_hour) }
 
+pub fn Schedule.is_finished(self) -> Bool { @left.all(left => left == 0) }
+
+// Less spill is better, and then less pumping.
+pub fn Schedule.cost(self) -> (Kilolitres, Kilolitres) {
+  (@trial.spill(), @runs.sum(run => run.volume()))
+}
+
 // On the ground, an hour's pumps run side by side and not in turn. So a pond only releases if
 // nothing that's in it or may reach it during the hour is above the limit.
 fn Schedule.run_hour(edit self, pumps: [Pump], wells: [Well], hour: Int) {

@@ -17,6 +17,8 @@ pub fn Trial.new(take books: Books, site: Site, forecast: Forecast) -> Trial {
   Trial { books, rooms }
 }
 
+pub fn Trial.pond_ids(self) -> List<PondId> { @rooms.keys() }
+
 // A pond that isn't on the site has no room.
 pub fn Trial.room(self, id: PondId) -> Kilolitres { @rooms.get(id) else 0 }
 

@@ -1,0 +1,126 @@
+// Chooses how much each pump should move. A linear program shares out the work, but knows nothing
+// of salt or timing. So its quotas are tried on a schedule, and it's asked again with lower
+// ceilings for the pumps that fell behind. The best schedule wins.
+import ./forecast { Forecast }
+import ./pumps { Pump }
+import ./schedule { Schedule }
+import ./simplex { Limit }
+import ./site { PondId }
+import ./trial { Trial }
+import ./units { Kilolitres, Salinity, Water, saturation }
+
+// Salty water only goes into a pond that's fit for release if that's needed to stop a spill.
+// `spare` is extra room to aim for, since a plant's split is rounded to the litre every hour.
+table Approach       | keeps_ponds_fit: Bool | spare: Kilolitres {
+  careful            | true                  | 0
+  careful_with_spare | true                  | 1
+  any_pump           | false                 | 0
+  any_with_spare     | false                 | 1
+}
+
+const tries_per_approach = 4
+
+pub fn plan(start: Trial, pumps: [Pump], forecast: Forecast) -> Schedule {
+  var best = Schedule(start, pumps, pumps.map(_ => Water(0)), forecast)
+  for approach in Approach.all {
+    var ceilings = first_ceilings(start, pumps, forecast, approach)
+    for _ in 0..tries_per_approach {
+      if best.trial.spill() == 0 and best.is_finished() { return best }
+      quotas = share_out(start, pumps, ceilings, forecast, approach.spare)
+      schedule = Schedule(copy start, pumps, copy quotas, forecast)
+      if schedule.cost() < best.cost() { best = copy schedule }
+      if schedule.is_finished() { break }
+      lower_ceilings(edit ceilings, pumps, quotas, schedule.left)
+    }
+
+    if best.trial.spill() == 0 { break }
+  }
+
+  best
+}
+
+fn first_ceilings(
+  start: Trial,
+  pumps: [Pump],
+  forecast: Forecast,
+  approach: Approach,
+) -> List<Water> {
+  var fit_ponds = Map<PondId, Salinity>()
+  for pump in pumps {
+    if pump.limit() is some(limit) and pump.kl_per_hour > 0 and not is_too_salty(start, pump) {
+      fit_ponds[pump.from] = min(fit_ponds.get(pump.from) else limit, limit)
+    }
+  }
+
+  var ceilings = List<Water>()
+  for pump in pumps {
+    is_shut = approach.keeps_ponds_fit
+      and (is_too_salty(start, pump) or pump.would_spoil(start.salinity(pump.from), fit_ponds))
+    ceilings.push(if is_shut { 0 } else { pump.kl_per_hour * forecast.hours })
+  }
+
+  ceilings
+}
+
+fn is_too_salty(start: Trial, pump: Pump) -> Bool {
+  limit = pump.limit() else return false
+  start.books.stock(pump.from).water > 0 and start.salinity(pump.from) > limit
+}
+
+// A release that's held back holds up the pumps that feed it, so releases are blamed first.
+fn lower_ceilings(edit ceilings: List<Water>, pumps: [Pump], quotas: [Water], left: [Water]) {
+  behind = List.filled_by(pumps.size, at => at).filter(at => left[at] > 0)
+  releases = behind.filter(at => pumps[at].limit() is not none)
+  for at in if releases.is_empty() { behind } else { releases } {
+    ceilings[at] = quotas[at] - left[at]
+  }
+}
+
+// Saving a kilolitre from spilling gains 1. These are small enough to be tie-breakers: save the
+// saltiest water first, and pump no more than is needed.
+const gain_for_brine = 0.01
+const cost_of_pumping = 0.000_001
+
+// The variables are what each pump moves, and then how much each overfull pond is relieved of.
+fn share_out(
+  start: Trial,
+  pumps: [Pump],
+  ceilings: [Water],
+  forecast: Forecast,
+  spare: Kilolitres,
+) -> List<Water> {
+  overfull = start.pond_ids().filter(id => start.room(id) < spare)
+  gains = pumps.map(_ => -cost_of_pumping)
+    + overfull.map(id => 1.0 + gain_for_brine * F64(start.salinity(id)) / F64(saturation))
+
+  var limits = List<Limit>()
+  for at, ceiling in ceilings { limits.push(at_most(gains.size, at, ceiling)) }
+  for at, id in overfull {
+    available = start.books.stock(id).water + forecast.from_wells(id)
+    limits.push(at_most(gains.size, pumps.size + at, min(spare - start.room(id), available)))
+  }
+
+  for id in start.pond_ids() {
+    limits.push(Limit {
+      weights: pumps.map(pump => net_inflow(pump, id))
+        + overfull.map(other => if other == id { 1.0 } else { 0.0 }),
+      most: F64(max(start.room(id) - spare, 0)),
+    })
+  }
+
+  simplex.maximize(gains, limits)[..pumps.size].map(kl => {
+    Water(Kilolitres.from_float(kl, :half_even) else panic("it's within its ceiling"))
+  })
+}
+
+fn at_most(variable_count: Int, variable: Int, most: Kilolitres) -> Limit {
+  var weights = List.filled(variable_count, 0.0)
+  weights[variable] = 1.0
+  Limit { weights, most: F64(most) }
+}
+
+// What a pond gains for each kilolitre that the pump moves.
+fn net_inflow(pump: Pump, id: PondId) -> F64 {
+  if pump.from == id { return -1.0 }
+  F64(pump.deliveries(0).filter(sent => sent.pond_id == id).sum(sent => sent.share)) / 100.0
+}

@@ -1,0 +1,205 @@
+import ./books { PondVolume }
+import ./fields { Field }
+import ./forecast { Well }
+import ./site { Recovery }
+
+// 1,000 kL of rain falls in each pond, so one that holds over 9,000 kL would spill.
+const storm = Forecast { rain_mm: 100, hours: 24 }
+
+fn planned(field: Field, forecast: Forecast = storm) -> Schedule {
+  plan(Trial(field.books, field.site, forecast), pumps.of_site(field.site), forecast)
+}
+
+// The plants' volumes, then the pipes', then the farms', and last the spill.
+fn outcome(field: Field, forecast: Forecast = storm) -> Text {
+  schedule = planned(field, forecast)
+  moved = List.filled_by(schedule.left.size, at => {
+    schedule.runs.filter(run => run.pump == at).sum(run => run.volume())
+  })
+
+  (moved + [schedule.trial.spill()]).map(kl => kl.text().without_trailing_zeros()).join(" ")
+}
+
+test "nothing is pumped if there's room already" {
+  var field = Field {}
+  expect outcome(field) == "0"
+  pond = field.pond(9_000, 0)
+  field.farm(pond, 1_000, 100)
+  expect outcome(field) == "0 0"
+}
+
+test "a full pond passes water on to make room" {
+  var field = Field {}
+  (high, middle, low) = (field.pond(9_500, 0), field.pond(9_100, 0), field.pond(8_400, 0))
+  field.pipe(high, middle, 100)
+  field.pipe(middle, low, 100)
+  field.pipe(low, high, 100)
+  expect outcome(field) == "500 600 0 0"
+}
+
+test "a pond with a choice leaves the shared room to one without" {
+  var field = Field {}
+  (a, b) = (field.pond(9_500, 0), field.pond(9_500, 0))
+  (common, other) = (field.pond(8_500, 0), field.pond(8_500, 0))
+  field.pipe(a, common, 100)
+  field.pipe(a, other, 100)
+  field.pipe(b, common, 100)
+  expect outcome(field) == "0 500 500 0"
+}
+
+test "where room is short, the saltier pond gets it" {
+  var field = Field {}
+  (fresh, brine, spare) = (field.pond(9_500, 100), field.pond(9_500, 90_000), field.pond(8_400, 0))
+  field.pipe(fresh, spare, 100)
+  field.pipe(brine, spare, 100)
+  expect outcome(field) == "100 500 400"
+}
+
+test "salty water reaches a farm only by way of the plant" {
+  var field = Field {}
+  (feed, clean, brine) = (field.pond(10_000, 4_000), field.pond(9_000, 100), field.pond(0, 0))
+  field.plant(feed, clean, brine, 100)
+  field.pipe(feed, clean, 100)
+  field.farm(feed, 1_000, 100)
+  field.farm(clean, 1_000, 100)
+  expect outcome(field) == "1000 0 0 800 0"
+}
+
+test "as a last resort, clean water is released and brine takes its place" {
+  var field = Field {}
+  (brine, clean) = (field.pond(9_500, 90_000), field.pond(9_000, 100))
+  field.pipe(brine, clean, 100)
+  field.farm(clean, 1_000, 100)
+  expect outcome(field) == "500 500 0"
+}
+
+test "brine is shown as spilling, and isn't sent to the farm" {
+  var field = Field {}
+  brine = field.pond(9_500, 1_001)
+  field.farm(brine, 1_000, 100)
+  expect outcome(field) == "0 500"
+}
+
+test "a slow pump, and a storm that's larger than the pond, each leave a spill" {
+  var field = Field {}
+  pond = field.pond(500, 0)
+  field.farm(pond, 1_000, 100)
+  expect outcome(field, Forecast { rain_mm: 1_000, hours: 2 }) == "200 300"
+  expect outcome(field, Forecast { rain_mm: 1_100, hours: 24 }) == "500 1000"
+}
+
+test "the wells' water is pumped on as it arrives" {
+  var field = Field {}
+  (pond_id, spare) = (field.pond(0, 0), field.pond(0, 0))
+  field.pipe(pond_id, spare, 1_000)
+  wells = [Well { pond_id, kl_per_hour: 500, salinity_mg_l: 4_000 }]
+  expect outcome(field, Forecast { ..storm, wells }) == "3000 0"
+}
+
+test "rounding at the plant leaves no spill" (recovery: Recovery) {
+  var field = Field {}
+  (feed, clean) = (field.pond(9_777.777, 4_000), field.pond(9_000, 100))
+  (brine, spare) = (field.pond(9_000, 30_000), field.pond(0, 0))
+  field.plant(feed, clean, brine, 77.777, recovery)
+  field.pipe(brine, spare, 100)
+  field.farm(clean, 1_000, 100)
+  expect planned(field).trial.spill() == 0
+}
+
+// ## Any field
+// Each plan is carried out on a model that shares no code with the planner. It runs the pumps side
+// by side, a minute at a time.
+
+type Place = Int where 0 <= it < 5
+type Tenths = Int where 0 <= it <= 11
+type Grade = Int where 0 <= it < 5
+const grades = [0, 900, 1_000, 1_100, 60_000]
+
+type Works = pipe(Place, Place, u8) | farm(Place, Grade, u8) | plant(Place, Recovery, u8)
+
+data Tank { kl: F64, kg: F64, has_received: Bool = false }
+
+fn Tank.pour(edit self, kl: F64, kg: F64) {
+  self = Tank { kl: @kl + kl, kg: @kg + kg, has_received: true }
+}
+
+fn drawn_field(ponds: [(Tenths, Grade)], works: [Works]) -> Field {
+  var field = Field {}
+  for (tenths, grade) in ponds {
+    _ = field.pond(Kilolitres(11_000 - 1_000 * tenths), grades[grade])
+  }
+
+  for built in works {
+    match built {
+      :pipe(from, to, rate) => if from != to {
+        field.pipe(PondId(from), PondId(to), Kilolitres(rate) * 7)
+      }
+      :farm(from, grade, rate) => field.farm(PondId(from), grades[grade], Kilolitres(rate) * 7)
+      :plant(from, recovery, rate) => field.plant(
+        PondId(from),
+        PondId((from + 1) % 5),
+        PondId((from + 2) % 5),
+        Kilolitres(rate) * 7,
+        recovery,
+      )
+    }
+  }
+
+  field
+}
+
+fn pump_in_model(edit tanks: List<Tank>, field: Field, pump: Pump, kl: F64) {
+  edit source = tanks[Int(pump.from)]
+  kg_per_kl = if source.kl < 1e-6 { 0.0 } else { min(source.kg / source.kl, 400.0) }
+  kg = min(kl * kg_per_kl, source.kg)
+  source.kl -= kl
+  source.kg -= kg
+  match pump.route {
+    :pond(_, to) => tanks[Int(to)].pour(kl, kg)
+    :outlet(_, id, _) =>
+      expect kg_per_kl * 1_000.0 <= F64(field.site.outlets[id].salinity_limit_mg_l) + 0.001
+    :plant(_, plant) => {
+      recovery = F64(plant.recovery_percent) / 100.0
+      clean_kg = kg * recovery * (1.0 - F64(plant.rejection_percent) / 100.0)
+      tanks[Int(plant.clean_pond_id)].pour(kl * recovery, clean_kg)
+      tanks[Int(plant.brine_pond_id)].pour(kl * (1.0 - recovery), kg - clean_kg)
+    }
+  }
+}
+
+test "no plan overfills a pond or sends salty water to a farm" (
+  ponds: [(Tenths, Grade); 5],
+  works: [Works; 7],
+  flows: [(Place, u8, Grade); 2],
+) {
+  field = drawn_field(ponds, works)
+  wells = flows.map(((at, rate, grade)) => {
+    Well { pond_id: PondId(at), kl_per_hour: Kilolitres(rate), salinity_mg_l: grades[grade] }
+  })
+
+  forecast = Forecast { rain_mm: 200, hours: 8, wells }
+  (schedule, all_pumps) = (planned(field, forecast), pumps.of_site(field.site))
+  var tanks =
+    field.books.ponds.map((_, pond) => Tank { kl: F64(pond.stock.water), kg: F64(pond.stock.salt) })
+  for hour in 0..8 {
+    running = schedule.runs.filter(run => run.start_hour <= hour < run.end_hour)
+    expect running.all(run => run.kl_per_hour <= all_pumps[run.pump].kl_per_hour)
+    for _ in 0..60 {
+      for (at, rate, grade) in flows {
+        tanks[at].kl += F64(rate) / 60.0
+        tanks[at].kg += F64(rate) / 60.0 * F64(grades[grade]) / 1_000.0
+      }
+
+      for run in running {
+        pump_in_model(edit tanks, field, all_pumps[run.pump], F64(run.kl_per_hour) / 60.0)
+      }
+    }
+
+    // Seven plants may each round by a litre an hour, and the model doesn't round.
+    expect tanks.all(tank => tank.kl > -0.056 and (not tank.has_received or tank.kl < 8_000.056))
+  }
+
+  spill = tanks.sum(tank => max(tank.kl - 8_000.0, 0.0))
+  expect (F64(schedule.trial.spill()) - spill).abs() < 0.1
+  expect schedule.trial.spill() <= Trial(field.books, field.site, forecast).spill()
+}
