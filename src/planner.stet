@@ -122,5 +122,5 @@ fn at_most(variable_count: Int, variable: Int, most: Kilolitres) -> Limit {
 // What a pond gains for each kilolitre that the pump moves.
 fn net_inflow(pump: Pump, id: PondId) -> F64 {
   if pump.from == id { return -1.0 }
-  F64(pump.deliveries(0).filter(sent => sent.pond_id == id).sum(sent => sent.share)) / 100.0
+  pump.deliveries().filter(sent => sent.pond_id == id).sum(sent => sent.share)
 }

@@ -1,4 +1,3 @@
-import ./books { PondVolume }
 import ./fields { Field }
 import ./forecast { Well }
 import ./site { Recovery }
@@ -148,16 +147,15 @@ fn drawn_field(ponds: [(Tenths, Grade)], works: [Works]) -> Field {
   field
 }
 
-fn pump_in_model(edit tanks: List<Tank>, field: Field, pump: Pump, kl: F64) {
-  edit source = tanks[Int(pump.from)]
-  kg_per_kl = if source.kl < 1e-6 { 0.0 } else { min(source.kg / source.kl, 400.0) }
-  kg = min(kl * kg_per_kl, source.kg)
-  source.kl -= kl
-  source.kg -= kg
+fn Tank.kg_per_kl(self) -> F64 {
+  if @kl < 1e-6 { 0.0 } else { min(@kg / @kl, 400.0) }
+}
+
+fn deliver(edit tanks: List<Tank>, pump: Pump, kl: F64, kg_per_kl: F64) {
+  kg = kl * kg_per_kl
   match pump.route {
     :pond(_, to) => tanks[Int(to)].pour(kl, kg)
-    :outlet(_, id, _) =>
-      expect kg_per_kl * 1_000.0 <= F64(field.site.outlets[id].salinity_limit_mg_l) + 0.001
+    :outlet(_, _, _) => {}
     :plant(_, plant) => {
       recovery = F64(plant.recovery_percent) / 100.0
       clean_kg = kg * recovery * (1.0 - F64(plant.rejection_percent) / 100.0)
@@ -167,11 +165,58 @@ fn pump_in_model(edit tanks: List<Tank>, field: Field, pump: Pump, kl: F64) {
   }
 }
 
+// Everything flows in and mixes before anything flows out. Each pass follows it one pond further.
+fn run_minute(edit tanks: List<Tank>, field: Field, flows: [(Pump, F64)]) {
+  before = copy tanks
+  var strengths = tanks.map(tank => tank.kg_per_kl())
+  for _ in before {
+    tanks = copy before
+    for (pump, kl) in flows { deliver(edit tanks, pump, kl, strengths[Int(pump.from)]) }
+    strengths = tanks.map(tank => tank.kg_per_kl())
+  }
+
+  for (pump, kl) in flows {
+    from = Int(pump.from)
+    tanks[from].kl -= kl
+    tanks[from].kg -= kl * strengths[from]
+    if pump.route is :outlet(_, id, _) {
+      expect strengths[from] * 1_000.0 <= F64(field.site.outlets[id].salinity_limit_mg_l) + 0.001
+    }
+  }
+}
+
 test "no plan overfills a pond or sends salty water to a farm" (
   ponds: [(Tenths, Grade); 5],
   works: [Works; 7],
   flows: [(Place, u8, Grade); 2],
 ) {
+  expect_safe_plan(ponds, works, flows)
+}
+
+test "salt that crosses two ponds in an hour is still counted in later hours" {
+  expect_safe_plan(
+    [(0, 2), (0, 0), (2, 2), (0, 0), (0, 0)],
+    [:farm(0, 2, 178), :pipe(2, 0, 90), :pipe(1, 2, 89)],
+    [(1, 43, 4), (0, 13, 2)],
+  )
+}
+
+test "a pond may be emptied while it's being filled" {
+  expect_safe_plan(
+    [(0, 0), (0, 0), (0, 0), (0, 1), (0, 0)],
+    [
+      :farm(1, 1, 172),
+      :pipe(3, 1, 62),
+      :plant(4, 0.01, 120),
+      :plant(2, 0.01, 66),
+      :farm(1, 1, 79),
+      :pipe(0, 2, 13),
+    ],
+    [(1, 65, 0), (3, 59, 0)],
+  )
+}
+
+fn expect_safe_plan(ponds: [(Tenths, Grade)], works: [Works], flows: [(Place, u8, Grade)]) {
   field = drawn_field(ponds, works)
   wells = flows.map(((at, rate, grade)) => {
     Well { pond_id: PondId(at), kl_per_hour: Kilolitres(rate), salinity_mg_l: grades[grade] }
@@ -184,15 +229,14 @@ test "no plan overfills a pond or sends salty water to a farm" (
   for hour in 0..8 {
     running = schedule.runs.filter(run => run.start_hour <= hour < run.end_hour)
     expect running.all(run => run.kl_per_hour <= all_pumps[run.pump].kl_per_hour)
+    pumped = running.map(run => (copy all_pumps[run.pump], F64(run.kl_per_hour) / 60.0))
     for _ in 0..60 {
       for (at, rate, grade) in flows {
         tanks[at].kl += F64(rate) / 60.0
         tanks[at].kg += F64(rate) / 60.0 * F64(grades[grade]) / 1_000.0
       }
 
-      for run in running {
-        pump_in_model(edit tanks, field, all_pumps[run.pump], F64(run.kl_per_hour) / 60.0)
-      }
+      run_minute(edit tanks, field, pumped)
     }
 
     // Seven plants may each round by a litre an hour, and the model doesn't round.

@@ -1,6 +1,6 @@
 // Pipes and plants, as the planner sees them.
 import ./site { OutletId, PipeId, Plant, PlantId, PondId, Site }
-import ./units { Salinity, Share, Volume, saturation }
+import ./units { Salinity, Volume }
 
 pub type Route = pond(PipeId, PondId) | outlet(PipeId, OutletId, Salinity) | plant(PlantId, Plant)
 
@@ -35,21 +35,23 @@ pub fn Pump.limit(self) -> Salinity? {
   if @route is :outlet(_, _, limit) { limit } else { none }
 }
 
-pub data Delivery { pond_id: PondId, share: Share, salinity: Salinity }
+// A pond's share of what's pumped, and how many times saltier that is than the feed.
+pub data Delivery { pond_id: PondId, share: F64, concentration: F64 }
 
-// The ponds that it fills when it's fed water of this salinity, and the saltiest that each gets.
-pub fn Pump.deliveries(self, feed: Salinity) -> List<Delivery> {
+pub fn Pump.deliveries(self) -> List<Delivery> {
   match @route {
-    :pond(_, pond_id) => [Delivery { pond_id, share: 100, salinity: feed }]
+    :pond(_, pond_id) => [Delivery { pond_id, share: 1.0, concentration: 1.0 }]
     :outlet(_, _, _) => []
     :plant(_, plant) => {
-      passage = 100 - plant.rejection_percent
-      brine_share = 100 - plant.recovery_percent
-      clean = (feed * passage.units).ceil_div(10_000)
-      brine = min((feed * 10_000).ceil_div(brine_share.units), saturation)
+      recovery = F64(plant.recovery_percent) / 100.0
+      passage = F64(100 - plant.rejection_percent) / 100.0
       [
-        Delivery { pond_id: plant.clean_pond_id, share: plant.recovery_percent, salinity: clean },
-        Delivery { pond_id: plant.brine_pond_id, share: brine_share, salinity: brine },
+        Delivery { pond_id: plant.clean_pond_id, share: recovery, concentration: passage },
+        Delivery {
+          pond_id: plant.brine_pond_id,
+          share: 1.0 - recovery,
+          concentration: (1.0 - recovery * passage) / (1.0 - recovery),
+        },
       ]
     }
   }
@@ -57,5 +59,7 @@ pub fn Pump.deliveries(self, feed: Salinity) -> List<Delivery> {
 
 // Whether it would send any of these ponds water above that pond's limit.
 pub fn Pump.would_spoil(self, feed: Salinity, limits: Map<PondId, Salinity>) -> Bool {
-  @deliveries(feed).any(sent => limits.get(sent.pond_id) is some(limit) and sent.salinity > limit)
+  @deliveries().any(sent => {
+    limits.get(sent.pond_id) is some(limit) and F64(feed) * sent.concentration > F64(limit)
+  })
 }

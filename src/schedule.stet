@@ -1,6 +1,7 @@
 // Runs the pumps an hour at a time, as early and as fast as is safe, until each has moved its
 // quota.
 import ./forecast { Forecast, Well }
+import ./mixing { Mixing }
 import ./pumps { Pump }
 import ./site { PondId }
 import ./trial { Trial }
@@ -19,6 +20,7 @@ pub type Schedule {
   pub readonly trial: Trial,
   pub readonly left: List<Water>,  // Of each pump's quota.
   pub readonly runs: List<Run> = [],
+  mixing: Mixing,
   latest_runs: Map<Int, Int> = Map(),  // For each pump, a place in `runs`.
 }
 
@@ -28,7 +30,7 @@ pub fn Schedule.new(
   take quotas: List<Water>,
   forecast: Forecast,
 ) -> Schedule {
-  var schedule = Schedule { trial, left: quotas }
+  var schedule = Schedule { mixing: Mixing(trial), trial, left: quotas }
   for hour in 0..forecast.hours { schedule.run_hour(pumps, forecast.wells, hour) }
   schedule
 }
@@ -42,57 +44,57 @@ pub fn Schedule.cost(self) -> (Kilolitres, Kilolitres) {
   (@trial.spill(), @runs.sum(run => run.volume()))
 }
 
-// On the ground, an hour's pumps run side by side and not in turn. So a pond only releases if
-// nothing that's in it or may reach it during the hour is above the limit.
+// A pond only releases if it stays within the limit all through the hour, so the other flows are
+// settled first.
 fn Schedule.run_hour(edit self, pumps: [Pump], wells: [Well], hour: Int) {
-  var peaks = Peaks {}
   @trial.evaporate_for_an_hour()
-  for pump in pumps { _ = peaks.raise(pump.from, @trial.salinity(pump.from)) }
-
+  @mixing.begin_hour(@trial)
   for well in wells {
     @trial.flow_for_an_hour(well)
-    if well.kl_per_hour > 0 { _ = peaks.raise(well.pond_id, well.salinity_mg_l) }
+    @mixing.add_well(well)
   }
 
-  releasing = @releasing_ponds(pumps, peaks)
-  var running = List<read Pump>()
+  releasing = @releasing_ponds(pumps)
+  var moved = pumps.map(_ => Volume(0))
   for at, pump in pumps {
-    if pump.limit() is not none or @left[at] == 0 { continue }
-    if pump.would_spoil(peaks.of(pump.from), releasing) { continue }
-    if @run_pump(at, pump, hour) { running.push(pump) }
-  }
-
-  peaks.spread(running)
-  for at, pump in pumps {
-    if pump.limit() is some(limit) and peaks.of(pump.from) <= limit {
-      _ = @run_pump(at, pump, hour)
+    if @left[at] == 0 { continue }
+    if pump.limit() is not none {
+      @mixing.add_pump(pump, min(@left[at], pump.kl_per_hour))
+    } else if not pump.would_spoil(@mixing.peak(pump.from), releasing) {
+      moved[at] = @trial.pump(pump, @left[at])
+      if moved[at] > 0 { @mixing.add_pump(pump, moved[at]) }
     }
   }
+
+  @mixing.find_peaks()
+  for at, pump in pumps {
+    peak_salinity = @mixing.peak(pump.from)
+    if pump.limit() is some(limit) and peak_salinity <= limit {
+      moved[at] = @trial.pump(pump, @left[at])
+    }
+
+    kl_per_hour = moved[at]
+    if kl_per_hour == 0 { continue }
+    @left[at] -= kl_per_hour
+    @add_run(Run { pump: at, start_hour: hour, end_hour: hour + 1, kl_per_hour, peak_salinity })
+  }
+
+  @mixing.end_hour(@trial)
 }
 
 // The ponds that have water to release, each with its strictest limit. Saltier water waits for
 // them.
-fn Schedule.releasing_ponds(self, pumps: [Pump], peaks: Peaks) -> Map<PondId, Salinity> {
+fn Schedule.releasing_ponds(self, pumps: [Pump]) -> Map<PondId, Salinity> {
   var limits = Map<PondId, Salinity>()
   for at, pump in pumps {
     limit = pump.limit() else continue
-    if @left[at] > 0 and @trial.books.stock(pump.from).water > 0 and peaks.of(pump.from) <= limit {
+    has_water = @trial.books.stock(pump.from).water > 0
+    if @left[at] > 0 and has_water and @mixing.peak(pump.from) <= limit {
       limits[pump.from] = min(limits.get(pump.from) else limit, limit)
     }
   }
 
   limits
-}
-
-// Returns whether it moved anything.
-fn Schedule.run_pump(edit self, at: Int, pump: Pump, hour: Int) -> Bool {
-  peak_salinity = @trial.salinity(pump.from)
-  kl_per_hour = @trial.pump(pump, @left[at])
-  if kl_per_hour == 0 { return false }
-
-  @left[at] -= kl_per_hour
-  @add_run(Run { pump: at, start_hour: hour, end_hour: hour + 1, kl_per_hour, peak_salinity })
-  true
 }
 
 fn Schedule.add_run(edit self, run: Run) {
@@ -107,31 +109,4 @@ fn Schedule.add_run(edit self, run: Run) {
 
   @latest_runs[run.pump] = @runs.size
   @runs.push(run)
-}
-
-// The saltiest water that's in each pond, or flows into it, during one hour.
-type Peaks { by_pond: Map<PondId, Salinity> = Map() }
-
-fn Peaks.of(self, id: PondId) -> Salinity { @by_pond.get(id) else 0 }
-
-// Returns whether that's a new peak.
-fn Peaks.raise(edit self, id: PondId, salinity: Salinity) -> Bool {
-  if salinity <= @of(id) { return false }
-  @by_pond[id] = salinity
-  true
-}
-
-// Follows each peak along every chain of running pumps. None is longer than the list, unless it
-// goes round in a circle.
-fn Peaks.spread(edit self, running: [read Pump]) {
-  for _ in running {
-    var has_risen = false
-    for pump in running {
-      for delivery in pump.deliveries(@of(pump.from)) {
-        if @raise(delivery.pond_id, delivery.salinity) { has_risen = true }
-      }
-    }
-
-    if not has_risen { return }
-  }
 }

@@ -33,16 +33,16 @@ test "brine waits until a pond has finished its release" {
   expect runs(field, [2, 300]) == ["1: 0-3 at 100", "0: 3-5 at 1"]
 }
 
-test "a pond doesn't release while brine is on its way through another" {
+test "a pond doesn't release once brine may have reached it through another" {
   var field = Field {}
   (brine, between, clean) = (field.pond(10, 50_000), field.pond(10, 0), field.pond(10, 0))
   field.pipe(between, clean, 10)
   field.pipe(brine, between, 10)
   field.farm(clean, 1_000, 10)
-  expect runs(field, [10, 10, 10]) == ["0: 0-1 at 10", "1: 0-1 at 10", "2: 1-2 at 10"]
+  expect runs(field, [10, 10, 10]) == ["0: 0-1 at 10", "1: 0-1 at 10"]
 }
 
-test "a pond doesn't release while water is on its way across a salt crust" {
+test "fresh water that crosses a salt crust is no longer fresh" {
   var field = Field {}
   (fresh, crusted, clean) = (field.pond(10, 0), field.pond(10, 50_000), field.pond(5_000, 0))
   field.books.apply(:level(PondVolume { pond_id: crusted, volume_kl: 0 }))
@@ -52,10 +52,12 @@ test "a pond doesn't release while water is on its way across a salt crust" {
   expect runs(field, [10, 10, 10]) == ["0: 0-1 at 10", "2: 0-1 at 10", "1: 1-2 at 10"]
 }
 
-test "a pond doesn't release while a salty well flows into it" {
+// Its salinity is 2,000 * (1 - exp(-hours / 10)), which is 1,000 after 6.93 hours.
+test "a release stops before a salty well takes the pond over the limit" {
   var field = Field {}
-  pond_id = field.pond(5_000, 0)
+  pond_id = field.pond(1_000, 0)
   field.farm(pond_id, 1_000, 100)
-  expect runs(field, [100], [Well { pond_id, kl_per_hour: 1, salinity_mg_l: 1_001 }]).is_empty()
-  expect runs(field, [100], [Well { pond_id, kl_per_hour: 1, salinity_mg_l: 1_000 }]).size == 1
+  well = Well { pond_id, kl_per_hour: 100, salinity_mg_l: 2_000 }
+  expect runs(field, [2_400], [well]) == ["0: 0-6 at 100"]
+  expect runs(field, [2_400], [Well { ..well, salinity_mg_l: 1_000 }]) == ["0: 0-24 at 100"]
 }
