@@ -4,6 +4,7 @@ import json
 import keys { FakeKeys }
 import sql
 import tasks
+import server/access_test { Customer }
 import server/db { Schema }
 import server/scenarios {
   Reply, TestClient, anonymous, as_user, becomes_true, day, kill, start, wait,
@@ -335,4 +336,87 @@ test "a record that's sent again with its key is counted once, whatever fails" {
     expect becomes_true(2m, () => post_record(keyed, 1, well_water).end is :status(201))
     expect ann.get("/balance").json_at("wells") == load(1_000, 4_000)
   })
+}
+
+// ## Plans
+
+const nearly_full: Str = `"kind":"opening","pond_id":1,"level_m":0.95,"salinity_mg_l":4000`
+const storm: Str = `{"rain_mm":100,"hours":24}`
+
+test "a plan that's carried out leaves room for the storm" {
+  with_field(ann => {
+    record(ann, 1, nearly_full)
+    record(ann, 1, `"kind":"opening","pond_id":2,"level_m":0.9,"salinity_mg_l":80`)
+    plan = add_person("eve", "environmental").post("/plan", storm)
+    expect plan.json_at("leaves_room") == "true" and plan.int_at("runs.size") == 2
+    expect plan.json_at("ponds.0.room_without_plan_kl") == "-500.000"
+    expect plan.json_at("runs.0")
+      == `{"name":"To the farm","pipe_id":1,"start_hour":0,"end_hour":4,`
+        + `"kl_per_hour":100.000,"volume_kl":400.000,"salinity_mg_l":80}`
+    expect plan.json_at("runs.1")
+      == `{"name":"Osmosis","plant_id":1,"start_hour":1,"end_hour":6,`
+        + `"kl_per_hour":100.000,"volume_kl":500.000,"salinity_mg_l":4000}`
+
+    record(ann, 2, `"kind":"release","pond_id":2,"outlet_id":1,"volume_kl":400`)
+    record(ann, 2, `"kind":"treatment","plant_id":1,"feed_kl":500,"clean_kl":400`)
+    for id in 1..=3 {
+      record(ann, 3, `"kind":"rain","rain_mm":100,"pond_id":` + "{id}")
+    }
+
+    balance = ann.get("/balance")
+    expect [0, 1, 2].map(at => balance.json_at("ponds.{at}.room_kl"))
+      == ["0.000", "0.000", "8900.000"]
+  })
+}
+
+test "a salty sample stops a planned release" {
+  with_field(ann => {
+    record(ann, 1, `"kind":"opening","pond_id":2,"level_m":0.95,"salinity_mg_l":80`)
+    expect ann.post("/plan", storm).int_at("runs.size") == 1
+    record(ann, 2, `"kind":"sample","pond_id":2,"salinity_mg_l":1001`)
+    plan = ann.post("/plan", storm)
+    expect plan.int_at("runs.size") == 0 and plan.json_at("leaves_room") == "false"
+    expect plan.json_at("spill_kl") == "500.000"
+  })
+}
+
+fn with_wells(pond_id: Int, count: Int) -> Text {
+  well = `{"kl_per_hour":100000,"salinity_mg_l":400000,"pond_id":` + "{pond_id}}"
+  `{"rain_mm":5000,"hours":336,"wells":[` + List.filled(count, well).join(",") + "]}"
+}
+
+test "a forecast's wells have to fit the site and the books" {
+  with_field(ann => {
+    expect ann.post("/plan", with_wells(9, 1)).text_at("code") == "no_such_pond"
+    expect ann.post("/plan", with_wells(1, 74)).status() == 200
+    expect ann.post("/plan", with_wells(1, 75)).text_at("code") == "too_large"
+  })
+}
+
+// ## Roles
+
+fn set_up_team(name: Str) -> Customer {
+  (operator, viewer) = (add_person(name, "operator"), add_person("{name} two", "environmental"))
+  for on_day in 1..=3 { record(operator, on_day, well_water) }
+  pipe = `{"name":"NAME","pond_id":1,"outlet_id":1,"kl_per_hour":1}`.replace("NAME", name)
+  pond = pond_body(name).replace("}]", `},{"level_m":2,"volume_kl":30000}]`)
+  for (path, body) in [("/pipes", pipe), ("/ponds", pond)] {
+    _ = admin().put("{path}/{admin().post(path, body).int_at("id")}", body)
+  }
+
+  _ = operator.post("/plan", storm)
+  _ = operator.get("/records?after={operator.get("/records?limit=1").text_at("next")}")
+  Customer {
+    people: [operator, viewer],
+    staff: [admin()],
+    staff_only: ["/accounts/*", "/ponds/*", "/outlets/*", "/pipes/*", "/plants/*"],
+    refused: [(viewer, "POST /records/*")],
+  }
+}
+
+fn with_built_field(scene: fn()) { with_field(_ => scene()) }
+
+test "each route refuses strangers and lower roles" {
+  set_time_limit(5m)
+  access_test.run(with_built_field, set_up_team, [:shared("/*")])
 }
