@@ -239,6 +239,12 @@ pub fn Books.release(edit self, pumped: Release) {
 
 // An event has already happened, so none is refused, even if it overfills a pond.
 pub fn Books.apply(edit self, event: Event) {
+  // Salt comes in just as the events say, and in no other way.
+  claim @opening.salt.units - (old @opening).salt.units
+    == if event is :opening(held) { held.volume_kl.units * held.salinity_mg_l } else { 0 }
+  claim @wells.salt.units - (old @wells).salt.units
+    == if event is :inflow(flow) { flow.volume_kl.units * flow.salinity_mg_l } else { 0 }
+
   match event {
     :opening(held) => {
       parcel = Parcel { water: held.volume_kl, salt: salt_in(held.volume_kl, held.salinity_mg_l) }

@@ -399,8 +399,9 @@ fn set_up_team(name: Str) -> Customer {
   (operator, viewer) = (add_person(name, "operator"), add_person("{name} two", "environmental"))
   for on_day in 1..=3 { record(operator, on_day, well_water) }
   pipe = `{"name":"NAME","pond_id":1,"outlet_id":1,"kl_per_hour":1}`.replace("NAME", name)
+  other_pipe = pipe.replace("outlet_id\":1", "to_pond_id\":2").replace(name, "{name} two")
   pond = pond_body(name).replace("}]", `},{"level_m":2,"volume_kl":30000}]`)
-  for (path, body) in [("/pipes", pipe), ("/ponds", pond)] {
+  for (path, body) in [("/pipes", pipe), ("/pipes", other_pipe), ("/ponds", pond)] {
     _ = admin().put("{path}/{admin().post(path, body).int_at("id")}", body)
   }
 

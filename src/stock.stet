@@ -27,7 +27,11 @@ pub fn Stock.new() -> Stock { Stock {} }
 
 pub fn Stock.load(self) -> Load { Load { water: @water, salt: @salt } }
 
-pub fn Stock.dissolved(self) -> Salt { min(@salt, salt_in(@water, saturation)) }
+pub fn Stock.dissolved(self) -> Salt {
+  claim result.units == min(@salt.units, @water.units * saturation)
+
+  if @salt.units / saturation < @water.units { @salt } else { salt_in(@water, saturation) }
+}
 
 // Rounded up, so that water just above a limit doesn't seem to meet it. A dry pond has none.
 pub fn Stock.salinity(self) -> Salinity? {
