@@ -27,12 +27,15 @@ pub data Record is Row {
   filing: Filing,
 }
 
-// Orders the events of one moment. A level has seen that moment's flows, and a sample is of the
-// water that the level found.
-table stage(event: Event) -> Int {
-  :level(_)  => 1
-  :sample(_) => 2
-  else       => 0
+// Orders the events of one moment. Water arrives before it's pumped on, a level has seen both, and
+// a sample is of the water that the level found.
+fn stage(event: Event) -> Int {
+  match event {
+    :opening(_) | :inflow(_) | :rain(_) | :daily_evaporation(_) => 0
+    :transfer(_) | :treatment(_) | :release(_) => 1
+    :level(_) => 2
+    :sample(_) => 3
+  }
 }
 
 // Goes by the database's clock, so that every copy of the server agrees on what's in the past.

@@ -230,6 +230,14 @@ test "a month's salt is all accounted for, in whichever order it's entered" {
   })
 }
 
+test "water arrives before it's pumped on at the same moment" {
+  with_field(ann => {
+    record(ann, 1, `"kind":"transfer","pond_id":1,"to_pond_id":3,"volume_kl":500`)
+    record(ann, 1, well_water)
+    expect ann.get("/losses").int_at("ponds.size") == 0
+  })
+}
+
 test "a loss is in the period in which it was found, until its reading is voided" {
   with_field(ann => {
     for (on_day, fields) in month { record(ann, on_day, fields) }
