@@ -47,6 +47,16 @@ test "evaporation doesn't depend on how time is divided" (daily: Volume, waits: 
   expect stepped.stock(feed).water == at_once.stock(feed).water
 }
 
+test "any events that are in range can be counted and saved" (events: List<(Event, u32)>) {
+  var books = Books()
+  for (event, seconds) in events {
+    books.advance(books.at + Duration.from_seconds(seconds))
+    books.apply(event)
+    books.check_range() catch error.Error { status: 422, .. } { return }
+    expect json.encode(json.decode<Books>(json.encode(books))) == json.encode(books)
+  }
+}
+
 // ## A model
 // It follows concentrations in floats, as an engineer's spreadsheet would.
 

@@ -1,6 +1,8 @@
+import ./books { PondVolume }
 import ./fields { Field }
 import ./forecast { Well }
 import ./site { Recovery }
+import ./units { Rainfall, Volume }
 
 // 1,000 kL of rain falls in each pond, so one that holds over 9,000 kL would spill.
 const storm = Forecast { rain_mm: 100, hours: 24 }
@@ -103,6 +105,27 @@ test "rounding at the plant leaves no spill" (recovery: Recovery) {
   field.pipe(brine, spare, 100)
   field.farm(clean, 1_000, 100)
   expect planned(field).trial.spill() == 0
+}
+
+test "a field of any proportions gets a plan" (
+  ponds: [(Volume, Salinity, Volume); 5],
+  works: List<(Place, Volume, Volume, Recovery, Salinity)>,
+  rain_mm: Rainfall,
+) {
+  var field = Field {}
+  for (volume, salinity, daily_kl) in ponds {
+    pond_id = field.pond(volume, salinity)
+    field.books.apply(:daily_evaporation(PondVolume { pond_id, volume_kl: daily_kl }))
+  }
+
+  for (at, plant_rate, pipe_rate, recovery, limit) in works {
+    field.plant(PondId(at), PondId((at + 1) % 5), PondId((at + 2) % 5), plant_rate, recovery)
+    field.pipe(PondId(at), PondId((at + 3) % 5), pipe_rate)
+    field.farm(PondId(at), limit, pipe_rate)
+  }
+
+  forecast = Forecast { rain_mm, hours: 4 }
+  expect planned(field, forecast).trial.spill() <= Trial(field.books, field.site, forecast).spill()
 }
 
 // ## Any field

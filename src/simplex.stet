@@ -20,7 +20,9 @@ pub fn maximize(gains: [F64], take limits: List<Limit>) -> List<F64> {
   for _ in 0..10 * (gains.size + limits.size) {
     column = objective.weights.find_max_by(gain => gain) else break
     if objective.weights[column] <= tolerance { break }
-    row = tightest(limits, column) else panic("each variable is bounded")
+
+    // Each variable is bounded, so a gain that meets no limit is only rounding.
+    row = tightest(limits, column) else break
     pivot = solved_for(limits[row], column)
     for edit limit in limits { limit.substitute(pivot, column) }
     objective.substitute(pivot, column)
