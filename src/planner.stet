@@ -39,19 +39,25 @@ pub fn plan(start: Trial, pumps: [Pump], forecast: Forecast) -> Schedule {
   best
 }
 
+// The ponds whose water could be released, each with its strictest limit.
+fn fit_for_release(start: Trial, pumps: [Pump]) -> Map<PondId, Salinity> {
+  var limits = Map<PondId, Salinity>()
+  for pump in pumps {
+    if pump.limit() is some(limit) and pump.kl_per_hour > 0 and not is_too_salty(start, pump) {
+      limits[pump.from] = min(limits.get(pump.from) else limit, limit)
+    }
+  }
+
+  limits
+}
+
 fn first_ceilings(
   start: Trial,
   pumps: [Pump],
   forecast: Forecast,
   approach: Approach,
 ) -> List<Water> {
-  var fit_ponds = Map<PondId, Salinity>()
-  for pump in pumps {
-    if pump.limit() is some(limit) and pump.kl_per_hour > 0 and not is_too_salty(start, pump) {
-      fit_ponds[pump.from] = min(fit_ponds.get(pump.from) else limit, limit)
-    }
-  }
-
+  fit_ponds = fit_for_release(start, pumps)
   var ceilings = List<Water>()
   for pump in pumps {
     is_shut = approach.keeps_ponds_fit
@@ -76,8 +82,9 @@ fn lower_ceilings(edit ceilings: List<Water>, pumps: [Pump], quotas: [Water], le
   }
 }
 
-// Saving a kilolitre from spilling gains 1. These are small enough to be tie-breakers: save the
-// saltiest water first, and pump no more than is needed.
+// Saving a kilolitre from spilling gains 1. These are small enough to be tie-breakers: keep ponds
+// fit for release, save the saltiest water first, and pump no more than is needed.
+const cost_of_spoiling = 0.02
 const gain_for_brine = 0.01
 const cost_of_pumping = 0.000_001
 
@@ -90,7 +97,9 @@ fn share_out(
   spare: Kilolitres,
 ) -> List<Water> {
   overfull = start.pond_ids().filter(id => start.room(id) < spare)
-  gains = pumps.map(_ => -cost_of_pumping)
+  fit_ponds = fit_for_release(start, pumps)
+  spoiling = pumps.map(pump => pump.would_spoil(start.salinity(pump.from), fit_ponds))
+  gains = spoiling.map(spoils => if spoils { -cost_of_spoiling } else { -cost_of_pumping })
     + overfull.map(id => 1.0 + gain_for_brine * F64(start.salinity(id)) / F64(saturation))
 
   var limits = List<Limit>()

@@ -74,6 +74,18 @@ test "as a last resort, clean water is released and brine takes its place" {
   expect outcome(field) == "500 500 0"
 }
 
+test "a clean pond isn't spoiled to save pumping, even if another pond has to spill" {
+  var field = Field {}
+  (brine, clean) = (field.pond(9_500, 90_000), field.pond(1_000, 100))
+  (between, spare) = (field.pond(9_000, 90_000), field.pond(0, 0))
+  _ = field.pond(9_100, 0)
+  field.pipe(brine, clean, 100)
+  field.pipe(brine, between, 100)
+  field.pipe(between, spare, 100)
+  field.farm(clean, 1_000, 100)
+  expect outcome(field) == "0 500 500 0 100"
+}
+
 test "brine is shown as spilling, and isn't sent to the farm" {
   var field = Field {}
   brine = field.pond(9_500, 1_001)
