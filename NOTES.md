@@ -4,6 +4,7 @@
 - **Where does evaporation come from?** SPEC.md doesn't list it among what operators record. Here an operator sets a rate for each pond, which runs until the next one is set.
 - **Does a low level mean that salt has left?** It could be a leak, or more evaporation than the rate allows for. Here only the water is shown as lost, and the salt stays on the books until a sample shows that it's gone.
 - **What if no safe plan makes enough room?** Here the plan does what it safely can, and says how much each pond would still spill.
+- **May a plan put brine in a pond of irrigation water?** Here it may, if a pipe leads there, as a last resort against a spill.
 
 ## Rules that must always hold
 1. Evaporation removes water and never removes salt.
@@ -12,3 +13,29 @@
 4. No planned transfer sends water above the salinity limit to irrigation.
 5. A laboratory result that arrives late gives the same books as if it had been entered on time.
 6. A record that was accepted is never lost, changed or counted twice. A wrong one is voided, and stays on file.
+
+## Other rules
+### Records
+- One service is one field, and everyone who is signed in sees all of it.
+- A record says what happened, so it's accepted even if it overfills a pond, breaks an outlet's limit or uses no known pipe. An overfull pond shows negative room. A spill is recorded as a release, to an outlet that has no pipe.
+- A record is refused if its time isn't between 1970 and now, its level is above the storage table, or it's a pond's second opening.
+- At one moment, openings, inflows and rain come first, then pumping, then levels, then samples. Other ties go by the order of entry.
+- A record is turned into volumes by the site as it stands when it's entered. Changing a pond or a plant later doesn't alter it.
+- A period includes `from` and leaves out `to`.
+
+### The books
+- A pond is well mixed. Rain brings no salt. Evaporation is from the whole surface, whatever the level.
+- Salinity is total dissolved solids, shown rounded up. Salt beyond 400,000 mg/L is a solid, which pumping and samples leave alone, and which dissolves again when water comes.
+- A level sets a pond's water, and a sample sets its dissolved salt. The differences are unexplained. So is pumping more than the books hold.
+- Unexplained extra water is as salty as the pond, except where it makes up for water that went missing since the last sample.
+- If it turns up in a dry pond, its salinity is unknown. That pond, and each one that it's pumped to, shows `needs_sample` until it's sampled, and plans treat it as saturated.
+
+### Plans
+- A plan starts now, and isn't saved. It looks for the least spill, spares the saltiest ponds first where it has a choice, and pumps nothing if there's room already.
+- It doesn't count on evaporation for room, but does count it toward salinity. No pump runs once the rain begins.
+- Nothing is pumped into a pond until it has room for the rain and for all of the wells' water that's still to come.
+- Water exactly at an outlet's limit may be released.
+
+### Sizes
+- A field has up to 200 ponds, 200 outlets, 500 pipes and 50 plants. A forecast has up to 336 hours, 5,000 mm and 500 wells.
+- A volume is at most 100,000,000 kL, and an area 2,000 hectares. A record that would take the books past 10,000 GL or a billion tonnes is refused.

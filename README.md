@@ -1,3 +1,85 @@
 # Salt Through the Ponds
 
-An HTTP service on Postgres that traces water and salt through a gas field's ponds and treatment plant, and plans pumping that leaves room for a storm.
+An HTTP service on Postgres that traces water and salt separately through a gas field's ponds and treatment plants. Operators record pumping, rain, levels and samples, however late. Environmental staff see where the salt lies, what can't be explained, and an hour-by-hour pumping plan for a rain forecast.
+
+## Running it
+
+It needs an empty database on Postgres 14 or later. It listens on HOST and PORT, which are 127.0.0.1 and 8080 unless you set them.
+
+    stet build
+    export ADMIN_TOKEN=$(openssl rand -hex 16)
+    DATABASE_URL=postgres://salt@127.0.0.1/salt tmp/main &
+
+This sets up a small field, finds a leak, and plans for 300 mm of rain in two days:
+
+```sh
+api() { curl -s "127.0.0.1:${PORT:-8080}$1" -H "Authorization: Bearer $ADMIN_TOKEN" ${2:+--json} ${2:+"$2"}; echo; }
+
+for name in Feed Clean Brine; do
+  api /ponds '{"name": "'$name'", "surface_m2": 10000, "catchment_m2": 12000,
+    "storage": [{"level_m": 1, "volume_kl": 8000}, {"level_m": 4, "volume_kl": 38000}]}'
+done
+api /outlets '{"name": "Farm", "salinity_limit_mg_l": 650}'
+api /pipes '{"name": "To the farm", "pond_id": 2, "outlet_id": 1, "kl_per_hour": 150}'
+api /plants '{"name": "Osmosis", "feed_pond_id": 1, "clean_pond_id": 2, "brine_pond_id": 3,
+  "kl_per_hour": 200, "recovery_percent": 80, "rejection_percent": 98}'
+
+api /records '{"kind": "opening", "pond_id": 2, "level_m": 3.5, "salinity_mg_l": 90}'
+api /records '{"kind": "inflow", "pond_id": 1, "volume_kl": 38000, "salinity_mg_l": 4500}'
+api /records '{"kind": "treatment", "plant_id": 1, "feed_kl": 1000, "clean_kl": 800}'
+api /records '{"kind": "level", "pond_id": 1, "level_m": 3.88}'
+api /records '{"kind": "sample", "pond_id": 1, "salinity_mg_l": 4500}'
+
+api /balance
+api /losses    # Feed has lost 200 kL, and 900 kg of salt.
+api /plan '{"rain_mm": 300, "hours": 48, "wells": [{"pond_id": 1, "kl_per_hour": 50, "salinity_mg_l": 4500}]}'
+```
+
+## Routes
+
+Every route but `GET /healthz` needs a bearer token. The roles are `environmental`, `operator` and `admin`, and each may do all that those before it may.
+
+| Role | Route | |
+|-|-|-|
+| environmental | `GET /balance?at=` | Where the water and salt lie, now or at a past time. Opening + wells + rain = held + released + unexplained + evaporated. |
+| | `GET /losses?from=&to=` | Each pond's net unexplained loss, most salt first. A gain is negative. |
+| | `GET /records?pond_id=&from=&to=&limit=&after=` | The records in order, with what each did to its ponds. Pass a page's `next` as `after`. |
+| | `POST /plan` | The pumps' `runs` for `rain_mm` that falls in `hours`, with optional `wells`. If `leaves_room` is false, the ponds with a negative `room_kl` would still spill. |
+| | `GET /site` | The ponds, outlets, pipes and plants. |
+| operator | `POST /records` | Adds a record. Send an `idempotency-key` header, so that a retry isn't counted twice. |
+| | `POST /records/:id/void` | Takes a record out of the books, given a `reason`. |
+| admin | `POST /ponds`, `/outlets`, `/pipes`, `/plants` | Adds one, as above. A pipe has either `to_pond_id` or `outlet_id`. |
+| | `PUT /ponds/:id`, and so on | Replaces one. A rate of 0 takes a pipe or a plant out of plans. |
+| | `POST /accounts`, `POST /accounts/:id/token` | Adds an account, given a `name` and a `role`. A new token ends its last one. |
+
+A record has a `kind`, an optional `note`, and an RFC 3339 time `at`, which is now if it's left out.
+
+| Kind | Fields |
+|-|-|
+| `opening`: what a pond held when its records began | `pond_id`, `level_m`, `salinity_mg_l` |
+| `inflow`: from the wells | `pond_id`, `volume_kl`, `salinity_mg_l` |
+| `rain` | `pond_id`, `rain_mm` |
+| `evaporation`: the rate from then on, which starts at 0 | `pond_id`, `mm_per_day` |
+| `transfer` | `pond_id`, `to_pond_id`, `volume_kl` |
+| `treatment` | `plant_id`, `feed_kl`, `clean_kl` |
+| `release` | `pond_id`, `outlet_id`, `volume_kl` |
+| `level` | `pond_id`, `level_m` |
+| `sample` | `pond_id`, `salinity_mg_l` |
+
+## How sure it is
+
+**Proved,** for every input:
+- Evaporation never changes a pond's salt, and never adds water.
+- After any event, the salt that came in equals the salt in the ponds, plus what was released, plus what's unexplained, to the milligram. Water balances to the litre, counting what evaporated.
+- The step that plans one pump's hour never takes more than the pond holds or the pump can move, and never adds more to a pond than its room. That room leaves space for the forecast's rain and wells.
+- That step never sends an outlet water that the books have above the limit that it's given.
+
+**Only tested:**
+- That the right amount of salt goes to each pond, against a separate model and a month worked by hand.
+- Saving and replaying records, including late ones, voids, retries, crashes and operators who work at once. So are the replies, and who may call what.
+- Giving that step each pond's room and each outlet's limit, and joining its hours into a plan. Plans for random fields are run on a separate model, with all pumps going at once, and mustn't overfill a pond or break a limit.
+- That a plan makes enough room where it can. The search may miss a plan that exists.
+
+**Checked as it runs:** the database refuses to delete a record, or to change one except by voiding it.
+
+A late record takes longer the more records follow it, and others wait for it. With 200 ponds that's about 2 s for 100,000, and one that takes over 30 s is rolled back.
