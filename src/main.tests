@@ -280,6 +280,96 @@ test "each record shows the salt that it moved, and the loss that it found" {
   })
 }
 
+// ## Openings
+
+// Ponds 1 and 2 are a hectare each, and full at 4 m and 40,000 kL.
+fn with_deep_ponds(scene: fn()) {
+  with_server(() => {
+    for name in ["A", "B"] {
+      build("/ponds", pond_body(name).replace(`1,"volume_kl":10000`, `4,"volume_kl":40000`))
+    }
+
+    scene()
+  })
+}
+
+fn in_2026(month_and_day: Str) -> Text { "2026-{month_and_day}T00:00:00Z" }
+
+// Adds a record of pond 1.
+fn enter(month_and_day: Str, fields: Str) -> Reply {
+  reply = admin().post("/records", "\{\"at\":\"{in_2026(month_and_day)}\",\"pond_id\":1,{fields}}")
+  expect reply.status() == 201
+  reply
+}
+
+fn held(balance: Reply, index: Int) -> Text {
+  (water, salt) =
+    (balance.json_at("ponds.{index}.water_kl"), balance.json_at("ponds.{index}.salt_kg"))
+  "\{\"water_kl\":{water},\"salt_kg\":{salt}}"
+}
+
+const metre_deep: Str = `"kind":"opening","level_m":1,"salinity_mg_l":4000`
+
+test "rain from before an opening doesn't dilute the pond for a plan" {
+  with_deep_ponds(() => {
+    build("/outlets", `{"name":"Farm","salinity_limit_mg_l":650}`)
+    build("/pipes", `{"name":"To the farm","pond_id":1,"outlet_id":1,"kl_per_hour":150}`)
+    _ = enter("12-02", `"kind":"opening","level_m":3.8,"salinity_mg_l":660`)
+    _ = enter("12-01", `"kind":"rain","rain_mm":100`)
+    balance = admin().get("/balance")
+    expect held(balance, 0) == load(38_000, 25_080)
+    expect balance.int_at("ponds.0.salinity_mg_l") == 660
+    expect balance.json_at("opening") == load(37_000, 25_080)
+    expect balance.json_at("rain_kl") == "1000.000"
+    expect balance.json_at("unexplained") == load(0, 0)
+
+    plan = admin().post("/plan", `{"rain_mm":300,"hours":48}`)
+    expect plan.int_at("runs.size") == 0 and plan.json_at("spill_kl") == "1000.000"
+  })
+}
+
+test "an opening can find less water and more salt than the books, until it's voided" {
+  with_deep_ponds(() => {
+    _ = enter("12-01", `"kind":"inflow","volume_kl":12000,"salinity_mg_l":3000`)
+    opened = enter("12-02", metre_deep)
+    expect opened.json_at("effects.0.moved") == load(0, 4_000)
+    expect opened.json_at("effects.0.unexplained") == load(2_000, 0)
+    expect admin().get("/records").json_at("items.1.effects") == opened.json_at("effects")
+
+    balance = admin().get("/balance")
+    expect held(balance, 0) == load(10_000, 40_000)
+    expect balance.json_at("opening") == load(0, 4_000)
+    expect balance.json_at("unexplained") == load(2_000, 0)
+    expect admin().get("/losses?from={in_2026("12-02")}").json_at("total") == load(2_000, 0)
+    expect admin().get("/losses?to={in_2026("12-02")}").int_at("ponds.size") == 0
+
+    expect admin().post("/records/2/void", `{"reason":"Wrong pond"}`).status() == 204
+    voided = admin().get("/balance")
+    expect held(voided, 0) == load(12_000, 36_000) and voided.json_at("unexplained") == load(0, 0)
+  })
+}
+
+test "an inflow at an opening's moment adds to it, though it was entered first" {
+  with_deep_ponds(() => {
+    _ = enter("12-02", `"kind":"inflow","volume_kl":2000,"salinity_mg_l":1000`)
+    _ = enter("12-02", metre_deep)
+    balance = admin().get("/balance")
+    expect held(balance, 0) == load(12_000, 42_000)
+    expect balance.json_at("opening") == load(10_000, 40_000)
+  })
+}
+
+test "an opening settles its own pond, and not one that it was pumped to before" {
+  with_deep_ponds(() => {
+    _ = enter("12-01", `"kind":"transfer","to_pond_id":2,"volume_kl":500`)
+    _ = enter("12-02", metre_deep)
+    balance = admin().get("/balance")
+    expect held(balance, 0) == load(10_000, 40_000) and held(balance, 1) == load(500, 0)
+    expect balance.json_at("ponds.0.unexplained") == load(-500, 0)
+    expect [0, 1].map(at => balance.json_at("ponds.{at}.needs_sample")) == ["false", "true"]
+  })
+}
+
 // ## Checkpoints
 
 fn run_sql(statement: sql.Statement) {
