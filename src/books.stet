@@ -245,6 +245,13 @@ pub fn Books.apply(edit self, event: Event) {
   claim @wells.salt.units - (old @wells).salt.units
     == if event is :inflow(flow) { flow.volume_kl.units * flow.salinity_mg_l } else { 0 }
 
+  // Straight after its opening, a pond holds just what that says, whatever came before.
+  claim if event is :opening(held) {
+    @stock(held.pond_id).water == held.volume_kl
+      and @stock(held.pond_id).salt.units == held.volume_kl.units * held.salinity_mg_l
+      and not @stock(held.pond_id).needs_sample
+  }
+
   match event {
     :opening(held) => {
       parcel = Parcel { water: held.volume_kl, salt: salt_in(held.volume_kl, held.salinity_mg_l) }

@@ -370,6 +370,34 @@ test "an opening settles its own pond, and not one that it was pumped to before"
   })
 }
 
+// Each kind of record but an opening, all with a part in the feed pond.
+const at_the_feed_pond: List<Text> = [
+  `"kind":"inflow","pond_id":1,"volume_kl":1000,"salinity_mg_l":9000`,
+  `"kind":"rain","pond_id":1,"rain_mm":16`,
+  `"kind":"evaporation","pond_id":1,"mm_per_day":10`,
+  `"kind":"transfer","pond_id":3,"to_pond_id":1,"volume_kl":340`,
+  `"kind":"treatment","plant_id":1,"feed_kl":250,"clean_kl":200`,
+  `"kind":"release","pond_id":1,"outlet_id":1,"volume_kl":100`,
+  `"kind":"level","pond_id":1,"level_m":0.9`,
+  `"kind":"sample","pond_id":1,"salinity_mg_l":1400`,
+]
+
+test "an opening counts after every earlier record, and before every other of its moment" {
+  entered_after = each(0, 2 * at_the_feed_pond.size)
+  var entries = at_the_feed_pond.flat_map(fields => [(1, fields), (2, fields)])
+  entries.insert(
+    entered_after,
+    (2, `"kind":"opening","pond_id":1,"level_m":0.4,"salinity_mg_l":4000`),
+  )
+  with_field(ann => {
+    for (on_day, fields) in entries { record(ann, on_day, fields) }
+    listed = ann.get("/records?from={february(2)}")
+    expect listed.text_at("items.0.kind") == "opening"
+    expect listed.json_at("items.0.effects.0.held") == load(4_000, 16_000)
+    expect listed.json_at("items.1.effects.0.held") == load(5_000, 25_000)
+  })
+}
+
 // ## Checkpoints
 
 fn run_sql(statement: sql.Statement) {
