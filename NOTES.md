@@ -13,22 +13,24 @@
 4. No planned transfer sends water above the salinity limit to irrigation.
 5. A laboratory result that arrives late gives the same books as if it had been entered on time.
 6. A record that was accepted is never lost, changed or counted twice. A wrong one is voided, and stays on file.
+7. Straight after its opening, a pond holds just what the opening says, and doesn't need a sample.
 
 ## Other rules
 ### Records
 - One service is one field, and everyone who is signed in sees all of it.
 - A record says what happened, so it's accepted even if it overfills a pond, breaks an outlet's limit or uses no known pipe. An overfull pond shows negative room. A spill is recorded as a release, to an outlet that has no pipe.
 - A record is refused if its time isn't between 1970 and now, its level is above the storage table, or it's a pond's second opening.
-- At one moment, openings, inflows and rain come first, then pumping, then levels, then samples. Other ties go by the order of entry.
+- At one moment, openings come first, then inflows and rain, then pumping, then levels, then samples. Other ties go by the order of entry.
 - A record is turned into volumes by the site as it stands when it's entered. Changing a pond or a plant later doesn't alter it.
 - A period includes `from` and leaves out `to`.
 
 ### The books
 - A pond is well mixed. Rain brings no salt. Evaporation is from the whole surface, whatever the level.
 - Salinity is total dissolved solids, shown rounded up. Salt beyond 400,000 mg/L is a solid, which pumping and samples leave alone, and which dissolves again when water comes.
+- Records from before an opening count as usual until then. The opening is compared with the books, water and salt each apart: what it has more of counts under `opening`, and what it has less of is that pond's unexplained loss.
 - A level sets a pond's water, and a sample sets its dissolved salt. The differences are unexplained. So is pumping more than the books hold.
-- Unexplained extra water is as salty as the pond, except where it makes up for water that went missing since the last sample.
-- If it turns up in a dry pond, its salinity is unknown. That pond, and each one that it's pumped to, shows `needs_sample` until it's sampled, and plans treat it as saturated.
+- Unexplained extra water is as salty as the pond, except where it makes up for water that went missing since the last sample or the opening.
+- If it turns up in a dry pond, its salinity is unknown. That pond, and each one that it's pumped to, shows `needs_sample` until it's sampled or opened, and plans treat it as saturated.
 
 ### Plans
 - A plan starts now, and isn't saved. It looks for the least spill, spares the saltiest ponds first where it has a choice, and pumps nothing if there's room already.

@@ -56,7 +56,7 @@ A record has a `kind`, an optional `note`, and an RFC 3339 time `at`, which is n
 
 | Kind | Fields |
 |-|-|
-| `opening`: what a pond held when its records began | `pond_id`, `level_m`, `salinity_mg_l` |
+| `opening`: all that a pond held at that time, whatever is dated before it | `pond_id`, `level_m`, `salinity_mg_l` |
 | `inflow`: from the wells | `pond_id`, `volume_kl`, `salinity_mg_l` |
 | `rain` | `pond_id`, `rain_mm` |
 | `evaporation`: the rate from then on, which starts at 0 | `pond_id`, `mm_per_day` |

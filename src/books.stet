@@ -239,9 +239,17 @@ pub fn Books.release(edit self, pumped: Release) {
 
 // An event has already happened, so none is refused, even if it overfills a pond.
 pub fn Books.apply(edit self, event: Event) {
-  // Salt comes in just as the events say, and in no other way.
-  claim @opening.salt.units - (old @opening).salt.units
-    == if event is :opening(held) { held.volume_kl.units * held.salinity_mg_l } else { 0 }
+  // Salt comes in just as the events say, and in no other way. An opening brings only the salt and
+  // the water that the books didn't have yet.
+  claim if event is :opening(held) {
+    before = (old self).stock(held.pond_id)
+    @opening.water - (old @opening).water == max(held.volume_kl - before.water, 0)
+      and @opening.salt.units - (old @opening).salt.units
+        == max(held.volume_kl.units * held.salinity_mg_l - before.salt.units, 0)
+  } else {
+    @opening == old @opening
+  }
+
   claim @wells.salt.units - (old @wells).salt.units
     == if event is :inflow(flow) { flow.volume_kl.units * flow.salinity_mg_l } else { 0 }
 
@@ -254,9 +262,8 @@ pub fn Books.apply(edit self, event: Event) {
 
   match event {
     :opening(held) => {
-      parcel = Parcel { water: held.volume_kl, salt: salt_in(held.volume_kl, held.salinity_mg_l) }
-      pour_in(edit @ponds, held.pond_id, parcel)
-      @opening = @opening.plus(parcel.load())
+      added = account(edit @ponds, held.pond_id).stock.open(held.volume_kl, held.salinity_mg_l)
+      @opening = @opening.plus(added)
     }
     :inflow(flow) => {
       parcel = Parcel { water: flow.volume_kl, salt: salt_in(flow.volume_kl, flow.salinity_mg_l) }

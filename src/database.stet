@@ -3,6 +3,15 @@ import server/db
 import server/db_rules
 import server/idempotency_sql
 
+// This is part of the steps that use it, so never edit it.
+const only_voids: Literal = """
+  old.voided_at is null and new.voided_at is not null
+  and (new.id, new.at, new.stage, new.entry, new.event, new.pond_ids)
+    = (old.id, old.at, old.stage, old.entry, old.event, old.pond_ids)
+  and (new.note, new.recorded_by, new.recorded_at)
+    is not distinct from (old.note, old.recorded_by, old.recorded_at)
+  """
+
 pub type Migrations {}
 
 // At startup the server runs any of these that it hasn't run before. To change a table, add a step
@@ -109,17 +118,7 @@ pub Migrations is db.Schema {
         """,
     ),
     db_rules.on_delete("record_is_kept", "record", "false"),
-    db_rules.on_update(
-      "record_is_only_voided",
-      "record",
-      """
-        old.voided_at is null and new.voided_at is not null
-        and (new.id, new.at, new.stage, new.entry, new.event, new.pond_ids)
-          = (old.id, old.at, old.stage, old.entry, old.event, old.pond_ids)
-        and (new.note, new.recorded_by, new.recorded_at)
-          is not distinct from (old.note, old.recorded_by, old.recorded_at)
-        """,
-    ),
+    db_rules.on_update("record_is_only_voided", "record", only_voids),
     db.step(
       "create_checkpoint",
       """
@@ -133,5 +132,21 @@ pub Migrations is db.Schema {
         insert into journal_lock values (1)
         """,
     ),
+
+    // Openings get a stage of their own, so the rule against changing a record is lifted for one
+    // step. The check comes first, since an older build may still be adding openings.
+    db.step(
+      "check_opening_stage",
+      """
+        alter table record add constraint opening_comes_first
+          check (stage = -1 or entry ->> 'kind' <> 'opening') not valid
+        """,
+    ).block_rollback(),
+    db_rules.drop("record_is_only_voided"),
+    db.step(
+      "put_openings_first",
+      "update record set stage = -1 where entry ->> 'kind' = 'opening'",
+    ),
+    db_rules.on_update("record_is_only_voided_2", "record", only_voids),
   ]
 }

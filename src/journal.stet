@@ -27,11 +27,13 @@ pub data Record is Row {
   filing: Filing,
 }
 
-// Orders the events of one moment. Water arrives before it's pumped on, a level has seen both, and
-// a sample is of the water that the level found.
+// Orders the events of one moment. An opening has seen none of the others, water arrives before
+// it's pumped on, a level has seen both, and a sample is of the water that the level found.
+// The stage is saved with each record, so a change here needs a migration.
 fn stage(event: Event) -> Int {
   match event {
-    :opening(_) | :inflow(_) | :rain(_) | :daily_evaporation(_) => 0
+    :opening(_) => -1
+    :inflow(_) | :rain(_) | :daily_evaporation(_) => 0
     :transfer(_) | :treatment(_) | :release(_) => 1
     :level(_) => 2
     :sample(_) => 3

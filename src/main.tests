@@ -464,6 +464,39 @@ test "a record that's sent again with its key is counted once, whatever fails" {
   })
 }
 
+// ## Upgrades
+
+// The first release had this many migrations.
+const first_release = 13
+
+// The first release gave an opening the same stage as an inflow.
+const old_opening: Sql = """
+  insert into pond (name, surface_m2, catchment_m2, storage)
+  values ('A', 10000, 10000, '[\{"level_m":4,"volume_kl":40000}]');
+  insert into record (at, stage, entry, event, pond_ids, recorded_by)
+  select '2026-12-02Z', 0, flow, flow, array[1], 1
+  from cast('\{"kind":"inflow","pond_id":1,"volume_kl":2000,"salinity_mg_l":1000}' as jsonb) flow;
+  insert into record (at, stage, entry, event, pond_ids, recorded_by) values (
+    '2026-12-02Z', 0,
+    '\{"kind":"opening","pond_id":1,"level_m":1,"salinity_mg_l":4000}',
+    '\{"kind":"opening","pond_id":1,"volume_kl":10000,"salinity_mg_l":4000}',
+    array[1], 1)
+  """
+
+// Starts the server on a database that the first release left with these rows.
+fn after_upgrade(inserts: [Sql], scene: fn()) {
+  test_db.run(main, database.Migrations.steps[..first_release], inserts: inserts, scene)
+}
+
+test "an opening that the first release saved comes first in its moment" {
+  after_upgrade([old_opening], () => {
+    expect admin().get("/records").text_at("items.0.kind") == "opening"
+    balance = admin().get("/balance")
+    expect held(balance, 0) == load(12_000, 42_000)
+    expect balance.json_at("opening") == load(10_000, 40_000)
+  })
+}
+
 // ## Plans
 
 const nearly_full: Str = `"kind":"opening","pond_id":1,"level_m":0.95,"salinity_mg_l":4000`

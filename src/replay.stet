@@ -12,7 +12,7 @@ import ./books { Books, Event }
 // A place in the order of the records.
 pub data Position is Row { at: Moment, stage: Int, id: Int }
 
-pub fn start_of(at: Moment) -> Position { Position { at, stage: -1, id: 0 } }
+pub fn start_of(at: Moment) -> Position { Position { at, stage: Int.min_value(), id: 0 } }
 pub fn end_of(at: Moment) -> Position { Position { at, stage: Int.max_value(), id: 0 } }
 pub fn Position.just_before(self) -> Position { Position { ..self, id: @id - 1 } }
 

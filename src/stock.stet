@@ -88,6 +88,15 @@ pub fn Stock.evaporate(edit self, most: Water) -> Water {
   gone
 }
 
+// Takes an opening as the truth about all that the pond holds. Returns the water and the salt that
+// it has beyond the books'. What it lacks of either is unexplained.
+pub fn Stock.open(edit self, water: Water, salinity: Salinity) -> Load {
+  salt = salt_in(water, salinity)
+  (found, expected) = (Load { water, salt }, @load())
+  self = Stock { water, salt, unexplained: @unexplained.plus(expected.excess_over(found)) }
+  found.excess_over(expected)
+}
+
 // Takes a measured volume as the truth. Missing water leaves its salt behind, since it may have
 // evaporated. Extra water first makes up for that, so that a gauge's jitter doesn't pile up salt.
 // The rest is taken to be as salty as the pond, since fresh water would hide a breach of a limit.

@@ -65,3 +65,17 @@ test "missing water can't come back fresh once its salt has been pumped out" {
   stock.correct_water(100)
   expect stock.needs_sample
 }
+
+test "an opening can find more water and less salt than the books" {
+  var stock = brackish()
+  expect stock.open(1_500, 1_000) == Load { water: 500 }
+  expect stock.unexplained == Load { salt: 500 }
+}
+
+test "water that went missing before an opening can't come back fresh after it" {
+  var stock = brackish()
+  stock.correct_water(500)
+  _ = stock.open(500, 2_000)
+  stock.correct_water(1_000)
+  expect stock.salinity() == 2_000
+}

@@ -46,6 +46,10 @@ pub fn Load.minus(self, other: Load) -> Load {
   Load { water: @water - other.water, salt: @salt - other.salt }
 }
 
+pub fn Load.excess_over(self, other: Load) -> Load {
+  Load { water: max(@water - other.water, 0), salt: max(@salt - other.salt, 0) }
+}
+
 pub fn total(loads: [Load]) -> Load {
   Load { water: loads.sum(load => load.water), salt: loads.sum(load => load.salt) }
 }
