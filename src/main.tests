@@ -398,6 +398,42 @@ test "an opening counts after every earlier record, and before every other of it
   })
 }
 
+// ## Samples
+
+const strong_sample: Str = `"kind":"sample","salinity_mg_l":320000`
+
+test "samples leave a crusted pond's salt alone, until rain dissolves the crust" {
+  with_deep_ponds(() => {
+    _ = enter("09-01", `"kind":"opening","level_m":1,"salinity_mg_l":200000`)
+    _ = enter("09-01", `"kind":"evaporation","mm_per_day":10`)
+    _ = enter("11-30", `"kind":"evaporation","mm_per_day":0`)
+    for on_day in ["12-01", "12-02", "12-03"] {
+      expect enter(on_day, strong_sample).json_at("effects.0.unexplained") == load(0, 0)
+      crusted = admin().get("/balance")
+      expect held(crusted, 0) == load(1_000, 2_000_000)
+      expect crusted.json_at("ponds.0.solid_salt_kg") == "1600000.000000"
+      expect crusted.json_at("unexplained") == load(0, 0)
+    }
+
+    expect admin().get("/records?from={in_2026("12-01")}").int_at("items.size") == 3
+
+    _ = enter("12-04", `"kind":"rain","rain_mm":900`)
+    _ = enter("12-05", `"kind":"sample","salinity_mg_l":190000`)
+    balance = admin().get("/balance")
+    expect held(balance, 0) == load(10_000, 1_900_000)
+    expect balance.json_at("ponds.0.solid_salt_kg") == "0.000000"
+    expect balance.json_at("unexplained") == load(0, 100_000)
+  })
+}
+
+test "a pond that's just saturated loses salt to a sample, and none to the same one again" {
+  with_deep_ponds(() => {
+    _ = enter("12-01", `"kind":"opening","level_m":1,"salinity_mg_l":400000`)
+    expect enter("12-02", strong_sample).json_at("effects.0.unexplained") == load(0, 800_000)
+    expect enter("12-03", strong_sample).json_at("effects.0.unexplained") == load(0, 0)
+  })
+}
+
 // ## Checkpoints
 
 fn run_sql(statement: sql.Statement) {
