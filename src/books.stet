@@ -284,6 +284,17 @@ pub fn Books.apply(edit self, event: Event) {
   }
 }
 
+// Repeating a sample or a level, with nothing in between, finds no further loss or gain.
+pub fn repeat_finds_nothing(take books: Books, reading: Event, id: PondId) -> Bool {
+  require reading is :sample(_) | :level(_)
+  claim result
+
+  books.apply(reading)
+  found = books.stock(id).unexplained
+  books.apply(reading)
+  books.stock(id).unexplained == found
+}
+
 // Ten thousand gigalitres and a billion tonnes. Within these, one more event can't overflow.
 const most = Load { water: 10_000_000_000, salt: 1_000_000_000_000 }
 
