@@ -66,6 +66,8 @@ A record has a `kind`, an optional `note`, and an RFC 3339 time `at`, which is n
 | `level` | `pond_id`, `level_m` |
 | `sample` | `pond_id`, `salinity_mg_l` |
 
+A sample can't tell how much salt is on a pond's floor, so it changes no salt while the books have any solid there. Salt that leaks from a crusted pond isn't found until the crust has dissolved and the pond is sampled.
+
 ## How sure it is
 
 **Proved,** for every input:

@@ -17,7 +17,7 @@ pub type Stock {
   // Some of the water is of unknown salinity, so `salt` may be too low.
   pub readonly needs_sample: Bool = false,
 
-  // Water that has gone missing since the last sample, and whose salt is still counted in `salt`.
+  // Water that has gone missing since the last sample or the opening. Its salt is still in `salt`.
   missing: Water = 0,
 }
 
@@ -123,15 +123,23 @@ pub fn Stock.correct_water(edit self, measured: Water) {
   @water = measured
 }
 
-// Takes a sample as the truth about the dissolved salt. It says nothing of the solid.
+// Takes a sample as the truth about the salt, unless some is solid, which a sample can't measure.
 pub fn Stock.correct_salt(edit self, measured: Salinity) {
   claim @water == old @water and @unexplained.water == old @unexplained.water
   claim @salt + @unexplained.salt == old @salt + old @unexplained.salt
-  claim if (old @salt).units <= @water.units * saturation { @salt.units == @water.units * measured }
+  claim not @needs_sample
+  claim if (old @salt).units <= @water.units * saturation {
+    @salt.units == @water.units * measured
+  } else {
+    @salt == old @salt
+  }
 
-  lost = @dissolved() - salt_in(@water, measured)
-  @salt -= lost
-  @unexplained.salt += lost
+  if @dissolved() == @salt {
+    lost = @salt - salt_in(@water, measured)
+    @salt -= lost
+    @unexplained.salt += lost
+  }
+
   @missing = 0
   @needs_sample = false
 }
