@@ -8,3 +8,4 @@ limits src/main.stet
   // One file says which rows a statement can reach. Plain SQL can reach any.
   only src/access may use server/tables
   nobody may use db.unchecked
+  only src/main may use src/access.wait_for_turn_as_server

@@ -104,7 +104,10 @@ type JournalLock {}
 JournalLock is tables.Shared { name = "journal_lock" }
 
 // The turn lasts until the transaction ends.
-pub fn wait_for_turn(edit tx: Tx, _: Operator) -> Turn {
+pub fn wait_for_turn(edit tx: Tx, _: Operator) -> Turn { wait_for_turn_as_server(edit tx) }
+
+// For startup, when there's no caller. package.stet keeps it from the routes.
+pub fn wait_for_turn_as_server(edit tx: Tx) -> Turn {
   _ = row.required(tx.one<Int>("select id from {JournalLock.rows()} for update"))
   Turn {}
 }

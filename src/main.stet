@@ -2,6 +2,7 @@
 // of copies can share the database. NOTES.md lists the rules that must always hold.
 
 import cores
+import error
 import keys
 import settings
 import system
@@ -13,6 +14,7 @@ import ./accounts
 import ./database
 import ./plans
 import ./records
+import ./replay
 import ./reports
 import ./site_routes
 
@@ -23,6 +25,23 @@ fn add_routes(edit router: http.Router<Text>) {
   reports.add_routes(edit router)
   plans.add_routes(edit router)
   router.health("/healthz", () => true)
+}
+
+// A migration may have deleted the checkpoints, and no request has the time to replay a long
+// history. Each is saved by itself, so a start that's cut short goes on from where it was.
+fn restore_checkpoints() {
+  loop {
+    added = db.transaction(tx => {
+      turn = access.wait_for_turn_as_server(edit tx)
+      replay.add_checkpoint(edit tx, turn)
+    }) catch error.Error { status: 422, .. } {
+      // Older arithmetic may have counted less. The server has to start for anyone to mend that.
+      Log.line("the records come to more than the books can count, so void the one that's wrong")
+      return
+    }
+
+    if not added { return }
+  }
 }
 
 // HOSTS lists the names that the server answers to, and DATABASE_URL names the database.
@@ -44,6 +63,7 @@ fn main() {
   // They wait for a lock instead, in access.wait_for_turn.
   var opened = db.open_from_settings(db.all_read_committed())
   opened.migrate<database.Migrations>()
+  with Db = opened { restore_checkpoints() }
 
   // Up to four cores serve requests. They share what's created above, and the database's
   // connections. Each has its own copy of anything that's created inside this call.

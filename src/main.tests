@@ -480,6 +480,18 @@ test "a late record or a void leaves no stale checkpoint" {
   })
 }
 
+test "the server makes any checkpoints that are missing before it serves" {
+  kept = each(0, 1, 3)
+  with_field(ann => {
+    add_long_history()
+    record(ann, 1, well_water)
+    run_sql("delete from checkpoint where id > {500 * kept}")
+    kill()
+    start([])
+    expect_checkpoints_change_nothing()
+  })
+}
+
 test "operators who record at the same time are all counted" {
   with_field(ann => {
     add_long_history()
@@ -530,6 +542,22 @@ test "an opening that the first release saved comes first in its moment" {
     balance = admin().get("/balance")
     expect held(balance, 0) == load(12_000, 42_000)
     expect balance.json_at("opening") == load(10_000, 40_000)
+  })
+}
+
+// An opening after these shows them as lost, which doubles what the books have to count.
+const old_floods: Sql = """
+  insert into record (at, stage, entry, event, pond_ids, recorded_by)
+  select '2026-12-01Z', 0, flow, flow, array[1], 1
+  from generate_series(1, 20),
+    jsonb_build_object('kind', 'inflow', 'pond_id', 1, 'volume_kl', 1e8, 'salinity_mg_l', 400000) flow
+  """
+
+test "old records that are now too much to count can still be voided" {
+  after_upgrade([old_opening, old_floods], () => {
+    expect admin().get("/balance").text_at("code") == "too_large"
+    expect admin().post("/records/2/void", `{"reason":"Wrong pond"}`).status() == 204
+    expect admin().get("/balance").status() == 200
   })
 }
 

@@ -78,20 +78,33 @@ pub fn books_at(edit tx: Tx, position: Position) -> Books {
 // Makes the checkpoints afresh from a record that has been added or voided. Fails if the books can
 // no longer be worked out.
 pub fn rework(edit tx: Tx, turn: Turn, changed: Position) {
-  checkpoints = access.checkpoints_to_change(turn)
   tx.execute("""
-    delete from {checkpoints}
+    delete from {access.checkpoints_to_change(turn)}
     where (at, stage, id) >= ({changed.at}, {changed.stage}, {changed.id})
     """)
 
-  last = tx.one<Moment>("select at from {access.records()} order by at desc limit 1")
-    else panic("a record was just written")
+  end = end_of_records(edit tx) else panic("a record was just written")
   var replay = Replay()
   replay.skip_toward(edit tx, changed)
-  while replay.run_batch(edit tx, end_of(last)) {
-    tx.insert(checkpoints, Checkpoint {
-      position: replay.position,
-      books: json.AsText(copy replay.books),
-    })
-  }
+  while replay.save_batch(edit tx, turn, end) {}
+}
+
+// Adds the checkpoint that's due after the last one. Returns false if none is due.
+pub fn add_checkpoint(edit tx: Tx, turn: Turn) -> Bool {
+  end = end_of_records(edit tx) else return false
+  var replay = Replay()
+  replay.skip_toward(edit tx, end)
+  replay.save_batch(edit tx, turn, end)
+}
+
+fn end_of_records(edit tx: Tx) -> Position? {
+  end_of(try tx.one<Moment>("select at from {access.records()} order by at desc limit 1"))
+}
+
+// Like `run_batch`, and saves a checkpoint after a full one.
+fn Replay.save_batch(edit self, edit tx: Tx, turn: Turn, end: Position) -> Bool {
+  if not @run_batch(edit tx, end) { return false }
+  checkpoint = Checkpoint { position: @position, books: json.AsText(copy @books) }
+  tx.insert(access.checkpoints_to_change(turn), checkpoint)
+  true
 }
