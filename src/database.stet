@@ -148,5 +148,16 @@ pub Migrations is db.Schema {
       "update record set stage = -1 where entry ->> 'kind' = 'opening'",
     ),
     db_rules.on_update("record_is_only_voided_2", "record", only_voids),
+
+    // The edition keeps an older build that's still serving from saving its own checkpoints again.
+    db.step(
+      "checkpoint_edition_2",
+      """
+        lock table checkpoint;
+        delete from checkpoint;
+        alter table checkpoint
+          add column edition integer not null constraint current_edition check (edition = 2)
+        """,
+    ).block_rollback(),
   ]
 }

@@ -545,6 +545,48 @@ test "an opening that the first release saved comes first in its moment" {
   })
 }
 
+// Rain from before the opening, and a checkpoint that has the opening on top of it.
+const old_checkpoint: Sql = """
+  insert into record (at, stage, entry, event, pond_ids, recorded_by) values (
+    '2026-12-01Z', 0,
+    '\{"kind":"rain","pond_id":1,"rain_mm":100}',
+    '\{"kind":"rain","pond_id":1,"volume_kl":1000}',
+    array[1], 1);
+  insert into checkpoint values ('2026-12-02Z', 0, 2, '\{
+    "at":"2026-12-02T00:00:00Z",
+    "ponds":[[1,\{"stock":\{"water":13000,"salt":42000}}]],
+    "opening":\{"water_kl":10000,"salt_kg":40000},
+    "wells":\{"water_kl":2000,"salt_kg":2000},
+    "rain":1000}')
+  """
+
+test "the first release's checkpoints aren't believed" {
+  after_upgrade([old_opening, old_checkpoint], () => {
+    balance = admin().get("/balance")
+    expect held(balance, 0) == load(12_000, 42_000)
+    expect balance.json_at("opening") == load(9_000, 40_000)
+  })
+}
+
+test "a copy of the first release that's still running can't save a checkpoint or an opening" {
+  after_upgrade([old_opening], () => {
+    expect run_sql(
+      "insert into checkpoint (at, stage, id, books) values (now(), 0, 1, '\{}')"
+    ) fails error.Error { .. }
+
+    expect admin().post("/records/2/void", `{"reason":"To enter it again"}`).status() == 204
+    expect enter_opening_again(stage: 0) fails error.Error { .. }
+    enter_opening_again(stage: -1)
+  })
+}
+
+fn enter_opening_again(stage: Int) {
+  run_sql("""
+    insert into record (at, stage, entry, event, pond_ids, recorded_by)
+    select at, {stage}, entry, event, pond_ids, recorded_by from record where id = 2
+    """)
+}
+
 // An opening after these shows them as lost, which doubles what the books have to count.
 const old_floods: Sql = """
   insert into record (at, stage, entry, event, pond_ids, recorded_by)

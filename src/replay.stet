@@ -2,7 +2,6 @@
 // doesn't matter how late one was entered.
 //
 // A checkpoint of the books is saved after each full batch, so a read replays one batch at most.
-// A change to the books' arithmetic needs a migration that deletes the checkpoints.
 import json
 import sql { Row }
 import server/db { Tx }
@@ -27,7 +26,15 @@ const batch_size = 500
 
 data Step is Row { position: Position, event: json.AsText<Event> }
 
-data Checkpoint is Row { position: Position, books: json.AsText<Books> }
+// A change to the books' arithmetic needs a new edition, and a migration that deletes the
+// checkpoints and accepts only that edition's.
+const current_edition = 2
+
+data Checkpoint is Row {
+  position: Position,
+  books: json.AsText<Books>,
+  edition: Int = current_edition,
+}
 
 // Moves to the last checkpoint that's on the way to `end`, if there's one.
 fn Replay.skip_toward(edit self, edit tx: Tx, end: Position) {
