@@ -43,4 +43,4 @@
 
 ### Sizes
 - A field has up to 200 ponds, 200 outlets, 500 pipes and 50 plants. A forecast has up to 336 hours, 5,000 mm and 500 wells.
-- A volume is at most 100,000,000 kL, and an area 2,000 hectares. A record that would take the books past 10,000 GL or a billion tonnes is refused.
+- A volume is at most 100,000,000 kL, and an area 2,000 hectares. A record that would take the books past 10,000 GL or a billion tonnes is refused. If an upgrade recounts saved records to more than that, the books from that record on answer `too_large` until it's voided.

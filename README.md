@@ -35,6 +35,8 @@ api /losses    # Feed has lost 200 kL, and 900 kg of salt.
 api /plan '{"rain_mm": 300, "hours": 48, "wells": [{"pond_id": 1, "kl_per_hour": 50, "salinity_mg_l": 4500}]}'
 ```
 
+To upgrade, stop the old copies and start the new build on the same database. If the arithmetic has changed, it replays every record before it listens, which takes about 10 s for a million at 200 ponds. If it's stopped, the next start goes on from there. The old build then won't start.
+
 ## Routes
 
 Every route but `GET /healthz` needs a bearer token. The roles are `environmental`, `operator` and `admin`, and each may do all that those before it may.
@@ -73,12 +75,16 @@ A sample can't tell how much salt is on a pond's floor, so it changes no salt wh
 **Proved,** for every input:
 - Evaporation never changes a pond's salt, and never adds water.
 - After any event, the salt that came in equals the salt in the ponds, plus what was released, plus what's unexplained, to the milligram. Water balances to the litre, counting what evaporated.
+- Straight after its opening, a pond holds just the opening's water and salt, and doesn't need a sample. Only what the books didn't have yet counts under `opening`.
+- The step that takes in a sample changes no salt in a pond that has any solid, and otherwise sets the salt to what was measured.
+- Repeating a sample or a level, with no record or evaporation in between, finds no further loss or gain.
 - The step that plans one pump's hour never takes more than the pond holds or the pump can move, and never adds more to a pond than its room. That room leaves space for the forecast's rain and wells.
 - That step never sends an outlet water that the books have above the limit that it's given.
 
 **Only tested:**
 - That the right amount of salt goes to each pond, against a separate model and a month worked by hand.
-- Saving and replaying records, including late ones, voids, retries, crashes and operators who work at once. So are the replies, and who may call what.
+- That an opening comes first in its moment, and that what it lacks is shown as that pond's loss.
+- Saving and replaying records, including late ones, voids, retries, crashes, upgrades and operators who work at once. So are the replies, and who may call what.
 - Giving that step each pond's room and each outlet's limit, and joining its hours into a plan. Plans for random fields are run on a separate model, with all pumps going at once, and mustn't overfill a pond or break a limit.
 - That a plan makes enough room where it can. The search may miss a plan that exists.
 
