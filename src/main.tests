@@ -434,6 +434,92 @@ test "a pond that's just saturated loses salt to a sample, and none to the same 
   })
 }
 
+fn level(metres: Str) -> Text { `"kind":"level","level_m":` + metres }
+
+// Pond 1 holds 5,000 kL and 4,000,000 kg from 21 October. Half of that salt is solid.
+fn with_crusted_pond(scene: fn()) {
+  with_deep_ponds(() => {
+    _ = enter("09-01", `"kind":"opening","level_m":1,"salinity_mg_l":400000`)
+    _ = enter("09-01", `"kind":"evaporation","mm_per_day":10`)
+    _ = enter("10-21", `"kind":"evaporation","mm_per_day":0`)
+    scene()
+  })
+}
+
+// Adds one record of pond 1 a day, from 1 December.
+fn enter_daily(records: List<Text>) -> List<Reply> {
+  List.filled_by(records.size, at => enter("12-{(at + 1).zero_pad(2)}", records[at]))
+}
+
+fn expect_balance(in_pond: Str, unexplained: Str) {
+  balance = admin().get("/balance")
+  expect held(balance, 0) == in_pond
+  expect balance.json_at("unexplained") == unexplained
+  expect balance.json_at("ponds.0.needs_sample") == "false"
+}
+
+test "samples between a crusted pond's low and normal levels add no salt" {
+  with_crusted_pond(() => {
+    round: List<Text> = [level("0.495"), strong_sample, level("0.5")]
+    added = enter_daily(round + round + round)
+    expect_balance(load(5_000, 4_000_000), unexplained: load(0, 0))
+    expect admin().get("/records?from={in_2026("12-01")}").int_at("items.size") == 9
+
+    for at in [1, 4, 7] {
+      id = added[at].int_at("id")
+      expect admin().post("/records/{id}/void", `{"reason":"Wrong pond"}`).status() == 204
+      expect_balance(load(5_000, 4_000_000), unexplained: load(0, 0))
+    }
+  })
+}
+
+test "only the water beyond what a crusted pond was missing brings salt" {
+  with_crusted_pond(() => {
+    _ = enter_daily([level("0.495"), strong_sample, level("0.51")])
+    expect_balance(load(5_100, 4_040_000), unexplained: load(-100, -40_000))
+  })
+}
+
+test "a crusted pond that read dry and was sampled gets its water back" {
+  with_crusted_pond(() => {
+    _ = enter_daily([level("0"), strong_sample, level("0.5")])
+    expect_balance(load(5_000, 4_000_000), unexplained: load(0, 0))
+  })
+}
+
+test "a sample counts for missing water again once rain has dissolved the crust" {
+  with_crusted_pond(() => {
+    _ = enter_daily([
+      level("0.495"),
+      strong_sample,
+      `"kind":"rain","rain_mm":1505`,
+      `"kind":"sample","salinity_mg_l":190000`,
+      level("2.005"),
+    ])
+    expect_balance(load(20_050, 3_809_500), unexplained: load(0, 190_500))
+  })
+}
+
+test "a crusted pond that needs a sample doesn't after one" {
+  with_crusted_pond(() => {
+    pumped = `"kind":"transfer","pond_id":2,"to_pond_id":1,"volume_kl":100`
+    build("/records", "\{\"at\":\"{in_2026("12-01")}\",{pumped}}")
+    expect admin().get("/balance").json_at("ponds.0.needs_sample") == "true"
+    _ = enter("12-02", strong_sample)
+    expect_balance(load(5_100, 4_000_000), unexplained: load(-100, 0))
+  })
+}
+
+test "water that went missing before a sample of a pond with no crust comes back salty" {
+  with_deep_ponds(() => {
+    added =
+      enter_daily([metre_deep, level("0.99"), `"kind":"sample","salinity_mg_l":4000`, level("1")])
+    expect added[2].json_at("effects.0.unexplained") == load(0, 400)
+    expect added[3].json_at("effects.0.unexplained") == load(-100, -400)
+    expect_balance(load(10_000, 40_000), unexplained: load(0, 0))
+  })
+}
+
 // ## Checkpoints
 
 fn run_sql(statement: sql.Statement) {
