@@ -57,6 +57,80 @@ test "any events that are in range can be counted and saved" (events: List<(Even
   }
 }
 
+// ## Samples of a crust
+
+type Kl = Int where 0 <= it <= 20
+
+// The volumes are small, so that ponds often crust over, dry out and fill again.
+type Happening =
+  | inflow(Kl, Salinity)
+  | rain(Kl)
+  | evaporation(Kl)
+  | transfer(Kl)
+  | treatment(Kl)
+  | release(Kl)
+  | level(Kl)
+  | sample(Salinity)
+  | opening(Kl, Salinity)
+
+fn Happening.event(self, at: Place) -> Event {
+  (pond_id, next, last) = (PondId(at), PondId((at + 1) % 3), PondId((at + 2) % 3))
+  match self {
+    :inflow(kl, salinity_mg_l) =>
+      :inflow(Inflow { pond_id, volume_kl: Kilolitres(kl), salinity_mg_l })
+    :rain(kl) => :rain(PondVolume { pond_id, volume_kl: Kilolitres(kl) })
+    :evaporation(kl) => :daily_evaporation(PondVolume { pond_id, volume_kl: Kilolitres(kl) })
+    :transfer(kl) => :transfer(Transfer { pond_id, to_pond_id: next, volume_kl: Kilolitres(kl) })
+    :treatment(kl) => :treatment(Treatment {
+      feed_pond_id: pond_id,
+      clean_pond_id: next,
+      brine_pond_id: last,
+      feed_kl: Kilolitres(kl),
+      clean_kl: Kilolitres(kl / 2),
+      rejection_percent: 90,
+    })
+    :release(kl) => :release(Release { pond_id, outlet_id: farm, volume_kl: Kilolitres(kl) })
+    :level(kl) => :level(PondVolume { pond_id, volume_kl: Kilolitres(kl) })
+    :sample(salinity_mg_l) => :sample(Sample { pond_id, salinity_mg_l })
+    :opening(kl, salinity_mg_l) =>
+      :opening(Inflow { pond_id, volume_kl: Kilolitres(kl), salinity_mg_l })
+  }
+}
+
+fn amounts(books: Books) -> List<Load> {
+  [
+    books.opening,
+    books.wells,
+    books.sent_to(farm),
+    Load { water: books.rain },
+    Load { water: books.evaporated },
+  ] + books.ponds.values().flat_map(pond => [pond.stock.load(), pond.stock.unexplained])
+}
+
+test "samples of crusted ponds change no amount, then or later" (
+  history: List<(Place, Happening, Salinity)>,
+) {
+  var plain = Books()
+  for at in 0..3 { plain.apply(Happening.opening(10, 400_000).event(at)) }
+  var sampled = copy plain
+  for (at, happening, salinity_mg_l) in history {
+    // The samples come between the other records, so they also divide the evaporation.
+    sampled.advance(plain.at + 7m)
+    for pond_id in sampled.ponds.keys() {
+      stock = sampled.stock(pond_id)
+      if stock.dissolved() < stock.salt {
+        sampled.apply(:sample(Sample { pond_id, salinity_mg_l }))
+      }
+    }
+
+    plain.advance(plain.at + 1h)
+    sampled.advance(plain.at)
+    plain.apply(happening.event(at))
+    sampled.apply(happening.event(at))
+    expect amounts(sampled) == amounts(plain)
+  }
+}
+
 // ## A model
 // It follows concentrations in floats, as an engineer's spreadsheet would.
 

@@ -33,6 +33,13 @@ pub fn Stock.dissolved(self) -> Salt {
   if @salt.units / saturation < @water.units { @salt } else { salt_in(@water, saturation) }
 }
 
+pub spec fn Stock.has_solid(self) -> Bool { @salt.units > @water.units * saturation }
+
+// The two differ at most in whether they need a sample.
+pub spec fn Stock.agrees_with(self, other: Stock) -> Bool {
+  identical(Stock { ..self, needs_sample: other.needs_sample }, other)
+}
+
 // Rounded up, so that water just above a limit doesn't seem to meet it. A dry pond has none.
 pub fn Stock.salinity(self) -> Salinity? {
   claim (result is none) == (@water == 0)
@@ -142,4 +149,37 @@ pub fn Stock.correct_salt(edit self, measured: Salinity) {
 
   @missing = 0
   @needs_sample = false
+}
+
+// Every way that a Stock can change, for the claim below.
+pub type Change =
+  | receive(Water, Salt)
+  | draw(Water)
+  | evaporate(Water)
+  | open(Water, Salinity)
+  | correct_water(Water)
+  | correct_salt(Salinity)
+
+// Returns the amount that the change reports. `is_unknown` is for water that it receives.
+fn Stock.undergo(edit self, change: Change, is_unknown: Bool) -> Load {
+  match change {
+    :receive(water, salt) => @receive(Parcel { water, salt, needs_sample: is_unknown })
+    :draw(volume) => return @draw(volume).load()
+    :evaporate(most) => return Load { water: @evaporate(most) }
+    :open(water, salinity) => return @open(water, salinity)
+    :correct_water(measured) => @correct_water(measured)
+    :correct_salt(measured) => @correct_salt(measured)
+  }
+
+  Load {}
+}
+
+// Whether water needs a sample never changes an amount. So a sample that only clears
+// `needs_sample` changes none later either.
+pub fn needs_sample_changes_no_amount(a: Stock, b: Stock, change: Change) -> ProofOnly<Bool> {
+  claim if a.agrees_with(b) { result }
+
+  var first = copy a, second = copy b
+  is_same = first.undergo(change, is_unknown: true) == second.undergo(change, is_unknown: false)
+  proof_only(is_same and first.agrees_with(second))
 }
