@@ -1,7 +1,6 @@
 # Notes
 
 ## Open questions
-- **Should a sample of a crusted pond count as the "last sample" for missing water?** Here it does, as any sample does. So if a level reads low, the pond is sampled, and the level reads normal again, the water comes back saturated and its salt shows as an unexplained gain, which no sample corrects while the crust lasts. Otherwise it would come back fresh.
 - **Where does evaporation come from?** SPEC.md doesn't list it among what operators record. Here an operator sets a rate for each pond, which runs until the next one is set.
 - **Does a low level mean that salt has left?** It could be a leak, or more evaporation than the rate allows for. Here only the water is shown as lost, and the salt stays on the books until a sample shows that it's gone.
 - **What if no safe plan makes enough room?** Here the plan does what it safely can, and says how much each pond would still spill.
@@ -16,6 +15,7 @@
 6. A record that was accepted is never lost, changed or counted twice. A wrong one is voided, and stays on file.
 7. Straight after its opening, a pond holds just what the opening says, and doesn't need a sample.
 8. Repeating a sample, with nothing in between, finds no further loss or gain.
+9. A sample of a crusted pond changes no amount of water or salt in the books, then or later. They're the same as if it had never been taken.
 
 ## Other rules
 ### Records
@@ -31,8 +31,8 @@
 - Salinity is total dissolved solids, shown rounded up. Salt beyond 400,000 mg/L is a solid, which pumping leaves alone, and which dissolves again when water comes.
 - Records from before an opening count as usual until then. The opening is compared with the books, water and salt each apart: what it has more of counts under `opening`, and what it has less of is that pond's unexplained loss.
 - A level sets a pond's water, and a sample sets its salt. The differences are unexplained. So is pumping more than the books hold.
-- While the books have any solid salt in a pond, a sample changes none of its salt. It still clears `needs_sample`.
-- Unexplained extra water is as salty as the pond, except where it makes up for water that went missing since the last sample or the opening.
+- A pond is crusted while the books have any solid salt in it. A sample of it is still accepted and listed, and clears `needs_sample`.
+- Unexplained extra water is as salty as the pond, except where it makes up for water that went missing since the last sample or the opening. A sample of a crusted pond doesn't count as its last sample.
 - If it turns up in a dry pond, its salinity is unknown. That pond, and each one that it's pumped to, shows `needs_sample` until it's sampled or opened, and plans treat it as saturated.
 
 ### Plans

@@ -17,7 +17,8 @@ pub type Stock {
   // Some of the water is of unknown salinity, so `salt` may be too low.
   pub readonly needs_sample: Bool = false,
 
-  // Water that has gone missing since the last sample or the opening. Its salt is still in `salt`.
+  // Water that has gone missing since a sample or the opening last set `salt`, which still has
+  // that water's salt.
   missing: Water = 0,
 }
 
@@ -135,19 +136,19 @@ pub fn Stock.correct_salt(edit self, measured: Salinity) {
   claim @water == old @water and @unexplained.water == old @unexplained.water
   claim @salt + @unexplained.salt == old @salt + old @unexplained.salt
   claim not @needs_sample
-  claim if (old @salt).units <= @water.units * saturation {
-    @salt.units == @water.units * measured
+  claim if not (old self).has_solid() {
+    @salt.units == @water.units * measured and @missing == 0
   } else {
-    @salt == old @salt
+    @salt == old @salt and @missing == old @missing
   }
 
   if @dissolved() == @salt {
     lost = @salt - salt_in(@water, measured)
     @salt -= lost
     @unexplained.salt += lost
+    @missing = 0
   }
 
-  @missing = 0
   @needs_sample = false
 }
 

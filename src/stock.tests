@@ -58,16 +58,18 @@ test "a sample doesn't write off the solid salt" {
   expect stock.salt == 2_000 and stock.unexplained.salt == 0
 }
 
-test "a sample of a crusted pond still counts as its last sample" {
+test "a sample of a crusted pond doesn't count as its last sample" {
   var stock = brackish()
   stock.receive(Parcel { water: 1, needs_sample: true })
   stock.correct_water(1)
   stock.correct_salt(350_000)
   expect stock.salt == 2_000 and not stock.needs_sample
 
-  // So this is new water, as salty as the pond, and not the water that went missing.
+  // So the 1,000 kL that went missing come back fresh, and only what's beyond them brings salt.
   stock.correct_water(2)
-  expect stock.unexplained.salt == -400
+  expect stock.unexplained.salt == 0
+  stock.correct_water(2_002)
+  expect stock.unexplained.salt == -2_000
 }
 
 test "missing water can't come back fresh once its salt has been pumped out" {
