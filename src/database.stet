@@ -159,5 +159,14 @@ pub Migrations is db.Schema {
           add column edition integer not null constraint current_edition check (edition = 2)
         """,
     ).block_rollback(),
+    db.step(
+      "checkpoint_edition_3",
+      """
+        lock table checkpoint;
+        delete from checkpoint;
+        alter table checkpoint
+          drop constraint current_edition, add constraint current_edition check (edition = 3)
+        """,
+    ).block_rollback(),
   ]
 }

@@ -600,8 +600,9 @@ test "a record that's sent again with its key is counted once, whatever fails" {
 
 // ## Upgrades
 
-// The first release had this many migrations.
+// How many migrations each release had.
 const first_release = 13
+const second_release = 18
 
 // The first release gave an opening the same stage as an inflow.
 const old_opening: Sql = """
@@ -617,13 +618,13 @@ const old_opening: Sql = """
     array[1], 1)
   """
 
-// Starts the server on a database that the first release left with these rows.
-fn after_upgrade(inserts: [Sql], scene: fn()) {
-  test_db.run(main, database.Migrations.steps[..first_release], inserts: inserts, scene)
+// Starts the server on a database that an earlier release left with these rows.
+fn after_upgrade(release: Size, inserts: [Sql], scene: fn()) {
+  test_db.run(main, database.Migrations.steps[..release], inserts: inserts, scene)
 }
 
 test "an opening that the first release saved comes first in its moment" {
-  after_upgrade([old_opening], () => {
+  after_upgrade(first_release, [old_opening], () => {
     expect admin().get("/records").text_at("items.0.kind") == "opening"
     balance = admin().get("/balance")
     expect held(balance, 0) == load(12_000, 42_000)
@@ -647,7 +648,7 @@ const old_checkpoint: Sql = """
   """
 
 test "the first release's checkpoints aren't believed" {
-  after_upgrade([old_opening, old_checkpoint], () => {
+  after_upgrade(first_release, [old_opening, old_checkpoint], () => {
     balance = admin().get("/balance")
     expect held(balance, 0) == load(12_000, 42_000)
     expect balance.json_at("opening") == load(9_000, 40_000)
@@ -655,7 +656,7 @@ test "the first release's checkpoints aren't believed" {
 }
 
 test "a copy of the first release that's still running can't save a checkpoint or an opening" {
-  after_upgrade([old_opening], () => {
+  after_upgrade(first_release, [old_opening], () => {
     expect run_sql(
       "insert into checkpoint (at, stage, id, books) values (now(), 0, 1, '\{}')"
     ) fails error.Error { .. }
@@ -682,11 +683,66 @@ const old_floods: Sql = """
   """
 
 test "old records that are now too much to count can still be voided" {
-  after_upgrade([old_opening, old_floods], () => {
+  after_upgrade(first_release, [old_opening, old_floods], () => {
     expect admin().get("/balance").text_at("code") == "too_large"
     expect admin().post("/records/2/void", `{"reason":"Wrong pond"}`).status() == 204
     expect admin().get("/balance").status() == 200
   })
+}
+
+// A pond dries to a crust. It then has 400 rounds of a low level, a sample and a normal level.
+const old_crust: Sql = """
+  insert into pond (name, surface_m2, catchment_m2, storage)
+  values ('A', 10000, 10000, '[\{"level_m":4,"volume_kl":40000}]');
+  insert into record (at, stage, entry, event, pond_ids, recorded_by)
+  select '2026-09-01Z', 0, flow, flow, array[1], 1
+  from jsonb_build_object('kind', 'inflow', 'pond_id', 1, 'volume_kl', 10000, 'salinity_mg_l', 400000) flow;
+  insert into record (at, stage, entry, event, pond_ids, recorded_by)
+  select at::timestamptz, 0,
+    jsonb_build_object('kind', 'evaporation', 'pond_id', 1, 'mm_per_day', mm),
+    jsonb_build_object('kind', 'daily_evaporation', 'pond_id', 1, 'volume_kl', mm * 10),
+    array[1], 1
+  from (values ('2026-09-01Z', 10), ('2026-10-21Z', 0)) rate (at, mm);
+  insert into record (at, stage, entry, event, pond_ids, recorded_by)
+  select timestamptz '2026-12-01Z' + (3 * n + hours) * interval '1 hour', stage,
+    entry::jsonb || '\{"pond_id":1}', event::jsonb || '\{"pond_id":1}', array[1], 1
+  from generate_series(0, 399) n, (values
+    (0, 2, '\{"kind":"level","level_m":0.495}', '\{"kind":"level","volume_kl":4950}'),
+    (1, 3, '\{"kind":"sample","salinity_mg_l":320000}', '\{"kind":"sample","salinity_mg_l":320000}'),
+    (2, 2, '\{"kind":"level","level_m":0.5}', '\{"kind":"level","volume_kl":5000}')
+  ) reading (hours, stage, entry, event)
+  """
+
+// The books after the first round, which gained 20,000 kg. The first release's table has no column
+// for the edition, so there it's left out.
+const old_crust_checkpoint: Sql = """
+  insert into checkpoint
+  select saved.* from record, jsonb_populate_record(null::checkpoint, to_jsonb(record) || '\{
+    "edition":2,
+    "books":\{
+      "at":"2026-12-01T02:00:00Z",
+      "ponds":[[1,\{"stock":\{"water":5000,"salt":4020000,"unexplained":\{"salt_kg":-20000}}}]],
+      "wells":\{"water_kl":10000,"salt_kg":4000000},
+      "evaporated":5000}}') saved
+  where record.at = '2026-12-01T02:00Z'
+  """
+
+test "salt that either earlier release added to a crusted pond is gone after an upgrade" {
+  after_upgrade(each(first_release, second_release), [old_crust, old_crust_checkpoint], () => {
+    expect_balance(load(5_000, 4_000_000), unexplained: load(0, 0))
+    expect test_db.rows("select id from checkpoint").size == 2
+  })
+}
+
+test "a copy of the second release that's still running can't save a checkpoint" {
+  after_upgrade(second_release, [old_crust], () => {
+    expect save_checkpoint(edition: 2) fails error.Error { .. }
+    save_checkpoint(edition: 3)
+  })
+}
+
+fn save_checkpoint(edition: Int) {
+  run_sql("insert into checkpoint values (now(), 0, 1, '\{}', {edition})")
 }
 
 // ## Plans
