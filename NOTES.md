@@ -1,10 +1,7 @@
 # Notes
 
 ## Open questions
-- **Where does evaporation come from?** SPEC.md doesn't list it among what operators record. Here an operator sets a rate for each pond, which runs until the next one is set.
-- **Does a low level mean that salt has left?** It could be a leak, or more evaporation than the rate allows for. Here only the water is shown as lost, and the salt stays on the books until a sample shows that it's gone.
-- **What if no safe plan makes enough room?** Here the plan does what it safely can, and says how much each pond would still spill.
-- **May a plan put brine in a pond of irrigation water?** Here it may, if a pipe leads there, as a last resort against a spill.
+- **Should a sample of a crusted pond hold back a release, if the crust then dissolves?** Here it doesn't, since plans go by the books and such a sample changes no amount in them. A gauge that wrongly reads dry makes even a pond of irrigation water crusted. So after an opening at 600 mg/L, a level of 0, a sample of 5,000 mg/L and a normal level, the pond is at 600 mg/L, doesn't need a sample, and may be planned for an outlet whose limit is 650. Voiding the wrong level makes the sample count. Otherwise the pond would need another sample once its crust is gone.
 
 ## Rules that must always hold
 1. Evaporation removes water and never removes salt.
@@ -28,15 +25,19 @@
 
 ### The books
 - A pond is well mixed. Rain brings no salt. Evaporation is from the whole surface, whatever the level.
+- An operator sets each pond's rate of evaporation, which runs until the next one is set.
 - Salinity is total dissolved solids, shown rounded up. Salt beyond 400,000 mg/L is a solid, which pumping leaves alone, and which dissolves again when water comes.
 - Records from before an opening count as usual until then. The opening is compared with the books, water and salt each apart: what it has more of counts under `opening`, and what it has less of is that pond's unexplained loss.
 - A level sets a pond's water, and a sample sets its salt. The differences are unexplained. So is pumping more than the books hold.
+- A low level shows only the water as lost. Its salt stays on the books until a sample shows that it's gone.
 - A pond is crusted while the books have any solid salt in it. A sample of it is still accepted and listed, and clears `needs_sample`.
 - Unexplained extra water is as salty as the pond, except where it makes up for water that went missing since the last sample or the opening. A sample of a crusted pond doesn't count as its last sample.
 - If it turns up in a dry pond, its salinity is unknown. That pond, and each one that it's pumped to, shows `needs_sample` until it's sampled or opened, and plans treat it as saturated.
 
 ### Plans
 - A plan starts now, and isn't saved. It looks for the least spill, spares the saltiest ponds first where it has a choice, and pumps nothing if there's room already.
+- If no safe plan makes enough room, it does what it safely can, and says how much each pond would still spill.
+- It may put brine in a pond of irrigation water, if a pipe leads there, as a last resort against a spill.
 - It doesn't count on evaporation for room, but does count it toward salinity. No pump runs once the rain begins.
 - Nothing is pumped into a pond until it has room for the rain and for all of the wells' water that's still to come.
 - Water exactly at an outlet's limit may be released.

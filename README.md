@@ -68,7 +68,7 @@ A record has a `kind`, an optional `note`, and an RFC 3339 time `at`, which is n
 | `level` | `pond_id`, `level_m` |
 | `sample` | `pond_id`, `salinity_mg_l` |
 
-A sample can't tell how much salt is on a pond's floor, so it changes no salt while the books have any solid there. Salt that leaks from a crusted pond isn't found until the crust has dissolved and the pond is sampled.
+A sample can't tell how much salt is on a pond's floor, so while the books have any solid there, it changes no water or salt, then or later. It only clears `needs_sample`. Salt that leaks from a crusted pond isn't found until the crust has dissolved and the pond is sampled.
 
 ## How sure it is
 
@@ -77,12 +77,14 @@ A sample can't tell how much salt is on a pond's floor, so it changes no salt wh
 - After any event, the salt that came in equals the salt in the ponds, plus what was released, plus what's unexplained, to the milligram. Water balances to the litre, counting what evaporated.
 - Straight after its opening, a pond holds just the opening's water and salt, and doesn't need a sample. Only what the books didn't have yet counts under `opening`.
 - The step that takes in a sample changes no salt in a pond that has any solid, and otherwise sets the salt to what was measured.
+- A sample of a pond that has any solid leaves the books as they were, except for `needs_sample`. No step that changes a pond lets `needs_sample` affect an amount.
 - Repeating a sample or a level, with no record or evaporation in between, finds no further loss or gain.
 - The step that plans one pump's hour never takes more than the pond holds or the pump can move, and never adds more to a pond than its room. That room leaves space for the forecast's rain and wells.
 - That step never sends an outlet water that the books have above the limit that it's given.
 
 **Only tested:**
 - That the right amount of salt goes to each pond, against a separate model and a month worked by hand.
+- That a whole history gives the same amounts with and without its samples of crusted ponds.
 - That an opening comes first in its moment, and that what it lacks is shown as that pond's loss.
 - Saving and replaying records, including late ones, voids, retries, crashes, upgrades and operators who work at once. So are the replies, and who may call what.
 - Giving that step each pond's room and each outlet's limit, and joining its hours into a plan. Plans for random fields are run on a separate model, with all pumps going at once, and mustn't overfill a pond or break a limit.
