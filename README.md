@@ -77,7 +77,7 @@ A sample can't tell how much salt is on a pond's floor, so while the books have 
 - After any event, the salt that came in equals the salt in the ponds, plus what was released, plus what's unexplained, to the milligram. Water balances to the litre, counting what evaporated.
 - Straight after its opening, a pond holds just the opening's water and salt, and doesn't need a sample. Only what the books didn't have yet counts under `opening`.
 - The step that takes in a sample changes no salt in a pond that has any solid, and otherwise sets the salt to what was measured.
-- A sample of a pond that has any solid leaves the books as they were, except for `needs_sample`. No step that changes a pond lets `needs_sample` affect an amount.
+- A sample of a pond that has any solid leaves the books as they were, except for `needs_sample`. Filling, drawing from, evaporating, opening, gauging or sampling one pond gives the same amounts whether or not it needs a sample.
 - Repeating a sample or a level, with no record or evaporation in between, finds no further loss or gain.
 - The step that plans one pump's hour never takes more than the pond holds or the pump can move, and never adds more to a pond than its room. That room leaves space for the forecast's rain and wells.
 - That step never sends an outlet water that the books have above the limit that it's given.

@@ -262,11 +262,13 @@ pub fn Books.apply(edit self, event: Event) {
 
   // A sample of a crusted pond leaves no trace in the books, except to clear `needs_sample`.
   claim if event is :sample(found) and (old self).stock(found.pond_id).has_solid() {
-    identical(self, Books { ..old self, ponds: @ponds }) and every id, pond in @ponds {
-      (old @ponds).get(id) is some(before)
-        and pond.stock.agrees_with(before.stock)
-        and pond.daily_evaporation == before.daily_evaporation
-    }
+    identical(self, Books { ..old self, ponds: @ponds })
+      and @ponds.size == (old @ponds).size
+      and every id, pond in @ponds {
+        (old @ponds).get(id) is some(before)
+          and pond.stock.agrees_with(before.stock)
+          and pond.daily_evaporation == before.daily_evaporation
+      }
   }
 
   match event {
