@@ -1,9 +1,11 @@
 // Builds small fields for the planner's tests.
 import json
-import ./books { Books, Inflow }
+import random { Rng }
+import ./books { Books, Inflow, PondVolume }
+import ./forecast { Forecast, Well }
 import ./site { Outlet, OutletId, Pipe, PipeId, Plant, PlantId, Pond, PondId, Recovery, Site }
 import ./storage { Mark, Storage }
-import ./units { Salinity, Volume }
+import ./units { Kilolitres, Millimetres, Percent, Salinity, Share, Volume }
 
 pub data Field { site: Site = Site {}, books: Books = Books() }
 
@@ -40,6 +42,7 @@ pub fn Field.plant(
   brine_pond_id: PondId,
   kl_per_hour: Volume,
   recovery_percent: Recovery = 80,
+  rejection_percent: Share = 98,
 ) {
   id = PlantId(@site.plants.size)
   @site.plants[id] = Plant {
@@ -49,6 +52,58 @@ pub fn Field.plant(
     brine_pond_id,
     kl_per_hour,
     recovery_percent,
-    rejection_percent: 98,
+    rejection_percent,
   }
+}
+
+// ## Awkward fields
+
+fn one_of(edit rng: Rng, choices: [Int]) -> Int { choices[rng.below(choices.size)] }
+fn any_salinity(edit rng: Rng) -> Salinity { one_of(edit rng, [0, 500, 990, 1_000, 1_100, 60_000]) }
+
+fn any_rate(edit rng: Rng) -> Kilolitres {
+  Kilolitres.units(rng.below(one_of(edit rng, [20_000, 300_000, 3_000_000])))
+}
+
+fn Field.gauge(edit self, pond_id: PondId, volume_kl: Volume) {
+  @books.apply(:level(PondVolume { pond_id, volume_kl }))
+}
+
+fn Field.awkward_pond(edit self, edit rng: Rng) {
+  volume_kl = Kilolitres(one_of(edit rng, [0, 10, 300, 2_000, 7_000, 9_000, 10_000, 11_000]))
+  match rng.below(10) {
+    0 => @gauge(@pond(volume_kl + 5, 400_000), volume_kl)  // It has a crust under its brine.
+    1 => @gauge(@pond(10, any_salinity(edit rng)), 0)      // It's dry, with salt on its floor.
+    2 => @gauge(@pond(0, 0), volume_kl)                    // It needs a sample.
+    else => _ = @pond(volume_kl, any_salinity(edit rng))
+  }
+}
+
+// Five ponds that may be dry, overfull, crusted or in need of a sample, with pumps that can empty
+// some of them in an hour, and a forecast that may be for no rain or for more than a pond holds.
+pub fn awkward(seed: u64) -> (Field, Forecast) {
+  var rng = random.new(seed), field = Field {}
+  for _ in 0..5 { field.awkward_pond(edit rng) }
+  for _ in 0..8 {
+    var ids = field.site.ponds.keys()
+    rng.shuffle(edit ids)
+    rate = any_rate(edit rng)
+    match rng.below(5) {
+      0 | 1 => field.pipe(ids[0], ids[1], rate)
+      2 | 3 => field.farm(ids[0], one_of(edit rng, [0, 1_000, 1_000, 5_000, 400_000]), rate)
+      else => {
+        recovery = Percent.units(one_of(edit rng, [1, 5_000, 8_333, 9_999]))
+        field.plant(ids[0], ids[1], ids[2], rate, recovery, Percent(one_of(edit rng, [0, 98, 100])))
+      }
+    }
+  }
+
+  wells = List.filled_by(rng.below(4), _ => Well {
+    pond_id: PondId(rng.below(5)),
+    kl_per_hour: any_rate(edit rng),
+    salinity_mg_l: any_salinity(edit rng),
+  })
+
+  rain_mm = Millimetres.units(one_of(edit rng, [0, 1_005, 3_000, 8_000, 11_000]))
+  (field, Forecast { rain_mm, hours: one_of(edit rng, [1, 2, 3, 5, 8, 24]), wells })
 }

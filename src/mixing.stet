@@ -61,8 +61,9 @@ pub fn Mixing.add_well(edit self, well: Well) {
 
 // The peaks still hold if a release then moves less than `volume`.
 pub fn Mixing.add_pump(edit self, pump: Pump, volume: Water) {
+  if volume == 0 { return }
   @basins[pump.from].out_kl += F64(volume)
-  for sent in pump.deliveries() {
+  for sent in pump.deliveries_of(volume) {
     inlet = Inlet { source: :pond(pump.from, sent.concentration), kl: F64(volume) * sent.share }
     @basins[sent.pond_id].inlets.push(inlet)
   }

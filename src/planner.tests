@@ -2,6 +2,7 @@ import ./books { PondVolume }
 import ./fields { Field }
 import ./forecast { Well }
 import ./site { Recovery }
+import ./tanks
 import ./units { Rainfall, Volume }
 
 // 1,000 kL of rain falls in each pond, so one that holds over 9,000 kL would spill.
@@ -141,8 +142,7 @@ test "a field of any proportions gets a plan" (
 }
 
 // ## Any field
-// Each plan is carried out on a model that shares no code with the planner. It runs the pumps side
-// by side, a minute at a time.
+// Each plan is carried out on the model in tanks.tests.
 
 type Place = Int where 0 <= it < 5
 type Tenths = Int where 0 <= it <= 11
@@ -150,12 +150,6 @@ type Grade = Int where 0 <= it < 5
 const grades = [0, 900, 1_000, 1_100, 60_000]
 
 type Works = pipe(Place, Place, u8) | farm(Place, Grade, u8) | plant(Place, Recovery, u8)
-
-data Tank { kl: F64, kg: F64, has_received: Bool = false }
-
-fn Tank.pour(edit self, kl: F64, kg: F64) {
-  self = Tank { kl: @kl + kl, kg: @kg + kg, has_received: true }
-}
 
 fn drawn_field(ponds: [(Tenths, Grade)], works: [Works]) -> Field {
   var field = Field {}
@@ -180,44 +174,6 @@ fn drawn_field(ponds: [(Tenths, Grade)], works: [Works]) -> Field {
   }
 
   field
-}
-
-fn Tank.kg_per_kl(self) -> F64 {
-  if @kl < 1e-6 { 0.0 } else { min(@kg / @kl, 400.0) }
-}
-
-fn deliver(edit tanks: List<Tank>, pump: Pump, kl: F64, kg_per_kl: F64) {
-  kg = kl * kg_per_kl
-  match pump.route {
-    :pond(_, to) => tanks[Int(to)].pour(kl, kg)
-    :outlet(_, _, _) => {}
-    :plant(_, plant) => {
-      recovery = F64(plant.recovery_percent) / 100.0
-      clean_kg = kg * recovery * (1.0 - F64(plant.rejection_percent) / 100.0)
-      tanks[Int(plant.clean_pond_id)].pour(kl * recovery, clean_kg)
-      tanks[Int(plant.brine_pond_id)].pour(kl * (1.0 - recovery), kg - clean_kg)
-    }
-  }
-}
-
-// Everything flows in and mixes before anything flows out. Each pass follows it one pond further.
-fn run_minute(edit tanks: List<Tank>, field: Field, flows: [(Pump, F64)]) {
-  before = copy tanks
-  var strengths = tanks.map(tank => tank.kg_per_kl())
-  for _ in before {
-    tanks = copy before
-    for (pump, kl) in flows { deliver(edit tanks, pump, kl, strengths[Int(pump.from)]) }
-    strengths = tanks.map(tank => tank.kg_per_kl())
-  }
-
-  for (pump, kl) in flows {
-    from = Int(pump.from)
-    tanks[from].kl -= kl
-    tanks[from].kg -= kl * strengths[from]
-    if pump.route is :outlet(_, id, _) {
-      expect strengths[from] * 1_000.0 <= F64(field.site.outlets[id].salinity_limit_mg_l) + 0.001
-    }
-  }
 }
 
 test "no plan overfills a pond or sends salty water to a farm" (
@@ -252,33 +208,32 @@ test "a pond may be emptied while it's being filled" {
 }
 
 fn expect_safe_plan(ponds: [(Tenths, Grade)], works: [Works], flows: [(Place, u8, Grade)]) {
-  field = drawn_field(ponds, works)
   wells = flows.map(((at, rate, grade)) => {
     Well { pond_id: PondId(at), kl_per_hour: Kilolitres(rate), salinity_mg_l: grades[grade] }
   })
 
-  forecast = Forecast { rain_mm: 200, hours: 8, wells }
-  (schedule, all_pumps) = (planned(field, forecast), pumps.of_site(field.site))
-  var tanks =
-    field.books.ponds.map((_, pond) => Tank { kl: F64(pond.stock.water), kg: F64(pond.stock.salt) })
-  for hour in 0..8 {
-    running = schedule.runs.filter(run => run.start_hour <= hour < run.end_hour)
-    expect running.all(run => run.kl_per_hour <= all_pumps[run.pump].kl_per_hour)
-    pumped = running.map(run => (copy all_pumps[run.pump], F64(run.kl_per_hour) / 60.0))
-    for _ in 0..60 {
-      for (at, rate, grade) in flows {
-        tanks[at].kl += F64(rate) / 60.0
-        tanks[at].kg += F64(rate) / 60.0 * F64(grades[grade]) / 1_000.0
-      }
+  _ = safe_plan(drawn_field(ponds, works), Forecast { rain_mm: 200, hours: 8, wells })
+}
 
-      run_minute(edit tanks, field, pumped)
-    }
+fn safe_plan(field: Field, forecast: Forecast) -> Schedule {
+  schedule = planned(field, forecast)
+  tanks.expect_safe(field, forecast, schedule)
+  expect schedule.trial.spill() <= Trial(field.books, field.site, forecast).spill()
+  schedule
+}
 
-    // Seven plants may each round by a litre an hour, and the model doesn't round.
-    expect tanks.all(tank => tank.kl > -0.056 and (not tank.has_received or tank.kl < 8_000.056))
+// The seeds are fixed, so that a quick run of the tests tries as many as a thorough one.
+test "plans are safe on thousands of awkward fields, and most of them pump" {
+  var pumping = 0
+  for seed in 0..2_000 {
+    (field, forecast) = fields.awkward(u64(seed))
+    if not safe_plan(field, forecast).runs.is_empty() { pumping += 1 }
   }
 
-  spill = tanks.sum(tank => max(tank.kl - 8_000.0, 0.0))
-  expect (F64(schedule.trial.spill()) - spill).abs() < 0.1
-  expect schedule.trial.spill() <= Trial(field.books, field.site, forecast).spill()
+  expect pumping > 1_000
+}
+
+test "a plan is safe on any awkward field" (seed: u64) {
+  (field, forecast) = fields.awkward(seed)
+  _ = safe_plan(field, forecast)
 }

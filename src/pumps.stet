@@ -1,6 +1,6 @@
 // Pipes and plants, as the planner sees them.
 import ./site { OutletId, PipeId, Plant, PlantId, PondId, Site }
-import ./units { Salinity, Volume }
+import ./units { Salinity, Volume, Water }
 
 pub type Route = pond(PipeId, PondId) | outlet(PipeId, OutletId, Salinity) | plant(PlantId, Plant)
 
@@ -42,19 +42,29 @@ pub fn Pump.deliveries(self) -> List<Delivery> {
   match @route {
     :pond(_, pond_id) => [Delivery { pond_id, share: 1.0, concentration: 1.0 }]
     :outlet(_, _, _) => []
-    :plant(_, plant) => {
-      recovery = F64(plant.recovery_percent) / 100.0
-      passage = F64(100 - plant.rejection_percent) / 100.0
-      [
-        Delivery { pond_id: plant.clean_pond_id, share: recovery, concentration: passage },
-        Delivery {
-          pond_id: plant.brine_pond_id,
-          share: 1.0 - recovery,
-          concentration: (1.0 - recovery * passage) / (1.0 - recovery),
-        },
-      ]
-    }
+    :plant(_, plant) => plant_deliveries(plant, F64(plant.recovery_percent) / 100.0)
   }
+}
+
+// Like `deliveries`, with a plant's clean water in whole litres, as the books will have it.
+pub fn Pump.deliveries_of(self, volume: Water) -> List<Delivery> {
+  require volume > 0
+
+  :plant(_, plant) = @route else return @deliveries()
+  plant_deliveries(plant, F64(plant.clean_water(volume)) / F64(volume))
+    .filter(sent => sent.share > 0.0)
+}
+
+fn plant_deliveries(plant: Plant, recovery: F64) -> List<Delivery> {
+  passage = F64(100 - plant.rejection_percent) / 100.0
+  [
+    Delivery { pond_id: plant.clean_pond_id, share: recovery, concentration: passage },
+    Delivery {
+      pond_id: plant.brine_pond_id,
+      share: 1.0 - recovery,
+      concentration: (1.0 - recovery * passage) / (1.0 - recovery),
+    },
+  ]
 }
 
 // Whether it would send any of these ponds water above that pond's limit.

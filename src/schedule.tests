@@ -1,5 +1,6 @@
 import ./books { PondVolume }
 import ./fields { Field }
+import ./tanks
 
 // Each run, over a dry day, as "pump: hours at rate".
 fn runs(field: Field, take quotas: List<Water>, wells: [Well] = []) -> List<Text> {
@@ -60,4 +61,39 @@ test "a release stops before a salty well takes the pond over the limit" {
   well = Well { pond_id, kl_per_hour: 100, salinity_mg_l: 2_000 }
   expect runs(field, [2_400], [well]) == ["0: 0-6 at 100"]
   expect runs(field, [2_400], [Well { ..well, salinity_mg_l: 1_000 }]) == ["0: 0-24 at 100"]
+}
+
+test "part of a litre that a plant rounds away doesn't dilute its clean pond" {
+  var field = Field {}
+  (feed, clean, brine) = (field.pond(100, 0), field.pond(0, 0), field.pond(0, 0))
+  field.plant(feed, clean, brine, 9.999, recovery_percent: 0.01)
+  field.pipe(clean, brine, 1)
+  wells = [Well { pond_id: clean, kl_per_hour: 0.001, salinity_mg_l: 1_100 }]
+  forecast = Forecast { rain_mm: 0, hours: 1, wells }
+  trial = Trial(field.books, field.site, forecast)
+  schedule = Schedule(trial, pumps.of_site(field.site), [9.999, 1], forecast)
+  expect schedule.runs.map(run => run.peak_salinity) == [0, 1_100]
+}
+
+// The planner's quotas leave most pumps idle, but a schedule has to be safe whatever they are.
+fn flat_out(seed: u64) -> Schedule {
+  (field, forecast) = fields.awkward(seed)
+  all_pumps = pumps.of_site(field.site)
+  quotas = all_pumps.map(pump => Water(pump.kl_per_hour * forecast.hours))
+  schedule = Schedule(Trial(field.books, field.site, forecast), all_pumps, quotas, forecast)
+  tanks.expect_safe(field, forecast, schedule)
+  schedule
+}
+
+test "thousands of awkward fields are safe with every pump asked to run flat out" {
+  var releasing = 0
+  for seed in 0..2_000 {
+    if flat_out(u64(seed)).trial.books.released.size > 0 { releasing += 1 }
+  }
+
+  expect releasing > 1_000
+}
+
+test "any awkward field is safe with every pump asked to run flat out" (seed: u64) {
+  _ = flat_out(seed)
 }

@@ -2,7 +2,10 @@
 import json { Json }
 import sql { Row }
 import ./storage { Storage }
-import ./units { Area, DailyEvaporation, Percent, Rainfall, Salinity, Share, Volume, volume_over }
+import ./units {
+  Area, DailyEvaporation, Kilolitres, Percent, Rainfall, Salinity, Share, Volume, Water, share_of,
+  volume_over,
+}
 
 pub type PondId = distinct Int
 pub type OutletId = distinct Int
@@ -54,6 +57,10 @@ pub data Plant is Json, Row {
   where feed_pond_id != clean_pond_id
       and feed_pond_id != brine_pond_id
       and clean_pond_id != brine_pond_id, "must have three different ponds"
+
+pub fn Plant.clean_water(self, feed: Water) -> Water {
+  Kilolitres.units(share_of(feed.units, @recovery_percent))
+}
 
 // Foreign keys see to it that each pond and outlet that a pipe or a plant names is here.
 pub data Site {

@@ -4,7 +4,7 @@ import ./books { Books, Release, Transfer, Treatment, litres_at }
 import ./forecast { Forecast, Well }
 import ./pumps { Pump }
 import ./site { PondId, Recovery, Site }
-import ./units { Kilolitres, Salinity, Volume, Water, saturation, share_of }
+import ./units { Kilolitres, Salinity, Volume, Water, saturation }
 
 pub type Trial {
   pub readonly books: Books,
@@ -123,10 +123,7 @@ pub fn Trial.pump(edit self, pump: Pump, wanted: Water) -> Volume {
       @books.release(Release { pond_id, outlet_id, volume_kl })
       @add_room(pond_id, volume_kl)
     }
-    :plant(_, plant) => {
-      clean_kl = Kilolitres.units(share_of(volume_kl.units, plant.recovery_percent))
-      @treat(Treatment.at_plant(plant, volume_kl, clean_kl))
-    }
+    :plant(_, plant) => @treat(Treatment.at_plant(plant, volume_kl, plant.clean_water(volume_kl)))
   }
 
   volume_kl

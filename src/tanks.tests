@@ -1,0 +1,134 @@
+// Carries out a plan on a model that shares no code with the planner. It runs the pumps side by
+// side, a minute at a time. Its ponds are those of fields.tests.
+import ./fields { Field }
+import ./forecast { Forecast }
+import ./pumps { Pump }
+import ./schedule { Run, Schedule }
+import ./site { PondId }
+import ./units { Kilolitres }
+
+const saturated = 400.0  // In kg/kL.
+const drop = 1e-6        // In kL. Less than this is the floats' rounding.
+
+data Tank {
+  kl: F64,
+  kg: F64,
+  room_kl: F64,  // Once the wells' water and the rain are in.
+}
+
+// What one minute brings to a tank, and takes from it.
+data Flows { in_kl: F64 = 0.0, in_kg: F64 = 0.0, out_kl: F64 = 0.0 }
+
+fn Flows.pour(edit self, kl: F64, kg: F64) {
+  @in_kl += kl
+  @in_kg += kg
+}
+
+fn tank_for(field: Field, forecast: Forecast, id: PondId) -> Tank {
+  stock = field.books.stock(id)
+  kl = F64(stock.water)
+  well_kl = forecast.wells.filter(well => well.pond_id == id).sum(well => F64(well.kl_per_hour))
+  Tank {
+    kl,
+    kg: if stock.needs_sample { max(F64(stock.salt), kl * saturated) } else { F64(stock.salt) },
+    room_kl: 10_000.0 - kl - well_kl * F64(forecast.hours) - 10.0 * F64(forecast.rain_mm),
+  }
+}
+
+fn strength(kl: F64, kg: F64) -> F64 {
+  if kl < drop { 0.0 } else { min(kg / kl, saturated) }
+}
+
+// Once all of the minute's inflow has mixed in.
+fn Tank.mixed(self, flows: Flows) -> F64 { strength(@kl + flows.in_kl, @kg + flows.in_kg) }
+
+// What flows out is between this and `mixed`.
+fn Tank.unmixed(self, flows: Flows) -> F64 {
+  if @kl < drop { @mixed(flows) } else { strength(@kl, @kg) }
+}
+
+fn deliver(edit flows: List<Flows>, pump: Pump, kl_per_hour: Kilolitres, kg_per_kl: F64) {
+  kl = F64(kl_per_hour) / 60.0
+  flows[Int(pump.from)].out_kl += kl
+  match pump.route {
+    :pond(_, to) => flows[Int(to)].pour(kl, kl * kg_per_kl)
+    :outlet(_, _, _) => {}
+    :plant(_, plant) => {
+      // A plant makes a whole number of litres of clean water in an hour.
+      clean_kl = F64(kl_per_hour.units * plant.recovery_percent.units / 10_000) / 60_000.0
+      clean_kg = clean_kl * kg_per_kl * (1.0 - F64(plant.rejection_percent) / 100.0)
+      flows[Int(plant.clean_pond_id)].pour(clean_kl, clean_kg)
+      flows[Int(plant.brine_pond_id)].pour(kl - clean_kl, kl * kg_per_kl - clean_kg)
+    }
+  }
+}
+
+// The first pass moves only the water, and each of the others follows the salt one pond further.
+fn minute_flows(tanks: [Tank], from_wells: [Flows], running: [Run], pumps: [Pump]) -> List<Flows> {
+  var flows = copy from_wells, sent = tanks.map(_ => 0.0)
+  for _ in 0..=tanks.size {
+    flows = copy from_wells
+    for run in running {
+      deliver(edit flows, pumps[run.pump], run.kl_per_hour, sent[Int(pumps[run.pump].from)])
+    }
+
+    for at, tank in tanks {
+      sent[at] = min(tank.mixed(flows[at]), tank.unmixed(flows[at]))
+    }
+  }
+
+  flows
+}
+
+// A minute isn't an instant, so a tank loses the saltier of its two strengths and passes on the
+// fresher. The model then errs a little toward fresh, and any breach that it finds is real.
+fn Tank.run_minute(edit self, flows: Flows) {
+  @kg = max(@kg + flows.in_kg - flows.out_kl * max(@mixed(flows), @unmixed(flows)), 0.0)
+  @kl += flows.in_kl - flows.out_kl
+  expect @kl > -drop
+}
+
+pub fn expect_safe(field: Field, forecast: Forecast, schedule: Schedule) {
+  all_pumps = pumps.of_site(field.site)
+  var tanks = field.site.ponds.map((id, _) => tank_for(field, forecast, id))
+  var from_wells = tanks.map(_ => Flows {})
+  for well in forecast.wells {
+    kl = F64(well.kl_per_hour) / 60.0
+    from_wells[Int(well.pond_id)].pour(kl, kl * F64(well.salinity_mg_l) / 1_000.0)
+  }
+
+  expect schedule.runs.all(run => 0 <= run.start_hour < run.end_hour <= forecast.hours)
+  for hour in 0..forecast.hours {
+    running = schedule.runs.filter(run => run.start_hour <= hour < run.end_hour)
+    var pumped = tanks.map(_ => Flows {})
+    for run in running {
+      expect running.count(other => other.pump == run.pump) == 1
+      expect run.kl_per_hour <= all_pumps[run.pump].kl_per_hour
+      deliver(edit pumped, all_pumps[run.pump], run.kl_per_hour, 0.0)
+    }
+
+    for at, edit tank in tanks {
+      tank.room_kl -= 60.0 * (pumped[at].in_kl - pumped[at].out_kl)
+      expect pumped[at].in_kl == 0.0 or tank.room_kl > -drop
+    }
+
+    for _ in 0..60 {
+      flows = minute_flows(tanks, from_wells, running, all_pumps)
+      for run in running {
+        pump = all_pumps[run.pump]
+        mg_l = tanks[Int(pump.from)].mixed(flows[Int(pump.from)]) * 1_000.0
+
+        // A salinity that's understated is a breach waiting for a limit to match it.
+        expect mg_l <= F64(run.peak_salinity) + 0.001
+        if pump.route is :outlet(_, id, _) {
+          expect mg_l <= F64(field.site.outlets[id].salinity_limit_mg_l) + 0.001
+        }
+      }
+
+      for at, edit tank in tanks { tank.run_minute(flows[at]) }
+    }
+  }
+
+  spill = tanks.sum(tank => max(-tank.room_kl, 0.0))
+  expect (F64(schedule.trial.spill()) - spill).abs() < 0.001
+}
