@@ -100,6 +100,15 @@ fn evaporation_between(daily: Volume, from: Moment, to: Moment) -> Water {
   )
 }
 
+pub fn Books.daily_evaporation(self, id: PondId) -> Volume {
+  @ponds.get(id)?.daily_evaporation else 0
+}
+
+// What a pond will lose by then, if it has that much.
+pub fn Books.evaporation(self, id: PondId, to: Moment) -> Water {
+  evaporation_between(@daily_evaporation(id), @at, to)
+}
+
 // Lets time pass, and the ponds evaporate.
 pub fn Books.advance(edit self, to: Moment) {
   require to >= @at

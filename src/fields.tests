@@ -56,6 +56,10 @@ pub fn Field.plant(
   }
 }
 
+pub fn Field.evaporate(edit self, pond_id: PondId, kl_per_hour: Kilolitres) {
+  @books.apply(:daily_evaporation(PondVolume { pond_id, volume_kl: kl_per_hour * 24 }))
+}
+
 // ## Awkward fields
 
 fn one_of(edit rng: Rng, choices: [Int]) -> Int { choices[rng.below(choices.size)] }
@@ -79,11 +83,16 @@ fn Field.awkward_pond(edit self, edit rng: Rng) {
   }
 }
 
-// Five ponds that may be dry, overfull, crusted or in need of a sample, with pumps that can empty
-// some of them in an hour, and a forecast that may be for no rain or for more than a pond holds.
+// Five ponds that may be dry, overfull, crusted, unsampled or evaporating, with pumps that can
+// empty some of them in an hour, and a forecast that may be for no rain or for more than a pond
+// holds.
 pub fn awkward(seed: u64) -> (Field, Forecast) {
   var rng = random.new(seed), field = Field {}
-  for _ in 0..5 { field.awkward_pond(edit rng) }
+  for at in 0..5 {
+    field.awkward_pond(edit rng)
+    field.evaporate(PondId(at), Kilolitres.units(one_of(edit rng, [0, 0, 1, 2_500, 40_000])))
+  }
+
   for _ in 0..8 {
     var ids = field.site.ponds.keys()
     rng.shuffle(edit ids)

@@ -1,11 +1,12 @@
 // The saltiest that each pond can get while a plan runs. The books take an hour's flows in turn,
-// but pumps run side by side, so salt can cross several ponds sooner than the books have it. This
-// follows steady flows through well-mixed ponds, and takes each at its worst for the whole hour.
+// but pumps run side by side, so salt can cross several ponds sooner than the books have it, and
+// water evaporates even as it passes through. This follows steady flows through well-mixed ponds,
+// and takes each at its worst for the whole hour.
 import ./forecast { Well }
 import ./pumps { Pump }
 import ./site { PondId }
 import ./trial { Trial }
-import ./units { Salinity, Volume, Water, saturation }
+import ./units { Kilolitres, Salinity, Volume, Water, saturation }
 
 // A flow from a pond is some multiple of that pond's salinity.
 type Source = well(Salinity) | pond(PondId, F64)
@@ -13,9 +14,14 @@ data Inlet { source: Source, kl: F64 }
 
 // One pond over one hour. A gram in a kilolitre is 1 mg/L.
 type Basin {
-  grams: F64,  // At the start of the hour.
-  start_kl: F64 = 0.0,
-  out_kl: F64 = 0.0,
+  // At the start of the hour. The books may have a little more water, since they evaporate none
+  // that reaches a dry pond until the next hour.
+  grams: F64,
+  water: Water,
+
+  evaporating: Water = 0,
+  booked: Water = 0,  // What the books hold before the hour's flows.
+  releasing: Water = 0,
   inlets: List<Inlet> = [],
   peak: F64 = 0.0,
 }
@@ -35,7 +41,7 @@ pub fn Mixing.new(trial: Trial) -> Mixing {
   for id in trial.pond_ids() {
     stock = trial.books.stock(id)
     unknown = if stock.needs_sample { F64(stock.water) * saturated } else { 0.0 }
-    basins[id] = Basin { grams: F64(stock.salt) * 1_000.0 + unknown }
+    basins[id] = Basin { grams: F64(stock.salt) * 1_000.0 + unknown, water: stock.water }
   }
 
   Mixing { basins }
@@ -46,9 +52,12 @@ pub fn Mixing.peak(self, id: PondId) -> Salinity {
   (@basins[id].peak - tolerance).ceil().to_int(0, saturation) else panic("it's at most saturated")
 }
 
+// Call this before the trial's ponds evaporate.
 pub fn Mixing.begin_hour(edit self, trial: Trial) {
   for id, edit basin in @basins {
-    basin = Basin { grams: basin.grams, start_kl: F64(trial.books.stock(id).water) }
+    evaporating = trial.books.evaporation(id, trial.books.at + 1h)
+    booked = max(trial.books.stock(id).water - evaporating, 0)
+    basin = Basin { grams: basin.grams, water: basin.water, evaporating, booked }
     basin.peak = basin.start_salinity()
   }
 }
@@ -59,27 +68,38 @@ pub fn Mixing.add_well(edit self, well: Well) {
   @basins[well.pond_id].inlets.push(inlet)
 }
 
-// The peaks still hold if a release then moves less than `volume`.
+// The peaks still hold if it then moves less than `most`.
+pub fn Mixing.add_release(edit self, from: PondId, most: Water) { @basins[from].releasing += most }
+
 pub fn Mixing.add_pump(edit self, pump: Pump, volume: Water) {
   if volume == 0 { return }
-  @basins[pump.from].out_kl += F64(volume)
   for sent in pump.deliveries_of(volume) {
     inlet = Inlet { source: :pond(pump.from, sent.concentration), kl: F64(volume) * sent.share }
     @basins[sent.pond_id].inlets.push(inlet)
   }
 }
 
-// Each round carries the peaks at least one pond further downstream.
-pub fn Mixing.find_peaks(edit self) {
-  filling = @basins.filter_map((id, basin) => if basin.inlets.is_empty() { none } else { some(id) })
+// The trial has to have all of the hour's flows but its releases. Each round carries the peaks at
+// least one pond further downstream.
+pub fn Mixing.find_peaks(edit self, trial: Trial) {
+  var filling = List<(PondId, Water)>()
+  for id in trial.pond_ids() {
+    basin = @basins[id]
+    lowest = basin.water_left(trial.books.stock(id).water - min(basin.releasing, trial.spare(id)))
+    if basin.inlets.is_empty() {
+      @basins[id].peak = @end_salinity(basin, lowest)
+    } else {
+      filling.push((id, lowest))
+    }
+  }
+
   var round = 0, has_risen = true
   while has_risen {
     has_risen = false
     round += 1
-    for id in filling {
+    for (id, lowest) in filling {
       basin = @basins[id]
-      end_kl = basin.start_kl + basin.in_kl() - basin.out_kl
-      reached = min(@end_salinity(basin, end_kl), saturated)
+      reached = @end_salinity(basin, lowest)
       if reached > basin.peak + tolerance {
         @basins[id].peak = if round > most_rounds { saturated } else { reached }
         has_risen = true
@@ -91,22 +111,29 @@ pub fn Mixing.find_peaks(edit self) {
 pub fn Mixing.end_hour(edit self, trial: Trial) {
   for id in trial.pond_ids() {
     basin = @basins[id]
-    end_kl = F64(trial.books.stock(id).water)
+    left = basin.water_left(trial.books.stock(id).water)
 
     // A saturated pond drops salt on its floor, so assume that none of it left.
     @basins[id].grams = if basin.peak >= saturated {
       basin.grams + @grams_in(basin)
     } else {
-      @end_salinity(basin, end_kl) * end_kl
+      @end_salinity(basin, left) * F64(left)
     }
+
+    @basins[id].water = left
   }
+}
+
+// The water at the end of the hour, if the books then hold `booked`.
+fn Basin.water_left(self, booked: Kilolitres) -> Water {
+  max(@water + booked - @booked - @evaporating, 0)
 }
 
 fn Basin.in_kl(self) -> F64 { @inlets.sum(inlet => inlet.kl) }
 
 fn Basin.start_salinity(self) -> F64 {
-  if @grams > @start_kl * saturated { return saturated }
-  if @start_kl == 0.0 { 0.0 } else { @grams / @start_kl }
+  if @grams > F64(@water) * saturated { return saturated }
+  if @water == 0 { 0.0 } else { @grams / F64(@water) }
 }
 
 fn Mixing.grams_in(self, basin: Basin) -> F64 {
@@ -118,17 +145,25 @@ fn Mixing.grams_in(self, basin: Basin) -> F64 {
   )
 }
 
-// The salinity moves steadily from where it starts toward that of the inflow.
-fn Mixing.end_salinity(self, basin: Basin, end_kl: F64) -> F64 {
-  if basin.inlets.is_empty() { return basin.start_salinity() }
-  incoming = @grams_in(basin) / basin.in_kl()
-  incoming + (basin.start_salinity() - incoming) * old_share(basin.start_kl, basin.in_kl(), end_kl)
+// The salinity moves steadily from where it starts toward that of the inflow, less what evaporates.
+// If more evaporates than flows in, it keeps rising, and the pond's last drops are saturated.
+fn Mixing.end_salinity(self, basin: Basin, left: Water) -> F64 {
+  start = basin.start_salinity()
+  if basin.inlets.is_empty() and basin.evaporating == 0 { return start }
+  (grams_in, net_kl) = (@grams_in(basin), basin.in_kl() - F64(basin.evaporating))
+  if basin.water == 0 or left == 0 {
+    if net_kl > 0.0 { return min(grams_in / net_kl, saturated) }
+    return if basin.grams + grams_in > 0.0 { saturated } else { 0.0 }
+  }
+
+  mean_kl = logarithmic_mean(F64(basin.water), F64(left))
+  flushes = net_kl / mean_kl
+  per_gram = if net_kl == 0.0 { 1.0 / mean_kl } else { -(-flushes).expm1() / net_kl }
+  min(start * (-flushes).exp() + grams_in * per_gram, saturated)
 }
 
-// How much of the water at the end of the hour was there at its start.
-fn old_share(start_kl: F64, in_kl: F64, end_kl: F64) -> F64 {
-  if start_kl <= 0.0 or end_kl <= 0.0 { return 0.0 }
+// The steady volume that's flushed as fast as one that goes evenly from `start_kl` to `end_kl`.
+fn logarithmic_mean(start_kl: F64, end_kl: F64) -> F64 {
   growth = (end_kl - start_kl) / start_kl
-  mean_kl = if growth == 0.0 { start_kl } else { start_kl * growth / growth.log1p() }
-  (-in_kl / mean_kl).exp()
+  if growth == 0.0 { start_kl } else { start_kl * growth / growth.log1p() }
 }

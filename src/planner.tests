@@ -207,6 +207,25 @@ test "a pond may be emptied while it's being filled" {
   )
 }
 
+// 2.5 kL an hour is 6 mm a day. It makes the well's 990 mg/L into 1,015.
+test "a well's water isn't released through a dry pond in which it evaporates past the limit" {
+  var field = Field {}
+  pond_id = field.pond(0, 0)
+  field.evaporate(pond_id, 2.5)
+  field.farm(pond_id, 1_000, 200)
+  wells = [Well { pond_id, kl_per_hour: 100, salinity_mg_l: 990 }]
+  expect safe_plan(field, Forecast { rain_mm: 1_000, hours: 24, wells }).runs.is_empty()
+}
+
+test "a pond that's evaporating is drawn down, but not to its last salty drops" {
+  var field = Field {}
+  pond_id = field.pond(500, 900)
+  field.evaporate(pond_id, 2.5)
+  field.farm(pond_id, 1_000, 1_000)
+  schedule = safe_plan(field, Forecast { rain_mm: 1_000, hours: 24 })
+  expect schedule.runs.map(run => run.volume()) == [492.5]
+}
+
 fn expect_safe_plan(ponds: [(Tenths, Grade)], works: [Works], flows: [(Place, u8, Grade)]) {
   wells = flows.map(((at, rate, grade)) => {
     Well { pond_id: PondId(at), kl_per_hour: Kilolitres(rate), salinity_mg_l: grades[grade] }

@@ -47,8 +47,8 @@ pub fn Schedule.cost(self) -> (Kilolitres, Kilolitres) {
 // A pond only releases if it stays within the limit all through the hour, so the other flows are
 // settled first.
 fn Schedule.run_hour(edit self, pumps: [Pump], wells: [Well], hour: Int) {
-  @trial.evaporate_for_an_hour()
   @mixing.begin_hour(@trial)
+  @trial.evaporate_for_an_hour()
   for well in wells {
     @trial.flow_for_an_hour(well)
     @mixing.add_well(well)
@@ -59,14 +59,14 @@ fn Schedule.run_hour(edit self, pumps: [Pump], wells: [Well], hour: Int) {
   for at, pump in pumps {
     if @left[at] == 0 { continue }
     if pump.limit() is not none {
-      @mixing.add_pump(pump, min(@left[at], pump.kl_per_hour))
+      @mixing.add_release(pump.from, min(@left[at], pump.kl_per_hour))
     } else if not pump.would_spoil(@mixing.peak(pump.from), releasing) {
       moved[at] = @trial.pump(pump, @left[at])
-      if moved[at] > 0 { @mixing.add_pump(pump, moved[at]) }
+      @mixing.add_pump(pump, moved[at])
     }
   }
 
-  @mixing.find_peaks()
+  @mixing.find_peaks(@trial)
   for at, pump in pumps {
     peak_salinity = @mixing.peak(pump.from)
     if pump.limit() is some(limit) and peak_salinity <= limit {

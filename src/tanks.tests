@@ -13,7 +13,8 @@ const drop = 1e-6        // In kL. Less than this is the floats' rounding.
 data Tank {
   kl: F64,
   kg: F64,
-  room_kl: F64,  // Once the wells' water and the rain are in.
+  room_kl: F64,         // Once the wells' water and the rain are in.
+  evaporating_kl: F64,  // In a minute.
 }
 
 // What one minute brings to a tank, and takes from it.
@@ -32,6 +33,7 @@ fn tank_for(field: Field, forecast: Forecast, id: PondId) -> Tank {
     kl,
     kg: if stock.needs_sample { max(F64(stock.salt), kl * saturated) } else { F64(stock.salt) },
     room_kl: 10_000.0 - kl - well_kl * F64(forecast.hours) - 10.0 * F64(forecast.rain_mm),
+    evaporating_kl: F64(field.books.ponds[id].daily_evaporation) / 1_440.0,
   }
 }
 
@@ -39,8 +41,10 @@ fn strength(kl: F64, kg: F64) -> F64 {
   if kl < drop { 0.0 } else { min(kg / kl, saturated) }
 }
 
-// Once all of the minute's inflow has mixed in.
-fn Tank.mixed(self, flows: Flows) -> F64 { strength(@kl + flows.in_kl, @kg + flows.in_kg) }
+// Once all of the minute's inflow has mixed in, and its evaporation has gone.
+fn Tank.mixed(self, flows: Flows) -> F64 {
+  strength(@kl + flows.in_kl - @evaporating_kl, @kg + flows.in_kg)
+}
 
 // What flows out is between this and `mixed`.
 fn Tank.unmixed(self, flows: Flows) -> F64 {
@@ -84,8 +88,9 @@ fn minute_flows(tanks: [Tank], from_wells: [Flows], running: [Run], pumps: [Pump
 // fresher. The model then errs a little toward fresh, and any breach that it finds is real.
 fn Tank.run_minute(edit self, flows: Flows) {
   @kg = max(@kg + flows.in_kg - flows.out_kl * max(@mixed(flows), @unmixed(flows)), 0.0)
-  @kl += flows.in_kl - flows.out_kl
-  expect @kl > -drop
+  @kl += flows.in_kl - flows.out_kl - @evaporating_kl
+  expect flows.out_kl == 0.0 or @kl > -drop  // No pump runs dry.
+  @kl = max(@kl, 0.0)
 }
 
 pub fn expect_safe(field: Field, forecast: Forecast, schedule: Schedule) {

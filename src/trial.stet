@@ -32,6 +32,13 @@ pub fn Trial.salinity(self, id: PondId) -> Salinity {
   stock.salinity() else if stock.salt > 0 { saturation } else { 0 }
 }
 
+// What pumps may take. They leave two hours' evaporation, so that they neither run dry nor draw a
+// pond's last drops, which are brine.
+pub fn Trial.spare(self, id: PondId) -> Water {
+  kept = Kilolitres.units(@books.daily_evaporation(id).units.ceil_div(12))
+  max(@books.stock(id).water - kept, 0)
+}
+
 pub fn Trial.evaporate_for_an_hour(edit self) { @books.advance(@books.at + 1h) }
 pub fn Trial.flow_for_an_hour(edit self, well: Well) { @books.apply(:inflow(well.inflow(1))) }
 
@@ -50,7 +57,7 @@ fn Trial.safe_volume(self, pump: Pump, wanted: Water) -> Volume {
     )
   }
 
-  offered = min(min(wanted, pump.kl_per_hour), @books.stock(pump.from).water)
+  offered = min(min(wanted, pump.kl_per_hour), @spare(pump.from))
   if accepted <= 0 { 0 } else { min(offered, accepted) }
 }
 
