@@ -3,6 +3,7 @@ import error
 import json { Json }
 import ./site { OutletId, Plant, PondId }
 import ./stock { Parcel, Stock }
+import ./tally { Flow, Tally }
 import ./units { Kilograms, Kilolitres, Load, Salinity, Share, Volume, Water, salt_in, share_of }
 
 pub data Inflow { pond_id: PondId, volume_kl: Volume, salinity_mg_l: Salinity }
@@ -89,11 +90,76 @@ pub fn Books.new() -> Books { Books { at: Moment.epoch() } }
 // A pond is empty until an event names it.
 pub fn Books.stock(self, id: PondId) -> Stock { @ponds.get(id)?.stock else Stock() }
 
+spec fn tally_in(ponds: Map<PondId, Account>, id: PondId) -> Tally {
+  (ponds.get(id)?.stock else Stock()).tally()
+}
+
+pub spec fn Books.tally(self, id: PondId) -> Tally { tally_in(@ponds, id) }
+
+// What a meter of this much out of the pond carries.
+pub spec fn Books.outflow(self, from: PondId, volume: Volume) -> Flow {
+  @tally(from).metered(volume.units).outflow(volume.units)
+}
+
+// Pond `id`, once that has left.
+pub spec fn Books.after_outflow(self, from: PondId, volume: Volume, id: PondId) -> Tally {
+  if id == from { @tally(id).metered(volume.units).drawn(volume.units) } else { @tally(id) }
+}
+
+pub spec fn Books.after_transfer(self, pumped: Transfer, id: PondId) -> Tally {
+  @after_outflow(pumped.pond_id, pumped.volume_kl, id)
+    .filled(@outflow(pumped.pond_id, pumped.volume_kl).only_if(id == pumped.to_pond_id))
+}
+
+pub spec fn Books.after_treatment(self, run: Treatment, id: PondId) -> Tally {
+  feed = @outflow(run.feed_pond_id, run.feed_kl)
+  clean = feed.clean(run.clean_kl.units, run.rejection_percent.units)
+  @after_outflow(run.feed_pond_id, run.feed_kl, id)
+    .filled(clean.only_if(id == run.clean_pond_id))
+    .filled(feed.brine(clean).only_if(id == run.brine_pond_id))
+}
+
+// What an event makes of pond `id`.
+pub spec fn Books.after(self, event: Event, id: PondId) -> Tally {
+  pond = @tally(id)
+  match event {
+    :opening(held) if held.pond_id == id => pond.opened(held.volume_kl.units, held.salinity_mg_l)
+    :inflow(flow) if flow.pond_id == id => pond.filled(Flow {
+      litres: flow.volume_kl.units,
+      mg: flow.volume_kl.units * flow.salinity_mg_l,
+    })
+    :rain(fall) if fall.pond_id == id => pond.filled(Flow { litres: fall.volume_kl.units })
+    :transfer(pumped) => @after_transfer(pumped, id)
+    :treatment(run) => @after_treatment(run, id)
+    :release(pumped) => @after_outflow(pumped.pond_id, pumped.volume_kl, id)
+    :level(found) if found.pond_id == id => pond.gauged(found.volume_kl.units)
+    :sample(found) if found.pond_id == id => pond.sampled(found.salinity_mg_l)
+    else => pond
+  }
+}
+
+// Only the ponds' stocks differ, and what the outlets have had.
+pub spec fn Books.is_only_pumped_from(self, before: Books) -> Bool {
+  identical(self, Books { ..before, ponds: @ponds, released: @released })
+    and every id: PondId { @daily_evaporation(id) == before.daily_evaporation(id) }
+}
+
 pub fn Books.sent_to(self, id: OutletId) -> Load { @released.get(id) else Load {} }
+
+spec fn Books.has_sent(self, to: OutletId, flow: Flow, since: Books) -> Bool {
+  @sent_to(to).water.units == since.sent_to(to).water.units + flow.litres
+    and @sent_to(to).salt.units == since.sent_to(to).salt.units + flow.mg
+}
+
+// What evaporates between two times, which are in seconds.
+pub spec fn litres_between(daily: Volume, from: Int, to: Int) -> Int {
+  daily.units * to / 86_400 - daily.units * from / 86_400
+}
 
 // Rounding the running total, and not the interval, gives the same sum however time is divided.
 fn evaporation_between(daily: Volume, from: Moment, to: Moment) -> Water {
   require Moment.epoch() <= from <= to
+  claim result.units == litres_between(daily, from.seconds(), to.seconds())
 
   Kilolitres.units(
     Int(i128(daily.units) * to.seconds() / 86_400 - i128(daily.units) * from.seconds() / 86_400)
@@ -112,11 +178,20 @@ pub fn Books.evaporation(self, id: PondId, to: Moment) -> Water {
 // Lets time pass, and the ponds evaporate.
 pub fn Books.advance(edit self, to: Moment) {
   require to >= @at
+  claim identical(self, Books { ..old self, at: to, ponds: @ponds, evaporated: @evaporated })
   claim @at == to
 
   // Evaporation removes water and never removes salt.
   claim every id: PondId {
     @stock(id).salt == (old self).stock(id).salt and @stock(id).water <= (old self).stock(id).water
+  }
+
+  // Each pond loses its own rate, for as long as has passed.
+  claim every id: PondId {
+    daily = (old self).daily_evaporation(id)
+    @tally(id)
+        == (old self).tally(id).evaporated(litres_between(daily, (old @at).seconds(), to.seconds()))
+      and @daily_evaporation(id) == daily
   }
 
   for _, edit pond in @ponds {
@@ -141,6 +216,10 @@ spec fn water_of(ponds: Map<PondId, Account>) -> Int {
     + ponds.values().sum(pond => pond.stock.unexplained.water.units)
 }
 
+spec fn rate_in(ponds: Map<PondId, Account>, id: PondId) -> Int {
+  ponds.get(id)?.daily_evaporation.units else 0
+}
+
 spec fn litres_in(ponds: Map<PondId, Account>, id: PondId) -> Int {
   ponds.get(id)?.stock.water.units else 0
 }
@@ -150,6 +229,11 @@ fn pour_in(edit ponds: Map<PondId, Account>, to: PondId, parcel: Parcel) {
   claim water_of(ponds) == water_of(old ponds) + parcel.water.units
   claim every id: PondId {
     litres_in(ponds, id) == litres_in(old ponds, id) + litres_at(id, to, parcel.water)
+  }
+
+  claim every id: PondId {
+    tally_in(ponds, id) == tally_in(old ponds, id).filled(parcel.flow().only_if(id == to))
+      and rate_in(ponds, id) == rate_in(old ponds, id)
   }
 
   account(edit ponds, to).stock.receive(parcel)
@@ -166,6 +250,14 @@ fn pump_out(edit ponds: Map<PondId, Account>, from: PondId, volume: Volume) -> P
     }
   }
 
+  spec source = tally_in(old ponds, from).metered(volume.units)
+  claim result.flow() == source.outflow(volume.units)
+  claim every id: PondId {
+    tally_in(ponds, id)
+        == (if id == from { source.drawn(volume.units) } else { tally_in(old ponds, id) })
+      and rate_in(ponds, id) == rate_in(old ponds, id)
+  }
+
   edit stock = account(edit ponds, from).stock
   if volume > stock.water { stock.correct_water(volume) }
   stock.draw(volume)
@@ -177,6 +269,13 @@ pub fn separate(feed: Parcel, clean_water: Water, rejection: Share) -> (Parcel, 
   require clean_water <= feed.water
   claim result.0.water == clean_water and result.0.water + result.1.water == feed.water
   claim result.0.salt + result.1.salt == feed.salt
+
+  claim result.0.flow() == feed.flow().clean(clean_water.units, rejection.units)
+  claim result.1.flow() == feed.flow().brine(result.0.flow())
+
+  // The clean water is less salty than the feed by the rejection, or a little more.
+  claim 10_000 * result.0.salt.units * feed.water.units
+    <= (10_000 - rejection.units) * feed.salt.units * clean_water.units
 
   // The clean water is never saltier than the feed.
   claim result.0.salt.units * feed.water.units <= feed.salt.units * clean_water.units
@@ -196,6 +295,8 @@ pub spec fn litres_at(id: PondId, pond_id: PondId, amount: Kilolitres) -> Int {
 }
 
 pub fn Books.transfer(edit self, pumped: Transfer) {
+  claim every id: PondId { @tally(id) == (old self).after_transfer(pumped, id) }
+  claim @is_only_pumped_from(old self) and identical(@released, old @released)
   claim if pumped.volume_kl <= (old self).stock(pumped.pond_id).water {
     every id: PondId {
       @stock(id).water.units
@@ -210,6 +311,8 @@ pub fn Books.transfer(edit self, pumped: Transfer) {
 }
 
 pub fn Books.treat(edit self, run: Treatment) {
+  claim every id: PondId { @tally(id) == (old self).after_treatment(run, id) }
+  claim @is_only_pumped_from(old self) and identical(@released, old @released)
   claim if run.feed_kl <= (old self).stock(run.feed_pond_id).water {
     every id: PondId {
       @stock(id).water.units
@@ -229,6 +332,19 @@ pub fn Books.treat(edit self, run: Treatment) {
 pub fn Books.release(edit self, pumped: Release) {
   spec source = (old self).stock(pumped.pond_id)
   spec before = (old self).sent_to(pumped.outlet_id)
+  claim every id: PondId {
+    @tally(id) == (old self).after_outflow(pumped.pond_id, pumped.volume_kl, id)
+  }
+
+  claim @is_only_pumped_from(old self)
+  claim every id: OutletId {
+    @has_sent(
+      id,
+      (old self).outflow(pumped.pond_id, pumped.volume_kl).only_if(id == pumped.outlet_id),
+      since: old self,
+    )
+  }
+
   claim if pumped.volume_kl <= source.water {
     every id: PondId {
       @stock(id).water.units
@@ -248,6 +364,33 @@ pub fn Books.release(edit self, pumped: Release) {
 
 // An event has already happened, so none is refused, even if it overfills a pond.
 pub fn Books.apply(edit self, event: Event) {
+  claim every id: PondId { @tally(id) == (old self).after(event, id) }
+
+  // No event touches a pond that it doesn't name.
+  claim every id: PondId {
+    if not event.pond_ids().has(id) { @tally(id) == (old self).tally(id) }
+  }
+
+  // Only a release reaches an outlet, and only the one that it names.
+  claim every id: OutletId {
+    if event is :release(pumped) and pumped.outlet_id == id {
+      @has_sent(id, (old self).outflow(pumped.pond_id, pumped.volume_kl), since: old self)
+    } else {
+      @sent_to(id) == (old self).sent_to(id)
+    }
+  }
+
+  // Nothing evaporates in an event, and a pond's rate runs until the next one is set.
+  claim @at == old @at and @evaporated == old @evaporated
+  claim every id: PondId {
+    @daily_evaporation(id)
+      == if event is :daily_evaporation(rate) and rate.pond_id == id {
+        rate.volume_kl
+      } else {
+        (old self).daily_evaporation(id)
+      }
+  }
+
   // Salt comes in just as the events say, and in no other way. An opening brings only the salt and
   // the water that the books didn't have yet.
   claim if event is :opening(held) {
@@ -261,6 +404,9 @@ pub fn Books.apply(edit self, event: Event) {
 
   claim @wells.salt.units - (old @wells).salt.units
     == if event is :inflow(flow) { flow.volume_kl.units * flow.salinity_mg_l } else { 0 }
+
+  claim @wells.water - (old @wells).water == if event is :inflow(flow) { flow.volume_kl } else { 0 }
+  claim @rain - old @rain == if event is :rain(fall) { fall.volume_kl } else { 0 }
 
   // Straight after its opening, a pond holds just what that says, whatever came before.
   claim if event is :opening(held) {

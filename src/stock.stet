@@ -1,11 +1,16 @@
 // What one pond holds. It's taken to be well mixed.
 import json { Json }
+import ./tally { Flow, Tally }
 import ./units { Kilograms, Load, Salinity, Salt, Water, salt_in, saturation }
 
 // Water on its way from one place to another.
 pub data Parcel { water: Water, salt: Salt = 0, needs_sample: Bool = false }
 
 pub fn Parcel.load(self) -> Load { Load { water: @water, salt: @salt } }
+
+pub spec fn Parcel.flow(self) -> Flow {
+  Flow { litres: @water.units, mg: @salt.units, needs_sample: @needs_sample }
+}
 
 pub type Stock {
   pub readonly water: Water = 0,
@@ -27,6 +32,17 @@ pub Stock is Json
 pub fn Stock.new() -> Stock { Stock {} }
 
 pub fn Stock.load(self) -> Load { Load { water: @water, salt: @salt } }
+
+pub spec fn Stock.tally(self) -> Tally {
+  Tally {
+    litres: @water.units,
+    mg: @salt.units,
+    lost_litres: @unexplained.water.units,
+    lost_mg: @unexplained.salt.units,
+    missing_litres: @missing.units,
+    needs_sample: @needs_sample,
+  }
+}
 
 pub fn Stock.dissolved(self) -> Salt {
   claim result.units == min(@salt.units, @water.units * saturation)
@@ -59,6 +75,8 @@ fn Stock.salt_with(self, volume: Water) -> Salt {
 }
 
 pub fn Stock.receive(edit self, parcel: Parcel) {
+  claim @tally() == (old self).tally().filled(parcel.flow())
+
   @water += parcel.water
   @salt += parcel.salt
   if parcel.needs_sample { @needs_sample = true }
@@ -66,6 +84,8 @@ pub fn Stock.receive(edit self, parcel: Parcel) {
 
 pub fn Stock.draw(edit self, volume: Water) -> Parcel {
   require volume <= @water
+  claim @tally() == (old self).tally().drawn(volume.units)
+  claim result.flow() == (old self).tally().outflow(volume.units)
   claim result.water == volume and @water == old @water - volume
   claim @salt == old @salt - result.salt and @unexplained == old @unexplained
 
@@ -88,6 +108,7 @@ pub fn Stock.draw(edit self, volume: Water) -> Parcel {
 
 // Returns the water that went, which is less than `most` if the pond dries out.
 pub fn Stock.evaporate(edit self, most: Water) -> Water {
+  claim @tally() == (old self).tally().evaporated(most.units)
   claim @salt == old @salt and @unexplained == old @unexplained
   claim result == min(most, old @water) and @water == old @water - result
 
@@ -99,6 +120,8 @@ pub fn Stock.evaporate(edit self, most: Water) -> Water {
 // Takes an opening as the truth about all that the pond holds. Returns the water and the salt that
 // it has beyond the books'. What it lacks of either is unexplained.
 pub fn Stock.open(edit self, water: Water, salinity: Salinity) -> Load {
+  claim @tally() == (old self).tally().opened(water.units, salinity)
+
   salt = salt_in(water, salinity)
   (found, expected) = (Load { water, salt }, @load())
   self = Stock { water, salt, unexplained: @unexplained.plus(expected.excess_over(found)) }
@@ -109,6 +132,7 @@ pub fn Stock.open(edit self, water: Water, salinity: Salinity) -> Load {
 // evaporated. Extra water first makes up for that, so that a gauge's jitter doesn't pile up salt.
 // The rest is taken to be as salty as the pond, since fresh water would hide a breach of a limit.
 pub fn Stock.correct_water(edit self, measured: Water) {
+  claim @tally() == (old self).tally().gauged(measured.units)
   claim @water == measured
   claim @water + @unexplained.water == old @water + old @unexplained.water
   claim @salt + @unexplained.salt == old @salt + old @unexplained.salt
@@ -133,6 +157,7 @@ pub fn Stock.correct_water(edit self, measured: Water) {
 
 // Takes a sample as the truth about the salt, unless some is solid, which a sample can't measure.
 pub fn Stock.correct_salt(edit self, measured: Salinity) {
+  claim @tally() == (old self).tally().sampled(measured)
   claim @water == old @water and @unexplained.water == old @unexplained.water
   claim @salt + @unexplained.salt == old @salt + old @unexplained.salt
   claim not @needs_sample
