@@ -23,10 +23,26 @@ fn is_rising(marks: [Mark]) -> Bool {
 
 pub fn capacity(marks: Storage) -> Volume { marks[marks.size - 1].volume_kl }
 
+// The volume is on the straight line from the mark below the level to the one at or above it, to
+// the litre below.
+pub spec fn is_volume_at(marks: [Mark], level: Level, volume: Volume) -> Bool {
+  at = marks.find_where(mark => level <= mark.level_m) else return false
+  (low, high) = (if at == 0 { floor } else { marks[at - 1] }, marks[at])
+  span = high.level_m.units - low.level_m.units
+  exact = (high.volume_kl.units - low.volume_kl.units) * (level.units - low.level_m.units)
+  added = volume.units - low.volume_kl.units
+  added * span <= exact < (added + 1) * span
+}
+
 // Interpolates between the marks on each side. Returns none for a level above the last one.
 pub fn volume_at(marks: Storage, level: Level) -> Volume? {
+  claim (result is none) == marks.all(mark => level > mark.level_m)
+  claim if result is some(volume) { is_volume_at(marks, level, volume) }
+
   var below = floor
-  for mark in marks {
+  for at, mark in marks {
+    invariant below == if at == 0 { floor } else { marks[at - 1] }
+
     if level <= mark.level_m {
       (rise, span) = (level - below.level_m, mark.level_m - below.level_m)
       layer = mark.volume_kl - below.volume_kl
