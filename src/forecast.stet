@@ -25,16 +25,21 @@ pub fn Forecast.from_wells(self, id: PondId) -> Kilolitres {
   @wells.filter(well => well.pond_id == id).sum(well => well.kl_per_hour) * @hours
 }
 
+// Filling this much room leaves space for all that's coming, and not a litre more.
+pub spec fn Forecast.leaves(self, room: Kilolitres, id: PondId, pond: Pond, held: Water) -> Bool {
+  // In tenths of a litre.
+  filled = 10 * (held.units + room.units)
+    + pond.catchment_m2 * @rain_mm.units
+    + 10 * @hours * @wells.filter(well => well.pond_id == id).sum(well => well.kl_per_hour.units)
+  top = pond.storage.value.last() else return false
+  brim = 10 * top.volume_kl.units
+  brim - 10 < filled <= brim
+}
+
 // What a pond could take on top of the wells' water and the rain. It's negative if it would spill.
 // Evaporation isn't counted on, since there may be little before a storm.
 pub fn Forecast.room(self, id: PondId, pond: Pond, held: Water) -> Kilolitres {
-  // In tenths of a litre: filling the room leaves space for all that's coming, and not a litre
-  // more.
-  spec filled = 10 * (held.units + result.units)
-    + pond.catchment_m2 * @rain_mm.units
-    + 10 * @hours * @wells.filter(well => well.pond_id == id).sum(well => well.kl_per_hour.units)
-  spec brim = 10 * pond.storage.value[pond.storage.value.size - 1].volume_kl.units
-  claim brim - 10 < filled <= brim
+  claim @leaves(result, id, pond, held)
 
   pond.capacity() - held - @from_wells(id) - pond.caught(@rain_mm)
 }

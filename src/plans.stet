@@ -79,8 +79,8 @@ fn plan_for(start: Trial, site: Site, forecast: Forecast) -> Plan {
 fn run_view(run: Run, pump: Pump) -> RunView {
   RunView {
     name: pump.name,
-    pipe_id: if pump.route is :pond(id, _) | :outlet(id, _, _) { id } else { none },
-    plant_id: if pump.route is :plant(id, _) { id } else { none },
+    pipe_id: pump.pipe_id(),
+    plant_id: pump.plant_id(),
     start_hour: run.start_hour,
     end_hour: run.end_hour,
     kl_per_hour: run.kl_per_hour,

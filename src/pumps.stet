@@ -1,5 +1,5 @@
 // Pipes and plants, as the planner sees them.
-import ./site { OutletId, PipeId, Plant, PlantId, PondId, Site }
+import ./site { OutletId, Pipe, PipeId, Plant, PlantId, PondId, Site }
 import ./units { Salinity, Volume, Water }
 
 pub type Route = pond(PipeId, PondId) | outlet(PipeId, OutletId, Salinity) | plant(PlantId, Plant)
@@ -7,8 +7,47 @@ pub type Route = pond(PipeId, PondId) | outlet(PipeId, OutletId, Salinity) | pla
 pub data Pump { name: Text, from: PondId, route: Route, kl_per_hour: Volume }
   where if route is :plant(_, plant) { plant.feed_pond_id == from }
 
+// It's one of the site's pipes or plants, with the site's ends, rate and limit.
+pub spec fn Pump.is_on(self, site: Site) -> Bool {
+  match @route {
+    :plant(id, plant) =>
+      site.plants.get(id) is some(built) and built == plant and @kl_per_hour == plant.kl_per_hour
+    :pond(id, to) => site.pipes.get(id) is some(pipe) and @draws_as(pipe) and pipe.to_pond_id == to
+    :outlet(id, to, limit) => site.pipes.get(id) is some(pipe)
+      and @draws_as(pipe)
+      and pipe.outlet_id == to
+      and site.outlets.get(to) is some(outlet)
+      and limit == outlet.salinity_limit_mg_l
+  }
+}
+
+spec fn Pump.draws_as(self, pipe: Pipe) -> Bool {
+  @from == pipe.pond_id and @kl_per_hour == pipe.kl_per_hour
+}
+
+pub fn Pump.pipe_id(self) -> PipeId? {
+  if @route is :pond(id, _) | :outlet(id, _, _) { id } else { none }
+}
+
+pub fn Pump.plant_id(self) -> PlantId? {
+  if @route is :plant(id, _) { id } else { none }
+}
+
+// No pipe or plant is listed twice, which would let it run at twice its rate.
+pub spec fn are_distinct(pumps: [Pump]) -> Bool {
+  every i in 0..pumps.size {
+    every j in 0..i {
+      pumps[i].pipe_id() != pumps[j].pipe_id() or pumps[i].plant_id() != pumps[j].plant_id()
+    }
+  }
+}
+
 // The outlets' come last, so that an hour's releases are decided once its other flows are known.
 pub fn of_site(site: Site) -> List<Pump> {
+  claim result.size == site.plants.size + site.pipes.size
+  claim every pump in result { pump.is_on(site) }
+  claim are_distinct(result)
+
   var pumps = site.plants.map((id, plant) => Pump {
     name: plant.name,
     from: plant.feed_pond_id,
@@ -17,6 +56,13 @@ pub fn of_site(site: Site) -> List<Pump> {
   })
 
   for id, pipe in site.pipes {
+    invariant every pump in pumps { pump.is_on(site) }
+    invariant every pump in pumps {
+      if pump.pipe_id() is some(listed) { not _rest.has(listed) }
+    }
+
+    invariant are_distinct(pumps)
+
     route: Route = if pipe.outlet_id is some(outlet_id) {
       :outlet(id, outlet_id, site.outlets[outlet_id].salinity_limit_mg_l)
     } else {

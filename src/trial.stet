@@ -3,6 +3,7 @@
 import ./books { Books, Release, Transfer, Treatment, litres_at }
 import ./forecast { Forecast, Well }
 import ./pumps { Pump }
+import ./safety { Standing, Start }
 import ./site { PondId, Recovery, Site }
 import ./units { Kilolitres, Salinity, Volume, Water, saturation }
 
@@ -12,9 +13,22 @@ pub type Trial {
 }
 
 pub fn Trial.new(take books: Books, site: Site, forecast: Forecast) -> Trial {
+  claim identical(result.books, books)
+  claim every id, pond in site.ponds {
+    forecast.leaves(result.room(id), id, pond, books.stock(id).water)
+  }
+
   var rooms = Map<PondId, Kilolitres>()
   for id, pond in site.ponds { rooms[id] = forecast.room(id, pond, books.stock(id).water) }
   Trial { books, rooms }
+}
+
+pub spec fn Trial.start(self, pumps: [Pump], wells: [Well]) -> Start {
+  Start { books: @books, rooms: @rooms, pumps, wells }
+}
+
+pub spec fn Trial.standing(self, id: PondId) -> Standing {
+  Standing { tally: @books.tally(id), room: @room(id).units }
 }
 
 pub fn Trial.pond_ids(self) -> List<PondId> { @rooms.keys() }
@@ -72,6 +86,8 @@ fn Trial.add_room(edit self, pond_id: PondId, change: Kilolitres) {
 
 fn Trial.treat(edit self, run: Treatment) {
   require run.feed_kl <= @books.stock(run.feed_pond_id).water
+  claim @books.is_only_pumped_from(old @books)
+  claim every id: PondId { @books.tally(id) == (old @books).after_treatment(run, id) }
   claim every id: PondId {
     @books.stock(id).water + @room(id) == (old @books).stock(id).water + (old self).room(id)
   }
@@ -94,6 +110,12 @@ fn Trial.treat(edit self, run: Treatment) {
 pub fn Trial.pump(edit self, pump: Pump, wanted: Water) -> Volume {
   claim result <= wanted and result <= pump.kl_per_hour
   claim result <= (old @books).stock(pump.from).water
+  claim safety.may_draw(pump, result.units, (old @books).tally(pump.from))
+  claim @books.is_only_pumped_from(old @books)
+  claim every id: PondId {
+    @standing(id)
+      == (old self).standing(id).after(id, pump, result.units, (old @books).tally(pump.from))
+  }
 
   // Every litre that a pond gains comes out of its room, and one that gains any still has room.
   claim every id: PondId {

@@ -1,0 +1,113 @@
+// What it means for a plan to be safe. Only claims use this, and it shares no code with the
+// planner.
+//
+// A plan is followed from the books an hour at a time. The ponds evaporate, the wells flow, and
+// then each pump has its turn, in order.
+import ./books { Books, litres_between }
+import ./forecast { Well }
+import ./pumps { Pump }
+import ./site { PondId }
+import ./tally { Flow, Tally }
+import ./units { Kilolitres, saturation }
+
+// `room` is in litres, and is what's left once all of the wells' water and the rain are in.
+pub spec data Standing { tally: Tally, room: Int }
+
+pub spec fn Standing.filled(self, flow: Flow) -> Standing {
+  Standing { tally: @tally.filled(flow), room: @room - flow.litres }
+}
+
+// Pond `id`, after a pump has moved this much out of `source`.
+pub spec fn Standing.after(self, id: PondId, pump: Pump, litres: Int, source: Tally) -> Standing {
+  if litres == 0 { return self }
+  flow = source.outflow(litres)
+  drawn = if id == pump.from {
+    Standing { tally: @tally.drawn(litres), room: @room + litres }
+  } else {
+    self
+  }
+
+  match pump.route {
+    :pond(_, to) => drawn.filled(flow.only_if(id == to))
+    :outlet(_, _, _) => drawn
+    :plant(_, plant) => {
+      clean_litres = litres * plant.recovery_percent.units / 10_000
+      clean = flow.clean(clean_litres, plant.rejection_percent.units)
+      drawn
+        .filled(clean.only_if(id == plant.clean_pond_id))
+        .filled(flow.brine(clean).only_if(id == plant.brine_pond_id))
+    }
+  }
+}
+
+// A pump moves no more than it can or than there is. It sends an outlet nothing above its limit,
+// and water of unknown salinity only if the outlet takes anything.
+pub spec fn may_draw(pump: Pump, litres: Int, source: Tally) -> Bool {
+  if litres == 0 { return true }
+  0 < litres <= min(pump.kl_per_hour.units, source.litres)
+    and if pump.route is :outlet(_, _, limit) and limit < saturation {
+      source.mg <= limit * source.litres and not source.needs_sample
+    }
+}
+
+// What the wells bring a pond in an hour.
+pub spec fn from_wells(wells: [Well], id: PondId) -> Flow {
+  Flow {
+    litres: wells.sum(well => if well.pond_id == id { well.kl_per_hour.units } else { 0 }),
+    mg: wells.sum(well => if well.pond_id == id {
+      well.kl_per_hour.units * well.salinity_mg_l
+    } else {
+      0
+    }),
+  }
+}
+
+// The field as a plan begins.
+pub spec data Start { books: Books, rooms: Map<PondId, Kilolitres>, pumps: [Pump], wells: [Well] }
+
+pub spec fn Start.time(self, hour: Int) -> Moment {
+  if hour <= 0 { @books.at } else { @time(hour - 1) + 1h }
+}
+
+// A pond of that field, after one more hour's evaporation and wells. `hour` counts from 0.
+pub spec fn Start.weathered(self, pond: Standing, id: PondId, hour: Int) -> Standing {
+  (from, to) = (@time(hour).seconds(), @time(hour + 1).seconds())
+  dried = pond.tally.evaporated(litres_between(@books.daily_evaporation(id), from, to))
+  Standing { ..pond, tally: dried.filled(from_wells(@wells, id)) }
+}
+
+// A pond after whole hours of pumping. Each hour lists the litres that each pump moved.
+pub spec fn Start.after(self, hours: [[Int]], id: PondId) -> Standing {
+  decreases (hours.size, 0)
+
+  last = hours.last()
+    else return Standing { tally: @books.tally(id), room: @rooms.get(id)?.units else 0 }
+
+  @during(hours[..hours.size - 1], last, id)
+}
+
+// A pond in the hour that follows those, once the first few pumps have had their turns.
+pub spec fn Start.during(self, hours: [[Int]], turns: [Int], id: PondId) -> Standing {
+  decreases (hours.size, 1 + turns.size)
+
+  litres = turns.last() else return @weathered(@after(hours, id), id, hours.size)
+  earlier = turns[..turns.size - 1]
+  pump = @pumps.get(earlier.size) else return @during(hours, earlier, id)
+  @during(hours, earlier, id).after(id, pump, litres, @during(hours, earlier, pump.from).tally)
+}
+
+// The next pump may draw this much, and any pond whose room that takes is left with enough.
+pub spec fn Start.allows_turn(self, hours: [[Int]], turns: [Int], litres: Int) -> Bool {
+  pump = @pumps.get(turns.size) else return false
+  may_draw(pump, litres, @during(hours, turns, pump.from).tally) and every id: PondId {
+    @during(hours, turns + [litres], id).room >= min(@during(hours, turns, id).room, 0)
+  }
+}
+
+pub spec fn Start.allows_hour(self, hours: [[Int]], turns: [Int]) -> Bool {
+  every at, litres in turns { @allows_turn(hours, turns[..at], litres) }
+}
+
+pub spec fn Start.allows(self, hours: [[Int]]) -> Bool {
+  every hour, turns in hours { @allows_hour(hours[..hour], turns) }
+}
