@@ -111,3 +111,6 @@ pub spec fn Start.allows_hour(self, hours: [[Int]], turns: [Int]) -> Bool {
 pub spec fn Start.allows(self, hours: [[Int]]) -> Bool {
   every hour, turns in hours { @allows_hour(hours[..hour], turns) }
 }
+
+// How far a schedule has got.
+pub spec data Past { start: Start, hours: [[Int]] }

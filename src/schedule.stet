@@ -3,6 +3,7 @@
 import ./forecast { Forecast, Well }
 import ./mixing { Mixing }
 import ./pumps { Pump }
+import ./safety { Past, Start }
 import ./site { PondId }
 import ./trial { Trial }
 import ./units { Kilolitres, Salinity, Volume, Water }
@@ -16,12 +17,43 @@ pub data Run {
   peak_salinity: Salinity,
 }
 
+pub spec fn Run.litres_in(self, hour: Int) -> Int {
+  if @start_hour <= hour < @end_hour { @kl_per_hour.units } else { 0 }
+}
+
+// What the runs have a pump move in an hour.
+pub spec fn litres_pumped(runs: [Run], pump: Int, hour: Int) -> Int {
+  runs.sum(run => if run.pump == pump { run.litres_in(hour) } else { 0 })
+}
+
+// The runs, as what each pump moves in each hour.
+pub spec fn timetable(runs: [Run], pump_count: Int, hours: Int) -> [[Int]] {
+  range_list(0, hours)
+    .map(hour => range_list(0, pump_count).map(at => litres_pumped(runs, at, hour)))
+}
+
+// It's of one of the pumps, it's over before the rain, and its salinity is within any limit.
+pub spec fn Run.fits(self, pumps: [Pump], hours: Int) -> Bool {
+  0 <= @start_hour < @end_hour <= hours
+    and pumps.get(@pump) is some(pump)
+    and if pump.limit() is some(limit) { @peak_salinity <= limit }
+}
+
 pub type Schedule {
   pub readonly trial: Trial,
   pub readonly left: List<Water>,  // Of each pump's quota.
   pub readonly runs: List<Run> = [],
   mixing: Mixing,
   latest_runs: Map<Int, Int> = Map(),  // For each pump, a place in `runs`.
+}
+  claim every pump, at in @latest_runs { 0 <= at < @runs.size and @runs[at].pump == pump }
+
+// Its runs are safe from that start, and its trial is the field as they leave it.
+pub spec fn Schedule.is_safe(self, start: Start, hours: Int) -> Bool {
+  pumped = timetable(@runs, start.pumps.size, hours)
+  @runs.all(run => run.fits(start.pumps, hours))
+    and start.allows(pumped)
+    and @trial.has_followed(start, pumped)
 }
 
 pub fn Schedule.new(
@@ -30,8 +62,27 @@ pub fn Schedule.new(
   take quotas: List<Water>,
   forecast: Forecast,
 ) -> Schedule {
+  spec start = (old trial).start(pumps, forecast.wells)
+  claim result.is_safe(start, forecast.hours)
+
   var schedule = Schedule { mixing: Mixing(trial), trial, left: quotas }
-  for hour in 0..forecast.hours { schedule.run_hour(pumps, forecast.wells, hour) }
+  spec var hours: [[Int]] = []
+  for hour in 0..forecast.hours {
+    invariant hours.size == hour
+      and start.allows(hours)
+      and schedule.trial.has_followed(start, hours)
+    invariant schedule.runs.all(run => run.fits(pumps, hour))
+    invariant every earlier, turns in hours {
+      turns.size == pumps.size
+        and every at, litres in turns { litres == litres_pumped(schedule.runs, at, earlier) }
+    }
+
+    moved = schedule.run_hour(pumps, forecast.wells, proof_only(Past { start, hours }))
+    schedule.add_hour(pumps, moved, hour)
+    spec hours = hours + [in_litres(moved)]
+  }
+
+  prove hours == timetable(schedule.runs, pumps.size, forecast.hours)
   schedule
 }
 
@@ -44,39 +95,113 @@ pub fn Schedule.cost(self) -> (Kilolitres, Kilolitres) {
   (@trial.spill(), @runs.sum(run => run.volume()))
 }
 
-// A pond only releases if it stays within the limit all through the hour, so the other flows are
-// settled first.
-fn Schedule.run_hour(edit self, pumps: [Pump], wells: [Well], hour: Int) {
-  @mixing.begin_hour(@trial)
-  @trial.evaporate_for_an_hour()
-  for well in wells {
-    @trial.flow_for_an_hour(well)
-    @mixing.add_well(well)
+spec fn in_litres(moved: [Volume]) -> [Int] { moved.map(volume => volume.units) }
+
+// Gives the next pump its turn.
+fn take_turn(
+  edit trial: Trial,
+  edit moved: List<Volume>,
+  pump: Pump,
+  wanted: Water,
+  past: ProofOnly<Past>,
+) {
+  proved require past.start.pumps.get(moved.size) is some(next) and next == pump
+  proved require trial.is_following(past.start, past.hours, in_litres(moved))
+  proved require past.start.allows_hour(past.hours, in_litres(moved))
+  claim trial.is_following(past.start, past.hours, in_litres(moved))
+  claim past.start.allows_hour(past.hours, in_litres(moved))
+  claim moved.size == (old moved).size + 1 and (old moved).is_prefix_of(moved)
+  claim moved[moved.size - 1] <= wanted
+
+  moved.push(if wanted == 0 { 0 } else { trial.pump(pump, wanted) })
+}
+
+// Returns what each pump moved. A pond only releases if it stays within the limit all through the
+// hour, so the other flows are settled first.
+fn Schedule.run_hour(
+  edit self,
+  pumps: [Pump],
+  wells: [Well],
+  past: ProofOnly<Past>,
+) -> List<Volume> {
+  proved require past.start.pumps == pumps and past.start.wells == wells
+  proved require @trial.has_followed(past.start, past.hours)
+  claim result.size == pumps.size and @runs == old @runs
+  claim past.start.allows_hour(past.hours, in_litres(result))
+  claim @trial.is_following(past.start, past.hours, in_litres(result))
+  claim every at, pump in pumps {
+    if result[at] > 0 and pump.limit() is some(limit) { @mixing.peak(pump.from) <= limit }
   }
 
+  @mixing.begin_hour(@trial)
+  @trial.begin_hour(wells, past)
+  for well in wells { @mixing.add_well(well) }
+
   releasing = @releasing_ponds(pumps)
-  var moved = pumps.map(_ => Volume(0))
-  for at, pump in pumps {
-    if @left[at] == 0 { continue }
-    if pump.limit() is not none {
-      @mixing.add_release(pump.from, min(@left[at], pump.kl_per_hour))
-    } else if not pump.would_spoil(@mixing.peak(pump.from), releasing) {
-      moved[at] = @trial.pump(pump, @left[at])
-      @mixing.add_pump(pump, moved[at])
-    }
+  first_release = pumps.find_where(pump => pump.limit() is not none) else pumps.size
+  var moved = List<Volume>()
+  for at, pump in pumps[..first_release] {
+    invariant moved.size == at and past.start.allows_hour(past.hours, in_litres(moved))
+    invariant @trial.is_following(past.start, past.hours, in_litres(moved))
+
+    is_idle = @left[at] == 0 or pump.would_spoil(@mixing.peak(pump.from), releasing)
+    take_turn(edit @trial, edit moved, pump, if is_idle { 0 } else { @left[at] }, past)
+    @mixing.add_pump(pump, moved[at])
+  }
+
+  for at in first_release..pumps.size {
+    @mixing.add_release(pumps[at].from, min(@left[at], pumps[at].kl_per_hour))
   }
 
   @mixing.find_peaks(@trial)
-  for at, pump in pumps {
-    peak_salinity = @mixing.peak(pump.from)
-    if pump.limit() is some(limit) and peak_salinity <= limit {
-      moved[at] = @trial.pump(pump, @left[at])
+  for at in first_release..pumps.size {
+    invariant moved.size == at and past.start.allows_hour(past.hours, in_litres(moved))
+    invariant @trial.is_following(past.start, past.hours, in_litres(moved))
+    invariant every done, pump in pumps[..at] {
+      if moved[done] > 0 and pump.limit() is some(limit) { @mixing.peak(pump.from) <= limit }
     }
 
-    kl_per_hour = moved[at]
+    pump = pumps[at]
+    limit = pump.limit() else panic("releases come last")
+    is_too_salty = @mixing.peak(pump.from) > limit
+    take_turn(edit @trial, edit moved, pump, if is_too_salty { 0 } else { @left[at] }, past)
+  }
+
+  moved
+}
+
+fn Schedule.add_hour(edit self, pumps: [Pump], moved: [Volume], hour: Int) {
+  require moved.size == pumps.size and hour >= 0
+  proved require @runs.all(run => run.fits(pumps, hour))
+  proved require every at, pump in pumps {
+    if moved[at] > 0 and pump.limit() is some(limit) { @mixing.peak(pump.from) <= limit }
+  }
+
+  claim identical(@trial, old @trial)
+  claim @runs.all(run => run.fits(pumps, hour + 1))
+  claim every at, volume in moved { litres_pumped(@runs, at, hour) == volume.units }
+  claim every at in 0..pumps.size {
+    every earlier in 0..hour {
+      litres_pumped(@runs, at, earlier) == litres_pumped(old @runs, at, earlier)
+    }
+  }
+
+  for at, kl_per_hour in moved {
+    invariant @runs.all(run => run.fits(pumps, hour + 1))
+    invariant every pump in 0..pumps.size {
+      litres_pumped(@runs, pump, hour) == (if pump < at { moved[pump].units } else { 0 })
+        and every earlier in 0..hour {
+          litres_pumped(@runs, pump, earlier) == litres_pumped(old @runs, pump, earlier)
+        }
+    }
+
     if kl_per_hour == 0 { continue }
     @left[at] -= kl_per_hour
-    @add_run(Run { pump: at, start_hour: hour, end_hour: hour + 1, kl_per_hour, peak_salinity })
+    peak_salinity = @mixing.peak(pumps[at].from)
+    @add_run(
+      Run { pump: at, start_hour: hour, end_hour: hour + 1, kl_per_hour, peak_salinity },
+      proof_only(pumps),
+    )
   }
 
   @mixing.end_hour(@trial)
@@ -97,7 +222,16 @@ fn Schedule.releasing_ponds(self, pumps: [Pump]) -> Map<PondId, Salinity> {
   limits
 }
 
-fn Schedule.add_run(edit self, run: Run) {
+fn Schedule.add_run(edit self, run: Run, pumps: ProofOnly<[Pump]>) {
+  proved require run.fits(pumps, run.end_hour) and @runs.all(each => each.fits(pumps, run.end_hour))
+  claim identical(self, Schedule { ..old self, runs: @runs, latest_runs: @latest_runs })
+  claim @runs.all(each => each.fits(pumps, run.end_hour))
+  claim every pump: Int, hour: Int {
+    litres_pumped(@runs, pump, hour)
+      == litres_pumped(old @runs, pump, hour)
+        + if pump == run.pump { run.litres_in(hour) } else { 0 }
+  }
+
   if @latest_runs.get(run.pump) is some(at) {
     edit latest = @runs[at]
     if latest.end_hour == run.start_hour and latest.kl_per_hour == run.kl_per_hour {

@@ -3,7 +3,7 @@
 import ./books { Books, Release, Transfer, Treatment, litres_at }
 import ./forecast { Forecast, Well }
 import ./pumps { Pump }
-import ./safety { Standing, Start }
+import ./safety { Past, Standing, Start }
 import ./site { PondId, Recovery, Site }
 import ./units { Kilolitres, Salinity, Volume, Water, saturation }
 
@@ -31,6 +31,22 @@ pub spec fn Trial.standing(self, id: PondId) -> Standing {
   Standing { tally: @books.tally(id), room: @room(id).units }
 }
 
+// It stands just as the field would after these hours of pumping.
+pub spec fn Trial.has_followed(self, start: Start, hours: [[Int]]) -> Bool {
+  @books.at == start.time(hours.size) and every id: PondId {
+    @standing(id) == start.after(hours, id)
+      and @books.daily_evaporation(id) == start.books.daily_evaporation(id)
+  }
+}
+
+// The same, partway through the next hour.
+pub spec fn Trial.is_following(self, start: Start, hours: [[Int]], turns: [Int]) -> Bool {
+  @books.at == start.time(hours.size + 1) and every id: PondId {
+    @standing(id) == start.during(hours, turns, id)
+      and @books.daily_evaporation(id) == start.books.daily_evaporation(id)
+  }
+}
+
 pub fn Trial.pond_ids(self) -> List<PondId> { @rooms.keys() }
 
 // A pond that isn't on the site has no room.
@@ -53,8 +69,23 @@ pub fn Trial.spare(self, id: PondId) -> Water {
   max(@books.stock(id).water - kept, 0)
 }
 
-pub fn Trial.evaporate_for_an_hour(edit self) { @books.advance(@books.at + 1h) }
-pub fn Trial.flow_for_an_hour(edit self, well: Well) { @books.apply(:inflow(well.inflow(1))) }
+// An hour passes, in which the ponds evaporate and the wells flow.
+pub fn Trial.begin_hour(edit self, wells: [Well], past: ProofOnly<Past>) {
+  proved require @has_followed(past.start, past.hours) and past.start.wells == wells
+  claim @is_following(past.start, past.hours, [])
+
+  @books.advance(@books.at + 1h)
+  spec dried = @books
+  for at, well in wells {
+    invariant @books.at == dried.at
+    invariant every id: PondId {
+      @books.tally(id) == dried.tally(id).filled(safety.from_wells(wells[..at], id))
+        and @books.daily_evaporation(id) == dried.daily_evaporation(id)
+    }
+
+    @books.apply(:inflow(well.inflow(1)))
+  }
+}
 
 // The most feed whose `share` fits in `room`.
 fn feed_to_fill(room: Kilolitres, share: Recovery) -> Kilolitres {
