@@ -21,6 +21,8 @@ table Approach       | keeps_ponds_fit: Bool | spare: Kilolitres {
 const tries_per_approach = 4
 
 pub fn plan(start: Trial, pumps: [Pump], forecast: Forecast) -> Schedule {
+  claim result.is_safe(start.start(pumps, forecast.wells), forecast.hours)
+
   var best = Schedule(start, pumps, pumps.map(_ => Water(0)), forecast)
   for approach in Approach.all {
     var ceilings = first_ceilings(start, pumps, forecast, approach)

@@ -10,7 +10,8 @@ import ./journal
 import ./planner
 import ./pumps { Pump }
 import ./replay
-import ./schedule { Run }
+import ./safety
+import ./schedule { Run, litres_pumped, timetable }
 import ./site { PipeId, PlantId, PondId, Site }
 import ./site_routes
 import ./trial { Trial }
@@ -47,7 +48,7 @@ fn make_plan(_: SignedIn<Text>, request: http.Request, forecast: Forecast) -> Pl
   })
 
   check_wells(books, site, forecast)
-  request.compute(() => plan_for(Trial(books, site, forecast), site, forecast))
+  request.compute(() => plan_for(books, site, forecast))
 }
 
 fn check_wells(take books: Books, site: Site, forecast: Forecast) {
@@ -58,11 +59,65 @@ fn check_wells(take books: Books, site: Site, forecast: Forecast) {
   }
 }
 
-fn plan_for(start: Trial, site: Site, forecast: Forecast) -> Plan {
+spec fn RunView.is_of(self, pump: Pump) -> Bool {
+  @pipe_id == pump.pipe_id() and @plant_id == pump.plant_id()
+}
+
+spec fn RunView.litres_in(self, hour: Int) -> Int {
+  if @start_hour <= hour < @end_hour { @kl_per_hour.units } else { 0 }
+}
+
+spec fn Plan.litres_pumped(self, pump: Pump, hour: Int) -> Int {
+  @runs.sum(run => if run.is_of(pump) { run.litres_in(hour) } else { 0 })
+}
+
+// What each pump moves in each hour, for an operator who does as the plan says.
+spec fn Plan.timetable(self, pumps: [Pump], hours: Int) -> [[Int]] {
+  range_list(0, hours).map(hour => pumps.map(pump => @litres_pumped(pump, hour)))
+}
+
+fn plan_for(books: Books, site: Site, forecast: Forecast) -> Plan {
+  // `Trial.new` and `pumps.of_site` claim that this has the site's own rooms, pumps and limits.
+  spec field = Trial(books, site, forecast).start(pumps.of_site(site), forecast.wells)
+
+  // Doing as the plan says overfills no pond, and breaks no outlet's limit.
+  claim field.allows(result.timetable(field.pumps, forecast.hours))
+
+  // The timetable leaves out none of the runs.
+  claim every run in result.runs {
+    0 <= run.start_hour < run.end_hour <= forecast.hours
+      and run.volume_kl.units == run.kl_per_hour.units * (run.end_hour - run.start_hour)
+      and field.pumps.any(pump => run.is_of(pump))
+  }
+
+  // It reports each pond, with the room that the pond would really have.
+  claim result.ponds.map(pond => pond.pond_id) == site.ponds.keys()
+  claim every pond in result.ponds {
+    held = books.stock(pond.pond_id).water
+    forecast.leaves(pond.room_without_plan_kl, pond.pond_id, site.ponds[pond.pond_id], held)
+      and pond.room_kl.units
+        == field.after(result.timetable(field.pumps, forecast.hours), pond.pond_id).room
+  }
+
+  // No pond spills because of the plan, or spills more. If it says that there's room, none spills.
+  claim every pond in result.ponds {
+    pond.room_kl >= min(pond.room_without_plan_kl, 0)
+      and if result.leaves_room { pond.room_kl >= 0 }
+  }
+
+  // No run shows a salinity above the limit of the outlet that its pipe leads to.
+  claim every run in result.runs {
+    if run.pipe_id is some(id) and site.pipes.get(id)?.outlet_id is some(outlet_id) {
+      site.outlets.get(outlet_id) is some(outlet)
+        and run.salinity_mg_l <= outlet.salinity_limit_mg_l
+    }
+  }
+
+  start = Trial(books, site, forecast)
   all_pumps = pumps.of_site(site)
   schedule = planner.plan(start, all_pumps, forecast)
   spill_kl = schedule.trial.spill()
-  Plan {
+  plan = Plan {
     starts_at: start.books.at,
     leaves_room: spill_kl == 0,
     spill_kl,
@@ -74,6 +129,20 @@ fn plan_for(start: Trial, site: Site, forecast: Forecast) -> Plan {
       room_kl: schedule.trial.room(pond_id),
     }),
   }
+
+  prove every at, pump in all_pumps {
+    every hour in 0..forecast.hours {
+      plan.litres_pumped(pump, hour) == litres_pumped(schedule.runs, at, hour)
+    }
+  }
+
+  prove plan.timetable(all_pumps, forecast.hours)
+    == timetable(schedule.runs, all_pumps.size, forecast.hours)
+  prove every pond in plan.ponds { pond.room_kl >= min(pond.room_without_plan_kl, 0) } by {
+    safety.no_pond_is_overfilled(field, plan.timetable(all_pumps, forecast.hours), pond.pond_id)
+  }
+
+  plan
 }
 
 fn run_view(run: Run, pump: Pump) -> RunView {

@@ -114,3 +114,22 @@ pub spec fn Start.allows(self, hours: [[Int]]) -> Bool {
 
 // How far a schedule has got.
 pub spec data Past { start: Start, hours: [[Int]] }
+
+// At the end of each hour, a pond has room, or else no less than it had as the hour began. Steady
+// pumps that run side by side keep it between the two.
+pub proof fn no_hour_overfills(start: Start, hours: [[Int]], turns: [Int], id: PondId) {
+  require start.allows_hour(hours, turns)
+  claim start.during(hours, turns, id).room >= min(start.after(hours, id).room, 0)
+
+  if turns.size > 0 { no_hour_overfills(start, hours, turns[..turns.size - 1], id) }
+}
+
+pub proof fn no_pond_is_overfilled(start: Start, hours: [[Int]], id: PondId) {
+  require start.allows(hours)
+  claim start.after(hours, id).room >= min(start.after([], id).room, 0)
+
+  if hours.last() is some(turns) {
+    no_pond_is_overfilled(start, hours[..hours.size - 1], id)
+    no_hour_overfills(start, hours[..hours.size - 1], turns, id)
+  }
+}
