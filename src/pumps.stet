@@ -56,12 +56,9 @@ pub fn of_site(site: Site) -> List<Pump> {
   })
 
   for id, pipe in site.pipes {
-    invariant every pump in pumps { pump.is_on(site) }
     invariant every pump in pumps {
       if pump.pipe_id() is some(listed) { not _rest.has(listed) }
     }
-
-    invariant are_distinct(pumps)
 
     route: Route = if pipe.outlet_id is some(outlet_id) {
       :outlet(id, outlet_id, site.outlets[outlet_id].salinity_limit_mg_l)

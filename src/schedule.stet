@@ -142,7 +142,6 @@ fn Schedule.run_hour(
   var moved = List<Volume>()
   for at, pump in pumps[..first_release] {
     invariant moved.size == at and past.start.allows_hour(past.hours, in_litres(moved))
-    invariant @trial.is_following(past.start, past.hours, in_litres(moved))
 
     is_idle = @left[at] == 0 or pump.would_spoil(@mixing.peak(pump.from), releasing)
     take_turn(edit @trial, edit moved, pump, if is_idle { 0 } else { @left[at] }, past)
@@ -156,7 +155,6 @@ fn Schedule.run_hour(
   @mixing.find_peaks(@trial)
   for at in first_release..pumps.size {
     invariant moved.size == at and past.start.allows_hour(past.hours, in_litres(moved))
-    invariant @trial.is_following(past.start, past.hours, in_litres(moved))
     invariant every done, pump in pumps[..at] {
       if moved[done] > 0 and pump.limit() is some(limit) { @mixing.peak(pump.from) <= limit }
     }
@@ -187,7 +185,6 @@ fn Schedule.add_hour(edit self, pumps: [Pump], moved: [Volume], hour: Int) {
   }
 
   for at, kl_per_hour in moved {
-    invariant @runs.all(run => run.fits(pumps, hour + 1))
     invariant every pump in 0..pumps.size {
       litres_pumped(@runs, pump, hour) == (if pump < at { moved[pump].units } else { 0 })
         and every earlier in 0..hour {

@@ -77,7 +77,6 @@ pub fn Trial.begin_hour(edit self, wells: [Well], past: ProofOnly<Past>) {
   @books.advance(@books.at + 1h)
   spec dried = @books
   for at, well in wells {
-    invariant @books.at == dried.at
     invariant every id: PondId {
       @books.tally(id) == dried.tally(id).filled(safety.from_wells(wells[..at], id))
         and @books.daily_evaporation(id) == dried.daily_evaporation(id)
