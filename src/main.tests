@@ -800,6 +800,89 @@ test "a forecast's wells have to fit the site and the books" {
   })
 }
 
+test "evaporation since the last record counts against a release" {
+  with_field(ann => {
+    flood = `{"rain_mm":300,"hours":1}`
+    record(ann, 1, `"kind":"opening","pond_id":2,"level_m":1,"salinity_mg_l":900`)
+    expect ann.post("/plan", flood).int_at("runs.size") == 1
+
+    // By now that has taken 1,419 of its 10,000 kL.
+    record(ann, 1, `"kind":"evaporation","pond_id":2,"mm_per_day":5`)
+    expect ann.get("/balance").int_at("ponds.1.salinity_mg_l") == 1_049
+    expect ann.post("/plan", flood).int_at("runs.size") == 0
+  })
+}
+
+// ## An uneven field
+// The proofs take the site as it's loaded, so these tests give each part of it figures of its own.
+
+fn creek_body(limit: Int) -> Text { "\{\"name\":\"Creek\",\"salinity_limit_mg_l\":{limit}}" }
+
+// Adds pond 4, with outlet 2 and plant 2. A millimetre of rain is 30 kL, and of evaporation 20 kL.
+fn with_dam(scene: fn(TestClient)) {
+  with_field(ann => {
+    build(
+      "/ponds",
+      `{"name":"Dam","surface_m2":20000,"catchment_m2":30000,`
+        + `"storage":[{"level_m":2,"volume_kl":50000}]}`,
+    )
+
+    build("/outlets", creek_body(200))
+    build("/pipes", `{"name":"To the creek","pond_id":4,"outlet_id":2,"kl_per_hour":50}`)
+    build(
+      "/plants",
+      `{"name":"Still","feed_pond_id":4,"clean_pond_id":3,"brine_pond_id":1,`
+        + `"kl_per_hour":10,"recovery_percent":50,"rejection_percent":90}`,
+    )
+
+    scene(ann)
+  })
+}
+
+test "the books go by each pond's, plant's and outlet's own figures" {
+  with_dam(ann => {
+    record(ann, 1, `"kind":"opening","pond_id":4,"level_m":1,"salinity_mg_l":2000`)
+    record(ann, 2, `"kind":"rain","pond_id":4,"rain_mm":100`)
+    record(ann, 2, `"kind":"evaporation","pond_id":4,"mm_per_day":10`)
+    record(ann, 17, `"kind":"evaporation","pond_id":4,"mm_per_day":0`)  // The rain has gone again.
+    record(ann, 18, `"kind":"treatment","plant_id":2,"feed_kl":1000,"clean_kl":500`)
+    record(ann, 19, `"kind":"release","pond_id":4,"outlet_id":2,"volume_kl":1000`)
+    record(ann, 19, `"kind":"release","pond_id":3,"outlet_id":1,"volume_kl":100`)
+
+    balance = ann.get("/balance")
+    expect [0, 2, 3].map(at => held(balance, at))
+      == [load(500, 1_900), load(400, 80), load(23_000, 46_000)]
+    expect [0, 1].map(at => balance.json_at("outlets.{at}.salt_kg")) == ["20.000000", "2000.000000"]
+    expect balance.json_at("released") == load(1_100, 2_020)
+
+    // The feed pond loses 380 kg, the dam 2,000 kg, and the brine pond only water.
+    for (pond_id, metres) in [(1, "0.04"), (3, "0.02"), (4, "0.88")] {
+      record(ann, 20, "\"pond_id\":{pond_id},{level(metres)}")
+    }
+
+    record(ann, 20, `"kind":"sample","pond_id":1,"salinity_mg_l":3800`)
+    record(ann, 20, `"kind":"sample","pond_id":4,"salinity_mg_l":2000`)
+    losses = ann.get("/losses")
+    expect [0, 1, 2].map(at => losses.text_at("ponds.{at}.name")) == ["Dam", "Feed", "Brine"]
+    expect losses.json_at("total") == load(1_300, 2_380)
+  })
+}
+
+test "a plan goes by each outlet's own limit as it now stands, and by the latest sample" {
+  with_dam(ann => {
+    // Of the 300 kL that the dam has no room for, its plant can take 60.
+    shower = `{"rain_mm":10,"hours":6}`
+    record(ann, 1, `"kind":"opening","pond_id":4,"level_m":2,"salinity_mg_l":300`)
+    expect ann.post("/plan", shower).json_at("spill_kl") == "240.000"
+
+    expect admin().put("/outlets/2", creek_body(300)).status() == 204
+    expect ann.post("/plan", shower).json_at("spill_kl") == "0.000"
+
+    expect ann.post("/records", `{"kind":"sample","pond_id":4,"salinity_mg_l":301}`).status() == 201
+    expect ann.post("/plan", shower).json_at("spill_kl") == "240.000"
+  })
+}
+
 // ## Roles
 
 fn set_up_team(name: Str) -> Customer {

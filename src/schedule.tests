@@ -75,6 +75,18 @@ test "part of a litre that a plant rounds away doesn't dilute its clean pond" {
   expect schedule.runs.map(run => run.peak_salinity) == [0, 1_100]
 }
 
+// Each round of the search for peaks gets one pond further, and it gives up after fifty.
+test "brine that crosses sixty dry ponds in an hour is still brine" {
+  var field = Field {}
+  for _ in 0..60 { _ = field.pond(0, 0) }
+  _ = field.pond(10, 60_000)
+  for to in reverse 0..60 { field.pipe(PondId(to + 1), PondId(to), 10) }
+  forecast = Forecast { rain_mm: 0, hours: 1 }
+  trial = Trial(field.books, field.site, forecast)
+  schedule = Schedule(trial, pumps.of_site(field.site), List.filled(60, Water(10)), forecast)
+  expect schedule.runs.size == 60 and schedule.runs.all(run => run.peak_salinity >= 60_000)
+}
+
 // The planner's quotas leave most pumps idle, but a schedule has to be safe whatever they are.
 fn flat_out(seed: u64) -> Schedule {
   (field, forecast) = fields.awkward(seed)
