@@ -12,6 +12,9 @@ import ./units { Kilolitres, Salinity, Volume, Water, saturation }
 type Source = well(Salinity) | pond(PondId, F64)
 data Inlet { source: Source, kl: F64 }
 
+// A pond's salinity at the end of an hour is `base`, plus `per_gram` for each gram that flows in.
+data Blend { base: F64 = 0.0, per_gram: F64 = 0.0 }
+
 // One pond over one hour. A gram in a kilolitre is 1 mg/L.
 type Basin {
   // At the start of the hour. The books may have a little more water, since they evaporate none
@@ -23,6 +26,7 @@ type Basin {
   booked: Water = 0,  // What the books hold before the hour's flows.
   releasing: Water = 0,
   inlets: List<Inlet> = [],
+  blend: Blend = Blend {},  // If all of `releasing` leaves.
   peak: F64 = 0.0,
 }
 
@@ -82,24 +86,20 @@ pub fn Mixing.add_pump(edit self, pump: Pump, volume: Water) {
 // The trial has to have all of the hour's flows but its releases. Each round carries the peaks at
 // least one pond further downstream.
 pub fn Mixing.find_peaks(edit self, trial: Trial) {
-  var filling = List<(PondId, Water)>()
-  for id in trial.pond_ids() {
-    basin = @basins[id]
-    lowest = basin.water_left(trial.books.stock(id).water - min(basin.releasing, trial.spare(id)))
-    if basin.inlets.is_empty() {
-      @basins[id].peak = @end_salinity(basin, lowest)
-    } else {
-      filling.push((id, lowest))
-    }
+  var filling = List<PondId>()
+  for id, edit basin in @basins {
+    released = if basin.releasing == 0 { 0 } else { min(basin.releasing, trial.spare(id)) }
+    basin.blend = basin.blend_to(basin.water_left(trial.books.stock(id).water - released))
+    if basin.inlets.is_empty() { basin.peak = basin.blend.salinity(0.0) } else { filling.push(id) }
   }
 
   var round = 0, has_risen = true
   while has_risen {
     has_risen = false
     round += 1
-    for (id, lowest) in filling {
+    for id in filling {
       basin = @basins[id]
-      reached = @end_salinity(basin, lowest)
+      reached = basin.blend.salinity(@grams_in(basin))
       if reached > basin.peak + tolerance {
         @basins[id].peak = if round > most_rounds { saturated } else { reached }
         has_risen = true
@@ -117,7 +117,8 @@ pub fn Mixing.end_hour(edit self, trial: Trial) {
     @basins[id].grams = if basin.peak >= saturated {
       basin.grams + @grams_in(basin)
     } else {
-      @end_salinity(basin, left) * F64(left)
+      blend = if basin.releasing == 0 { basin.blend } else { basin.blend_to(left) }
+      blend.salinity(@grams_in(basin)) * F64(left)
     }
 
     @basins[id].water = left
@@ -145,21 +146,28 @@ fn Mixing.grams_in(self, basin: Basin) -> F64 {
   )
 }
 
+fn Blend.salinity(self, grams_in: F64) -> F64 { min(@base + grams_in * @per_gram, saturated) }
+
 // The salinity moves steadily from where it starts toward that of the inflow, less what evaporates.
-// If more evaporates than flows in, it keeps rising, and the pond's last drops are saturated.
-fn Mixing.end_salinity(self, basin: Basin, left: Water) -> F64 {
-  start = basin.start_salinity()
-  if basin.inlets.is_empty() and basin.evaporating == 0 { return start }
-  (grams_in, net_kl) = (@grams_in(basin), basin.in_kl() - F64(basin.evaporating))
-  if basin.water == 0 or left == 0 {
-    if net_kl > 0.0 { return min(grams_in / net_kl, saturated) }
-    return if basin.grams + grams_in > 0.0 { saturated } else { 0.0 }
+// If more evaporates than flows in, it keeps rising, and any salt saturates the pond's last drops.
+fn Basin.blend_to(self, left: Water) -> Blend {
+  start = @start_salinity()
+  if @inlets.is_empty() and @evaporating == 0 { return Blend { base: start } }
+  net_kl = @in_kl() - F64(@evaporating)
+  if @water == 0 or left == 0 {
+    if net_kl > 0.0 { return Blend { per_gram: 1.0 / net_kl } }
+    return Blend { base: if @grams > 0.0 { saturated } else { 0.0 }, per_gram: F64.max_value() }
   }
 
-  mean_kl = logarithmic_mean(F64(basin.water), F64(left))
-  flushes = net_kl / mean_kl
-  per_gram = if net_kl == 0.0 { 1.0 / mean_kl } else { -(-flushes).expm1() / net_kl }
-  min(start * (-flushes).exp() + grams_in * per_gram, saturated)
+  // Most ponds only evaporate, and this saves them the logarithm.
+  if @inlets.is_empty() and left == @water - @evaporating {
+    return Blend { base: @grams / F64(left) }
+  }
+
+  mean_kl = logarithmic_mean(F64(@water), F64(left))
+  flushed = -(-net_kl / mean_kl).expm1()
+  per_gram = if net_kl == 0.0 { 1.0 / mean_kl } else { flushed / net_kl }
+  Blend { base: start * (1.0 - flushed), per_gram }
 }
 
 // The steady volume that's flushed as fast as one that goes evenly from `start_kl` to `end_kl`.
