@@ -60,7 +60,10 @@ fn check_wells(take books: Books, site: Site, forecast: Forecast) {
 }
 
 spec fn RunView.is_of(self, pump: Pump) -> Bool {
-  @pipe_id == pump.pipe_id() and @plant_id == pump.plant_id()
+  match pump.route {
+    :pond(id, _) | :outlet(id, _, _) => @pipe_id == id and @plant_id is none
+    :plant(id, _) => @plant_id == id and @pipe_id is none
+  }
 }
 
 spec fn RunView.litres_in(self, hour: Int) -> Int {
