@@ -72,23 +72,31 @@ A sample can't tell how much salt is on a pond's floor, so while the books have 
 
 ## How sure it is
 
-**Proved,** for every input:
-- Evaporation never changes a pond's salt, and never adds water.
+**Proved of the books,** for every input. src/tally.stet has the rules for one pond.
+- Each pond evaporates at its own rate. That never changes its salt, and never adds water.
 - After any event, the salt that came in equals the salt in the ponds, plus what was released, plus what's unexplained, to the milligram. Water balances to the litre, counting what evaporated.
-- Straight after its opening, a pond holds just the opening's water and salt, and doesn't need a sample. Only what the books didn't have yet counts under `opening`.
-- The step that takes in a sample changes no salt in a pond that has any solid, and otherwise sets the salt to what was measured.
+- An accepted record is turned into an event for the ponds that it names, by the figures of that pond or plant. An event changes no other pond.
+- Rain adds its water and no salt, and the wells add their water and their salt, both to their own pond and to the totals.
+- Pumped water takes its share of the pond's dissolved salt to the pond or the outlet that it's sent to. A plant's clean pond gets what `rejection_percent` lets through, and its brine pond the rest.
+- A level sets its pond's water. A sample of a pond with no solid sets its salt. The differences are that pond's unexplained loss or gain.
+- Straight after its opening, a pond holds just the opening's water and salt, and doesn't need a sample. What the books didn't have yet counts under `opening`, and what the opening lacks is that pond's loss.
 - A sample of a pond that has any solid leaves the books as they were, except for `needs_sample`. Filling, drawing from, evaporating, opening, gauging or sampling one pond gives the same amounts whether or not it needs a sample.
 - Repeating a sample or a level, with no record or evaporation in between, finds no further loss or gain.
-- The step that plans one pump's hour never takes more than the pond holds or the pump can move, and never adds more to a pond than its room. That room leaves space for the forecast's rain and wells.
-- That step never sends an outlet water that the books have above the limit that it's given.
+
+**Proved of the runs that `POST /plan` returns,** for any site, books and forecast. The proof follows them through the books an hour at a time: first the evaporation, then the wells, then each pump in turn (src/safety.stet).
+- Each run is of one of the site's pipes or plants, and ends before the rain. No pump moves more than its rate, or more than its pond holds.
+- A pond that's pumped into still has room for the rain and the wells' water. No pond spills because of the plan, or spills more.
+- No outlet is sent water above its own limit. Water that needs a sample only goes to an outlet that takes anything. No run shows a salinity above its outlet's limit.
+- Each pond's `room_kl` is what those runs leave it. If `leaves_room` is true, none is negative.
+
+The proofs start from the site and the books once they're loaded, and end before a reply is written as JSON. They don't say that a record is accepted, or that a plan is found or pumps anything.
 
 **Only tested:**
-- That the right amount of salt goes to each pond, against a separate model and a month worked by hand.
+- That a limit also holds at every moment within an hour, when pumps run side by side and water evaporates as it flows, and that a run's `salinity_mg_l` isn't too low. src/mixing.stet works that out in floats, and can only hold a release back. Plans for thousands of fields, with evaporation, crusts, dry and unsampled ponds and varied forecasts, are run a minute at a time on a separate model.
+- That a plan makes enough room where it can, and its total `spill_kl`. The search may miss a plan that exists.
 - That a whole history gives the same amounts with and without its samples of crusted ponds.
-- That an opening comes first in its moment, and that what it lacks is shown as that pond's loss.
-- Saving and replaying records, including late ones, voids, retries, crashes, upgrades and operators who work at once. So are the replies, and who may call what.
-- Giving that step each pond's room and each outlet's limit, and joining its hours into a plan. Plans for random fields are run on a separate model, with all pumps going at once, and mustn't overfill a pond or break a limit.
-- That a plan makes enough room where it can. The search may miss a plan that exists.
+- Loading the site, and saving and replaying records, including their order within a moment, late ones, voids, retries, crashes, upgrades and operators who work at once.
+- The replies of the other routes, including `/balance` and `/losses`, and who may call what.
 
 **Checked as it runs:** the database refuses to delete a record, or to change one except by voiding it.
 
