@@ -92,7 +92,7 @@ A sample can't tell how much salt is on a pond's floor, so while the books have 
 The proofs start from the site and the books once they're loaded, and end before a reply is written as JSON. They don't say that a record is accepted, or that a plan is found or pumps anything.
 
 **Only tested:**
-- That a limit also holds at every moment within an hour, when pumps run side by side and water evaporates as it flows, and that a run's `salinity_mg_l` isn't too low. src/mixing.stet works that out in floats, and can only hold a release back. Plans for thousands of fields, with evaporation, crusts, dry and unsampled ponds and varied forecasts, are run a minute at a time on a separate model.
+- That a limit also holds at every moment within an hour, when pumps run side by side and water evaporates as it flows, and that a run's `salinity_mg_l` isn't too low. src/mixing.stet works that out in floats, and can only hold pumps back. Plans for thousands of fields, with evaporation, crusts, dry and unsampled ponds and varied forecasts, are run a minute at a time on a separate model.
 - That a plan makes enough room where it can, and its total `spill_kl`. The search may miss a plan that exists.
 - That a whole history gives the same amounts with and without its samples of crusted ponds.
 - Loading the site, and saving and replaying records, including their order within a moment, late ones, voids, retries, crashes, upgrades and operators who work at once.

@@ -89,6 +89,7 @@ fn plan_for(books: Books, site: Site, forecast: Forecast) -> Plan {
   // The timetable leaves out none of the runs.
   claim every run in result.runs {
     0 <= run.start_hour < run.end_hour <= forecast.hours
+      and run.kl_per_hour >= 0
       and run.volume_kl.units == run.kl_per_hour.units * (run.end_hour - run.start_hour)
       and field.pumps.any(pump => run.is_of(pump))
   }
