@@ -813,6 +813,18 @@ test "evaporation since the last record counts against a release" {
   })
 }
 
+// The pond stays at 10,000 kL, so its salinity is 2,000 * (1 - exp(-hours / 20)). That's 956 after
+// 13 hours, and 1,007 after 14.
+test "a release stops before a salty well takes an overflowing pond over the limit" {
+  with_field(ann => {
+    record(ann, 1, `"kind":"opening","pond_id":2,"level_m":1,"salinity_mg_l":0`)
+    well = `{"pond_id":2,"kl_per_hour":500,"salinity_mg_l":2000}`
+    plan = ann.post("/plan", `{"rain_mm":100,"hours":24,"wells":[` + well + "]}")
+    expect plan.int_at("runs.size") == 1
+    expect plan.int_at("runs.0.end_hour") == 13 and plan.int_at("runs.0.salinity_mg_l") == 956
+  })
+}
+
 // ## An uneven field
 // The proofs take the site as it's loaded, so these tests give each part of it figures of its own.
 
