@@ -1,14 +1,14 @@
 // What it means for a plan to be safe. Only claims use this, and it shares no code with the
 // planner.
 //
-// A plan is followed from the books an hour at a time. The ponds evaporate, the wells flow, and
-// then each pump has its turn, in order.
+// A plan is followed from the books an hour at a time. The ponds lose what's above their brims and
+// evaporate, the wells flow, and then each pump has its turn, in order.
 import ./books { Books, litres_between }
 import ./forecast { Well }
 import ./pumps { Pump }
 import ./site { PondId }
 import ./tally { Flow, Tally }
-import ./units { Kilolitres, saturation }
+import ./units { Kilolitres, Volume, saturation }
 
 // `room` is in litres, and is what's left once all of the wells' water and the rain are in.
 pub spec data Standing { tally: Tally, room: Int }
@@ -63,16 +63,29 @@ pub spec fn from_wells(wells: [Well], id: PondId) -> Flow {
 }
 
 // The field as a plan begins.
-pub spec data Start { books: Books, rooms: Map<PondId, Kilolitres>, pumps: [Pump], wells: [Well] }
+pub spec data Start {
+  books: Books,
+  brims: Map<PondId, Volume>,
+  rooms: Map<PondId, Kilolitres>,
+  pumps: [Pump],
+  wells: [Well],
+}
 
 pub spec fn Start.time(self, hour: Int) -> Moment {
   if hour <= 0 { @books.at } else { @time(hour - 1) + 1h }
 }
 
-// A pond of that field, after one more hour's evaporation and wells. `hour` counts from 0.
+// Water above the brim runs off with its salt. It can't be pumped, and dilutes nothing.
+pub spec fn Start.overflowed(self, pond: Tally, id: PondId) -> Tally {
+  if @brims.get(id) is some(brim) { pond.drawn(pond.litres - brim.units) } else { pond }
+}
+
+// A pond of that field, after one more hour's overflow, evaporation and wells. `hour` counts
+// from 0.
 pub spec fn Start.weathered(self, pond: Standing, id: PondId, hour: Int) -> Standing {
   (from, to) = (@time(hour).seconds(), @time(hour + 1).seconds())
-  dried = pond.tally.evaporated(litres_between(@books.daily_evaporation(id), from, to))
+  dried =
+    @overflowed(pond.tally, id).evaporated(litres_between(@books.daily_evaporation(id), from, to))
   Standing { ..pond, tally: dried.filled(from_wells(@wells, id)) }
 }
 

@@ -8,6 +8,7 @@ import ./site { PondId }
 import ./units { Kilolitres }
 
 const saturated = 400.0  // In kg/kL.
+const brim = 10_000.0    // In kL.
 const drop = 1e-6        // In kL. Less than this is the floats' rounding.
 
 data Tank {
@@ -29,12 +30,20 @@ fn tank_for(field: Field, forecast: Forecast, id: PondId) -> Tank {
   stock = field.books.stock(id)
   kl = F64(stock.water)
   well_kl = forecast.wells.filter(well => well.pond_id == id).sum(well => F64(well.kl_per_hour))
-  Tank {
+  var tank = Tank {
     kl,
     kg: if stock.needs_sample { max(F64(stock.salt), kl * saturated) } else { F64(stock.salt) },
-    room_kl: 10_000.0 - kl - well_kl * F64(forecast.hours) - 10.0 * F64(forecast.rain_mm),
+    room_kl: brim - kl - well_kl * F64(forecast.hours) - 10.0 * F64(forecast.rain_mm),
     evaporating_kl: F64(field.books.ponds[id].daily_evaporation) / 1_440.0,
   }
+
+  tank.overflow(strength(tank.kl, tank.kg))
+  tank
+}
+
+fn Tank.overflow(edit self, kg_per_kl: F64) {
+  @kg = max(@kg - max(@kl - brim, 0.0) * kg_per_kl, 0.0)
+  @kl = min(@kl, brim)
 }
 
 fn strength(kl: F64, kg: F64) -> F64 {
@@ -87,10 +96,12 @@ fn minute_flows(tanks: [Tank], from_wells: [Flows], running: [Run], pumps: [Pump
 // A minute isn't an instant, so a tank loses the saltier of its two strengths and passes on the
 // fresher. The model then errs a little toward fresh, and any breach that it finds is real.
 fn Tank.run_minute(edit self, flows: Flows) {
-  @kg = max(@kg + flows.in_kg - flows.out_kl * max(@mixed(flows), @unmixed(flows)), 0.0)
+  saltier = max(@mixed(flows), @unmixed(flows))
+  @kg = max(@kg + flows.in_kg - flows.out_kl * saltier, 0.0)
   @kl += flows.in_kl - flows.out_kl - @evaporating_kl
   expect flows.out_kl == 0.0 or @kl > -drop  // No pump runs dry.
   @kl = max(@kl, 0.0)
+  @overflow(saltier)
 }
 
 pub fn expect_safe(field: Field, forecast: Forecast, schedule: Schedule) {

@@ -9,6 +9,7 @@ import ./units { Kilolitres, Salinity, Volume, Water, saturation }
 
 pub type Trial {
   pub readonly books: Books,
+  pub readonly brims: Map<PondId, Volume>,
   rooms: Map<PondId, Kilolitres>,  // As `Forecast.room` has it. Only pumping changes it.
 }
 
@@ -16,15 +17,20 @@ pub fn Trial.new(take books: Books, site: Site, forecast: Forecast) -> Trial {
   claim identical(result.books, books)
   claim every id, pond in site.ponds {
     forecast.leaves(result.room(id), id, pond, books.stock(id).water)
+      and result.brims.get(id) == pond.storage.value.last()?.volume_kl
   }
 
-  var rooms = Map<PondId, Kilolitres>()
-  for id, pond in site.ponds { rooms[id] = forecast.room(id, pond, books.stock(id).water) }
-  Trial { books, rooms }
+  var brims = Map<PondId, Volume>(), rooms = Map<PondId, Kilolitres>()
+  for id, pond in site.ponds {
+    brims[id] = pond.capacity()
+    rooms[id] = forecast.room(id, pond, books.stock(id).water)
+  }
+
+  Trial { books, brims, rooms }
 }
 
 pub spec fn Trial.start(self, pumps: [Pump], wells: [Well]) -> Start {
-  Start { books: @books, rooms: @rooms, pumps, wells }
+  Start { books: @books, brims: @brims, rooms: @rooms, pumps, wells }
 }
 
 pub spec fn Trial.standing(self, id: PondId) -> Standing {
@@ -33,7 +39,7 @@ pub spec fn Trial.standing(self, id: PondId) -> Standing {
 
 // It stands just as the field would after these hours of pumping.
 pub spec fn Trial.has_followed(self, start: Start, hours: [[Int]]) -> Bool {
-  @books.at == start.time(hours.size) and every id: PondId {
+  identical(@brims, start.brims) and @books.at == start.time(hours.size) and every id: PondId {
     @standing(id) == start.after(hours, id)
       and @books.daily_evaporation(id) == start.books.daily_evaporation(id)
   }
@@ -41,7 +47,7 @@ pub spec fn Trial.has_followed(self, start: Start, hours: [[Int]]) -> Bool {
 
 // The same, partway through the next hour.
 pub spec fn Trial.is_following(self, start: Start, hours: [[Int]], turns: [Int]) -> Bool {
-  @books.at == start.time(hours.size + 1) and every id: PondId {
+  identical(@brims, start.brims) and @books.at == start.time(hours.size + 1) and every id: PondId {
     @standing(id) == start.during(hours, turns, id)
       and @books.daily_evaporation(id) == start.books.daily_evaporation(id)
   }
