@@ -39,6 +39,7 @@
 - If no safe plan makes enough room, it does what it safely can, and says how much each pond would still spill.
 - It may put brine in a pond of irrigation water, if a pipe leads there, as a last resort against a spill.
 - It doesn't count on evaporation for room, but does count it toward salinity. No pump runs once the rain begins.
+- Water above a pond's last mark has run off with its salt, even if the books still hold it. A plan neither pumps it nor counts on it to dilute anything.
 - Pumps leave a pond two hours' evaporation, since its last drops would be brine. Water that only passes through a pond evaporates there too.
 - Nothing is pumped into a pond until it has room for the rain and for all of the wells' water that's still to come. That's judged hour by hour, so it may start in the hour in which another pump makes that room.
 - Water exactly at an outlet's limit may be released.

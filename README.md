@@ -83,7 +83,7 @@ A sample can't tell how much salt is on a pond's floor, so while the books have 
 - A sample of a pond that has any solid leaves the books as they were, except for `needs_sample`. Filling, drawing from, evaporating, opening, gauging or sampling one pond gives the same amounts whether or not it needs a sample.
 - Repeating a sample or a level, with no record or evaporation in between, finds no further loss or gain.
 
-**Proved of the runs that `POST /plan` returns,** for any site, books and forecast. The proof follows them through the books an hour at a time: first the evaporation, then the wells, then each pump in turn (src/safety.stet).
+**Proved of the runs that `POST /plan` returns,** for any site, books and forecast. The proof follows them through the books an hour at a time: first the overflow and the evaporation, then the wells, then each pump in turn (src/safety.stet).
 - Each run is of one of the site's pipes or plants, and ends before the rain. No pump moves more than its rate, or more than its pond holds.
 - A pond that's pumped into still has room for the rain and the wells' water. No pond spills because of the plan, or spills more.
 - No outlet is sent water above its own limit. Water that needs a sample only goes to an outlet that takes anything. No run shows a salinity above its outlet's limit.
@@ -92,7 +92,7 @@ A sample can't tell how much salt is on a pond's floor, so while the books have 
 The proofs start from the site and the books once they're loaded, and end before a reply is written as JSON. They don't say that a record is accepted, or that a plan is found or pumps anything.
 
 **Only tested:**
-- That a limit also holds at every moment within an hour, when pumps run side by side and water evaporates as it flows, and that a run's `salinity_mg_l` isn't too low. src/mixing.stet works that out in floats, and can only hold pumps back. Plans for thousands of fields, with evaporation, crusts, dry and unsampled ponds and varied forecasts, are run a minute at a time on a separate model.
+- That a limit also holds at every moment within an hour, when pumps run side by side and water evaporates as it flows, and that a run's `salinity_mg_l` isn't too low. src/mixing.stet works that out in floats, and can only hold pumps back. Plans for thousands of fields, with evaporation, crusts, dry, overflowing and unsampled ponds and varied forecasts, are run a minute at a time on a separate model.
 - That a plan makes enough room where it can, and its total `spill_kl`. The search may miss a plan that exists.
 - That a whole history gives the same amounts with and without its samples of crusted ponds.
 - Loading the site, and saving and replaying records, including their order within a moment, late ones, voids, retries, crashes, upgrades and operators who work at once.

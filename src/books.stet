@@ -240,7 +240,7 @@ fn pour_in(edit ponds: Map<PondId, Account>, to: PondId, parcel: Parcel) {
 }
 
 // A meter is believed, so if it read more than the books held, the pond must have had more.
-fn pump_out(edit ponds: Map<PondId, Account>, from: PondId, volume: Volume) -> Parcel {
+fn pump_out(edit ponds: Map<PondId, Account>, from: PondId, volume: Water) -> Parcel {
   claim result.water == volume
   claim salt_of(ponds) == salt_of(old ponds) - result.salt.units
   claim water_of(ponds) == water_of(old ponds) - volume.units
@@ -359,6 +359,21 @@ pub fn Books.release(edit self, pumped: Release) {
 
   parcel = pump_out(edit @ponds, pumped.pond_id, pumped.volume_kl)
   edit total = @released.get_or_insert(pumped.outlet_id, Load {})
+  total = total.plus(parcel.load())
+}
+
+// What a pond holds above its brim runs off to that outlet.
+pub fn Books.overflow(edit self, from: PondId, brim: Volume, to: OutletId) {
+  claim @is_only_pumped_from(old self)
+  claim every id: PondId {
+    before = (old self).tally(id)
+    @tally(id) == if id == from { before.drawn(before.litres - brim.units) } else { before }
+  }
+
+  excess = @stock(from).water - brim
+  if excess <= 0 { return }
+  parcel = pump_out(edit @ponds, from, excess)
+  edit total = @released.get_or_insert(to, Load {})
   total = total.plus(parcel.load())
 }
 

@@ -17,13 +17,15 @@ data Blend { base: F64 = 0.0, per_gram: F64 = 0.0 }
 
 // One pond over one hour. A gram in a kilolitre is 1 mg/L.
 type Basin {
+  brim: Volume,
+
   // At the start of the hour. The books may have a little more water, since they evaporate none
   // that reaches a dry pond until the next hour.
   grams: F64,
   water: Water,
 
   evaporating: Water = 0,
-  booked: Water = 0,  // What the books hold before the hour's flows.
+  booked: Water = 0,  // What the books hold once the pond has overflowed and evaporated.
   releasing: Water = 0,
   inlets: List<Inlet> = [],
   blend: Blend = Blend {},  // If all of `releasing` leaves.
@@ -42,10 +44,16 @@ const most_rounds = 50
 
 pub fn Mixing.new(trial: Trial) -> Mixing {
   var basins = Map<PondId, Basin>()
-  for id in trial.pond_ids() {
+  for id, brim in trial.brims {
     stock = trial.books.stock(id)
     unknown = if stock.needs_sample { F64(stock.water) * saturated } else { 0.0 }
-    basins[id] = Basin { grams: F64(stock.salt) * 1_000.0 + unknown, water: stock.water }
+    full = Basin { brim, grams: F64(stock.salt) * 1_000.0 + unknown, water: stock.water }
+    overflow = max(stock.water - brim, 0)
+    basins[id] = Basin {
+      brim,
+      grams: max(full.grams - full.start_salinity() * F64(overflow), 0.0),
+      water: min(stock.water, brim),
+    }
   }
 
   Mixing { basins }
@@ -56,12 +64,12 @@ pub fn Mixing.peak(self, id: PondId) -> Salinity {
   (@basins[id].peak - tolerance).ceil().to_int(0, saturation) else panic("it's at most saturated")
 }
 
-// Call this before the trial's ponds evaporate.
+// Call this before the trial's ponds overflow and evaporate.
 pub fn Mixing.begin_hour(edit self, trial: Trial) {
   for id, edit basin in @basins {
     evaporating = trial.books.evaporation(id, trial.books.at + 1h)
-    booked = max(trial.books.stock(id).water - evaporating, 0)
-    basin = Basin { grams: basin.grams, water: basin.water, evaporating, booked }
+    booked = max(min(trial.books.stock(id).water, basin.brim) - evaporating, 0)
+    basin = Basin { brim: basin.brim, grams: basin.grams, water: basin.water, evaporating, booked }
     basin.peak = basin.start_salinity()
   }
 }
@@ -112,20 +120,21 @@ pub fn Mixing.end_hour(edit self, trial: Trial) {
   for id in trial.pond_ids() {
     basin = @basins[id]
     left = basin.water_left(trial.books.stock(id).water)
+    kept = min(left, basin.brim)
 
     // A saturated pond drops salt on its floor, so assume that none of it left.
     @basins[id].grams = if basin.peak >= saturated {
       basin.grams + @grams_in(basin)
     } else {
       blend = if basin.releasing == 0 { basin.blend } else { basin.blend_to(left) }
-      blend.salinity(@grams_in(basin)) * F64(left)
+      blend.salinity(@grams_in(basin)) * F64(kept)
     }
 
-    @basins[id].water = left
+    @basins[id].water = kept
   }
 }
 
-// The water at the end of the hour, if the books then hold `booked`.
+// The water at the end of the hour, with any that has overflowed, if the books then hold `booked`.
 fn Basin.water_left(self, booked: Kilolitres) -> Water {
   max(@water + booked - @booked - @evaporating, 0)
 }
@@ -164,10 +173,17 @@ fn Basin.blend_to(self, left: Water) -> Blend {
     return Blend { base: @grams / F64(left) }
   }
 
-  mean_kl = logarithmic_mean(F64(@water), F64(left))
+  mean_kl = @mean_kl(left)
   flushed = -(-net_kl / mean_kl).expm1()
   per_gram = if net_kl == 0.0 { 1.0 / mean_kl } else { flushed / net_kl }
   Blend { base: start * (1.0 - flushed), per_gram }
+}
+
+// The steady volume that's flushed as fast as this one, which stops rising at its brim.
+fn Basin.mean_kl(self, left: Water) -> F64 {
+  if left <= @brim { return logarithmic_mean(F64(@water), F64(left)) }
+  rising = F64(@brim - @water) / F64(left - @water)  // This part of the hour.
+  1.0 / (rising / logarithmic_mean(F64(@water), F64(@brim)) + (1.0 - rising) / F64(@brim))
 }
 
 // The steady volume that's flushed as fast as one that goes evenly from `start_kl` to `end_kl`.

@@ -100,7 +100,9 @@ fn flat_out(seed: u64) -> Schedule {
 test "thousands of awkward fields are safe with every pump asked to run flat out" {
   var releasing = 0
   for seed in 0..2_000 {
-    if flat_out(u64(seed)).trial.books.released.size > 0 { releasing += 1 }
+    if flat_out(u64(seed)).trial.books.released.any((id, _) => id != trial.spillway) {
+      releasing += 1
+    }
   }
 
   expect releasing > 1_000

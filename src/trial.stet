@@ -4,7 +4,7 @@ import ./books { Books, Release, Transfer, Treatment, litres_at }
 import ./forecast { Forecast, Well }
 import ./pumps { Pump }
 import ./safety { Past, Standing, Start }
-import ./site { PondId, Recovery, Site }
+import ./site { OutletId, PondId, Recovery, Site }
 import ./units { Kilolitres, Salinity, Volume, Water, saturation }
 
 pub type Trial {
@@ -75,10 +75,24 @@ pub fn Trial.spare(self, id: PondId) -> Water {
   max(@books.stock(id).water - kept, 0)
 }
 
-// An hour passes, in which the ponds evaporate and the wells flow.
+// Where a trial's overflow goes. No outlet of a site has this id.
+pub const spillway = OutletId(-1)
+
+// An hour passes, in which the ponds overflow and evaporate, and the wells flow.
 pub fn Trial.begin_hour(edit self, wells: [Well], past: ProofOnly<Past>) {
   proved require @has_followed(past.start, past.hours) and past.start.wells == wells
   claim @is_following(past.start, past.hours, [])
+
+  spec full = @books
+  for pond_id, brim in @brims {
+    invariant @books.is_only_pumped_from(full)
+    invariant every id: PondId {
+      @books.tally(id)
+        == if _rest.has(id) { full.tally(id) } else { past.start.overflowed(full.tally(id), id) }
+    }
+
+    @books.overflow(pond_id, brim, spillway)
+  }
 
   @books.advance(@books.at + 1h)
   spec dried = @books
