@@ -825,6 +825,20 @@ test "a release stops before a salty well takes an overflowing pond over the lim
   })
 }
 
+// The plant waits eleven hours for the clean pond to have room for the rain and more. By then the
+// wells have brought 550 kL to a pond with space for 100.
+test "a plan reports what the wells spill before a pump can start" {
+  with_field(ann => {
+    record(ann, 1, `"kind":"opening","pond_id":1,"level_m":0.99,"salinity_mg_l":4500`)
+    record(ann, 1, `"kind":"opening","pond_id":2,"level_m":1,"salinity_mg_l":90`)
+    well = `{"pond_id":1,"kl_per_hour":50,"salinity_mg_l":4500}`
+    plan = ann.post("/plan", `{"rain_mm":100,"hours":48,"wells":[` + well + "]}")
+    expect plan.text_at("runs.1.name") == "Osmosis" and plan.int_at("runs.1.start_hour") == 11
+    expect plan.json_at("leaves_room") == "false" and plan.json_at("spill_kl") == "450.000"
+    expect plan.json_at("ponds.0.room_kl") == "-450.000"
+  })
+}
+
 // ## An uneven field
 // The proofs take the site as it's loaded, so these tests give each part of it figures of its own.
 
