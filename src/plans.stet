@@ -94,13 +94,14 @@ fn plan_for(books: Books, site: Site, forecast: Forecast) -> Plan {
       and field.pumps.any(pump => run.is_of(pump))
   }
 
-  // It reports each pond, with the room that the pond would really have.
+  // It reports each pond, with the room that the pond would really have, or all that it would
+  // spill.
   claim result.ponds.map(pond => pond.pond_id) == site.ponds.keys()
   claim every pond in result.ponds {
     held = books.stock(pond.pond_id).water
     forecast.leaves(pond.room_without_plan_kl, pond.pond_id, site.ponds[pond.pond_id], held)
       and pond.room_kl.units
-        == field.after(result.timetable(field.pumps, forecast.hours), pond.pond_id).room
+        == field.outlook(result.timetable(field.pumps, forecast.hours), pond.pond_id)
   }
 
   // No pond spills because of the plan, or spills more. If it says that there's room, none spills.

@@ -125,6 +125,31 @@ pub spec fn Start.allows(self, hours: [[Int]]) -> Bool {
   every hour, turns in hours { @allows_hour(hours[..hour], turns) }
 }
 
+// The litres that a pond is below its brim after these hours, before any rain, if none evaporates
+// or runs off. One that the books have as overfull starts at its brim.
+pub spec fn Start.freeboard(self, hours: [[Int]], id: PondId) -> Int {
+  first = @after([], id)
+  pumped_out = @after(hours, id).room - first.room
+  max((@brims.get(id)?.units else 0) - first.tally.litres, 0)
+    + pumped_out
+    - hours.size * from_wells(@wells, id).litres
+}
+
+// What runs over a pond's brim in these hours. Flows are steady, so it's fullest as an hour ends.
+pub spec fn Start.overflow(self, hours: [[Int]], id: PondId) -> Int {
+  claim result >= 0
+
+  if hours.size == 0 { return 0 }
+  max(@overflow(hours[..hours.size - 1], id), -@freeboard(hours, id))
+}
+
+// A pond's room once the rain has fallen, or minus all that it spills, then or earlier. What has
+// run off leaves that much more space for the rain.
+pub spec fn Start.outlook(self, hours: [[Int]], id: PondId) -> Int {
+  (room, early) = (@after(hours, id).room, @overflow(hours, id))
+  if early == 0 { room } else { -early - max(-room - early, 0) }
+}
+
 // How far a schedule has got.
 pub spec data Past { start: Start, hours: [[Int]] }
 

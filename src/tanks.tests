@@ -16,6 +16,10 @@ data Tank {
   kg: F64,
   room_kl: F64,         // Once the wells' water and the rain are in.
   evaporating_kl: F64,  // In a minute.
+
+  // Spills are judged as if nothing evaporated.
+  freeboard_kl: F64,
+  spilt_kl: F64 = 0.0,
 }
 
 // What one minute brings to a tank, and takes from it.
@@ -35,6 +39,7 @@ fn tank_for(field: Field, forecast: Forecast, id: PondId) -> Tank {
     kg: if stock.needs_sample { max(F64(stock.salt), kl * saturated) } else { F64(stock.salt) },
     room_kl: brim - kl - well_kl * F64(forecast.hours) - 10.0 * F64(forecast.rain_mm),
     evaporating_kl: F64(field.books.ponds[id].daily_evaporation) / 1_440.0,
+    freeboard_kl: max(brim - kl, 0.0),
   }
 
   tank.overflow(strength(tank.kl, tank.kg))
@@ -102,6 +107,12 @@ fn Tank.run_minute(edit self, flows: Flows) {
   expect flows.out_kl == 0.0 or @kl > -drop  // No pump runs dry.
   @kl = max(@kl, 0.0)
   @overflow(saltier)
+
+  @freeboard_kl -= flows.in_kl - flows.out_kl
+  spilling = max(-@freeboard_kl, 0.0)
+  @freeboard_kl += spilling
+  @room_kl += spilling
+  @spilt_kl += spilling
 }
 
 pub fn expect_safe(field: Field, forecast: Forecast, schedule: Schedule) {
@@ -145,6 +156,6 @@ pub fn expect_safe(field: Field, forecast: Forecast, schedule: Schedule) {
     }
   }
 
-  spill = tanks.sum(tank => max(-tank.room_kl, 0.0))
+  spill = tanks.sum(tank => tank.spilt_kl + max(-tank.room_kl, 0.0))
   expect (F64(schedule.trial.spill()) - spill).abs() < 0.001
 }
