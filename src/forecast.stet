@@ -1,6 +1,7 @@
 // A coming storm, and the room that it leaves in a pond.
 import json { Json }
 import ./books { Inflow }
+import ./safety
 import ./site { Pond, PondId }
 import ./units { Kilolitres, Rainfall, Salinity, Water }
 
@@ -21,9 +22,13 @@ pub fn Well.inflow(self, hours: Hours) -> Inflow {
   Inflow { pond_id: @pond_id, volume_kl: @kl_per_hour * hours, salinity_mg_l: @salinity_mg_l }
 }
 
-pub fn Forecast.from_wells(self, id: PondId) -> Kilolitres {
-  @wells.filter(well => well.pond_id == id).sum(well => well.kl_per_hour) * @hours
+pub fn Forecast.hourly_inflow(self, id: PondId) -> Kilolitres {
+  claim result.units == safety.from_wells(@wells, id).litres
+
+  @wells.filter(well => well.pond_id == id).sum(well => well.kl_per_hour)
 }
+
+pub fn Forecast.from_wells(self, id: PondId) -> Kilolitres { @hourly_inflow(id) * @hours }
 
 // Filling this much room leaves space for all that's coming, and not a litre more.
 pub spec fn Forecast.leaves(self, room: Kilolitres, id: PondId, pond: Pond, held: Water) -> Bool {

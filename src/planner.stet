@@ -27,7 +27,7 @@ pub fn plan(start: Trial, pumps: [Pump], forecast: Forecast) -> Schedule {
   for approach in Approach.all {
     var ceilings = first_ceilings(start, pumps, forecast, approach)
     for _ in 0..tries_per_approach {
-      if best.trial.spill() == 0 and best.is_finished() { return best }
+      if best.spills.total() == 0 and best.is_finished() { return best }
       quotas = share_out(start, pumps, ceilings, forecast, approach.spare)
       schedule = Schedule(copy start, pumps, copy quotas, forecast)
       if schedule.cost() < best.cost() { best = copy schedule }
@@ -35,7 +35,7 @@ pub fn plan(start: Trial, pumps: [Pump], forecast: Forecast) -> Schedule {
       lower_ceilings(edit ceilings, pumps, quotas, schedule.left)
     }
 
-    if best.trial.spill() == 0 { break }
+    if best.spills.total() == 0 { break }
   }
 
   best

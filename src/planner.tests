@@ -12,6 +12,11 @@ fn planned(field: Field, forecast: Forecast = storm) -> Schedule {
   plan(Trial(field.books, field.site, forecast), pumps.of_site(field.site), forecast)
 }
 
+fn unplanned_spill(field: Field, forecast: Forecast) -> Kilolitres {
+  start = Trial(field.books, field.site, forecast)
+  start.pond_ids().sum(id => max(-start.room(id), 0))
+}
+
 // The plants' volumes, then the pipes', then the farms', and last the spill.
 fn outcome(field: Field, forecast: Forecast = storm) -> Text {
   schedule = planned(field, forecast)
@@ -19,7 +24,7 @@ fn outcome(field: Field, forecast: Forecast = storm) -> Text {
     schedule.runs.filter(run => run.pump == at).sum(run => run.volume())
   })
 
-  (moved + [schedule.trial.spill()]).map(kl => kl.text().without_trailing_zeros()).join(" ")
+  (moved + [schedule.spills.total()]).map(kl => kl.text().without_trailing_zeros()).join(" ")
 }
 
 test "nothing is pumped if there's room already" {
@@ -117,7 +122,7 @@ test "rounding at the plant leaves no spill" (recovery: Recovery) {
   field.plant(feed, clean, brine, 77.777, recovery)
   field.pipe(brine, spare, 100)
   field.farm(clean, 1_000, 100)
-  expect planned(field).trial.spill() == 0
+  expect planned(field).spills.total() == 0
 }
 
 test "a field of any proportions gets a plan" (
@@ -138,7 +143,7 @@ test "a field of any proportions gets a plan" (
   }
 
   forecast = Forecast { rain_mm, hours: 4 }
-  expect planned(field, forecast).trial.spill() <= Trial(field.books, field.site, forecast).spill()
+  expect planned(field, forecast).spills.total() <= unplanned_spill(field, forecast)
 }
 
 // ## Any field
@@ -237,7 +242,7 @@ fn expect_safe_plan(ponds: [(Tenths, Grade)], works: [Works], flows: [(Place, u8
 fn safe_plan(field: Field, forecast: Forecast) -> Schedule {
   schedule = planned(field, forecast)
   tanks.expect_safe(field, forecast, schedule)
-  expect schedule.trial.spill() <= Trial(field.books, field.site, forecast).spill()
+  expect schedule.spills.total() <= unplanned_spill(field, forecast)
   schedule
 }
 

@@ -38,7 +38,7 @@ data RunView {
   salinity_mg_l: Salinity,
 }
 
-// A pond's room once the rain has fallen. It's negative if the pond would spill.
+// A pond's room once the rain has fallen. If it would spill, then or earlier, it's minus how much.
 data Outlook { pond_id: PondId, name: Text, room_without_plan_kl: Kilolitres, room_kl: Kilolitres }
 
 fn make_plan(_: SignedIn<Text>, request: http.Request, forecast: Forecast) -> Plan {
@@ -121,7 +121,7 @@ fn plan_for(books: Books, site: Site, forecast: Forecast) -> Plan {
   start = Trial(books, site, forecast)
   all_pumps = pumps.of_site(site)
   schedule = planner.plan(start, all_pumps, forecast)
-  spill_kl = schedule.trial.spill()
+  spill_kl = schedule.spills.total()
   plan = Plan {
     starts_at: start.books.at,
     leaves_room: spill_kl == 0,
@@ -131,7 +131,7 @@ fn plan_for(books: Books, site: Site, forecast: Forecast) -> Plan {
       pond_id,
       name: pond.name,
       room_without_plan_kl: start.room(pond_id),
-      room_kl: schedule.trial.room(pond_id),
+      room_kl: schedule.spills.outlook(pond_id),
     }),
   }
 
@@ -144,7 +144,7 @@ fn plan_for(books: Books, site: Site, forecast: Forecast) -> Plan {
   prove plan.timetable(all_pumps, forecast.hours)
     == timetable(schedule.runs, all_pumps.size, forecast.hours)
   prove every pond in plan.ponds { pond.room_kl >= min(pond.room_without_plan_kl, 0) } by {
-    safety.no_pond_is_overfilled(field, plan.timetable(all_pumps, forecast.hours), pond.pond_id)
+    safety.no_pond_spills_more(field, plan.timetable(all_pumps, forecast.hours), pond.pond_id)
   }
 
   plan

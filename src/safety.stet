@@ -162,7 +162,7 @@ pub proof fn no_hour_overfills(start: Start, hours: [[Int]], turns: [Int], id: P
   if turns.size > 0 { no_hour_overfills(start, hours, turns[..turns.size - 1], id) }
 }
 
-pub proof fn no_pond_is_overfilled(start: Start, hours: [[Int]], id: PondId) {
+proof fn no_pond_is_overfilled(start: Start, hours: [[Int]], id: PondId) {
   require start.allows(hours)
   claim start.after(hours, id).room >= min(start.after([], id).room, 0)
 
@@ -170,4 +170,15 @@ pub proof fn no_pond_is_overfilled(start: Start, hours: [[Int]], id: PondId) {
     no_pond_is_overfilled(start, hours[..hours.size - 1], id)
     no_hour_overfills(start, hours[..hours.size - 1], turns, id)
   }
+}
+
+// If the room at the start allows for the wells, nothing spills early that wouldn't have later.
+pub proof fn no_pond_spills_more(start: Start, hours: [[Int]], id: PondId) {
+  require start.allows(hours)
+  require start.after([], id).room
+    <= start.freeboard([], id) - hours.size * from_wells(start.wells, id).litres
+  claim start.outlook(hours, id) >= min(start.after([], id).room, 0)
+
+  no_pond_is_overfilled(start, hours, id)
+  if hours.size > 0 { no_pond_spills_more(start, hours[..hours.size - 1], id) }
 }

@@ -5,6 +5,7 @@ import ./mixing { Mixing }
 import ./pumps { Pump }
 import ./safety { Past, Start }
 import ./site { PondId }
+import ./spills { Spills }
 import ./trial { Trial }
 import ./units { Kilolitres, Salinity, Volume, Water }
 
@@ -41,6 +42,7 @@ pub spec fn Run.fits(self, pumps: [Pump], hours: Int) -> Bool {
 
 pub type Schedule {
   pub readonly trial: Trial,
+  pub readonly spills: Spills,
   pub readonly left: List<Water>,  // Of each pump's quota.
   pub readonly runs: List<Run> = [],
   mixing: Mixing,
@@ -48,12 +50,13 @@ pub type Schedule {
 }
   claim every pump, at in @latest_runs { 0 <= at < @runs.size and @runs[at].pump == pump }
 
-// Its runs are safe from that start, and its trial is the field as they leave it.
+// Its runs are safe from that start, and its trial and its spills are as they leave the field.
 pub spec fn Schedule.is_safe(self, start: Start, hours: Int) -> Bool {
   pumped = timetable(@runs, start.pumps.size, hours)
   @runs.all(run => run.fits(start.pumps, hours))
     and start.allows(pumped)
     and @trial.has_followed(start, pumped)
+    and @spills.has_followed(start, pumped)
 }
 
 pub fn Schedule.new(
@@ -65,12 +68,14 @@ pub fn Schedule.new(
   spec start = (old trial).start(pumps, forecast.wells)
   claim result.is_safe(start, forecast.hours)
 
-  var schedule = Schedule { mixing: Mixing(trial), trial, left: quotas }
+  spills = Spills(trial, forecast, proof_only(start))
+  var schedule = Schedule { mixing: Mixing(trial), trial, spills, left: quotas }
   spec var hours: [[Int]] = []
   for hour in 0..forecast.hours {
     invariant hours.size == hour
       and start.allows(hours)
       and schedule.trial.has_followed(start, hours)
+      and schedule.spills.has_followed(start, hours)
     invariant schedule.runs.all(run => run.fits(pumps, hour))
     invariant every earlier, turns in hours {
       turns.size == pumps.size
@@ -80,6 +85,7 @@ pub fn Schedule.new(
     moved = schedule.run_hour(pumps, forecast.wells, proof_only(Past { start, hours }))
     schedule.add_hour(pumps, moved, hour)
     spec hours = hours + [in_litres(moved)]
+    schedule.spills.end_hour(schedule.trial, proof_only(Past { start, hours }))
   }
 
   prove hours == timetable(schedule.runs, pumps.size, forecast.hours)
@@ -92,7 +98,7 @@ pub fn Schedule.is_finished(self) -> Bool { @left.all(left => left == 0) }
 
 // Less spill is better, and then less pumping.
 pub fn Schedule.cost(self) -> (Kilolitres, Kilolitres) {
-  (@trial.spill(), @runs.sum(run => run.volume()))
+  (@spills.total(), @runs.sum(run => run.volume()))
 }
 
 spec fn in_litres(moved: [Volume]) -> [Int] { moved.map(volume => volume.units) }
@@ -126,7 +132,7 @@ fn Schedule.run_hour(
 ) -> List<Volume> {
   proved require past.start.pumps == pumps and past.start.wells == wells
   proved require @trial.has_followed(past.start, past.hours)
-  claim result.size == pumps.size and @runs == old @runs
+  claim result.size == pumps.size and @runs == old @runs and identical(@spills, old @spills)
   claim past.start.allows_hour(past.hours, in_litres(result))
   claim @trial.is_following(past.start, past.hours, in_litres(result))
   claim every at, pump in pumps {
@@ -175,7 +181,7 @@ fn Schedule.add_hour(edit self, pumps: [Pump], moved: [Volume], hour: Int) {
     if moved[at] > 0 and pump.limit() is some(limit) { @mixing.peak(pump.from) <= limit }
   }
 
-  claim identical(@trial, old @trial)
+  claim identical(@trial, old @trial) and identical(@spills, old @spills)
   claim @runs.all(run => run.fits(pumps, hour + 1))
   claim every at, volume in moved { litres_pumped(@runs, at, hour) == volume.units }
   claim every at in 0..pumps.size {

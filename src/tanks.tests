@@ -157,5 +157,5 @@ pub fn expect_safe(field: Field, forecast: Forecast, schedule: Schedule) {
   }
 
   spill = tanks.sum(tank => tank.spilt_kl + max(-tank.room_kl, 0.0))
-  expect (F64(schedule.trial.spill()) - spill).abs() < 0.001
+  expect (F64(schedule.spills.total()) - spill).abs() < 0.001
 }

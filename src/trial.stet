@@ -20,6 +20,15 @@ pub fn Trial.new(take books: Books, site: Site, forecast: Forecast) -> Trial {
       and result.brims.get(id) == pond.storage.value.last()?.volume_kl
   }
 
+  // So a pond's room is no more than what the wells will leave of its space.
+  claim every id, _ in site.ponds {
+    result.brims.get(id) is some(brim)
+      and result.room(id).units
+        <= brim.units
+          - books.tally(id).litres
+          - forecast.hours * safety.from_wells(forecast.wells, id).litres
+  }
+
   var brims = Map<PondId, Volume>(), rooms = Map<PondId, Kilolitres>()
   for id, pond in site.ponds {
     brims[id] = pond.capacity()
@@ -57,8 +66,6 @@ pub fn Trial.pond_ids(self) -> List<PondId> { @rooms.keys() }
 
 // A pond that isn't on the site has no room.
 pub fn Trial.room(self, id: PondId) -> Kilolitres { @rooms.get(id) else 0 }
-
-pub fn Trial.spill(self) -> Kilolitres { @rooms.values().sum(room => max(-room, 0)) }
 
 // The saltiest that a pond's water may be. The first water into a dry pond with salt on its floor
 // would be saturated.
