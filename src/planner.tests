@@ -80,6 +80,23 @@ test "as a last resort, clean water is released and brine takes its place" {
   expect outcome(field) == "500 500 0"
 }
 
+// The clean pond has no room until it has released for an hour.
+test "slightly salty water is blended into a pond while that pond releases" {
+  var field = Field {}
+  (salty, clean) = (field.pond(9_400, 1_100), field.pond(7_000, 100))
+  field.pipe(salty, clean, 100)
+  field.farm(clean, 1_000, 100)
+  expect planned(field, Forecast { rain_mm: 300, hours: 24 }).spills.total() == 100
+}
+
+test "brine and a release share the time, if there isn't enough for both" {
+  var field = Field {}
+  (brine, clean) = (field.pond(9_400, 90_000), field.pond(7_000, 100))
+  field.pipe(brine, clean, 100)
+  field.farm(clean, 1_000, 100)
+  expect outcome(field, Forecast { rain_mm: 300, hours: 24 }) == "1200 1200 1200"
+}
+
 test "a clean pond isn't spoiled to save pumping, even if another pond has to spill" {
   var field = Field {}
   (brine, clean) = (field.pond(9_500, 90_000), field.pond(1_000, 100))
