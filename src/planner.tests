@@ -1,3 +1,4 @@
+import random
 import ./books { PondVolume }
 import ./fields { Field }
 import ./forecast { Well }
@@ -161,6 +162,59 @@ test "a field of any proportions gets a plan" (
 
   forecast = Forecast { rain_mm, hours: 4 }
   expect planned(field, forecast).spills.total() <= unplanned_spill(field, forecast)
+}
+
+// ## Fields with a known plan
+// A pond's only way out is by a pipe or a plant to a clean pond, which releases to a farm. The rain
+// brings each 3,000 kL.
+
+// These are in kL, and kL an hour. `share` is how much of what's pumped reaches the clean pond.
+data Chain { excess: F64, room: F64, pump_rate: F64, share: F64, release_rate: F64 }
+
+// The clean pond releases for a while, and then the other is pumped into it.
+fn Chain.spill_in_turns(self, releasing_hours: Int, pumping_hours: Int) -> F64 {
+  room = @room + @release_rate * F64(releasing_hours)
+  moved = min(max(room, 0.0) / @share, @pump_rate * F64(pumping_hours))
+  max(@excess - moved, 0.0) + max(-room, 0.0)
+}
+
+// The pump starts an hour after the release, and they run together.
+fn Chain.spill_side_by_side(self, hours: Int) -> F64 {
+  max(@excess - min(@pump_rate, @release_rate / @share) * F64(hours - 1), 0.0)
+}
+
+test "a plan saves as much as taking turns does, or as blending does where that's safe" {
+  (mg_l, has_plant) =
+    each((500, false), (1_100, false), (90_000, false), (4_000, true), (60_000, true))
+  for seed in 0..200 {
+    var rng = random.new(u64(seed)), field = Field {}
+    (excess, room) = (rng.below(3_001), (rng.below(3) - 1) * rng.below(1_000))
+    (pump_rate, release_rate) = (1 + rng.below(200), 1 + rng.below(100))
+    hours = 1 + rng.below(30)
+    salty = field.pond(Kilolitres(7_000 + excess), mg_l)
+    clean = field.pond(Kilolitres(7_000 - room), 100)
+    field.farm(clean, 1_000, Kilolitres(release_rate))
+    if has_plant {
+      field.plant(salty, clean, field.pond(0, 0), Kilolitres(pump_rate))
+    } else {
+      field.pipe(salty, clean, Kilolitres(pump_rate))
+    }
+
+    chain = Chain {
+      excess: F64(excess),
+      room: F64(room),
+      pump_rate: F64(pump_rate),
+      share: if has_plant { 0.8 } else { 1.0 },
+      release_rate: F64(release_rate),
+    }
+
+    // A plan may keep a kilolitre spare in each of the two ponds.
+    spill = F64(planned(field, Forecast { rain_mm: 300, hours }).spills.total()) - 2.0
+    for turn in 0..=hours { expect spill <= chain.spill_in_turns(turn, hours - turn) }
+
+    // Short of brine, 3,000 kL can't take the clean pond anywhere near the limit.
+    if mg_l != 90_000 and room >= 0 { expect spill <= chain.spill_side_by_side(hours) }
+  }
 }
 
 // ## Any field
