@@ -38,7 +38,7 @@
 - A plan starts now, and isn't saved. It looks for the least spill, spares the saltiest ponds first where it has a choice, and pumps nothing if there's room already.
 - If no safe plan makes enough room, it does what it safely can, and says how much each pond would still spill.
 - What the wells run over a pond's brim before its pumps catch up is a spill too. A pond that the books already have as overfull starts at its brim, and still has to be pumped down by the books' excess.
-- It may put brine in a pond of irrigation water, if a pipe leads there, as a last resort against a spill.
+- It may put brine in a pond of irrigation water, if a pipe leads there, as a last resort against a spill. Water above that pond's limit waits for its release to finish, unless starting sooner spills less.
 - It doesn't count on evaporation for room, but does count it toward salinity. No pump runs once the rain begins.
 - Water above a pond's last mark has run off with its salt, even if the books still hold it. A plan neither pumps it nor counts on it to dilute anything.
 - Pumps leave a pond two hours' evaporation, since its last drops would be brine. Water that only passes through a pond evaporates there too.

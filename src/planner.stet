@@ -3,7 +3,7 @@
 // ceilings for the pumps that fell behind. The best schedule wins.
 import ./forecast { Forecast }
 import ./pumps { Pump }
-import ./schedule { Schedule }
+import ./schedule { Schedule, Wait }
 import ./simplex { Limit }
 import ./site { PondId }
 import ./trial { Trial }
@@ -11,11 +11,13 @@ import ./units { Kilolitres, Salinity, Water, saturation }
 
 // Salty water only goes into a pond that's fit for release if that's needed to stop a spill.
 // `spare` is extra room to aim for, since a plant's split is rounded to the litre every hour.
-table Approach       | keeps_ponds_fit: Bool | spare: Kilolitres {
-  careful            | true                  | 0
-  careful_with_spare | true                  | 1
-  any_pump           | false                 | 0
-  any_with_spare     | false                 | 1
+table Approach       | keeps_ponds_fit: Bool | spare: Kilolitres | wait: Wait {
+  careful            | true                  | 0                 | :until_released
+  careful_with_spare | true                  | 1                 | :until_released
+  any_pump           | false                 | 0                 | :until_released
+  any_with_spare     | false                 | 1                 | :until_released
+  blending           | false                 | 1                 | :not_at_all
+  taking_turns       | false                 | 1                 | :until_last_chance
 }
 
 const tries_per_approach = 4
@@ -29,7 +31,7 @@ pub fn plan(start: Trial, pumps: [Pump], forecast: Forecast) -> Schedule {
     for _ in 0..tries_per_approach {
       if best.spills.total() == 0 and best.is_finished() { return best }
       quotas = share_out(start, pumps, ceilings, forecast, approach.spare)
-      schedule = Schedule(copy start, pumps, copy quotas, forecast)
+      schedule = Schedule(copy start, pumps, copy quotas, forecast, approach.wait)
       if schedule.cost() < best.cost() { best = copy schedule }
       if schedule.is_finished() { break }
       lower_ceilings(edit ceilings, pumps, quotas, schedule.left)

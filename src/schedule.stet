@@ -40,11 +40,18 @@ pub spec fn Run.fits(self, pumps: [Pump], hours: Int) -> Bool {
     and if pump.limit() is some(limit) { @peak_salinity <= limit }
 }
 
+// How long water that's above a pond's limit waits, while that pond has water to release.
+pub type Wait =
+  | until_released
+  | until_last_chance  // Until it would move less in all by starting an hour later.
+  | not_at_all         // It's blended in, and the release stops if that reaches the limit.
+
 pub type Schedule {
   pub readonly trial: Trial,
   pub readonly spills: Spills,
   pub readonly left: List<Water>,  // Of each pump's quota.
   pub readonly runs: List<Run> = [],
+  wait: Wait,
   mixing: Mixing,
   latest_runs: Map<Int, Int> = Map(),  // For each pump, a place in `runs`.
 }
@@ -64,12 +71,13 @@ pub fn Schedule.new(
   pumps: [Pump],
   take quotas: List<Water>,
   forecast: Forecast,
+  wait: Wait = :until_released,
 ) -> Schedule {
   spec start = (old trial).start(pumps, forecast.wells)
   claim result.is_safe(start, forecast.hours)
 
   spills = Spills(trial, forecast, proof_only(start))
-  var schedule = Schedule { mixing: Mixing(trial), trial, spills, left: quotas }
+  var schedule = Schedule { mixing: Mixing(trial), trial, spills, left: quotas, wait }
   spec var hours: [[Int]] = []
   for hour in 0..forecast.hours {
     invariant hours.size == hour
@@ -82,7 +90,8 @@ pub fn Schedule.new(
         and every at, litres in turns { litres == litres_pumped(schedule.runs, at, earlier) }
     }
 
-    moved = schedule.run_hour(pumps, forecast.wells, proof_only(Past { start, hours }))
+    later_hours = forecast.hours - hour - 1
+    moved = schedule.run_hour(pumps, forecast.wells, later_hours, proof_only(Past { start, hours }))
     schedule.add_hour(pumps, moved, hour)
     spec hours = hours + [in_litres(moved)]
     schedule.spills.end_hour(schedule.trial, proof_only(Past { start, hours }))
@@ -128,6 +137,7 @@ fn Schedule.run_hour(
   edit self,
   pumps: [Pump],
   wells: [Well],
+  later_hours: Int,
   past: ProofOnly<Past>,
 ) -> List<Volume> {
   proved require past.start.pumps == pumps and past.start.wells == wells
@@ -149,7 +159,9 @@ fn Schedule.run_hour(
   for at, pump in pumps[..first_release] {
     invariant moved.size == at and past.start.allows_hour(past.hours, in_litres(moved))
 
-    is_idle = @left[at] == 0 or pump.would_spoil(@mixing.peak(pump.from), releasing)
+    is_idle = @left[at] == 0
+      or (pump.would_spoil(@mixing.peak(pump.from), releasing)
+        and @keeps_waiting(pump, @left[at], later_hours))
     take_turn(edit @trial, edit moved, pump, if is_idle { 0 } else { @left[at] }, past)
     @mixing.add_pump(pump, moved[at])
   }
@@ -172,6 +184,14 @@ fn Schedule.run_hour(
   }
 
   moved
+}
+
+fn Schedule.keeps_waiting(self, pump: Pump, left: Water, later_hours: Int) -> Bool {
+  match @wait {
+    :until_released => true
+    :until_last_chance => @trial.accepted(pump, left) <= pump.kl_per_hour * later_hours
+    :not_at_all => false
+  }
 }
 
 fn Schedule.add_hour(edit self, pumps: [Pump], moved: [Volume], hour: Int) {
@@ -210,8 +230,7 @@ fn Schedule.add_hour(edit self, pumps: [Pump], moved: [Volume], hour: Int) {
   @mixing.end_hour(@trial)
 }
 
-// The ponds that have water to release, each with its strictest limit. Saltier water waits for
-// them.
+// The ponds that have water to release, each with its strictest limit.
 fn Schedule.releasing_ponds(self, pumps: [Pump]) -> Map<PondId, Salinity> {
   var limits = Map<PondId, Salinity>()
   for at, pump in pumps {

@@ -88,19 +88,20 @@ test "brine that crosses sixty dry ponds in an hour is still brine" {
 }
 
 // The planner's quotas leave most pumps idle, but a schedule has to be safe whatever they are.
-fn flat_out(seed: u64) -> Schedule {
+fn flat_out(seed: u64, wait: Wait) -> Schedule {
   (field, forecast) = fields.awkward(seed)
   all_pumps = pumps.of_site(field.site)
   quotas = all_pumps.map(pump => Water(pump.kl_per_hour * forecast.hours))
-  schedule = Schedule(Trial(field.books, field.site, forecast), all_pumps, quotas, forecast)
+  schedule = Schedule(Trial(field.books, field.site, forecast), all_pumps, quotas, forecast, wait)
   tanks.expect_safe(field, forecast, schedule)
   schedule
 }
 
 test "thousands of awkward fields are safe with every pump asked to run flat out" {
+  wait = each(Wait.all)
   var releasing = 0
   for seed in 0..2_000 {
-    if flat_out(u64(seed)).trial.books.released.any((id, _) => id != trial.spillway) {
+    if flat_out(u64(seed), wait).trial.books.released.any((id, _) => id != trial.spillway) {
       releasing += 1
     }
   }
@@ -108,6 +109,6 @@ test "thousands of awkward fields are safe with every pump asked to run flat out
   expect releasing > 1_000
 }
 
-test "any awkward field is safe with every pump asked to run flat out" (seed: u64) {
-  _ = flat_out(seed)
+test "any awkward field is safe with every pump asked to run flat out" (seed: u64, wait: Wait) {
+  _ = flat_out(seed, wait)
 }

@@ -118,8 +118,9 @@ fn feed_to_fill(room: Kilolitres, share: Recovery) -> Kilolitres {
   Kilolitres.units(room.units * 10_000 / share.units)
 }
 
-fn Trial.safe_volume(self, pump: Pump, wanted: Water) -> Volume {
-  accepted: Kilolitres = match pump.route {
+// How much of `wanted` the pump's destination could take. It may be negative.
+pub fn Trial.accepted(self, pump: Pump, wanted: Water) -> Kilolitres {
+  most: Kilolitres = match pump.route {
     :pond(_, to) => @room(to)
     :outlet(_, _, limit) => if @salinity(pump.from) <= limit { wanted } else { 0 }
     :plant(_, plant) => min(
@@ -128,8 +129,12 @@ fn Trial.safe_volume(self, pump: Pump, wanted: Water) -> Volume {
     )
   }
 
-  offered = min(min(wanted, pump.kl_per_hour), @spare(pump.from))
-  if accepted <= 0 { 0 } else { min(offered, accepted) }
+  min(most, wanted)
+}
+
+fn Trial.safe_volume(self, pump: Pump, wanted: Water) -> Volume {
+  accepted = @accepted(pump, wanted)
+  if accepted <= 0 { 0 } else { min(min(accepted, pump.kl_per_hour), @spare(pump.from)) }
 }
 
 fn Trial.add_room(edit self, pond_id: PondId, change: Kilolitres) {
