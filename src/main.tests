@@ -62,6 +62,14 @@ test "only an admin hands out tokens, and a new token ends the last one" {
   })
 }
 
+test "the first admin's token is a setting, so a request can't replace it" {
+  with_server(() => {
+    reply = admin().post("/accounts/1/token", "")
+    expect reply.status() == 409 and reply.text_at("code") == "token_is_a_setting"
+    expect admin().get("/site").status() == 200
+  })
+}
+
 test "a pond needs a name of its own, a rising table and a catchment" {
   with_server(() => {
     expect admin().post("/ponds", pond_body("Feed")).int_at("id") == 1
