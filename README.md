@@ -52,7 +52,7 @@ Every route but `GET /healthz` needs a bearer token. The roles are `environmenta
 | | `POST /records/:id/void` | Takes a record out of the books, given a `reason`. |
 | admin | `POST /ponds`, `/outlets`, `/pipes`, `/plants` | Adds one, as above. A pipe has either `to_pond_id` or `outlet_id`. |
 | | `PUT /ponds/:id`, and so on | Replaces one. A rate of 0 takes a pipe or a plant out of plans. |
-| | `POST /accounts`, `POST /accounts/:id/token` | Adds an account, given a `name` and a `role`. A new token ends its last one. |
+| | `POST /accounts`, `POST /accounts/:id/token` | Adds an account, given a `name` and a `role`. A new token ends its last one. Account 1's token is ADMIN_TOKEN, and is changed only there. |
 
 A record has a `kind`, an optional `note`, and an RFC 3339 time `at`, which is now if it's left out.
 

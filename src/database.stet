@@ -168,5 +168,11 @@ pub Migrations is db.Schema {
           drop constraint current_edition, add constraint current_edition check (edition = 3)
         """,
     ).block_rollback(),
+
+    // The first account signs in by ADMIN_TOKEN alone.
+    db.step(
+      "mend_first_account",
+      "update account set role = 'admin', token_hash = null where id = 1",
+    ),
   ]
 }

@@ -626,6 +626,7 @@ test "a record that's sent again with its key is counted once, whatever fails" {
 // How many migrations each release had.
 const first_release = 13
 const second_release = 18
+const third_release = 19
 
 // The first release gave an opening the same stage as an inflow.
 const old_opening: Sql = """
@@ -766,6 +767,13 @@ test "a copy of the second release that's still running can't save a checkpoint"
 
 fn save_checkpoint(edition: Int) {
   run_sql("insert into checkpoint values (now(), 0, 1, '\{}', {edition})")
+}
+
+test "a token that an earlier release gave the first admin is unknown" {
+  old_token: Sql = "update account set token_hash = sha256('an old token') where id = 1"
+  after_upgrade(third_release, [old_token], () => {
+    expect with_token("old", "an old token").get("/site").status() == 401
+  })
 }
 
 // ## Plans
