@@ -2,6 +2,10 @@
 
 ## Open questions
 - **Should a sample of a crusted pond hold back a release, if the crust then dissolves?** Here it doesn't, since plans go by the books and such a sample changes no amount in them. A gauge that wrongly reads dry makes even a pond of irrigation water crusted. So after an opening at 600 mg/L, a level of 0, a sample of 5,000 mg/L and a normal level, the pond is at 600 mg/L, doesn't need a sample, and may be planned for an outlet whose limit is 650. Voiding the wrong level makes the sample count. Otherwise the pond would need another sample once its crust is gone.
+- **Should a pond need a sample when a level finds far more water than the books hold?** Here only a dry pond does. So if a pond with no opening has 0.1 mm of rain and then a level of 9,500 kL, all of that is at 0 mg/L, and may be planned for irrigation. Otherwise a gain above some share of the pond, which the owner would choose, would call for a sample.
+- **Should a plan use a pond that has no records?** Here it's taken to be new and empty, so a plan may send brine to a full pond whose opening hasn't been entered. Otherwise each pond would need an opening or a level first.
+- **May a plan borrow a pond's storm room to stop another from spilling now?** Here it may not, by rule 3. So a nearly full feed pond spills its wells' water while the plant waits for the clean pond to make room, and the plan reports that. Otherwise the plant would start at once, and the clean pond's room would hang on its release going as planned.
+- **Should an outlet show that some of its water was of unknown salinity?** Here it doesn't. A recorded release from a pond that needs a sample carries only the salt that the books know of, which may be none, until a sample from before it is entered.
 
 ## Rules that must always hold
 1. Evaporation removes water and never removes salt.
@@ -25,7 +29,7 @@
 
 ### The books
 - A pond is well mixed. Rain brings no salt. Evaporation is from the whole surface, whatever the level.
-- An operator sets each pond's rate of evaporation, which runs until the next one is set.
+- An operator sets each pond's rate of evaporation, which runs until the next one is set. It goes by the pond's surface when it was entered, so it has to be set again if that changes.
 - Salinity is total dissolved solids, shown rounded up. Salt beyond 400,000 mg/L is a solid, which pumping leaves alone, and which dissolves again when water comes.
 - Records from before an opening count as usual until then. The opening is compared with the books, water and salt each apart: what it has more of counts under `opening`, and what it has less of is that pond's unexplained loss.
 - A level sets a pond's water, and a sample sets its salt. The differences are unexplained. So is pumping more than the books hold.

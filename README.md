@@ -48,7 +48,7 @@ Every route but `GET /healthz` needs a bearer token. The roles are `environmenta
 | | `GET /records?pond_id=&from=&to=&limit=&after=` | The records in order, with what each did to its ponds. Pass a page's `next` as `after`. |
 | | `POST /plan` | The pumps' `runs` for `rain_mm` that falls in `hours`, with optional `wells`. If `leaves_room` is false, the ponds with a negative `room_kl` would still spill that much, in the rain or before it. |
 | | `GET /site` | The ponds, outlets, pipes and plants. |
-| operator | `POST /records` | Adds a record. Send an `idempotency-key` header, so that a retry isn't counted twice. |
+| operator | `POST /records` | Adds a record. Send an `idempotency-key` header, so that a retry within a day isn't counted twice. |
 | | `POST /records/:id/void` | Takes a record out of the books, given a `reason`. |
 | admin | `POST /ponds`, `/outlets`, `/pipes`, `/plants` | Adds one, as above. A pipe has either `to_pond_id` or `outlet_id`. |
 | | `PUT /ponds/:id`, and so on | Replaces one. A rate of 0 takes a pipe or a plant out of plans. |
@@ -93,7 +93,7 @@ The proofs start from the site and the books once they're loaded, and end before
 
 **Only tested:**
 - That a limit also holds at every moment within an hour, when pumps run side by side and water evaporates as it flows, and that a run's `salinity_mg_l` isn't too low. src/mixing.stet works that out in floats, and can only hold pumps back. Plans for thousands of fields, with evaporation, crusts, dry, overflowing and unsampled ponds and varied forecasts, are run a minute at a time on a separate model.
-- That a plan makes enough room where it can, and its total `spill_kl`. The search may miss a plan that exists.
+- That a plan makes enough room where it can, and its total `spill_kl`. Where one pond drains through another, plans are compared with ones worked out by hand. The search may still miss a plan that exists.
 - That a whole history gives the same amounts with and without its samples of crusted ponds.
 - Loading the site, and saving and replaying records, including their order within a moment, late ones, voids, retries, crashes, upgrades and operators who work at once.
 - The replies of the other routes, including `/balance` and `/losses`, and who may call what.
