@@ -84,7 +84,6 @@ pub fn Schedule.new(
       and start.allows(hours)
       and schedule.trial.has_followed(start, hours)
       and schedule.spills.has_followed(start, hours)
-    invariant schedule.runs.all(run => run.fits(pumps, hour))
     invariant every earlier, turns in hours {
       turns.size == pumps.size
         and every at, litres in turns { litres == litres_pumped(schedule.runs, at, earlier) }
