@@ -10,6 +10,7 @@ import server/scenarios {
   Reply, TestClient, anonymous, as_user, becomes_true, day, kill, start, wait,
 }
 import server/test_db
+import ./units { Kilolitres }
 
 with scenarios
 
@@ -937,6 +938,89 @@ test "a plan goes by each outlet's own limit as it now stands, and by the latest
 
     expect ann.post("/records", `{"kind":"sample","pond_id":4,"salinity_mg_l":301}`).status() == 201
     expect ann.post("/plan", shower).json_at("spill_kl") == "240.000"
+  })
+}
+
+// ## What nobody has measured
+
+// Adds a third deep pond, and a farm whose limit is 650 mg/L.
+fn with_farm(scene: fn()) {
+  with_deep_ponds(() => {
+    build("/ponds", pond_body("C").replace(`1,"volume_kl":10000`, `4,"volume_kl":40000`))
+    build("/outlets", `{"name":"Farm","salinity_limit_mg_l":650}`)
+    scene()
+  })
+}
+
+const to_farm: Str = `"outlet_id":1`
+
+fn to_pond(id: Int) -> Text { "\"to_pond_id\":{id}" }
+
+fn lay_pipe(from: Int, to: Str) {
+  build("/pipes", "\{\"name\":\"From {from}\",\"pond_id\":{from},{to},\"kl_per_hour\":150}")
+}
+
+fn opening(metres: Str, mg_l: Int) -> Text {
+  "\"kind\":\"opening\",\"level_m\":{metres},\"salinity_mg_l\":{mg_l}"
+}
+
+fn sample(mg_l: Int) -> Text { "\"kind\":\"sample\",\"salinity_mg_l\":{mg_l}" }
+
+fn enter_for(pond_id: Int, month_and_day: Str, fields: Str) {
+  build("/records", "\{\"at\":\"{in_2026(month_and_day)}\",\"pond_id\":{pond_id},{fields}}")
+}
+
+fn needs_sample(index: Int) -> Bool {
+  admin().get("/balance").json_at("ponds.{index}.needs_sample") == "true"
+}
+
+const big_storm: Str = `{"rain_mm":300,"hours":48}`
+
+// The kilolitres that each pipe or plant moves, if any, and then the spill.
+fn planned(forecast: Str = big_storm) -> Text {
+  plan = admin().post("/plan", forecast)
+  var moved = Map<Text, Kilolitres>()
+  for at in 0..plan.int_at("runs.size") {
+    moved.get_or_insert(plan.text_at("runs.{at}.name"), 0) += json.decode<Kilolitres>(
+      plan.json_at("runs.{at}.volume_kl")
+    )
+  }
+
+  moved["Spill"] = json.decode<Kilolitres>(plan.json_at("spill_kl"))
+  moved.map((name, kl) => "{name}: {kl.text().without_trailing_zeros()}").join(", ")
+}
+
+test "a pond that was sampled while it read dry needs a sample once its water is back" {
+  with_farm(() => {
+    lay_pipe(1, to_farm)
+    _ = enter_daily([opening("3.9", 600), level("0"), sample(5_000)])
+    expect not needs_sample(0)
+
+    _ = enter("12-04", level("3.9"))
+    expect held(admin().get("/balance"), 0) == load(39_000, 23_400)
+    expect planned() == "Spill: 2000" and needs_sample(0)
+
+    _ = enter("12-05", sample(600))
+    expect planned() == "From 1: 2000, Spill: 0"
+  })
+}
+
+test "a plan doesn't release a pond whose sampled crust its own pumping dissolves" {
+  with_farm(() => {
+    lay_pipe(1, to_farm)
+    lay_pipe(2, to_pond(1))
+    _ = enter_daily([opening("0.01", 600), level("0"), sample(5_000)])
+    enter_for(2, "12-04", opening("3.9", 100))
+    expect planned(`{"rain_mm":3900,"hours":48}`) == "From 2: 1000, Spill: 37000"
+  })
+}
+
+test "a plan doesn't release a pond whose sampled crust the wells dissolve" {
+  with_farm(() => {
+    lay_pipe(1, to_farm)
+    _ = enter_daily([opening("0.01", 600), level("0"), sample(5_000)])
+    well = `{"pond_id":1,"kl_per_hour":100,"salinity_mg_l":100}`
+    expect planned(`{"rain_mm":3900,"hours":48,"wells":[` + well + "]}") == "Spill: 3800"
   })
 }
 
