@@ -1,13 +1,17 @@
 // Builds small fields for the planner's tests.
 import json
 import random { Rng }
-import ./books { Books, Inflow, PondVolume }
+import ./books { Books, Inflow, PondVolume, Sample }
 import ./forecast { Forecast, Well }
 import ./site { Outlet, OutletId, Pipe, PipeId, Plant, PlantId, Pond, PondId, Recovery, Site }
 import ./storage { Mark, Storage }
 import ./units { Kilolitres, Millimetres, Percent, Salinity, Share, Volume }
 
-pub data Field { site: Site = Site {}, books: Books = Books() }
+pub data Field {
+  site: Site = Site {},
+  books: Books = Books(),
+  sampled_crusts: Set<PondId> = Set(),  // For the model, which doesn't take this from the books.
+}
 
 // Each pond holds 10,000 kL, and a millimetre is 10 kL.
 pub fn Field.pond(edit self, volume_kl: Volume, salinity_mg_l: Salinity) -> PondId {
@@ -60,6 +64,19 @@ pub fn Field.evaporate(edit self, pond_id: PondId, kl_per_hour: Kilolitres) {
   @books.apply(:daily_evaporation(PondVolume { pond_id, volume_kl: kl_per_hour * 24 }))
 }
 
+fn Field.gauge(edit self, pond_id: PondId, volume_kl: Volume) {
+  @books.apply(:level(PondVolume { pond_id, volume_kl }))
+}
+
+// Adds a pond with this much saturated water over solid salt, and samples it.
+pub fn Field.sampled_crust(edit self, volume_kl: Volume, solid_kg: Int) -> PondId {
+  pond_id = @pond(volume_kl + Kilolitres.units(solid_kg * 5 / 2), 400_000)
+  @gauge(pond_id, volume_kl)
+  @books.apply(:sample(Sample { pond_id, salinity_mg_l: 5_000 }))
+  @sampled_crusts.add(pond_id)
+  pond_id
+}
+
 // ## Awkward fields
 
 fn one_of(edit rng: Rng, choices: [Int]) -> Int { choices[rng.below(choices.size)] }
@@ -69,16 +86,14 @@ fn any_rate(edit rng: Rng) -> Kilolitres {
   Kilolitres.units(rng.below(one_of(edit rng, [20_000, 300_000, 3_000_000])))
 }
 
-fn Field.gauge(edit self, pond_id: PondId, volume_kl: Volume) {
-  @books.apply(:level(PondVolume { pond_id, volume_kl }))
-}
-
 fn Field.awkward_pond(edit self, edit rng: Rng) {
   volume_kl = Kilolitres(one_of(edit rng, [0, 10, 300, 2_000, 7_000, 9_000, 10_000, 11_000]))
-  match rng.below(10) {
+  match rng.below(12) {
     0 => @gauge(@pond(volume_kl + 5, 400_000), volume_kl)  // It has a crust under its brine.
     1 => @gauge(@pond(10, any_salinity(edit rng)), 0)      // It's dry, with salt on its floor.
     2 => @gauge(@pond(0, 0), volume_kl)                    // It needs a sample.
+    3 => _ = @sampled_crust(0, one_of(edit rng, [2, 60]))
+    4 => _ = @sampled_crust(volume_kl, one_of(edit rng, [2, 2_000, 200_000]))
     else => _ = @pond(volume_kl, any_salinity(edit rng))
   }
 }

@@ -53,6 +53,16 @@ test "fresh water that crosses a salt crust is no longer fresh" {
   expect runs(field, [10, 10, 10]) == ["0: 0-1 at 10", "2: 0-1 at 10", "1: 1-2 at 10"]
 }
 
+test "a pond doesn't release once water that needs a sample may have reached it through another" {
+  var field = Field {}
+  (unknown, between, clean) = (field.pond(0, 0), field.pond(5_000, 0), field.pond(5_000, 0))
+  field.books.apply(:level(PondVolume { pond_id: unknown, volume_kl: 10 }))
+  field.pipe(between, clean, 10)
+  field.pipe(unknown, between, 10)
+  field.farm(clean, 1_000, 10)
+  expect runs(field, [10, 10, 10]) == ["0: 0-1 at 10", "1: 0-1 at 10"]
+}
+
 // Its salinity is 2,000 * (1 - exp(-hours / 10)), which is 1,000 after 6.93 hours.
 test "a release stops before a salty well takes the pond over the limit" {
   var field = Field {}

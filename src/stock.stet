@@ -177,7 +177,7 @@ pub fn Stock.correct_salt(edit self, measured: Salinity) {
   @needs_sample = false
 }
 
-// Every way that a Stock can change, for the claim below.
+// Every way that a Stock can change, for the claims below.
 pub type Change =
   | receive(Water, Salt)
   | draw(Water)
@@ -208,4 +208,16 @@ pub fn needs_sample_changes_no_amount(a: Stock, b: Stock, change: Change) -> Pro
   var first = copy a, second = copy b
   is_same = first.undergo(change, is_unknown: true) == second.undergo(change, is_unknown: false)
   proof_only(is_same and first.agrees_with(second))
+}
+
+// A sample of a crusted pond never vouches for the water that's there once the crust has gone.
+pub fn crust_or_doubt_remains(crusted: Stock, measured: Salinity, later: [Change]) -> Bool {
+  require crusted.dissolved() < crusted.salt
+  require later.all(change => change is not :open(_, _) | :correct_salt(_))
+  claim result
+
+  var stock = copy crusted
+  stock.correct_salt(measured)
+  for change in later { _ = stock.undergo(change, is_unknown: false) }
+  stock.dissolved() < stock.salt or stock.needs_sample
 }

@@ -16,6 +16,8 @@ data Tank {
   kg: F64,
   room_kl: F64,         // Once the wells' water and the rain are in.
   evaporating_kl: F64,  // In a minute.
+  needs_sample: Bool,
+  has_crust_sample: Bool,
 
   // Spills are judged as if nothing evaporated.
   freeboard_kl: F64,
@@ -23,11 +25,12 @@ data Tank {
 }
 
 // What one minute brings to a tank, and takes from it.
-data Flows { in_kl: F64 = 0.0, in_kg: F64 = 0.0, out_kl: F64 = 0.0 }
+data Flows { in_kl: F64 = 0.0, in_kg: F64 = 0.0, out_kl: F64 = 0.0, needs_sample: Bool = false }
 
-fn Flows.pour(edit self, kl: F64, kg: F64) {
+fn Flows.pour(edit self, kl: F64, kg: F64, needs_sample: Bool = false) {
   @in_kl += kl
   @in_kg += kg
+  if kl > 0.0 and needs_sample { @needs_sample = true }
 }
 
 fn tank_for(field: Field, forecast: Forecast, id: PondId) -> Tank {
@@ -39,6 +42,8 @@ fn tank_for(field: Field, forecast: Forecast, id: PondId) -> Tank {
     kg: if stock.needs_sample { max(F64(stock.salt), kl * saturated) } else { F64(stock.salt) },
     room_kl: brim - kl - well_kl * F64(forecast.hours) - 10.0 * F64(forecast.rain_mm),
     evaporating_kl: F64(field.books.ponds[id].daily_evaporation) / 1_440.0,
+    needs_sample: stock.needs_sample,
+    has_crust_sample: field.sampled_crusts.has(id),
     freeboard_kl: max(brim - kl, 0.0),
   }
 
@@ -65,18 +70,24 @@ fn Tank.unmixed(self, flows: Flows) -> F64 {
   if @kl < drop { @mixed(flows) } else { strength(@kl, @kg) }
 }
 
-fn deliver(edit flows: List<Flows>, pump: Pump, kl_per_hour: Kilolitres, kg_per_kl: F64) {
+fn deliver(
+  edit flows: List<Flows>,
+  pump: Pump,
+  kl_per_hour: Kilolitres,
+  kg_per_kl: F64,
+  needs_sample: Bool = false,
+) {
   kl = F64(kl_per_hour) / 60.0
   flows[Int(pump.from)].out_kl += kl
   match pump.route {
-    :pond(_, to) => flows[Int(to)].pour(kl, kl * kg_per_kl)
+    :pond(_, to) => flows[Int(to)].pour(kl, kl * kg_per_kl, needs_sample)
     :outlet(_, _, _) => {}
     :plant(_, plant) => {
       // A plant makes a whole number of litres of clean water in an hour.
       clean_kl = F64(kl_per_hour.units * plant.recovery_percent.units / 10_000) / 60_000.0
       clean_kg = clean_kl * kg_per_kl * (1.0 - F64(plant.rejection_percent) / 100.0)
-      flows[Int(plant.clean_pond_id)].pour(clean_kl, clean_kg)
-      flows[Int(plant.brine_pond_id)].pour(kl - clean_kl, kl * kg_per_kl - clean_kg)
+      flows[Int(plant.clean_pond_id)].pour(clean_kl, clean_kg, needs_sample)
+      flows[Int(plant.brine_pond_id)].pour(kl - clean_kl, kl * kg_per_kl - clean_kg, needs_sample)
     }
   }
 }
@@ -87,7 +98,8 @@ fn minute_flows(tanks: [Tank], from_wells: [Flows], running: [Run], pumps: [Pump
   for _ in 0..=tanks.size {
     flows = copy from_wells
     for run in running {
-      deliver(edit flows, pumps[run.pump], run.kl_per_hour, sent[Int(pumps[run.pump].from)])
+      from = Int(pumps[run.pump].from)
+      deliver(edit flows, pumps[run.pump], run.kl_per_hour, sent[from], tanks[from].needs_sample)
     }
 
     for at, tank in tanks {
@@ -107,6 +119,7 @@ fn Tank.run_minute(edit self, flows: Flows) {
   expect flows.out_kl == 0.0 or @kl > -drop  // No pump runs dry.
   @kl = max(@kl, 0.0)
   @overflow(saltier)
+  if flows.needs_sample or (@has_crust_sample and @kg < @kl * saturated) { @needs_sample = true }
 
   @freeboard_kl -= flows.in_kl - flows.out_kl
   spilling = max(-@freeboard_kl, 0.0)
@@ -143,12 +156,18 @@ pub fn expect_safe(field: Field, forecast: Forecast, schedule: Schedule) {
       flows = minute_flows(tanks, from_wells, running, all_pumps)
       for run in running {
         pump = all_pumps[run.pump]
-        mg_l = tanks[Int(pump.from)].mixed(flows[Int(pump.from)]) * 1_000.0
+        source = tanks[Int(pump.from)]
+
+        // A sampled crust's water is saturated, or else has to be treated so.
+        mg_l = 1_000.0
+          * if source.has_crust_sample { saturated } else { source.mixed(flows[Int(pump.from)]) }
 
         // A salinity that's understated is a breach waiting for a limit to match it.
         expect mg_l <= F64(run.peak_salinity) + 0.001
         if pump.route is :outlet(_, id, _) {
-          expect mg_l <= F64(field.site.outlets[id].salinity_limit_mg_l) + 0.001
+          limit = field.site.outlets[id].salinity_limit_mg_l
+          expect mg_l <= F64(limit) + 0.001
+          expect limit == 400_000 or not source.needs_sample
         }
       }
 
