@@ -1,7 +1,6 @@
 # Notes
 
 ## Open questions
-- **Should a sample of a crusted pond hold back a release, if the crust then dissolves?** Here it doesn't, since plans go by the books and such a sample changes no amount in them. A gauge that wrongly reads dry makes even a pond of irrigation water crusted. So after an opening at 600 mg/L, a level of 0, a sample of 5,000 mg/L and a normal level, the pond is at 600 mg/L, doesn't need a sample, and may be planned for an outlet whose limit is 650. Voiding the wrong level makes the sample count. Otherwise the pond would need another sample once its crust is gone.
 - **Should a pond need a sample when a level finds far more water than the books hold?** Here only a dry pond does. So if a pond with no opening has 0.1 mm of rain and then a level of 9,500 kL, all of that is at 0 mg/L, and may be planned for irrigation. Otherwise a gain above some share of the pond, which the owner would choose, would call for a sample.
 - **Should a plan use a pond that has no records?** Here it's taken to be new and empty, so a plan may send brine to a full pond whose opening hasn't been entered. Otherwise each pond would need an opening or a level first.
 - **May a plan borrow a pond's storm room to stop another from spilling now?** Here it may not, by rule 3. So a nearly full feed pond spills its wells' water while the plant waits for the clean pond to make room, and the plan reports that. Otherwise the plant would start at once, and the clean pond's room would hang on its release going as planned.
@@ -17,6 +16,7 @@
 7. Straight after its opening, a pond holds just what the opening says, and doesn't need a sample.
 8. Repeating a sample, with nothing in between, finds no further loss or gain.
 9. A sample of a crusted pond changes no amount of water or salt in the books, then or later. They're the same as if it had never been taken.
+10. Water that needs a sample, or comes to need one during a plan, is only planned for an outlet that takes anything.
 
 ## Other rules
 ### Records
@@ -34,7 +34,8 @@
 - Records from before an opening count as usual until then. The opening is compared with the books, water and salt each apart: what it has more of counts under `opening`, and what it has less of is that pond's unexplained loss.
 - A level sets a pond's water, and a sample sets its salt. The differences are unexplained. So is pumping more than the books hold.
 - A low level shows only the water as lost. Its salt stays on the books until a sample shows that it's gone.
-- A pond is crusted while the books have any solid salt in it. A sample of it is still accepted and listed, and clears `needs_sample`.
+- A pond is crusted while the books have any solid salt in it. A sample of it is still accepted and listed, and clears `needs_sample` while the crust lasts.
+- If a pond's last sample was taken while it was crusted, it needs a sample again from the moment that its crust is gone, even if a new one forms. An opening ends that, as does a sample with no crust.
 - Unexplained extra water is as salty as the pond, except where it makes up for water that went missing since the last sample or the opening. A sample of a crusted pond doesn't count as its last sample.
 - If it turns up in a dry pond, its salinity is unknown. That pond, and each one that it's pumped to, shows `needs_sample` until it's sampled or opened, and plans treat it as saturated.
 
@@ -47,6 +48,7 @@
 - Water above a pond's last mark has run off with its salt, even if the books still hold it. A plan neither pumps it nor counts on it to dilute anything.
 - Pumps leave a pond two hours' evaporation, since its last drops would be brine. Water that only passes through a pond evaporates there too.
 - Nothing is pumped into a pond until it has room for the rain and for all of the wells' water that's still to come. That's judged hour by hour, so it may start in the hour in which another pump makes that room.
+- A plan's own pumps or wells may dissolve a sampled crust. That pond, and all that its water reaches, then needs a sample for the whole of that hour and afterwards.
 - Water exactly at an outlet's limit may be released.
 
 ### Sizes

@@ -68,7 +68,7 @@ A record has a `kind`, an optional `note`, and an RFC 3339 time `at`, which is n
 | `level` | `pond_id`, `level_m` |
 | `sample` | `pond_id`, `salinity_mg_l` |
 
-A sample can't tell how much salt is on a pond's floor, so while the books have any solid there, it changes no water or salt, then or later. It only clears `needs_sample`. Salt that leaks from a crusted pond isn't found until the crust has dissolved and the pond is sampled.
+A sample can't tell how much salt is on a pond's floor, so while the books have any solid there, it changes no water or salt, then or later. It only clears `needs_sample`, and the pond needs one again once the crust is gone. Salt that leaks from a crusted pond isn't found until the crust has dissolved and the pond is sampled.
 
 ## How sure it is
 
@@ -80,7 +80,7 @@ A sample can't tell how much salt is on a pond's floor, so while the books have 
 - Pumped water takes its share of the pond's dissolved salt to the pond or the outlet that it's sent to. A plant's clean pond gets what `rejection_percent` lets through, and its brine pond the rest.
 - A level sets its pond's water. A sample of a pond with no solid sets its salt. The differences are that pond's unexplained loss or gain.
 - Straight after its opening, a pond holds just the opening's water and salt, and doesn't need a sample. What the books didn't have yet counts under `opening`, and what the opening lacks is that pond's loss.
-- A sample of a pond that has any solid leaves the books as they were, except for `needs_sample`. Filling, drawing from, evaporating, opening, gauging or sampling one pond gives the same amounts whether or not it needs a sample.
+- A sample of a pond that has any solid changes nothing in the books but when that pond needs a sample. Until its next sample or opening, the pond is always either crusted or in need of one. Filling, drawing from, evaporating, opening, gauging or sampling one pond gives the same amounts whether or not it needs a sample.
 - Repeating a sample or a level, with no record or evaporation in between, finds no further loss or gain.
 
 **Proved of the runs that `POST /plan` returns,** for any site, books and forecast. The proof follows them through the books an hour at a time: first the overflow and the evaporation, then the wells, then each pump in turn (src/safety.stet).

@@ -430,7 +430,7 @@ pub fn Books.apply(edit self, event: Event) {
       and not @stock(held.pond_id).needs_sample
   }
 
-  // A sample of a crusted pond leaves no trace in the books, except to clear `needs_sample`.
+  // A sample of a crusted pond leaves no trace in the books, except in when it needs a sample.
   claim if event is :sample(found) and (old self).stock(found.pond_id).has_solid() {
     identical(self, Books { ..old self, ponds: @ponds })
       and @ponds.size == (old @ponds).size

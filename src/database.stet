@@ -174,5 +174,14 @@ pub Migrations is db.Schema {
       "mend_first_account",
       "update account set role = 'admin', token_hash = null where id = 1",
     ),
+    db.step(
+      "checkpoint_edition_4",
+      """
+        lock table checkpoint;
+        delete from checkpoint;
+        alter table checkpoint
+          drop constraint current_edition, add constraint current_edition check (edition = 4)
+        """,
+    ).block_rollback(),
   ]
 }

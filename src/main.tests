@@ -628,6 +628,7 @@ test "a record that's sent again with its key is counted once, whatever fails" {
 const first_release = 13
 const second_release = 18
 const third_release = 19
+const fourth_release = 20
 
 // The first release gave an opening the same stage as an inflow.
 const old_opening: Sql = """
@@ -759,15 +760,45 @@ test "salt that either earlier release added to a crusted pond is gone after an 
   })
 }
 
-test "a copy of the second release that's still running can't save a checkpoint" {
-  after_upgrade(second_release, [old_crust], () => {
-    expect save_checkpoint(edition: 2) fails error.Error { .. }
-    save_checkpoint(edition: 3)
+test "a copy of a later release that's still running can't save a checkpoint either" {
+  (release, edition) = each((second_release, 2), (fourth_release, 3))
+  after_upgrade(release, [old_crust], () => {
+    expect save_checkpoint(edition) fails error.Error { .. }
+    save_checkpoint(edition: 4)
   })
 }
 
 fn save_checkpoint(edition: Int) {
   run_sql("insert into checkpoint values (now(), 0, 1, '\{}', {edition})")
+}
+
+// The pond was sampled while it read dry. The checkpoint is of all the records, and doubts nothing.
+const old_readings: Sql = """
+  insert into pond (name, surface_m2, catchment_m2, storage)
+  values ('A', 10000, 10000, '[\{"level_m":4,"volume_kl":40000}]');
+  insert into record (at, stage, entry, event, pond_ids, recorded_by)
+  select timestamptz '2026-12-01Z' + days * interval '1 day', stage,
+    fields::jsonb || pond, fields::jsonb || pond, array[pond_id], 1
+  from (values
+    (0, -1, 1, '\{"kind":"opening","level_m":3.9,"volume_kl":39000,"salinity_mg_l":600}'),
+    (1, 2, 1, '\{"kind":"level","level_m":0,"volume_kl":0}'),
+    (2, 3, 1, '\{"kind":"sample","salinity_mg_l":5000}'),
+    (3, 2, 1, '\{"kind":"level","level_m":3.9,"volume_kl":39000}')
+  ) reading (days, stage, pond_id, fields), jsonb_build_object('pond_id', pond_id) pond;
+  insert into checkpoint
+  select saved.* from record, jsonb_populate_record(null::checkpoint, to_jsonb(record) || '\{
+    "edition":3,
+    "books":\{
+      "at":"2026-12-04T00:00:00Z",
+      "ponds":[[1,\{"stock":\{"water":39000,"salt":23400}}]],
+      "opening":\{"water_kl":39000,"salt_kg":23400}}}') saved
+  order by record.at desc limit 1
+  """
+
+test "what an earlier release took on trust is doubted after an upgrade" {
+  after_upgrade(each(first_release, third_release, fourth_release), [old_readings], () => {
+    expect held(admin().get("/balance"), 0) == load(39_000, 23_400) and needs_sample(0)
+  })
 }
 
 test "a token that an earlier release gave the first admin is unknown" {

@@ -5,6 +5,7 @@
 import ./forecast { Well }
 import ./pumps { Pump }
 import ./site { PondId }
+import ./stock { Stock }
 import ./trial { Trial }
 import ./units { Kilolitres, Salinity, Volume, Water, saturation }
 
@@ -23,6 +24,9 @@ type Basin {
   // that reaches a dry pond until the next hour.
   grams: F64,
   water: Water,
+
+  // Once `find_peaks` is called, this covers all of the hour.
+  needs_sample: Bool = false,
 
   evaporating: Water = 0,
   booked: Water = 0,  // What the books hold once the pond has overflowed and evaporated.
@@ -46,8 +50,12 @@ pub fn Mixing.new(trial: Trial) -> Mixing {
   var basins = Map<PondId, Basin>()
   for id, brim in trial.brims {
     stock = trial.books.stock(id)
-    unknown = if stock.needs_sample { F64(stock.water) * saturated } else { 0.0 }
-    full = Basin { brim, grams: F64(stock.salt) * 1_000.0 + unknown, water: stock.water }
+    full = Basin {
+      brim,
+      grams: F64(stock.salt) * 1_000.0 + unknown_grams(stock),
+      water: stock.water,
+    }
+
     overflow = max(stock.water - brim, 0)
     basins[id] = Basin {
       brim,
@@ -59,9 +67,20 @@ pub fn Mixing.new(trial: Trial) -> Mixing {
   Mixing { basins }
 }
 
+// A sampled crust's pond counts as saturated however much flows in, since it then needs a sample.
+fn unknown_grams(stock: Stock) -> F64 {
+  if stock.has_crust_sample { return F64.infinity() }
+  if stock.needs_sample { F64(stock.water) * saturated } else { 0.0 }
+}
+
 // Until `find_peaks` is called, this is the salinity at the start of the hour.
 pub fn Mixing.peak(self, id: PondId) -> Salinity {
   (@basins[id].peak - tolerance).ceil().to_int(0, saturation) else panic("it's at most saturated")
+}
+
+// Whether the pond may go to an outlet with this limit, all through the hour.
+pub fn Mixing.meets(self, id: PondId, limit: Salinity) -> Bool {
+  @peak(id) <= limit and (limit == saturation or not @basins[id].needs_sample)
 }
 
 // Call this before the trial's ponds overflow and evaporate.
@@ -69,7 +88,15 @@ pub fn Mixing.begin_hour(edit self, trial: Trial) {
   for id, edit basin in @basins {
     evaporating = trial.books.evaporation(id, trial.books.at + 1h)
     booked = max(min(trial.books.stock(id).water, basin.brim) - evaporating, 0)
-    basin = Basin { brim: basin.brim, grams: basin.grams, water: basin.water, evaporating, booked }
+    basin = Basin {
+      brim: basin.brim,
+      grams: basin.grams,
+      water: basin.water,
+      needs_sample: basin.needs_sample,
+      evaporating,
+      booked,
+    }
+
     basin.peak = basin.start_salinity()
   }
 }
@@ -96,11 +123,14 @@ pub fn Mixing.add_pump(edit self, pump: Pump, volume: Water) {
 pub fn Mixing.find_peaks(edit self, trial: Trial) {
   var filling = List<PondId>()
   for id, edit basin in @basins {
+    stock = trial.books.stock(id)
+    if stock.needs_sample { basin.needs_sample = true }
     released = if basin.releasing == 0 { 0 } else { min(basin.releasing, trial.spare(id)) }
-    basin.blend = basin.blend_to(basin.water_left(trial.books.stock(id).water - released))
+    basin.blend = basin.blend_to(basin.water_left(stock.water - released))
     if basin.inlets.is_empty() { basin.peak = basin.blend.salinity(0.0) } else { filling.push(id) }
   }
 
+  @spread_needs_sample(filling)
   var round = 0, has_risen = true
   while has_risen {
     has_risen = false
@@ -111,6 +141,22 @@ pub fn Mixing.find_peaks(edit self, trial: Trial) {
       if reached > basin.peak + tolerance {
         @basins[id].peak = if round > most_rounds { saturated } else { reached }
         has_risen = true
+      }
+    }
+  }
+}
+
+// It travels with the water, as far as that can get in the hour.
+fn Mixing.spread_needs_sample(edit self, filling: [PondId]) {
+  var has_spread = true
+  while has_spread {
+    has_spread = false
+    for id in filling {
+      basin = @basins[id]
+      if basin.needs_sample { continue }
+      if basin.inlets.any(inlet => inlet.source is :pond(from, _) and @basins[from].needs_sample) {
+        @basins[id].needs_sample = true
+        has_spread = true
       }
     }
   }

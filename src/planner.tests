@@ -110,6 +110,22 @@ test "a clean pond isn't spoiled to save pumping, even if another pond has to sp
   expect outcome(field) == "0 500 500 0 100"
 }
 
+test "water takes the way that's open, past any number of dry ponds with sampled crusts" {
+  var field = Field {}
+  (full, empty) = (field.pond(5_000, 100), field.pond(0, 0))
+  for _ in 0..8 {
+    crusted = field.sampled_crust(0, 60)
+    field.pipe(full, crusted, 100)
+    field.farm(crusted, 1_000, 100)
+  }
+
+  field.pipe(full, empty, 100)
+  other = field.pond(0, 0)
+  field.pipe(empty, other, 100)
+  field.farm(other, 1_000, 100)
+  expect safe_plan(field, Forecast { rain_mm: 990, hours: 48 }).spills.total() == 0
+}
+
 test "brine is shown as spilling, and isn't sent to the farm" {
   var field = Field {}
   brine = field.pond(9_500, 1_001)

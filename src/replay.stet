@@ -28,7 +28,7 @@ data Step is Row { position: Position, event: json.AsText<Event> }
 
 // A change to the books' arithmetic needs a new edition, and a migration that deletes the
 // checkpoints and accepts only that edition's.
-const current_edition = 3
+const current_edition = 4
 
 data Checkpoint is Row {
   position: Position,

@@ -178,8 +178,8 @@ fn Schedule.run_hour(
 
     pump = pumps[at]
     limit = pump.limit() else panic("releases come last")
-    is_too_salty = @mixing.peak(pump.from) > limit
-    take_turn(edit @trial, edit moved, pump, if is_too_salty { 0 } else { @left[at] }, past)
+    is_fit = @mixing.meets(pump.from, limit)
+    take_turn(edit @trial, edit moved, pump, if is_fit { @left[at] } else { 0 }, past)
   }
 
   moved

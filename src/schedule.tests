@@ -63,6 +63,16 @@ test "a pond doesn't release once water that needs a sample may have reached it 
   expect runs(field, [10, 10, 10]) == ["0: 0-1 at 10", "1: 0-1 at 10"]
 }
 
+// Each hour, the well dissolves 400 kg of the crust.
+test "a sampled crust's water is treated and released until the hour in which the crust goes" {
+  var field = Field {}
+  (feed, clean, brine) = (field.sampled_crust(1_000, 1_000), field.pond(5_000, 0), field.pond(0, 0))
+  field.plant(feed, clean, brine, 10, rejection_percent: 100)
+  field.farm(clean, 1_000, 10)
+  well = Well { pond_id: feed, kl_per_hour: 1, salinity_mg_l: 0 }
+  expect runs(field, [50, 50], [well]) == ["0: 0-5 at 10", "1: 0-2 at 10"]
+}
+
 // Its salinity is 2,000 * (1 - exp(-hours / 10)), which is 1,000 after 6.93 hours.
 test "a release stops before a salty well takes the pond over the limit" {
   var field = Field {}

@@ -22,9 +22,17 @@ pub type Stock {
   // Some of the water is of unknown salinity, so `salt` may be too low.
   pub readonly needs_sample: Bool = false,
 
+  // Its last sample was taken while it was crusted, and is only good while the crust lasts.
+  pub readonly has_crust_sample: Bool = false,
+
   // Water that has gone missing since a sample or the opening last set `salt`, which still has
   // that water's salt.
   missing: Water = 0,
+}
+  claim if @has_crust_sample { is_crusted(@water, @salt) or @needs_sample }
+
+fn is_crusted(water: Water, salt: Salt) -> Bool {
+  i128(salt.units) > i128(water.units) * saturation
 }
 
 pub Stock is Json
@@ -41,6 +49,7 @@ pub spec fn Stock.tally(self) -> Tally {
     lost_mg: @unexplained.salt.units,
     missing_litres: @missing.units,
     needs_sample: @needs_sample,
+    has_crust_sample: @has_crust_sample,
   }
 }
 
@@ -52,9 +61,9 @@ pub fn Stock.dissolved(self) -> Salt {
 
 pub spec fn Stock.has_solid(self) -> Bool { @salt.units > @water.units * saturation }
 
-// The two differ at most in whether they need a sample.
+// The two differ at most in whether they need a sample, now or once a crust has gone.
 pub spec fn Stock.agrees_with(self, other: Stock) -> Bool {
-  identical(Stock { ..self, needs_sample: other.needs_sample }, other)
+  @load() == other.load() and @unexplained == other.unexplained and @missing == other.missing
 }
 
 // Rounded up, so that water just above a limit doesn't seem to meet it. A dry pond has none.
@@ -80,6 +89,7 @@ pub fn Stock.receive(edit self, parcel: Parcel) {
   @water += parcel.water
   @salt += parcel.salt
   if parcel.needs_sample { @needs_sample = true }
+  if @has_crust_sample and not is_crusted(@water, @salt) { @needs_sample = true }
 }
 
 pub fn Stock.draw(edit self, volume: Water) -> Parcel {
@@ -142,6 +152,7 @@ pub fn Stock.correct_water(edit self, measured: Water) {
   accounted = @water + @missing
   @water = min(measured, accounted)
   @missing = accounted - @water
+  if @has_crust_sample and not is_crusted(@water, @salt) { @needs_sample = true }
   if measured == @water { return }
 
   if @water == 0 {
@@ -167,7 +178,8 @@ pub fn Stock.correct_salt(edit self, measured: Salinity) {
     @salt == old @salt and @missing == old @missing
   }
 
-  if @dissolved() == @salt {
+  @has_crust_sample = is_crusted(@water, @salt)
+  if not @has_crust_sample {
     lost = @salt - salt_in(@water, measured)
     @salt -= lost
     @unexplained.salt += lost
@@ -200,8 +212,8 @@ fn Stock.undergo(edit self, change: Change, is_unknown: Bool) -> Load {
   Load {}
 }
 
-// Whether water needs a sample never changes an amount. So a sample that only clears
-// `needs_sample` changes none later either.
+// Whether water needs a sample never changes an amount. So a sample of a crusted pond, which
+// changes nothing else, changes none later either.
 pub fn needs_sample_changes_no_amount(a: Stock, b: Stock, change: Change) -> ProofOnly<Bool> {
   claim if a.agrees_with(b) { result }
 
@@ -218,6 +230,11 @@ pub fn crust_or_doubt_remains(crusted: Stock, measured: Salinity, later: [Change
 
   var stock = copy crusted
   stock.correct_salt(measured)
-  for change in later { _ = stock.undergo(change, is_unknown: false) }
+  for change in later {
+    invariant stock.has_crust_sample
+
+    _ = stock.undergo(change, is_unknown: false)
+  }
+
   stock.dissolved() < stock.salt or stock.needs_sample
 }

@@ -72,6 +72,43 @@ test "a sample of a crusted pond doesn't count as its last sample" {
   expect stock.unexplained.salt == -2_000
 }
 
+// 1 kL of water over 1,600 kg of solid salt, which 4 kL more would just dissolve.
+fn sampled_crust() -> Stock {
+  var stock = brackish()
+  _ = stock.evaporate(999)
+  stock.correct_salt(350_000)
+  stock
+}
+
+test "a sample of a crusted pond lapses with the last of the crust, though a new one forms" {
+  var stock = sampled_crust()
+  stock.receive(Parcel { water: 3.999 })
+  expect not stock.needs_sample
+  stock.receive(Parcel { water: 0.001 })
+  expect stock.needs_sample
+  _ = stock.evaporate(4)
+  expect stock.needs_sample
+
+  stock.correct_salt(350_000)
+  expect not stock.needs_sample
+  stock.receive(Parcel { water: 4 })
+  expect stock.needs_sample
+}
+
+test "an opening, or a sample with no crust, ends a crusted pond's sample" {
+  var stock = sampled_crust()
+  if each(false, true) {
+    _ = stock.open(1, 400_000)
+  } else {
+    stock.receive(Parcel { water: 4 })
+    stock.correct_salt(400_000)
+  }
+
+  _ = stock.evaporate(0.5)
+  stock.receive(Parcel { water: 100 })
+  expect not stock.needs_sample
+}
+
 test "missing water can't come back fresh once its salt has been pumped out" {
   var stock = brackish()
   stock.correct_water(500)

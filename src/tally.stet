@@ -29,6 +29,7 @@ pub spec data Tally {
   lost_mg: Int,
   missing_litres: Int,  // Lost since the salt was last measured.
   needs_sample: Bool,
+  has_crust_sample: Bool,  // It was crusted at its last sample, and hasn't been opened since.
 }
 
 pub spec fn Tally.is_crusted(self) -> Bool { @mg > @litres * most_mg_per_litre }
@@ -38,13 +39,18 @@ pub spec fn Tally.mg_in(self, litres: Int) -> Int {
   if @litres <= 0 { 0 } else { min(@mg, @litres * most_mg_per_litre) * litres / @litres }
 }
 
+// A sample of a crusted pond lapses when the crust goes.
+spec fn Tally.lapsed(self) -> Tally {
+  Tally { ..self, needs_sample: @needs_sample or (@has_crust_sample and not @is_crusted()) }
+}
+
 pub spec fn Tally.filled(self, flow: Flow) -> Tally {
   Tally {
     ..self,
     litres: @litres + flow.litres,
     mg: @mg + flow.mg,
     needs_sample: @needs_sample or flow.needs_sample,
-  }
+  }.lapsed()
 }
 
 pub spec fn Tally.evaporated(self, litres: Int) -> Tally {
@@ -72,13 +78,14 @@ pub spec fn Tally.gauged(self, litres: Int) -> Tally {
   known = @litres + @missing_litres
   found_mg = if litres <= known { 0 } else { Tally { ..self, litres: known }.mg_in(litres - known) }
   Tally {
+    ..self,
     litres,
     mg: @mg + found_mg,
     lost_litres: @lost_litres + @litres - litres,
     lost_mg: @lost_mg - found_mg,
     missing_litres: max(known - litres, 0),
     needs_sample: @needs_sample or (known == 0 and litres > 0),
-  }
+  }.lapsed()
 }
 
 // A meter that reads more than the books hold shows that the pond had that much.
@@ -87,9 +94,19 @@ pub spec fn Tally.metered(self, litres: Int) -> Tally {
 }
 
 pub spec fn Tally.sampled(self, mg_per_litre: Int) -> Tally {
-  if @is_crusted() { return Tally { ..self, needs_sample: false } }
+  if @is_crusted() {
+    return Tally { ..self, needs_sample: false, has_crust_sample: true }
+  }
+
   mg = @litres * mg_per_litre
-  Tally { ..self, mg, lost_mg: @lost_mg + @mg - mg, missing_litres: 0, needs_sample: false }
+  Tally {
+    ..self,
+    mg,
+    lost_mg: @lost_mg + @mg - mg,
+    missing_litres: 0,
+    needs_sample: false,
+    has_crust_sample: false,
+  }
 }
 
 // What the opening lacks, of water or of salt, is the pond's loss.
@@ -101,5 +118,6 @@ pub spec fn Tally.opened(self, litres: Int, mg_per_litre: Int) -> Tally {
     lost_mg: @lost_mg + max(@mg - litres * mg_per_litre, 0),
     missing_litres: 0,
     needs_sample: false,
+    has_crust_sample: false,
   }
 }
