@@ -1055,6 +1055,45 @@ test "a plan doesn't release a pond whose sampled crust the wells dissolve" {
   })
 }
 
+fn rain(mm: Str) -> Text { `"kind":"rain","rain_mm":` + mm }
+
+test "a drop of rain doesn't vouch for a whole pond" {
+  with_farm(() => {
+    lay_pipe(1, to_farm)
+    _ = enter_daily([rain("0.1"), level("3.9")])
+    expect held(admin().get("/balance"), 0) == load(39_000, 0)
+    expect planned() == "Spill: 2000" and needs_sample(0)
+  })
+}
+
+test "a level may find a tenth more than a pond held and was missing, without a sample" {
+  with_farm(() => {
+    _ = enter_daily([opening("1", 600), level("0.9"), level("1.1")])
+    expect held(admin().get("/balance"), 0) == load(11_000, 6_600) and not needs_sample(0)
+  })
+}
+
+test "a level that finds more than a tenth calls for a sample, until late rain explains it" {
+  with_farm(() => {
+    _ = enter_daily([opening("1", 600), level("0.9"), level("1.101")])
+    expect held(admin().get("/balance"), 0) == load(11_010, 6_606) and needs_sample(0)
+
+    build("/records", `{"at":"2026-12-02T12:00:00Z","pond_id":1,` + rain("100") + "}")
+    expect not needs_sample(0)
+  })
+}
+
+test "pumping over a tenth more than the books hold calls for a sample at both ends" {
+  (kl, salt_kg, is_doubted) = each((1_200, 1_720, true), (1_100, 1_660, false))
+  with_farm(() => {
+    enter_for(1, "12-01", opening("0.1", 600))
+    enter_for(2, "12-02", opening("1", 100))
+    enter_for(1, "12-03", "\"kind\":\"transfer\",{to_pond(2)},\"volume_kl\":{kl}")
+    expect held(admin().get("/balance"), 1) == load(10_000 + kl, salt_kg)
+    expect needs_sample(0) == is_doubted and needs_sample(1) == is_doubted
+  })
+}
+
 // ## Roles
 
 fn set_up_team(name: Str) -> Customer {
