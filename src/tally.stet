@@ -73,7 +73,7 @@ pub spec fn Tally.drawn(self, litres: Int) -> Tally {
 }
 
 // Water that goes missing leaves its salt, and comes back without any. Water beyond that is as
-// salty as the pond, or of unknown salinity if the pond was dry.
+// salty as the pond, but its salinity is unknown if it adds more than a tenth.
 pub spec fn Tally.gauged(self, litres: Int) -> Tally {
   known = @litres + @missing_litres
   found_mg = if litres <= known { 0 } else { Tally { ..self, litres: known }.mg_in(litres - known) }
@@ -84,7 +84,7 @@ pub spec fn Tally.gauged(self, litres: Int) -> Tally {
     lost_litres: @lost_litres + @litres - litres,
     lost_mg: @lost_mg - found_mg,
     missing_litres: max(known - litres, 0),
-    needs_sample: @needs_sample or (known == 0 and litres > 0),
+    needs_sample: @needs_sample or 10 * litres > 11 * known,
   }.lapsed()
 }
 
