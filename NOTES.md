@@ -1,7 +1,6 @@
 # Notes
 
 ## Open questions
-- **Should a pond need a sample when a level finds far more water than the books hold?** Here only a dry pond does. So if a pond with no opening has 0.1 mm of rain and then a level of 9,500 kL, all of that is at 0 mg/L, and may be planned for irrigation. Otherwise a gain above some share of the pond, which the owner would choose, would call for a sample.
 - **Should a plan use a pond that has no records?** Here it's taken to be new and empty, so a plan may send brine to a full pond whose opening hasn't been entered. Otherwise each pond would need an opening or a level first.
 - **May a plan borrow a pond's storm room to stop another from spilling now?** Here it may not, by rule 3. So a nearly full feed pond spills its wells' water while the plant waits for the clean pond to make room, and the plan reports that. Otherwise the plant would start at once, and the clean pond's room would hang on its release going as planned.
 - **Should an outlet show that some of its water was of unknown salinity?** Here it doesn't. A recorded release from a pond that needs a sample carries only the salt that the books know of, which may be none, until a sample from before it is entered.
@@ -37,7 +36,8 @@
 - A pond is crusted while the books have any solid salt in it. A sample of it is still accepted and listed, and clears `needs_sample` while the crust lasts.
 - If a pond's last sample was taken while it was crusted, it needs a sample again from the moment that its crust is gone, even if a new one forms. An opening ends that, as does a sample with no crust.
 - Unexplained extra water is as salty as the pond, except where it makes up for water that went missing since the last sample or the opening. A sample of a crusted pond doesn't count as its last sample.
-- If it turns up in a dry pond, its salinity is unknown. That pond, and each one that it's pumped to, shows `needs_sample` until it's sampled or opened, and plans treat it as saturated.
+- A level, or pumping more than the books hold, may find more than the pond held just before plus its missing water. If the extra is more than a tenth of that total, the pond needs a sample. Exactly a tenth doesn't call for one.
+- `needs_sample` travels with pumped water, including that of the record that raised it. A pond shows it until it's sampled or opened, and plans treat the pond as saturated.
 
 ### Plans
 - A plan starts now, and isn't saved. It looks for the least spill, spares the saltiest ponds first where it has a choice, and pumps nothing if there's room already.

@@ -70,6 +70,8 @@ A record has a `kind`, an optional `note`, and an RFC 3339 time `at`, which is n
 
 A sample can't tell how much salt is on a pond's floor, so while the books have any solid there, it changes no water or salt, then or later. It only clears `needs_sample`, and the pond needs one again once the crust is gone. Salt that leaks from a crusted pond isn't found until the crust has dissolved and the pond is sampled.
 
+A pond also needs a sample if a level or a meter finds over a tenth more water than the books can account for. Each record is judged alone, so several small gains call for no sample, however much they add up to. Their water is booked as being as salty as the pond, and may be planned for irrigation.
+
 ## How sure it is
 
 **Proved of the books,** for every input. src/tally.stet has the rules for one pond.
@@ -79,6 +81,7 @@ A sample can't tell how much salt is on a pond's floor, so while the books have 
 - Rain adds its water and no salt, and the wells add their water and their salt, both to their own pond and to the totals.
 - Pumped water takes its share of the pond's dissolved salt to the pond or the outlet that it's sent to. A plant's clean pond gets what `rejection_percent` lets through, and its brine pond the rest.
 - A level sets its pond's water. A sample of a pond with no solid sets its salt. The differences are that pond's unexplained loss or gain.
+- A level, or pumping, that finds over a tenth more than a pond held and was missing leaves it in need of a sample. The need travels with pumped water, including that record's own.
 - Straight after its opening, a pond holds just the opening's water and salt, and doesn't need a sample. What the books didn't have yet counts under `opening`, and what the opening lacks is that pond's loss.
 - A sample of a pond that has any solid changes nothing in the books but when that pond needs a sample. Until its next sample or opening, the pond is always either crusted or in need of one. Filling, drawing from, evaporating, opening, gauging or sampling one pond gives the same amounts whether or not it needs a sample.
 - Repeating a sample or a level, with no record or evaporation in between, finds no further loss or gain.

@@ -141,6 +141,7 @@ pub fn Stock.open(edit self, water: Water, salinity: Salinity) -> Load {
 // Takes a measured volume as the truth. Missing water leaves its salt behind, since it may have
 // evaporated. Extra water first makes up for that, so that a gauge's jitter doesn't pile up salt.
 // The rest is taken to be as salty as the pond, since fresh water would hide a breach of a limit.
+// That's a guess, so if it adds more than a tenth, the pond needs a sample.
 pub fn Stock.correct_water(edit self, measured: Water) {
   claim @tally() == (old self).tally().gauged(measured.units)
   claim @water == measured
@@ -155,10 +156,10 @@ pub fn Stock.correct_water(edit self, measured: Water) {
   if @has_crust_sample and not is_crusted(@water, @salt) { @needs_sample = true }
   if measured == @water { return }
 
-  if @water == 0 {
-    @needs_sample = true
-  } else {
-    found = @salt_with(measured - @water)
+  extra = measured - @water
+  if extra * 10 > accounted { @needs_sample = true }
+  if @water > 0 {
+    found = @salt_with(extra)
     @salt += found
     @unexplained.salt -= found
   }

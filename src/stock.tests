@@ -51,6 +51,15 @@ test "water that turns up in a dry pond needs a sample, wherever it goes" {
   expect not other.needs_sample
 }
 
+test "each gain is judged alone, so several small ones call for no sample" {
+  var stock = brackish()
+  stock.correct_water(1_100)
+  stock.correct_water(1_210)
+  expect not stock.needs_sample
+  stock.correct_water(1_331.001)
+  expect stock.needs_sample
+}
+
 test "a sample doesn't write off the solid salt" {
   var stock = brackish()
   _ = stock.evaporate(999)
