@@ -1094,6 +1094,53 @@ test "pumping over a tenth more than the books hold calls for a sample at both e
   })
 }
 
+fn needs_levels() -> List<Bool> {
+  plan = admin().post("/plan", big_storm)
+  [0, 1, 2].map(at => plan.json_at("ponds.{at}.needs_level") == "true")
+}
+
+test "a plan pumps nothing into a pond that has neither an opening nor a level" {
+  with_farm(() => {
+    lay_pipe(1, to_pond(2))
+    enter_for(1, "12-01", opening("3.9", 4_500))
+    enter_for(2, "12-02", rain("10"))
+    expect planned() == "Spill: 2000" and needs_levels() == [false, true, true]
+
+    enter_for(2, "12-03", level("0"))
+    expect planned() == "From 1: 2000, Spill: 0" and needs_levels() == [false, false, true]
+
+    expect admin().post("/records/3/void", `{"reason":"Wrong pond"}`).status() == 204
+    expect planned() == "Spill: 2000" and needs_levels() == [false, true, true]
+  })
+}
+
+test "a plant doesn't run until both its clean pond and its brine pond have been gauged" {
+  (first, second) = each((2, 3), (3, 2))
+  with_farm(() => {
+    build(
+      "/plants",
+      `{"name":"Osmosis","feed_pond_id":1,"clean_pond_id":2,"brine_pond_id":3,`
+        + `"kl_per_hour":200,"recovery_percent":80,"rejection_percent":98}`,
+    )
+
+    enter_for(1, "12-01", opening("3.9", 4_500))
+    enter_for(first, "12-02", opening("0", 0))
+    expect planned() == "Spill: 2000"
+
+    enter_for(second, "12-03", opening("0", 0))
+    expect planned() == "Osmosis: 2000, Spill: 0"
+  })
+}
+
+test "a pond that's only been pumped and sampled needs a level, but a plan may pump it out" {
+  with_farm(() => {
+    lay_pipe(2, to_farm)
+    enter_for(1, "12-01", "\"kind\":\"transfer\",{to_pond(2)},\"volume_kl\":39000")
+    enter_for(2, "12-02", sample(600))
+    expect planned() == "From 2: 2000, Spill: 0" and needs_levels() == [true, true, true]
+  })
+}
+
 // ## Roles
 
 fn set_up_team(name: Str) -> Customer {
