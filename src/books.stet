@@ -430,6 +430,12 @@ pub fn Books.apply(edit self, event: Event) {
       and not @stock(held.pond_id).needs_sample
   }
 
+  // A pond needs a level until its own opening or level, and never again.
+  claim every id: PondId {
+    is_read = event is :opening(_) | :level(_) and event.pond_ids().has(id)
+    @stock(id).needs_level == ((old self).stock(id).needs_level and not is_read)
+  }
+
   // A sample of a crusted pond leaves no trace in the books, except in when it needs a sample.
   claim if event is :sample(found) and (old self).stock(found.pond_id).has_solid() {
     identical(self, Books { ..old self, ponds: @ponds })
@@ -460,7 +466,7 @@ pub fn Books.apply(edit self, event: Event) {
     :transfer(pumped) => @transfer(pumped)
     :treatment(run) => @treat(run)
     :release(pumped) => @release(pumped)
-    :level(found) => account(edit @ponds, found.pond_id).stock.correct_water(found.volume_kl)
+    :level(found) => account(edit @ponds, found.pond_id).stock.gauge(found.volume_kl)
     :sample(found) => account(edit @ponds, found.pond_id).stock.correct_salt(found.salinity_mg_l)
   }
 }

@@ -10,11 +10,14 @@ import ./units { Kilolitres, Millimetres, Percent, Salinity, Share, Volume }
 pub data Field {
   site: Site = Site {},
   books: Books = Books(),
-  sampled_crusts: Set<PondId> = Set(),  // For the model, which doesn't take this from the books.
+
+  // For the model, which doesn't take these from the books.
+  sampled_crusts: Set<PondId> = Set(),
+  ungauged: Set<PondId> = Set(),
 }
 
 // Each pond holds 10,000 kL, and a millimetre is 10 kL.
-pub fn Field.pond(edit self, volume_kl: Volume, salinity_mg_l: Salinity) -> PondId {
+fn Field.dig(edit self) -> PondId {
   pond_id = PondId(@site.ponds.size)
   marks: Storage = [Mark { level_m: 1, volume_kl: 10_000 }]
   @site.ponds[pond_id] = Pond {
@@ -24,7 +27,20 @@ pub fn Field.pond(edit self, volume_kl: Volume, salinity_mg_l: Salinity) -> Pond
     storage: json.AsText(marks),
   }
 
+  pond_id
+}
+
+pub fn Field.pond(edit self, volume_kl: Volume, salinity_mg_l: Salinity) -> PondId {
+  pond_id = @dig()
   @books.apply(:opening(Inflow { pond_id, volume_kl, salinity_mg_l }))
+  pond_id
+}
+
+// Its only record is of what flowed in.
+pub fn Field.ungauged_pond(edit self, volume_kl: Volume, salinity_mg_l: Salinity) -> PondId {
+  pond_id = @dig()
+  @books.apply(:inflow(Inflow { pond_id, volume_kl, salinity_mg_l }))
+  @ungauged.add(pond_id)
   pond_id
 }
 
@@ -88,19 +104,20 @@ fn any_rate(edit rng: Rng) -> Kilolitres {
 
 fn Field.awkward_pond(edit self, edit rng: Rng) {
   volume_kl = Kilolitres(one_of(edit rng, [0, 10, 300, 2_000, 7_000, 9_000, 10_000, 11_000]))
-  match rng.below(12) {
+  match rng.below(13) {
     0 => @gauge(@pond(volume_kl + 5, 400_000), volume_kl)  // It has a crust under its brine.
     1 => @gauge(@pond(10, any_salinity(edit rng)), 0)      // It's dry, with salt on its floor.
     2 => @gauge(@pond(0, 0), volume_kl)                    // It needs a sample.
     3 => _ = @sampled_crust(0, one_of(edit rng, [2, 60]))
     4 => _ = @sampled_crust(volume_kl, one_of(edit rng, [2, 2_000, 200_000]))
+    5 => _ = @ungauged_pond(volume_kl, any_salinity(edit rng))
     else => _ = @pond(volume_kl, any_salinity(edit rng))
   }
 }
 
-// Five ponds that may be dry, overfull, crusted, unsampled or evaporating, with pumps that can
-// empty some of them in an hour, and a forecast that may be for no rain or for more than a pond
-// holds.
+// Five ponds that may be dry, overfull, crusted, unsampled, ungauged or evaporating, with pumps
+// that can empty some of them in an hour, and a forecast that may be for no rain or for more than a
+// pond holds.
 pub fn awkward(seed: u64) -> (Field, Forecast) {
   var rng = random.new(seed), field = Field {}
   for at in 0..5 {

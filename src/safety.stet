@@ -50,6 +50,19 @@ pub spec fn may_draw(pump: Pump, litres: Int, source: Tally) -> Bool {
     }
 }
 
+pub spec fn leads_to(pump: Pump, id: PondId) -> Bool {
+  match pump.route {
+    :pond(_, to) => id == to
+    :outlet(_, _, _) => false
+    :plant(_, plant) => id == plant.clean_pond_id or id == plant.brine_pond_id
+  }
+}
+
+// A pump doesn't run if it leads to a pond that nobody has gauged.
+pub spec fn may_deliver(pump: Pump, litres: Int, books: Books) -> Bool {
+  litres == 0 or every id: PondId { if leads_to(pump, id) { not books.tally(id).needs_level } }
+}
+
 // What the wells bring a pond in an hour.
 pub spec fn from_wells(wells: [Well], id: PondId) -> Flow {
   Flow {
@@ -109,10 +122,10 @@ pub spec fn Start.during(self, hours: [[Int]], turns: [Int], id: PondId) -> Stan
   @during(hours, earlier, id).after(id, pump, litres, @during(hours, earlier, pump.from).tally)
 }
 
-// The next pump may draw this much, and any pond whose room that takes is left with enough.
+// The next pump may move this much, and any pond whose room that takes is left with enough.
 pub spec fn Start.allows_turn(self, hours: [[Int]], turns: [Int], litres: Int) -> Bool {
   pump = @pumps.get(turns.size) else return false
-  may_draw(pump, litres, @during(hours, turns, pump.from).tally) and every id: PondId {
+  may_draw(pump, litres, @during(hours, turns, pump.from).tally) and may_deliver(pump, litres, @books) and every id: PondId {
     @during(hours, turns + [litres], id).room >= min(@during(hours, turns, id).room, 0)
   }
 }

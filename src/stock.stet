@@ -25,6 +25,9 @@ pub type Stock {
   // Its last sample was taken while it was crusted, and is only good while the crust lasts.
   pub readonly has_crust_sample: Bool = false,
 
+  // It has had neither an opening nor a level, so it may hold far more than `water`.
+  pub readonly needs_level: Bool = true,
+
   // Water that has gone missing since a sample or the opening last set `salt`, which still has
   // that water's salt.
   missing: Water = 0,
@@ -50,6 +53,7 @@ pub spec fn Stock.tally(self) -> Tally {
     missing_litres: @missing.units,
     needs_sample: @needs_sample,
     has_crust_sample: @has_crust_sample,
+    needs_level: @needs_level,
   }
 }
 
@@ -63,7 +67,7 @@ pub spec fn Stock.has_solid(self) -> Bool { @salt.units > @water.units * saturat
 
 // The two differ at most in whether they need a sample, now or once a crust has gone.
 pub spec fn Stock.agrees_with(self, other: Stock) -> Bool {
-  @load() == other.load() and @unexplained == other.unexplained and @missing == other.missing
+  @load() == other.load() and @unexplained == other.unexplained and @missing == other.missing and @needs_level == other.needs_level
 }
 
 // Rounded up, so that water just above a limit doesn't seem to meet it. A dry pond has none.
@@ -134,7 +138,7 @@ pub fn Stock.open(edit self, water: Water, salinity: Salinity) -> Load {
 
   salt = salt_in(water, salinity)
   (found, expected) = (Load { water, salt }, @load())
-  self = Stock { water, salt, unexplained: @unexplained.plus(expected.excess_over(found)) }
+  self = Stock { water, salt, unexplained: @unexplained.plus(expected.excess_over(found)), needs_level: false }
   found.excess_over(expected)
 }
 
@@ -143,7 +147,7 @@ pub fn Stock.open(edit self, water: Water, salinity: Salinity) -> Load {
 // The rest is taken to be as salty as the pond, since fresh water would hide a breach of a limit.
 // That's a guess, so if it adds more than a tenth, the pond needs a sample.
 pub fn Stock.correct_water(edit self, measured: Water) {
-  claim @tally() == (old self).tally().gauged(measured.units)
+  claim @tally() == (old self).tally().found_to_hold(measured.units)
   claim @water == measured
   claim @water + @unexplained.water == old @water + old @unexplained.water
   claim @salt + @unexplained.salt == old @salt + old @unexplained.salt
@@ -165,6 +169,14 @@ pub fn Stock.correct_water(edit self, measured: Water) {
   }
 
   @water = measured
+}
+
+// Takes a level as the truth. A meter only shows the least that the pond held.
+pub fn Stock.gauge(edit self, measured: Water) {
+  claim @tally() == (old self).tally().gauged(measured.units)
+
+  @correct_water(measured)
+  @needs_level = false
 }
 
 // Takes a sample as the truth about the salt, unless some is solid, which a sample can't measure.
@@ -197,6 +209,7 @@ pub type Change =
   | evaporate(Water)
   | open(Water, Salinity)
   | correct_water(Water)
+  | gauge(Water)
   | correct_salt(Salinity)
 
 // Returns the amount that the change reports. `is_unknown` is for water that it receives.
@@ -207,6 +220,7 @@ fn Stock.undergo(edit self, change: Change, is_unknown: Bool) -> Load {
     :evaporate(most) => return Load { water: @evaporate(most) }
     :open(water, salinity) => return @open(water, salinity)
     :correct_water(measured) => @correct_water(measured)
+    :gauge(measured) => @gauge(measured)
     :correct_salt(measured) => @correct_salt(measured)
   }
 

@@ -30,6 +30,7 @@ pub spec data Tally {
   missing_litres: Int,  // Lost since the salt was last measured.
   needs_sample: Bool,
   has_crust_sample: Bool,  // It was crusted at its last sample, and hasn't been opened since.
+  needs_level: Bool,  // It has had neither an opening nor a level.
 }
 
 pub spec fn Tally.is_crusted(self) -> Bool { @mg > @litres * most_mg_per_litre }
@@ -74,7 +75,7 @@ pub spec fn Tally.drawn(self, litres: Int) -> Tally {
 
 // Water that goes missing leaves its salt, and comes back without any. Water beyond that is as
 // salty as the pond, but its salinity is unknown if it adds more than a tenth.
-pub spec fn Tally.gauged(self, litres: Int) -> Tally {
+pub spec fn Tally.found_to_hold(self, litres: Int) -> Tally {
   known = @litres + @missing_litres
   found_mg = if litres <= known { 0 } else { Tally { ..self, litres: known }.mg_in(litres - known) }
   Tally {
@@ -88,9 +89,13 @@ pub spec fn Tally.gauged(self, litres: Int) -> Tally {
   }.lapsed()
 }
 
+pub spec fn Tally.gauged(self, litres: Int) -> Tally {
+  Tally { ..@found_to_hold(litres), needs_level: false }
+}
+
 // A meter that reads more than the books hold shows that the pond had that much.
 pub spec fn Tally.metered(self, litres: Int) -> Tally {
-  if litres > @litres { @gauged(litres) } else { self }
+  if litres > @litres { @found_to_hold(litres) } else { self }
 }
 
 pub spec fn Tally.sampled(self, mg_per_litre: Int) -> Tally {
@@ -119,5 +124,6 @@ pub spec fn Tally.opened(self, litres: Int, mg_per_litre: Int) -> Tally {
     missing_litres: 0,
     needs_sample: false,
     has_crust_sample: false,
+    needs_level: false,
   }
 }
