@@ -1,7 +1,6 @@
 # Notes
 
 ## Open questions
-- **Should a plan use a pond that has no records?** Here it's taken to be new and empty, so a plan may send brine to a full pond whose opening hasn't been entered. Otherwise each pond would need an opening or a level first.
 - **May a plan borrow a pond's storm room to stop another from spilling now?** Here it may not, by rule 3. So a nearly full feed pond spills its wells' water while the plant waits for the clean pond to make room, and the plan reports that. Otherwise the plant would start at once, and the clean pond's room would hang on its release going as planned.
 - **Should an outlet show that some of its water was of unknown salinity?** Here it doesn't. A recorded release from a pond that needs a sample carries only the salt that the books know of, which may be none, until a sample from before it is entered.
 
@@ -16,11 +15,12 @@
 8. Repeating a sample, with nothing in between, finds no further loss or gain.
 9. A sample of a crusted pond changes no amount of water or salt in the books, then or later. They're the same as if it had never been taken.
 10. Water that needs a sample, or comes to need one during a plan, is only planned for an outlet that takes anything.
+11. No plan pumps into a pond that has neither an opening nor a level.
 
 ## Other rules
 ### Records
 - One service is one field, and everyone who is signed in sees all of it.
-- A record says what happened, so it's accepted even if it overfills a pond, breaks an outlet's limit or uses no known pipe. An overfull pond shows negative room. A spill is recorded as a release, to an outlet that has no pipe.
+- A record says what happened, so it's accepted even if it overfills a pond, fills one that needs a level, breaks an outlet's limit or uses no known pipe. An overfull pond shows negative room. A spill is recorded as a release, to an outlet that has no pipe.
 - A record is refused if its time isn't between 1970 and now, its level is above the storage table, or it's a pond's second opening.
 - At one moment, openings come first, then inflows and rain, then pumping, then levels, then samples. Other ties go by the order of entry.
 - A record is turned into volumes by the site as it stands when it's entered. Changing a pond or a plant later doesn't alter it.
@@ -49,6 +49,7 @@
 - Pumps leave a pond two hours' evaporation, since its last drops would be brine. Water that only passes through a pond evaporates there too.
 - Nothing is pumped into a pond until it has room for the rain and for all of the wells' water that's still to come. That's judged hour by hour, so it may start in the hour in which another pump makes that room.
 - A plan's own pumps or wells may dissolve a sampled crust. That pond, and all that its water reaches, then needs a sample for the whole of that hour and afterwards.
+- A pond that has neither an opening nor a level shows `needs_level`, and voided ones don't count. A plant doesn't run if its clean pond or its brine pond is one. Such a pond's room still goes by the books, and it may be pumped out.
 - Water exactly at an outlet's limit may be released.
 
 ### Sizes

@@ -25,6 +25,7 @@ api /plants '{"name": "Osmosis", "feed_pond_id": 1, "clean_pond_id": 2, "brine_p
   "kl_per_hour": 200, "recovery_percent": 80, "rejection_percent": 98}'
 
 api /records '{"kind": "opening", "pond_id": 2, "level_m": 3.5, "salinity_mg_l": 90}'
+api /records '{"kind": "opening", "pond_id": 3, "level_m": 0, "salinity_mg_l": 0}'
 api /records '{"kind": "inflow", "pond_id": 1, "volume_kl": 38000, "salinity_mg_l": 4500}'
 api /records '{"kind": "treatment", "plant_id": 1, "feed_kl": 1000, "clean_kl": 800}'
 api /records '{"kind": "level", "pond_id": 1, "level_m": 3.88}'
@@ -46,7 +47,7 @@ Every route but `GET /healthz` needs a bearer token. The roles are `environmenta
 | environmental | `GET /balance?at=` | Where the water and salt lie, now or at a past time. Opening + wells + rain = held + released + unexplained + evaporated. |
 | | `GET /losses?from=&to=` | Each pond's net unexplained loss, most salt first. A gain is negative. |
 | | `GET /records?pond_id=&from=&to=&limit=&after=` | The records in order, with what each did to its ponds. Pass a page's `next` as `after`. |
-| | `POST /plan` | The pumps' `runs` for `rain_mm` that falls in `hours`, with optional `wells`. If `leaves_room` is false, the ponds with a negative `room_kl` would still spill that much, in the rain or before it. |
+| | `POST /plan` | The pumps' `runs` for `rain_mm` that falls in `hours`, with optional `wells`. If `leaves_room` is false, the ponds with a negative `room_kl` would still spill that much, in the rain or before it. Nothing is pumped into a pond that shows `needs_level`, until it has an opening or a level. |
 | | `GET /site` | The ponds, outlets, pipes and plants. |
 | operator | `POST /records` | Adds a record. Send an `idempotency-key` header, so that a retry within a day isn't counted twice. |
 | | `POST /records/:id/void` | Takes a record out of the books, given a `reason`. |
@@ -82,6 +83,7 @@ A pond also needs a sample if a level or a meter finds over a tenth more water t
 - Pumped water takes its share of the pond's dissolved salt to the pond or the outlet that it's sent to. A plant's clean pond gets what `rejection_percent` lets through, and its brine pond the rest.
 - A level sets its pond's water. A sample of a pond with no solid sets its salt. The differences are that pond's unexplained loss or gain.
 - A level, or pumping, that finds over a tenth more than a pond held and was missing leaves it in need of a sample. The need travels with pumped water, including that record's own.
+- A pond needs a level until its own opening or level, and no other record changes that.
 - Straight after its opening, a pond holds just the opening's water and salt, and doesn't need a sample. What the books didn't have yet counts under `opening`, and what the opening lacks is that pond's loss.
 - A sample of a pond that has any solid changes nothing in the books but when that pond needs a sample. Until its next sample or opening, the pond is always either crusted or in need of one. Filling, drawing from, evaporating, opening, gauging or sampling one pond gives the same amounts whether or not it needs a sample.
 - Repeating a sample or a level, with no record or evaporation in between, finds no further loss or gain.
@@ -89,13 +91,14 @@ A pond also needs a sample if a level or a meter finds over a tenth more water t
 **Proved of the runs that `POST /plan` returns,** for any site, books and forecast. The proof follows them through the books an hour at a time: first the overflow and the evaporation, then the wells, then each pump in turn (src/safety.stet).
 - Each run is of one of the site's pipes or plants, and ends before the rain. No pump moves more than its rate, or more than its pond holds.
 - A pond that's pumped into still has room for the rain and the wells' water. No pond spills because of the plan, or spills more.
+- No pipe or plant runs if it leads to a pond that needs a level, and `needs_level` shows just those ponds.
 - No outlet is sent water above its own limit. Water that needs a sample only goes to an outlet that takes anything. No run shows a salinity above its outlet's limit.
 - Each pond's `room_kl` is what those runs leave it, or minus all that it would spill, in whichever hour. If `leaves_room` is true, none is negative.
 
 The proofs start from the site and the books once they're loaded, and end before a reply is written as JSON. They don't say that a record is accepted, or that a plan is found or pumps anything.
 
 **Only tested:**
-- That a limit also holds at every moment within an hour, when pumps run side by side and water evaporates as it flows, and that a run's `salinity_mg_l` isn't too low. src/mixing.stet works that out in floats, and can only hold pumps back. Plans for thousands of fields, with evaporation, crusts, dry, overflowing and unsampled ponds and varied forecasts, are run a minute at a time on a separate model.
+- That a limit also holds at every moment within an hour, when pumps run side by side and water evaporates as it flows, and that a run's `salinity_mg_l` isn't too low. src/mixing.stet works that out in floats, and can only hold pumps back. Plans for thousands of fields, with evaporation, crusts, dry, overflowing, unsampled and ungauged ponds and varied forecasts, are run a minute at a time on a separate model.
 - That a plan makes enough room where it can, and its total `spill_kl`. Where one pond drains through another, plans are compared with ones worked out by hand. The search may still miss a plan that exists.
 - That a whole history gives the same amounts with and without its samples of crusted ponds.
 - Loading the site, and saving and replaying records, including their order within a moment, late ones, voids, retries, crashes, upgrades and operators who work at once.

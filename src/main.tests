@@ -813,8 +813,13 @@ test "a token that an earlier release gave the first admin is unknown" {
 const nearly_full: Str = `"kind":"opening","pond_id":1,"level_m":0.95,"salinity_mg_l":4000`
 const storm: Str = `{"rain_mm":100,"hours":24}`
 
+fn open_empty(client: TestClient, pond_id: Int) {
+  record(client, 1, "\"pond_id\":{pond_id},{opening("0", 0)}")
+}
+
 test "a plan that's carried out leaves room for the storm" {
   with_field(ann => {
+    open_empty(ann, 3)
     record(ann, 1, nearly_full)
     record(ann, 1, `"kind":"opening","pond_id":2,"level_m":0.9,"salinity_mg_l":80`)
     plan = add_person("eve", "environmental").post("/plan", storm)
@@ -892,6 +897,7 @@ test "a release stops before a salty well takes an overflowing pond over the lim
 // wells have brought 550 kL to a pond with space for 100.
 test "a plan reports what the wells spill before a pump can start" {
   with_field(ann => {
+    open_empty(ann, 3)
     record(ann, 1, `"kind":"opening","pond_id":1,"level_m":0.99,"salinity_mg_l":4500`)
     record(ann, 1, `"kind":"opening","pond_id":2,"level_m":1,"salinity_mg_l":90`)
     well = `{"pond_id":1,"kl_per_hour":50,"salinity_mg_l":4500}`
@@ -959,6 +965,8 @@ test "the books go by each pond's, plant's and outlet's own figures" {
 
 test "a plan goes by each outlet's own limit as it now stands, and by the latest sample" {
   with_dam(ann => {
+    for pond_id in [1, 3] { open_empty(ann, pond_id) }
+
     // Of the 300 kL that the dam has no room for, its plant can take 60.
     shower = `{"rain_mm":10,"hours":6}`
     record(ann, 1, `"kind":"opening","pond_id":4,"level_m":2,"salinity_mg_l":300`)

@@ -126,6 +126,14 @@ test "water takes the way that's open, past any number of dry ponds with sampled
   expect safe_plan(field, Forecast { rain_mm: 990, hours: 48 }).spills.total() == 0
 }
 
+test "water goes to a pond that has been gauged, past any number that haven't" {
+  var field = Field {}
+  full = field.pond(9_500, 4_000)
+  for _ in 0..8 { field.pipe(full, field.ungauged_pond(0, 0), 100) }
+  field.pipe(full, field.pond(0, 0), 100)
+  expect outcome(field) == "0 0 0 0 0 0 0 0 500 0"
+}
+
 test "brine is shown as spilling, and isn't sent to the farm" {
   var field = Field {}
   brine = field.pond(9_500, 1_001)

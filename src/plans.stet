@@ -39,7 +39,13 @@ data RunView {
 }
 
 // A pond's room once the rain has fallen. If it would spill, then or earlier, it's minus how much.
-data Outlook { pond_id: PondId, name: Text, room_without_plan_kl: Kilolitres, room_kl: Kilolitres }
+data Outlook {
+  pond_id: PondId,
+  name: Text,
+  room_without_plan_kl: Kilolitres,
+  room_kl: Kilolitres,
+  needs_level: Bool,
+}
 
 fn make_plan(_: SignedIn<Text>, request: http.Request, forecast: Forecast) -> Plan {
   (site, books) = db.snapshot(tx => {
@@ -83,7 +89,8 @@ fn plan_for(books: Books, site: Site, forecast: Forecast) -> Plan {
   // `Trial.new` and `pumps.of_site` claim that this has the site's own rooms, pumps and limits.
   spec field = Trial(books, site, forecast).start(pumps.of_site(site), forecast.wells)
 
-  // Doing as the plan says overfills no pond, and breaks no outlet's limit.
+  // Doing as the plan says overfills no pond, fills none that's ungauged, and breaks no outlet's
+  // limit.
   claim field.allows(result.timetable(field.pumps, forecast.hours))
 
   // The timetable leaves out none of the runs.
@@ -103,6 +110,8 @@ fn plan_for(books: Books, site: Site, forecast: Forecast) -> Plan {
       and pond.room_kl.units
         == field.outlook(result.timetable(field.pumps, forecast.hours), pond.pond_id)
   }
+
+  claim every pond in result.ponds { pond.needs_level == books.tally(pond.pond_id).needs_level }
 
   // No pond spills because of the plan, or spills more. If it says that there's room, none spills.
   claim every pond in result.ponds {
@@ -132,6 +141,7 @@ fn plan_for(books: Books, site: Site, forecast: Forecast) -> Plan {
       name: pond.name,
       room_without_plan_kl: start.room(pond_id),
       room_kl: schedule.spills.outlook(pond_id),
+      needs_level: books.stock(pond_id).needs_level,
     }),
   }
 

@@ -60,7 +60,9 @@ pub spec fn leads_to(pump: Pump, id: PondId) -> Bool {
 
 // A pump doesn't run if it leads to a pond that nobody has gauged.
 pub spec fn may_deliver(pump: Pump, litres: Int, books: Books) -> Bool {
-  litres == 0 or every id: PondId { if leads_to(pump, id) { not books.tally(id).needs_level } }
+  litres == 0 or every id: PondId {
+    if leads_to(pump, id) { not books.tally(id).needs_level }
+  }
 }
 
 // What the wells bring a pond in an hour.
@@ -125,9 +127,11 @@ pub spec fn Start.during(self, hours: [[Int]], turns: [Int], id: PondId) -> Stan
 // The next pump may move this much, and any pond whose room that takes is left with enough.
 pub spec fn Start.allows_turn(self, hours: [[Int]], turns: [Int], litres: Int) -> Bool {
   pump = @pumps.get(turns.size) else return false
-  may_draw(pump, litres, @during(hours, turns, pump.from).tally) and may_deliver(pump, litres, @books) and every id: PondId {
-    @during(hours, turns + [litres], id).room >= min(@during(hours, turns, id).room, 0)
-  }
+  may_draw(pump, litres, @during(hours, turns, pump.from).tally)
+    and may_deliver(pump, litres, @books)
+    and every id: PondId {
+      @during(hours, turns + [litres], id).room >= min(@during(hours, turns, id).room, 0)
+    }
 }
 
 pub spec fn Start.allows_hour(self, hours: [[Int]], turns: [Int]) -> Bool {

@@ -67,7 +67,10 @@ pub spec fn Stock.has_solid(self) -> Bool { @salt.units > @water.units * saturat
 
 // The two differ at most in whether they need a sample, now or once a crust has gone.
 pub spec fn Stock.agrees_with(self, other: Stock) -> Bool {
-  @load() == other.load() and @unexplained == other.unexplained and @missing == other.missing and @needs_level == other.needs_level
+  @load() == other.load()
+    and @unexplained == other.unexplained
+    and @missing == other.missing
+    and @needs_level == other.needs_level
 }
 
 // Rounded up, so that water just above a limit doesn't seem to meet it. A dry pond has none.
@@ -138,7 +141,13 @@ pub fn Stock.open(edit self, water: Water, salinity: Salinity) -> Load {
 
   salt = salt_in(water, salinity)
   (found, expected) = (Load { water, salt }, @load())
-  self = Stock { water, salt, unexplained: @unexplained.plus(expected.excess_over(found)), needs_level: false }
+  self = Stock {
+    water,
+    salt,
+    unexplained: @unexplained.plus(expected.excess_over(found)),
+    needs_level: false,
+  }
+
   found.excess_over(expected)
 }
 

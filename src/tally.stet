@@ -30,7 +30,7 @@ pub spec data Tally {
   missing_litres: Int,  // Lost since the salt was last measured.
   needs_sample: Bool,
   has_crust_sample: Bool,  // It was crusted at its last sample, and hasn't been opened since.
-  needs_level: Bool,  // It has had neither an opening nor a level.
+  needs_level: Bool,       // It has had neither an opening nor a level.
 }
 
 pub spec fn Tally.is_crusted(self) -> Bool { @mg > @litres * most_mg_per_litre }

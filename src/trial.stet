@@ -51,6 +51,7 @@ pub spec fn Trial.has_followed(self, start: Start, hours: [[Int]]) -> Bool {
   identical(@brims, start.brims) and @books.at == start.time(hours.size) and every id: PondId {
     @standing(id) == start.after(hours, id)
       and @books.daily_evaporation(id) == start.books.daily_evaporation(id)
+      and @books.tally(id).needs_level == start.books.tally(id).needs_level
   }
 }
 
@@ -59,6 +60,7 @@ pub spec fn Trial.is_following(self, start: Start, hours: [[Int]], turns: [Int])
   identical(@brims, start.brims) and @books.at == start.time(hours.size + 1) and every id: PondId {
     @standing(id) == start.during(hours, turns, id)
       and @books.daily_evaporation(id) == start.books.daily_evaporation(id)
+      and @books.tally(id).needs_level == start.books.tally(id).needs_level
   }
 }
 
@@ -118,8 +120,19 @@ fn feed_to_fill(room: Kilolitres, share: Recovery) -> Kilolitres {
   Kilolitres.units(room.units * 10_000 / share.units)
 }
 
+// A pond that nobody has gauged may be full, whatever room the books give it.
+pub fn Trial.leads_to_ungauged(self, pump: Pump) -> Bool {
+  match pump.route {
+    :pond(_, to) => @books.stock(to).needs_level
+    :outlet(_, _, _) => false
+    :plant(_, plant) =>
+      @books.stock(plant.clean_pond_id).needs_level or @books.stock(plant.brine_pond_id).needs_level
+  }
+}
+
 // How much of `wanted` the pump's destination could take. It may be negative.
 pub fn Trial.accepted(self, pump: Pump, wanted: Water) -> Kilolitres {
+  if @leads_to_ungauged(pump) { return 0 }
   most: Kilolitres = match pump.route {
     :pond(_, to) => @room(to)
     :outlet(_, _, limit) => if @salinity(pump.from) <= limit { wanted } else { 0 }
@@ -173,6 +186,7 @@ pub fn Trial.pump(edit self, pump: Pump, wanted: Water) -> Volume {
   claim result <= wanted and result <= pump.kl_per_hour
   claim result <= (old @books).stock(pump.from).water
   claim safety.may_draw(pump, result.units, (old @books).tally(pump.from))
+  claim safety.may_deliver(pump, result.units, old @books)
   claim @books.is_only_pumped_from(old @books)
   claim every id: PondId {
     @standing(id)
