@@ -1149,6 +1149,39 @@ test "a pond that's only been pumped and sampled needs a level, but a plan may p
   })
 }
 
+fn release(kl: Int) -> Text { "\"kind\":\"release\",{to_farm},\"volume_kl\":{kl}" }
+
+// The farm's water, its salt and its `unsampled_kl`.
+fn farm_shows(query: Str = "") -> Text {
+  balance = admin().get("/balance{query}")
+  ["water_kl", "salt_kg", "unsampled_kl"]
+    .map(name => balance.json_at("outlets.0.{name}").without_trailing_zeros())
+    .join(" ")
+}
+
+test "an outlet shows the water that needed a sample, as late records and voids leave it" {
+  with_farm(() => {
+    expect farm_shows() == "0 0 0"
+    _ = enter_daily([level("1"), release(500), sample(600)])
+    expect farm_shows() == "500 0 500"
+
+    build("/records", `{"at":"2026-12-01T12:00:00Z","pond_id":1,` + sample(600) + "}")
+    expect farm_shows() == "500 300 0"
+
+    expect admin().post("/records/4/void", `{"reason":"Wrong pond"}`).status() == 204
+    expect farm_shows() == "500 0 500"
+  })
+}
+
+test "all of a release that calls for a sample is unsampled, from its own time on" {
+  with_farm(() => {
+    _ = enter_daily([opening("0.1", 600), release(500), release(600)])
+    expect farm_shows() == "1100 660 600"
+    expect farm_shows("?at={in_2026("12-02")}") == "500 300 0"
+    expect admin().get("/balance").json_at("released") == load(1_100, 660)
+  })
+}
+
 // ## Roles
 
 fn set_up_team(name: Str) -> Customer {
