@@ -4,7 +4,9 @@ import json { Json }
 import ./site { OutletId, Plant, PondId }
 import ./stock { Parcel, Stock }
 import ./tally { Flow, Tally }
-import ./units { Kilograms, Kilolitres, Load, Salinity, Share, Volume, Water, salt_in, share_of }
+import ./units {
+  Kilograms, Kilolitres, Load, Salinity, Salt, Share, Volume, Water, salt_in, share_of,
+}
 
 pub data Inflow { pond_id: PondId, volume_kl: Volume, salinity_mg_l: Salinity }
 pub data PondVolume { pond_id: PondId, volume_kl: Volume }
@@ -61,6 +63,27 @@ pub fn Event.pond_ids(self) -> List<PondId> {
 
 pub data Account { stock: Stock = Stock(), daily_evaporation: Volume = 0 }
 
+// All that an outlet has had.
+pub type Sent {
+  pub readonly water: Water = 0,
+  pub readonly salt: Salt = 0,
+  pub readonly unsampled: Water = 0,  // It needed a sample, so `salt` may be too low.
+}
+  claim @unsampled <= @water
+
+pub Sent is Json {
+  water as "water_kl"
+  salt as "salt_kg"
+  unsampled as "unsampled_kl"
+}
+
+pub fn Sent.load(self) -> Load { Load { water: @water, salt: @salt } }
+
+fn Sent.add(edit self, parcel: Parcel) {
+  @water += parcel.water
+  @salt += parcel.salt
+}
+
 pub type Books {
   pub readonly at: Moment,
   pub readonly ponds: Map<PondId, Account> = Map(),
@@ -68,18 +91,18 @@ pub type Books {
   pub readonly wells: Load = Load {},
   pub readonly rain: Water = 0,
   pub readonly evaporated: Water = 0,
-  pub readonly released: Map<OutletId, Load> = Map(),
+  pub readonly released: Map<OutletId, Sent> = Map(),
 }
   // All of the salt that came in is in a pond, in a recorded outflow or unexplained.
   claim @opening.salt + @wells.salt
     == @ponds.values().sum(pond => pond.stock.salt)
-      + @released.values().sum(load => load.salt)
+      + @released.values().sum(sent => sent.salt)
       + @ponds.values().sum(pond => pond.stock.unexplained.salt)
 
   // So is all of the water, unless it has evaporated.
   claim @opening.water + @wells.water + @rain
     == @ponds.values().sum(pond => pond.stock.water)
-      + @released.values().sum(load => load.water)
+      + @released.values().sum(sent => sent.water)
       + @ponds.values().sum(pond => pond.stock.unexplained.water)
       + @evaporated
 
@@ -144,11 +167,13 @@ pub spec fn Books.is_only_pumped_from(self, before: Books) -> Bool {
     and every id: PondId { @daily_evaporation(id) == before.daily_evaporation(id) }
 }
 
-pub fn Books.sent_to(self, id: OutletId) -> Load { @released.get(id) else Load {} }
+pub fn Books.sent_to(self, id: OutletId) -> Sent { @released.get(id) else Sent {} }
 
 spec fn Books.has_sent(self, to: OutletId, flow: Flow, since: Books) -> Bool {
   @sent_to(to).water.units == since.sent_to(to).water.units + flow.litres
     and @sent_to(to).salt.units == since.sent_to(to).salt.units + flow.mg
+    and @sent_to(to).unsampled.units
+      == since.sent_to(to).unsampled.units + if flow.needs_sample { flow.litres } else { 0 }
 }
 
 // What evaporates between two times, which are in seconds.
@@ -358,8 +383,7 @@ pub fn Books.release(edit self, pumped: Release) {
   }
 
   parcel = pump_out(edit @ponds, pumped.pond_id, pumped.volume_kl)
-  edit total = @released.get_or_insert(pumped.outlet_id, Load {})
-  total = total.plus(parcel.load())
+  @released.get_or_insert(pumped.outlet_id, Sent {}).add(parcel)
 }
 
 // What a pond holds above its brim runs off to that outlet.
@@ -373,8 +397,7 @@ pub fn Books.overflow(edit self, from: PondId, brim: Volume, to: OutletId) {
   excess = @stock(from).water - brim
   if excess <= 0 { return }
   parcel = pump_out(edit @ponds, from, excess)
-  edit total = @released.get_or_insert(to, Load {})
-  total = total.plus(parcel.load())
+  @released.get_or_insert(to, Sent {}).add(parcel)
 }
 
 // An event has already happened, so none is refused, even if it overfills a pond.

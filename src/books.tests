@@ -28,7 +28,7 @@ test "salt follows the water through evaporation, the plant and a release" {
   expect books.stock(clean).salinity() == 100 and books.stock(brine).salinity() == 24_600
 
   books.apply(:release(Release { pond_id: clean, outlet_id: farm, volume_kl: 300 }))
-  expect books.released[farm] == Load { water: 300, salt: 30 }
+  expect books.sent_to(farm).load() == Load { water: 300, salt: 30 }
 }
 
 test "pumping more than the books hold shows as an unexplained gain" {
@@ -101,7 +101,7 @@ fn amounts(books: Books) -> List<Load> {
   [
     books.opening,
     books.wells,
-    books.sent_to(farm),
+    books.sent_to(farm).load(),
     Load { water: books.rain },
     Load { water: books.evaporated },
   ] + books.ponds.values().flat_map(pond => [pond.stock.load(), pond.stock.unexplained])

@@ -5,6 +5,7 @@ import json { Json }
 import server/db { Tx }
 import server/http { SignedIn }
 import server/verbs { Verbs }
+import ./books { Sent }
 import ./journal
 import ./replay
 import ./site { OutletId, Pond, PondId }
@@ -42,7 +43,7 @@ data PondBalance {
   unexplained: Load,
 }
 
-data OutletBalance { outlet_id: OutletId, name: Text, released: Flat<Load> }
+data OutletBalance { outlet_id: OutletId, name: Text, released: Flat<Sent> }
 
 fn pond_balance(pond_id: PondId, pond: Pond, stock: Stock) -> PondBalance {
   PondBalance {
@@ -77,7 +78,7 @@ fn show_balance(_: SignedIn<Text>, edit tx: Tx, when: When) -> Balance {
     wells: books.wells,
     rain_kl: books.rain,
     held: total(ponds.map(pond => Load { water: pond.water_kl, salt: pond.salt_kg })),
-    released: total(outlets.map(outlet => outlet.released.value)),
+    released: total(outlets.map(outlet => outlet.released.value.load())),
     unexplained: total(ponds.map(pond => pond.unexplained)),
     evaporated_kl: books.evaporated,
     ponds,
