@@ -2,7 +2,6 @@
 
 ## Open questions
 - **May a plan borrow a pond's storm room to stop another from spilling now?** Here it may not, by rule 3. So a nearly full feed pond spills its wells' water while the plant waits for the clean pond to make room, and the plan reports that. Otherwise the plant would start at once, and the clean pond's room would hang on its release going as planned.
-- **Should an outlet show that some of its water was of unknown salinity?** Here it doesn't. A recorded release from a pond that needs a sample carries only the salt that the books know of, which may be none, until a sample from before it is entered.
 
 ## Rules that must always hold
 1. Evaporation removes water and never removes salt.
@@ -13,9 +12,10 @@
 6. A record that was accepted is never lost, changed or counted twice. A wrong one is voided, and stays on file.
 7. Straight after its opening, a pond holds just what the opening says, and doesn't need a sample.
 8. Repeating a sample, with nothing in between, finds no further loss or gain.
-9. A sample of a crusted pond changes no amount of water or salt in the books, then or later. They're the same as if it had never been taken.
+9. A sample of a crusted pond changes no amount of water or salt in the books, then or later. They're the same as if it had never been taken. It does change which water needs a sample, and so `unsampled_kl`.
 10. Water that needs a sample, or comes to need one during a plan, is only planned for an outlet that takes anything.
 11. No plan pumps into a pond that has neither an opening nor a level.
+12. An outlet's `unsampled_kl` is never more than its water.
 
 ## Other rules
 ### Records
@@ -38,6 +38,7 @@
 - Unexplained extra water is as salty as the pond, except where it makes up for water that went missing since the last sample or the opening. A sample of a crusted pond doesn't count as its last sample.
 - A level, or pumping more than the books hold, may find more than the pond held just before plus its missing water. If the extra is more than a tenth of that total, the pond needs a sample. Exactly a tenth doesn't call for one.
 - `needs_sample` travels with pumped water, including that of the record that raised it. A pond shows it until it's sampled or opened, and plans treat the pond as saturated.
+- An outlet's `unsampled_kl` is how much of its water, up to the balance's time, left a pond that needed a sample. Late records and voids correct it, but a sample from after the release doesn't.
 
 ### Plans
 - A plan starts now, and isn't saved. It looks for the least spill, spares the saltiest ponds first where it has a choice, and pumps nothing if there's room already.

@@ -44,7 +44,7 @@ Every route but `GET /healthz` needs a bearer token. The roles are `environmenta
 
 | Role | Route | |
 |-|-|-|
-| environmental | `GET /balance?at=` | Where the water and salt lie, now or at a past time. Opening + wells + rain = held + released + unexplained + evaporated. |
+| environmental | `GET /balance?at=` | Where the water and salt lie, now or at a past time. Opening + wells + rain = held + released + unexplained + evaporated. An outlet's `unsampled_kl` left a pond that needed a sample, so its `salt_kg` may be too low. |
 | | `GET /losses?from=&to=` | Each pond's net unexplained loss, most salt first. A gain is negative. |
 | | `GET /records?pond_id=&from=&to=&limit=&after=` | The records in order, with what each did to its ponds. Pass a page's `next` as `after`. |
 | | `POST /plan` | The pumps' `runs` for `rain_mm` that falls in `hours`, with optional `wells`. If `leaves_room` is false, the ponds with a negative `room_kl` would still spill that much, in the rain or before it. Nothing is pumped into a pond that shows `needs_level`, until it has an opening or a level. |
@@ -81,6 +81,7 @@ A pond also needs a sample if a level or a meter finds over a tenth more water t
 - An accepted record is turned into an event for the ponds that it names, by the figures of that pond or plant. An event changes no other pond.
 - Rain adds its water and no salt, and the wells add their water and their salt, both to their own pond and to the totals.
 - Pumped water takes its share of the pond's dissolved salt to the pond or the outlet that it's sent to. A plant's clean pond gets what `rejection_percent` lets through, and its brine pond the rest.
+- An outlet's unsampled water grows by just the releases whose water needs a sample, and is never more than its water.
 - A level sets its pond's water. A sample of a pond with no solid sets its salt. The differences are that pond's unexplained loss or gain.
 - A level, or pumping, that finds over a tenth more than a pond held and was missing leaves it in need of a sample. The need travels with pumped water, including that record's own.
 - A pond needs a level until its own opening or level, and no other record changes that.

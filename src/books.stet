@@ -82,6 +82,7 @@ pub fn Sent.load(self) -> Load { Load { water: @water, salt: @salt } }
 fn Sent.add(edit self, parcel: Parcel) {
   @water += parcel.water
   @salt += parcel.salt
+  if parcel.needs_sample { @unsampled += parcel.water }
 }
 
 pub type Books {
