@@ -772,10 +772,13 @@ fn save_checkpoint(edition: Int) {
   run_sql("insert into checkpoint values (now(), 0, 1, '\{}', {edition})")
 }
 
-// The pond was sampled while it read dry. The checkpoint is of all the records, and doubts nothing.
+// Pond A was sampled while it read dry. B had a drop of rain, a level and a release, and C has no
+// records. The checkpoint is of all that, and doubts nothing.
 const old_readings: Sql = """
   insert into pond (name, surface_m2, catchment_m2, storage)
-  values ('A', 10000, 10000, '[\{"level_m":4,"volume_kl":40000}]');
+  select name, 10000, 10000, '[\{"level_m":4,"volume_kl":40000}]'
+  from unnest(array['A', 'B', 'C']) name;
+  insert into outlet (name, salinity_limit_mg_l) values ('Farm', 650);
   insert into record (at, stage, entry, event, pond_ids, recorded_by)
   select timestamptz '2026-12-01Z' + days * interval '1 day', stage,
     fields::jsonb || pond, fields::jsonb || pond, array[pond_id], 1
@@ -783,14 +786,21 @@ const old_readings: Sql = """
     (0, -1, 1, '\{"kind":"opening","level_m":3.9,"volume_kl":39000,"salinity_mg_l":600}'),
     (1, 2, 1, '\{"kind":"level","level_m":0,"volume_kl":0}'),
     (2, 3, 1, '\{"kind":"sample","salinity_mg_l":5000}'),
-    (3, 2, 1, '\{"kind":"level","level_m":3.9,"volume_kl":39000}')
+    (3, 2, 1, '\{"kind":"level","level_m":3.9,"volume_kl":39000}'),
+    (4, 0, 2, '\{"kind":"rain","rain_mm":0.1,"volume_kl":1}'),
+    (5, 2, 2, '\{"kind":"level","level_m":3.9,"volume_kl":39000}'),
+    (6, 1, 2, '\{"kind":"release","outlet_id":1,"volume_kl":500}')
   ) reading (days, stage, pond_id, fields), jsonb_build_object('pond_id', pond_id) pond;
   insert into checkpoint
   select saved.* from record, jsonb_populate_record(null::checkpoint, to_jsonb(record) || '\{
     "edition":3,
     "books":\{
-      "at":"2026-12-04T00:00:00Z",
-      "ponds":[[1,\{"stock":\{"water":39000,"salt":23400}}]],
+      "at":"2026-12-07T00:00:00Z",
+      "ponds":[
+        [1,\{"stock":\{"water":39000,"salt":23400}}],
+        [2,\{"stock":\{"water":38500,"unexplained":\{"water_kl":-38999}}}]],
+      "rain":1,
+      "released":[[1,\{"water_kl":500}]],
       "opening":\{"water_kl":39000,"salt_kg":23400}}}') saved
   order by record.at desc limit 1
   """
@@ -798,6 +808,8 @@ const old_readings: Sql = """
 test "what an earlier release took on trust is doubted after an upgrade" {
   after_upgrade(each(first_release, third_release, fourth_release), [old_readings], () => {
     expect held(admin().get("/balance"), 0) == load(39_000, 23_400) and needs_sample(0)
+    expect held(admin().get("/balance"), 1) == load(38_500, 0) and needs_sample(1)
+    expect needs_levels() == [false, false, true] and farm_shows() == "500 0 500"
   })
 }
 
