@@ -1,7 +1,7 @@
 # Notes
 
 ## Open questions
-- **May a plan borrow a pond's storm room to stop another from spilling now?** Here it may not, by rule 3. So a nearly full feed pond spills its wells' water while the plant waits for the clean pond to make room, and the plan reports that. Otherwise the plant would start at once, and the clean pond's room would hang on its release going as planned.
+- **Should a pond that needs a level also need a sample before a plan releases it?** Here it doesn't, since such a pond may still be pumped out. So if a pond that's really full of brine has no opening, and the forecast has fresh wells flowing into it, the plan releases it to a farm at the wells' salinity. It does show `needs_level`. Otherwise such a pond's water would only go to an outlet that takes anything, until it was opened or sampled.
 
 ## Rules that must always hold
 1. Evaporation removes water and never removes salt.
@@ -43,6 +43,7 @@
 ### Plans
 - A plan starts now, and isn't saved. It looks for the least spill, spares the saltiest ponds first where it has a choice, and pumps nothing if there's room already.
 - If no safe plan makes enough room, it does what it safely can, and says how much each pond would still spill.
+- It may not borrow a pond's storm room to stop another from spilling. So a nearly full feed pond spills its wells' water while the plant waits for the clean pond to make room, and the plan reports that.
 - What the wells run over a pond's brim before its pumps catch up is a spill too. A pond that the books already have as overfull starts at its brim, and still has to be pumped down by the books' excess.
 - It may put brine in a pond of irrigation water, if a pipe leads there, as a last resort against a spill. Water above that pond's limit waits for its release to finish, unless starting sooner spills less.
 - It doesn't count on evaporation for room, but does count it toward salinity. No pump runs once the rain begins.
