@@ -1,7 +1,7 @@
 # Notes
 
 ## Open questions
-- **Should a pond that needs a level also need a sample before a plan releases it?** Here it doesn't, since such a pond may still be pumped out. So if a pond that's really full of brine has no opening, and the forecast has fresh wells flowing into it, the plan releases it to a farm at the wells' salinity. It does show `needs_level`. Otherwise such a pond's water would only go to an outlet that takes anything, until it was opened or sampled.
+- **Should the gauge's error go by the storage table, where that's wider than the surface?** Here it's `level_mm` over `surface_m2`, as the ticket says, and rule 13 takes a level to be within its accuracy if its volume is within that. But levels become volumes by the table. So if the table holds 20 kL a millimetre and the surface is 10,000 m², a sound pond that reads 10 mm high and then 10 mm low shows `loss`. A covered pond with no surface gets no allowance for its gauge at all. A higher `level_mm` mends the first, but not the second.
 
 ## Rules that must always hold
 1. Evaporation removes water and never removes salt.
@@ -13,9 +13,12 @@
 7. Straight after its opening, a pond holds just what the opening says, and doesn't need a sample.
 8. Repeating a sample, with nothing in between, finds no further loss or gain.
 9. A sample of a crusted pond changes no amount of water or salt in the books, then or later. They're the same as if it had never been taken. It does change which water needs a sample, and so `unsampled_kl`.
-10. Water that needs a sample, or comes to need one during a plan, is only planned for an outlet that takes anything.
+10. Water that needs a sample, or comes to need one during a plan, is only planned for an outlet that takes anything. In a plan, a pond that needs a level needs a sample, even if it has had one.
 11. No plan pumps into a pond that has neither an opening nor a level.
 12. An outlet's `unsampled_kl` is never more than its water.
+13. If a pond loses and gains nothing unrecorded, and its levels, meters, rain and booked evaporation are within their accuracy, its water verdict is `within`. Percentages are of the booked amounts.
+14. Accuracy changes nothing in the balance or the losses.
+15. No plan pumps into a pond that it shows as leaking.
 
 ## Other rules
 ### Records
@@ -40,6 +43,16 @@
 - `needs_sample` travels with pumped water, including that of the record that raised it. A pond shows it until it's sampled or opened, and plans treat the pond as saturated.
 - An outlet's `unsampled_kl` is how much of its water, up to the balance's time, left a pond that needed a sample. Late records and voids correct it, but a sample from after the release doesn't.
 
+### Leaks
+- Today's accuracy and surface apply to every period. Replacing a pond without an `accuracy` gives it the defaults again.
+- Water's readings are levels, and salt's are samples taken with no crust. An opening is both.
+- A span ends at the period's last reading. It starts at the opening if the period includes that, or else at the last reading before the period, or else at the first in it. It covers what follows its first reading in the books' order, up to and including its last. The two have to be at different times.
+- The gauge's error is `level_mm` over the pond's surface.
+- Water's tolerance is twice the gauge's error, plus `meter_percent` of all inflows, transfers, treatments and releases, in or out, plus `rain_percent` of the rain and `evaporation_percent` of what the books evaporated. A plant's brine counts as its feed plus its clean water. The sum is rounded up to a litre.
+- Salt's tolerance has, for each end, `sample_percent` of the salt held after the reading, and the salt in the gauge's error at that reading's salinity. It also has `sample_percent` plus `meter_percent` of all the salt that flowed in or out. The sum is rounded up to a kilogram.
+- A loss or a gain of exactly the rounded tolerance is `within`. `mm_per_day` is cut toward zero at two places.
+- Salt's verdict is `unknown` if water that needed a sample was pumped in during the span. Pumping nothing doesn't count. A plant's brine pond counts even if all of the feed came out clean, since it still gets the salt.
+
 ### Plans
 - A plan starts now, and isn't saved. It looks for the least spill, spares the saltiest ponds first where it has a choice, and pumps nothing if there's room already.
 - If no safe plan makes enough room, it does what it safely can, and says how much each pond would still spill.
@@ -51,7 +64,8 @@
 - Pumps leave a pond two hours' evaporation, since its last drops would be brine. Water that only passes through a pond evaporates there too.
 - Nothing is pumped into a pond until it has room for the rain and for all of the wells' water that's still to come. That's judged hour by hour, so it may start in the hour in which another pump makes that room.
 - A plan's own pumps or wells may dissolve a sampled crust. That pond, and all that its water reaches, then needs a sample for the whole of that hour and afterwards.
-- A pond that has neither an opening nor a level shows `needs_level`, and voided ones don't count. A plant doesn't run if its clean pond or its brine pond is one. Such a pond's room still goes by the books, and it may be pumped out.
+- A pond that has neither an opening nor a level shows `needs_level`, and voided ones don't count. A plant doesn't run if its clean pond or its brine pond is one. Such a pond's room still goes by the books, and it may be pumped out. Its water needs a sample in every pond that the plan takes it to, but the balance doesn't show that.
+- With `leaks_since`, no pipe or plant runs if it leads to a pond that's leaking over the period from then until now. That pond may still be pumped out, and the forecast's wells still flow into it.
 - Water exactly at an outlet's limit may be released.
 
 ### Sizes
