@@ -55,6 +55,8 @@ Every route but `GET /healthz` needs a bearer token. The roles are `environmenta
 | | `PUT /ponds/:id`, and so on | Replaces one. A rate of 0 takes a pipe or a plant out of plans. |
 | | `POST /accounts`, `POST /accounts/:id/token` | Adds an account, given a `name` and a `role`. A new token ends its last one. Account 1's token is ADMIN_TOKEN, and is changed only there. |
 
+A pond may have an `accuracy`, which says how far off its measurements may be. Its figures are whole numbers from 0 to 100, and those left out are `level_mm` 10, `meter_percent` 2, `rain_percent` 10, `evaporation_percent` 20 and `sample_percent` 5.
+
 A record has a `kind`, an optional `note`, and an RFC 3339 time `at`, which is now if it's left out.
 
 | Kind | Fields |

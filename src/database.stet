@@ -183,5 +183,16 @@ pub Migrations is db.Schema {
           drop constraint current_edition, add constraint current_edition check (edition = 4)
         """,
     ).block_rollback(),
+    db.step(
+      "add_pond_accuracy",
+      """
+        alter table pond
+          add column level_mm integer not null default 10,
+          add column meter_percent integer not null default 2,
+          add column rain_percent integer not null default 10,
+          add column evaporation_percent integer not null default 20,
+          add column sample_percent integer not null default 5
+        """,
+    ),
   ]
 }

@@ -629,6 +629,7 @@ const first_release = 13
 const second_release = 18
 const third_release = 19
 const fourth_release = 20
+const fifth_release = 21
 
 // The first release gave an opening the same stage as an inflow.
 const old_opening: Sql = """
@@ -1192,6 +1193,50 @@ test "all of a release that calls for a sample is unsampled, from its own time o
     expect farm_shows("?at={in_2026("12-02")}") == "500 300 0"
     expect admin().get("/balance").json_at("released") == load(1_100, 660)
   })
+}
+
+// ## Accuracy
+
+fn with_accuracy(name: Str, accuracy: Str) -> Text {
+  pond_body(name).replace(`1,"volume_kl":10000}]`, `4,"volume_kl":40000}],"accuracy":` + accuracy)
+}
+
+fn accuracy_of(index: Int) -> Text { admin().get("/site").json_at("ponds.{index}.accuracy") }
+
+const default_accuracy: Str =
+  `{"level_mm":10,"meter_percent":2,"rain_percent":10,"evaporation_percent":20,"sample_percent":5}`
+
+const odd_accuracy: Str =
+  `{"level_mm":0,"meter_percent":100,"rain_percent":3,"evaporation_percent":7,"sample_percent":1}`
+
+test "the site shows a pond's accuracy in full, with defaults for what's left out" {
+  with_deep_ponds(() => {
+    build("/ponds", with_accuracy("C", odd_accuracy))
+    expect admin().put("/ponds/1", with_accuracy("A", `{"level_mm":5}`)).status() == 204
+    expect accuracy_of(0) == default_accuracy.replace(`_mm":10`, `_mm":5`)
+    expect accuracy_of(1) == default_accuracy and accuracy_of(2) == odd_accuracy
+
+    expect admin().put("/ponds/3", pond_body("C")).status() == 204
+    expect accuracy_of(2) == default_accuracy
+  })
+}
+
+test "each figure of an accuracy is a whole number from 0 to 100" {
+  with_deep_ponds(() => {
+    for name in [
+      "level_mm", "meter_percent", "rain_percent", "evaporation_percent", "sample_percent",
+    ] {
+      for figure in ["101", "-1", "2.5"] {
+        body = with_accuracy("C", "\{\"{name}\":{figure}}")
+        expect admin().post("/ponds", body).status() == 400
+        expect admin().put("/ponds/1", body).status() == 400
+      }
+    }
+  })
+}
+
+test "a pond that an earlier release saved has the default accuracy" {
+  after_upgrade(fifth_release, [old_crust], () => expect accuracy_of(0) == default_accuracy)
 }
 
 // ## Roles

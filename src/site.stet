@@ -19,11 +19,23 @@ pub PlantId is Json, Row
 
 pub type Name = Text where 1 <= it.char_count() <= 100
 
+pub type Margin = Int where 0 <= it <= 100
+
+// How far off a pond's measurements may be. The percentages are of the booked amounts.
+pub data Accuracy is Json, Row {
+  level_mm: Margin = 10,
+  meter_percent: Margin = 2,
+  rain_percent: Margin = 10,
+  evaporation_percent: Margin = 20,
+  sample_percent: Margin = 5,
+}
+
 pub data Pond is Json, Row {
   name: Name,
   surface_m2: Area,    // Water evaporates from this.
   catchment_m2: Area,  // All of the rain on this ends up in the pond.
   storage: json.AsText<Storage>,
+  accuracy: Accuracy = Accuracy {},
 } where surface_m2 <= catchment_m2, "must have a catchment that includes its surface"
 
 pub fn Pond.capacity(self) -> Volume { storage.capacity(@storage.value) }

@@ -58,9 +58,15 @@ pub fn load(edit tx: Tx) -> Site {
 data Added is Json, Row { id: Int }
 
 fn add_pond(admin: Staff<Text>, edit tx: Tx, pond: Pond) -> Created<Added> {
+  accuracy = pond.accuracy
   Created(row.required(tx.execute_one<Added>("""
-    insert into {access.ponds_for_admin(admin)} (name, surface_m2, catchment_m2, storage)
-    values ({pond.name}, {pond.surface_m2}, {pond.catchment_m2}, {pond.storage})
+    insert into {access.ponds_for_admin(admin)} (
+      name, surface_m2, catchment_m2, storage,
+      level_mm, meter_percent, rain_percent, evaporation_percent, sample_percent)
+    values (
+      {pond.name}, {pond.surface_m2}, {pond.catchment_m2}, {pond.storage},
+      {accuracy.level_mm}, {accuracy.meter_percent}, {accuracy.rain_percent},
+      {accuracy.evaporation_percent}, {accuracy.sample_percent})
     returning id
     """)))
 }
