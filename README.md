@@ -47,7 +47,7 @@ Every route but `GET /healthz` needs a bearer token. The roles are `environmenta
 | environmental | `GET /balance?at=` | Where the water and salt lie, now or at a past time. Opening + wells + rain = held + released + unexplained + evaporated. An outlet's `unsampled_kl` left a pond that needed a sample, so its `salt_kg` may be too low. |
 | | `GET /losses?from=&to=` | Each pond's net unexplained loss, most salt first. A gain is negative. |
 | | `GET /records?pond_id=&from=&to=&limit=&after=` | The records in order, with what each did to its ponds. Pass a page's `next` as `after`. |
-| | `POST /plan` | The pumps' `runs` for `rain_mm` that falls in `hours`, with optional `wells`. If `leaves_room` is false, the ponds with a negative `room_kl` would still spill that much, in the rain or before it. Nothing is pumped into a pond that shows `needs_level`, until it has an opening or a level. |
+| | `POST /plan` | The pumps' `runs` for `rain_mm` that falls in `hours`, with optional `wells`. If `leaves_room` is false, the ponds with a negative `room_kl` would still spill that much, in the rain or before it. Nothing is pumped into a pond that shows `needs_level`, until it has an opening or a level, and the plan treats it as needing a sample. |
 | | `GET /site` | The ponds, outlets, pipes and plants. |
 | operator | `POST /records` | Adds a record. Send an `idempotency-key` header, so that a retry within a day isn't counted twice. |
 | | `POST /records/:id/void` | Takes a record out of the books, given a `reason`. |
@@ -95,7 +95,7 @@ A pond also needs a sample if a level or a meter finds over a tenth more water t
 - Each run is of one of the site's pipes or plants, and ends before the rain. No pump moves more than its rate, or more than its pond holds.
 - A pond that's pumped into still has room for the rain and the wells' water. No pond spills because of the plan, or spills more.
 - No pipe or plant runs if it leads to a pond that needs a level, and `needs_level` shows just those ponds.
-- No outlet is sent water above its own limit. Water that needs a sample, or comes to need one during the plan, only goes to an outlet that takes anything. No run shows a salinity above its outlet's limit.
+- No outlet is sent water above its own limit. Water that needs a sample, or comes to need one during the plan, only goes to an outlet that takes anything. So does the water of a pond that needs a level. No run shows a salinity above its outlet's limit.
 - Each pond's `room_kl` is what those runs leave it, or minus all that it would spill, in whichever hour. If `leaves_room` is true, none is negative.
 
 The proofs start from the site and the books once they're loaded, and end before a reply is written as JSON. They don't say that a record is accepted, or that a plan is found or pumps anything.

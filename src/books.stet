@@ -401,6 +401,17 @@ pub fn Books.overflow(edit self, from: PondId, brim: Volume, to: OutletId) {
   @released.get_or_insert(to, Sent {}).add(parcel)
 }
 
+// For plans, in which any of these ponds that needs a level needs a sample too.
+pub fn Books.doubt_ungauged(edit self, ids: [PondId]) {
+  claim @is_only_pumped_from(old self)
+  claim every id: PondId {
+    before = (old self).tally(id)
+    @tally(id) == if ids.has(id) { before.doubted_if_ungauged() } else { before }
+  }
+
+  for id in ids { account(edit @ponds, id).stock.doubt_if_ungauged() }
+}
+
 // An event has already happened, so none is refused, even if it overfills a pond.
 pub fn Books.apply(edit self, event: Event) {
   claim every id: PondId { @tally(id) == (old self).after(event, id) }

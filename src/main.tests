@@ -1155,10 +1155,34 @@ test "a plant doesn't run until both its clean pond and its brine pond have been
 
 test "a pond that's only been pumped and sampled needs a level, but a plan may pump it out" {
   with_farm(() => {
-    lay_pipe(2, to_farm)
+    build("/outlets", creek_body(400_000))
+    lay_pipe(2, `"outlet_id":2`)
     enter_for(1, "12-01", "\"kind\":\"transfer\",{to_pond(2)},\"volume_kl\":39000")
     enter_for(2, "12-02", sample(600))
     expect planned() == "From 2: 2000, Spill: 0" and needs_levels() == [true, true, true]
+  })
+}
+
+fn inflow(kl: Int, mg_l: Int) -> Text {
+  "\"kind\":\"inflow\",\"volume_kl\":{kl},\"salinity_mg_l\":{mg_l}"
+}
+
+test "a plan doesn't release a pond that needs a level, even if it has been sampled" {
+  with_farm(() => {
+    lay_pipe(1, to_farm)
+    _ = enter_daily([inflow(39_000, 600), sample(600)])
+    expect planned() == "Spill: 2000" and not needs_sample(0)
+
+    _ = enter("12-03", level("3.9"))
+    expect planned() == "From 1: 2000, Spill: 0"
+  })
+}
+
+test "a plan doesn't release the wells' water from a pond that has no records" {
+  with_farm(() => {
+    lay_pipe(1, to_farm)
+    well = `{"pond_id":1,"kl_per_hour":100,"salinity_mg_l":100}`
+    expect planned(`{"rain_mm":3900,"hours":48,"wells":[` + well + "]}") == "Spill: 3800"
   })
 }
 

@@ -78,7 +78,8 @@ fn is_too_salty(start: Trial, pump: Pump) -> Bool {
   stock = start.books.stock(pump.from)
 
   // A dry pond may be fit once it's filled, unless that would leave it needing a sample.
-  (stock.water > 0 or stock.has_crust_sample) and start.salinity(pump.from) > limit
+  (stock.water > 0 or stock.has_crust_sample or stock.needs_level)
+    and start.salinity(pump.from) > limit
 }
 
 // A release that's held back holds up the pumps that feed it, so releases are blamed first.

@@ -134,6 +134,28 @@ test "water goes to a pond that has been gauged, past any number that haven't" {
   expect outcome(field) == "0 0 0 0 0 0 0 0 500 0"
 }
 
+test "the wells' water leaves an ungauged pond by the way that's open, past any number of farms" {
+  var field = Field {}
+  (pond_id, spare) = (field.ungauged_pond(0, 0), field.pond(0, 0))
+  (between, other) = (field.pond(9_000, 0), field.pond(9_000, 0))
+  field.pipe(pond_id, between, 1_000)
+  field.pipe(between, other, 1_000)
+  field.pipe(other, spare, 1_000)
+  for _ in 0..30 { field.farm(pond_id, 1_000, 1_000) }
+  wells = [Well { pond_id, kl_per_hour: 500, salinity_mg_l: 100 }]
+  expect safe_plan(field, Forecast { ..storm, wells }).spills.total() == 0
+}
+
+test "an ungauged pond's water reaches no farm by way of another pond" {
+  var field = Field {}
+  (unknown, clean) = (field.ungauged_pond(9_500, 0), field.pond(9_000, 0))
+  field.pipe(unknown, clean, 1)
+  field.farm(clean, 1_000, 1)
+
+  // They have to take turns, for twelve hours each.
+  expect safe_plan(field, storm).spills.total() == 488
+}
+
 test "brine is shown as spilling, and isn't sent to the farm" {
   var field = Field {}
   brine = field.pond(9_500, 1_001)

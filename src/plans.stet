@@ -93,6 +93,11 @@ fn plan_for(books: Books, site: Site, forecast: Forecast) -> Plan {
   // limit.
   claim field.allows(result.timetable(field.pumps, forecast.hours))
 
+  // That takes the water of an ungauged pond to need a sample, wherever it goes.
+  claim every id, _ in site.ponds {
+    field.after([], id).tally == books.tally(id).doubted_if_ungauged()
+  }
+
   // The timetable leaves out none of the runs.
   claim every run in result.runs {
     0 <= run.start_hour < run.end_hour <= forecast.hours

@@ -188,6 +188,12 @@ pub fn Stock.gauge(edit self, measured: Water) {
   @needs_level = false
 }
 
+pub fn Stock.doubt_if_ungauged(edit self) {
+  claim @tally() == (old self).tally().doubted_if_ungauged()
+
+  if @needs_level { @needs_sample = true }
+}
+
 // Takes a sample as the truth about the salt, unless some is solid, which a sample can't measure.
 pub fn Stock.correct_salt(edit self, measured: Salinity) {
   claim @tally() == (old self).tally().sampled(measured)

@@ -93,6 +93,11 @@ pub spec fn Tally.gauged(self, litres: Int) -> Tally {
   Tally { ..@found_to_hold(litres), needs_level: false }
 }
 
+// As a plan takes it. A pond that nobody has gauged may hold anything.
+pub spec fn Tally.doubted_if_ungauged(self) -> Tally {
+  Tally { ..self, needs_sample: @needs_sample or @needs_level }
+}
+
 // A meter that reads more than the books hold shows that the pond had that much.
 pub spec fn Tally.metered(self, litres: Int) -> Tally {
   if litres > @litres { @found_to_hold(litres) } else { self }

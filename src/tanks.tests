@@ -37,12 +37,13 @@ fn tank_for(field: Field, forecast: Forecast, id: PondId) -> Tank {
   stock = field.books.stock(id)
   kl = F64(stock.water)
   well_kl = forecast.wells.filter(well => well.pond_id == id).sum(well => F64(well.kl_per_hour))
+  needs_sample = stock.needs_sample or field.ungauged.has(id)
   var tank = Tank {
     kl,
-    kg: if stock.needs_sample { max(F64(stock.salt), kl * saturated) } else { F64(stock.salt) },
+    kg: if needs_sample { max(F64(stock.salt), kl * saturated) } else { F64(stock.salt) },
     room_kl: brim - kl - well_kl * F64(forecast.hours) - 10.0 * F64(forecast.rain_mm),
     evaporating_kl: F64(field.books.ponds[id].daily_evaporation) / 1_440.0,
-    needs_sample: stock.needs_sample,
+    needs_sample,
     has_crust_sample: field.sampled_crusts.has(id),
     freeboard_kl: max(brim - kl, 0.0),
   }

@@ -14,7 +14,13 @@ pub type Trial {
 }
 
 pub fn Trial.new(take books: Books, site: Site, forecast: Forecast) -> Trial {
-  claim identical(result.books, books)
+  // It starts from the books, except that a pond that needs a level needs a sample too.
+  claim result.books.is_only_pumped_from(books)
+  claim every id: PondId {
+    booked = books.tally(id)
+    result.books.tally(id) == if site.ponds.has(id) { booked.doubted_if_ungauged() } else { booked }
+  }
+
   claim every id, pond in site.ponds {
     forecast.leaves(result.room(id), id, pond, books.stock(id).water)
       and result.brims.get(id) == pond.storage.value.last()?.volume_kl
@@ -35,6 +41,7 @@ pub fn Trial.new(take books: Books, site: Site, forecast: Forecast) -> Trial {
     rooms[id] = forecast.room(id, pond, books.stock(id).water)
   }
 
+  books.doubt_ungauged(site.ponds.keys())
   Trial { books, brims, rooms }
 }
 
