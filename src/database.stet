@@ -194,5 +194,16 @@ pub Migrations is db.Schema {
           add column sample_percent integer not null default 5
         """,
     ),
+    db.step(
+      "checkpoint_edition_5",
+      """
+        lock table checkpoint;
+        delete from checkpoint;
+        alter table checkpoint
+          add column logbook bytea not null,
+          alter column logbook set storage external,
+          drop constraint current_edition, add constraint current_edition check (edition = 5)
+        """,
+    ).block_rollback(),
   ]
 }

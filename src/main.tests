@@ -762,15 +762,15 @@ test "salt that either earlier release added to a crusted pond is gone after an 
 }
 
 test "a copy of a later release that's still running can't save a checkpoint either" {
-  (release, edition) = each((second_release, 2), (fourth_release, 3))
+  (release, edition) = each((second_release, 2), (fourth_release, 3), (fifth_release, 4))
   after_upgrade(release, [old_crust], () => {
     expect save_checkpoint(edition) fails error.Error { .. }
-    save_checkpoint(edition: 4)
+    save_checkpoint(edition: 5)
   })
 }
 
 fn save_checkpoint(edition: Int) {
-  run_sql("insert into checkpoint values (now(), 0, 1, '\{}', {edition})")
+  run_sql("insert into checkpoint values (now(), 0, 1, '\{}', {edition}, '')")
 }
 
 // Pond A was sampled while it read dry. B had a drop of rain, a level and a release, and C has no

@@ -2,11 +2,13 @@
 // doesn't matter how late one was entered.
 //
 // A checkpoint of the books is saved after each full batch, so a read replays one batch at most.
+import bytes
 import json
 import sql { Row }
 import server/db { Tx }
 import ./access { Turn }
 import ./books { Books, Event }
+import ./logbook { Logbook }
 
 // A place in the order of the records.
 pub data Position is Row { at: Moment, stage: Int, id: Int }
@@ -15,24 +17,25 @@ pub fn start_of(at: Moment) -> Position { Position { at, stage: Int.min_value(),
 pub fn end_of(at: Moment) -> Position { Position { at, stage: Int.max_value(), id: 0 } }
 pub fn Position.just_before(self) -> Position { Position { ..self, id: @id - 1 } }
 
-// The books after every record up to and including `position`.
-pub type Replay { pub readonly books: Books, position: Position }
+// The books and the logbook after every record up to and including `position`.
+pub type Replay { pub readonly books: Books, pub readonly logbook: Logbook, position: Position }
 
 pub fn Replay.new() -> Replay {
-  Replay { books: Books(), position: start_of(Moment.epoch()) }
+  Replay { books: Books(), logbook: Logbook(), position: start_of(Moment.epoch()) }
 }
 
 const batch_size = 500
 
 data Step is Row { position: Position, event: json.AsText<Event> }
 
-// A change to the books' arithmetic needs a new edition, and a migration that deletes the
-// checkpoints and accepts only that edition's.
-const current_edition = 4
+// A change to the books' or the logbook's arithmetic needs a new edition, and a migration that
+// deletes the checkpoints and accepts only that edition's.
+const current_edition = 5
 
 data Checkpoint is Row {
   position: Position,
   books: json.AsText<Books>,
+  logbook: List<u8>,  // As JSON, it made a late record take half as long again.
   edition: Int = current_edition,
 }
 
@@ -46,7 +49,11 @@ fn Replay.skip_toward(edit self, edit tx: Tx, end: Position) {
     order by at desc, stage desc, id desc limit 1
     """)
     else return
-  self = Replay { books: checkpoint.books.value, position: checkpoint.position }
+  self = Replay {
+    books: checkpoint.books.value,
+    logbook: bytes.try_decode<Logbook>(checkpoint.logbook) else panic("this edition wrote it"),
+    position: checkpoint.position,
+  }
 }
 
 pub fn Replay.run_to(edit self, edit tx: Tx, end: Position) {
@@ -68,7 +75,7 @@ fn Replay.run_batch(edit self, edit tx: Tx, end: Position) -> Bool {
     """)
   for step in steps {
     @books.advance(step.position.at)
-    @books.apply(step.event.value)
+    @logbook.enter(edit @books, step.event.value)
     @books.check_range()
     @position = step.position
   }
@@ -111,7 +118,12 @@ fn end_of_records(edit tx: Tx) -> Position? {
 // Like `run_batch`, and saves a checkpoint after a full one.
 fn Replay.save_batch(edit self, edit tx: Tx, turn: Turn, end: Position) -> Bool {
   if not @run_batch(edit tx, end) { return false }
-  checkpoint = Checkpoint { position: @position, books: json.AsText(copy @books) }
+  checkpoint = Checkpoint {
+    position: @position,
+    books: json.AsText(copy @books),
+    logbook: bytes.encode(@logbook),
+  }
+
   tx.insert(access.checkpoints_to_change(turn), checkpoint)
   true
 }

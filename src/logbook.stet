@@ -1,0 +1,151 @@
+// Running totals of what has passed through each pond, and where they stood at its readings. With
+// these, the logbooks at a period's two ends say all about its spans, however long it is.
+import bytes { Bytes }
+import ./books { Books, Event }
+import ./site { PondId }
+import ./stock { Stock }
+import ./units { Kilograms, Kilolitres, Salinity, Salt, Water }
+
+// A pond's totals, straight after a level or its opening.
+pub data WaterReading { lost: Kilolitres, metered: Water, rain: Water, evaporated: Kilolitres }
+
+// A pond's totals, straight after a sample with no crust or its opening.
+pub data SaltReading {
+  lost: Kilograms,
+  held: Salt,
+  salinity: Salinity,
+  moved_mg: i128,
+  unsampled_inflows: Int,
+}
+
+pub data Span<Reading> { from: Moment, to: Moment, first: Reading, last: Reading }
+
+data Log {
+  metered: Water = 0,  // Both in and out.
+  rain: Water = 0,
+  unevaporated: Kilolitres = 0,  // What it holds, plus all that has evaporated.
+  moved_mg: i128 = 0,            // Both in and out. Pumping to and fro has no limit.
+  unsampled_inflows: Int = 0,
+
+  // From the opening, or the first reading until there is one, to the latest.
+  water: Span<WaterReading>? = none,
+  salt: Span<SaltReading>? = none,
+}
+
+pub type Logbook { ponds: Map<PondId, Log> = Map() }
+pub Logbook is Bytes
+
+pub fn Logbook.new() -> Logbook { Logbook {} }
+
+fn Logbook.log(self, id: PondId) -> Log { @ponds.get(id) else Log {} }
+
+// Applies an event to the books, and logs it. It has to be given all of their events.
+pub fn Logbook.enter(edit self, edit books: Books, event: Event) {
+  stocks = Map.of(event.pond_ids(), id => (id, books.stock(id)))
+  books.apply(event)
+  for id, before in stocks {
+    edit log = @ponds.get_or_insert(id, Log {})
+    log.add_flows(event, id, before, books)
+    log.add_readings(event, books.at, books.stock(id))
+  }
+}
+
+fn Log.add_flows(edit self, event: Event, id: PondId, before: Stock, books: Books) {
+  after = books.stock(id)
+  @metered += metered(event, id)
+  if event is :rain(fall) { @rain += fall.volume_kl }
+  @unevaporated += after.water - before.water
+  if event is :opening(_) { return }
+
+  moved = after.salt - before.salt + (after.unexplained.salt - before.unexplained.salt)
+  @moved_mg += moved.abs().units
+  if pumped_from(event, id) is some(source) and books.stock(source).needs_sample {
+    @unsampled_inflows += 1
+  }
+}
+
+// What the meters read for one of the event's ponds. A plant's brine is worked out from two.
+fn metered(event: Event, id: PondId) -> Water {
+  match event {
+    :inflow(flow) => flow.volume_kl
+    :transfer(pumped) => pumped.volume_kl
+    :release(pumped) => pumped.volume_kl
+    :treatment(run) if id == run.feed_pond_id => run.feed_kl
+    :treatment(run) if id == run.clean_pond_id => run.clean_kl
+    :treatment(run) => run.feed_kl + run.clean_kl
+    :opening(_) | :rain(_) | :daily_evaporation(_) | :level(_) | :sample(_) => 0
+  }
+}
+
+// The pond from which the event pumps anything into this one.
+fn pumped_from(event: Event, id: PondId) -> PondId? {
+  match event {
+    :transfer(pumped) if id == pumped.to_pond_id and pumped.volume_kl > 0 => pumped.pond_id
+    :treatment(run) if id == run.clean_pond_id and run.clean_kl > 0 => run.feed_pond_id
+    :treatment(run) if id == run.brine_pond_id and run.feed_kl > 0 => run.feed_pond_id
+    else => none
+  }
+}
+
+fn Log.add_readings(edit self, event: Event, at: Moment, stock: Stock) {
+  match event {
+    :opening(held) => {
+      @water = extended(none, at, @water_reading(stock))
+      @salt = extended(none, at, @salt_reading(stock, held.salinity_mg_l))
+    }
+    :level(_) => @water = extended(@water, at, @water_reading(stock))
+    :sample(found) if not stock.has_crust_sample =>
+      @salt = extended(@salt, at, @salt_reading(stock, found.salinity_mg_l))
+    else => {}
+  }
+}
+
+fn Log.water_reading(self, stock: Stock) -> WaterReading {
+  WaterReading {
+    lost: stock.unexplained.water,
+    metered: @metered,
+    rain: @rain,
+    evaporated: @unevaporated - stock.water,
+  }
+}
+
+fn Log.salt_reading(self, stock: Stock, salinity: Salinity) -> SaltReading {
+  SaltReading {
+    lost: stock.unexplained.salt,
+    held: stock.salt,
+    salinity,
+    moved_mg: @moved_mg,
+    unsampled_inflows: @unsampled_inflows,
+  }
+}
+
+fn extended<Reading: Plain>(span: Span<Reading>?, to: Moment, last: Reading) -> Span<Reading> {
+  Span { from: span?.from else to, to, first: span?.first else last, last }
+}
+
+// The logbook as a period begins, before any record of that moment, and as it ends.
+pub data Stretch { from: Moment, before: Logbook, after: Logbook }
+
+pub fn Stretch.water(self, id: PondId) -> Span<WaterReading>? {
+  span_since(@from, @before.log(id).water, try @after.log(id).water)
+}
+
+pub fn Stretch.salt(self, id: PondId) -> Span<SaltReading>? {
+  span_since(@from, @before.log(id).salt, try @after.log(id).salt)
+}
+
+// If `whole` begins in the period, that's at the opening, or else there's no earlier reading.
+fn span_since<Reading: Plain>(
+  from: Moment,
+  before: Span<Reading>?,
+  whole: Span<Reading>,
+) -> Span<Reading>? {
+  span = if whole.from >= from {
+    whole
+  } else {
+    earlier = before else panic("the first reading was before the period")
+    Span { ..whole, from: earlier.to, first: earlier.last }
+  }
+
+  if span.from < span.to { span } else { none }
+}
