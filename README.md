@@ -46,6 +46,7 @@ Every route but `GET /healthz` needs a bearer token. The roles are `environmenta
 |-|-|-|
 | environmental | `GET /balance?at=` | Where the water and salt lie, now or at a past time. Opening + wells + rain = held + released + unexplained + evaporated. An outlet's `unsampled_kl` left a pond that needed a sample, so its `salt_kg` may be too low. |
 | | `GET /losses?from=&to=` | Each pond's net unexplained loss, most salt first. A gain is negative. |
+| | `GET /leaks?from=&to=` | Every pond, leaking ones first, with its loss set against the error in its measurements. |
 | | `GET /records?pond_id=&from=&to=&limit=&after=` | The records in order, with what each did to its ponds. Pass a page's `next` as `after`. |
 | | `POST /plan` | The pumps' `runs` for `rain_mm` that falls in `hours`, with optional `wells`. If `leaves_room` is false, the ponds with a negative `room_kl` would still spill that much, in the rain or before it. Nothing is pumped into a pond that shows `needs_level`, until it has an opening or a level, and the plan treats it as needing a sample. |
 | | `GET /site` | The ponds, outlets, pipes and plants. |

@@ -566,11 +566,17 @@ fn balances() -> List<Text> {
   [5, 10, 16, 28].map(on_day => admin().get("/balance?at={february(on_day)}").body)
 }
 
+fn leak_reports() -> List<Text> {
+  [(1, 10), (1, 28), (10, 28), (24, 28)].map(((from, to)) => {
+    admin().get("/leaks?from={february(from)}&to={february(to)}").body
+  })
+}
+
 fn expect_checkpoints_change_nothing() {
   expect test_db.rows("select id from checkpoint").size == 3
-  with_checkpoints = balances()
+  with_checkpoints = balances() + leak_reports()
   run_sql("delete from checkpoint")
-  expect balances() == with_checkpoints
+  expect balances() + leak_reports() == with_checkpoints
 }
 
 test "a late record or a void leaves no stale checkpoint" {
@@ -1261,6 +1267,160 @@ test "each figure of an accuracy is a whole number from 0 to 100" {
 
 test "a pond that an earlier release saved has the default accuracy" {
   after_upgrade(fifth_release, [old_crust], () => expect accuracy_of(0) == default_accuracy)
+}
+
+// ## Leaks
+
+// The ponds in the report's order, with a mark after each that's leaking.
+fn leaking(query: Str = "") -> Text {
+  report = admin().get("/leaks{query}")
+  List
+    .filled_by(report.int_at("ponds.size"), at => {
+      mark = if report.json_at("ponds.{at}.leaking") == "true" { "!" } else { "" }
+      report.text_at("ponds.{at}.name") + mark
+    })
+    .join(" ")
+}
+
+// The values of a pond's `water` or `salt`, with times in December as the day of the month.
+fn finding(pond_id: Int, part: Str, query: Str = "") -> Text {
+  report = json.parse(admin().get("/leaks{query}").body)
+  for pond in report.at("ponds").items() {
+    if pond.at("pond_id").int() != pond_id { continue }
+    if not pond.entries().any(member => member.name == part) { return "none" }
+    return pond.at(part)
+      .entries()
+      .map(member => {
+        member.value.json()
+          .replace("2026-12-", "")
+          .replace("T00:00:00.000Z", "")
+          .replace(`"`, "")
+          .without_trailing_zeros()
+      })
+      .join(" ")
+  }
+
+  panic("every pond is listed")
+}
+
+// A is brine, and its gauge is off. B leaks 5 mm a day.
+fn with_leak(scene: fn()) {
+  with_farm(() => {
+    for (pond_id, opened_mg_l, metres, mg_l) in [
+      (1, 40_000, "2.98", 39_000),
+      (2, 4_500, "2.95", 4_500),
+    ] {
+      enter_for(pond_id, "12-01", opening("3", opened_mg_l))
+      enter_for(pond_id, "12-11", level(metres))
+      enter_for(pond_id, "12-11", sample(mg_l))
+    }
+
+    scene()
+  })
+}
+
+test "a pond is leaking if it loses more than its measurements could be off by" {
+  with_leak(() => {
+    expect leaking() == "B! A C"
+    expect finding(1, "water") == "01 11 200 200 within 2"
+    report = add_person("eve", "environmental").get("/leaks")
+    expect report.json_at("ponds.0.water")
+      == `{"from":"2026-12-01T00:00:00.000Z","to":"2026-12-11T00:00:00.000Z",`
+        + `"loss_kl":500.000,"tolerance_kl":200.000,"verdict":"loss","mm_per_day":5.00}`
+    expect report.json_at("ponds.2") == `{"pond_id":3,"name":"C","leaking":false}`
+  })
+}
+
+fn books_shown() -> List<Text> {
+  ["/balance?at={in_2026("12-31")}", "/losses"].map(path => admin().get(path).body)
+}
+
+test "today's accuracy applies to the past, and changes nothing in the balance or the losses" {
+  with_leak(() => {
+    before = books_shown()
+    expect admin().put("/ponds/1", with_accuracy("A", `{"level_mm":5}`)).status() == 204
+    expect finding(1, "water") == "01 11 200 100 loss 2"
+    expect leaking() == "A! B! C" and books_shown() == before
+
+    expect admin().put("/ponds/1", with_accuracy("A", odd_accuracy)).status() == 204
+    _ = enter("12-31", rain("0"))
+    expect books_shown() == before
+  })
+}
+
+test "today's surface applies to the past, and a pond that has none has no rate" {
+  with_leak(() => {
+    for (surface, water) in [(5_000, "01 11 200 100 loss 4"), (0, "01 11 200 0 loss")] {
+      body = with_accuracy("A", "\{}").replace(`surface_m2":10000`, "surface_m2\":{surface}")
+      expect admin().put("/ponds/1", body).status() == 204
+      expect finding(1, "water") == water
+    }
+  })
+}
+
+test "water's tolerance allows for the meters, the rain and the evaporation" {
+  with_farm(() => {
+    build(
+      "/plants",
+      `{"name":"Osmosis","feed_pond_id":1,"clean_pond_id":2,"brine_pond_id":3,`
+        + `"kl_per_hour":200,"recovery_percent":80,"rejection_percent":98}`,
+    )
+
+    _ = enter_daily([opening("3", 4_500), inflow(1_000, 4_500), rain("20")])
+    _ = enter("12-01", `"kind":"evaporation","mm_per_day":5`)
+    for pond_id in [2, 3] { enter_for(pond_id, "12-01", opening("0", 0)) }
+    treated = `"kind":"treatment","plant_id":1,"feed_kl":2000,"clean_kl":1600`
+    build("/records", "\{\"at\":\"{in_2026("12-04")}\",{treated}}")
+    for at, metres in ["2.832", "0.19", "0.013"] { enter_for(at + 1, "12-11", level(metres)) }
+
+    expect leaking() == "A B C"
+    expect finding(1, "water") == "01 11 380 380 within 3.8"
+    expect finding(2, "water") == "01 11 -300 232 gain -3"
+    expect finding(3, "water") == "01 11 270 272 within 2.7"
+  })
+}
+
+test "a span starts before its period, and late records and voids correct it" {
+  with_farm(() => {
+    for (on_day, metres) in [("01", "3"), ("08", "2.99"), ("15", "2.94"), ("22", "2.9")] {
+      _ = enter("12-{on_day}", level(metres))
+    }
+
+    expect finding(1, "water", "?from={in_2026("12-10")}&to={in_2026("12-15")}") == "none"
+    period = "?from={in_2026("12-10")}&to={in_2026("12-22")}"
+    expect finding(1, "water", period) == "08 15 500 200 loss 7.14"
+
+    id = enter("12-12", release(490)).int_at("id")
+    expect finding(1, "water", period) == "08 15 10 209.8 within 0.14"
+
+    expect admin().post("/records/{id}/void", `{"reason":"Wrong pond"}`).status() == 204
+    _ = enter("12-11", opening("2.95", 600))
+    expect finding(1, "water", period) == "11 15 100 200 within 2.5"
+  })
+}
+
+test "the leaks refuse the periods that the losses do" {
+  with_farm(() => {
+    for (query, status) in [
+      ("from={february(2)}&to={february(1)}", 422),
+      ("from=1969-12-31T23:59:59Z", 422),
+      ("to=2027-03-02T00:00:00Z", 422),
+      ("from=yesterday", 400),
+    ] {
+      reply = admin().get("/leaks?{query}")
+      expect reply.status() == status and reply.body == admin().get("/losses?{query}").body
+    }
+  })
+}
+
+// The release's own checkpoint has no logbook.
+test "the leaks cover the records that an earlier release saved" {
+  checkpoint: Sql = "insert into checkpoint select at, stage, id, '\{}', 4 from record where id = 9"
+  after_upgrade(fifth_release, [old_crust, checkpoint], () => {
+    expect finding(1, "water", "?to=2026-12-11T01:00:00Z") == "01 11 0 200 within 0"
+    expect finding(1, "water", "?from={in_2026("12-11")}&to=2026-12-21T01:00:00Z")
+      == "10T23:00:00Z 21 50 200 within 0.49"
+  })
 }
 
 // ## Roles

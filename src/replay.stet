@@ -8,7 +8,7 @@ import sql { Row }
 import server/db { Tx }
 import ./access { Turn }
 import ./books { Books, Event }
-import ./logbook { Logbook }
+import ./logbook { Logbook, Stretch }
 
 // A place in the order of the records.
 pub data Position is Row { at: Moment, stage: Int, id: Int }
@@ -83,10 +83,17 @@ fn Replay.run_batch(edit self, edit tx: Tx, end: Position) -> Bool {
   steps.size == batch_size
 }
 
-pub fn books_at(edit tx: Tx, position: Position) -> Books {
+fn replay_to(edit tx: Tx, position: Position) -> Replay {
   var replay = Replay()
   replay.run_to(edit tx, position)
-  replay.books
+  replay
+}
+
+pub fn books_at(edit tx: Tx, position: Position) -> Books { replay_to(edit tx, position).books }
+
+pub fn stretch(edit tx: Tx, from: Moment, end: Position) -> Stretch {
+  before = replay_to(edit tx, start_of(from)).logbook
+  Stretch { from, before, after: replay_to(edit tx, end).logbook }
 }
 
 // Makes the checkpoints afresh from a record that has been added or voided. Fails if the books can

@@ -1,4 +1,4 @@
-// Where the salt lies, and what can't be explained.
+// Where the salt lies, what can't be explained, and which ponds leak.
 import error
 import format { Flat }
 import json { Json }
@@ -7,7 +7,8 @@ import server/http { SignedIn }
 import server/verbs { Verbs }
 import ./books { Sent }
 import ./journal
-import ./replay
+import ./leaks { Finding }
+import ./replay { Position }
 import ./site { OutletId, Pond, PondId }
 import ./site_routes
 import ./stock { Stock }
@@ -16,6 +17,7 @@ import ./units { Kilograms, Kilolitres, Load, Salinity, total }
 pub fn add_routes(edit router: http.Router<Text>) {
   router.query("GET /balance", show_balance)
   router.query("GET /losses", show_losses)
+  router.query("GET /leaks", show_leaks)
 }
 
 data Balance is Json {
@@ -87,18 +89,24 @@ fn show_balance(_: SignedIn<Text>, edit tx: Tx, when: When) -> Balance {
 }
 
 data Period is http.Query { from: Moment? = none, to: Moment? = none }
-data Loss { pond_id: PondId, name: Text, lost: Flat<Load> }
-data Losses is Json { total: Load, ponds: List<Loss> }
 
-fn show_losses(_: SignedIn<Text>, edit tx: Tx, period: Period) -> Losses {
-  from = journal.past_or_now(edit tx, period.from else Moment.epoch())
-  to = journal.past_or_now(edit tx, period.to)
+// When it begins, and where it ends in the order of the records.
+fn Period.bounds(self, edit tx: Tx) -> (Moment, Position) {
+  from = journal.past_or_now(edit tx, @from else Moment.epoch())
+  to = journal.past_or_now(edit tx, @to)
   if from > to {
     fail error.new(422, "A period can't end before it begins.", code: "bad_time")
   }
 
+  (from, if @to is none { replay.end_of(to) } else { replay.start_of(to) })
+}
+
+data Loss { pond_id: PondId, name: Text, lost: Flat<Load> }
+data Losses is Json { total: Load, ponds: List<Loss> }
+
+fn show_losses(_: SignedIn<Text>, edit tx: Tx, period: Period) -> Losses {
+  (from, end) = period.bounds(edit tx)
   before = replay.books_at(edit tx, replay.start_of(from))
-  end = if period.to is none { replay.end_of(to) } else { replay.start_of(to) }
   after = replay.books_at(edit tx, end)
   var ponds = List<Loss>()
   for pond_id, pond in site_routes.load(edit tx).ponds {
@@ -110,4 +118,14 @@ fn show_losses(_: SignedIn<Text>, edit tx: Tx, period: Period) -> Losses {
 
   ponds.sort_by(loss => (-loss.lost.value.salt, -loss.lost.value.water))
   Losses { total: total(ponds.map(loss => loss.lost.value)), ponds }
+}
+
+data Leaks is Json { ponds: List<Finding> }
+
+fn show_leaks(_: SignedIn<Text>, edit tx: Tx, period: Period) -> Leaks {
+  (from, end) = period.bounds(edit tx)
+  stretch = replay.stretch(edit tx, from, end)
+  var ponds = site_routes.load(edit tx).ponds.map((id, pond) => leaks.judge(id, pond, stretch))
+  ponds.sort_by(pond => (not pond.leaking, Int(pond.pond_id)))
+  Leaks { ponds }
 }

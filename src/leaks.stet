@@ -1,0 +1,57 @@
+// Whether a pond has lost more than the error in its measurements could explain.
+import json { Json }
+import ./logbook { Span, Stretch, WaterReading }
+import ./site { Pond, PondId }
+import ./units { Area, Kilolitres }
+
+pub type Verdict = within | loss | gain
+
+pub data WaterFinding {
+  from: Moment,
+  to: Moment,
+  loss_kl: Kilolitres,
+  tolerance_kl: Kilolitres,
+  verdict: Verdict,
+  mm_per_day: json.Number?,
+}
+
+pub data Finding { pond_id: PondId, name: Text, leaking: Bool, water: WaterFinding? }
+pub Finding is Json
+
+pub fn judge(pond_id: PondId, pond: Pond, stretch: Stretch) -> Finding {
+  water = stretch.water(pond_id).map(span => judge_water(span, pond))
+  Finding { pond_id, name: pond.name, leaking: water?.verdict == :loss, water }
+}
+
+fn verdict(loss: Int, tolerance: i128) -> Verdict {
+  if loss > tolerance { :loss } else if -loss > tolerance { :gain } else { :within }
+}
+
+// In litres.
+fn gauge_error(pond: Pond) -> i128 { pond.accuracy.level_mm * pond.surface_m2 }
+
+fn judge_water(span: Span<WaterReading>, pond: Pond) -> WaterFinding {
+  (first, last, accuracy) = (span.first, span.last, pond.accuracy)
+  hundredths = 200 * gauge_error(pond)
+    + i128(accuracy.meter_percent) * (last.metered - first.metered).units
+    + i128(accuracy.rain_percent) * (last.rain - first.rain).units
+    + i128(accuracy.evaporation_percent) * (last.evaporated - first.evaporated).units
+  tolerance_kl = Kilolitres.units(Int((hundredths + 99) / 100))
+  loss_kl = last.lost - first.lost
+  WaterFinding {
+    from: span.from,
+    to: span.to,
+    loss_kl,
+    tolerance_kl,
+    verdict: verdict(loss_kl.units, tolerance_kl.units),
+    mm_per_day: mm_per_day(loss_kl, pond.surface_m2, span.to - span.from),
+  }
+}
+
+// Cut toward zero at two places. Readings a moment apart can make it too large for a Decimal.
+fn mm_per_day(loss: Kilolitres, surface: Area, time: Duration) -> json.Number? {
+  if surface == 0 { return none }
+  hundredths = i128(loss.units) * 100 * 24h.micros() / (i128(surface) * time.micros())
+  (sign, size) = (if hundredths < 0 { "-" } else { "" }, hundredths.abs())
+  json.Number.of("{sign}{size / 100}.{Int(size % 100).zero_pad(2)}") else panic("it's a number")
+}
