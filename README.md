@@ -58,6 +58,10 @@ Every route but `GET /healthz` needs a bearer token. The roles are `environmenta
 
 A pond may have an `accuracy`, which says how far off its measurements may be. Its figures are whole numbers from 0 to 100, and those left out are `level_mm` 10, `meter_percent` 2, `rain_percent` 10, `evaporation_percent` 20 and `sample_percent` 5.
 
+`/leaks` judges a pond's `water` between two levels, and its `salt` between two samples taken with no crust. An opening counts as both, and either is left out if it lacks two readings. Each shows that span's `from` and `to`, the net unexplained loss, the tolerance that the pond's accuracy allows, and a `verdict` of `loss`, `gain` or `within`. Water also shows `mm_per_day`. Salt's verdict is `unknown` if water that needed a sample was pumped in. A pond is `leaking` if either verdict is `loss`. NOTES.md has the exact rules.
+
+`within` doesn't rule out a small leak. It only says that the measurements can't tell it from their own error. Salt's tolerance is an estimate, so a sound pond can exceed it. It goes by the pond's own accuracy, for example, even for salt that was measured in another.
+
 A record has a `kind`, an optional `note`, and an RFC 3339 time `at`, which is now if it's left out.
 
 | Kind | Fields |

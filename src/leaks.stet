@@ -1,10 +1,10 @@
 // Whether a pond has lost more than the error in its measurements could explain.
 import json { Json }
-import ./logbook { Span, Stretch, WaterReading }
+import ./logbook { SaltReading, Span, Stretch, WaterReading }
 import ./site { Pond, PondId }
-import ./units { Area, Kilolitres }
+import ./units { Area, Kilograms, Kilolitres }
 
-pub type Verdict = within | loss | gain
+pub type Verdict = within | loss | gain | unknown
 
 pub data WaterFinding {
   from: Moment,
@@ -15,12 +15,29 @@ pub data WaterFinding {
   mm_per_day: json.Number?,
 }
 
-pub data Finding { pond_id: PondId, name: Text, leaking: Bool, water: WaterFinding? }
+pub data SaltFinding {
+  from: Moment,
+  to: Moment,
+  loss_kg: Kilograms,
+  tolerance_kg: Int,
+  verdict: Verdict,
+}
+
+pub data Finding {
+  pond_id: PondId,
+  name: Text,
+  leaking: Bool,
+  water: WaterFinding?,
+  salt: SaltFinding?,
+}
+
 pub Finding is Json
 
 pub fn judge(pond_id: PondId, pond: Pond, stretch: Stretch) -> Finding {
   water = stretch.water(pond_id).map(span => judge_water(span, pond))
-  Finding { pond_id, name: pond.name, leaking: water?.verdict == :loss, water }
+  salt = stretch.salt(pond_id).map(span => judge_salt(span, pond))
+  leaking = water?.verdict == :loss or salt?.verdict == :loss
+  Finding { pond_id, name: pond.name, leaking, water, salt }
 }
 
 fn verdict(loss: Int, tolerance: i128) -> Verdict {
@@ -45,6 +62,26 @@ fn judge_water(span: Span<WaterReading>, pond: Pond) -> WaterFinding {
     tolerance_kl,
     verdict: verdict(loss_kl.units, tolerance_kl.units),
     mm_per_day: mm_per_day(loss_kl, pond.surface_m2, span.to - span.from),
+  }
+}
+
+fn judge_salt(span: Span<SaltReading>, pond: Pond) -> SaltFinding {
+  (first, last, accuracy) = (span.first, span.last, pond.accuracy)
+  hundredths_of_mg = accuracy.sample_percent * (i128(first.held.units) + last.held.units)
+    + 100 * gauge_error(pond) * (first.salinity + last.salinity)
+    + (accuracy.sample_percent + accuracy.meter_percent) * (last.moved_mg - first.moved_mg)
+  tolerance_kg = Int((hundredths_of_mg + 99_999_999) / 100_000_000)
+  loss_kg = last.lost - first.lost
+  SaltFinding {
+    from: span.from,
+    to: span.to,
+    loss_kg,
+    tolerance_kg,
+    verdict: if last.unsampled_inflows > first.unsampled_inflows {
+      :unknown
+    } else {
+      verdict(loss_kg.units, i128(tolerance_kg) * 1_000_000)
+    },
   }
 }
 

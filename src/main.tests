@@ -1323,10 +1323,14 @@ test "a pond is leaking if it loses more than its measurements could be off by" 
   with_leak(() => {
     expect leaking() == "B! A C"
     expect finding(1, "water") == "01 11 200 200 within 2"
+    expect finding(1, "salt") == "01 11 37800 126010 within"
     report = add_person("eve", "environmental").get("/leaks")
     expect report.json_at("ponds.0.water")
       == `{"from":"2026-12-01T00:00:00.000Z","to":"2026-12-11T00:00:00.000Z",`
         + `"loss_kl":500.000,"tolerance_kl":200.000,"verdict":"loss","mm_per_day":5.00}`
+    expect report.json_at("ponds.0.salt")
+      == `{"from":"2026-12-01T00:00:00.000Z","to":"2026-12-11T00:00:00.000Z",`
+        + `"loss_kg":2250.000000,"tolerance_kg":14288,"verdict":"within"}`
     expect report.json_at("ponds.2") == `{"pond_id":3,"name":"C","leaking":false}`
   })
 }
@@ -1340,6 +1344,7 @@ test "today's accuracy applies to the past, and changes nothing in the balance o
     before = books_shown()
     expect admin().put("/ponds/1", with_accuracy("A", `{"level_mm":5}`)).status() == 204
     expect finding(1, "water") == "01 11 200 100 loss 2"
+    expect finding(1, "salt") == "01 11 37800 122060 within"
     expect leaking() == "A! B! C" and books_shown() == before
 
     expect admin().put("/ponds/1", with_accuracy("A", odd_accuracy)).status() == 204
@@ -1373,7 +1378,7 @@ test "water's tolerance allows for the meters, the rain and the evaporation" {
     build("/records", "\{\"at\":\"{in_2026("12-04")}\",{treated}}")
     for at, metres in ["2.832", "0.19", "0.013"] { enter_for(at + 1, "12-11", level(metres)) }
 
-    expect leaking() == "A B C"
+    expect leaking() == "A B C" and [1, 2, 3].all(pond_id => finding(pond_id, "salt") == "none")
     expect finding(1, "water") == "01 11 380 380 within 3.8"
     expect finding(2, "water") == "01 11 -300 232 gain -3"
     expect finding(3, "water") == "01 11 270 272 within 2.7"
@@ -1396,6 +1401,33 @@ test "a span starts before its period, and late records and voids correct it" {
     expect admin().post("/records/{id}/void", `{"reason":"Wrong pond"}`).status() == 204
     _ = enter("12-11", opening("2.95", 600))
     expect finding(1, "water", period) == "11 15 100 200 within 2.5"
+  })
+}
+
+test "a loss of salt is a leak, unless water that needed a sample was pumped in" {
+  with_farm(() => {
+    _ = enter("12-01", opening("3", 4_500))
+    _ = enter("12-05", inflow(1_000, 4_500))
+    _ = enter("12-11", sample(4_000))
+    expect finding(1, "water") == "none" and finding(1, "salt") == "01 11 15500 14115 loss"
+    expect leaking() == "A! B C"
+
+    enter_for(2, "12-01", level("1"))
+    enter_for(2, "12-06", "\"kind\":\"transfer\",{to_pond(1)},\"volume_kl\":100")
+    expect finding(1, "salt") == "01 11 15100 14135 unknown" and leaking() == "A B C"
+
+    _ = enter("12-21", sample(5_000))
+    expect finding(1, "salt", "?from={in_2026("12-12")}") == "11 21 -31100 14895 gain"
+  })
+}
+
+test "a crusted pond is judged by its water alone" {
+  with_farm(() => {
+    _ = enter("12-01", opening("0.1", 400_000))
+    _ = enter("12-01", `"kind":"evaporation","mm_per_day":5`)
+    _ = enter("12-11", level("0.05"))
+    _ = enter("12-11", strong_sample)
+    expect finding(1, "water") == "01 11 0 300 within 0" and finding(1, "salt") == "none"
   })
 }
 
