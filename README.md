@@ -48,7 +48,7 @@ Every route but `GET /healthz` needs a bearer token. The roles are `environmenta
 | | `GET /losses?from=&to=` | Each pond's net unexplained loss, most salt first. A gain is negative. |
 | | `GET /leaks?from=&to=` | Every pond, leaking ones first, with its loss set against the error in its measurements. |
 | | `GET /records?pond_id=&from=&to=&limit=&after=` | The records in order, with what each did to its ponds. Pass a page's `next` as `after`. |
-| | `POST /plan` | The pumps' `runs` for `rain_mm` that falls in `hours`, with optional `wells`. If `leaves_room` is false, the ponds with a negative `room_kl` would still spill that much, in the rain or before it. Nothing is pumped into a pond that shows `needs_level`, until it has an opening or a level, and the plan treats it as needing a sample. |
+| | `POST /plan` | The pumps' `runs` for `rain_mm` that falls in `hours`, with optional `wells`. If `leaves_room` is false, the ponds with a negative `room_kl` would still spill that much, in the rain or before it. Nothing is pumped into a pond that shows `needs_level`, until it has an opening or a level, and the plan treats it as needing a sample. Given a time `leaks_since`, nothing is pumped into a pond that's been `leaking` since then either. |
 | | `GET /site` | The ponds, outlets, pipes and plants. |
 | operator | `POST /records` | Adds a record. Send an `idempotency-key` header, so that a retry within a day isn't counted twice. |
 | | `POST /records/:id/void` | Takes a record out of the books, given a `reason`. |
@@ -100,13 +100,14 @@ A pond also needs a sample if a level or a meter finds over a tenth more water t
 - Each run is of one of the site's pipes or plants, and ends before the rain. No pump moves more than its rate, or more than its pond holds.
 - A pond that's pumped into still has room for the rain and the wells' water. No pond spills because of the plan, or spills more.
 - No pipe or plant runs if it leads to a pond that needs a level, and `needs_level` shows just those ponds.
+- No pipe or plant runs if it leads to a pond that the plan shows as `leaking`.
 - No outlet is sent water above its own limit. Water that needs a sample, or comes to need one during the plan, only goes to an outlet that takes anything. So does the water of a pond that needs a level. No run shows a salinity above its outlet's limit.
 - Each pond's `room_kl` is what those runs leave it, or minus all that it would spill, in whichever hour. If `leaves_room` is true, none is negative.
 
 The proofs start from the site and the books once they're loaded, and end before a reply is written as JSON. They don't say that a record is accepted, or that a plan is found or pumps anything.
 
 **Only tested:**
-- That a limit also holds at every moment within an hour, when pumps run side by side and water evaporates as it flows, that water which needs a sample doesn't reach an outlet by crossing several ponds within one, and that a run's `salinity_mg_l` isn't too low. src/mixing.stet works that out in floats, and can only hold pumps back. Plans for thousands of fields, with evaporation, crusts that may have been sampled, dry, overflowing, unsampled and ungauged ponds and varied forecasts, are run a minute at a time on a separate model.
+- That a limit also holds at every moment within an hour, when pumps run side by side and water evaporates as it flows, that water which needs a sample doesn't reach an outlet by crossing several ponds within one, and that a run's `salinity_mg_l` isn't too low. src/mixing.stet works that out in floats, and can only hold pumps back. Plans for thousands of fields, with evaporation, crusts that may have been sampled, dry, overflowing, unsampled, ungauged and leaking ponds and varied forecasts, are run a minute at a time on a separate model.
 - That a plan makes enough room where it can, and its total `spill_kl`. Where one pond drains through another, plans are compared with ones worked out by hand. The search may still miss a plan that exists.
 - That a whole history gives the same amounts with and without its samples of crusted ponds.
 - Loading the site, and saving and replaying records, including their order within a moment, late ones, voids, retries, crashes, upgrades and operators who work at once.

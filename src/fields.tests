@@ -5,16 +5,20 @@ import ./books { Books, Inflow, PondVolume, Sample }
 import ./forecast { Forecast, Well }
 import ./site { Outlet, OutletId, Pipe, PipeId, Plant, PlantId, Pond, PondId, Recovery, Site }
 import ./storage { Mark, Storage }
+import ./trial { Trial }
 import ./units { Kilolitres, Millimetres, Percent, Salinity, Share, Volume }
 
 pub data Field {
   site: Site = Site {},
   books: Books = Books(),
+  leaking: Set<PondId> = Set(),
 
   // For the model, which doesn't take these from the books.
   sampled_crusts: Set<PondId> = Set(),
   ungauged: Set<PondId> = Set(),
 }
+
+pub fn Field.trial(self, forecast: Forecast) -> Trial { Trial(@books, @site, forecast, @leaking) }
 
 // Each pond holds 10,000 kL, and a millimetre is 10 kL.
 fn Field.dig(edit self) -> PondId {
@@ -115,9 +119,9 @@ fn Field.awkward_pond(edit self, edit rng: Rng) {
   }
 }
 
-// Five ponds that may be dry, overfull, crusted, unsampled, ungauged or evaporating, with pumps
-// that can empty some of them in an hour, and a forecast that may be for no rain or for more than a
-// pond holds.
+// Five ponds that may be dry, overfull, crusted, unsampled, ungauged, leaking or evaporating, with
+// pumps that can empty some of them in an hour, and a forecast that may be for no rain or for more
+// than a pond holds.
 pub fn awkward(seed: u64) -> (Field, Forecast) {
   var rng = random.new(seed), field = Field {}
   for at in 0..5 {
@@ -146,5 +150,7 @@ pub fn awkward(seed: u64) -> (Field, Forecast) {
   })
 
   rain_mm = Millimetres.units(one_of(edit rng, [0, 1_005, 3_000, 8_000, 11_000]))
-  (field, Forecast { rain_mm, hours: one_of(edit rng, [1, 2, 3, 5, 8, 24]), wells })
+  hours = one_of(edit rng, [1, 2, 3, 5, 8, 24])
+  field.leaking = Set.of(field.site.ponds.keys().filter(_ => rng.below(13) == 0))
+  (field, Forecast { rain_mm, hours, wells })
 }

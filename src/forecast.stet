@@ -16,6 +16,9 @@ pub data Forecast is Json {
   rain_mm: Rainfall,
   hours: Hours,       // Until the rain begins.
   wells: Wells = [],  // What goes on flowing in until then.
+
+  // Nothing is pumped into a pond that's leaking over the period from this time until now.
+  leaks_since: Moment? = none,
 }
 
 pub fn Well.inflow(self, hours: Hours) -> Inflow {

@@ -1445,6 +1445,47 @@ test "the leaks refuse the periods that the losses do" {
   })
 }
 
+fn storm_with_leaks(since: Str) -> Text { big_storm.replace("}", ",\"leaks_since\":\"{since}\"}") }
+
+fn shown_leaking(forecast: Str) -> List<Bool> {
+  plan = admin().post("/plan", forecast)
+  [0, 1, 2].map(at => json.decode<Bool>(plan.json_at("ponds.{at}.leaking")))
+}
+
+test "a plan pumps nothing into a pond that has been leaking, if it's asked to look" {
+  with_leak(() => {
+    lay_pipe(3, to_pond(2))
+    enter_for(3, "12-01", opening("3.9", 4_500))
+    for forecast in [big_storm, storm_with_leaks(in_2026("12-12"))] {
+      expect planned(forecast) == "From 3: 2000, Spill: 0"
+      expect shown_leaking(forecast) == [false, false, false]
+    }
+
+    for forecast in ["12-01", "12-11"].map(since => storm_with_leaks(in_2026(since))) {
+      expect planned(forecast) == "Spill: 2000" and shown_leaking(forecast) == [false, true, false]
+    }
+  })
+}
+
+test "a plan goes by a loss of salt too, up to this moment" {
+  with_farm(() => {
+    _ = enter("12-01", opening("3", 4_500))
+    build("/records", `{"pond_id":1,` + sample(4_000) + "}")
+    expect shown_leaking(storm_with_leaks(february(1))) == [true, false, false]
+  })
+}
+
+test "a forecast's leaks_since has to be between 1970 and now" {
+  with_farm(() => {
+    for since in ["1969-12-31T23:59:59Z", "2027-03-02T00:00:00Z"] {
+      reply = admin().post("/plan", storm_with_leaks(since))
+      expect reply.status() == 422 and reply.text_at("code") == "bad_time"
+    }
+
+    expect admin().post("/plan", storm_with_leaks("yesterday")).status() == 400
+  })
+}
+
 // The release's own checkpoint has no logbook.
 test "the leaks cover the records that an earlier release saved" {
   checkpoint: Sql = "insert into checkpoint select at, stage, id, '\{}', 4 from record where id = 9"

@@ -64,7 +64,7 @@ fn first_ceilings(
   fit_ponds = fit_for_release(start, pumps)
   var ceilings = List<Water>()
   for pump in pumps {
-    is_shut = start.leads_to_ungauged(pump)
+    is_shut = start.leads_to_closed(pump)
       or (approach.keeps_ponds_fit
         and (is_too_salty(start, pump) or pump.would_spoil(start.salinity(pump.from), fit_ponds)))
     ceilings.push(if is_shut { 0 } else { pump.kl_per_hour * forecast.hours })

@@ -10,11 +10,11 @@ import ./units { Rainfall, Volume }
 const storm = Forecast { rain_mm: 100, hours: 24 }
 
 fn planned(field: Field, forecast: Forecast = storm) -> Schedule {
-  plan(Trial(field.books, field.site, forecast), pumps.of_site(field.site), forecast)
+  plan(field.trial(forecast), pumps.of_site(field.site), forecast)
 }
 
 fn unplanned_spill(field: Field, forecast: Forecast) -> Kilolitres {
-  start = Trial(field.books, field.site, forecast)
+  start = field.trial(forecast)
   start.pond_ids().sum(id => max(-start.room(id), 0))
 }
 
@@ -132,6 +132,29 @@ test "water goes to a pond that has been gauged, past any number that haven't" {
   for _ in 0..8 { field.pipe(full, field.ungauged_pond(0, 0), 100) }
   field.pipe(full, field.pond(0, 0), 100)
   expect outcome(field) == "0 0 0 0 0 0 0 0 500 0"
+}
+
+test "water goes to a sound pond, past any number that leak, and those are still pumped out" {
+  var field = Field {}
+  full = field.pond(9_500, 4_000)
+  field.leaking.add(full)
+  for _ in 0..8 {
+    leaky = field.pond(0, 0)
+    field.leaking.add(leaky)
+    field.pipe(full, leaky, 100)
+  }
+
+  field.pipe(full, field.pond(0, 0), 100)
+  expect outcome(field) == "0 0 0 0 0 0 0 0 500 0"
+}
+
+test "a plant doesn't run if its clean pond or its brine pond is leaking" {
+  (leaky, moved) = each((0, "500 0"), (1, "0 500"), (2, "0 500"))
+  var field = Field {}
+  (feed, clean, brine) = (field.pond(9_500, 4_000), field.pond(0, 0), field.pond(0, 0))
+  field.plant(feed, clean, brine, 100)
+  field.leaking.add(PondId(leaky))
+  expect outcome(field) == moved
 }
 
 test "the wells' water leaves an ungauged pond by the way that's open, past any number of farms" {

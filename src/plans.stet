@@ -7,6 +7,7 @@ import server/verbs { Verbs }
 import ./books { Books }
 import ./forecast { Forecast }
 import ./journal
+import ./leaks
 import ./planner
 import ./pumps { Pump }
 import ./replay
@@ -45,16 +46,26 @@ data Outlook {
   room_without_plan_kl: Kilolitres,
   room_kl: Kilolitres,
   needs_level: Bool,
+  leaking: Bool,
 }
 
 fn make_plan(_: SignedIn<Text>, request: http.Request, forecast: Forecast) -> Plan {
-  (site, books) = db.snapshot(tx => {
-    now = journal.past_or_now(edit tx, none)
-    (site_routes.load(edit tx), replay.books_at(edit tx, replay.end_of(now)))
+  (site, books, leaking) = db.snapshot(tx => {
+    now = replay.end_of(journal.past_or_now(edit tx, none))
+    site = site_routes.load(edit tx)
+    var leaking = Set<PondId>()
+    if forecast.leaks_since is some(since) {
+      stretch = replay.stretch(edit tx, journal.past_or_now(edit tx, since), now)
+      for id, pond in site.ponds {
+        if leaks.judge(id, pond, stretch).leaking { leaking.add(id) }
+      }
+    }
+
+    (site, replay.books_at(edit tx, now), leaking)
   })
 
   check_wells(books, site, forecast)
-  request.compute(() => plan_for(books, site, forecast))
+  request.compute(() => plan_for(books, site, forecast, leaking))
 }
 
 fn check_wells(take books: Books, site: Site, forecast: Forecast) {
@@ -85,12 +96,12 @@ spec fn Plan.timetable(self, pumps: [Pump], hours: Int) -> [[Int]] {
   range_list(0, hours).map(hour => pumps.map(pump => @litres_pumped(pump, hour)))
 }
 
-fn plan_for(books: Books, site: Site, forecast: Forecast) -> Plan {
+fn plan_for(books: Books, site: Site, forecast: Forecast, leaking: Set<PondId>) -> Plan {
   // `Trial.new` and `pumps.of_site` claim that this has the site's own rooms, pumps and limits.
-  spec field = Trial(books, site, forecast).start(pumps.of_site(site), forecast.wells)
+  spec field = Trial(books, site, forecast, leaking).start(pumps.of_site(site), forecast.wells)
 
-  // Doing as the plan says overfills no pond, fills none that's ungauged, and breaks no outlet's
-  // limit.
+  // Doing as the plan says overfills no pond, fills none that's ungauged or leaking, and breaks no
+  // outlet's limit.
   claim field.allows(result.timetable(field.pumps, forecast.hours))
 
   // That takes the water of an ungauged pond to need a sample, wherever it goes.
@@ -118,6 +129,16 @@ fn plan_for(books: Books, site: Site, forecast: Forecast) -> Plan {
 
   claim every pond in result.ponds { pond.needs_level == books.tally(pond.pond_id).needs_level }
 
+  // No run leads to a pond that's shown as leaking.
+  claim every pond in result.ponds { pond.leaking == leaking.has(pond.pond_id) }
+  claim every pond in result.ponds {
+    every pump in field.pumps {
+      if pond.leaking and safety.leads_to(pump, pond.pond_id) {
+        every hour in 0..forecast.hours { result.litres_pumped(pump, hour) == 0 }
+      }
+    }
+  }
+
   // No pond spills because of the plan, or spills more. If it says that there's room, none spills.
   claim every pond in result.ponds {
     pond.room_kl >= min(pond.room_without_plan_kl, 0)
@@ -132,7 +153,7 @@ fn plan_for(books: Books, site: Site, forecast: Forecast) -> Plan {
     }
   }
 
-  start = Trial(books, site, forecast)
+  start = Trial(books, site, forecast, leaking)
   all_pumps = pumps.of_site(site)
   schedule = planner.plan(start, all_pumps, forecast)
   spill_kl = schedule.spills.total()
@@ -147,6 +168,7 @@ fn plan_for(books: Books, site: Site, forecast: Forecast) -> Plan {
       room_without_plan_kl: start.room(pond_id),
       room_kl: schedule.spills.outlook(pond_id),
       needs_level: books.stock(pond_id).needs_level,
+      leaking: leaking.has(pond_id),
     }),
   }
 

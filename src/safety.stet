@@ -58,10 +58,10 @@ pub spec fn leads_to(pump: Pump, id: PondId) -> Bool {
   }
 }
 
-// A pump doesn't run if it leads to a pond that nobody has gauged.
-pub spec fn may_deliver(pump: Pump, litres: Int, books: Books) -> Bool {
+// A pump doesn't run if it leads to a pond that nobody has gauged, or to one that's leaking.
+pub spec fn may_deliver(pump: Pump, litres: Int, books: Books, leaking: Set<PondId>) -> Bool {
   litres == 0 or every id: PondId {
-    if leads_to(pump, id) { not books.tally(id).needs_level }
+    if leads_to(pump, id) { not books.tally(id).needs_level and not leaking.has(id) }
   }
 }
 
@@ -82,6 +82,7 @@ pub spec data Start {
   books: Books,
   brims: Map<PondId, Volume>,
   rooms: Map<PondId, Kilolitres>,
+  leaking: Set<PondId>,
   pumps: [Pump],
   wells: [Well],
 }
@@ -128,7 +129,7 @@ pub spec fn Start.during(self, hours: [[Int]], turns: [Int], id: PondId) -> Stan
 pub spec fn Start.allows_turn(self, hours: [[Int]], turns: [Int], litres: Int) -> Bool {
   pump = @pumps.get(turns.size) else return false
   may_draw(pump, litres, @during(hours, turns, pump.from).tally)
-    and may_deliver(pump, litres, @books)
+    and may_deliver(pump, litres, @books, @leaking)
     and every id: PondId {
       @during(hours, turns + [litres], id).room >= min(@during(hours, turns, id).room, 0)
     }

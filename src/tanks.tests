@@ -152,6 +152,7 @@ pub fn expect_safe(field: Field, forecast: Forecast, schedule: Schedule) {
       tank.room_kl -= 60.0 * (pumped[at].in_kl - pumped[at].out_kl)
       expect pumped[at].in_kl == 0.0 or tank.room_kl > -drop
       expect pumped[at].in_kl == 0.0 or not field.ungauged.has(PondId(at))
+      expect pumped[at].in_kl == 0.0 or not field.leaking.has(PondId(at))
     }
 
     for _ in 0..60 {

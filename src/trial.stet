@@ -10,10 +10,18 @@ import ./units { Kilolitres, Salinity, Volume, Water, saturation }
 pub type Trial {
   pub readonly books: Books,
   pub readonly brims: Map<PondId, Volume>,
+  pub readonly leaking: Set<PondId>,
   rooms: Map<PondId, Kilolitres>,  // As `Forecast.room` has it. Only pumping changes it.
 }
 
-pub fn Trial.new(take books: Books, site: Site, forecast: Forecast) -> Trial {
+pub fn Trial.new(
+  take books: Books,
+  site: Site,
+  forecast: Forecast,
+  take leaking: Set<PondId>,
+) -> Trial {
+  claim identical(result.leaking, leaking)
+
   // It starts from the books, except that a pond that needs a level needs a sample too.
   claim result.books.is_only_pumped_from(books)
   claim every id: PondId {
@@ -42,11 +50,11 @@ pub fn Trial.new(take books: Books, site: Site, forecast: Forecast) -> Trial {
   }
 
   books.doubt_ungauged(site.ponds.keys())
-  Trial { books, brims, rooms }
+  Trial { books, brims, leaking, rooms }
 }
 
 pub spec fn Trial.start(self, pumps: [Pump], wells: [Well]) -> Start {
-  Start { books: @books, brims: @brims, rooms: @rooms, pumps, wells }
+  Start { books: @books, brims: @brims, rooms: @rooms, leaking: @leaking, pumps, wells }
 }
 
 pub spec fn Trial.standing(self, id: PondId) -> Standing {
@@ -55,20 +63,26 @@ pub spec fn Trial.standing(self, id: PondId) -> Standing {
 
 // It stands just as the field would after these hours of pumping.
 pub spec fn Trial.has_followed(self, start: Start, hours: [[Int]]) -> Bool {
-  identical(@brims, start.brims) and @books.at == start.time(hours.size) and every id: PondId {
-    @standing(id) == start.after(hours, id)
-      and @books.daily_evaporation(id) == start.books.daily_evaporation(id)
-      and @books.tally(id).needs_level == start.books.tally(id).needs_level
-  }
+  identical(@brims, start.brims)
+    and identical(@leaking, start.leaking)
+    and @books.at == start.time(hours.size)
+    and every id: PondId {
+      @standing(id) == start.after(hours, id)
+        and @books.daily_evaporation(id) == start.books.daily_evaporation(id)
+        and @books.tally(id).needs_level == start.books.tally(id).needs_level
+    }
 }
 
 // The same, partway through the next hour.
 pub spec fn Trial.is_following(self, start: Start, hours: [[Int]], turns: [Int]) -> Bool {
-  identical(@brims, start.brims) and @books.at == start.time(hours.size + 1) and every id: PondId {
-    @standing(id) == start.during(hours, turns, id)
-      and @books.daily_evaporation(id) == start.books.daily_evaporation(id)
-      and @books.tally(id).needs_level == start.books.tally(id).needs_level
-  }
+  identical(@brims, start.brims)
+    and identical(@leaking, start.leaking)
+    and @books.at == start.time(hours.size + 1)
+    and every id: PondId {
+      @standing(id) == start.during(hours, turns, id)
+        and @books.daily_evaporation(id) == start.books.daily_evaporation(id)
+        and @books.tally(id).needs_level == start.books.tally(id).needs_level
+    }
 }
 
 pub fn Trial.pond_ids(self) -> List<PondId> { @rooms.keys() }
@@ -127,19 +141,21 @@ fn feed_to_fill(room: Kilolitres, share: Recovery) -> Kilolitres {
   Kilolitres.units(room.units * 10_000 / share.units)
 }
 
-// A pond that nobody has gauged may be full, whatever room the books give it.
-pub fn Trial.leads_to_ungauged(self, pump: Pump) -> Bool {
+// Nothing is pumped into a pond that's leaking, or into one that nobody has gauged, which may be
+// full whatever room the books give it.
+fn Trial.is_closed(self, id: PondId) -> Bool { @books.stock(id).needs_level or @leaking.has(id) }
+
+pub fn Trial.leads_to_closed(self, pump: Pump) -> Bool {
   match pump.route {
-    :pond(_, to) => @books.stock(to).needs_level
+    :pond(_, to) => @is_closed(to)
     :outlet(_, _, _) => false
-    :plant(_, plant) =>
-      @books.stock(plant.clean_pond_id).needs_level or @books.stock(plant.brine_pond_id).needs_level
+    :plant(_, plant) => @is_closed(plant.clean_pond_id) or @is_closed(plant.brine_pond_id)
   }
 }
 
 // How much of `wanted` the pump's destination could take. It may be negative.
 pub fn Trial.accepted(self, pump: Pump, wanted: Water) -> Kilolitres {
-  if @leads_to_ungauged(pump) { return 0 }
+  if @leads_to_closed(pump) { return 0 }
   most: Kilolitres = match pump.route {
     :pond(_, to) => @room(to)
     :outlet(_, _, limit) => if @salinity(pump.from) <= limit { wanted } else { 0 }
@@ -193,7 +209,7 @@ pub fn Trial.pump(edit self, pump: Pump, wanted: Water) -> Volume {
   claim result <= wanted and result <= pump.kl_per_hour
   claim result <= (old @books).stock(pump.from).water
   claim safety.may_draw(pump, result.units, (old @books).tally(pump.from))
-  claim safety.may_deliver(pump, result.units, old @books)
+  claim safety.may_deliver(pump, result.units, old @books, @leaking)
   claim @books.is_only_pumped_from(old @books)
   claim every id: PondId {
     @standing(id)

@@ -3,7 +3,7 @@ import ./fields { Field }
 
 // What the field's one pump may move, ahead of 1,000 kL of rain in each pond.
 fn most_pumped(field: Field, wells: [Well] = []) -> Volume {
-  var trial = Trial(field.books, field.site, Forecast { rain_mm: 100, hours: 10, wells })
+  var trial = field.trial(Forecast { rain_mm: 100, hours: 10, wells })
   trial.pump(pumps.of_site(field.site)[0], 1_000_000)
 }
 
