@@ -45,6 +45,14 @@ pub fn Trial.new(
 
   var brims = Map<PondId, Volume>(), rooms = Map<PondId, Kilolitres>()
   for id, pond in site.ponds {
+    invariant every done, each in site.ponds {
+      if not _rest.has(done) {
+        brims.get(done) == each.capacity()
+          and rooms.get(done) is some(room)
+          and forecast.leaves(room, done, each, books.stock(done).water)
+      }
+    }
+
     brims[id] = pond.capacity()
     rooms[id] = forecast.room(id, pond, books.stock(id).water)
   }
