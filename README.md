@@ -1,6 +1,6 @@
 # Salt Through the Ponds
 
-An HTTP service on Postgres that traces water and salt separately through a gas field's ponds and treatment plants. Operators record pumping, rain, levels and samples, however late. Environmental staff see where the salt lies, what can't be explained, and an hour-by-hour pumping plan for a rain forecast.
+An HTTP service on Postgres that traces water and salt separately through a gas field's ponds and treatment plants. Operators record pumping, rain, levels and samples, however late. Environmental staff see where the salt lies, what can't be explained, which ponds leak, and an hour-by-hour pumping plan for a rain forecast.
 
 ## Running it
 
@@ -10,7 +10,7 @@ It needs an empty database on Postgres 14 or later. It listens on HOST and PORT,
     export ADMIN_TOKEN=$(openssl rand -hex 16)
     DATABASE_URL=postgres://salt@127.0.0.1/salt tmp/main &
 
-This sets up a small field, finds a leak, and plans for 300 mm of rain in two days:
+This sets up a small field, finds a loss, and plans for 300 mm of rain in two days:
 
 ```sh
 api() { curl -s "127.0.0.1:${PORT:-8080}$1" -H "Authorization: Bearer $ADMIN_TOKEN" ${2:+--json} ${2:+"$2"}; echo; }
@@ -96,6 +96,10 @@ A pond also needs a sample if a level or a meter finds over a tenth more water t
 - A sample of a pond that has any solid changes nothing in the books but when that pond needs a sample. Until its next sample or opening, the pond is always either crusted or in need of one. Filling, drawing from, evaporating, opening, gauging or sampling one pond gives the same amounts whether or not it needs a sample.
 - Repeating a sample or a level, with no record or evaporation in between, finds no further loss or gain.
 
+**Proved of a pond's water, between two given readings** (src/soundness.stet).
+- If the pond loses and gains nothing unrecorded, and its meters, rain and booked evaporation are within their accuracy, and both readings are within the gauge's error, the verdict is `within`. That error is `level_mm` over `surface_m2`, which is too little where the storage table is wider than the surface.
+- The tolerance is just the sum that NOTES.md gives, of the logged flows, and the verdict is `loss` exactly when the loss is beyond it.
+
 **Proved of the runs that `POST /plan` returns,** for any site, books and forecast. The proof follows them through the books an hour at a time: first the overflow and the evaporation, then the wells, then each pump in turn (src/safety.stet).
 - Each run is of one of the site's pipes or plants, and ends before the rain. No pump moves more than its rate, or more than its pond holds.
 - A pond that's pumped into still has room for the rain and the wells' water. No pond spills because of the plan, or spills more.
@@ -109,9 +113,11 @@ The proofs start from the site and the books once they're loaded, and end before
 **Only tested:**
 - That a limit also holds at every moment within an hour, when pumps run side by side and water evaporates as it flows, that water which needs a sample doesn't reach an outlet by crossing several ponds within one, and that a run's `salinity_mg_l` isn't too low. src/mixing.stet works that out in floats, and can only hold pumps back. Plans for thousands of fields, with evaporation, crusts that may have been sampled, dry, overflowing, unsampled, ungauged and leaking ponds and varied forecasts, are run a minute at a time on a separate model.
 - That a plan makes enough room where it can, and its total `spill_kl`. Where one pond drains through another, plans are compared with ones worked out by hand. The search may still miss a plan that exists.
+- Which readings a period's spans run between, all of salt's verdict, and so which ponds are `leaking`, in a plan too. Reports on thousands of histories are compared with a slow model's. That, and examples, also check that the logged flows are no more than the records say.
+- That accuracy changes nothing in the balance or the losses, and `mm_per_day`.
 - That a whole history gives the same amounts with and without its samples of crusted ponds.
 - Loading the site, and saving and replaying records, including their order within a moment, late ones, voids, retries, crashes, upgrades and operators who work at once.
-- The replies of the other routes, including `/balance` and `/losses`, and who may call what.
+- The replies of the other routes, including `/balance`, `/losses` and `/leaks`, and who may call what.
 
 **Checked as it runs:** the database refuses to delete a record, or to change one except by voiding it.
 

@@ -47,7 +47,16 @@ fn verdict(loss: Int, tolerance: i128) -> Verdict {
 // In litres.
 fn gauge_error(pond: Pond) -> i128 { pond.accuracy.level_mm * pond.surface_m2 }
 
-fn judge_water(span: Span<WaterReading>, pond: Pond) -> WaterFinding {
+pub fn judge_water(span: Span<WaterReading>, pond: Pond) -> WaterFinding {
+  spec covered = span.last.totals().since(span.first.totals())
+  spec exact = 200 * pond.accuracy.level_mm * pond.surface_m2 + covered.doubt(pond.accuracy)
+  claim result.loss_kl.units == covered.lost
+  claim if exact >= 0 {
+    exact <= 100 * result.tolerance_kl.units < exact + 100
+      and (result.verdict == :within) == (covered.lost.abs() <= result.tolerance_kl.units)
+      and (result.verdict == :loss) == (covered.lost > result.tolerance_kl.units)
+  }
+
   (first, last, accuracy) = (span.first, span.last, pond.accuracy)
   hundredths = 200 * gauge_error(pond)
     + i128(accuracy.meter_percent) * (last.metered - first.metered).units

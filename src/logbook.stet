@@ -2,7 +2,7 @@
 // these, the logbooks at a period's two ends say all about its spans, however long it is.
 import bytes { Bytes }
 import ./books { Books, Event }
-import ./site { PondId }
+import ./site { Accuracy, PondId }
 import ./stock { Stock }
 import ./units { Kilograms, Kilolitres, Salinity, Salt, Water }
 
@@ -39,11 +39,79 @@ pub fn Logbook.new() -> Logbook { Logbook {} }
 
 fn Logbook.log(self, id: PondId) -> Log { @ponds.get(id) else Log {} }
 
+pub fn Logbook.latest_level(self, id: PondId) -> WaterReading? { @log(id).water?.last }
+
+// A WaterReading, or the difference between two, in exact litres.
+pub spec data Totals { lost: Int, metered: Int, rain: Int, evaporated: Int }
+
+pub spec fn WaterReading.totals(self) -> Totals {
+  Totals {
+    lost: @lost.units,
+    metered: @metered.units,
+    rain: @rain.units,
+    evaporated: @evaporated.units,
+  }
+}
+
+pub spec fn Logbook.totals(self, books: Books, id: PondId) -> Totals {
+  Totals {
+    lost: books.tally(id).lost_litres,
+    metered: @log(id).metered.units,
+    rain: @log(id).rain.units,
+    evaporated: @log(id).unevaporated.units - books.tally(id).litres,
+  }
+}
+
+pub spec fn Totals.since(self, start: Totals) -> Totals {
+  Totals {
+    lost: @lost - start.lost,
+    metered: @metered - start.metered,
+    rain: @rain - start.rain,
+    evaporated: @evaporated - start.evaporated,
+  }
+}
+
+// How far off these flows may be, in hundredths of a litre.
+pub spec fn Totals.doubt(self, accuracy: Accuracy) -> Int {
+  accuracy.meter_percent * @metered
+    + accuracy.rain_percent * @rain
+    + accuracy.evaporation_percent * @evaporated
+}
+
+pub spec fn Logbook.has_just_read(self, books: Books, id: PondId) -> Bool {
+  @latest_level(id) is some(reading) and reading.totals() == @totals(books, id)
+}
+
+spec fn Logbook.has_logged(self, books: Books, event: Event, id: PondId, since: Totals) -> Bool {
+  added = @totals(books, id).since(since)
+  added.evaporated == 0
+    and added.metered == metered(event, id).units
+    and added.rain == (if event is :rain(fall) { fall.volume_kl.units } else { 0 })
+    and if event is :opening(_) | :level(_) { @has_just_read(books, id) }
+}
+
 // Applies an event to the books, and logs it. It has to be given all of their events.
 pub fn Logbook.enter(edit self, edit books: Books, event: Event) {
+  claim every id: PondId { books.tally(id) == (old books).after(event, id) }
+  claim every id: PondId {
+    if event.pond_ids().has(id) {
+      @has_logged(books, event, id, since: (old self).totals(old books, id))
+    } else {
+      @log(id) == (old self).log(id)
+    }
+  }
+
   stocks = Map.of(event.pond_ids(), id => (id, books.stock(id)))
   books.apply(event)
   for id, before in stocks {
+    invariant every each: PondId {
+      if stocks.has(each) and not _rest.has(each) {
+        @has_logged(books, event, each, since: (old self).totals(old books, each))
+      } else {
+        @log(each) == (old self).log(each)
+      }
+    }
+
     edit log = @ponds.get_or_insert(id, Log {})
     log.add_flows(event, id, before, books)
     log.add_readings(event, books.at, books.stock(id))

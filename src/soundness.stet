@@ -1,0 +1,162 @@
+// What really happened to a pond, as against what was recorded, and the proof that errors within
+// its accuracy never make it seem to lose or gain water. Only claims use this.
+//
+// Real amounts are in hundredths of a litre, so that a percentage of a booked one is exact.
+import ./books { Books, Event }
+import ./leaks
+import ./logbook { Logbook, Span }
+import ./site { Accuracy, Pond, PondId }
+import ./units { Kilolitres }
+
+pub data Happening {
+  at: Moment,
+  event: Event,
+  evaporated: Int,  // From the pond, since the happening before.
+  volume: Int,      // The rain, or what passed the meter. At a plant, that's the feed.
+  clean: Int,       // What passed a plant's other meter.
+}
+
+// What the pond really gained by the event.
+spec fn Happening.gain(self, id: PondId) -> Int {
+  match @event {
+    :inflow(flow) if flow.pond_id == id => @volume
+    :rain(fall) if fall.pond_id == id => @volume
+    :transfer(pumped) if pumped.pond_id == id => -@volume
+    :transfer(pumped) if pumped.to_pond_id == id => @volume
+    :treatment(run) if run.feed_pond_id == id => -@volume
+    :treatment(run) if run.clean_pond_id == id => @clean
+    :treatment(run) if run.brine_pond_id == id => @volume - @clean
+    :release(pumped) if pumped.pond_id == id => -@volume
+    else => 0
+  }
+}
+
+spec fn is_near(real: Int, booked: Kilolitres, percent: Int) -> Bool {
+  (real - 100 * booked.units).abs() <= percent * booked.units
+}
+
+// Whatever measured this pond's part in the event was within its accuracy.
+spec fn Happening.is_accurate(self, id: PondId, accuracy: Accuracy) -> Bool {
+  if not @event.pond_ids().has(id) { return true }
+  meter = accuracy.meter_percent
+  match @event {
+    :inflow(flow) => is_near(@volume, flow.volume_kl, meter)
+    :rain(fall) => is_near(@volume, fall.volume_kl, accuracy.rain_percent)
+    :transfer(pumped) => is_near(@volume, pumped.volume_kl, meter)
+    :treatment(run) => (id == run.clean_pond_id or is_near(@volume, run.feed_kl, meter))
+      and (id == run.feed_pond_id or is_near(@clean, run.clean_kl, meter))
+    :release(pumped) => is_near(@volume, pumped.volume_kl, meter)
+    else => true
+  }
+}
+
+// No span covers its pond's opening, and a plant has three different ponds.
+spec fn Happening.fits_a_span(self, id: PondId) -> Bool {
+  match @event {
+    :opening(held) => held.pond_id != id
+    :treatment(run) => run.feed_pond_id != run.clean_pond_id
+      and run.feed_pond_id != run.brine_pond_id
+      and run.clean_pond_id != run.brine_pond_id
+    else => true
+  }
+}
+
+// The event is a level or an opening of the pond, and is within the gauge's error of the truth.
+spec fn reads_true(event: Event, id: PondId, pond: Pond, real: Int) -> Bool {
+  error = 100 * pond.accuracy.level_mm * pond.surface_m2
+  match event {
+    :level(found) => found.pond_id == id and (100 * found.volume_kl.units - real).abs() <= error
+    :opening(held) => held.pond_id == id and (100 * held.volume_kl.units - real).abs() <= error
+    else => false
+  }
+}
+
+// What the pond would hold if the records were exact, and nothing were unexplained.
+spec fn expected(books: Books, id: PondId) -> Int {
+  100 * (books.tally(id).litres + books.tally(id).lost_litres)
+}
+
+// Returns what the books evaporated, which is all that the logbook then allows more for.
+fn wait(edit books: Books, logbook: Logbook, until: Moment, id: PondId, pond: Pond) -> Kilolitres {
+  claim expected(books, id) == expected(old books, id) - 100 * result.units
+  claim logbook.totals(books, id).doubt(pond.accuracy)
+    == logbook.totals(old books, id).doubt(pond.accuracy)
+      + pond.accuracy.evaporation_percent * result.units
+
+  wet = books.stock(id).water
+  books.advance(until)
+  wet - books.stock(id).water
+}
+
+// An event adds no more error than the logbook allows for.
+fn enter(edit books: Books, edit logbook: Logbook, happened: Happening, id: PondId, pond: Pond) {
+  proved require happened.fits_a_span(id)
+  claim if happened.is_accurate(id, pond.accuracy) {
+    (expected(books, id) - expected(old books, id) - happened.gain(id)).abs()
+      <= logbook.totals(books, id).doubt(pond.accuracy)
+        - (old logbook).totals(old books, id).doubt(pond.accuracy)
+  }
+
+  claim if happened.event is :level(found) and found.pond_id == id {
+    books.tally(id).litres == found.volume_kl.units and logbook.has_just_read(books, id)
+  }
+
+  logbook.enter(edit books, happened.event)
+  spec added = logbook.totals(books, id).since((old logbook).totals(old books, id))
+  prove if happened.is_accurate(id, pond.accuracy) {
+    (expected(books, id) - expected(old books, id) - happened.gain(id)).abs()
+      <= added.doubt(pond.accuracy)
+  } by {
+    cases happened.event
+  }
+}
+
+// From any books, a pond is read while it really holds `held`, and `history` ends with another
+// level. Levels in between may be wrong by any amount.
+pub fn sound_pond_is_within(
+  take books: Books,
+  take logbook: Logbook,
+  id: PondId,
+  pond: Pond,
+  reading: Event,
+  held: Int,
+  history: [Happening],
+) -> ProofOnly<Bool> {
+  proved require reads_true(reading, id, pond, held)
+  proved require history.all(happened => happened.fits_a_span(id))
+  claim result
+
+  logbook.enter(edit books, reading)
+  (from, first) = (books.at, logbook.latest_level(id) else panic("it was just read"))
+  spec start = logbook.totals(books, id)
+  spec accuracy = pond.accuracy
+  spec var real = held
+  spec var is_accurate = true
+  for at, happened in history {
+    invariant if is_accurate {
+      (expected(books, id) - 100 * start.lost - real).abs()
+        <= 100 * accuracy.level_mm * pond.surface_m2
+          + logbook.totals(books, id).doubt(accuracy)
+          - start.doubt(accuracy)
+    }
+
+    invariant if at > 0 and history[at - 1].event is :level(found) and found.pond_id == id {
+      books.tally(id).litres == found.volume_kl.units and logbook.has_just_read(books, id)
+    }
+
+    evaporated = wait(edit books, logbook, happened.at, id, pond)
+    spec is_accurate = is_accurate
+      and is_near(happened.evaporated, evaporated, accuracy.evaporation_percent)
+      and happened.is_accurate(id, accuracy)
+    spec real = real - happened.evaporated + happened.gain(id)
+    enter(edit books, edit logbook, happened, id, pond)
+  }
+
+  last = logbook.latest_level(id) else panic("it has been read")
+  found = leaks.judge_water(Span { from, to: books.at, first, last }, pond)
+  proof_only(
+    if is_accurate and history.last() is some(end) and reads_true(end.event, id, pond, real) {
+      found.verdict == :within
+    }
+  )
+}
