@@ -99,9 +99,31 @@ def check_balance():
     assert len(call("/records?limit=100")["items"]) == 100
 
 
-def check_plan():
+def largest_plan(**more):
     wells = [{"pond_id": n % 50 + 1, "kl_per_hour": 1, "salinity_mg_l": 4000} for n in range(500)]
-    plan = call("/plan", {"rain_mm": 400, "hours": 336, "wells": wells})
+    return call("/plan", {"rain_mm": 400, "hours": 336, "wells": wells, **more})
+
+
+def check_leaks():
+    report = call("/leaks")["ponds"]
+    leaking = [pond["pond_id"] for pond in report if pond["leaking"]]
+    assert [pond["pond_id"] for pond in report] == sorted(PONDS, key=lambda n: n not in leaking)
+    losses = {pond["pond_id"]: pond["water_kl"] for pond in call("/losses")["ponds"]}
+    assert all(pond["water"]["loss_kl"] == losses.get(pond["pond_id"], 0) for pond in report)
+
+    plan = largest_plan(leaks_since="1970-01-01T00:00:00Z")
+    assert leaking and leaking == [pond["pond_id"] for pond in plan["ponds"] if pond["leaking"]]
+    assert plan["runs"]
+    site = call("/site")
+    for run in plan["runs"]:
+        kind = "pipe" if "pipe_id" in run else "plant"
+        pump = next(each for each in site[f"{kind}s"] if each["id"] == run[f"{kind}_id"])
+        for end in ["to_pond_id", "clean_pond_id", "brine_pond_id"]:
+            assert pump.get(end) not in leaking, run
+
+
+def check_plan():
+    plan = largest_plan()
     to_outlets = {each["id"] for each in call("/site")["pipes"] if "outlet_id" in each}
     releases = [run for run in plan["runs"] if run.get("pipe_id") in to_outlets]
     assert releases and all(run["salinity_mg_l"] <= 1000 for run in releases)
@@ -122,7 +144,7 @@ servers = [
 try:
     wait_until_up(0)
     wait_until_up(1)
-    for step in [build_field, record_out_of_order, check_balance, check_plan]:
+    for step in [build_field, record_out_of_order, check_balance, check_leaks, check_plan]:
         began = time.monotonic()
         step()
         print(f"{step.__name__}: {time.monotonic() - began:.2f} s")
