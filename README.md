@@ -36,7 +36,7 @@ api /losses    # Feed has lost 200 kL, and 900 kg of salt.
 api /plan '{"rain_mm": 300, "hours": 48, "wells": [{"pond_id": 1, "kl_per_hour": 50, "salinity_mg_l": 4500}]}'
 ```
 
-To upgrade, stop the old copies and start the new build on the same database. If the arithmetic has changed, it replays every record before it listens, which takes about 10 s for a million at 200 ponds. If it's stopped, the next start goes on from there. The old build then won't start.
+To upgrade, stop the old copies and start the new build on the same database. If the arithmetic has changed, it replays every record before it listens, which takes about 20 s for a million at 200 ponds. If it's stopped, the next start goes on from there. The old build then won't start.
 
 ## Routes
 
