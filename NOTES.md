@@ -1,7 +1,8 @@
 # Notes
 
 ## Open questions
-- **Should the gauge's error go by the storage table, where that's wider than the surface?** Here it's `level_mm` over `surface_m2`, as the ticket says, and rule 13 takes a level to be within its accuracy if its volume is within that. But levels become volumes by the table. So if the table holds 20 kL a millimetre and the surface is 10,000 m², a sound pond that reads 10 mm high and then 10 mm low shows `loss`. A covered pond with no surface gets no allowance for its gauge at all. A higher `level_mm` mends the first, but not the second.
+- **Is a haul of more than the books' solid salt an unexplained gain?** The ticket doesn't say. Here it is, since the outlet gets the whole weight, the dissolved salt has to stay, and rule 2 has to hold. An opening can't record a crust, so digging out an older one shows as a gain, which can hide a loss of salt in the same span.
+- **Should missing water need a sample if it comes back after its salt was hauled?** Here a haul leaves the rules on missing water as they were, so it comes back fresh and calls for no sample. If levels show a pond drying out, all of its salt is hauled, and a level then finds it refilled with no record of how, the books have it at 0 mg/L, and a plan may send it to irrigation. Sampling the pond, or recording the inflow, mends that.
 
 ## Rules that must always hold
 1. Evaporation removes water and never removes salt.
@@ -16,16 +17,17 @@
 10. Water that needs a sample, or comes to need one during a plan, is only planned for an outlet that takes anything. In a plan, a pond that needs a level needs a sample, even if it has had one.
 11. No plan pumps into a pond that has neither an opening nor a level.
 12. An outlet's `unsampled_kl` is never more than its water.
-13. If a pond loses and gains nothing unrecorded, and its levels, meters, rain and booked evaporation are within their accuracy, its water verdict is `within`. Percentages are of the booked amounts.
+13. If a pond loses and gains nothing unrecorded, its levels are each within `level_mm` of the truth, and its meters, rain and booked evaporation are within their accuracy, its water verdict is `within`, whatever its surface. Percentages are of the booked amounts, and the truth goes by today's storage table, which has to be the one that the levels were entered by.
 14. Accuracy changes nothing in the balance or the losses.
 15. No plan pumps into a pond that it shows as leaking.
+16. A haul changes no pond's water or salinity at the moment that it happens.
 
 ## Other rules
 ### Records
 - One service is one field, and everyone who is signed in sees all of it.
 - A record says what happened, so it's accepted even if it overfills a pond, fills one that needs a level, breaks an outlet's limit or uses no known pipe. An overfull pond shows negative room. A spill is recorded as a release, to an outlet that has no pipe.
 - A record is refused if its time isn't between 1970 and now, its level is above the storage table, or it's a pond's second opening.
-- At one moment, openings come first, then inflows and rain, then pumping, then levels, then samples. Other ties go by the order of entry.
+- At one moment, openings come first, then inflows and rain, then pumping and hauls, then levels, then samples. Other ties go by the order of entry.
 - A record is turned into volumes by the site as it stands when it's entered. Changing a pond or a plant later doesn't alter it.
 - A period includes `from` and leaves out `to`.
 
@@ -36,25 +38,26 @@
 - Records from before an opening count as usual until then. The opening is compared with the books, water and salt each apart: what it has more of counts under `opening`, and what it has less of is that pond's unexplained loss.
 - A level sets a pond's water, and a sample sets its salt. The differences are unexplained. So is pumping more than the books hold.
 - A low level shows only the water as lost. Its salt stays on the books until a sample shows that it's gone.
+- A haul takes only solid salt, and its outlet gets the whole weight, whatever its limit. What the books' floor lacks of that weight is the pond's unexplained gain, and calls for no sample.
 - A pond is crusted while the books have any solid salt in it. A sample of it is still accepted and listed, and clears `needs_sample` while the crust lasts.
-- If a pond's last sample was taken while it was crusted, it needs a sample again from the moment that its crust is gone, even if a new one forms. An opening ends that, as does a sample with no crust.
+- If a pond's last sample was taken while it was crusted, it needs a sample again from the moment that its crust has dissolved or been hauled away, even if a new one forms. An opening ends that, as does a sample with no crust.
 - Unexplained extra water is as salty as the pond, except where it makes up for water that went missing since the last sample or the opening. A sample of a crusted pond doesn't count as its last sample.
 - A level, or pumping more than the books hold, may find more than the pond held just before plus its missing water. If the extra is more than a tenth of that total, the pond needs a sample. Exactly a tenth doesn't call for one.
 - `needs_sample` travels with pumped water, including that of the record that raised it. A pond shows it until it's sampled or opened, and plans treat the pond as saturated.
 - An outlet's `unsampled_kl` is how much of its water, up to the balance's time, left a pond that needed a sample. Late records and voids correct it, but a sample from after the release doesn't.
 
 ### Leaks
-- Today's accuracy and surface apply to every period. Replacing a pond without an `accuracy` gives it the defaults again.
+- Today's accuracy, surface and storage table apply to every period. Replacing a pond without an `accuracy` gives it the defaults again.
 - Water's readings are levels, and salt's are samples taken with no crust. An opening is both.
 - A span ends at the period's last reading. It starts at the opening if the period includes that, or else at the last reading before the period, or else at the first in it. It covers what follows its first reading in the books' order, up to and including its last. The two have to be at different times.
-- The gauge's error is `level_mm` over the pond's surface.
-- Water's tolerance is twice the gauge's error, plus `meter_percent` of all inflows, transfers, treatments and releases, in or out, plus `rain_percent` of the rain and `evaporation_percent` of what the books evaporated. A plant's brine counts as its feed plus its clean water. The sum is rounded up to a litre.
-- Salt's tolerance has, for each end, `sample_percent` of the salt held after the reading, and the salt in the gauge's error at that reading's salinity. It also has `sample_percent` plus `meter_percent` of all the salt that flowed in or out. The sum is rounded up to a kilogram.
+- The gauge's error is the larger of `level_mm` over the pond's surface and `level_mm` at the widest step of its storage table, rounded up to a litre. The widest step has the most volume to a millimetre, and the one from the floor counts. `mm_per_day` goes by the surface alone.
+- Water's tolerance is twice the gauge's error, plus `meter_percent` of all inflows, transfers, treatments and releases, in or out, plus `rain_percent` of the rain and `evaporation_percent` of what the books evaporated. A plant's brine counts as its feed plus its clean water. A haul adds nothing. The sum is rounded up to a litre.
+- Salt's tolerance has, for each end, `sample_percent` of the salt held after the reading, and the salt in the gauge's error at that reading's salinity. It also has `sample_percent` plus `meter_percent` of all the salt that flowed in or out, which includes the whole weight of each haul. The sum is rounded up to a kilogram.
 - A loss or a gain of exactly the rounded tolerance is `within`. `mm_per_day` is cut toward zero at two places.
 - Salt's verdict is `unknown` if water that needed a sample was pumped in during the span. Pumping nothing doesn't count. A plant's brine pond counts even if all of the feed came out clean, since it still gets the salt.
 
 ### Plans
-- A plan starts now, and isn't saved. It looks for the least spill, spares the saltiest ponds first where it has a choice, and pumps nothing if there's room already.
+- A plan starts now, isn't saved, and proposes no hauls. It looks for the least spill, spares the saltiest ponds first where it has a choice, and pumps nothing if there's room already.
 - If no safe plan makes enough room, it does what it safely can, and says how much each pond would still spill.
 - It may not borrow a pond's storm room to stop another from spilling. So a nearly full feed pond spills its wells' water while the plant waits for the clean pond to make room, and the plan reports that.
 - What the wells run over a pond's brim before its pumps catch up is a spill too. A pond that the books already have as overfull starts at its brim, and still has to be pumped down by the books' excess.
