@@ -122,6 +122,21 @@ fn judged(lines: [Line], loss: Int, tolerance: Int, is_unknown: Bool = false) ->
   }
 }
 
+// It finds the widest step first, and rounds last.
+fn gauge_litres(pond: Pond) -> Int {
+  var litres = pond.surface_m2, mm = 1
+  points = [(0, 0)] + pond.storage.value.map(mark => (mark.volume_kl.units, mark.level_m.units))
+  for at in 1..points.size {
+    (layer, span) = (points[at].0 - points[at - 1].0, points[at].1 - points[at - 1].1)
+    if layer * mm > litres * span {
+      litres = layer
+      mm = span
+    }
+  }
+
+  (pond.accuracy.level_mm * litres).ceil_div(mm)
+}
+
 pub fn water(all: [Line], pond: Pond, from: Moment, to: Moment) -> Judged? {
   spanned = try span(all, from, to, line => line.is_level)
   accuracy = pond.accuracy
@@ -131,7 +146,7 @@ pub fn water(all: [Line], pond: Pond, from: Moment, to: Moment) -> Judged? {
       + accuracy.evaporation_percent * line.evaporated
   })
 
-  tolerance = 2 * accuracy.level_mm * pond.surface_m2 + percents.ceil_div(100)
+  tolerance = 2 * gauge_litres(pond) + percents.ceil_div(100)
   judged(spanned, spanned[1..].sum(line => line.lost_litres), tolerance)
 }
 
@@ -142,7 +157,7 @@ pub fn salt(all: [Line], pond: Pond, from: Moment, to: Moment) -> Judged? {
     (accuracy.sample_percent + accuracy.meter_percent) * covered.sum(line => line.flowed_mg)
   for end in [spanned[0], spanned[spanned.size - 1]] {
     percents += accuracy.sample_percent * end.held_mg
-    percents += 100 * accuracy.level_mm * pond.surface_m2 * (try end.sampled_mg_l)
+    percents += 100 * gauge_litres(pond) * (try end.sampled_mg_l)
   }
 
   tolerance = percents.ceil_div(100).round_up(1_000_000)

@@ -2,6 +2,7 @@
 import json { Json }
 import ./logbook { SaltReading, Span, Stretch, WaterReading }
 import ./site { Pond, PondId }
+import ./storage
 import ./units { Area, Kilograms, Kilolitres }
 
 pub type Verdict = within | loss | gain | unknown
@@ -44,12 +45,23 @@ fn verdict(loss: Int, tolerance: i128) -> Verdict {
   if loss > tolerance { :loss } else if -loss > tolerance { :gain } else { :within }
 }
 
+// That's at least `level_mm` over the surface, and at every step of the storage table.
+spec fn covers_gauge(pond: Pond, litres: Int) -> Bool {
+  mm = pond.accuracy.level_mm
+  mm * pond.surface_m2 <= litres and storage.is_no_wider(pond.storage.value, mm, litres)
+}
+
 // In litres.
-fn gauge_error(pond: Pond) -> i128 { pond.accuracy.level_mm * pond.surface_m2 }
+pub fn gauge_error(pond: Pond) -> i128 {
+  claim covers_gauge(pond, result) and not covers_gauge(pond, result - 1)
+
+  mm = pond.accuracy.level_mm
+  max(mm * pond.surface_m2, storage.litres_at_widest(pond.storage.value, mm))
+}
 
 pub fn judge_water(span: Span<WaterReading>, pond: Pond) -> WaterFinding {
   spec covered = span.last.totals().since(span.first.totals())
-  spec exact = 200 * pond.accuracy.level_mm * pond.surface_m2 + covered.doubt(pond.accuracy)
+  spec exact = 200 * gauge_error(pond) + covered.doubt(pond.accuracy)
   claim result.loss_kl.units == covered.lost
   claim if exact >= 0 {
     exact <= 100 * result.tolerance_kl.units < exact + 100

@@ -4,6 +4,7 @@ import ./hindsight { Judged }
 import ./logbook { Logbook }
 import ./site { Accuracy, OutletId }
 import ./storage { Mark, Storage }
+import ./units { Metres }
 
 fn rate(loss: Kilolitres, surface: Area, time: Duration) -> Text {
   mm_per_day(loss, surface, time).map(number => number.json()) else "none"
@@ -51,8 +52,20 @@ fn any_event(edit rng: Rng, edit opened: Set<PondId>) -> Event {
   }
 }
 
+// It's about as likely as not to be wider than the pond's surface.
+fn any_table(edit rng: Rng) -> Storage {
+  var marks = List<Mark>(), mm = 0, litres = 0
+  for _ in 0..=rng.below(4) {
+    mm += 1 + rng.below(1_000)
+    litres += 1 + rng.below(5_000)
+    marks.push(Mark { level_m: Metres.units(mm), volume_kl: Kilolitres.units(litres) })
+  }
+
+  marks
+}
+
 fn any_pond(edit rng: Rng) -> Pond {
-  marks: Storage = [Mark { level_m: 1, volume_kl: 20 }]
+  marks = any_table(edit rng)
   accuracy = Accuracy {
     level_mm: rng.below(101),
     meter_percent: rng.below(101),

@@ -1355,11 +1355,56 @@ test "today's accuracy applies to the past, and changes nothing in the balance o
 
 test "today's surface applies to the past, and a pond that has none has no rate" {
   with_leak(() => {
-    for (surface, water) in [(5_000, "01 11 200 100 loss 4"), (0, "01 11 200 0 loss")] {
-      body = with_accuracy("A", "\{}").replace(`surface_m2":10000`, "surface_m2\":{surface}")
-      expect admin().put("/ponds/1", body).status() == 204
+    for (surface, water) in [
+      (20_000, "01 11 200 400 within 1"),
+      (5_000, "01 11 200 200 within 4"),
+      (0, "01 11 200 200 within"),
+    ] {
+      resurvey(1, surface, [("4", 40_000)])
       expect finding(1, "water") == water
     }
+  })
+}
+
+// Each mark is in metres and kilolitres.
+fn resurvey(pond_id: Int, surface: Int, marks: [(Str, Int)]) {
+  storage = marks.map(((metres, kl)) => "\{\"level_m\":{metres},\"volume_kl\":{kl}}").join(",")
+  name = ["A", "B", "C"][pond_id - 1]
+  body = "\{\"name\":\"{name}\",\"surface_m2\":{surface},"
+    + "\"catchment_m2\":{max(surface, 10_000)},\"storage\":[{storage}]}"
+  expect admin().put("/ponds/{pond_id}", body).status() == 204
+}
+
+test "the gauge's error goes by the table's widest step, where that's wider than the surface" {
+  with_farm(() => {
+    resurvey(3, 10_000, [("1", 8_000), ("4", 44_000)])
+    enter_for(3, "12-01", opening("3.01", 4_500))
+    enter_for(3, "12-11", level("2.99"))
+    expect finding(3, "water") == "01 11 240 240 within 2.4"
+  })
+}
+
+test "a pond with no surface has its gauge's error, rounded up, in both tolerances" {
+  with_farm(() => {
+    resurvey(2, 0, [("3", 10_000)])
+    enter_for(2, "12-01", opening("3", 4_500))
+    enter_for(2, "12-11", level("2.99"))
+    enter_for(2, "12-11", sample(4_500))
+    expect finding(2, "water") == "01 11 33.334 66.668 within"
+    expect finding(2, "salt") == "01 11 150.003 4793 within"
+  })
+}
+
+test "today's table applies to the past, from the narrowest to the widest" {
+  with_leak(() => {
+    before = admin().get("/losses").body
+    resurvey(1, 0, [("1000", 1)])
+    expect finding(1, "water") == "01 11 200 0.002 loss"
+
+    resurvey(1, 0, [("0.001", 100_000_000)])
+    expect finding(1, "water") == "01 11 200 2000000000 within"
+    expect finding(1, "salt") == "01 11 37800 79000118110 within"
+    expect admin().get("/losses").body == before
   })
 }
 

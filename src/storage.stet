@@ -23,6 +23,37 @@ fn is_rising(marks: [Mark]) -> Bool {
 
 pub fn capacity(marks: Storage) -> Volume { marks[marks.size - 1].volume_kl }
 
+// How far mark `at` is above the one below it, or the floor.
+pub spec data Step { mm: Int, litres: Int }
+
+pub spec fn step(marks: [Mark], at: Int) -> Step {
+  (low, high) = (if at == 0 { floor } else { marks[at - 1] }, marks[at])
+  Step {
+    mm: high.level_m.units - low.level_m.units,
+    litres: high.volume_kl.units - low.volume_kl.units,
+  }
+}
+
+// No step holds more than `litres` in a depth of `mm`.
+pub spec fn is_no_wider(marks: [Mark], mm: Int, litres: Int) -> Bool {
+  every at in 0..marks.size { mm * step(marks, at).litres <= litres * step(marks, at).mm }
+}
+
+// What that depth holds at the step with the most volume to a millimetre, rounded up to a litre.
+pub fn litres_at_widest(marks: Storage, mm: Int) -> Int {
+  require 0 <= mm <= 100
+  claim is_no_wider(marks, mm, result) and not is_no_wider(marks, mm, result - 1)
+
+  var below = floor, most = 0
+  for mark in marks {
+    (layer, span) = (mark.volume_kl - below.volume_kl, mark.level_m - below.level_m)
+    most = max(most, (mm * layer.units).ceil_div(span.units))
+    below = mark
+  }
+
+  most
+}
+
 // The volume is on the straight line from the mark below the level to the one at or above it, to
 // the litre below.
 pub spec fn is_volume_at(marks: [Mark], level: Level, volume: Volume) -> Bool {

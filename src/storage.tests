@@ -11,6 +11,14 @@ test "a level between two marks is interpolated" {
   expect volume_at(sloped(), 3.001) is none
 }
 
+test "the widest step may be anywhere, even at the floor, and needn't hold the most" {
+  expect litres_at_widest(sloped(), 10) == 10_000 and litres_at_widest(sloped(), 0) == 0
+
+  (low, high) = (Mark { level_m: 0.003, volume_kl: 10 }, Mark { level_m: 9, volume_kl: 900 })
+  expect litres_at_widest([low, high], 10) == 33_334
+  expect litres_at_widest([Mark { level_m: 0.002, volume_kl: 1 }, low, high], 10) == 90_000
+}
+
 test "a table has to rise" {
   expect not is_rising([])
   expect not is_rising([floor])
