@@ -5,13 +5,14 @@ import ./site { OutletId, Plant, PondId }
 import ./stock { Parcel, Stock }
 import ./tally { Flow, Tally }
 import ./units {
-  Kilograms, Kilolitres, Load, Salinity, Salt, Share, Volume, Water, salt_in, share_of,
+  Kilograms, Kilolitres, Load, Salinity, Salt, Share, Volume, Water, Weight, salt_in, share_of,
 }
 
 pub data Inflow { pond_id: PondId, volume_kl: Volume, salinity_mg_l: Salinity }
 pub data PondVolume { pond_id: PondId, volume_kl: Volume }
 pub data Sample { pond_id: PondId, salinity_mg_l: Salinity }
 pub data Release { pond_id: PondId, outlet_id: OutletId, volume_kl: Volume }
+pub data Haul { pond_id: PondId, outlet_id: OutletId, salt_kg: Weight }
 
 pub data Transfer { pond_id: PondId, to_pond_id: PondId, volume_kl: Volume }
   where pond_id != to_pond_id, "must be between two different ponds"
@@ -45,6 +46,7 @@ pub type Event =
   | transfer(Transfer)
   | treatment(Treatment)
   | release(Release)
+  | haul(Haul)
   | level(PondVolume)
   | sample(Sample)
 
@@ -57,6 +59,7 @@ pub fn Event.pond_ids(self) -> List<PondId> {
     :transfer(pumped) => [pumped.pond_id, pumped.to_pond_id]
     :treatment(run) => [run.feed_pond_id, run.clean_pond_id, run.brine_pond_id]
     :release(pumped) => [pumped.pond_id]
+    :haul(dug) => [dug.pond_id]
     :sample(found) => [found.pond_id]
   }
 }
@@ -68,13 +71,16 @@ pub type Sent {
   pub readonly water: Water = 0,
   pub readonly salt: Salt = 0,
   pub readonly unsampled: Water = 0,  // It needed a sample, so `salt` may be too low.
+  pub readonly hauled: Salt = 0,
 }
   claim @unsampled <= @water
+  claim @hauled <= @salt
 
 pub Sent is Json {
   water as "water_kl"
   salt as "salt_kg"
   unsampled as "unsampled_kl"
+  hauled as "hauled_kg"
 }
 
 pub fn Sent.load(self) -> Load { Load { water: @water, salt: @salt } }
@@ -83,6 +89,11 @@ fn Sent.add(edit self, parcel: Parcel) {
   @water += parcel.water
   @salt += parcel.salt
   if parcel.needs_sample { @unsampled += parcel.water }
+}
+
+fn Sent.add_haul(edit self, weighed: Salt) {
+  @salt += weighed
+  @hauled += weighed
 }
 
 pub type Books {
@@ -156,6 +167,7 @@ pub spec fn Books.after(self, event: Event, id: PondId) -> Tally {
     :transfer(pumped) => @after_transfer(pumped, id)
     :treatment(run) => @after_treatment(run, id)
     :release(pumped) => @after_outflow(pumped.pond_id, pumped.volume_kl, id)
+    :haul(dug) if dug.pond_id == id => pond.hauled(dug.salt_kg * 1_000_000)
     :level(found) if found.pond_id == id => pond.gauged(found.volume_kl.units)
     :sample(found) if found.pond_id == id => pond.sampled(found.salinity_mg_l)
     else => pond
@@ -175,6 +187,15 @@ spec fn Books.has_sent(self, to: OutletId, flow: Flow, since: Books) -> Bool {
     and @sent_to(to).salt.units == since.sent_to(to).salt.units + flow.mg
     and @sent_to(to).unsampled.units
       == since.sent_to(to).unsampled.units + if flow.needs_sample { flow.litres } else { 0 }
+    and @sent_to(to).hauled == since.sent_to(to).hauled
+}
+
+spec fn Books.has_hauled(self, to: OutletId, kg: Int, since: Books) -> Bool {
+  (now, before) = (@sent_to(to), since.sent_to(to))
+  now.salt.units == before.salt.units + kg * 1_000_000
+    and now.hauled.units == before.hauled.units + kg * 1_000_000
+    and now.water == before.water
+    and now.unsampled == before.unsampled
 }
 
 // What evaporates between two times, which are in seconds.
@@ -387,6 +408,12 @@ pub fn Books.release(edit self, pumped: Release) {
   @released.get_or_insert(pumped.outlet_id, Sent {}).add(parcel)
 }
 
+fn Books.haul(edit self, dug: Haul) {
+  weighed = Kilograms(dug.salt_kg)
+  account(edit @ponds, dug.pond_id).stock.haul(weighed)
+  @released.get_or_insert(dug.outlet_id, Sent {}).add_haul(weighed)
+}
+
 // What a pond holds above its brim runs off to that outlet.
 pub fn Books.overflow(edit self, from: PondId, brim: Volume, to: OutletId) {
   claim @is_only_pumped_from(old self)
@@ -421,10 +448,12 @@ pub fn Books.apply(edit self, event: Event) {
     if not event.pond_ids().has(id) { @tally(id) == (old self).tally(id) }
   }
 
-  // Only a release reaches an outlet, and only the one that it names.
+  // Only a release or a haul reaches an outlet, and only the one that it names.
   claim every id: OutletId {
     if event is :release(pumped) and pumped.outlet_id == id {
       @has_sent(id, (old self).outflow(pumped.pond_id, pumped.volume_kl), since: old self)
+    } else if event is :haul(dug) and dug.outlet_id == id {
+      @has_hauled(id, dug.salt_kg, since: old self)
     } else {
       @sent_to(id) == (old self).sent_to(id)
     }
@@ -465,6 +494,18 @@ pub fn Books.apply(edit self, event: Event) {
       and not @stock(held.pond_id).needs_sample
   }
 
+  // A haul changes no pond's water, dissolved salt or salinity, and is never a loss.
+  claim if event is :haul(_) {
+    every id: PondId {
+      (now, before) = (@stock(id), (old self).stock(id))
+      now.water == before.water
+        and now.dissolved() == before.dissolved()
+        and now.salinity() == before.salinity()
+        and now.unexplained.water == before.unexplained.water
+        and now.unexplained.salt <= before.unexplained.salt
+    }
+  }
+
   // A pond needs a level until its own opening or level, and never again.
   claim every id: PondId {
     is_read = event is :opening(_) | :level(_) and event.pond_ids().has(id)
@@ -501,6 +542,7 @@ pub fn Books.apply(edit self, event: Event) {
     :transfer(pumped) => @transfer(pumped)
     :treatment(run) => @treat(run)
     :release(pumped) => @release(pumped)
+    :haul(dug) => @haul(dug)
     :level(found) => account(edit @ponds, found.pond_id).stock.gauge(found.volume_kl)
     :sample(found) => account(edit @ponds, found.pond_id).stock.correct_salt(found.salinity_mg_l)
   }

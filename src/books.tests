@@ -38,6 +38,15 @@ test "pumping more than the books hold shows as an unexplained gain" {
   expect books.stock(brine).salt == 4_400
 }
 
+test "a haul's outlet gets the whole weight, even from a pond that has no records" {
+  var books = with_feed()
+  books.apply(:release(Release { pond_id: feed, outlet_id: farm, volume_kl: 100 }))
+  books.apply(:haul(Haul { pond_id: brine, outlet_id: farm, salt_kg: 70 }))
+  expect books.sent_to(farm) == Sent { water: 100, salt: 470, hauled: 70 }
+  expect books.stock(brine).load() == Load {} and books.stock(brine).needs_level
+  expect books.stock(brine).unexplained == Load { salt: -70 }
+}
+
 test "evaporation doesn't depend on how time is divided" (daily: Volume, waits: List<u16>) {
   var stepped = with_feed()
   stepped.apply(:daily_evaporation(PondVolume { pond_id: feed, volume_kl: daily }))
@@ -69,6 +78,7 @@ type Happening =
   | transfer(Kl)
   | treatment(Kl)
   | release(Kl)
+  | haul(Kl)
   | level(Kl)
   | sample(Salinity)
   | opening(Kl, Salinity)
@@ -90,6 +100,7 @@ fn Happening.event(self, at: Place) -> Event {
       rejection_percent: 90,
     })
     :release(kl) => :release(Release { pond_id, outlet_id: farm, volume_kl: Kilolitres(kl) })
+    :haul(kl) => :haul(Haul { pond_id, outlet_id: farm, salt_kg: 100 * kl })
     :level(kl) => :level(PondVolume { pond_id, volume_kl: Kilolitres(kl) })
     :sample(salinity_mg_l) => :sample(Sample { pond_id, salinity_mg_l })
     :opening(kl, salinity_mg_l) =>

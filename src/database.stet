@@ -205,5 +205,16 @@ pub Migrations is db.Schema {
           drop constraint current_edition, add constraint current_edition check (edition = 5)
         """,
     ).block_rollback(),
+
+    // An older build can't read a haul, and would save checkpoints that forget what was hauled.
+    db.step(
+      "checkpoint_edition_6",
+      """
+        lock table checkpoint;
+        delete from checkpoint;
+        alter table checkpoint
+          drop constraint current_edition, add constraint current_edition check (edition = 6)
+        """,
+    ).block_rollback(),
   ]
 }

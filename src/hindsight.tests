@@ -79,6 +79,7 @@ pub fn lines(history: [(Moment, Event)], id: PondId) -> List<Line> {
         :rain(fall) => line.rain = fall.volume_kl.units
         :daily_evaporation(_) => {}
         :transfer(_) | :treatment(_) | :release(_) => line.pump(books, event, id)
+        :haul(dug) => line.flowed_mg = dug.salt_kg * 1_000_000
         :level(_) => line.is_level = true
         :sample(found) => if before.dissolved() == before.salt {
           line.sampled_mg_l = found.salinity_mg_l

@@ -34,7 +34,7 @@ fn stage(event: Event) -> Int {
   match event {
     :opening(_) => -1
     :inflow(_) | :rain(_) | :daily_evaporation(_) => 0
-    :transfer(_) | :treatment(_) | :release(_) => 1
+    :transfer(_) | :treatment(_) | :release(_) | :haul(_) => 1
     :level(_) => 2
     :sample(_) => 3
   }

@@ -1,5 +1,5 @@
 import random { Rng }
-import ./books { Books, Event, Inflow, PondVolume, Release, Sample, Transfer, Treatment }
+import ./books { Books, Event, Haul, Inflow, PondVolume, Release, Sample, Transfer, Treatment }
 import ./hindsight { Judged }
 import ./logbook { Logbook }
 import ./site { Accuracy, OutletId }
@@ -29,7 +29,7 @@ fn any_event(edit rng: Rng, edit opened: Set<PondId>) -> Event {
   rng.shuffle(edit ids)
   (pond_id, volume_kl) = (ids[0], any_volume(edit rng))
   salinity_mg_l = [0, 777, 30_001, 400_000][rng.below(4)]
-  match rng.below(12) {
+  match rng.below(13) {
     0 if not opened.has(pond_id) => {
       opened.add(pond_id)
       :opening(Inflow { pond_id, volume_kl, salinity_mg_l })
@@ -48,6 +48,7 @@ fn any_event(edit rng: Rng, edit opened: Set<PondId>) -> Event {
     })
     6 => :release(Release { pond_id, outlet_id: OutletId(1), volume_kl })
     7 | 8 | 9 => :sample(Sample { pond_id, salinity_mg_l })
+    10 => :haul(Haul { pond_id, outlet_id: OutletId(1), salt_kg: rng.below(2_000) })
     else => :level(PondVolume { pond_id, volume_kl })
   }
 }

@@ -141,7 +141,7 @@ fn metered(event: Event, id: PondId) -> Water {
     :treatment(run) if id == run.feed_pond_id => run.feed_kl
     :treatment(run) if id == run.clean_pond_id => run.clean_kl
     :treatment(run) => run.feed_kl + run.clean_kl
-    :opening(_) | :rain(_) | :daily_evaporation(_) | :level(_) | :sample(_) => 0
+    :opening(_) | :rain(_) | :daily_evaporation(_) | :haul(_) | :level(_) | :sample(_) => 0
   }
 }
 

@@ -636,6 +636,7 @@ const second_release = 18
 const third_release = 19
 const fourth_release = 20
 const fifth_release = 21
+const sixth_release = 23
 
 // The first release gave an opening the same stage as an inflow.
 const old_opening: Sql = """
@@ -768,10 +769,11 @@ test "salt that either earlier release added to a crusted pond is gone after an 
 }
 
 test "a copy of a later release that's still running can't save a checkpoint either" {
-  (release, edition) = each((second_release, 2), (fourth_release, 3), (fifth_release, 4))
+  (release, edition) =
+    each((second_release, 2), (fourth_release, 3), (fifth_release, 4), (sixth_release, 5))
   after_upgrade(release, [old_crust], () => {
     expect save_checkpoint(edition) fails error.Error { .. }
-    save_checkpoint(edition: 5)
+    save_checkpoint(edition: 6)
   })
 }
 

@@ -134,6 +134,17 @@ pub fn Stock.evaporate(edit self, most: Water) -> Water {
   gone
 }
 
+// Takes solid salt from the floor. A weighbridge is believed, so what the floor lacks is a gain.
+pub fn Stock.haul(edit self, weighed: Salt) {
+  claim @tally() == (old self).tally().hauled(weighed.units)
+  claim @salt + @unexplained.salt == old @salt + old @unexplained.salt - weighed
+
+  dug = min(weighed, @salt - @dissolved())
+  @salt -= dug
+  @unexplained.salt -= weighed - dug
+  if @has_crust_sample and not is_crusted(@water, @salt) { @needs_sample = true }
+}
+
 // Takes an opening as the truth about all that the pond holds. Returns the water and the salt that
 // it has beyond the books'. What it lacks of either is unexplained.
 pub fn Stock.open(edit self, water: Water, salinity: Salinity) -> Load {
@@ -222,6 +233,7 @@ pub type Change =
   | receive(Water, Salt)
   | draw(Water)
   | evaporate(Water)
+  | haul(Salt)
   | open(Water, Salinity)
   | correct_water(Water)
   | gauge(Water)
@@ -233,6 +245,7 @@ fn Stock.undergo(edit self, change: Change, is_unknown: Bool) -> Load {
     :receive(water, salt) => @receive(Parcel { water, salt, needs_sample: is_unknown })
     :draw(volume) => return @draw(volume).load()
     :evaporate(most) => return Load { water: @evaporate(most) }
+    :haul(weighed) => @haul(weighed)
     :open(water, salinity) => return @open(water, salinity)
     :correct_water(measured) => @correct_water(measured)
     :gauge(measured) => @gauge(measured)

@@ -104,6 +104,34 @@ test "a sample of a crusted pond lapses with the last of the crust, though a new
   expect stock.needs_sample
 }
 
+test "a haul takes only solid salt, and the crust's sample lapses with the last of it" {
+  (kg, left, gained, has_lapsed) = each(
+    (0, 2_000, 0, false),
+    (1_599, 401, 0, false),
+    (1_600, 400, 0, true),
+    (1_700, 400, 100, true),
+  )
+  var stock = sampled_crust()
+  stock.haul(Kilograms(kg))
+  expect stock.load() == Load { water: 1, salt: Kilograms(left) }
+  expect stock.unexplained == Load { salt: Kilograms(-gained) } and stock.needs_sample == has_lapsed
+}
+
+test "a haul from a pond with no crust is all a gain, and calls for no sample" {
+  var stock = brackish()
+  stock.haul(500)
+  expect stock.salinity() == 2_000 and stock.unexplained == Load { salt: -500 }
+  expect not stock.needs_sample
+}
+
+test "water that went missing before a haul comes back fresh after it" {
+  var stock = sampled_crust()
+  stock.correct_water(0.5)
+  stock.haul(100)
+  stock.correct_water(1)
+  expect stock.salt == 1_900 and stock.unexplained == Load {} and not stock.needs_sample
+}
+
 test "an opening, or a sample with no crust, ends a crusted pond's sample" {
   var stock = sampled_crust()
   if each(false, true) {

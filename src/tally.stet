@@ -73,6 +73,12 @@ pub spec fn Tally.drawn(self, litres: Int) -> Tally {
   }
 }
 
+// Only solid salt can be dug out. If the weighbridge finds more than that, the rest is a gain.
+pub spec fn Tally.hauled(self, mg: Int) -> Tally {
+  left = max(@mg - mg, min(@mg, @litres * most_mg_per_litre))
+  Tally { ..self, mg: left, lost_mg: @lost_mg + @mg - mg - left }.lapsed()
+}
+
 // Water that goes missing leaves its salt, and comes back without any. Water beyond that is as
 // salty as the pond, but its salinity is unknown if it adds more than a tenth.
 pub spec fn Tally.found_to_hold(self, litres: Int) -> Tally {

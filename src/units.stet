@@ -10,6 +10,7 @@ pub type Millimetres = Decimal(1)
 pub type Water = Kilolitres where it >= 0
 pub type Salt = Kilograms where it >= 0
 pub type Volume = Kilolitres where 0 <= it <= 100_000_000
+pub type Weight = Int where 0 <= it <= 100_000_000  // In kilograms.
 pub type Level = Metres where 0 <= it <= 1_000
 pub type Rainfall = Millimetres where 0 <= it <= 5_000
 pub type DailyEvaporation = Millimetres where 0 <= it <= 100
