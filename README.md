@@ -1,6 +1,6 @@
 # Salt Through the Ponds
 
-An HTTP service on Postgres that traces water and salt separately through a gas field's ponds and treatment plants. Operators record pumping, rain, levels and samples, however late. Environmental staff see where the salt lies, what can't be explained, which ponds leak, and an hour-by-hour pumping plan for a rain forecast.
+An HTTP service on Postgres that traces water and salt separately through a gas field's ponds and treatment plants. Operators record pumping, hauls of salt, rain, levels and samples, however late. Environmental staff see where the salt lies, what can't be explained, which ponds leak, and an hour-by-hour pumping plan for a rain forecast.
 
 ## Running it
 
@@ -44,7 +44,7 @@ Every route but `GET /healthz` needs a bearer token. The roles are `environmenta
 
 | Role | Route | |
 |-|-|-|
-| environmental | `GET /balance?at=` | Where the water and salt lie, now or at a past time. Opening + wells + rain = held + released + unexplained + evaporated. An outlet's `unsampled_kl` left a pond that needed a sample, so its `salt_kg` may be too low. |
+| environmental | `GET /balance?at=` | Where the water and salt lie, now or at a past time. Opening + wells + rain = held + released + unexplained + evaporated. An outlet's `unsampled_kl` left a pond that needed a sample, so its `salt_kg` may be too low. Its `hauled_kg` is how much of that salt came by hauls. |
 | | `GET /losses?from=&to=` | Each pond's net unexplained loss, most salt first. A gain is negative. |
 | | `GET /leaks?from=&to=` | Every pond, leaking ones first, with its loss set against the error in its measurements. |
 | | `GET /records?pond_id=&from=&to=&limit=&after=` | The records in order, with what each did to its ponds. Pass a page's `next` as `after`. |
@@ -73,10 +73,13 @@ A record has a `kind`, an optional `note`, and an RFC 3339 time `at`, which is n
 | `transfer` | `pond_id`, `to_pond_id`, `volume_kl` |
 | `treatment` | `plant_id`, `feed_kl`, `clean_kl` |
 | `release` | `pond_id`, `outlet_id`, `volume_kl` |
+| `haul`: solid salt from the floor, in whole kilograms up to 100,000,000 | `pond_id`, `outlet_id`, `salt_kg` |
 | `level` | `pond_id`, `level_m` |
 | `sample` | `pond_id`, `salinity_mg_l` |
 
 A sample can't tell how much salt is on a pond's floor, so while the books have any solid there, it changes no water or salt, then or later. It only clears `needs_sample`, and the pond needs one again once the crust is gone. Salt that leaks from a crusted pond isn't found until the crust has dissolved and the pond is sampled.
+
+A haul leaves the pond's water and dissolved salt alone, and its outlet gets the whole weight. If that's more than the books have on the floor, the rest is the pond's unexplained gain.
 
 A pond also needs a sample if a level or a meter finds over a tenth more water than the books can account for. Each record is judged alone, so several small gains call for no sample, however much they add up to. Their water is booked as being as salty as the pond, and may be planned for irrigation.
 

@@ -1,8 +1,8 @@
 // What an operator writes down, and the event that it is for the books.
 import error
 import json { Json }
-import ./books { Event, Inflow, PondVolume, Release, Sample, Transfer, Treatment }
-import ./site { PlantId, Pond, PondId, Site }
+import ./books { Event, Haul, Inflow, PondVolume, Release, Sample, Transfer, Treatment }
+import ./site { OutletId, PlantId, Pond, PondId, Site }
 import ./storage
 import ./units { DailyEvaporation, Level, Rainfall, Salinity, Volume }
 
@@ -22,6 +22,7 @@ pub type Entry =
   | transfer(Transfer)
   | treatment(PlantRun)
   | release(Release)
+  | haul(Haul)
   | level(LevelReading)
   | sample(Sample)
 
@@ -62,6 +63,7 @@ spec fn Entry.is_told_by(self, event: Event, site: Site) -> Bool {
       and told.brine_pond_id == plant.brine_pond_id
       and told.rejection_percent == plant.rejection_percent
     :release(pumped) => event is :release(told) and told == pumped
+    :haul(dug) => event is :haul(told) and told == dug
     :level(found) => event is :level(told)
       and told.pond_id == found.pond_id
       and is_gauged(site, found.pond_id, found.level_m, told.volume_kl)
@@ -79,6 +81,7 @@ pub fn Entry.event(self, site: Site) -> Event {
   }
 
   claim if succeeds and result is :release(pumped) { site.outlets.has(pumped.outlet_id) }
+  claim if succeeds and result is :haul(dug) { site.outlets.has(dug.outlet_id) }
 
   event: Event = match self {
     :opening(held) => :opening(Inflow {
@@ -99,8 +102,12 @@ pub fn Entry.event(self, site: Site) -> Event {
       :treatment(Treatment.at_plant(plant, run.feed_kl, run.clean_kl))
     }
     :release(pumped) => {
-      if not site.outlets.has(pumped.outlet_id) { fail error.new(422, code: "no_such_outlet") }
+      check_outlet(site, pumped.outlet_id)
       :release(pumped)
+    }
+    :haul(dug) => {
+      check_outlet(site, dug.outlet_id)
+      :haul(dug)
     }
     :level(LevelReading { pond_id, level_m }) =>
       :level(PondVolume { pond_id, volume_kl: gauged(pond(site, pond_id), level_m) })
@@ -113,6 +120,10 @@ pub fn Entry.event(self, site: Site) -> Event {
 
 fn pond(site: Site, id: PondId) -> read Pond {
   site.ponds.get(id) else fail error.new(422, code: "no_such_pond")
+}
+
+fn check_outlet(site: Site, id: OutletId) {
+  if not site.outlets.has(id) { fail error.new(422, code: "no_such_outlet") }
 }
 
 fn gauged(pond: Pond, level: Level) -> Volume {

@@ -402,6 +402,7 @@ const at_the_feed_pond: List<Text> = [
   `"kind":"transfer","pond_id":3,"to_pond_id":1,"volume_kl":340`,
   `"kind":"treatment","plant_id":1,"feed_kl":250,"clean_kl":200`,
   `"kind":"release","pond_id":1,"outlet_id":1,"volume_kl":100`,
+  `"kind":"haul","pond_id":1,"outlet_id":1,"salt_kg":100`,
   `"kind":"level","pond_id":1,"level_m":0.9`,
   `"kind":"sample","pond_id":1,"salinity_mg_l":1400`,
 ]
@@ -587,6 +588,7 @@ test "a late record or a void leaves no stale checkpoint" {
     record(ann, 9, `"kind":"level","pond_id":1,"level_m":0.3`)
     record(ann, 25, `"kind":"level","pond_id":1,"level_m":0.6`)
     record(ann, 8, `"kind":"sample","pond_id":1,"salinity_mg_l":9000`)
+    record(ann, 6, `"kind":"haul","pond_id":1,"outlet_id":1,"salt_kg":700`)
     if voids {
       [[some(id)]] = test_db.rows("select min(id) from checkpoint") else panic("there are three")
       expect ann.post("/records/{id}/void", `{"reason":"Meter fault"}`).status() == 204
@@ -1540,6 +1542,168 @@ test "the leaks cover the records that an earlier release saved" {
     expect finding(1, "water", "?to=2026-12-11T01:00:00Z") == "01 11 0 200 within 0"
     expect finding(1, "water", "?from={in_2026("12-11")}&to=2026-12-21T01:00:00Z")
       == "10T23:00:00Z 21 50 200 within 0.49"
+  })
+}
+
+// ## Hauls
+
+// From the 11th, pond A holds 1,000 kL and 800,000 kg. Half of that salt is solid.
+fn with_landfill(scene: fn()) {
+  with_deep_ponds(() => {
+    build("/ponds", with_accuracy("C", "\{}"))
+    build("/outlets", `{"name":"Landfill","salinity_limit_mg_l":400000}`)
+    _ = enter("12-01", opening("0.2", 400_000))
+    _ = enter("12-01", `"kind":"evaporation","mm_per_day":10`)
+    _ = enter("12-11", `"kind":"evaporation","mm_per_day":0`)
+    scene()
+  })
+}
+
+fn haul(kg: Int) -> Text { "\"kind\":\"haul\",\"outlet_id\":1,\"salt_kg\":{kg}" }
+
+fn figures(part: Str, names: [Str], query: Str = "") -> Text {
+  balance = admin().get("/balance{query}")
+  names.map(name => balance.json_at("{part}.{name}").without_trailing_zeros()).join(" ")
+}
+
+fn landfill_shows(query: Str = "") -> Text {
+  figures("outlets.0", ["water_kl", "salt_kg", "hauled_kg"], query)
+}
+
+fn pond_shows() -> Text {
+  figures("ponds.0", ["water_kl", "salt_kg", "solid_salt_kg", "salinity_mg_l"])
+}
+
+test "a haul takes solid salt to its outlet, and isn't a loss" {
+  with_landfill(() => {
+    hauled = enter("12-12", haul(150_000))
+    expect hauled.json_at("effects.0.moved") == load(0, -150_000)
+    expect hauled.json_at("effects.0.unexplained") == load(0, 0)
+    expect pond_shows() == "1000 650000 250000 400000"
+    expect landfill_shows() == "0 150000 150000"
+    expect admin().get("/balance").json_at("released") == load(0, 150_000)
+    expect admin().get("/losses").int_at("ponds.size") == 0
+    expect landfill_shows("?at={in_2026("12-11")}") == "0 0 0"
+
+    listed = admin().get("/records?pond_id=1&from={in_2026("12-12")}")
+    expect listed.text_at("items.0.kind") == "haul" and listed.int_at("items.0.salt_kg") == 150_000
+    expect listed.json_at("items.0.effects") == hauled.json_at("effects")
+  })
+}
+
+test "an outlet shows what was hauled apart from what was released, until it's voided" {
+  with_landfill(() => {
+    id = enter("12-12", haul(150_000)).int_at("id")
+    _ = enter("12-13", release(100))
+    expect landfill_shows() == "100 190000 150000"
+
+    expect admin().post("/records/{id}/void", `{"reason":"Wrong pond"}`).status() == 204
+    expect landfill_shows() == "100 40000 0" and pond_shows() == "900 760000 400000 400000"
+  })
+}
+
+test "a late haul explains a loss of salt, and adds nothing to water's tolerance" {
+  with_landfill(() => {
+    _ = enter("12-15", inflow(9_000, 0))
+    _ = enter("12-16", sample(65_000))
+    expect finding(1, "salt") == "01 16 150000 119000 loss" and leaking() == "A! B C"
+
+    _ = enter("12-12", haul(150_000))
+    expect finding(1, "salt") == "01 16 0 129500 within" and leaking() == "A B C"
+
+    _ = enter("12-17", level("1"))
+    expect finding(1, "water") == "01 17 0 580 within 0"
+  })
+}
+
+test "rain comes before a haul of the same moment" {
+  with_landfill(() => {
+    _ = enter("12-12", haul(150_000))
+    _ = enter("12-12", rain("25"))
+    listed = admin().get("/records?pond_id=1&from={in_2026("12-12")}")
+    expect [0, 1].map(at => listed.text_at("items.{at}.kind")) == ["rain", "haul"]
+    expect listed.json_at("items.1.effects.0.held") == load(1_250, 650_000)
+    expect pond_shows() == "1250 650000 150000 400000"
+  })
+}
+
+test "hauls and releases of one moment go by their order of entry, before its readings" {
+  with_landfill(() => {
+    for fields in [strong_sample, level("0.1"), haul(1), release(1), haul(2)] {
+      _ = enter("12-12", fields)
+    }
+
+    listed = admin().get("/records?from={in_2026("12-12")}")
+    expect [0, 1, 2, 3, 4].map(at => listed.int_at("items.{at}.id")) == [6, 7, 8, 5, 4]
+  })
+}
+
+test "a haul is refused as a release is, and may weigh nothing" {
+  with_landfill(() => {
+    for kg in ["-1", "1.5", "100000001"] {
+      fields = `"kind":"haul","pond_id":1,"outlet_id":1,"salt_kg":` + kg
+      expect post_record(admin(), 1, fields).status() == 400
+    }
+
+    for (ends, code) in [
+      (`"pond_id":1,"outlet_id":9`, "no_such_outlet"),
+      (`"pond_id":9,"outlet_id":1`, "no_such_pond"),
+    ] {
+      reply = post_record(admin(), 1, `"kind":"haul","salt_kg":1,` + ends)
+      expect reply.status() == 422 and reply.text_at("code") == code
+    }
+
+    eve = add_person("eve", "environmental")
+    expect post_record(eve, 1, `"pond_id":1,` + haul(1)).status() == 403
+
+    before = books_shown()
+    _ = enter("12-12", haul(0))
+    expect books_shown() == before
+  })
+}
+
+test "what a haul weighs beyond the books' solid salt is an unexplained gain" {
+  with_landfill(() => {
+    hauled = enter("12-12", haul(100_000_000))
+    expect hauled.json_at("effects.0.moved") == load(0, -100_000_000)
+    expect hauled.json_at("effects.0.unexplained") == load(0, -99_600_000)
+    expect pond_shows() == "1000 400000 0 400000" and not needs_sample(0)
+    expect landfill_shows() == "0 100000000 100000000"
+    expect admin().get("/losses").json_at("total") == load(0, -99_600_000)
+
+    _ = enter("12-13", sample(400_000))
+    expect finding(1, "salt") == "01 13 -99600000 7140000 gain"
+  })
+}
+
+test "a crust's sample lapses when the last of the crust is hauled" {
+  with_landfill(() => {
+    _ = enter("12-11", strong_sample)
+    _ = enter("12-12", haul(399_999))
+    expect not needs_sample(0)
+
+    _ = enter("12-13", haul(1))
+    expect needs_sample(0) and figures("outlets.0", ["unsampled_kl"]) == "0"
+  })
+}
+
+test "hauls that are entered at the same time dig the floor out only once" {
+  with_landfill(() => {
+    _ = tasks.map_index(6, i => enter("12-{20 - i}", haul(100_000)))
+    expect pond_shows() == "1000 400000 0 400000" and landfill_shows() == "0 600000 600000"
+    expect admin().get("/losses").json_at("total") == load(0, -200_000)
+  })
+}
+
+test "the last release's records give the same books, and its crusts can be hauled" {
+  after_upgrade(sixth_release, [old_crust], () => {
+    build("/outlets", creek_body(0))
+    expect_balance(load(5_000, 4_000_000), unexplained: load(0, 0))
+    expect landfill_shows() == "0 0 0"
+
+    _ = enter("11-01", haul(150_000))
+    expect_balance(load(5_000, 3_850_000), unexplained: load(0, 0))
+    expect landfill_shows() == "0 150000 150000"
   })
 }
 
