@@ -12,8 +12,12 @@ pub type Storage = List<Mark>
 const floor = Mark { level_m: 0, volume_kl: 0 }
 
 fn is_rising(marks: [Mark]) -> Bool {
+  claim if result { rises(marks) }
+
   var below = floor
-  for mark in marks {
+  for at, mark in marks {
+    invariant below == below_mark(marks, at) and every done in 0..at { step(marks, done).is_up() }
+
     if mark.level_m <= below.level_m or mark.volume_kl <= below.volume_kl { return false }
     below = mark
   }
@@ -23,11 +27,21 @@ fn is_rising(marks: [Mark]) -> Bool {
 
 pub fn capacity(marks: Storage) -> Volume { marks[marks.size - 1].volume_kl }
 
-// How far mark `at` is above the one below it, or the floor.
-pub spec data Step { mm: Int, litres: Int }
+spec fn below_mark(marks: [Mark], at: Int) -> Mark {
+  if at == 0 { floor } else { marks[at - 1] }
+}
 
-pub spec fn step(marks: [Mark], at: Int) -> Step {
-  (low, high) = (if at == 0 { floor } else { marks[at - 1] }, marks[at])
+// How far a mark is above the one below it, or the floor.
+spec data Step { mm: Int, litres: Int }
+
+spec fn Step.is_up(self) -> Bool { @mm > 0 and @litres > 0 }
+
+spec fn rises(marks: [Mark]) -> Bool {
+  marks.size > 0 and every at in 0..marks.size { step(marks, at).is_up() }
+}
+
+spec fn step(marks: [Mark], at: Int) -> Step {
+  (low, high) = (below_mark(marks, at), marks[at])
   Step {
     mm: high.level_m.units - low.level_m.units,
     litres: high.volume_kl.units - low.volume_kl.units,
@@ -45,7 +59,13 @@ pub fn litres_at_widest(marks: Storage, mm: Int) -> Int {
   claim is_no_wider(marks, mm, result) and not is_no_wider(marks, mm, result - 1)
 
   var below = floor, most = 0
-  for mark in marks {
+  for at, mark in marks {
+    invariant below == below_mark(marks, at) and most >= 0
+    invariant every done in 0..at { mm * step(marks, done).litres <= most * step(marks, done).mm }
+    invariant most == 0 or any done in 0..at {
+      mm * step(marks, done).litres > (most - 1) * step(marks, done).mm
+    }
+
     (layer, span) = (mark.volume_kl - below.volume_kl, mark.level_m - below.level_m)
     most = max(most, (mm * layer.units).ceil_div(span.units))
     below = mark
