@@ -87,20 +87,22 @@ A pond also needs a sample if a level or a meter finds over a tenth more water t
 
 **Proved of the books,** for every input. src/tally.stet has the rules for one pond.
 - Each pond evaporates at its own rate. That never changes its salt, and never adds water.
-- After any event, the salt that came in equals the salt in the ponds, plus what was released, plus what's unexplained, to the milligram. Water balances to the litre, counting what evaporated.
+- After any event, the salt that came in equals the salt in the ponds, plus what was released or hauled, plus what's unexplained, to the milligram. Water balances to the litre, counting what evaporated.
 - An accepted record is turned into an event for the ponds that it names, by the figures of that pond or plant. An event changes no other pond.
 - Rain adds its water and no salt, and the wells add their water and their salt, both to their own pond and to the totals.
 - Pumped water takes its share of the pond's dissolved salt to the pond or the outlet that it's sent to. A plant's clean pond gets what `rejection_percent` lets through, and its brine pond the rest.
+- A haul changes no pond's water, dissolved salt or salinity, and is never a loss. Its outlet gets the whole weight, and what the floor lacks of that is the pond's gain. An outlet's hauled salt grows by just its hauls, and is never more than its salt.
 - An outlet's unsampled water grows by just the releases whose water needs a sample, and is never more than its water.
 - A level sets its pond's water. A sample of a pond with no solid sets its salt. The differences are that pond's unexplained loss or gain.
 - A level, or pumping, that finds over a tenth more than a pond held and was missing leaves it in need of a sample. The need travels with pumped water, including that record's own.
 - A pond needs a level until its own opening or level, and no other record changes that.
 - Straight after its opening, a pond holds just the opening's water and salt, and doesn't need a sample. What the books didn't have yet counts under `opening`, and what the opening lacks is that pond's loss.
-- A sample of a pond that has any solid changes nothing in the books but when that pond needs a sample. Until its next sample or opening, the pond is always either crusted or in need of one. Filling, drawing from, evaporating, opening, gauging or sampling one pond gives the same amounts whether or not it needs a sample.
+- A sample of a pond that has any solid changes nothing in the books but when that pond needs a sample. Until its next sample or opening, the pond is always either crusted or in need of one. Filling, drawing from, hauling from, evaporating, opening, gauging or sampling one pond gives the same amounts whether or not it needs a sample.
 - Repeating a sample or a level, with no record or evaporation in between, finds no further loss or gain.
 
 **Proved of a pond's water, between two given readings** (src/soundness.stet).
-- If the pond loses and gains nothing unrecorded, and its meters, rain and booked evaporation are within their accuracy, and both readings are within the gauge's error, the verdict is `within`. That error is `level_mm` over `surface_m2`, which is too little where the storage table is wider than the surface.
+- If the pond loses and gains nothing unrecorded, and its meters, rain and booked evaporation are within their accuracy, and both levels are within `level_mm` of the truth, the verdict is `within`, whatever its surface. That takes today's storage table to be right, and to be the one that both levels were entered by.
+- The gauge's error is the larger of `level_mm` over the surface and at the table's widest step, rounded up to a litre.
 - The tolerance is just the sum that NOTES.md gives, of the logged flows, and the verdict is `loss` exactly when the loss is beyond it.
 
 **Proved of the runs that `POST /plan` returns,** for any site, books and forecast. The proof follows them through the books an hour at a time: first the overflow and the evaporation, then the wells, then each pump in turn (src/safety.stet).
@@ -116,7 +118,7 @@ The proofs start from the site and the books once they're loaded, and end before
 **Only tested:**
 - That a limit also holds at every moment within an hour, when pumps run side by side and water evaporates as it flows, that water which needs a sample doesn't reach an outlet by crossing several ponds within one, and that a run's `salinity_mg_l` isn't too low. src/mixing.stet works that out in floats, and can only hold pumps back. Plans for thousands of fields, with evaporation, crusts that may have been sampled, dry, overflowing, unsampled, ungauged and leaking ponds and varied forecasts, are run a minute at a time on a separate model.
 - That a plan makes enough room where it can, and its total `spill_kl`. Where one pond drains through another, plans are compared with ones worked out by hand. The search may still miss a plan that exists.
-- Which readings a period's spans run between, all of salt's verdict, and so which ponds are `leaking`, in a plan too. Reports on thousands of histories are compared with a slow model's. That, and examples, also check that the logged flows are no more than the records say.
+- Which readings a period's spans run between, all of salt's verdict, including what hauls add to its tolerance, and so which ponds are `leaking`, in a plan too. Reports on thousands of histories are compared with a slow model's. That, and examples, also check that the logged flows are no more than the records say.
 - That accuracy changes nothing in the balance or the losses, and `mm_per_day`.
 - That a whole history gives the same amounts with and without its samples of crusted ponds.
 - Loading the site, and saving and replaying records, including their order within a moment, late ones, voids, retries, crashes, upgrades and operators who work at once.

@@ -46,7 +46,7 @@ fn verdict(loss: Int, tolerance: i128) -> Verdict {
 }
 
 // That's at least `level_mm` over the surface, and at every step of the storage table.
-spec fn covers_gauge(pond: Pond, litres: Int) -> Bool {
+pub spec fn covers_gauge(pond: Pond, litres: Int) -> Bool {
   mm = pond.accuracy.level_mm
   mm * pond.surface_m2 <= litres and storage.is_no_wider(pond.storage.value, mm, litres)
 }

@@ -142,3 +142,25 @@ test "thousands of histories are judged as the model judges them, with every ver
 }
 
 test "any history is judged as the model judges it" (seed: u64) { _ = expect_as_modelled(seed) }
+
+// The pond's true level doesn't change, and its gauge is off by as much as it may be, each way.
+test "a still pond is within, wherever its level is on any table" (seed: u64) {
+  var rng = random.new(seed)
+  (id, pond) = (PondId(0), any_pond(edit rng))
+  (marks, mm) = (pond.storage.value, pond.accuracy.level_mm)
+  top = marks[marks.size - 1].level_m.units
+  for truth in 0..=top by 7 {
+    (low, high) = (max(truth - mm, 0), min(truth + mm, top))
+    for shown in [[low, high], [high, low]] {
+      history = List.filled_by(2, at => {
+        volume_kl =
+          storage.volume_at(marks, Metres.units(shown[at])) else panic("it's on the table")
+        (Moment.epoch() + 1h * at, Event.level(PondVolume { pond_id: id, volume_kl }))
+      })
+
+      after = logbook_before(history, Moment.epoch() + 2h)
+      stretch = Stretch { from: Moment.epoch(), before: Logbook(), after }
+      expect judge(id, pond, stretch).water?.verdict == :within
+    }
+  }
+}

@@ -6,6 +6,7 @@ import ./books { Books, Event }
 import ./leaks
 import ./logbook { Logbook, Span }
 import ./site { Accuracy, Pond, PondId }
+import ./storage { Mark, is_on }
 import ./units { Kilolitres }
 
 pub data Happening {
@@ -61,13 +62,54 @@ spec fn Happening.fits_a_span(self, id: PondId) -> Bool {
   }
 }
 
-// The event is a level or an opening of the pond, and is within the gauge's error of the truth.
+// The gauge showed a level that the table turned into `booked`, and the true level was within `mm`
+// of that. It needn't be a whole millimetre, so the truth lies between two points of the table.
+// Their volumes are rounded down, so it may be most of a litre above the higher one's.
+spec fn is_near_level(marks: [Mark], mm: Int, booked: Kilolitres, real: Int) -> Bool {
+  any low: Mark, shown: Mark, high: Mark {
+    is_on(marks, low)
+      and is_on(marks, shown)
+      and is_on(marks, high)
+      and shown.volume_kl == booked
+      and 0 <= shown.level_m.units - low.level_m.units <= mm
+      and 0 <= high.level_m.units - shown.level_m.units <= mm
+      and 100 * low.volume_kl.units <= real < 100 * (high.volume_kl.units + 1)
+  }
+}
+
+// A reading is within `level_mm` of the truth, either by the table or over the surface.
+spec fn is_well_gauged(pond: Pond, booked: Kilolitres, real: Int) -> Bool {
+  mm = pond.accuracy.level_mm
+  is_near_level(pond.storage.value, mm, booked, real)
+    or (100 * booked.units - real).abs() <= 100 * mm * pond.surface_m2
+}
+
+// The event is such a level or opening of the pond.
 spec fn reads_true(event: Event, id: PondId, pond: Pond, real: Int) -> Bool {
-  error = 100 * pond.accuracy.level_mm * pond.surface_m2
   match event {
-    :level(found) => found.pond_id == id and (100 * found.volume_kl.units - real).abs() <= error
-    :opening(held) => held.pond_id == id and (100 * held.volume_kl.units - real).abs() <= error
+    :level(found) => found.pond_id == id and is_well_gauged(pond, found.volume_kl, real)
+    :opening(held) => held.pond_id == id and is_well_gauged(pond, held.volume_kl, real)
     else => false
+  }
+}
+
+// Rounding can put a reading beyond the gauge's error, but by less than a litre, and only low. So
+// it can't add a whole litre to the difference between two.
+proof fn within_gauge_error(pond: Pond, error: Int, booked: Kilolitres, real: Int) {
+  require leaks.covers_gauge(pond, error)
+  claim if is_well_gauged(pond, booked, real) {
+    -100 * (error + 1) < 100 * booked.units - real <= 100 * error
+  }
+
+  (marks, mm) = (pond.storage.value, pond.accuracy.level_mm)
+  prove every low: Mark, high: Mark {
+    if is_on(marks, low)
+        and is_on(marks, high)
+        and 0 <= high.level_m.units - low.level_m.units <= mm {
+      high.volume_kl.units - low.volume_kl.units <= error
+    }
+  } by {
+    storage.rises_at_most(marks, mm, error, low, high)
   }
 }
 
@@ -130,14 +172,15 @@ pub fn sound_pond_is_within(
   (from, first) = (books.at, logbook.latest_level(id) else panic("it was just read"))
   spec start = logbook.totals(books, id)
   spec accuracy = pond.accuracy
+  error = leaks.gauge_error(pond)
+  spec first_error = 100 * books.tally(id).litres - held
+  proof within_gauge_error(pond, error, books.stock(id).water, held)
   spec var real = held
   spec var is_accurate = true
   for at, happened in history {
     invariant if is_accurate {
-      (expected(books, id) - 100 * start.lost - real).abs()
-        <= 100 * accuracy.level_mm * pond.surface_m2
-          + logbook.totals(books, id).doubt(accuracy)
-          - start.doubt(accuracy)
+      (expected(books, id) - 100 * start.lost - real - first_error).abs()
+        <= logbook.totals(books, id).doubt(accuracy) - start.doubt(accuracy)
     }
 
     invariant if at > 0 and history[at - 1].event is :level(found) and found.pond_id == id {
@@ -152,6 +195,7 @@ pub fn sound_pond_is_within(
     enter(edit books, edit logbook, happened, id, pond)
   }
 
+  proof within_gauge_error(pond, error, books.stock(id).water, real)
   last = logbook.latest_level(id) else panic("it has been read")
   found = leaks.judge_water(Span { from, to: books.at, first, last }, pond)
   proof_only(

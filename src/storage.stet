@@ -31,7 +31,7 @@ spec fn below_mark(marks: [Mark], at: Int) -> Mark {
   if at == 0 { floor } else { marks[at - 1] }
 }
 
-// How far a mark is above the one below it, or the floor.
+// How far one point of a table is above another.
 spec data Step { mm: Int, litres: Int }
 
 spec fn Step.is_up(self) -> Bool { @mm > 0 and @litres > 0 }
@@ -40,8 +40,9 @@ spec fn rises(marks: [Mark]) -> Bool {
   marks.size > 0 and every at in 0..marks.size { step(marks, at).is_up() }
 }
 
-spec fn step(marks: [Mark], at: Int) -> Step {
-  (low, high) = (below_mark(marks, at), marks[at])
+spec fn step(marks: [Mark], at: Int) -> Step { between(below_mark(marks, at), marks[at]) }
+
+spec fn between(low: Mark, high: Mark) -> Step {
   Step {
     mm: high.level_m.units - low.level_m.units,
     litres: high.volume_kl.units - low.volume_kl.units,
@@ -104,4 +105,60 @@ pub fn volume_at(marks: Storage, level: Level) -> Volume? {
   }
 
   none
+}
+
+pub spec fn is_on(marks: [Mark], point: Mark) -> Bool {
+  is_volume_at(marks, point.level_m, point.volume_kl)
+}
+
+// Two levels up to `mm` apart differ by at most `litres`, however many marks lie between them, and
+// although each volume was rounded down.
+pub proof fn rises_at_most(marks: Storage, mm: Int, litres: Int, low: Mark, high: Mark) {
+  require is_no_wider(marks, mm, litres), is_on(marks, low), is_on(marks, high)
+  require 0 <= high.level_m.units - low.level_m.units <= mm
+  claim high.volume_kl.units - low.volume_kl.units <= litres
+
+  first = marks.find_where(mark => low.level_m <= mark.level_m) else return
+  last = marks.find_where(mark => high.level_m <= mark.level_m) else return
+  prove first <= last and litres >= 0
+  (a, b) = (step(marks, first), step(marks, last))
+  (from, to) = (between(below_mark(marks, first), low), between(below_mark(marks, last), high))
+  if first == last {
+    within_step(a, from, to, mm, litres)
+  } else {
+    to_top_of_step(a, from, mm, litres)
+    over_steps(marks, first, last - 1, mm, litres)
+    from_foot_of_step(b, to, mm, litres)
+    whole = between(low, high)
+    prove mm * (whole.litres - 1) < litres * whole.mm
+    prove litres * whole.mm <= litres * mm
+  }
+}
+
+spec fn Step.has(self, part: Step) -> Bool {
+  0 <= part.mm <= @mm and part.litres * @mm <= @litres * part.mm < (part.litres + 1) * @mm
+}
+
+proof fn within_step(whole: Step, from: Step, to: Step, mm: Int, litres: Int) {
+  require whole.is_up(), whole.has(from), whole.has(to), to.mm - from.mm <= mm
+  require mm * whole.litres <= litres * whole.mm
+  claim to.litres - from.litres <= litres
+}
+
+proof fn to_top_of_step(whole: Step, from: Step, mm: Int, litres: Int) {
+  require whole.is_up(), whole.has(from), mm > 0, mm * whole.litres <= litres * whole.mm
+  claim mm * (whole.litres - from.litres - 1) < litres * (whole.mm - from.mm)
+}
+
+proof fn from_foot_of_step(whole: Step, to: Step, mm: Int, litres: Int) {
+  require whole.is_up(), whole.has(to), mm > 0, mm * whole.litres <= litres * whole.mm
+  claim mm * to.litres <= litres * to.mm
+}
+
+proof fn over_steps(marks: [Mark], first: Int, last: Int, mm: Int, litres: Int) {
+  require 0 <= first <= last < marks.size, is_no_wider(marks, mm, litres)
+  claim mm * between(marks[first], marks[last]).litres
+    <= litres * between(marks[first], marks[last]).mm
+
+  if first < last { over_steps(marks, first, last - 1, mm, litres) }
 }
