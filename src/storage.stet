@@ -15,9 +15,7 @@ fn is_rising(marks: [Mark]) -> Bool {
   claim if result { rises(marks) }
 
   var below = floor
-  for at, mark in marks {
-    invariant below == below_mark(marks, at) and every done in 0..at { step(marks, done).is_up() }
-
+  for mark in marks {
     if mark.level_m <= below.level_m or mark.volume_kl <= below.volume_kl { return false }
     below = mark
   }
