@@ -79,6 +79,7 @@ def record_out_of_order():
             {"kind": "inflow", "volume_kl": 1000, "salinity_mg_l": 4000},
             {"kind": "transfer", "to_pond_id": pond % 200 + 1, "volume_kl": 777.777},
             {"kind": "release", "outlet_id": pond, "volume_kl": 33.333},
+            {"kind": "haul", "outlet_id": pond, "salt_kg": 100_000_000},
         ]
         for day, entry in enumerate(entries):
             at = time.strftime("%Y-%m-%dT%H:%M:%SZ", time.gmtime(time.time() - (9 - day) * 86400))
@@ -96,6 +97,7 @@ def check_balance():
     came_in = balance["opening"]["salt_kg"] + balance["wells"]["salt_kg"]
     places = balance["ponds"] + balance["outlets"] + call("/losses")["ponds"]
     assert came_in == sum(place["salt_kg"] for place in places)
+    assert all(outlet["hauled_kg"] == 100_000_000 for outlet in balance["outlets"])
     assert len(call("/records?limit=100")["items"]) == 100
 
 
