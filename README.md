@@ -93,15 +93,19 @@ A pond also needs a sample if a level or a meter finds over a tenth more water t
 - Pumped water takes its share of the pond's dissolved salt to the pond or the outlet that it's sent to. A plant's clean pond gets what `rejection_percent` lets through, and its brine pond the rest.
 - A haul changes no pond's water, dissolved salt or salinity, and is never a loss. Its outlet gets the whole weight, and what the floor lacks of that is the pond's gain. An outlet's hauled salt grows by just its hauls, and is never more than its salt.
 - An outlet's unsampled water grows by just the releases whose water needs a sample, and is never more than its water.
-- A level sets its pond's water. A sample of a pond with no solid sets its salt. The differences are that pond's unexplained loss or gain.
-- A level, or pumping, that finds over a tenth more than a pond held and was missing leaves it in need of a sample. The need travels with pumped water, including that record's own.
+- A level sets its pond's water. A sample of a pond with no solid sets the salt in the water that the books have there. The differences are that pond's unexplained loss or gain.
+- A pond needs a sample if one level or meter finds over a tenth more water than the books can account for, counting any that went missing earlier. The need travels with pumped water, including that record's own.
 - A pond needs a level until its own opening or level, and no other record changes that.
 - Straight after its opening, a pond holds just the opening's water and salt, and doesn't need a sample. What the books didn't have yet counts under `opening`, and what the opening lacks is that pond's loss.
-- A sample of a pond that has any solid changes nothing in the books but when that pond needs a sample. Until its next sample or opening, the pond is always either crusted or in need of one. Filling, drawing from, hauling from, evaporating, opening, gauging or sampling one pond gives the same amounts whether or not it needs a sample.
+- A sample of a pond that has any solid changes nothing in the books but when that pond needs a sample. Once that solid is gone, the pond needs a sample until its next sample or opening.
+- Whether a pond needs a sample makes no difference to what a record or evaporation does to its water and salt.
 - Repeating a sample or a level, with no record or evaporation in between, finds no further loss or gain.
 
 **Proved of a pond's water, between two given readings** (src/soundness.stet).
-- If the pond loses and gains nothing unrecorded, and its meters, rain and booked evaporation are within their accuracy, and both levels are within `level_mm` of the truth, the verdict is `within`, whatever its surface. That takes today's storage table to be right, and to be the one that both levels were entered by.
+- A pond that loses and gains nothing unrecorded is `within`, whatever its surface, if all of these hold:
+  - Both levels are within `level_mm` of the truth, and its meters and rain are within their accuracy.
+  - Today's storage table is right, and both levels were entered by it.
+  - What the books evaporated, from each record to the next, is within `evaporation_percent` of the truth. An accurate rate isn't enough, since the books evaporate only the water that they hold. So a sound pond that's nearly dry can be shown as `leaking`, even if every measurement is within its accuracy.
 - The gauge's error is the larger of `level_mm` over the surface and at the table's widest step, rounded up to a litre.
 - The tolerance is just the sum that NOTES.md gives, of the logged flows, and the verdict is `loss` exactly when the loss is beyond it.
 
@@ -113,7 +117,11 @@ A pond also needs a sample if a level or a meter finds over a tenth more water t
 - No outlet is sent water above its own limit. Water that needs a sample, or comes to need one during the plan, only goes to an outlet that takes anything. So does the water of a pond that needs a level. No run shows a salinity above its outlet's limit.
 - Each pond's `room_kl` is what those runs leave it, or minus all that it would spill, in whichever hour. If `leaves_room` is true, none is negative.
 
-The proofs start from the site and the books once they're loaded, and end before a reply is written as JSON. They don't say that a record is accepted, or that a plan is found or pumps anything.
+A plan is only proved safe by the books, which can have a pond as fresher than it is, with no call for a sample. That can happen after several small gains, when missing water comes back after its salt was hauled, or after a sample of a pond that the books have as empty, which adds no salt however salty it is.
+
+The proofs don't say that a record is accepted, that a plan is found or pumps anything, or that it chooses its ponds well. A plan may put brine in a pond of irrigation water when another has room, so check where its runs lead.
+
+The proofs start from the site and the books once they're loaded, and end before a reply is written as JSON.
 
 **Only tested:**
 - That a limit also holds at every moment within an hour, when pumps run side by side and water evaporates as it flows, that water which needs a sample doesn't reach an outlet by crossing several ponds within one, and that a run's `salinity_mg_l` isn't too low. src/mixing.stet works that out in floats, and can only hold pumps back. Plans for thousands of fields, with evaporation, crusts that may have been sampled, dry, overflowing, unsampled, ungauged and leaking ponds and varied forecasts, are run a minute at a time on a separate model.
