@@ -1707,6 +1707,57 @@ test "the last release's records give the same books, and its crusts can be haul
   })
 }
 
+// ## Water that can't be vouched for
+
+// The field has no ponds yet. Outlet 1 is a landfill, and outlet 2 a farm.
+fn with_outlets(scene: fn()) {
+  with_server(() => {
+    build("/outlets", `{"name":"Landfill","salinity_limit_mg_l":400000}`)
+    build("/outlets", `{"name":"Farm","salinity_limit_mg_l":650}`)
+    scene()
+  })
+}
+
+// Adds a deep pond that opens on 1 December, and returns its id.
+fn open_pond(name: Str, metres: Str, mg_l: Int) -> Int {
+  pond_id = admin().post("/ponds", with_accuracy(name, "\{}")).int_at("id")
+  enter_for(pond_id, "12-01", opening(metres, mg_l))
+  pond_id
+}
+
+const farm: Str = `"outlet_id":2`
+
+fn add_pipe(name: Str, from: Int, to: Str, kl_per_hour: Int = 200) {
+  build("/pipes", "\{\"name\":\"{name}\",\"pond_id\":{from},{to},\"kl_per_hour\":{kl_per_hour}}")
+}
+
+// Pond 1 reads dry, has this much salt hauled, and reads full again. Returns the haul's id.
+fn refill_after_haul(kg: Int) -> Int {
+  add_pipe("Farm", open_pond("A", "3.9", 4_500), farm)
+  _ = enter("12-02", level("0"))
+  id = enter("12-03", haul(kg)).int_at("id")
+  _ = enter("12-04", level("3.9"))
+  id
+}
+
+test "water that comes back after its salt was hauled needs a sample, until the haul is voided" {
+  with_outlets(() => {
+    id = refill_after_haul(175_500)
+    expect planned() == "Spill: 2000"
+    expect pond_shows() == "39000 0 0 0" and needs_sample(0)
+
+    expect admin().post("/records/{id}/void", `{"reason":"Wrong pond"}`).status() == 204
+    expect pond_shows() == "39000 175500 0 4500" and not needs_sample(0)
+  })
+}
+
+test "a haul of nothing casts no doubt on water that comes back" {
+  with_outlets(() => {
+    _ = refill_after_haul(0)
+    expect pond_shows() == "39000 175500 0 4500" and not needs_sample(0)
+  })
+}
+
 // ## Roles
 
 fn set_up_team(name: Str) -> Customer {
