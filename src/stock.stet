@@ -281,3 +281,27 @@ pub fn crust_or_doubt_remains(crusted: Stock, measured: Salinity, later: [Change
 
   stock.dissolved() < stock.salt or stock.needs_sample
 }
+
+// Once salt has been hauled, no water that went missing earlier vouches for any that turns up. Only
+// what the pond then held does, and what it has been given or found to hold since.
+pub fn haul_leaves_nothing_owed(take stock: Stock, weighed: Salt, later: [Change]) -> Bool {
+  require weighed > 0
+  claim result
+
+  stock.haul(weighed)
+  var known = stock.water
+  for change in later {
+    _ = stock.undergo(change, is_unknown: false)
+    match change {
+      :receive(water, _) => known += water
+      :open(water, _) => known = water
+      :correct_water(measured) | :gauge(measured) => {
+        if measured * 10 > known * 11 and not stock.needs_sample { return false }
+        known = max(known, measured)
+      }
+      :draw(_) | :evaporate(_) | :haul(_) | :correct_salt(_) => {}
+    }
+  }
+
+  true
+}
