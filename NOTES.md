@@ -1,8 +1,7 @@
 # Notes
 
 ## Open questions
-- **Is a haul of more than the books' solid salt an unexplained gain?** The ticket doesn't say. Here it is, since the outlet gets the whole weight, the dissolved salt has to stay, and rule 2 has to hold. An opening can't record a crust, so digging out an older one shows as a gain, which can hide a loss of salt in the same span.
-- **Should missing water need a sample if it comes back after its salt was hauled?** Here a haul leaves the rules on missing water as they were, so it comes back fresh and calls for no sample. If levels show a pond drying out, all of its salt is hauled, and a level then finds it refilled with no record of how, the books have it at 0 mg/L, and a plan may send it to irrigation. Sampling the pond, or recording the inflow, mends that.
+None.
 
 ## Rules that must always hold
 1. Evaporation removes water and never removes salt.
@@ -38,11 +37,11 @@
 - Records from before an opening count as usual until then. The opening is compared with the books, water and salt each apart: what it has more of counts under `opening`, and what it has less of is that pond's unexplained loss.
 - A level sets a pond's water, and a sample sets its salt. The differences are unexplained. So is pumping more than the books hold.
 - A low level shows only the water as lost. Its salt stays on the books until a sample shows that it's gone.
-- A haul takes only solid salt, and its outlet gets the whole weight, whatever its limit. What the books' floor lacks of that weight is the pond's unexplained gain, and calls for no sample.
+- A haul takes only solid salt, and its outlet gets the whole weight, whatever its limit. What the books' floor lacks of that weight is the pond's unexplained gain, and calls for no sample. An opening can't record a crust, so digging out an older one shows as a gain, which can hide a loss of salt in the same span.
 - A pond is crusted while the books have any solid salt in it. A sample of it is still accepted and listed, and clears `needs_sample` while the crust lasts.
 - If a pond's last sample was taken while it was crusted, it needs a sample again from the moment that its crust has dissolved or been hauled away, even if a new one forms. An opening ends that, as does a sample with no crust.
 - Unexplained extra water is as salty as the pond, except where it makes up for water that went missing since the last sample or the opening. A sample of a crusted pond doesn't count as its last sample.
-- A level, or pumping more than the books hold, may find more than the pond held just before plus its missing water. If the extra is more than a tenth of that total, the pond needs a sample. Exactly a tenth doesn't call for one.
+- A level, or pumping more than the books hold, may find more than the pond held just before plus its missing water. If the extra is more than a tenth of that total, the pond needs a sample. Exactly a tenth doesn't call for one. Only water that went missing since the pond's last haul above 0 kg counts here, though the rest still comes back without salt.
 - `needs_sample` travels with pumped water, including that of the record that raised it. A pond shows it until it's sampled or opened, and plans treat the pond as saturated.
 - An outlet's `unsampled_kl` is how much of its water, up to the balance's time, left a pond that needed a sample. Late records and voids correct it, but a sample from after the release doesn't.
 

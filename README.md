@@ -81,7 +81,7 @@ A sample can't tell how much salt is on a pond's floor, so while the books have 
 
 A haul leaves the pond's water and dissolved salt alone, and its outlet gets the whole weight. If that's more than the books have on the floor, the rest is the pond's unexplained gain.
 
-A pond also needs a sample if a level or a meter finds over a tenth more water than the books can account for. Each record is judged alone, so several small gains call for no sample, however much they add up to. Their water is booked as being as salty as the pond, and may be planned for irrigation.
+A pond also needs a sample if a level or a meter finds over a tenth more water than the books can account for. Water that went missing before a haul accounts for none that turns up after it. Each record is judged alone, so several small gains call for no sample, however much they add up to. Their water is booked as being as salty as the pond, and may be planned for irrigation.
 
 ## How sure it is
 
@@ -94,7 +94,7 @@ A pond also needs a sample if a level or a meter finds over a tenth more water t
 - A haul changes no pond's water, dissolved salt or salinity, and is never a loss. Its outlet gets the whole weight, and what the floor lacks of that is the pond's gain. An outlet's hauled salt grows by just its hauls, and is never more than its salt.
 - An outlet's unsampled water grows by just the releases whose water needs a sample, and is never more than its water.
 - A level sets its pond's water. A sample of a pond with no solid sets the salt in the water that the books have there. The differences are that pond's unexplained loss or gain.
-- A pond needs a sample if one level or meter finds over a tenth more water than the books can account for, counting any that went missing earlier. The need travels with pumped water, including that record's own.
+- A pond needs a sample if one level or meter finds over a tenth more water than the books can account for, counting any that went missing since its last haul above 0 kg. The need travels with pumped water, including that record's own.
 - A pond needs a level until its own opening or level, and no other record changes that.
 - Straight after its opening, a pond holds just the opening's water and salt, and doesn't need a sample. What the books didn't have yet counts under `opening`, and what the opening lacks is that pond's loss.
 - A sample of a pond that has any solid changes nothing in the books but when that pond needs a sample. Once that solid is gone, the pond needs a sample until its next sample or opening.
@@ -117,7 +117,7 @@ A pond also needs a sample if a level or a meter finds over a tenth more water t
 - No outlet is sent water above its own limit. Water that needs a sample, or comes to need one during the plan, only goes to an outlet that takes anything. So does the water of a pond that needs a level. No run shows a salinity above its outlet's limit.
 - Each pond's `room_kl` is what those runs leave it, or minus all that it would spill, in whichever hour. If `leaves_room` is true, none is negative.
 
-A plan is only proved safe by the books, which can have a pond as fresher than it is, with no call for a sample. That can happen after several small gains, when missing water comes back after its salt was hauled, or after a sample of a pond that the books have as empty, which adds no salt however salty it is.
+A plan is only proved safe by the books, which can have a pond as fresher than it is, with no call for a sample. That can happen after several small gains, or after a sample of a pond that the books have as empty, which adds no salt however salty it is.
 
 The proofs don't say that a record is accepted, that a plan is found or pumps anything, or that it chooses its ponds well. A plan may put brine in a pond of irrigation water when another has room, so check where its runs lead.
 

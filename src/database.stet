@@ -216,5 +216,14 @@ pub Migrations is db.Schema {
           drop constraint current_edition, add constraint current_edition check (edition = 6)
         """,
     ).block_rollback(),
+    db.step(
+      "checkpoint_edition_7",
+      """
+        lock table checkpoint;
+        delete from checkpoint;
+        alter table checkpoint
+          drop constraint current_edition, add constraint current_edition check (edition = 7)
+        """,
+    ).block_rollback(),
   ]
 }

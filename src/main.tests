@@ -639,6 +639,7 @@ const third_release = 19
 const fourth_release = 20
 const fifth_release = 21
 const sixth_release = 23
+const seventh_release = 24
 
 // The first release gave an opening the same stage as an inflow.
 const old_opening: Sql = """
@@ -771,11 +772,16 @@ test "salt that either earlier release added to a crusted pond is gone after an 
 }
 
 test "a copy of a later release that's still running can't save a checkpoint either" {
-  (release, edition) =
-    each((second_release, 2), (fourth_release, 3), (fifth_release, 4), (sixth_release, 5))
+  (release, edition) = each(
+    (second_release, 2),
+    (fourth_release, 3),
+    (fifth_release, 4),
+    (sixth_release, 5),
+    (seventh_release, 6),
+  )
   after_upgrade(release, [old_crust], () => {
     expect save_checkpoint(edition) fails error.Error { .. }
-    save_checkpoint(edition: 6)
+    save_checkpoint(edition: 7)
   })
 }
 
@@ -1755,6 +1761,33 @@ test "a haul of nothing casts no doubt on water that comes back" {
   with_outlets(() => {
     _ = refill_after_haul(0)
     expect pond_shows() == "39000 175500 0 4500" and not needs_sample(0)
+  })
+}
+
+// The checkpoint is of all four records, and doubts nothing.
+const old_refill: Sql = """
+  insert into pond (name, surface_m2, catchment_m2, storage)
+  values ('A', 10000, 10000, '[\{"level_m":4,"volume_kl":40000}]');
+  insert into outlet (name, salinity_limit_mg_l) values ('Landfill', 400000);
+  insert into record (at, stage, entry, event, pond_ids, recorded_by)
+  select timestamptz '2026-12-01Z' + days * interval '1 day', stage,
+    fields::jsonb || '\{"pond_id":1}', fields::jsonb || '\{"pond_id":1}', array[1], 1
+  from (values
+    (0, -1, '\{"kind":"opening","level_m":3.9,"volume_kl":39000,"salinity_mg_l":4500}'),
+    (1, 2, '\{"kind":"level","level_m":0,"volume_kl":0}'),
+    (2, 1, '\{"kind":"haul","outlet_id":1,"salt_kg":175500}'),
+    (3, 2, '\{"kind":"level","level_m":3.9,"volume_kl":39000}')
+  ) reading (days, stage, fields);
+  insert into checkpoint values ('2026-12-04Z', 2, 4, '\{
+    "at":"2026-12-04T00:00:00Z",
+    "ponds":[[1,\{"stock":\{"water":39000,"needs_level":false}}]],
+    "released":[[1,\{"salt_kg":175500,"hauled_kg":175500}]],
+    "opening":\{"water_kl":39000,"salt_kg":175500}}', 6, '')
+  """
+
+test "water that came back after a haul under the last release needs a sample too" {
+  after_upgrade(seventh_release, [old_refill], () => {
+    expect pond_shows() == "39000 0 0 0" and needs_sample(0)
   })
 }
 

@@ -30,7 +30,7 @@ data Step is Row { position: Position, event: json.AsText<Event> }
 
 // A change to the books' or the logbook's arithmetic needs a new edition, and a migration that
 // deletes the checkpoints and accepts only that edition's.
-const current_edition = 6
+const current_edition = 7
 
 data Checkpoint is Row {
   position: Position,

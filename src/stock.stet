@@ -31,8 +31,12 @@ pub type Stock {
   // Water that has gone missing since a sample or the opening last set `salt`, which still has
   // that water's salt.
   missing: Water = 0,
+
+  // How much of that went since the last haul, which may have taken the salt of the rest.
+  missing_since_haul: Water = 0,
 }
   claim if @has_crust_sample { is_crusted(@water, @salt) or @needs_sample }
+  claim @missing_since_haul <= @missing
 
 fn is_crusted(water: Water, salt: Salt) -> Bool {
   i128(salt.units) > i128(water.units) * saturation
@@ -51,6 +55,7 @@ pub spec fn Stock.tally(self) -> Tally {
     lost_litres: @unexplained.water.units,
     lost_mg: @unexplained.salt.units,
     missing_litres: @missing.units,
+    owed_litres: @missing_since_haul.units,
     needs_sample: @needs_sample,
     has_crust_sample: @has_crust_sample,
     needs_level: @needs_level,
@@ -70,6 +75,7 @@ pub spec fn Stock.agrees_with(self, other: Stock) -> Bool {
   @load() == other.load()
     and @unexplained == other.unexplained
     and @missing == other.missing
+    and @missing_since_haul == other.missing_since_haul
     and @needs_level == other.needs_level
 }
 
@@ -118,6 +124,8 @@ pub fn Stock.draw(edit self, volume: Water) -> Parcel {
   if volume == 0 { return Parcel { water: 0 } }
   salt = @salt_with(volume)
   @missing -= (@missing.mul_div(volume.units, @water.units, :floor) else never)
+  @missing_since_haul -= (@missing_since_haul.mul_div(volume.units, @water.units, :floor)
+    else never)
   @water -= volume
   @salt -= salt
   Parcel { water: volume, salt, needs_sample: @needs_sample }
@@ -142,6 +150,7 @@ pub fn Stock.haul(edit self, weighed: Salt) {
   dug = min(weighed, @salt - @dissolved())
   @salt -= dug
   @unexplained.salt -= weighed - dug
+  if weighed > 0 { @missing_since_haul = 0 }
   if @has_crust_sample and not is_crusted(@water, @salt) { @needs_sample = true }
 }
 
@@ -157,6 +166,7 @@ pub fn Stock.open(edit self, water: Water, salinity: Salinity) -> Load {
     salt,
     unexplained: @unexplained.plus(expected.excess_over(found)),
     needs_level: false,
+    missing_since_haul: 0,
   }
 
   found.excess_over(expected)
@@ -165,13 +175,18 @@ pub fn Stock.open(edit self, water: Water, salinity: Salinity) -> Load {
 // Takes a measured volume as the truth. Missing water leaves its salt behind, since it may have
 // evaporated. Extra water first makes up for that, so that a gauge's jitter doesn't pile up salt.
 // The rest is taken to be as salty as the pond, since fresh water would hide a breach of a limit.
-// That's a guess, so if it adds more than a tenth, the pond needs a sample.
+// That's a guess, so if it adds more than a tenth, the pond needs a sample. Water that went missing
+// before a haul counts toward that tenth too.
 pub fn Stock.correct_water(edit self, measured: Water) {
   claim @tally() == (old self).tally().found_to_hold(measured.units)
   claim @water == measured
   claim @water + @unexplained.water == old @water + old @unexplained.water
   claim @salt + @unexplained.salt == old @salt + old @unexplained.salt
   claim if measured <= old @water { @salt == old @salt } else { @salt >= old @salt }
+
+  vouched_for = @water + @missing_since_haul
+  if (measured - vouched_for) * 10 > vouched_for { @needs_sample = true }
+  @missing_since_haul = max(vouched_for - measured, 0)
 
   @unexplained.water += @water - measured
   accounted = @water + @missing
@@ -181,7 +196,6 @@ pub fn Stock.correct_water(edit self, measured: Water) {
   if measured == @water { return }
 
   extra = measured - @water
-  if extra * 10 > accounted { @needs_sample = true }
   if @water > 0 {
     found = @salt_with(extra)
     @salt += found
@@ -223,6 +237,7 @@ pub fn Stock.correct_salt(edit self, measured: Salinity) {
     @salt -= lost
     @unexplained.salt += lost
     @missing = 0
+    @missing_since_haul = 0
   }
 
   @needs_sample = false
@@ -284,13 +299,16 @@ pub fn crust_or_doubt_remains(crusted: Stock, measured: Salinity, later: [Change
 
 // Once salt has been hauled, no water that went missing earlier vouches for any that turns up. Only
 // what the pond then held does, and what it has been given or found to hold since.
-pub fn haul_leaves_nothing_owed(take stock: Stock, weighed: Salt, later: [Change]) -> Bool {
+pub fn haul_leaves_nothing_owed(before: Stock, weighed: Salt, later: [Change]) -> Bool {
   require weighed > 0
   claim result
 
+  var stock = copy before
   stock.haul(weighed)
   var known = stock.water
   for change in later {
+    invariant stock.water + stock.missing_since_haul <= known
+
     _ = stock.undergo(change, is_unknown: false)
     match change {
       :receive(water, _) => known += water

@@ -124,12 +124,22 @@ test "a haul from a pond with no crust is all a gain, and calls for no sample" {
   expect not stock.needs_sample
 }
 
-test "water that went missing before a haul comes back fresh after it" {
+test "water that went missing before a haul comes back fresh after it, but needs a sample" {
   var stock = sampled_crust()
   stock.correct_water(0.5)
   stock.haul(100)
   stock.correct_water(1)
-  expect stock.salt == 1_900 and stock.unexplained == Load {} and not stock.needs_sample
+  expect stock.salt == 1_900 and stock.unexplained == Load {} and stock.needs_sample
+}
+
+test "water that went missing after a haul still counts toward the tenth" {
+  (measured, is_doubted) = each((550, false), (551, true))
+  var stock = brackish()
+  stock.correct_water(500)
+  stock.haul(1)
+  stock.correct_water(100)
+  stock.correct_water(units.Kilolitres(measured))
+  expect stock.salt == 2_000 and stock.needs_sample == is_doubted
 }
 
 test "an opening, or a sample with no crust, ends a crusted pond's sample" {
