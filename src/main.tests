@@ -1791,6 +1791,29 @@ test "water that came back after a haul under the last release needs a sample to
   })
 }
 
+test "a sample of a pond that the books have as empty leaves it needing one" {
+  with_outlets(() => {
+    add_pipe("Farm", open_pond("A", "0.1", 100), farm)
+    _ = enter("12-02", "\"kind\":\"release\",{farm},\"volume_kl\":5000")
+    _ = enter("12-03", sample(50_000))
+    _ = enter("12-04", inflow(38_000, 100))
+    expect planned() == "Spill: 1000"
+    expect pond_shows() == "38000 3800 0 100" and needs_sample(0)
+
+    _ = enter("12-05", sample(100))
+    expect planned() == "Farm: 1000, Spill: 0"
+  })
+}
+
+test "a sample of an empty pond calls for another, and is still a reading of its salt" {
+  with_outlets(() => {
+    _ = open_pond("B", "0", 0)
+    expect not needs_sample(0)
+    _ = enter("12-02", sample(100))
+    expect needs_sample(0) and finding(1, "salt") == "01 02 0 10 within"
+  })
+}
+
 // ## Roles
 
 fn set_up_team(name: Str) -> Customer {
