@@ -280,16 +280,17 @@ pub fn needs_sample_changes_no_amount(a: Stock, b: Stock, change: Change) -> Pro
   proof_only(is_same and first.agrees_with(second))
 }
 
-// A sample of a crusted pond never vouches for the water that's there once the crust has gone.
-pub fn crust_or_doubt_remains(crusted: Stock, measured: Salinity, later: [Change]) -> Bool {
-  require crusted.dissolved() < crusted.salt
+// A sample of a crusted or an empty pond never vouches for any later water, unless that's
+// saturated.
+pub fn crust_or_doubt_remains(sampled: Stock, measured: Salinity, later: [Change]) -> Bool {
+  require sampled.dissolved() < sampled.salt or sampled.water == 0
   require later.all(change => change is not :open(_, _) | :correct_salt(_))
   claim result
 
-  var stock = copy crusted
+  var stock = copy sampled
   stock.correct_salt(measured)
   for change in later {
-    invariant stock.has_crust_sample
+    invariant stock.has_crust_sample or stock.needs_sample
 
     _ = stock.undergo(change, is_unknown: false)
   }
