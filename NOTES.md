@@ -20,6 +20,7 @@ None.
 14. Accuracy changes nothing in the balance or the losses.
 15. No plan pumps into a pond that it shows as leaking.
 16. A haul changes no pond's water or salinity at the moment that it happens.
+17. A sample of an empty pond never makes its water fit for irrigation.
 
 ## Other rules
 ### Records
@@ -40,6 +41,7 @@ None.
 - A haul takes only solid salt, and its outlet gets the whole weight, whatever its limit. What the books' floor lacks of that weight is the pond's unexplained gain, and calls for no sample. An opening can't record a crust, so digging out an older one shows as a gain, which can hide a loss of salt in the same span.
 - A pond is crusted while the books have any solid salt in it. A sample of it is still accepted and listed, and clears `needs_sample` while the crust lasts.
 - If a pond's last sample was taken while it was crusted, it needs a sample again from the moment that its crust has dissolved or been hauled away, even if a new one forms. An opening ends that, as does a sample with no crust.
+- A sample of a pond that the books have with neither water nor salt leaves it needing a sample, even if it didn't before. It still counts as its last sample, and as a reading of its salt.
 - Unexplained extra water is as salty as the pond, except where it makes up for water that went missing since the last sample or the opening. A sample of a crusted pond doesn't count as its last sample.
 - A level, or pumping more than the books hold, may find more than the pond held just before plus its missing water. If the extra is more than a tenth of that total, the pond needs a sample. Exactly a tenth doesn't call for one. Only water that went missing since the pond's last haul above 0 kg counts here, though the rest still comes back without salt.
 - `needs_sample` travels with pumped water, including that of the record that raised it. A pond shows it until it's sampled or opened, and plans treat the pond as saturated.

@@ -79,6 +79,8 @@ A record has a `kind`, an optional `note`, and an RFC 3339 time `at`, which is n
 
 A sample can't tell how much salt is on a pond's floor, so while the books have any solid there, it changes no water or salt, then or later. It only clears `needs_sample`, and the pond needs one again once the crust is gone. Salt that leaks from a crusted pond isn't found until the crust has dissolved and the pond is sampled.
 
+A sample of a pond that the books have with neither water nor salt adds no salt, however salty it is, so it leaves the pond needing a sample.
+
 A haul leaves the pond's water and dissolved salt alone, and its outlet gets the whole weight. If that's more than the books have on the floor, the rest is the pond's unexplained gain.
 
 A pond also needs a sample if a level or a meter finds over a tenth more water than the books can account for. Water that went missing before a haul accounts for none that turns up after it. Each record is judged alone, so several small gains call for no sample, however much they add up to. Their water is booked as being as salty as the pond, and may be planned for irrigation.
@@ -98,6 +100,7 @@ A pond also needs a sample if a level or a meter finds over a tenth more water t
 - A pond needs a level until its own opening or level, and no other record changes that.
 - Straight after its opening, a pond holds just the opening's water and salt, and doesn't need a sample. What the books didn't have yet counts under `opening`, and what the opening lacks is that pond's loss.
 - A sample of a pond that has any solid changes nothing in the books but when that pond needs a sample. Once that solid is gone, the pond needs a sample until its next sample or opening.
+- After a sample of a pond with no water, the pond is crusted or needs a sample, until its next sample or opening.
 - Whether a pond needs a sample makes no difference to what a record or evaporation does to its water and salt.
 - Repeating a sample or a level, with no record or evaporation in between, finds no further loss or gain.
 
@@ -117,7 +120,7 @@ A pond also needs a sample if a level or a meter finds over a tenth more water t
 - No outlet is sent water above its own limit. Water that needs a sample, or comes to need one during the plan, only goes to an outlet that takes anything. So does the water of a pond that needs a level. No run shows a salinity above its outlet's limit.
 - Each pond's `room_kl` is what those runs leave it, or minus all that it would spill, in whichever hour. If `leaves_room` is true, none is negative.
 
-A plan is only proved safe by the books, which can have a pond as fresher than it is, with no call for a sample. That can happen after several small gains, or after a sample of a pond that the books have as empty, which adds no salt however salty it is.
+A plan is only proved safe by the books, which can have a pond as fresher than it is, with no call for a sample. That can happen after several small gains, for example.
 
 The proofs don't say that a record is accepted, that a plan is found or pumps anything, or that it chooses its ponds well. A plan may put brine in a pond of irrigation water when another has room, so check where its runs lead.
 

@@ -220,17 +220,19 @@ pub fn Stock.doubt_if_ungauged(edit self) {
 }
 
 // Takes a sample as the truth about the salt, unless some is solid, which a sample can't measure.
+// If the books have nothing here, they can't take in what it found, so another is needed.
 pub fn Stock.correct_salt(edit self, measured: Salinity) {
   claim @tally() == (old self).tally().sampled(measured)
   claim @water == old @water and @unexplained.water == old @unexplained.water
   claim @salt + @unexplained.salt == old @salt + old @unexplained.salt
-  claim not @needs_sample
+  claim @needs_sample == ((old self).load() == Load {})
   claim if not (old self).has_solid() {
     @salt.units == @water.units * measured and @missing == 0
   } else {
     @salt == old @salt and @missing == old @missing
   }
 
+  @needs_sample = @water == 0 and @salt == 0
   @has_crust_sample = is_crusted(@water, @salt)
   if not @has_crust_sample {
     lost = @salt - salt_in(@water, measured)
@@ -239,8 +241,6 @@ pub fn Stock.correct_salt(edit self, measured: Salinity) {
     @missing = 0
     @missing_since_haul = 0
   }
-
-  @needs_sample = false
 }
 
 // Every way that a Stock can change, for the claims below.

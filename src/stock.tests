@@ -42,7 +42,7 @@ test "a gauge's jitter doesn't pile up salt" {
 
 test "water that turns up in a dry pond needs a sample, wherever it goes" {
   var dry = Stock(), other = brackish()
-  dry.correct_salt(100)
+  _ = dry.open(0, 100)
   dry.correct_water(10)
   other.receive(dry.draw(1))
   expect dry.needs_sample and other.needs_sample

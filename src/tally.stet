@@ -125,7 +125,7 @@ pub spec fn Tally.sampled(self, mg_per_litre: Int) -> Tally {
     lost_mg: @lost_mg + @mg - mg,
     missing_litres: 0,
     owed_litres: 0,
-    needs_sample: false,
+    needs_sample: @litres == 0,
     has_crust_sample: false,
   }
 }
