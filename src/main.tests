@@ -1814,6 +1814,33 @@ test "a sample of an empty pond calls for another, and is still a reading of its
   })
 }
 
+// ## Nearly dry ponds
+
+// Each shower dries up in a day, and each level is 8 mm low.
+fn with_showers(scene: fn()) {
+  with_outlets(() => {
+    _ = open_pond("A", "0", 0)
+    _ = enter("12-01", `"kind":"evaporation","mm_per_day":8`)
+    for on_day in ["12-02", "12-04", "12-06"] {
+      for fields in [rain("8"), level("0")] { _ = enter(on_day, fields) }
+    }
+
+    scene()
+  })
+}
+
+test "showers that a gauge can't see aren't a leak, but a large loss after them is" {
+  with_showers(() => {
+    expect finding(1, "water") == "01 06 240 424 within 4.8"
+    _ = enter("12-03", level("0"))
+    expect finding(1, "water") == "01 06 240 424 within 4.8"
+
+    _ = enter("12-07", inflow(10_000, 100))
+    _ = enter("12-08", level("0.8"))
+    expect finding(1, "water") == "01 08 2160 740 loss 30.85"
+  })
+}
+
 // ## Roles
 
 fn set_up_team(name: Str) -> Customer {
