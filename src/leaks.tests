@@ -164,3 +164,50 @@ test "a still pond is within, wherever its level is on any table" (seed: u64) {
     }
   }
 }
+
+// ## Nearly dry ponds
+
+// A millimetre is a litre. The pond loses only what evaporates or is released, its rate and its
+// levels are each as far off as they may be or less, and everything else is exact.
+fn sound_history(edit rng: Rng, pond_id: PondId) -> List<(Moment, Event)> {
+  var history: List<(Moment, Event)> = [
+    (Moment.epoch(), :daily_evaporation(PondVolume { pond_id, volume_kl: 0.01 })),
+  ]
+  var litres = 0
+  for day in 1..60 {
+    litres = max(litres - 8 - rng.below(5), 0)
+    (at, amount) = (Moment.epoch() + 24h * day, rng.below(25))
+    volume_kl = Kilolitres.units(amount)
+    if rng.below(8) == 0 and amount <= litres {
+      litres -= amount
+      history.push((at, :release(Release { pond_id, outlet_id: OutletId(1), volume_kl })))
+    } else {
+      litres += amount
+      history.push((at, :rain(PondVolume { pond_id, volume_kl })))
+    }
+
+    if rng.below(3) > 0 {
+      shown = max(litres + [-10, -10, -10, -4, 10][rng.below(5)], 0)
+      history.push((at, :level(PondVolume { pond_id, volume_kl: Kilolitres.units(shown) })))
+    }
+  }
+
+  history
+}
+
+test "a sound pond that keeps drying out shows no loss, in any period" {
+  marks: Storage = [Mark { level_m: 1, volume_kl: 1 }]
+  pond = Pond { name: "pond", surface_m2: 1, catchment_m2: 1, storage: json.AsText(marks) }
+  for seed in 0..1_000 {
+    var rng = random.new(u64(seed))
+    history = sound_history(edit rng, PondId(0))
+    from = Moment.epoch() + 12h * rng.below(60)
+    stretch = Stretch {
+      from,
+      before: logbook_before(history, from),
+      after: logbook_before(history, from + 12h * rng.below(60)),
+    }
+
+    expect judge(PondId(0), pond, stretch).water?.verdict != :loss
+  }
+}

@@ -2,7 +2,7 @@
 // its accuracy never make it seem to lose or gain water. Only claims use this.
 //
 // Real amounts are in hundredths of a litre, so that a percentage of a booked one is exact.
-import ./books { Books, Event }
+import ./books { Books, Event, litres_between }
 import ./leaks
 import ./logbook { Logbook, Span }
 import ./site { Accuracy, Pond, PondId }
@@ -203,4 +203,56 @@ pub fn sound_pond_is_within(
       found.verdict == :within
     }
   )
+}
+
+// ## However little it holds
+// The books evaporate only the water that they hold, so an accurate rate isn't enough for the
+// above.
+
+// The pond loses no more than its rate allows, and no more than it has.
+spec fn Happening.dries_accurately(self, books: Books, id: PondId, pond: Pond, real: Int) -> Bool {
+  by_rate = litres_between(books.daily_evaporation(id), books.at.seconds(), @at.seconds())
+  @evaporated <= min((100 + pond.accuracy.evaporation_percent) * by_rate, real)
+}
+
+// If it's a level of the pond, the volume that's booked is within `error` of the truth.
+spec fn Happening.is_gauged_within(self, error: Int, id: PondId, real: Int) -> Bool {
+  if @event is :level(found) and found.pond_id == id {
+    (100 * found.volume_kl.units - real).abs() <= 100 * error
+  }
+}
+
+// From any books, a pond is read while it really holds `held`, and the span ends at the last level
+// in `history`.
+pub fn sound_pond_never_loses(
+  take books: Books,
+  take logbook: Logbook,
+  id: PondId,
+  pond: Pond,
+  reading: Event,
+  held: Int,
+  history: [Happening],
+) -> ProofOnly<Bool> {
+  proved require reads_true(reading, id, pond, held)
+  proved require history.all(happened => happened.fits_a_span(id))
+  claim result
+
+  logbook.enter(edit books, reading)
+  (from, first) = (books.at, logbook.latest_level(id) else panic("it was just read"))
+  error = leaks.gauge_error(pond)
+  spec var real = held
+  spec var is_accurate = true
+  for happened in history {
+    spec is_accurate = is_accurate and happened.dries_accurately(books, id, pond, real)
+    spec real = real - happened.evaporated + happened.gain(id)
+    spec is_accurate = is_accurate
+      and happened.is_accurate(id, pond.accuracy)
+      and happened.is_gauged_within(error, id, real)
+    _ = wait(edit books, logbook, happened.at, id, pond)
+    enter(edit books, edit logbook, happened, id, pond)
+  }
+
+  last = logbook.latest_level(id) else panic("it has been read")
+  found = leaks.judge_water(Span { from, to: books.at, first, last }, pond)
+  proof_only(if is_accurate { found.verdict != :loss })
 }
