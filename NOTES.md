@@ -21,6 +21,7 @@ None.
 15. No plan pumps into a pond that it shows as leaking.
 16. A haul changes no pond's water or salinity at the moment that it happens.
 17. A sample of an empty pond never makes its water fit for irrigation.
+18. A sound pond whose levels, meters, rain and rate of evaporation are within its accuracy never has the water verdict `loss`, however little it holds. Here a level's error includes rounding its volume down to a litre.
 
 ## Other rules
 ### Records
@@ -53,6 +54,7 @@ None.
 - A span ends at the period's last reading. It starts at the opening if the period includes that, or else at the last reading before the period, or else at the first in it. It covers what follows its first reading in the books' order, up to and including its last. The two have to be at different times.
 - The gauge's error is the larger of `level_mm` over the pond's surface and `level_mm` at the widest step of its storage table, rounded up to a litre. The widest step has the most volume to a millimetre, and the one from the floor counts. `mm_per_day` goes by the surface alone.
 - Water's tolerance is twice the gauge's error, plus `meter_percent` of all inflows, transfers, treatments and releases, in or out, plus `rain_percent` of the rain and `evaporation_percent` of what the books evaporated. A plant's brine counts as its feed plus its clean water. A haul adds nothing. The sum is rounded up to a litre.
+- Water's tolerance has the gauge's error once more for each level between the span's two ends, if the books have the pond dry at any moment after that level and before the next. Drying out just as the next is read counts. A level of 0 adds nothing if the books already had the pond dry.
 - Salt's tolerance has, for each end, `sample_percent` of the salt held after the reading, and the salt in the gauge's error at that reading's salinity. It also has `sample_percent` plus `meter_percent` of all the salt that flowed in or out, which includes the whole weight of each haul. The sum is rounded up to a kilogram.
 - A loss or a gain of exactly the rounded tolerance is `within`. `mm_per_day` is cut toward zero at two places.
 - Salt's verdict is `unknown` if water that needed a sample was pumped in during the span. Pumping nothing doesn't count. A plant's brine pond counts even if all of the feed came out clean, since it still gets the salt.

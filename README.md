@@ -60,7 +60,7 @@ A pond may have an `accuracy`, which says how far off its measurements may be. I
 
 `/leaks` judges a pond's `water` between two levels, and its `salt` between two samples taken with no crust. An opening counts as both, and either is left out if it lacks two readings. Each shows that span's `from` and `to`, the net unexplained loss, the tolerance that the pond's accuracy allows, and a `verdict` of `loss`, `gain` or `within`. Water also shows `mm_per_day`. Salt's verdict is `unknown` if water that needed a sample was pumped in. A pond is `leaking` if either verdict is `loss`. NOTES.md has the exact rules.
 
-`within` doesn't rule out a small leak. It only says that the measurements can't tell it from their own error. Salt's tolerance is an estimate, so a sound pond can exceed it. It goes by the pond's own accuracy, for example, even for salt that was measured in another.
+`within` doesn't rule out a small leak. It only says that the measurements can't tell it from their own error. A nearly dry pond may show a false `gain`, since its gauge can show water that isn't there, and the books then evaporate it. Salt's tolerance is an estimate, so a sound pond can exceed it. It goes by the pond's own accuracy, for example, even for salt that was measured in another.
 
 A record has a `kind`, an optional `note`, and an RFC 3339 time `at`, which is now if it's left out.
 
@@ -108,9 +108,10 @@ A pond also needs a sample if a level or a meter finds over a tenth more water t
 - A pond that loses and gains nothing unrecorded is `within`, whatever its surface, if all of these hold:
   - Both levels are within `level_mm` of the truth, and its meters and rain are within their accuracy.
   - Today's storage table is right, and both levels were entered by it.
-  - What the books evaporated, from each record to the next, is within `evaporation_percent` of the truth. An accurate rate isn't enough, since the books evaporate only the water that they hold. So a sound pond that's nearly dry can be shown as `leaking`, even if every measurement is within its accuracy.
+  - What the books evaporated, from each record to the next, is within `evaporation_percent` of the truth. An accurate rate isn't enough for that, since the books evaporate only the water that they hold.
+- However little such a pond holds, its verdict is never `loss` if its meters, rain and rate of evaporation are within their accuracy, and every level's volume, once rounded down to a litre, is within the gauge's error of the truth.
 - The gauge's error is the larger of `level_mm` over the surface and at the table's widest step, rounded up to a litre.
-- The tolerance is just the sum that NOTES.md gives, of the logged flows, and the verdict is `loss` exactly when the loss is beyond it.
+- The tolerance is just the sum that NOTES.md gives, of the logged flows and the count of levels after which the pond was dry, and the verdict is `loss` exactly when the loss is beyond it.
 
 **Proved of the runs that `POST /plan` returns,** for any site, books and forecast. The proof follows them through the books an hour at a time: first the overflow and the evaporation, then the wells, then each pump in turn (src/safety.stet).
 - Each run is of one of the site's pipes or plants, and ends before the rain. No pump moves more than its rate, or more than its pond holds.
@@ -129,7 +130,7 @@ The proofs start from the site and the books once they're loaded, and end before
 **Only tested:**
 - That a limit also holds at every moment within an hour, when pumps run side by side and water evaporates as it flows, that water which needs a sample doesn't reach an outlet by crossing several ponds within one, and that a run's `salinity_mg_l` isn't too low. src/mixing.stet works that out in floats, and can only hold pumps back. Plans for thousands of fields, with evaporation, crusts that may have been sampled, dry, overflowing, unsampled, ungauged and leaking ponds and varied forecasts, are run a minute at a time on a separate model.
 - That a plan makes enough room where it can, and its total `spill_kl`. Where one pond drains through another, plans are compared with ones worked out by hand. The search may still miss a plan that exists.
-- Which readings a period's spans run between, all of salt's verdict, including what hauls add to its tolerance, and so which ponds are `leaking`, in a plan too. Reports on thousands of histories are compared with a slow model's. That, and examples, also check that the logged flows are no more than the records say.
+- Which readings a period's spans run between, which of the logged dry spells a span counts, all of salt's verdict, including what hauls add to its tolerance, and so which ponds are `leaking`, in a plan too. Reports on thousands of histories are compared with a slow model's. That, and examples, also check that the logged flows are no more than the records say.
 - That accuracy changes nothing in the balance or the losses, and `mm_per_day`.
 - That a whole history gives the same amounts with and without its samples of crusted ponds.
 - Loading the site, and saving and replaying records, including their order within a moment, late ones, voids, retries, crashes, upgrades and operators who work at once.

@@ -225,5 +225,12 @@ pub Migrations is db.Schema {
           drop constraint current_edition, add constraint current_edition check (edition = 7)
         """,
     ).block_rollback(),
+    db.step(
+      "index_levels",
+      """
+        create index level_by_pond on record (pond_ids, at, id)
+          where event ->> 'kind' = 'level' and voided_at is null
+        """,
+    ),
   ]
 }

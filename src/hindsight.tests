@@ -18,6 +18,8 @@ pub data Line {
   lost_litres: Int = 0,
   lost_mg: Int = 0,
   held_mg: Int = 0,
+  litres_before: Int = 0,
+  litres_after: Int = 0,
 }
 
 // To see what a pump carries, it's sent to empty ponds.
@@ -95,6 +97,8 @@ pub fn lines(history: [(Moment, Event)], id: PondId) -> List<Line> {
       lost_litres: lost.water.units,
       lost_mg: lost.salt.units,
       held_mg: after.salt.units,
+      litres_before: before.water.units,
+      litres_after: after.water.units,
     })
   }
 
@@ -138,6 +142,14 @@ fn gauge_litres(pond: Pond) -> Int {
   (pond.accuracy.level_mm * litres).ceil_div(mm)
 }
 
+// Whether the pond was dry after the level that these lines begin with, and before its next.
+fn dries_after(lines: [Line]) -> Bool {
+  if lines[0].litres_before == 0 and lines[0].litres_after == 0 { return false }
+  next = 1 + (lines[1..].find_where(line => line.is_level) else panic("a level ends the span"))
+  lines[..next].any(line => line.litres_after == 0)
+    or lines[1..next + 1].any(line => line.litres_before == 0)
+}
+
 pub fn water(all: [Line], pond: Pond, from: Moment, to: Moment) -> Judged? {
   spanned = try span(all, from, to, line => line.is_level)
   accuracy = pond.accuracy
@@ -147,7 +159,12 @@ pub fn water(all: [Line], pond: Pond, from: Moment, to: Moment) -> Judged? {
       + accuracy.evaporation_percent * line.evaporated
   })
 
-  tolerance = 2 * gauge_litres(pond) + percents.ceil_div(100)
+  var gaugings = 2
+  for at in 1..spanned.size - 1 {
+    if spanned[at].is_level and dries_after(spanned[at..]) { gaugings += 1 }
+  }
+
+  tolerance = gaugings * gauge_litres(pond) + percents.ceil_div(100)
   judged(spanned, spanned[1..].sum(line => line.lost_litres), tolerance)
 }
 

@@ -90,6 +90,24 @@ fn logbook_before(history: [(Moment, Event)], end: Moment) -> Logbook {
   logbook
 }
 
+fn stretch_of(history: [(Moment, Event)], from: Moment, to: Moment) -> Stretch {
+  var stretch = Stretch {
+    from,
+    before: logbook_before(history, from),
+    after: logbook_before(history, to),
+  }
+
+  for id in stretch.undecided() {
+    next = history.find_where(
+      ((at, event)) => at >= from and event is :level(found) and found.pond_id == id
+    ) else panic("its span ends in the period")
+    stretch.next_levels[id] =
+      logbook_before(history[..next + 1], to).latest_level(id) else panic("it was just read")
+  }
+
+  stretch
+}
+
 fn WaterFinding.judged(self) -> Judged {
   (loss, tolerance) = (@loss_kl.units, @tolerance_kl.units)
   Judged { from: @from, to: @to, loss, tolerance, verdict: @verdict.name }
@@ -111,12 +129,7 @@ fn expect_as_modelled(seed: u64) -> List<Text> {
 
   from = Moment.epoch() + 1h * rng.below(20)
   to = from + 1h * rng.below(30)
-  stretch = Stretch {
-    from,
-    before: logbook_before(history, from),
-    after: logbook_before(history, to),
-  }
-
+  stretch = stretch_of(history, from, to)
   var verdicts = List<Text>()
   for id in [PondId(0), PondId(1), PondId(2)] {
     (pond, lines) = (any_pond(edit rng), hindsight.lines(history, id))
@@ -202,12 +215,7 @@ test "a sound pond that keeps drying out shows no loss, in any period" {
     var rng = random.new(u64(seed))
     history = sound_history(edit rng, PondId(0))
     from = Moment.epoch() + 12h * rng.below(60)
-    stretch = Stretch {
-      from,
-      before: logbook_before(history, from),
-      after: logbook_before(history, from + 12h * rng.below(60)),
-    }
-
+    stretch = stretch_of(history, from, from + 12h * rng.below(60))
     expect judge(PondId(0), pond, stretch).water?.verdict != :loss
   }
 }

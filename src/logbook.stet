@@ -1,5 +1,8 @@
 // Running totals of what has passed through each pond, and where they stood at its readings. With
-// these, the logbooks at a period's two ends say all about its spans, however long it is.
+// these, the logbooks at a period's two ends say nearly all about its spans, however long it is.
+//
+// A *dry level* is one after which the books had the pond dry, before its next. The books evaporate
+// nothing from a dry pond, so if that level was too low, the next one doesn't make up for it.
 import bytes { Bytes }
 import ./books { Books, Event }
 import ./site { Accuracy, PondId }
@@ -7,7 +10,13 @@ import ./stock { Stock }
 import ./units { Kilograms, Kilolitres, Salinity, Salt, Water }
 
 // A pond's totals, straight after a level or its opening.
-pub data WaterReading { lost: Kilolitres, metered: Water, rain: Water, evaporated: Kilolitres }
+pub data WaterReading {
+  lost: Kilolitres,
+  metered: Water,
+  rain: Water,
+  evaporated: Kilolitres,
+  dry_levels: Int,  // Before this one.
+}
 
 // A pond's totals, straight after a sample with no crust or its opening.
 pub data SaltReading {
@@ -26,6 +35,9 @@ data Log {
   unevaporated: Kilolitres = 0,  // What it holds, plus all that has evaporated.
   moved_mg: i128 = 0,            // Both in and out. Pumping to and fro has no limit.
   unsampled_inflows: Int = 0,
+  dry_levels: Int = 0,
+  // The latest is a dry level if the pond's next event finds it dry.
+  may_count_level: Bool = false,
 
   // From the opening, or the first reading until there is one, to the latest.
   water: Span<WaterReading>? = none,
@@ -82,6 +94,28 @@ pub spec fn Logbook.has_just_read(self, books: Books, id: PondId) -> Bool {
   @latest_level(id) is some(reading) and reading.totals() == @totals(books, id)
 }
 
+pub spec fn Logbook.dry_levels(self, id: PondId) -> Int { @log(id).dry_levels }
+pub spec fn Logbook.may_count_level(self, id: PondId) -> Bool { @log(id).may_count_level }
+
+// It has logged one more event of the pond, which held `litres` just before.
+pub spec fn Logbook.has_counted(
+  self,
+  event: Event,
+  id: PondId,
+  litres: Int,
+  since: Logbook,
+) -> Bool {
+  is_counted = since.may_count_level(id) and litres == 0
+  @dry_levels(id) == since.dry_levels(id) + (if is_counted { 1 } else { 0 }) and match event {
+    :opening(_) => not @may_count_level(id)
+    :level(found) => @latest_level(id)?.dry_levels == @dry_levels(id)
+      and @may_count_level(id)
+        == (since.latest_level(id) is not none and (litres > 0 or found.volume_kl > 0))
+    else => @latest_level(id) == since.latest_level(id)
+      and @may_count_level(id) == (since.may_count_level(id) and not is_counted)
+  }
+}
+
 spec fn Logbook.has_logged(self, books: Books, event: Event, id: PondId, since: Totals) -> Bool {
   added = @totals(books, id).since(since)
   added.evaporated == 0
@@ -96,6 +130,7 @@ pub fn Logbook.enter(edit self, edit books: Books, event: Event) {
   claim every id: PondId {
     if event.pond_ids().has(id) {
       @has_logged(books, event, id, since: (old self).totals(old books, id))
+        and @has_counted(event, id, (old books).tally(id).litres, since: old self)
     } else {
       @log(id) == (old self).log(id)
     }
@@ -107,6 +142,7 @@ pub fn Logbook.enter(edit self, edit books: Books, event: Event) {
     invariant every each: PondId {
       if stocks.has(each) and not _rest.has(each) {
         @has_logged(books, event, each, since: (old self).totals(old books, each))
+          and @has_counted(event, each, (old books).tally(each).litres, since: old self)
       } else {
         @log(each) == (old self).log(each)
       }
@@ -114,6 +150,7 @@ pub fn Logbook.enter(edit self, edit books: Books, event: Event) {
 
     edit log = @ponds.get_or_insert(id, Log {})
     log.add_flows(event, id, before, books)
+    log.count_dry_level(event, before)
     log.add_readings(event, books.at, books.stock(id))
   }
 }
@@ -155,6 +192,21 @@ fn pumped_from(event: Event, id: PondId) -> PondId? {
   }
 }
 
+// An opening or a pond's first level is never between a span's ends, so it's never counted.
+fn Log.count_dry_level(edit self, event: Event, before: Stock) {
+  if @may_count_level and before.water == 0 {
+    @dry_levels += 1
+    @may_count_level = false
+  }
+
+  match event {
+    :opening(_) => @may_count_level = false
+    :level(found) =>
+      @may_count_level = @water is not none and (before.water > 0 or found.volume_kl > 0)
+    else => {}
+  }
+}
+
 fn Log.add_readings(edit self, event: Event, at: Moment, stock: Stock) {
   match event {
     :opening(held) => {
@@ -174,6 +226,7 @@ fn Log.water_reading(self, stock: Stock) -> WaterReading {
     metered: @metered,
     rain: @rain,
     evaporated: @unevaporated - stock.water,
+    dry_levels: @dry_levels,
   }
 }
 
@@ -192,7 +245,35 @@ fn extended<Reading: Plain>(span: Span<Reading>?, to: Moment, last: Reading) -> 
 }
 
 // The logbook as a period begins, before any record of that moment, and as it ends.
-pub data Stretch { from: Moment, before: Logbook, after: Logbook }
+pub data Stretch {
+  from: Moment,
+  before: Logbook,
+  after: Logbook,
+  next_levels: Map<PondId, WaterReading> = Map(),  // The period's first, for each of `undecided`.
+}
+
+// The ponds whose span starts before the period, at a level that may since have proved a dry one.
+pub fn Stretch.undecided(self) -> List<PondId> {
+  @before.ponds.keys().filter(id => @is_undecided(id))
+}
+
+fn Stretch.is_undecided(self, id: PondId) -> Bool {
+  (span, before) = (@water(id) else return false, @before.log(id))
+  span.from < @from and before.may_count_level and span.last.dry_levels > before.dry_levels
+}
+
+// How many there are between the two ends of the span that `water` returns.
+pub fn Stretch.dry_levels(self, id: PondId, span: Span<WaterReading>) -> Size {
+  through_first = if @is_undecided(id) {
+    @next_levels[id].dry_levels
+  } else if span.from < @from {
+    @before.log(id).dry_levels
+  } else {
+    span.first.dry_levels
+  }
+
+  span.last.dry_levels - through_first
+}
 
 pub fn Stretch.water(self, id: PondId) -> Span<WaterReading>? {
   span_since(@from, @before.log(id).water, try @after.log(id).water)

@@ -77,7 +77,7 @@ test "only the water that a pond had counts as evaporated" {
     (9, level(4)),
   ]
   expect stretch(history).water(pond_id)?.last
-    == WaterReading { lost: 1, metered: 0, rain: 15, evaporated: 35 }
+    == WaterReading { lost: 1, metered: 0, rain: 15, evaporated: 35, dry_levels: 0 }
 }
 
 test "a plant's water of unknown salinity is logged for each pond that gets any" {

@@ -1841,6 +1841,28 @@ test "showers that a gauge can't see aren't a leak, but a large loss after them 
   })
 }
 
+// The level of the 2nd leaves 160 kL, which is gone just as the next is read, unless there's rain.
+test "a span's first level adds nothing, whether or not the pond dries out once the period begins" {
+  (rain_mm, water) = each(("0", "02 06 80 364 within 2"), ("8", "02 06 160 372 within 4"))
+  with_outlets(() => {
+    for name in ["A", "B"] {
+      pond_id = open_pond(name, "0.008", 0)
+      enter_for(pond_id, "12-01", `"kind":"evaporation","mm_per_day":8`)
+      enter_for(pond_id, "12-02", level("0.016"))
+      enter_for(pond_id, "12-03", rain(rain_mm))
+      enter_for(pond_id, "12-04", level("0.008"))
+      enter_for(pond_id, "12-06", rain("16"))
+      enter_for(pond_id, "12-06", level("0"))
+    }
+
+    id = enter("12-03", level("1")).int_at("id")
+    expect admin().post("/records/{id}/void", `{"reason":"Wrong pond"}`).status() == 204
+    for pond_id in [1, 2] {
+      expect finding(pond_id, "water", "?from=2026-12-02T12:00:00Z") == water
+    }
+  })
+}
+
 // ## Roles
 
 fn set_up_team(name: Str) -> Customer {

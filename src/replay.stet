@@ -9,6 +9,7 @@ import server/db { Tx }
 import ./access { Turn }
 import ./books { Books, Event }
 import ./logbook { Logbook, Stretch }
+import ./site { PondId }
 
 // A place in the order of the records.
 pub data Position is Row { at: Moment, stage: Int, id: Int }
@@ -92,8 +93,30 @@ fn replay_to(edit tx: Tx, position: Position) -> Replay {
 pub fn books_at(edit tx: Tx, position: Position) -> Books { replay_to(edit tx, position).books }
 
 pub fn stretch(edit tx: Tx, from: Moment, end: Position) -> Stretch {
-  before = replay_to(edit tx, start_of(from)).logbook
-  Stretch { from, before, after: replay_to(edit tx, end).logbook }
+  var replay = replay_to(edit tx, start_of(from))
+  var found = Stretch { from, before: replay.logbook, after: replay_to(edit tx, end).logbook }
+  for level in first_levels(edit tx, found.undecided(), from) {
+    replay.run_to(edit tx, level.position)
+    found.next_levels[level.pond_id] =
+      replay.logbook.latest_level(level.pond_id) else panic("it was just read")
+  }
+
+  found
+}
+
+data PondLevel is Row { pond_id: PondId, position: Position }
+
+// Each of these ponds' first from that time on, in the order of the records.
+fn first_levels(edit tx: Tx, ids: List<PondId>, from: Moment) -> List<PondLevel> {
+  if ids.is_empty() { return [] }
+  tx.all<PondLevel>("""
+    select pond_id, at, stage, id from unnest({ids}::int8[]) wanted (pond_id), lateral (
+      select at, stage, id from {access.records()}
+      where event ->> 'kind' = 'level' and voided_at is null
+        and pond_ids = array[wanted.pond_id] and at >= {from}
+      order by at, id limit 1) level
+    order by at, id
+    """)
 }
 
 // Makes the checkpoints afresh from a record that has been added or voided. Fails if the books can

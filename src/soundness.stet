@@ -4,7 +4,7 @@
 // Real amounts are in hundredths of a litre, so that a percentage of a booked one is exact.
 import ./books { Books, Event, litres_between }
 import ./leaks
-import ./logbook { Logbook, Span }
+import ./logbook { Logbook, Span, WaterReading }
 import ./site { Accuracy, Pond, PondId }
 import ./storage { Mark, is_on }
 import ./units { Kilolitres }
@@ -118,12 +118,20 @@ spec fn expected(books: Books, id: PondId) -> Int {
   100 * (books.tally(id).litres + books.tally(id).lost_litres)
 }
 
+// The litres that the pond's rate comes to by then, however few it holds.
+spec fn by_rate(books: Books, id: PondId, until: Moment) -> Int {
+  litres_between(books.daily_evaporation(id), books.at.seconds(), until.seconds())
+}
+
 // Returns what the books evaporated, which is all that the logbook then allows more for.
 fn wait(edit books: Books, logbook: Logbook, until: Moment, id: PondId, pond: Pond) -> Kilolitres {
   claim expected(books, id) == expected(old books, id) - 100 * result.units
   claim logbook.totals(books, id).doubt(pond.accuracy)
     == logbook.totals(old books, id).doubt(pond.accuracy)
       + pond.accuracy.evaporation_percent * result.units
+  claim books.tally(id).lost_litres == (old books).tally(id).lost_litres
+  claim result.units == min((old books).tally(id).litres, by_rate(old books, id, until))
+  claim result >= 0
 
   wet = books.stock(id).water
   books.advance(until)
@@ -141,6 +149,19 @@ fn enter(edit books: Books, edit logbook: Logbook, happened: Happening, id: Pond
 
   claim if happened.event is :level(found) and found.pond_id == id {
     books.tally(id).litres == found.volume_kl.units and logbook.has_just_read(books, id)
+  } else {
+    books.tally(id).lost_litres <= (old books).tally(id).lost_litres
+  }
+
+  claim logbook.totals(books, id).doubt(pond.accuracy)
+    >= (old logbook).totals(old books, id).doubt(pond.accuracy)
+  claim if happened.event.pond_ids().has(id) {
+    logbook.has_counted(happened.event, id, (old books).tally(id).litres, since: old logbook)
+  } else {
+    books.tally(id) == (old books).tally(id)
+      and logbook.latest_level(id) == (old logbook).latest_level(id)
+      and logbook.dry_levels(id) == (old logbook).dry_levels(id)
+      and logbook.may_count_level(id) == (old logbook).may_count_level(id)
   }
 
   logbook.enter(edit books, happened.event)
@@ -163,6 +184,7 @@ pub fn sound_pond_is_within(
   reading: Event,
   held: Int,
   history: [Happening],
+  dry_levels: Size,
 ) -> ProofOnly<Bool> {
   proved require reads_true(reading, id, pond, held)
   proved require history.all(happened => happened.fits_a_span(id))
@@ -197,7 +219,7 @@ pub fn sound_pond_is_within(
 
   proof within_gauge_error(pond, error, books.stock(id).water, real)
   last = logbook.latest_level(id) else panic("it has been read")
-  found = leaks.judge_water(Span { from, to: books.at, first, last }, pond)
+  found = leaks.judge_water(Span { from, to: books.at, first, last }, dry_levels, pond)
   proof_only(
     if is_accurate and history.last() is some(end) and reads_true(end.event, id, pond, real) {
       found.verdict == :within
@@ -211,8 +233,7 @@ pub fn sound_pond_is_within(
 
 // The pond loses no more than its rate allows, and no more than it has.
 spec fn Happening.dries_accurately(self, books: Books, id: PondId, pond: Pond, real: Int) -> Bool {
-  by_rate = litres_between(books.daily_evaporation(id), books.at.seconds(), @at.seconds())
-  @evaporated <= min((100 + pond.accuracy.evaporation_percent) * by_rate, real)
+  @evaporated <= min((100 + pond.accuracy.evaporation_percent) * by_rate(books, id, @at), real)
 }
 
 // If it's a level of the pond, the volume that's booked is within `error` of the truth.
@@ -239,20 +260,50 @@ pub fn sound_pond_never_loses(
 
   logbook.enter(edit books, reading)
   (from, first) = (books.at, logbook.latest_level(id) else panic("it was just read"))
+  spec start = logbook.totals(books, id)
+  spec accuracy = pond.accuracy
   error = leaks.gauge_error(pond)
+  proof within_gauge_error(pond, error, books.stock(id).water, held)
   spec var real = held
   spec var is_accurate = true
+  var second: WaterReading? = none
   for happened in history {
+    // Once the pond is dry, all of its latest level's error is booked as lost for good.
+    invariant if is_accurate {
+      now = logbook.totals(books, id)
+      counted = if second is some(next) { logbook.dry_levels(id) - next.dry_levels } else { 0 }
+      allowed = 100 * error * (1 + counted) + now.doubt(accuracy) - start.doubt(accuracy)
+      pending = if second is not none and logbook.may_count_level(id) { 100 * error } else { 0 }
+      counted >= 0
+        and now.doubt(accuracy) >= start.doubt(accuracy)
+        and 100 * (now.lost - start.lost) <= allowed + pending
+        and expected(books, id) - 100 * start.lost - real
+          <= allowed + if books.tally(id).litres == 0 { pending } else { 0 }
+    }
+
+    invariant logbook.latest_level(id) is some(latest)
+      and if is_accurate {
+        counted = latest.dry_levels - (second else latest).dry_levels
+        doubt = latest.totals().doubt(accuracy) - start.doubt(accuracy)
+        counted >= 0
+          and doubt >= 0
+          and 100 * (latest.totals().lost - start.lost) <= 100 * error * (2 + counted) + doubt
+      }
+
     spec is_accurate = is_accurate and happened.dries_accurately(books, id, pond, real)
     spec real = real - happened.evaporated + happened.gain(id)
     spec is_accurate = is_accurate
-      and happened.is_accurate(id, pond.accuracy)
+      and happened.is_accurate(id, accuracy)
       and happened.is_gauged_within(error, id, real)
     _ = wait(edit books, logbook, happened.at, id, pond)
     enter(edit books, edit logbook, happened, id, pond)
+    if second is none and happened.event is :level(found) and found.pond_id == id {
+      second = logbook.latest_level(id)
+    }
   }
 
   last = logbook.latest_level(id) else panic("it has been read")
-  found = leaks.judge_water(Span { from, to: books.at, first, last }, pond)
+  dry_levels = last.dry_levels - (second else last).dry_levels
+  found = leaks.judge_water(Span { from, to: books.at, first, last }, dry_levels, pond)
   proof_only(if is_accurate { found.verdict != :loss })
 }
