@@ -1863,6 +1863,46 @@ test "a span's first level adds nothing, whether or not the pond dries out once 
   })
 }
 
+// ## Spills that can be avoided
+
+fn add_pair(name: Str, from: (Str, Int), to_metres: Str, farm_kl_per_hour: Int) {
+  salty = open_pond(name, from.0, from.1)
+  irrigation = open_pond("After {name}", to_metres, 100)
+  add_pipe(name, salty, to_pond(irrigation), 100)
+  add_pipe("Farm after {name}", irrigation, farm, farm_kl_per_hour)
+}
+
+test "two pairs of ponds that spill nothing alone spill nothing in one field" {
+  is_brine_first = each(true, false)
+  with_outlets(() => {
+    if is_brine_first { add_pair("Brine", ("3.9", 100_000), "3.9", 200) }
+    add_pair("Feed", ("4", 4_500), "3.8", 100)
+    if not is_brine_first { add_pair("Brine", ("3.9", 100_000), "3.9", 200) }
+    expect planned().ends_with("Spill: 0")
+  })
+}
+
+test "pipes to a farm that can't take a pond's water make no difference" {
+  count = each(3, 4, 30)
+  with_outlets(() => {
+    for (name, metres) in [("A", "0"), ("B", "3.7"), ("C", "3.7"), ("D", "0")] {
+      _ = open_pond(name, metres, 0)
+    }
+
+    _ = enter("12-02", level("1"))
+    _ = enter("12-03", "\"kind\":\"release\",{farm},\"volume_kl\":10000")
+    for from in 1..=3 { add_pipe("From {from}", from, to_pond(from + 1), 2_000) }
+    for n in 0..count { add_pipe("Farm {n}", 1, farm, 2_000) }
+    plan = planned(storm_with_well(1, 1_000, 100))
+    expect plan.ends_with("Spill: 0") and not plan.contains("Farm")
+  })
+}
+
+fn storm_with_well(pond_id: Int, kl_per_hour: Int, mg_l: Int) -> Text {
+  well = "\{\"pond_id\":{pond_id},\"kl_per_hour\":{kl_per_hour},\"salinity_mg_l\":{mg_l}}"
+  big_storm.replace("}", ",\"wells\":[{well}]}")
+}
+
 // ## Roles
 
 fn set_up_team(name: Str) -> Customer {
