@@ -123,34 +123,43 @@ fn Field.awkward_pond(edit self, edit rng: Rng) {
 // pumps that can empty some of them in an hour, and a forecast that may be for no rain or for more
 // than a pond holds.
 pub fn awkward(seed: u64) -> (Field, Forecast) {
-  var rng = random.new(seed), field = Field {}
-  for at in 0..5 {
-    field.awkward_pond(edit rng)
-    field.evaporate(PondId(at), Kilolitres.units(one_of(edit rng, [0, 0, 1, 2_500, 40_000])))
+  var field = Field {}
+  forecast = field.add_awkward(seed)
+  (field, forecast)
+}
+
+// Nothing joins the new ponds to any that are there already.
+pub fn Field.add_awkward(edit self, seed: u64) -> Forecast {
+  var rng = random.new(seed)
+  first = @site.ponds.size
+  added = List.filled_by(5, at => PondId(first + at))
+  for id in added {
+    @awkward_pond(edit rng)
+    @evaporate(id, Kilolitres.units(one_of(edit rng, [0, 0, 1, 2_500, 40_000])))
   }
 
   for _ in 0..8 {
-    var ids = field.site.ponds.keys()
+    var ids = copy added
     rng.shuffle(edit ids)
     rate = any_rate(edit rng)
     match rng.below(5) {
-      0 | 1 => field.pipe(ids[0], ids[1], rate)
-      2 | 3 => field.farm(ids[0], one_of(edit rng, [0, 1_000, 1_000, 5_000, 400_000]), rate)
+      0 | 1 => @pipe(ids[0], ids[1], rate)
+      2 | 3 => @farm(ids[0], one_of(edit rng, [0, 1_000, 1_000, 5_000, 400_000]), rate)
       else => {
         recovery = Percent.units(one_of(edit rng, [1, 5_000, 8_333, 9_999]))
-        field.plant(ids[0], ids[1], ids[2], rate, recovery, Percent(one_of(edit rng, [0, 98, 100])))
+        @plant(ids[0], ids[1], ids[2], rate, recovery, Percent(one_of(edit rng, [0, 98, 100])))
       }
     }
   }
 
   wells = List.filled_by(rng.below(4), _ => Well {
-    pond_id: PondId(rng.below(5)),
+    pond_id: added[rng.below(5)],
     kl_per_hour: any_rate(edit rng),
     salinity_mg_l: any_salinity(edit rng),
   })
 
   rain_mm = Millimetres.units(one_of(edit rng, [0, 1_005, 3_000, 8_000, 11_000]))
   hours = one_of(edit rng, [1, 2, 3, 5, 8, 24])
-  field.leaking = Set.of(field.site.ponds.keys().filter(_ => rng.below(13) == 0))
-  (field, Forecast { rain_mm, hours, wells })
+  @leaking.extend(added.filter(_ => rng.below(13) == 0))
+  Forecast { rain_mm, hours, wells }
 }

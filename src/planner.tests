@@ -401,3 +401,63 @@ test "a plan is safe on any awkward field" (seed: u64) {
   (field, forecast) = fields.awkward(seed)
   _ = safe_plan(field, forecast)
 }
+
+// ## What should make no difference
+
+fn spill_by_pond(schedule: Schedule) -> List<Kilolitres> {
+  schedule.trial.pond_ids().map(id => max(-schedule.spills.outlook(id), 0))
+}
+
+test "groups of ponds that nothing joins spill the same, together or apart" {
+  for seed in 0..1_000 {
+    var together = Field {}, wells = List<Well>(), spills = List<Kilolitres>()
+    weather = fields.awkward(u64(seed)).1
+    for group in seed..seed + 3 {
+      wells.append(together.add_awkward(u64(group)).wells)
+      (alone, own) = fields.awkward(u64(group))
+      schedule = planned(alone, Forecast { ..weather, wells: own.wells })
+      spills.append(spill_by_pond(schedule))
+    }
+
+    expect spill_by_pond(planned(together, Forecast { ..weather, wells })) == spills
+  }
+}
+
+// The well's water can only be saved by the long way, past two full ponds.
+test "water takes the long way, past any number of farms that turn out not to take it" {
+  (count, reason) = (each(0, 1, 4, 30), each("salty well", "needs a sample", "crust", "goes salty"))
+  var field = Field {}
+  pond_id = match reason {
+    "crust" => field.sampled_crust(0, 60)
+    "goes salty" => field.pond(10, 100)
+    else => field.pond(0, 0)
+  }
+
+  if reason == "needs a sample" {
+    field.books.apply(:sample(books.Sample { pond_id, salinity_mg_l: 100 }))
+  }
+
+  (between, other, spare) = (field.pond(9_000, 0), field.pond(9_000, 0), field.pond(0, 0))
+  for (from, to) in [(pond_id, between), (between, other), (other, spare)] {
+    field.pipe(from, to, 1_000)
+  }
+
+  for n in 0..count { field.farm(pond_id, 1_000 + n, 1_000) }
+  salinity_mg_l = if reason is "salty well" | "goes salty" { 5_000 } else { 100 }
+  wells = [Well { pond_id, kl_per_hour: 500, salinity_mg_l }]
+  expect safe_plan(field, Forecast { ..storm, wells }).spills.total() == 0
+}
+
+test "pipes to farms from ponds that need a sample change no awkward field's spill" {
+  for seed in 0..1_000 {
+    (field, forecast) = fields.awkward(u64(seed))
+    var piped = copy field
+    for id, _ in field.site.ponds {
+      if field.trial(forecast).books.stock(id).needs_sample {
+        for _ in 0..4 { piped.farm(id, 1_000, 3_000) }
+      }
+    }
+
+    expect planned(piped, forecast).spills.total() == planned(field, forecast).spills.total()
+  }
+}
