@@ -122,6 +122,20 @@ pub Books is Json
 
 pub fn Books.new() -> Books { Books { at: Moment.epoch() } }
 
+// Books of these ponds alone, which open with what they hold and can't explain.
+pub fn Books.only(self, ids: Set<PondId>) -> Books {
+  var ponds = copy @ponds
+  ponds.retain((id, _) => ids.has(id))
+  opening = Load {
+    water: ponds.values().sum(pond => pond.stock.water)
+      + ponds.values().sum(pond => pond.stock.unexplained.water),
+    salt: ponds.values().sum(pond => pond.stock.salt)
+      + ponds.values().sum(pond => pond.stock.unexplained.salt),
+  }
+
+  Books { at: @at, ponds, opening }
+}
+
 // A pond is empty until an event names it.
 pub fn Books.stock(self, id: PondId) -> Stock { @ponds.get(id)?.stock else Stock() }
 

@@ -1,7 +1,8 @@
 // Chooses how much each pump should move. A linear program shares out the work, but knows nothing
 // of salt or timing. So its quotas are tried on a schedule, and it's asked again with lower
-// ceilings for the pumps that fell behind. The best schedule wins.
+// ceilings for the pumps that fell behind. The best schedule wins, in each group of ponds.
 import ./forecast { Forecast }
+import ./groups { Group }
 import ./pumps { Pump }
 import ./schedule { Schedule, Wait }
 import ./simplex { Limit }
@@ -25,19 +26,42 @@ const tries_per_approach = 4
 pub fn plan(start: Trial, pumps: [Pump], forecast: Forecast) -> Schedule {
   claim result.is_safe(start.start(pumps, forecast.wells), forecast.hours)
 
-  var best = Schedule(start, pumps, pumps.map(_ => Water(0)), forecast)
+  var quotas = pumps.map(_ => Water(0)), waits = pumps.map(_ => Wait.until_released)
+  for group in groups.of_field(start, pumps, forecast) {
+    best = search(group)
+    for at, place in group.places {
+      quotas[place] = best.quotas[at]
+      waits[place] = best.wait
+    }
+  }
+
+  Schedule(start, pumps, quotas, waits, forecast)
+}
+
+// Quotas that have been tried on a group.
+data Attempt { quotas: List<Water>, wait: Wait, schedule: Schedule }
+
+fn attempt(group: Group, take quotas: List<Water>, wait: Wait) -> Attempt {
+  waits = List.filled(quotas.size, wait)
+  schedule = Schedule(copy group.start, group.pumps, copy quotas, waits, group.forecast)
+  Attempt { quotas, wait, schedule }
+}
+
+fn search(group: Group) -> Attempt {
+  (start, pumps, forecast) = (group.start, group.pumps, group.forecast)
+  var best = attempt(group, pumps.map(_ => Water(0)), :until_released)
   for approach in Approach.all {
     var ceilings = first_ceilings(start, pumps, forecast, approach)
     for _ in 0..tries_per_approach {
-      if best.spills.total() == 0 and best.is_finished() { return best }
+      if best.schedule.spills.total() == 0 and best.schedule.is_finished() { return best }
       quotas = share_out(start, pumps, ceilings, forecast, approach.spare)
-      schedule = Schedule(copy start, pumps, copy quotas, forecast, approach.wait)
-      if schedule.cost() < best.cost() { best = copy schedule }
-      if schedule.is_finished() { break }
-      lower_ceilings(edit ceilings, pumps, quotas, schedule.left)
+      tried = attempt(group, quotas, approach.wait)
+      if tried.schedule.cost() < best.schedule.cost() { best = copy tried }
+      if tried.schedule.is_finished() { break }
+      lower_ceilings(edit ceilings, pumps, tried.quotas, tried.schedule.left)
     }
 
-    if best.spills.total() == 0 { break }
+    if best.schedule.spills.total() == 0 { break }
   }
 
   best
@@ -47,7 +71,7 @@ pub fn plan(start: Trial, pumps: [Pump], forecast: Forecast) -> Schedule {
 fn fit_for_release(start: Trial, pumps: [Pump]) -> Map<PondId, Salinity> {
   var limits = Map<PondId, Salinity>()
   for pump in pumps {
-    if pump.limit() is some(limit) and pump.kl_per_hour > 0 and not is_too_salty(start, pump) {
+    if pump.limit() is some(limit) and not is_too_salty(start, pump) {
       limits[pump.from] = min(limits.get(pump.from) else limit, limit)
     }
   }
@@ -64,22 +88,18 @@ fn first_ceilings(
   fit_ponds = fit_for_release(start, pumps)
   var ceilings = List<Water>()
   for pump in pumps {
-    is_shut = start.leads_to_closed(pump)
-      or (approach.keeps_ponds_fit
-        and (is_too_salty(start, pump) or pump.would_spoil(start.salinity(pump.from), fit_ponds)))
+    is_shut = approach.keeps_ponds_fit
+      and (is_too_salty(start, pump) or pump.would_spoil(start.salinity(pump.from), fit_ponds))
     ceilings.push(if is_shut { 0 } else { pump.kl_per_hour * forecast.hours })
   }
 
   ceilings
 }
 
+// A dry pond may be fit once it's filled.
 fn is_too_salty(start: Trial, pump: Pump) -> Bool {
   limit = pump.limit() else return false
-  stock = start.books.stock(pump.from)
-
-  // A dry pond may be fit once it's filled, unless that would leave it needing a sample.
-  (stock.water > 0 or stock.has_crust_sample or stock.needs_level)
-    and start.salinity(pump.from) > limit
+  start.books.stock(pump.from).water > 0 and start.salinity(pump.from) > limit
 }
 
 // A release that's held back holds up the pumps that feed it, so releases are blamed first.

@@ -51,7 +51,7 @@ pub type Schedule {
   pub readonly spills: Spills,
   pub readonly left: List<Water>,  // Of each pump's quota.
   pub readonly runs: List<Run> = [],
-  wait: Wait,
+  waits: List<Wait>,  // For each pump.
   mixing: Mixing,
   latest_runs: Map<Int, Int> = Map(),  // For each pump, a place in `runs`.
 }
@@ -70,14 +70,14 @@ pub fn Schedule.new(
   take trial: Trial,
   pumps: [Pump],
   take quotas: List<Water>,
+  take waits: List<Wait>,
   forecast: Forecast,
-  wait: Wait = :until_released,
 ) -> Schedule {
   spec start = (old trial).start(pumps, forecast.wells)
   claim result.is_safe(start, forecast.hours)
 
   spills = Spills(trial, forecast, proof_only(start))
-  var schedule = Schedule { mixing: Mixing(trial), trial, spills, left: quotas, wait }
+  var schedule = Schedule { mixing: Mixing(trial), trial, spills, left: quotas, waits }
   spec var hours: [[Int]] = []
   for hour in 0..forecast.hours {
     invariant hours.size == hour
@@ -160,7 +160,7 @@ fn Schedule.run_hour(
 
     is_idle = @left[at] == 0
       or (pump.would_spoil(@mixing.peak(pump.from), releasing)
-        and @keeps_waiting(pump, @left[at], later_hours))
+        and @keeps_waiting(pump, at, later_hours))
     take_turn(edit @trial, edit moved, pump, if is_idle { 0 } else { @left[at] }, past)
     @mixing.add_pump(pump, moved[at])
   }
@@ -185,10 +185,10 @@ fn Schedule.run_hour(
   moved
 }
 
-fn Schedule.keeps_waiting(self, pump: Pump, left: Water, later_hours: Int) -> Bool {
-  match @wait {
+fn Schedule.keeps_waiting(self, pump: Pump, at: Int, later_hours: Int) -> Bool {
+  match @waits[at] {
     :until_released => true
-    :until_last_chance => @trial.accepted(pump, left) <= pump.kl_per_hour * later_hours
+    :until_last_chance => @trial.accepted(pump, @left[at]) <= pump.kl_per_hour * later_hours
     :not_at_all => false
   }
 }

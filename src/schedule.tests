@@ -2,11 +2,15 @@ import ./books { PondVolume }
 import ./fields { Field }
 import ./tanks
 
+fn scheduled(field: Field, take quotas: List<Water>, forecast: Forecast, wait: Wait = :until_released) -> Schedule {
+  waits = List.filled(quotas.size, wait)
+  Schedule(field.trial(forecast), pumps.of_site(field.site), quotas, waits, forecast)
+}
+
 // Each run, over a dry day, as "pump: hours at rate".
 fn runs(field: Field, take quotas: List<Water>, wells: [Well] = []) -> List<Text> {
   forecast = Forecast { rain_mm: 0, hours: 24, wells }
-  trial = field.trial(forecast)
-  Schedule(trial, pumps.of_site(field.site), quotas, forecast).runs.map(run => {
+  scheduled(field, quotas, forecast).runs.map(run => {
     "{run.pump}: {run.start_hour}-{run.end_hour} at {run.kl_per_hour.text().without_trailing_zeros()}"
   })
 }
@@ -90,8 +94,7 @@ test "part of a litre that a plant rounds away doesn't dilute its clean pond" {
   field.pipe(clean, brine, 1)
   wells = [Well { pond_id: clean, kl_per_hour: 0.001, salinity_mg_l: 1_100 }]
   forecast = Forecast { rain_mm: 0, hours: 1, wells }
-  trial = field.trial(forecast)
-  schedule = Schedule(trial, pumps.of_site(field.site), [9.999, 1], forecast)
+  schedule = scheduled(field, [9.999, 1], forecast)
   expect schedule.runs.map(run => run.peak_salinity) == [0, 1_100]
 }
 
@@ -102,17 +105,15 @@ test "brine that crosses sixty dry ponds in an hour is still brine" {
   _ = field.pond(10, 60_000)
   for to in reverse 0..60 { field.pipe(PondId(to + 1), PondId(to), 10) }
   forecast = Forecast { rain_mm: 0, hours: 1 }
-  trial = field.trial(forecast)
-  schedule = Schedule(trial, pumps.of_site(field.site), List.filled(60, Water(10)), forecast)
+  schedule = scheduled(field, List.filled(60, Water(10)), forecast)
   expect schedule.runs.size == 60 and schedule.runs.all(run => run.peak_salinity >= 60_000)
 }
 
 // The planner's quotas leave most pumps idle, but a schedule has to be safe whatever they are.
 fn flat_out(seed: u64, wait: Wait) -> Schedule {
   (field, forecast) = fields.awkward(seed)
-  all_pumps = pumps.of_site(field.site)
-  quotas = all_pumps.map(pump => Water(pump.kl_per_hour * forecast.hours))
-  schedule = Schedule(field.trial(forecast), all_pumps, quotas, forecast, wait)
+  quotas = pumps.of_site(field.site).map(pump => Water(pump.kl_per_hour * forecast.hours))
+  schedule = scheduled(field, quotas, forecast, wait)
   tanks.expect_safe(field, forecast, schedule)
   schedule
 }

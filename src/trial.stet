@@ -93,6 +93,13 @@ pub spec fn Trial.is_following(self, start: Start, hours: [[Int]], turns: [Int])
     }
 }
 
+pub fn Trial.only(self, ids: Set<PondId>) -> Trial {
+  var brims = copy @brims, rooms = copy @rooms
+  brims.retain((id, _) => ids.has(id))
+  rooms.retain((id, _) => ids.has(id))
+  Trial { books: @books.only(ids), brims, leaking: @leaking, rooms }
+}
+
 pub fn Trial.pond_ids(self) -> List<PondId> { @rooms.keys() }
 
 // A pond that isn't on the site has no room.
