@@ -22,6 +22,7 @@ None.
 16. A haul changes no pond's water or salinity at the moment that it happens.
 17. A sample of an empty pond never makes its water fit for irrigation.
 18. A sound pond whose levels, meters, rain and rate of evaporation are within its accuracy never has the water verdict `loss`, however little it holds. Here a level's error includes rounding its volume down to a litre.
+19. Groups of ponds that no pipe or plant joins spill the same, whether they're planned together or apart.
 
 ## Other rules
 ### Records

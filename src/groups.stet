@@ -22,7 +22,10 @@ pub fn of_field(start: Trial, pumps: [Pump], forecast: Forecast) -> List<Group> 
       start: start.only(ids),
       pumps: places.map(at => pumps[at]),
       places,
-      forecast: Forecast { ..forecast, wells: forecast.wells.filter(well => ids.has(well.pond_id)) },
+      forecast: Forecast {
+        ..forecast,
+        wells: forecast.wells.filter(well => ids.has(well.pond_id)),
+      },
     })
   }
 
@@ -42,7 +45,8 @@ fn label_ponds(ids: [PondId], pumps: [Pump]) -> Map<PondId, Int> {
 
 // The places of those that some plan might run.
 fn working_pumps(start: Trial, pumps: [Pump], forecast: Forecast) -> List<Int> {
-  open = List.filled_by(pumps.size, at => at)
+  open = List
+    .filled_by(pumps.size, at => at)
     .filter(at => pumps[at].kl_per_hour > 0 and not start.leads_to_closed(pumps[at]))
   least = freshest(start, open.map(at => pumps[at]), forecast)
   open.filter(at => least[pumps[at].from] <= (pumps[at].limit() else saturation))
@@ -54,10 +58,9 @@ fn freshest(start: Trial, pumps: [Pump], forecast: Forecast) -> Map<PondId, Sali
     (id, Salinity(if start.books.stock(id).water == 0 { saturation } else { start.salinity(id) }))
   })
 
-  for well in forecast.wells {
-    if well.kl_per_hour > 0 and not stays_saturated(start, well.pond_id) {
-      least[well.pond_id] = min(least[well.pond_id], well.salinity_mg_l)
-    }
+  floors = Map.of(start.pond_ids(), id => (id, once_flushed(start, pumps, forecast, id)))
+  for well in forecast.wells.filter(well => well.kl_per_hour > 0) {
+    least[well.pond_id] = min(least[well.pond_id], max(well.salinity_mg_l, floors[well.pond_id]))
   }
 
   var has_fallen = true
@@ -68,8 +71,9 @@ fn freshest(start: Trial, pumps: [Pump], forecast: Forecast) -> Map<PondId, Sali
       for sent in pump.deliveries() {
         // Plants can treat the same water again and again.
         arriving = if sent.concentration < 1.0 { 0 } else { least[pump.from] }
-        if arriving < least[sent.pond_id] and not stays_saturated(start, sent.pond_id) {
-          least[sent.pond_id] = arriving
+        reached = max(arriving, floors[sent.pond_id])
+        if reached < least[sent.pond_id] {
+          least[sent.pond_id] = reached
           has_fallen = true
         }
       }
@@ -79,8 +83,23 @@ fn freshest(start: Trial, pumps: [Pump], forecast: Forecast) -> Map<PondId, Sali
   least
 }
 
-// A plan takes no samples, and a sampled crust's pond needs one once it's diluted.
-fn stays_saturated(start: Trial, id: PondId) -> Bool {
+// A pond's salinity if it were drawn down, and then flushed with pure water at every inlet's rate.
+fn once_flushed(start: Trial, pumps: [Pump], forecast: Forecast, id: PondId) -> Salinity {
+  // A plan takes no samples, and a sampled crust's pond needs one once it's diluted.
   stock = start.books.stock(id)
-  stock.needs_sample or stock.has_crust_sample
+  if stock.needs_sample or stock.has_crust_sample { return saturation }
+
+  outlets = pumps.filter(pump => pump.from == id)
+  drawn = outlets.filter(pump => not start.is_too_salty(pump)).sum(pump => pump.kl_per_hour)
+  kept = min(stock.water, start.brims[id]) - drawn * forecast.hours
+  if kept <= 0 { return 0 }
+
+  pumped_in = pumps.sum(pump => F64(pump.kl_per_hour) * max(pump.net_inflow(id), 0.0))
+  flushing = pumped_in * F64(forecast.hours) + F64(forecast.from_wells(id))
+  diluted = F64(start.salinity(id)) * (-flushing / F64(kept)).exp()
+  flushed = diluted.floor().to_int(0, saturation) else panic("it's no saltier than it was")
+
+  // If that lets a release start, the pond can be drawn down further.
+  can_start = outlets.any(pump => start.is_too_salty(pump) and (pump.limit() else 0) >= flushed)
+  if can_start { 0 } else { flushed }
 }

@@ -58,7 +58,7 @@ fn search(group: Group) -> Attempt {
       tried = attempt(group, quotas, approach.wait)
       if tried.schedule.cost() < best.schedule.cost() { best = copy tried }
       if tried.schedule.is_finished() { break }
-      lower_ceilings(edit ceilings, pumps, tried.quotas, tried.schedule.left)
+      lower_ceilings(edit ceilings, pumps, tried)
     }
 
     if best.schedule.spills.total() == 0 { break }
@@ -71,7 +71,7 @@ fn search(group: Group) -> Attempt {
 fn fit_for_release(start: Trial, pumps: [Pump]) -> Map<PondId, Salinity> {
   var limits = Map<PondId, Salinity>()
   for pump in pumps {
-    if pump.limit() is some(limit) and not is_too_salty(start, pump) {
+    if pump.limit() is some(limit) and not start.is_too_salty(pump) {
       limits[pump.from] = min(limits.get(pump.from) else limit, limit)
     }
   }
@@ -89,25 +89,28 @@ fn first_ceilings(
   var ceilings = List<Water>()
   for pump in pumps {
     is_shut = approach.keeps_ponds_fit
-      and (is_too_salty(start, pump) or pump.would_spoil(start.salinity(pump.from), fit_ponds))
+      and (start.is_too_salty(pump) or pump.would_spoil(start.salinity(pump.from), fit_ponds))
     ceilings.push(if is_shut { 0 } else { pump.kl_per_hour * forecast.hours })
   }
 
   ceilings
 }
 
-// A dry pond may be fit once it's filled.
-fn is_too_salty(start: Trial, pump: Pump) -> Bool {
-  limit = pump.limit() else return false
-  start.books.stock(pump.from).water > 0 and start.salinity(pump.from) > limit
-}
-
 // A release that's held back holds up the pumps that feed it, so releases are blamed first.
-fn lower_ceilings(edit ceilings: List<Water>, pumps: [Pump], quotas: [Water], left: [Water]) {
+fn lower_ceilings(edit ceilings: List<Water>, pumps: [Pump], tried: Attempt) {
+  (quotas, left) = (tried.quotas, tried.schedule.left)
   behind = List.filled_by(pumps.size, at => at).filter(at => left[at] > 0)
   releases = behind.filter(at => pumps[at].limit() is not none)
   for at in if releases.is_empty() { behind } else { releases } {
     ceilings[at] = quotas[at] - left[at]
+  }
+
+  // The pond's other releases would be held back too, and there may be more of them than tries.
+  held_back = Set.of(releases.map(at => pumps[at].from))
+  for at, pump in pumps {
+    if pump.limit() is not none and held_back.has(pump.from) {
+      ceilings[at] = min(ceilings[at], pump.kl_per_hour * tried.schedule.fit_hours[at])
+    }
   }
 }
 
@@ -140,7 +143,7 @@ fn share_out(
 
   for id in start.pond_ids() {
     limits.push(Limit {
-      weights: pumps.map(pump => net_inflow(pump, id))
+      weights: pumps.map(pump => pump.net_inflow(id))
         + overfull.map(other => if other == id { 1.0 } else { 0.0 }),
       most: F64(max(start.room(id) - spare, 0)),
     })
@@ -155,10 +158,4 @@ fn at_most(variable_count: Int, variable: Int, most: Kilolitres) -> Limit {
   var weights = List.filled(variable_count, 0.0)
   weights[variable] = 1.0
   Limit { weights, most: F64(most) }
-}
-
-// What a pond gains for each kilolitre that the pump moves.
-fn net_inflow(pump: Pump, id: PondId) -> F64 {
-  if pump.from == id { return -1.0 }
-  pump.deliveries().filter(sent => sent.pond_id == id).sum(sent => sent.share)
 }

@@ -461,3 +461,18 @@ test "pipes to farms from ponds that need a sample change no awkward field's spi
     expect planned(piped, forecast).spills.total() == planned(field, forecast).spills.total()
   }
 }
+
+test "a pond that the wells or a pump can bring under the limit in time is released" {
+  var field = Field {}
+  (pond_id, fresh) = (field.pond(7_000, 1_100), field.pond(10_000, 0))
+  field.farm(pond_id, 1_000, 200)
+  var wells = [Well { pond_id, kl_per_hour: 100, salinity_mg_l: 0 }]
+  has_pipe = each(false, true)
+  if has_pipe {
+    field.pipe(fresh, pond_id, 100)
+    wells[0].pond_id = fresh
+  }
+
+  expect safe_plan(field, Forecast { ..storm, wells }).trial.books.sent_to(site.OutletId(0)).water
+    > 0
+}

@@ -110,6 +110,12 @@ fn plant_deliveries(plant: Plant, recovery: F64) -> List<Delivery> {
   ]
 }
 
+// What a pond gains for each kilolitre that the pump moves.
+pub fn Pump.net_inflow(self, id: PondId) -> F64 {
+  if @from == id { return -1.0 }
+  @deliveries().filter(sent => sent.pond_id == id).sum(sent => sent.share)
+}
+
 // Whether it would send any of these ponds water above that pond's limit.
 pub fn Pump.would_spoil(self, feed: Salinity, limits: Map<PondId, Salinity>) -> Bool {
   @deliveries().any(sent => {

@@ -51,7 +51,8 @@ pub type Schedule {
   pub readonly spills: Spills,
   pub readonly left: List<Water>,  // Of each pump's quota.
   pub readonly runs: List<Run> = [],
-  waits: List<Wait>,  // For each pump.
+  pub readonly fit_hours: List<Int>,  // For each release, those in which it had fit water to take.
+  waits: List<Wait>,                  // For each pump.
   mixing: Mixing,
   latest_runs: Map<Int, Int> = Map(),  // For each pump, a place in `runs`.
 }
@@ -77,7 +78,15 @@ pub fn Schedule.new(
   claim result.is_safe(start, forecast.hours)
 
   spills = Spills(trial, forecast, proof_only(start))
-  var schedule = Schedule { mixing: Mixing(trial), trial, spills, left: quotas, waits }
+  var schedule = Schedule {
+    mixing: Mixing(trial),
+    trial,
+    spills,
+    fit_hours: quotas.map(_ => 0),
+    left: quotas,
+    waits,
+  }
+
   spec var hours: [[Int]] = []
   for hour in 0..forecast.hours {
     invariant hours.size == hour
@@ -179,6 +188,7 @@ fn Schedule.run_hour(
     pump = pumps[at]
     limit = pump.limit() else panic("releases come last")
     is_fit = @mixing.meets(pump.from, limit)
+    if is_fit and @trial.spare(pump.from) > 0 { @fit_hours[at] += 1 }
     take_turn(edit @trial, edit moved, pump, if is_fit { @left[at] } else { 0 }, past)
   }
 

@@ -2,7 +2,12 @@ import ./books { PondVolume }
 import ./fields { Field }
 import ./tanks
 
-fn scheduled(field: Field, take quotas: List<Water>, forecast: Forecast, wait: Wait = :until_released) -> Schedule {
+fn scheduled(
+  field: Field,
+  take quotas: List<Water>,
+  forecast: Forecast,
+  wait: Wait = :until_released,
+) -> Schedule {
   waits = List.filled(quotas.size, wait)
   Schedule(field.trial(forecast), pumps.of_site(field.site), quotas, waits, forecast)
 }

@@ -113,6 +113,12 @@ pub fn Trial.salinity(self, id: PondId) -> Salinity {
   stock.salinity() else if stock.salt > 0 { saturation } else { 0 }
 }
 
+// Whether it's a release whose pond is above the limit. A dry pond may be fit once it's filled.
+pub fn Trial.is_too_salty(self, pump: Pump) -> Bool {
+  limit = pump.limit() else return false
+  @books.stock(pump.from).water > 0 and @salinity(pump.from) > limit
+}
+
 // What pumps may take. They leave two hours' evaporation, so that they neither run dry nor draw a
 // pond's last drops, which are brine.
 pub fn Trial.spare(self, id: PondId) -> Water {
