@@ -1903,6 +1903,88 @@ fn storm_with_well(pond_id: Int, kl_per_hour: Int, mg_l: Int) -> Text {
   big_storm.replace("}", ",\"wells\":[{well}]}")
 }
 
+// ## Irrigation ponds
+
+// Ponds 1, 2 and 3 are Brine, Irrigation and Brine2.
+fn with_irrigation(mg_l: Int, scene: fn()) {
+  with_outlets(() => {
+    _ = open_pond("Brine", "4", 100_000)
+    _ = open_pond("Irrigation", "1", mg_l)
+    _ = open_pond("Brine2", "1", 100_000)
+    scene()
+  })
+}
+
+test "brine that crosses a sump goes on to the brine pond" {
+  (metres, mg_l, moved) = each(("0", 0, 2_630), ("1", 500, 2_730))
+  ends = each([("Irrigation", 2), ("Brine2", 3)], [("Brine2", 3), ("Irrigation", 2)])
+  with_irrigation(100, () => {
+    build(
+      "/ponds",
+      `{"name":"Sump","surface_m2":100,"catchment_m2":100,"storage":[{"level_m":4,"volume_kl":400}]}`,
+    )
+    enter_for(4, "12-01", opening(metres, mg_l))
+    add_pipe("Sump", 1, to_pond(4))
+    for (name, id) in ends { add_pipe(name, 4, to_pond(id)) }
+    add_pipe("Farm", 2, farm)
+    expect planned() == "Sump: 3000, Brine2: {moved}, Spill: 0"
+  })
+}
+
+test "brine stays out of an irrigation pond that can't release right now" {
+  reason = each("header", "shut", "sample", "over")
+  with_irrigation(if reason == "over" { 651 } else { 100 }, () => {
+    add_pipe("Irrigation", 1, to_pond(2))
+    add_pipe("Brine2", 1, to_pond(3))
+    if reason == "header" {
+      add_pipe("Header", 2, to_pond(open_pond("Header", "1", 100)))
+      add_pipe("Farm", 4, farm)
+    } else {
+      add_pipe("Farm", 2, farm, if reason == "shut" { 0 } else { 200 })
+    }
+
+    if reason == "sample" { enter_for(2, "12-02", level("1.11")) }
+    expect planned() == "Brine2: 3000, Spill: 0"
+  })
+}
+
+test "an irrigation pond gets only the brine that would otherwise spill" {
+  with_irrigation(100, () => {
+    add_pipe("Irrigation", 1, to_pond(2))
+    add_pipe("Brine2", 1, to_pond(3), 25)
+    add_pipe("Farm", 2, farm)
+    expect planned() == "Irrigation: 1800, Brine2: 1200, Spill: 0"
+  })
+}
+
+test "water that the forecast's wells make salty stays out of the irrigation pond" {
+  with_outlets(() => {
+    holding = open_pond("Holding", "3.7", 500)
+    add_pipe("Irrigation", holding, to_pond(open_pond("Irrigation", "1", 100)))
+    add_pipe("Spare", holding, to_pond(open_pond("Spare", "1", 4_500)))
+    add_pipe("Farm", 2, farm)
+    expect planned(storm_with_well(holding, 200, 10_000)) == "Spare: 9600, Spill: 0"
+  })
+}
+
+test "feed water is blended into the clean pond, where brine would spoil it" {
+  with_outlets(() => {
+    _ = open_pond("Feed", "3.95", 4_500)
+    _ = open_pond("Clean", "2", 90)
+    _ = open_pond("Brine", "3.7", 40_000)
+    build(
+      "/plants",
+      `{"name":"Osmosis","feed_pond_id":1,"clean_pond_id":2,"brine_pond_id":3,`
+        + `"kl_per_hour":200,"recovery_percent":80,"rejection_percent":98}`,
+    )
+
+    add_pipe("Farm", 2, farm)
+    add_pipe("From Feed", 1, to_pond(2))
+    add_pipe("From Brine", 3, to_pond(2))
+    expect planned() == "From Feed: 2500, Spill: 0"
+  })
+}
+
 // ## Roles
 
 fn set_up_team(name: Str) -> Customer {
