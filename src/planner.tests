@@ -1,5 +1,5 @@
-import random
-import ./books { PondVolume }
+import random { Rng }
+import ./books { Inflow, PondVolume }
 import ./fields { Field }
 import ./forecast { Well }
 import ./site { Recovery }
@@ -475,4 +475,86 @@ test "a pond that the wells or a pump can bring under the limit in time is relea
 
   expect safe_plan(field, Forecast { ..storm, wells }).trial.books.sent_to(site.OutletId(0)).water
     > 0
+}
+
+// ## Irrigation ponds
+// One pond has 3,000 kL too much, and a pipe to each of some irrigation ponds and to a brine pond.
+// Those all have room for whatever their pipes can bring in the 20 hours.
+
+// In kL. `fit` is the most that it can take and stay within its limit.
+data Taker { id: PondId, water: Int, most: Int, fit: F64 }
+
+fn Field.add_taker(edit self, edit rng: Rng, from: PondId, from_mg_l: Int) -> Taker {
+  (water, rate) = (1_000 * rng.below(5), 10 * (1 + rng.below(15)))
+  mg_l = [100, 500, 1_001, 2_000][rng.below(4)]
+  id = @pond(Kilolitres(water / 2), mg_l)
+  if rng.below(4) == 0 {
+    // That's over a tenth more, so it needs a sample.
+    @books.apply(:level(PondVolume { pond_id: id, volume_kl: Kilolitres(water) }))
+  } else {
+    more = Inflow { pond_id: id, volume_kl: Kilolitres(water / 2), salinity_mg_l: mg_l }
+    @books.apply(:inflow(more))
+  }
+
+  var last = id
+  for _ in 0..rng.below(3) {
+    header = @pond(1_000, 100)
+    @pipe(last, header, Kilolitres(100 * rng.below(2)))
+    last = header
+  }
+
+  @farm(last, 1_000, Kilolitres(100 * rng.below(2)))
+  @pipe(from, id, Kilolitres(rate))
+  fit = F64(water * max(1_000 - mg_l, 0)) / F64(from_mg_l - 1_000)
+  Taker { id, water, most: 20 * rate, fit: min(fit, F64(20 * rate)) }
+}
+
+fn spoilage(takers: [Taker]) -> (Int, Int) { (takers.sum(taker => taker.water), takers.size) }
+
+// Tries every choice of ponds to spoil, until they can take this much between them.
+fn least_spoilage(takers: [Taker], kl: Int) -> (Int, Int) {
+  var least = spoilage(takers)
+  for choice in 0..1 << takers.size {
+    var spoiled = List<Taker>(), taken = 0.0
+    for at, taker in takers {
+      is_spoiled = ((choice >> at) & 1) == 1
+      if is_spoiled { spoiled.push(taker) }
+      taken += if is_spoiled { F64(taker.most) } else { taker.fit }
+    }
+
+    if taken >= F64(kl) { least = min(least, spoilage(spoiled)) }
+  }
+
+  least
+}
+
+test "a plan spoils the least water that it can, in the fewest ponds, with the least salty water" {
+  for seed in 0..1_000 {
+    var rng = random.new(u64(seed)), field = Field {}, wells = List<Well>()
+    (salinity_mg_l, has_well) = ([4_007, 60_007][rng.below(2)], rng.below(3) == 0)
+    pond_id = if has_well { field.pond(0, 0) } else { field.pond(10_000, salinity_mg_l) }
+    if has_well {
+      wells.push(Well { pond_id, kl_per_hour: 500, salinity_mg_l })
+    }
+
+    takers =
+      List.filled_by(1 + rng.below(5), _ => field.add_taker(edit rng, pond_id, salinity_mg_l))
+    brine_rate = 10 * rng.below(17)
+    field.pipe(pond_id, field.pond(0, 0), Kilolitres(brine_rate))
+
+    left_over = max(3_000 - 20 * brine_rate, 0)
+    needed = min(left_over, takers.sum(taker => taker.most))
+    schedule = planned(field, Forecast { rain_mm: 300, hours: 20, wells })
+    expect schedule.spills.total() == Kilolitres(left_over - needed)
+
+    after = schedule.trial.books
+    spoiled = takers.filter(taker => {
+      stock = after.stock(taker.id)
+      stock.water > Kilolitres(taker.water) and (stock.salinity() else 0) > 1_000
+    })
+
+    expect spoilage(spoiled) == least_spoilage(takers, needed)
+    gained = takers.sum(taker => after.stock(taker.id).water - Kilolitres(taker.water))
+    expect gained <= Kilolitres(needed + 2)
+  }
 }
