@@ -2,18 +2,38 @@
 // many tries, so a group mustn't share them with another, or spend them on a pump that can't run.
 import graph { UnionFind }
 import ./forecast { Forecast }
+import ./irrigation
 import ./pumps { Pump }
 import ./site { PondId }
 import ./trial { Trial }
 import ./units { Salinity, saturation }
 
 // A field of its own. `places` has each pump's place in the whole field's list.
-pub data Group { start: Trial, pumps: List<Pump>, places: List<Int>, forecast: Forecast }
+pub data Group {
+  start: Trial,
+  pumps: List<Pump>,
+  places: List<Int>,
+  forecast: Forecast,
+  limits: irrigation.Limits,
+}
+
+// The ponds whose water could be released, each with its strictest limit.
+pub fn Group.fit_for_release(self) -> Map<PondId, Salinity> {
+  var limits = Map<PondId, Salinity>()
+  for pump in @pumps {
+    if pump.limit() is some(limit) and not @start.is_too_salty(pump) {
+      limits[pump.from] = min(limits.get(pump.from) else limit, limit)
+    }
+  }
+
+  limits
+}
 
 // Leaves out any group that has no pump, or has room already.
 pub fn of_field(start: Trial, pumps: [Pump], forecast: Forecast) -> List<Group> {
   working = working_pumps(start, pumps, forecast)
-  labels = label_ponds(start.pond_ids(), working.map(at => pumps[at]))
+  labels = label_ponds(start, working.map(at => pumps[at]))
+  limits = irrigation.limits(start, pumps)
   var groups = List<Group>()
   for label, places in working.group_by(at => labels[pumps[at].from]) {
     ids = Set.of(start.pond_ids().filter(id => labels[id] == label))
@@ -22,6 +42,7 @@ pub fn of_field(start: Trial, pumps: [Pump], forecast: Forecast) -> List<Group> 
       start: start.only(ids),
       pumps: places.map(at => pumps[at]),
       places,
+      limits,
       forecast: Forecast {
         ..forecast,
         wells: forecast.wells.filter(well => ids.has(well.pond_id)),
@@ -33,14 +54,14 @@ pub fn of_field(start: Trial, pumps: [Pump], forecast: Forecast) -> List<Group> 
 }
 
 // Ponds that the pumps join, however indirectly, get the same label.
-fn label_ponds(ids: [PondId], pumps: [Pump]) -> Map<PondId, Int> {
-  numbers = Map.of(List.filled_by(ids.size, at => at), at => (ids[at], at))
+fn label_ponds(start: Trial, pumps: [Pump]) -> Map<PondId, Int> {
+  numbers = start.pond_numbers()
   var joined = UnionFind()
   for pump in pumps {
     for sent in pump.deliveries() { _ = joined.union(numbers[pump.from], numbers[sent.pond_id]) }
   }
 
-  Map.of(ids, id => (id, Int(joined.find(numbers[id]))))
+  Map.of(start.pond_ids(), id => (id, Int(joined.find(numbers[id]))))
 }
 
 // The places of those that some plan might run.

@@ -3,12 +3,13 @@
 // ceilings for the pumps that fell behind. The best schedule wins, in each group of ponds.
 import ./forecast { Forecast }
 import ./groups { Group }
+import ./irrigation
 import ./pumps { Pump }
 import ./schedule { Schedule, Wait }
-import ./simplex { Limit }
+import ./shares { Caution }
 import ./site { PondId }
 import ./trial { Trial }
-import ./units { Kilolitres, Salinity, Water, saturation }
+import ./units { Kilolitres, Salinity, Water }
 
 // Salty water only goes into a pond that's fit for release if that's needed to stop a spill.
 // `spare` is extra room to aim for, since a plant's split is rounded to the litre every hour.
@@ -28,7 +29,7 @@ pub fn plan(start: Trial, pumps: [Pump], forecast: Forecast) -> Schedule {
 
   var quotas = pumps.map(_ => Water(0)), waits = pumps.map(_ => Wait.until_released)
   for group in groups.of_field(start, pumps, forecast) {
-    best = search(group)
+    best = search(copy group)
     for at, place in group.places {
       quotas[place] = best.quotas[at]
       waits[place] = best.wait
@@ -39,61 +40,74 @@ pub fn plan(start: Trial, pumps: [Pump], forecast: Forecast) -> Schedule {
 }
 
 // Quotas that have been tried on a group.
-data Attempt { quotas: List<Water>, wait: Wait, schedule: Schedule }
+data Attempt { quotas: List<Water>, wait: Wait, schedule: Schedule, cost: Cost }
+
+// Less is better, and each field only breaks the ties of those before it.
+data Cost {
+  spill: Kilolitres,
+  harm: (Kilolitres, Int),
+  salty_litres: Int,  // Pumped into the ponds that are spoiled.
+  pumped: Kilolitres,
+}
+
+Cost is Ordered
 
 fn attempt(group: Group, take quotas: List<Water>, wait: Wait) -> Attempt {
   waits = List.filled(quotas.size, wait)
   schedule = Schedule(copy group.start, group.pumps, copy quotas, waits, group.forecast)
-  Attempt { quotas, wait, schedule }
+  spoiled = irrigation.spoiled(schedule, group.pumps, group.limits)
+  cost = Cost {
+    spill: schedule.spills.total(),
+    harm: irrigation.harm(group.start, spoiled.keys()),
+    salty_litres: (1_000.0 * spoiled.values().sum()).round().to_int() else panic("it's in range"),
+    pumped: schedule.runs.sum(run => run.volume()),
+  }
+
+  Attempt { quotas, wait, schedule, cost }
 }
 
-fn search(group: Group) -> Attempt {
-  (start, pumps, forecast) = (group.start, group.pumps, group.forecast)
-  var best = attempt(group, pumps.map(_ => Water(0)), :until_released)
-  for approach in Approach.all {
-    var ceilings = first_ceilings(start, pumps, forecast, approach)
+type Search { group: Group, best: Attempt, approach: Approach = :careful }
+
+// It looks for the least spill, and then for a way to spill no more that spoils less.
+fn search(take group: Group) -> Attempt {
+  idle = attempt(group, group.pumps.map(_ => Water(0)), :until_released)
+  var found = Search { group, best: copy idle }
+  found.explore(Caution.for_releases(found.group), goal: 0)
+  if found.best.cost.harm.1 > 0 {
+    found.explore(Caution.for_irrigation(found.group, idle.schedule), goal: found.best.cost.spill)
+  }
+
+  found.best
+}
+
+// Tries each approach, beginning with the best so far, until one spills no more than `goal`.
+fn Search.explore(edit self, caution: Caution, goal: Kilolitres) {
+  for approach in Approach.all.sorted_by(each => each != @approach) {
+    var ceilings = first_ceilings(@group, approach), is_reached = false
     for _ in 0..tries_per_approach {
-      if best.schedule.spills.total() == 0 and best.schedule.is_finished() { return best }
-      quotas = share_out(start, pumps, ceilings, forecast, approach.spare)
-      tried = attempt(group, quotas, approach.wait)
-      if tried.schedule.cost() < best.schedule.cost() { best = copy tried }
+      quotas = shares.share_out(@group, ceilings, approach.spare, caution)
+      tried = attempt(@group, quotas, approach.wait)
+      if tried.cost < @best.cost {
+        @best = copy tried
+        @approach = approach
+      }
+
+      if tried.cost.spill <= goal { is_reached = true }
       if tried.schedule.is_finished() { break }
-      lower_ceilings(edit ceilings, pumps, tried)
+      lower_ceilings(edit ceilings, @group.pumps, tried)
     }
 
-    if best.schedule.spills.total() == 0 { break }
+    if is_reached { return }
   }
-
-  best
 }
 
-// The ponds whose water could be released, each with its strictest limit.
-fn fit_for_release(start: Trial, pumps: [Pump]) -> Map<PondId, Salinity> {
-  var limits = Map<PondId, Salinity>()
-  for pump in pumps {
-    if pump.limit() is some(limit) and not start.is_too_salty(pump) {
-      limits[pump.from] = min(limits.get(pump.from) else limit, limit)
-    }
-  }
-
-  limits
-}
-
-fn first_ceilings(
-  start: Trial,
-  pumps: [Pump],
-  forecast: Forecast,
-  approach: Approach,
-) -> List<Water> {
-  fit_ponds = fit_for_release(start, pumps)
-  var ceilings = List<Water>()
-  for pump in pumps {
+fn first_ceilings(group: Group, approach: Approach) -> List<Water> {
+  (start, fit_ponds) = (group.start, group.fit_for_release())
+  group.pumps.map(pump => {
     is_shut = approach.keeps_ponds_fit
       and (start.is_too_salty(pump) or pump.would_spoil(start.salinity(pump.from), fit_ponds))
-    ceilings.push(if is_shut { 0 } else { pump.kl_per_hour * forecast.hours })
-  }
-
-  ceilings
+    Water(if is_shut { 0 } else { pump.kl_per_hour * group.forecast.hours })
+  })
 }
 
 // A release that's held back holds up the pumps that feed it, so releases are blamed first.
@@ -112,50 +126,4 @@ fn lower_ceilings(edit ceilings: List<Water>, pumps: [Pump], tried: Attempt) {
       ceilings[at] = min(ceilings[at], pump.kl_per_hour * tried.schedule.fit_hours[at])
     }
   }
-}
-
-// Saving a kilolitre from spilling gains 1. These are small enough to be tie-breakers: keep ponds
-// fit for release, save the saltiest water first, and pump no more than is needed.
-const cost_of_spoiling = 0.02
-const gain_for_brine = 0.01
-const cost_of_pumping = 0.000_001
-
-// The variables are what each pump moves, and then how much each overfull pond is relieved of.
-fn share_out(
-  start: Trial,
-  pumps: [Pump],
-  ceilings: [Water],
-  forecast: Forecast,
-  spare: Kilolitres,
-) -> List<Water> {
-  overfull = start.pond_ids().filter(id => start.room(id) < spare)
-  fit_ponds = fit_for_release(start, pumps)
-  spoiling = pumps.map(pump => pump.would_spoil(start.salinity(pump.from), fit_ponds))
-  gains = spoiling.map(spoils => if spoils { -cost_of_spoiling } else { -cost_of_pumping })
-    + overfull.map(id => 1.0 + gain_for_brine * F64(start.salinity(id)) / F64(saturation))
-
-  var limits = List<Limit>()
-  for at, ceiling in ceilings { limits.push(at_most(gains.size, at, ceiling)) }
-  for at, id in overfull {
-    available = start.books.stock(id).water + forecast.from_wells(id)
-    limits.push(at_most(gains.size, pumps.size + at, min(spare - start.room(id), available)))
-  }
-
-  for id in start.pond_ids() {
-    limits.push(Limit {
-      weights: pumps.map(pump => pump.net_inflow(id))
-        + overfull.map(other => if other == id { 1.0 } else { 0.0 }),
-      most: F64(max(start.room(id) - spare, 0)),
-    })
-  }
-
-  simplex.maximize(gains, limits)[..pumps.size].map(kl => {
-    Water(Kilolitres.from_float(kl, :half_even) else panic("it's within its ceiling"))
-  })
-}
-
-fn at_most(variable_count: Int, variable: Int, most: Kilolitres) -> Limit {
-  var weights = List.filled(variable_count, 0.0)
-  weights[variable] = 1.0
-  Limit { weights, most: F64(most) }
 }

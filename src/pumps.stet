@@ -81,6 +81,12 @@ pub fn Pump.limit(self) -> Salinity? {
 // A pond's share of what's pumped, and how many times saltier that is than the feed.
 pub data Delivery { pond_id: PondId, share: F64, concentration: F64 }
 
+// How many mg/L it's above its pond's limit, or 0 if it's within it or there's none.
+pub fn Delivery.excess(self, feed: Salinity, limits: Map<PondId, Salinity>) -> F64 {
+  limit = limits.get(@pond_id) else return 0.0
+  max(F64(feed) * @concentration - F64(limit), 0.0)
+}
+
 pub fn Pump.deliveries(self) -> List<Delivery> {
   match @route {
     :pond(_, pond_id) => [Delivery { pond_id, share: 1.0, concentration: 1.0 }]
@@ -118,7 +124,5 @@ pub fn Pump.net_inflow(self, id: PondId) -> F64 {
 
 // Whether it would send any of these ponds water above that pond's limit.
 pub fn Pump.would_spoil(self, feed: Salinity, limits: Map<PondId, Salinity>) -> Bool {
-  @deliveries().any(sent => {
-    limits.get(sent.pond_id) is some(limit) and F64(feed) * sent.concentration > F64(limit)
-  })
+  @deliveries().any(sent => sent.excess(feed, limits) > 0.0)
 }

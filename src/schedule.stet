@@ -113,11 +113,6 @@ pub fn Run.volume(self) -> Kilolitres { @kl_per_hour * (@end_hour - @start_hour)
 
 pub fn Schedule.is_finished(self) -> Bool { @left.all(left => left == 0) }
 
-// Less spill is better, and then less pumping.
-pub fn Schedule.cost(self) -> (Kilolitres, Kilolitres) {
-  (@spills.total(), @runs.sum(run => run.volume()))
-}
-
 spec fn in_litres(moved: [Volume]) -> [Int] { moved.map(volume => volume.units) }
 
 // Gives the next pump its turn.

@@ -102,6 +102,13 @@ pub fn Trial.only(self, ids: Set<PondId>) -> Trial {
 
 pub fn Trial.pond_ids(self) -> List<PondId> { @rooms.keys() }
 
+// Counts the ponds from 0.
+pub fn Trial.pond_numbers(self) -> Map<PondId, Int> {
+  var numbers = Map<PondId, Int>()
+  for id, _ in @rooms { numbers[id] = numbers.size }
+  numbers
+}
+
 // A pond that isn't on the site has no room.
 pub fn Trial.room(self, id: PondId) -> Kilolitres { @rooms.get(id) else 0 }
 
