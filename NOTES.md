@@ -1,7 +1,7 @@
 # Notes
 
 ## Open questions
-None.
+- **Does water that needs a sample spoil an irrigation pond that it's pumped into?** The ticket says that needing a sample makes no difference to which ponds are irrigation ponds, and doesn't say this. Here it does, however little there is and however fresh the books have it, since plans treat such water as saturated and the pond then can't be released.
 
 ## Rules that must always hold
 1. Evaporation removes water and never removes salt.
@@ -61,11 +61,14 @@ None.
 - Salt's verdict is `unknown` if water that needed a sample was pumped in during the span. Pumping nothing doesn't count. A plant's brine pond counts even if all of the feed came out clean, since it still gets the salt.
 
 ### Plans
-- A plan starts now, isn't saved, and proposes no hauls. It looks for the least spill, spares the saltiest ponds first where it has a choice, and pumps nothing if there's room already.
+- A plan starts now, isn't saved, and proposes no hauls. It looks for the least spill, and pumps nothing if there's room already.
+- Of plans that spill the same, it prefers the one that spoils the least of the water that's there at the start, then the fewest ponds, and only then less pumping. It spares the saltiest ponds first where it still has a choice.
+- An irrigation pond's salinity in the books, when the plan starts, is at most twice the limit of an outlet that its pipes lead to, directly or through other ponds. Its limit is the strictest such one. Shut pipes count, a plant doesn't, an empty pond is fresh, and needing a sample makes no difference.
+- A plan spoils an irrigation pond by pumping in water above its limit, and leaving it above that limit, by the books, as the rain begins. A pond that's left empty isn't spoiled.
 - If no safe plan makes enough room, it does what it safely can, and says how much each pond would still spill.
 - It may not borrow a pond's storm room to stop another from spilling. So a nearly full feed pond spills its wells' water while the plant waits for the clean pond to make room, and the plan reports that.
 - What the wells run over a pond's brim before its pumps catch up is a spill too. A pond that the books already have as overfull starts at its brim, and still has to be pumped down by the books' excess.
-- It may put brine in a pond of irrigation water, if a pipe leads there, as a last resort against a spill. Water above that pond's limit waits for its release to finish, unless starting sooner spills less.
+- It spoils a pond only as a last resort against a spill, with no more salty water than that takes, counting any that's blended into other irrigation ponds. Water above a pond's limit waits for its release to finish, unless starting sooner makes a better plan.
 - It doesn't count on evaporation for room, but does count it toward salinity. No pump runs once the rain begins.
 - Water above a pond's last mark has run off with its salt, even if the books still hold it. A plan neither pumps it nor counts on it to dilute anything.
 - Pumps leave a pond two hours' evaporation, since its last drops would be brine. Water that only passes through a pond evaporates there too.

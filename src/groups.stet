@@ -4,9 +4,10 @@ import graph { UnionFind }
 import ./forecast { Forecast }
 import ./irrigation
 import ./pumps { Pump }
+import ./schedule { Schedule, Wait }
 import ./site { PondId }
 import ./trial { Trial }
-import ./units { Salinity, saturation }
+import ./units { Salinity, Water, saturation }
 
 // A field of its own. `places` has each pump's place in the whole field's list.
 pub data Group {
@@ -15,6 +16,12 @@ pub data Group {
   places: List<Int>,
   forecast: Forecast,
   limits: irrigation.Limits,
+  idle: Schedule,  // It runs no pump, so it shows what the wells and evaporation make of each pond.
+}
+
+// The saltiest that a pond gets if nothing is pumped.
+pub fn Group.salinity(self, id: PondId) -> Salinity {
+  max(@start.salinity(id), @idle.trial.salinity(id))
 }
 
 // The ponds whose water could be released, each with its strictest limit.
@@ -38,16 +45,11 @@ pub fn of_field(start: Trial, pumps: [Pump], forecast: Forecast) -> List<Group> 
   for label, places in working.group_by(at => labels[pumps[at].from]) {
     ids = Set.of(start.pond_ids().filter(id => labels[id] == label))
     if ids.all(id => start.room(id) >= 0) { continue }
-    groups.push(Group {
-      start: start.only(ids),
-      pumps: places.map(at => pumps[at]),
-      places,
-      limits,
-      forecast: Forecast {
-        ..forecast,
-        wells: forecast.wells.filter(well => ids.has(well.pond_id)),
-      },
-    })
+    (part, own_pumps) = (start.only(ids), places.map(at => pumps[at]))
+    own = Forecast { ..forecast, wells: forecast.wells.filter(well => ids.has(well.pond_id)) }
+    (quotas, waits) = (places.map(_ => Water(0)), places.map(_ => Wait.until_released))
+    idle = Schedule(part, own_pumps, quotas, waits, own)
+    groups.push(Group { start: part, pumps: own_pumps, places, forecast: own, limits, idle })
   }
 
   groups

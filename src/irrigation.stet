@@ -31,9 +31,15 @@ pub fn limits(start: Trial, pumps: [Pump]) -> Limits {
   found
 }
 
-// The irrigation ponds that it spoils, each with the kilolitres above its limit that are pumped in.
+// What a schedule pumps into the irrigation ponds that's above their limits.
+pub data Salting {
+  litres: Int = 0,
+  spoiled: List<PondId> = [],
+  blended_litres: Int = 0,  // What goes to the others.
+}
+
 // Water that needs a sample may take a pond over its limit, whatever the books then say.
-pub fn spoiled(schedule: Schedule, pumps: [Pump], limits: Limits) -> Map<PondId, F64> {
+pub fn salting(schedule: Schedule, pumps: [Pump], limits: Limits) -> Salting {
   books = schedule.trial.books
   var salty_kl = Map<PondId, F64>(), doubted = Set<PondId>()
   for run in schedule.runs {
@@ -45,11 +51,18 @@ pub fn spoiled(schedule: Schedule, pumps: [Pump], limits: Limits) -> Map<PondId,
     }
   }
 
-  salty_kl.retain((id, _) => {
-    books.stock(id).salinity() is some(salinity) and (salinity > limits[id] or doubted.has(id))
-  })
+  var found = Salting {}
+  for id, kl in salty_kl {
+    litres = (1_000.0 * kl).round().to_int() else panic("it's no more than was pumped")
+    found.litres += litres
+    if books.stock(id).salinity() is some(left) and (left > limits[id] or doubted.has(id)) {
+      found.spoiled.push(id)
+    } else {
+      found.blended_litres += litres
+    }
+  }
 
-  salty_kl
+  found
 }
 
 // What spoiling these ponds costs: first the water that they start with, and then how many they

@@ -1,6 +1,7 @@
 // Chooses how much each pump should move. A linear program shares out the work, but knows nothing
-// of salt or timing. So its quotas are tried on a schedule, and it's asked again with lower
-// ceilings for the pumps that fell behind. The best schedule wins, in each group of ponds.
+// of timing and little of salt. So its quotas are tried on a schedule, and it's asked again with
+// lower ceilings for the pumps that fell behind, and with what the schedule showed of the salt. The
+// best schedule wins, in each group of ponds.
 import ./forecast { Forecast }
 import ./groups { Group }
 import ./irrigation
@@ -40,65 +41,150 @@ pub fn plan(start: Trial, pumps: [Pump], forecast: Forecast) -> Schedule {
 }
 
 // Quotas that have been tried on a group.
-data Attempt { quotas: List<Water>, wait: Wait, schedule: Schedule, cost: Cost }
+data Attempt {
+  quotas: List<Water>,
+  wait: Wait,
+  schedule: Schedule,
+  spoiled: List<PondId>,
+  cost: Cost,
+}
 
 // Less is better, and each field only breaks the ties of those before it.
 data Cost {
   spill: Kilolitres,
   harm: (Kilolitres, Int),
-  salty_litres: Int,  // Pumped into the ponds that are spoiled.
+  salty_litres: Int,  // All that goes to irrigation ponds, if any is spoiled.
   pumped: Kilolitres,
+  blended_litres: Int,
 }
 
 Cost is Ordered
 
 fn attempt(group: Group, take quotas: List<Water>, wait: Wait) -> Attempt {
-  waits = List.filled(quotas.size, wait)
-  schedule = Schedule(copy group.start, group.pumps, copy quotas, waits, group.forecast)
-  spoiled = irrigation.spoiled(schedule, group.pumps, group.limits)
-  cost = Cost {
-    spill: schedule.spills.total(),
-    harm: irrigation.harm(group.start, spoiled.keys()),
-    salty_litres: (1_000.0 * spoiled.values().sum()).round().to_int() else panic("it's in range"),
-    pumped: schedule.runs.sum(run => run.volume()),
+  schedule = if quotas.all(quota => quota == 0) {
+    copy group.idle
+  } else {
+    waits = List.filled(quotas.size, wait)
+    Schedule(copy group.start, group.pumps, copy quotas, waits, group.forecast)
   }
 
-  Attempt { quotas, wait, schedule, cost }
+  salting = irrigation.salting(schedule, group.pumps, group.limits)
+  cost = Cost {
+    spill: schedule.spills.total(),
+    harm: irrigation.harm(group.start, salting.spoiled),
+    salty_litres: if salting.spoiled.is_empty() { 0 } else { salting.litres },
+    pumped: schedule.runs.sum(run => run.volume()),
+    blended_litres: salting.blended_litres,
+  }
+
+  Attempt { quotas, wait, schedule, spoiled: salting.spoiled, cost }
 }
 
-type Search { group: Group, best: Attempt, approach: Approach = :careful }
+type Search {
+  group: Group,
+  best: Attempt,
+  approach: Approach = :careful,  // The one that found `best`.
+  effort: Int = Int.max_value(),  // What's left of it.
+}
+
+// An hour of a schedule takes 1, whatever the group's size, so a field takes about as long however
+// it's divided. This is half of what the search for the least spill may take on the largest.
+const effort_against_spoiling = 5_000
 
 // It looks for the least spill, and then for a way to spill no more that spoils less.
 fn search(take group: Group) -> Attempt {
   idle = attempt(group, group.pumps.map(_ => Water(0)), :until_released)
-  var found = Search { group, best: copy idle }
-  found.explore(Caution.for_releases(found.group), goal: 0)
-  if found.best.cost.harm.1 > 0 {
-    found.explore(Caution.for_irrigation(found.group, idle.schedule), goal: found.best.cost.spill)
-  }
-
+  var found = Search { group, best: idle }
+  _ = found.explore(Caution.for_releases(found.group), goal: 0)
+  if found.best.cost.salty_litres + found.best.cost.blended_litres > 0 { found.spoil_less() }
   found.best
 }
 
-// Tries each approach, beginning with the best so far, until one spills no more than `goal`.
-fn Search.explore(edit self, caution: Caution, goal: Kilolitres) {
+// The plans that spoil all of `given_up`, and none of the ponds that `caution` keeps.
+data Branch { caution: Caution, given_up: List<PondId> = [] }
+
+// A branch and bound over which ponds to spoil. It begins by trying to keep them all.
+fn Search.spoil_less(edit self) {
+  @effort = effort_against_spoiling
+  first = Caution.for_irrigation(@group)
+  var all_kept = copy first
+  for id in @group.start.pond_ids() {
+    if @group.limits.has(id) { all_kept.keep(@group, id) }
+  }
+
+  _ = @explore(all_kept, goal: @best.cost.spill)
+  var branches: List<Branch> = [Branch { caution: first }]
+  while not @best.spoiled.is_empty() and branches.pop() is some(branch) {
+    if irrigation.harm(@group.start, branch.given_up) > @best.cost.harm { continue }
+    found = @explore(branch.caution, goal: @best.cost.spill) else continue
+    branches.append(@split(branch, found).reversed())
+  }
+}
+
+// A better plan than `found` keeps the fullest pond that it spoils, or gives that up and keeps the
+// next, and so on. Or it gives them all up, and sends them less.
+fn Search.split(self, take rest: Branch, found: Attempt) -> List<Branch> {
+  rest.caution.learn(@group.pumps, found.schedule, found.spoiled)
+  var branches = List<Branch>()
+  for id in found.spoiled.sorted_by(id => -@group.start.books.stock(id).water) {
+    if rest.given_up.has(id) { continue }
+    var keeping = copy rest
+    keeping.caution.keep(@group, id)
+    branches.push(keeping)
+    rest.caution.give_up(id)
+    rest.given_up.push(id)
+  }
+
+  if not branches.is_empty() { branches.push(rest) }
+  branches
+}
+
+// Tries each approach, beginning with the best so far, until one spills no more than `goal` and
+// spoils no pond that has to be kept.
+fn Search.explore(edit self, take caution: Caution, goal: Kilolitres) -> Attempt? {
   for approach in Approach.all.sorted_by(each => each != @approach) {
-    var ceilings = first_ceilings(@group, approach), is_reached = false
-    for _ in 0..tries_per_approach {
-      quotas = shares.share_out(@group, ceilings, approach.spare, caution)
-      tried = attempt(@group, quotas, approach.wait)
-      if tried.cost < @best.cost {
-        @best = copy tried
-        @approach = approach
+    var ceilings = first_ceilings(@group, approach), found: Attempt? = none
+    for tries in 0..tries_per_approach {
+      tried = @try_once(ceilings, approach, caution) else {
+        // Every pump was open, so no other approach can do better.
+        if tries == 0 and not approach.keeps_ponds_fit { return none }
+        break
       }
 
-      if tried.cost.spill <= goal { is_reached = true }
+      if tried.spoiled.any(id => caution.keeps(id)) {
+        caution.learn(@group.pumps, tried.schedule, tried.spoiled)
+        continue
+      }
+
+      if tried.cost.spill <= goal { found = copy tried }
       if tried.schedule.is_finished() { break }
       lower_ceilings(edit ceilings, @group.pumps, tried)
     }
 
-    if is_reached { return }
+    if found is not none { return found }
   }
+
+  none
+}
+
+// Returns none if the effort is spent, or if the quotas would clearly spill more than the best.
+fn Search.try_once(edit self, ceilings: [Water], approach: Approach, caution: Caution) -> Attempt? {
+  if @effort <= 0 { return none }
+  pond_count = @group.start.brims.size
+  @effort -= 8 + pond_count / 2
+  quotas = shares.share_out(@group, ceilings, approach.spare, caution)
+
+  // Aiming for spare room may have cost a kilolitre in each pond.
+  if shares.least_spill(@group, quotas) > F64(@best.cost.spill) + F64(pond_count) { return none }
+
+  @effort -= 8 + @group.forecast.hours
+  tried = attempt(@group, quotas, approach.wait)
+  if tried.cost < @best.cost {
+    @best = copy tried
+    @approach = approach
+  }
+
+  tried
 }
 
 fn first_ceilings(group: Group, approach: Approach) -> List<Water> {

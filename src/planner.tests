@@ -558,3 +558,27 @@ test "a plan spoils the least water that it can, in the fewest ponds, with the l
     expect gained <= Kilolitres(needed + 2)
   }
 }
+
+test "an irrigation pond is at most twice the limit of an outlet that pipes lead to" {
+  var field = Field {}
+  ids = [2_001, 2_000, 1_301, 1_300, 100].map(mg_l => field.pond(1_000, mg_l))
+  dry = field.sampled_crust(0, 60)
+  header = field.pond(1_000, 60_000)
+  for id in ids[..4] + [dry] { field.pipe(id, header, 0) }
+  for limit in [1_000, 650] { field.farm(header, limit, 0) }
+  field.plant(ids[4], header, dry, 100)
+  expect irrigation.limits(field.trial(storm), pumps.of_site(field.site))
+    == Map.of_pairs([(ids[1], 1_000), (ids[2], 1_000), (ids[3], 650), (dry, 650)])
+}
+
+test "water that needs a sample spoils an irrigation pond, however fresh the books have it" {
+  var field = Field {}
+  (unknown, clean) = (field.ungauged_pond(9_001, 0), field.pond(8_000, 0))
+  (between, spare) = (field.pond(9_000, 90_000), field.pond(0, 0))
+  for (from, to) in [(unknown, clean), (unknown, between), (between, spare)] {
+    field.pipe(from, to, 100)
+  }
+
+  field.farm(clean, 1_000, 0)
+  expect outcome(field) == "0 1 1 0 0"
+}

@@ -16,11 +16,20 @@ const cost_of_salty = 0.02
 const gain_for_brine = 0.01
 const cost_of_pumping = 0.000_001
 
+// Salty water is best sent to a pond that's spoiled anyway, then to one that may be, and only then
+// blended into one that's kept. A pond that may be spoiled weighs more the more water it holds.
+const given_up_weight = 1.0
+const empty_weight = 2.0
+const blending_weight = 12.0
+
 // What the program is told about salt.
 pub type Caution {
   salinities: Map<PondId, Salinity>,  // Of what's pumped out of each pond.
   limits: Limits,
   weights: Map<PondId, F64>,  // How much it matters that water above a pond's limit goes there.
+
+  // For each pond that mustn't be spoiled, the grams of salt beyond its limit that it may be sent.
+  allowances: Map<PondId, F64> = Map(),
 }
 
 // Keeps salty water out of the ponds that could release now, since it would stop them.
@@ -33,21 +42,68 @@ pub fn Caution.for_releases(group: Group) -> Caution {
   }
 }
 
-// Keeps it out of irrigation ponds, and most of all out of those that hold the most. `idle` runs no
-// pump, so it shows what the wells and evaporation make of each pond.
-pub fn Caution.for_irrigation(group: Group, idle: Schedule) -> Caution {
+// Keeps it out of irrigation ponds, and most of all out of those that hold the most.
+pub fn Caution.for_irrigation(group: Group) -> Caution {
   (start, ids) = (group.start, group.start.pond_ids())
   all_kl = F64(ids.sum(id => start.books.stock(id).water) + 1)
   Caution {
-    salinities: Map.of(ids, id => (id, Salinity(max(start.salinity(id), idle.trial.salinity(id))))),
+    salinities: Map.of(ids, id => (id, group.salinity(id))),
     limits: group.limits,
-    weights: Map.of(ids, id => (id, 2.0 + 8.0 * F64(start.books.stock(id).water) / all_kl)),
+    weights: Map.of(ids, id => {
+      share = F64(start.books.stock(id).water) / all_kl
+      (id, empty_weight + share * (blending_weight - empty_weight))
+    }),
+  }
+}
+
+// The pond may only be blended, so it forgets how salty a schedule that spoiled it made it.
+pub fn Caution.keep(edit self, group: Group, id: PondId) {
+  @salinities[id] = group.salinity(id)
+  @allowances[id] = max(@headroom(id, group.idle), 0.0)
+}
+
+pub fn Caution.give_up(edit self, id: PondId) { @weights[id] = given_up_weight }
+
+pub fn Caution.keeps(self, id: PondId) -> Bool { @allowances.has(id) }
+
+// The grams of salt that would bring the pond to its limit, as the schedule leaves it.
+fn Caution.headroom(self, id: PondId, schedule: Schedule) -> F64 {
+  stock = schedule.trial.books.stock(id)
+  F64(stock.water) * F64(@limits[id]) - 1_000.0 * F64(stock.salt)
+}
+
+// The grams beyond the pond's limit that it gets with each kilolitre that the pump moves.
+fn Caution.excess(self, pump: Pump, id: PondId) -> F64 {
+  sent = pump.deliveries().filter(each => each.pond_id == id)
+  sent.sum(each => each.share * each.excess(@salinities[pump.from], @limits))
+}
+
+// Takes in how salty the schedule found the ponds to get, and how far it overshot any that's kept.
+pub fn Caution.learn(edit self, pumps: [Pump], schedule: Schedule, spoiled: [PondId]) {
+  peaks = schedule.trial.pond_ids().map(id => (id, schedule.trial.salinity(id)))
+    + schedule.runs.map(run => (pumps[run.pump].from, run.peak_salinity))
+  for (id, peak) in peaks {
+    if not @keeps(id) { @salinities[id] = max(@salinities[id], peak) }
+  }
+
+  for id in spoiled.filter(id => @keeps(id)) {
+    sent = schedule.runs.sum(run => F64(run.volume()) * @excess(pumps[run.pump], id))
+    headroom = @headroom(id, schedule)
+
+    // It aims 1 mg/L lower. If it was within its limit, it was sent water that needs a sample.
+    lowered = sent + headroom - F64(schedule.trial.books.stock(id).water)
+    @allowances[id] = if headroom >= 0.0 { 0.0 } else { lowered.clamp(0.0, @allowances[id]) }
   }
 }
 
 fn Caution.cost(self, pump: Pump) -> F64 {
   salty = pump.deliveries().filter(sent => sent.excess(@salinities[pump.from], @limits) > 0.0)
-  max(cost_of_salty * salty.sum(sent => @weights[sent.pond_id]), cost_of_pumping)
+  max(cost_of_salty * salty.sum(sent => @weight(pump, sent.pond_id)), cost_of_pumping)
+}
+
+// A pond that's kept is best blended with whatever brings it the least salt.
+fn Caution.weight(self, pump: Pump, id: PondId) -> F64 {
+  if @keeps(id) { max(blending_weight, @excess(pump, id) / 200.0) } else { @weights[id] }
 }
 
 // The variables are what each pump moves, and then how much each overfull pond is relieved of.
@@ -78,9 +134,26 @@ pub fn share_out(
     })
   }
 
+  for id, grams in caution.allowances {
+    // In tonnes, so that its weights are no larger than the others.
+    weights = pumps.map(pump => caution.excess(pump, id) / 1e6) + overfull.map(_ => 0.0)
+    limits.push(Limit { weights, most: grams / 1e6 })
+  }
+
   simplex.maximize(gains, limits)[..pumps.size].map(kl => {
     Water(Kilolitres.from_float(kl, :half_even) else panic("it's within its ceiling"))
   })
+}
+
+// What the group spills if every pump moves its quota in good time.
+pub fn least_spill(group: Group, quotas: [Water]) -> F64 {
+  var rooms = Map.of(group.start.pond_ids(), id => (id, F64(group.start.room(id))))
+  for at, pump in group.pumps {
+    rooms[pump.from] += F64(quotas[at])
+    for sent in pump.deliveries() { rooms[sent.pond_id] -= F64(quotas[at]) * sent.share }
+  }
+
+  rooms.values().sum(room => max(-room, 0.0))
 }
 
 fn at_most(variable_count: Int, variable: Int, most: Kilolitres) -> Limit {
