@@ -91,13 +91,24 @@ type Search {
 // it's divided. This is half of what the search for the least spill may take on the largest.
 const effort_against_spoiling = 5_000
 
-// It looks for the least spill, and then for a way to spill no more that spoils less.
+// It looks for the least spill, and then for a way to spill no more that spoils or pumps less.
 fn search(take group: Group) -> Attempt {
   idle = attempt(group, group.pumps.map(_ => Water(0)), :until_released)
   var found = Search { group, best: idle }
   _ = found.explore(Caution.for_releases(found.group), goal: 0)
   if found.best.cost.salty_litres + found.best.cost.blended_litres > 0 { found.spoil_less() }
+  found.pump_less()
   found.best
+}
+
+// Keeping all salty water out of a pond may have taken more pumping than blending it harmlessly.
+fn Search.pump_less(edit self) {
+  ceilings = first_ceilings(@group, :any_pump)
+  caution = Caution.only_for(@group, @best.spoiled)
+  quotas = shares.share_out(@group, ceilings, @approach.spare, caution)
+  if quotas.sum() >= @best.cost.pumped { return }
+  tried = attempt(@group, quotas, @approach.wait)
+  if tried.cost < @best.cost { @best = tried }
 }
 
 // The plans that spoil all of `given_up`, and none of the ponds that `caution` keeps.

@@ -582,3 +582,13 @@ test "water that needs a sample spoils an irrigation pond, however fresh the boo
   field.farm(clean, 1_000, 0)
   expect outcome(field) == "0 1 1 0 0"
 }
+
+test "where neither way spoils a pond, blending wins only if it takes less pumping" {
+  (spare_kl, moved) = each((0, "0 500 0 0 0"), (9_000, "500 0 0 0 0"))
+  var field = Field {}
+  (feed, clean) = (field.pond(9_500, 4_000), field.pond(8_000, 100))
+  (spare, last) = (field.pond(Kilolitres(spare_kl), 4_000), field.pond(0, 0))
+  for (from, to) in [(feed, clean), (feed, spare), (spare, last)] { field.pipe(from, to, 100) }
+  field.farm(clean, 1_000, 100)
+  expect outcome(field) == moved
+}

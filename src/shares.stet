@@ -56,6 +56,11 @@ pub fn Caution.for_irrigation(group: Group) -> Caution {
   }
 }
 
+// Keeps it out of just these irrigation ponds.
+pub fn Caution.only_for(group: Group, ids: [PondId]) -> Caution {
+  Caution { ..Caution.for_irrigation(group), limits: Map.of(ids, id => (id, group.limits[id])) }
+}
+
 // The pond may only be blended, so it forgets how salty a schedule that spoiled it made it.
 pub fn Caution.keep(edit self, group: Group, id: PondId) {
   @salinities[id] = group.salinity(id)
