@@ -592,3 +592,13 @@ test "where neither way spoils a pond, blending wins only if it takes less pumpi
   field.farm(clean, 1_000, 100)
   expect outcome(field) == moved
 }
+
+test "where room is short, the pond that the wells make saltier gets it" {
+  var field = Field {}
+  (pond_id, fresh) = (field.pond(7_100, 100), field.pond(9_500, 500))
+  spare = field.pond(8_500, 90_000)
+  field.pipe(pond_id, spare, 100)
+  field.pipe(fresh, spare, 100)
+  wells = [Well { pond_id, kl_per_hour: 100, salinity_mg_l: 10_000 }]
+  expect outcome(field, Forecast { ..storm, wells }) == "500 0 500"
+}
