@@ -602,3 +602,22 @@ test "where room is short, the pond that the wells make saltier gets it" {
   wells = [Well { pond_id, kl_per_hour: 100, salinity_mg_l: 10_000 }]
   expect outcome(field, Forecast { ..storm, wells }) == "500 0 500"
 }
+
+test "the pond that ends up saltier gets the room, wherever its salt comes from" (
+  ponds: [(Grade, Grade, Tenths); 2],
+) {
+  var field = Field {}, wells = List<Well>(), strengths = List<Int>()
+  spare = field.pond(8_500, 0)
+  for (held, flowing, tenths) in ponds {
+    (well_kl, salinity_mg_l) = (240 * tenths, grades[held] + grades[flowing])
+    pond_id = field.pond(Kilolitres(9_500 - well_kl), grades[held])
+    field.pipe(pond_id, spare, 100)
+    wells.push(Well { pond_id, kl_per_hour: Kilolitres(10 * tenths), salinity_mg_l })
+    strengths.push(grades[held] + grades[flowing] * well_kl / 9_500)
+  }
+
+  if (strengths[0] - strengths[1]).abs() > 1 {
+    expected = if strengths[0] > strengths[1] { "500 0 500" } else { "0 500 500" }
+    expect outcome(field, Forecast { ..storm, wells }) == expected
+  }
+}
