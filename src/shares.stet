@@ -121,7 +121,7 @@ pub fn share_out(
   (start, pumps, forecast) = (group.start, group.pumps, group.forecast)
   overfull = start.pond_ids().filter(id => start.room(id) < spare)
   gains = pumps.map(pump => -caution.cost(pump)) + overfull.map(
-    id => gain_for_saving + gain_for_brine * F64(start.salinity(id)) / F64(saturation)
+    id => gain_for_saving + gain_for_brine * F64(group.salinity(id)) / F64(saturation)
   )
 
   var limits = List<Limit>()
