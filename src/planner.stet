@@ -10,10 +10,10 @@ import ./schedule { Schedule, Wait }
 import ./shares { Caution }
 import ./site { PondId }
 import ./trial { Trial }
-import ./units { Kilolitres, Salinity, Water }
+import ./units { Kilolitres, Water }
 
-// Salty water only goes into a pond that's fit for release if that's needed to stop a spill.
-// `spare` is extra room to aim for, since a plant's split is rounded to the litre every hour.
+// `keeps_ponds_fit` shuts the pumps that would stop a release, and the releases that can't start
+// yet. `spare` is extra room to aim for, since a plant's split is rounded to the litre every hour.
 table Approach       | keeps_ponds_fit: Bool | spare: Kilolitres | wait: Wait {
   careful            | true                  | 0                 | :until_released
   careful_with_spare | true                  | 1                 | :until_released
@@ -111,43 +111,37 @@ fn Search.pump_less(edit self) {
   if tried.cost < @best.cost { @best = tried }
 }
 
-// The plans that spoil all of `given_up`, and none of the ponds that `caution` keeps.
-data Branch { caution: Caution, given_up: List<PondId> = [] }
-
-// A branch and bound over which ponds to spoil. It begins by trying to keep them all.
+// It tries to keep every irrigation pond, and failing that it chooses which to spoil.
 fn Search.spoil_less(edit self) {
   @effort = effort_against_spoiling
-  first = Caution.for_irrigation(@group)
-  var all_kept = copy first
+  var all_kept = Caution.for_irrigation(@group)
   for id in @group.start.pond_ids() {
     if @group.limits.has(id) { all_kept.keep(@group, id) }
   }
 
   _ = @explore(all_kept, goal: @best.cost.spill)
-  var branches: List<Branch> = [Branch { caution: first }]
-  while not @best.spoiled.is_empty() and branches.pop() is some(branch) {
-    if irrigation.harm(@group.start, branch.given_up) > @best.cost.harm { continue }
-    found = @explore(branch.caution, goal: @best.cost.spill) else continue
-    branches.append(@split(branch, found).reversed())
-  }
+  @branch(Caution.for_irrigation(@group), given_up: [])
 }
 
-// A better plan than `found` keeps the fullest pond that it spoils, or gives that up and keeps the
-// next, and so on. Or it gives them all up, and sends them less.
-fn Search.split(self, take rest: Branch, found: Attempt) -> List<Branch> {
-  rest.caution.learn(@group.pumps, found.schedule, found.spoiled)
-  var branches = List<Branch>()
-  for id in found.spoiled.sorted_by(id => -@group.start.books.stock(id).water) {
-    if rest.given_up.has(id) { continue }
-    var keeping = copy rest
-    keeping.caution.keep(@group, id)
-    branches.push(keeping)
-    rest.caution.give_up(id)
-    rest.given_up.push(id)
+// A branch and bound over the plans that spoil all of `given_up`, and no pond that `caution` keeps.
+// A better one than the first that it finds keeps the fullest pond which that spoils, or gives that
+// pond up and keeps the next, and so on. Or it gives them all up, and sends them less.
+fn Search.branch(edit self, take caution: Caution, take given_up: List<PondId>) {
+  if @best.spoiled.is_empty() { return }
+  found = @explore(copy caution, goal: @best.cost.spill) else return
+  caution.learn(@group.pumps, found.schedule, found.spoiled)
+  undecided = found.spoiled.filter(id => not given_up.has(id))
+  for id in undecided.sorted_by(id => -@group.start.books.stock(id).water) {
+    var keeping = copy caution
+    keeping.keep(@group, id)
+    @branch(keeping, copy given_up)
+
+    caution.give_up(id)
+    given_up.push(id)
+    if irrigation.harm(@group.start, given_up) > @best.cost.harm { return }
   }
 
-  if not branches.is_empty() { branches.push(rest) }
-  branches
+  if not undecided.is_empty() { @branch(caution, given_up) }
 }
 
 // Tries each approach, beginning with the best so far, until one spills no more than `goal` and

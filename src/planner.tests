@@ -4,7 +4,7 @@ import ./fields { Field }
 import ./forecast { Well }
 import ./site { Recovery }
 import ./tanks
-import ./units { Rainfall, Volume }
+import ./units { Rainfall, Salinity, Volume }
 
 // 1,000 kL of rain falls in each pond, so one that holds over 9,000 kL would spill.
 const storm = Forecast { rain_mm: 100, hours: 24 }
