@@ -126,6 +126,7 @@ fn Search.spoil_less(edit self) {
 // A branch and bound over the plans that spoil all of `given_up`, and no pond that `caution` keeps.
 // A better one than the first that it finds keeps the fullest pond which that spoils, or gives that
 // pond up and keeps the next, and so on. Or it gives them all up, and sends them less.
+// allow(may-not-terminate): `explore` uses up some effort, and finds nothing once it's spent.
 fn Search.branch(edit self, take caution: Caution, take given_up: List<PondId>) {
   if @best.spoiled.is_empty() { return }
   found = @explore(copy caution, goal: @best.cost.spill) else return
