@@ -56,6 +56,8 @@ Every route but `GET /healthz` needs a bearer token. The roles are `environmenta
 | | `PUT /ponds/:id`, and so on | Replaces one. A rate of 0 takes a pipe or a plant out of plans. |
 | | `POST /accounts`, `POST /accounts/:id/token` | Adds an account, given a `name` and a `role`. A new token ends its last one. Account 1's token is ADMIN_TOKEN, and is changed only there. |
 
+A plan spills as little as it can. Of plans that spill the same, it prefers the one that spoils the least irrigation water, and only then less pumping. It spoils a pond by pumping in water above the limit of an outlet that the pond feeds, and leaving it above that limit. NOTES.md says which ponds count. The search may still miss the best plan, most of all in a large connected field, so check where a plan's salty runs lead.
+
 A pond may have an `accuracy`, which says how far off its measurements may be. Its figures are whole numbers from 0 to 100, and those left out are `level_mm` 10, `meter_percent` 2, `rain_percent` 10, `evaporation_percent` 20 and `sample_percent` 5.
 
 `/leaks` judges a pond's `water` between two levels, and its `salt` between two samples taken with no crust. An opening counts as both, and either is left out if it lacks two readings. Each shows that span's `from` and `to`, the net unexplained loss, the tolerance that the pond's accuracy allows, and a `verdict` of `loss`, `gain` or `within`. Water also shows `mm_per_day`. Salt's verdict is `unknown` if water that needed a sample was pumped in. A pond is `leaking` if either verdict is `loss`. NOTES.md has the exact rules.
@@ -123,19 +125,23 @@ A pond also needs a sample if a level or a meter finds over a tenth more water t
 
 A plan is only proved safe by the books, which can have a pond as fresher than it is, with no call for a sample. That can happen after several small gains, for example.
 
-The proofs don't say that a record is accepted, that a plan is found or pumps anything, or that it chooses its ponds well. A plan may put brine in a pond of irrigation water when another has room, so check where its runs lead.
+The proofs don't say that a record is accepted, that a plan is found or pumps anything, or that it chooses its ponds well.
 
 The proofs start from the site and the books once they're loaded, and end before a reply is written as JSON.
 
 **Only tested:**
 - That a limit also holds at every moment within an hour, when pumps run side by side and water evaporates as it flows, that water which needs a sample doesn't reach an outlet by crossing several ponds within one, and that a run's `salinity_mg_l` isn't too low. src/mixing.stet works that out in floats, and can only hold pumps back. Plans for thousands of fields, with evaporation, crusts that may have been sampled, dry, overflowing, unsampled, ungauged and leaking ponds and varied forecasts, are run a minute at a time on a separate model.
 - That a plan makes enough room where it can, and its total `spill_kl`. Where one pond drains through another, plans are compared with ones worked out by hand. The search may still miss a plan that exists.
-- Which readings a period's spans run between, which of the logged dry spells a span counts, all of salt's verdict, including what hauls add to its tolerance, and so which ponds are `leaking`, in a plan too. Reports on thousands of histories are compared with a slow model's. That, and examples, also check that the logged flows are no more than the records say.
+- Which ponds a plan spoils, and which it spares. Where one pond can drain into several, plans are compared with the best of every choice of ponds to spoil.
+- That groups of ponds which nothing joins spill the same together as apart, and that pipes to a farm which can't take a pond's water add no spill. If the pond might have been diluted in time, such a pipe can still lead the search to another plan.
+- Which readings a period's spans run between, that a span's count of levels after which the pond was dry leaves out just its first, all of salt's verdict, including what hauls add to its tolerance, and so which ponds are `leaking`, in a plan too. Reports on thousands of histories are compared with a slow model's. That, and examples, also check that the logged flows are no more than the records say.
 - That accuracy changes nothing in the balance or the losses, and `mm_per_day`.
 - That a whole history gives the same amounts with and without its samples of crusted ponds.
 - Loading the site, and saving and replaying records, including their order within a moment, late ones, voids, retries, crashes, upgrades and operators who work at once.
 - The replies of the other routes, including `/balance`, `/losses` and `/leaks`, and who may call what.
 
 **Checked as it runs:** the database refuses to delete a record, or to change one except by voiding it.
+
+A leak report takes longer if ponds dry out after their last level before its period: about 0.2 s if all 200 do.
 
 A late record takes longer the more records follow it, and others wait for it. With 200 ponds that's about 2 s for 100,000, and one that takes over 30 s is rolled back.
