@@ -92,6 +92,8 @@ pub fn Stock.salinity(self) -> Salinity? {
 // The salt in this much of the pond's water, rounded down.
 fn Stock.salt_with(self, volume: Water) -> Salt {
   require @water > 0
+  claim result.units == @dissolved().units * volume.units / @water.units
+  claim if @salinity() is some(salinity) { result.units <= volume.units * salinity }
 
   @dissolved().mul_div(volume.units, @water.units, :floor) else panic("it's at most saturated")
 }
