@@ -1,8 +1,5 @@
 # Notes
 
-## Open questions
-- **Does water that needs a sample spoil an irrigation pond that it's pumped into?** The ticket says that needing a sample makes no difference to which ponds are irrigation ponds, and doesn't say this. Here it does, however little there is and however fresh the books have it, since plans treat such water as saturated and the pond then can't be released.
-
 ## Rules that must always hold
 1. Evaporation removes water and never removes salt.
 2. Every kilogram of salt that came in is in a pond, in a recorded outflow or shown as unexplained. So is every litre of water that hasn't evaporated.
@@ -64,7 +61,7 @@
 - A plan starts now, isn't saved, and proposes no hauls. It looks for the least spill, and pumps nothing if there's room already.
 - Of plans that spill the same, it prefers the one that spoils the least of the water that's there at the start, then the fewest ponds, and only then less pumping. If that's the same too, it blends the least. It spares the saltiest ponds first where it still has a choice, counting the salt that the wells will bring.
 - An irrigation pond's salinity in the books, when the plan starts, is at most twice the limit of an outlet that its pipes lead to, directly or through other ponds. Its limit is the strictest such one. Shut pipes count, a plant doesn't, an empty pond is fresh, and needing a sample makes no difference.
-- A plan spoils an irrigation pond by pumping in water above its limit, and leaving it above that limit, by the books, as the rain begins. A pond that's left empty isn't spoiled, but a plan doesn't drain a sump just for that.
+- A plan spoils an irrigation pond by pumping in water above its limit, and leaving it above that limit, by the books, as the rain begins. Water that needs a sample spoils it too, however little there is and however fresh the books have it. A pond that's left empty isn't spoiled, but a plan doesn't drain a sump just for that.
 - If no safe plan makes enough room, it does what it safely can, and says how much each pond would still spill.
 - It may not borrow a pond's storm room to stop another from spilling. So a nearly full feed pond spills its wells' water while the plant waits for the clean pond to make room, and the plan reports that.
 - What the wells run over a pond's brim before its pumps catch up is a spill too. A pond that the books already have as overfull starts at its brim, and still has to be pumped down by the books' excess.
