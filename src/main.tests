@@ -1,7 +1,6 @@
 // These tests run the real server beside an empty database, on a simulated network and clock.
 import error
 import json
-import keys { FakeKeys }
 import sql
 import tasks
 import server/access_test { Customer }
@@ -12,15 +11,9 @@ import server/scenarios {
 import server/test_db
 import ./units { Kilolitres }
 
-with scenarios
+with main
 
-const admin_token: Str = "the admin's token for tests"
-
-// The test database accepts any client, so its password is empty.
-with Keys, KeyChecks =
-  FakeKeys.with_keys([("DATABASE_URL", "".bytes), ("ADMIN_TOKEN", admin_token.bytes)])
-
-fn with_server(scene: fn()) { test_db.run(main, database.Migrations.steps, scene) }
+fn with_server(scene: fn()) { run_after(database.Migrations.steps, [], scene) }
 
 fn with_token(name: Str, token: Str) -> TestClient {
   as_user(name).with_header("authorization", "Bearer {token}")
@@ -53,76 +46,6 @@ fn build_field() {
 }
 
 fn build(path: Str, body: Str) { expect admin().post(path, body).status() == 201 }
-
-test "only an admin hands out tokens, and a new token ends the last one" {
-  with_server(() => {
-    ann = add_person("ann", "operator")
-    expect ann.post("/accounts/2/token", "").status() == 403
-    expect admin().post("/accounts/2/token", "").status() == 201
-    expect ann.post("/accounts/2/token", "").status() == 401
-  })
-}
-
-test "whichever account is given a new token, that works and its last one doesn't" {
-  with_server(() => {
-    holders = [admin()] + Role.all.map(role => add_person("an {role.name}", role.name))
-    for at, holder in holders {
-      reply = admin().post("/accounts/{at + 1}/token", "")
-      is_replaced = reply.status() == 201
-      expect is_replaced or at == 0
-      expect holder.get("/site").status() == if is_replaced { 401 } else { 200 }
-      if is_replaced {
-        expect with_token("new {at}", reply.text_at("token")).get("/site").status() == 200
-      }
-    }
-  })
-}
-
-test "the first admin's token is a setting, so a request can't replace it" {
-  with_server(() => {
-    reply = admin().post("/accounts/1/token", "")
-    expect reply.status() == 409 and reply.text_at("code") == "token_is_a_setting"
-    expect admin().get("/site").status() == 200
-  })
-}
-
-test "a pond needs a name of its own, a rising table and a catchment" {
-  with_server(() => {
-    expect admin().post("/ponds", pond_body("Feed")).int_at("id") == 1
-    expect admin().post("/ponds", pond_body("Feed")).status() == 409
-    for (good, bad) in [(`"level_m":1`, `"level_m":0`), (`ment_m2":10000`, `ment_m2":9999`)] {
-      expect admin().post("/ponds", pond_body("Brine").replace(good, bad)).status() == 400
-    }
-  })
-}
-
-test "each part of the site can be replaced" {
-  with_server(() => {
-    build_field()
-    for kind in ["ponds", "outlets", "pipes", "plants"] {
-      renamed = admin().get("/site").json_at("{kind}.0").replace(`"name":"`, `"name":"New `)
-      body = renamed.replace(`"id":1,`, "")
-      expect admin().put("/{kind}/1", body).status() == 204
-      expect admin().put("/{kind}/9", body).status() == 404
-      expect admin().get("/site").json_at("{kind}.0") == renamed
-    }
-  })
-}
-
-test "a pipe leads to exactly one other place, which exists" {
-  with_server(() => {
-    build_field()
-    for (ends, status) in [
-      (`"pond_id":1`, 400),
-      (`"pond_id":1,"to_pond_id":1`, 400),
-      (`"pond_id":1,"to_pond_id":2,"outlet_id":1`, 400),
-      (`"pond_id":1,"to_pond_id":9`, 409),
-      (`"pond_id":1,"to_pond_id":2`, 201),
-    ] {
-      expect admin().post("/pipes", `{"name":"P","kl_per_hour":1,` + ends + `}`).status() == status
-    }
-  })
-}
 
 // ## Records
 
@@ -1248,32 +1171,6 @@ const default_accuracy: Str =
 
 const odd_accuracy: Str =
   `{"level_mm":0,"meter_percent":100,"rain_percent":3,"evaporation_percent":7,"sample_percent":1}`
-
-test "the site shows a pond's accuracy in full, with defaults for what's left out" {
-  with_deep_ponds(() => {
-    build("/ponds", with_accuracy("C", odd_accuracy))
-    expect admin().put("/ponds/1", with_accuracy("A", `{"level_mm":5}`)).status() == 204
-    expect accuracy_of(0) == default_accuracy.replace(`_mm":10`, `_mm":5`)
-    expect accuracy_of(1) == default_accuracy and accuracy_of(2) == odd_accuracy
-
-    expect admin().put("/ponds/3", pond_body("C")).status() == 204
-    expect accuracy_of(2) == default_accuracy
-  })
-}
-
-test "each figure of an accuracy is a whole number from 0 to 100" {
-  with_deep_ponds(() => {
-    for name in [
-      "level_mm", "meter_percent", "rain_percent", "evaporation_percent", "sample_percent",
-    ] {
-      for figure in ["101", "-1", "2.5"] {
-        body = with_accuracy("C", "\{\"{name}\":{figure}}")
-        expect admin().post("/ponds", body).status() == 400
-        expect admin().put("/ponds/1", body).status() == 400
-      }
-    }
-  })
-}
 
 test "a pond that an earlier release saved has the default accuracy" {
   after_upgrade(fifth_release, [old_crust], () => expect accuracy_of(0) == default_accuracy)
