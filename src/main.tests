@@ -3,7 +3,6 @@ import error
 import json
 import sql
 import tasks
-import server/access_test { Customer }
 import server/db { Schema }
 import server/scenarios {
   Reply, TestClient, anonymous, as_user, becomes_true, day, kill, start, wait,
@@ -69,76 +68,6 @@ fn february(day_of_month: Int) -> Text { "2027-02-{day_of_month.zero_pad(2)}T00:
 
 const well_water: Str = `"kind":"inflow","pond_id":1,"volume_kl":1000,"salinity_mg_l":4000`
 
-test "a record that can't be true is refused" {
-  with_field(ann => {
-    for (fields, code) in [
-      (`"kind":"transfer","pond_id":1,"to_pond_id":9,"volume_kl":1`, "no_such_pond"),
-      (`"kind":"release","pond_id":1,"outlet_id":9,"volume_kl":1`, "no_such_outlet"),
-      (`"kind":"treatment","plant_id":9,"feed_kl":1,"clean_kl":1`, "no_such_plant"),
-      (`"kind":"level","pond_id":1,"level_m":1.001`, "level_too_high"),
-    ] {
-      expect post_record(ann, 1, fields).text_at("code") == code
-    }
-
-    for fields in [
-      `"kind":"transfer","pond_id":1,"to_pond_id":1,"volume_kl":1`,
-      `"kind":"transfer","pond_id":1,"to_pond_id":2,"volume_kl":-1`,
-      `"kind":"treatment","plant_id":1,"feed_kl":1,"clean_kl":2`,
-      `"kind":"sample","pond_id":1,"salinity_mg_l":400001`,
-      `"kind":"sample","pond_id":1,"salinity_mg_l":1,"time":"misnamed"`,
-    ] {
-      expect post_record(ann, 1, fields).status() == 400
-    }
-
-    for at in ["1969-12-31T23:59:59Z", "2027-03-02T00:00:00Z"] {
-      expect ann.post("/records", "\{\"at\":\"{at}\",{well_water}}").text_at("code") == "bad_time"
-    }
-
-    expect ann.get("/records").int_at("items.size") == 0
-  })
-}
-
-test "records are listed in the order that they happened" {
-  with_field(ann => {
-    record(ann, 2, `"kind":"sample","pond_id":1,"salinity_mg_l":4000`)
-    record(ann, 2, `"kind":"level","pond_id":1,"level_m":0.1`)
-    record(ann, 2, `"kind":"transfer","pond_id":1,"to_pond_id":3,"volume_kl":1`)
-    record(ann, 1, well_water)
-    page = ann.get("/records?limit=3")
-    expect [0, 1, 2].map(at => page.int_at("items.{at}.id")) == [4, 3, 2]
-    expect ann.get("/records?after={page.text_at("next")}").text_at("items.0.kind") == "sample"
-    expect ann.get("/records?pond_id=3").int_at("items.size") == 1
-    expect ann.get("/records?from={february(2)}").int_at("items.size") == 3
-    expect ann.get("/records?to={february(2)}").int_at("items.size") == 1
-  })
-}
-
-test "a pond has one opening, until that's voided" {
-  with_field(ann => {
-    opening = `"kind":"opening","pond_id":1,"level_m":0.5,"salinity_mg_l":4000`
-    record(ann, 1, opening)
-    expect post_record(ann, 2, opening).status() == 409
-    expect ann.post("/records/1/void", `{"reason":"Wrong day"}`).status() == 204
-    expect ann.post("/records/1/void", `{"reason":"Again"}`).status() == 409
-    expect ann.post("/records/99/void", `{"reason":"None such"}`).status() == 404
-    record(ann, 2, opening)
-    expect ann.get("/records").text_at("items.0.void_reason") == "Wrong day"
-  })
-}
-
-test "the database refuses to change or delete a record" {
-  with_field(ann => {
-    record(ann, 1, well_water)
-    with db.Pool = db.new_pool(), db.Db = test_db.of_scene() {
-      expect db.transaction(tx => tx.execute("delete from record")) fails error.Error { .. }
-      expect db.transaction(
-        tx => tx.execute("update record set at = now(), voided_at = now()")
-      ) fails error.Error { .. }
-      db.transaction(tx => tx.execute("update record set voided_at = now()"))
-    }
-  })
-}
-
 // ## Reports
 
 fn load(water_kl: Int, salt_kg: Int) -> Text {
@@ -158,74 +87,6 @@ const month: List<(Int, Text)> = [
   (20, `"kind":"level","pond_id":3,"level_m":0.09`),  // A tenth of it has leaked.
   (20, `"kind":"sample","pond_id":3,"salinity_mg_l":14000`),
 ]
-
-test "a month's salt is all accounted for, in whichever order it's entered" {
-  entries = if each(false, true) { month.reversed() } else { copy month }
-  with_field(ann => {
-    for (on_day, fields) in entries { record(ann, on_day, fields) }
-    expect ann.get("/balance?at={february(11)}").int_at("ponds.0.salinity_mg_l") == 5_000
-
-    balance = ann.get("/balance")
-    expect balance.json_at("opening") == load(4_000, 16_000)
-    expect balance.json_at("wells") == load(1_000, 4_000)
-    expect balance.json_at("rain_kl") == "160.000"
-    expect balance.json_at("held") == load(2_560, 18_450)
-    expect balance.json_at("released") == load(1_500, 150)
-    expect balance.json_at("unexplained") == load(100, 1_400)
-    expect balance.json_at("evaporated_kl") == "1000.000"
-    expect [0, 1, 2].map(at => balance.int_at("ponds.{at}.salinity_mg_l")) == [5_000, 100, 14_000]
-  })
-}
-
-test "water arrives before it's pumped on at the same moment" {
-  with_field(ann => {
-    record(ann, 1, `"kind":"transfer","pond_id":1,"to_pond_id":3,"volume_kl":500`)
-    record(ann, 1, well_water)
-    expect ann.get("/losses").int_at("ponds.size") == 0
-  })
-}
-
-test "a loss is in the period in which it was found, until its reading is voided" {
-  with_field(ann => {
-    for (on_day, fields) in month { record(ann, on_day, fields) }
-    losses = ann.get("/losses?from={february(20)}")
-    expect losses.int_at("ponds.size") == 1 and losses.text_at("ponds.0.name") == "Brine"
-    expect losses.json_at("total") == load(100, 1_400)
-    expect ann.get("/losses?to={february(20)}").int_at("ponds.size") == 0
-    expect ann.get("/losses?from={february(21)}").int_at("ponds.size") == 0
-    expect ann.get("/losses?from={february(21)}&to={february(20)}").status() == 422
-
-    for id in [9, 10] {
-      _ = ann.post("/records/{id}/void", `{"reason":"Wrong pond"}`)
-    }
-
-    expect ann.get("/losses").int_at("ponds.size") == 0
-  })
-}
-
-test "a record that's too much to count is refused, and the books stay readable" {
-  with_field(ann => {
-    flood = `"kind":"inflow","pond_id":1,"volume_kl":100000000,"salinity_mg_l":400000`
-    for _ in 0..25 { record(ann, 2, flood) }
-    expect post_record(ann, 1, flood).text_at("code") == "too_large"
-    expect ann.get("/balance").json_at("held") == load(2_500_000_000, 1_000_000_000_000)
-  })
-}
-
-test "each record shows the salt that it moved, and the loss that it found" {
-  with_field(ann => {
-    for (on_day, fields) in month { record(ann, on_day, fields) }
-    brine = ann.get("/records?pond_id=3")
-    expect [0, 1, 2].map(at => brine.json_at("items.0.effects.{at}.moved"))
-      == [load(-2_500, -12_500), load(2_000, 200), load(500, 12_300)]
-    expect brine.json_at("items.3.effects.0.unexplained") == load(100, 0)
-    expect brine.json_at("items.4.effects.0.unexplained") == load(0, 1_400)
-
-    too_much = post_record(ann, 21, `"kind":"release","pond_id":2,"outlet_id":1,"volume_kl":600`)
-    expect too_much.json_at("effects.0.moved") == load(-600, -60)
-    expect too_much.json_at("effects.0.unexplained") == load(-100, -10)
-  })
-}
 
 // ## Openings
 
@@ -540,16 +401,6 @@ test "operators who record at the same time are all counted" {
     expect statuses.all(status => status == 201)
     expect ann.get("/balance").json_at("wells") == load(7_600, 25_600)
     expect_checkpoints_change_nothing()
-  })
-}
-
-test "a record that's sent again with its key is counted once, whatever fails" {
-  set_time_limit(5m)
-  with_field(ann => {
-    keyed = ann.with_header("idempotency-key", "k")
-    _ = simulate(() => post_record(keyed, 1, well_water))
-    expect becomes_true(2m, () => post_record(keyed, 1, well_water).end is :status(201))
-    expect ann.get("/balance").json_at("wells") == load(1_000, 4_000)
   })
 }
 
@@ -1880,33 +1731,4 @@ test "feed water is blended into the clean pond, where brine would spoil it" {
     add_pipe("From Brine", 3, to_pond(2))
     expect planned() == "From Feed: 2500, Spill: 0"
   })
-}
-
-// ## Roles
-
-fn set_up_team(name: Str) -> Customer {
-  (operator, viewer) = (add_person(name, "operator"), add_person("{name} two", "environmental"))
-  for on_day in 1..=3 { record(operator, on_day, well_water) }
-  pipe = `{"name":"NAME","pond_id":1,"outlet_id":1,"kl_per_hour":1}`.replace("NAME", name)
-  other_pipe = pipe.replace("outlet_id\":1", "to_pond_id\":2").replace(name, "{name} two")
-  pond = pond_body(name).replace("}]", `},{"level_m":2,"volume_kl":30000}]`)
-  for (path, body) in [("/pipes", pipe), ("/pipes", other_pipe), ("/ponds", pond)] {
-    _ = admin().put("{path}/{admin().post(path, body).int_at("id")}", body)
-  }
-
-  _ = operator.post("/plan", storm)
-  _ = operator.get("/records?after={operator.get("/records?limit=1").text_at("next")}")
-  Customer {
-    people: [operator, viewer],
-    staff: [admin()],
-    staff_only: ["/accounts/*", "/ponds/*", "/outlets/*", "/pipes/*", "/plants/*"],
-    refused: [(viewer, "POST /records/*")],
-  }
-}
-
-fn with_built_field(scene: fn()) { with_field(_ => scene()) }
-
-test "each route refuses strangers and lower roles" {
-  set_time_limit(5m)
-  access_test.run(with_built_field, set_up_team, [:shared("/*")])
 }

@@ -1,7 +1,11 @@
 // Tokens, and who may call what.
+import server/access_test { Customer }
 import ../access { Role }
 import ../main
-import ./helpers { add_person, admin, with_server, with_token }
+import ./helpers {
+  add_person, admin, brine, clean, farm, february, feed, haul, inflow, landfill, month, pipe_body,
+  pond_body, post_record, to_outlet, to_pond, with_plant, with_server, with_token,
+}
 
 with main
 
@@ -35,4 +39,54 @@ test "the first admin's token is a setting, so a request can't replace it" {
     expect reply.status() == 409 and reply.text_at("code") == "token_is_a_setting"
     expect admin().get("/site").status() == 200
   })
+}
+
+// ## Roles
+
+// The other scenes do nearly everything as the admin.
+test "an operator may enter every kind of record, void one, read the reports and plan" {
+  with_plant(() => {
+    ann = add_person("ann", "operator")
+    for (on_day, fields) in month + [(21, haul(brine, landfill, 1))] {
+      expect post_record(ann, february(on_day), fields).status() == 201
+    }
+
+    expect ann.post("/records/1/void", `{"reason":"Wrong day"}`).status() == 204
+    for path in ["/records", "/balance", "/losses", "/leaks"] {
+      expect ann.get(path).status() == 200
+    }
+
+    expect ann.get("/balance?at={february(28)}").body
+      == admin().get("/balance?at={february(28)}").body
+    expect ann.post("/plan", `{"rain_mm":100,"hours":24}`).status() == 200
+  })
+}
+
+fn set_up_team(name: Str) -> Customer {
+  (operator, viewer) = (add_person(name, "operator"), add_person("{name} two", "environmental"))
+  for on_day in 1..=3 {
+    expect post_record(operator, february(on_day), inflow(feed, 1_000, 4_000)).status() == 201
+  }
+
+  for (path, body) in [
+    ("/pipes", pipe_body(name, feed, to_outlet(farm), 1)),
+    ("/pipes", pipe_body("{name} two", feed, to_pond(clean), 1)),
+    ("/ponds", pond_body(name, [("1", 10_000), ("2", 30_000)])),
+  ] {
+    _ = admin().put("{path}/{admin().post(path, body).int_at("id")}", body)
+  }
+
+  _ = operator.post("/plan", `{"rain_mm":100,"hours":24}`)
+  _ = operator.get("/records?after={operator.get("/records?limit=1").text_at("next")}")
+  Customer {
+    people: [operator, viewer],
+    staff: [admin()],
+    staff_only: ["/accounts/*", "/ponds/*", "/outlets/*", "/pipes/*", "/plants/*"],
+    refused: [(viewer, "POST /records/*")],
+  }
+}
+
+test "each route refuses strangers and lower roles" {
+  set_time_limit(5m)
+  access_test.run(with_plant, set_up_team, [:shared("/*")])
 }

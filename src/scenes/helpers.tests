@@ -1,7 +1,7 @@
 // What the scenes in this folder share. Each runs the real server beside a database of its own, on
 // a simulated network and clock. The clock starts on 2027-03-01.
 import json
-import server/scenarios { TestClient, as_user }
+import server/scenarios { Reply, TestClient, as_user }
 import ../database
 import ../main
 
@@ -139,4 +139,95 @@ pub fn with_plant(scene: fn()) {
     add_plant(plant_body("Osmosis", (feed, clean, brine), 100))
     scene()
   })
+}
+
+// ## Times
+
+fn timestamp(year_and_month: Str, day: Int, hour: Int = 0) -> Text {
+  "{year_and_month}-{day.zero_pad(2)}T{hour.zero_pad(2)}:00:00Z"
+}
+
+pub fn september(day: Int) -> Text { timestamp("2026-09", day) }
+pub fn october(day: Int) -> Text { timestamp("2026-10", day) }
+pub fn november(day: Int) -> Text { timestamp("2026-11", day) }
+pub fn december(day: Int, hour: Int = 0) -> Text { timestamp("2026-12", day, hour) }
+pub fn february(day: Int) -> Text { timestamp("2027-02", day) }
+
+// ## Records
+// An entry is a record's fields, apart from its time.
+
+fn entry(kind: Str, pond_id: Int, fields: Str) -> Text {
+  "\"kind\":\"{kind}\",\"pond_id\":{pond_id},{fields}"
+}
+
+pub fn opening(pond_id: Int, metres: Str, mg_l: Int) -> Text {
+  entry("opening", pond_id, "\"level_m\":{metres},\"salinity_mg_l\":{mg_l}")
+}
+
+pub fn inflow(pond_id: Int, kl: Int, mg_l: Int) -> Text {
+  entry("inflow", pond_id, "\"volume_kl\":{kl},\"salinity_mg_l\":{mg_l}")
+}
+
+pub fn rain(pond_id: Int, mm: Str) -> Text { entry("rain", pond_id, "\"rain_mm\":{mm}") }
+
+pub fn evaporation(pond_id: Int, mm_per_day: Int) -> Text {
+  entry("evaporation", pond_id, "\"mm_per_day\":{mm_per_day}")
+}
+
+pub fn transfer(from: Int, to: Int, kl: Int) -> Text {
+  entry("transfer", from, "{to_pond(to)},\"volume_kl\":{kl}")
+}
+
+pub fn treatment(feed_kl: Int, clean_kl: Int, plant_id: Int = 1) -> Text {
+  "\"kind\":\"treatment\",\"plant_id\":{plant_id},\"feed_kl\":{feed_kl},\"clean_kl\":{clean_kl}"
+}
+
+pub fn release(pond_id: Int, outlet_id: Int, kl: Int) -> Text {
+  entry("release", pond_id, "{to_outlet(outlet_id)},\"volume_kl\":{kl}")
+}
+
+pub fn haul(pond_id: Int, outlet_id: Int, kg: Int) -> Text {
+  entry("haul", pond_id, "{to_outlet(outlet_id)},\"salt_kg\":{kg}")
+}
+
+pub fn level(pond_id: Int, metres: Str) -> Text { entry("level", pond_id, "\"level_m\":{metres}") }
+
+pub fn sample(pond_id: Int, mg_l: Int) -> Text {
+  entry("sample", pond_id, "\"salinity_mg_l\":{mg_l}")
+}
+
+// Sends a record that may be refused. With no time, it's of this moment.
+pub fn post_record(client: TestClient, at: Str?, fields: Str) -> Reply {
+  time = if at is some(given) { "\"at\":\"{given}\"," } else { "" }
+  client.post("/records", "\{{time}{fields}}")
+}
+
+pub fn record(at: Str?, fields: Str) -> ignorable Reply {
+  reply = post_record(admin(), at, fields)
+  expect reply.status() == 201
+  reply
+}
+
+pub fn void(id: Int) {
+  expect admin().post("/records/{id}/void", `{"reason":"A mistake"}`).status() == 204
+}
+
+// A February for `with_plant`, by the day. The comments have the figures, worked out by hand.
+pub const month: List<(Int, Text)> = [
+  (1, opening(feed, "0.4", 4_000)),  // 4,000 kL, 16 t
+  (1, inflow(feed, 1_000, 4_000)),
+  (1, evaporation(feed, 10)),
+  (11, evaporation(feed, 0)),     // 4,000 kL at 5,000 mg/L
+  (12, treatment(2_500, 2_000)),  // 200 kg gets through.
+  (13, release(clean, farm, 1_500)),
+  (14, transfer(feed, brine, 340)),  // 1,700 kg
+  (15, rain(brine, "16")),           // The brine is 1,000 kL at 14,000 mg/L.
+  (20, level(brine, "0.09")),        // A tenth of it has leaked.
+  (20, sample(brine, 14_000)),
+]
+
+// ## Reports
+
+pub fn load(water_kl: Int, salt_kg: Int) -> Text {
+  "\{\"water_kl\":{water_kl}.000,\"salt_kg\":{salt_kg}.000000}"
 }
