@@ -116,144 +116,11 @@ fn held(balance: Reply, index: Int) -> Text {
   "\{\"water_kl\":{water},\"salt_kg\":{salt}}"
 }
 
-const metre_deep: Str = `"kind":"opening","level_m":1,"salinity_mg_l":4000`
-
-test "rain from before an opening doesn't dilute the pond for a plan" {
-  with_deep_ponds(() => {
-    build("/outlets", `{"name":"Farm","salinity_limit_mg_l":650}`)
-    build("/pipes", `{"name":"To the farm","pond_id":1,"outlet_id":1,"kl_per_hour":150}`)
-    _ = enter("12-02", `"kind":"opening","level_m":3.8,"salinity_mg_l":660`)
-    _ = enter("12-01", `"kind":"rain","rain_mm":100`)
-    balance = admin().get("/balance")
-    expect held(balance, 0) == load(38_000, 25_080)
-    expect balance.int_at("ponds.0.salinity_mg_l") == 660
-    expect balance.json_at("opening") == load(37_000, 25_080)
-    expect balance.json_at("rain_kl") == "1000.000"
-    expect balance.json_at("unexplained") == load(0, 0)
-
-    plan = admin().post("/plan", `{"rain_mm":300,"hours":48}`)
-    expect plan.int_at("runs.size") == 0 and plan.json_at("spill_kl") == "1000.000"
-  })
-}
-
-test "an opening can find less water and more salt than the books, until it's voided" {
-  with_deep_ponds(() => {
-    _ = enter("12-01", `"kind":"inflow","volume_kl":12000,"salinity_mg_l":3000`)
-    opened = enter("12-02", metre_deep)
-    expect opened.json_at("effects.0.moved") == load(0, 4_000)
-    expect opened.json_at("effects.0.unexplained") == load(2_000, 0)
-    expect admin().get("/records").json_at("items.1.effects") == opened.json_at("effects")
-
-    balance = admin().get("/balance")
-    expect held(balance, 0) == load(10_000, 40_000)
-    expect balance.json_at("opening") == load(0, 4_000)
-    expect balance.json_at("unexplained") == load(2_000, 0)
-    expect admin().get("/losses?from={in_2026("12-02")}").json_at("total") == load(2_000, 0)
-    expect admin().get("/losses?to={in_2026("12-02")}").int_at("ponds.size") == 0
-
-    expect admin().post("/records/2/void", `{"reason":"Wrong pond"}`).status() == 204
-    voided = admin().get("/balance")
-    expect held(voided, 0) == load(12_000, 36_000) and voided.json_at("unexplained") == load(0, 0)
-  })
-}
-
-test "an inflow at an opening's moment adds to it, though it was entered first" {
-  with_deep_ponds(() => {
-    _ = enter("12-02", `"kind":"inflow","volume_kl":2000,"salinity_mg_l":1000`)
-    _ = enter("12-02", metre_deep)
-    balance = admin().get("/balance")
-    expect held(balance, 0) == load(12_000, 42_000)
-    expect balance.json_at("opening") == load(10_000, 40_000)
-  })
-}
-
-test "an opening settles its own pond, and not one that it was pumped to before" {
-  with_deep_ponds(() => {
-    _ = enter("12-01", `"kind":"transfer","to_pond_id":2,"volume_kl":500`)
-    _ = enter("12-02", metre_deep)
-    balance = admin().get("/balance")
-    expect held(balance, 0) == load(10_000, 40_000) and held(balance, 1) == load(500, 0)
-    expect balance.json_at("ponds.0.unexplained") == load(-500, 0)
-    expect [0, 1].map(at => balance.json_at("ponds.{at}.needs_sample")) == ["false", "true"]
-  })
-}
-
-// Each kind of record but an opening, all with a part in the feed pond.
-const at_the_feed_pond: List<Text> = [
-  `"kind":"inflow","pond_id":1,"volume_kl":1000,"salinity_mg_l":9000`,
-  `"kind":"rain","pond_id":1,"rain_mm":16`,
-  `"kind":"evaporation","pond_id":1,"mm_per_day":10`,
-  `"kind":"transfer","pond_id":3,"to_pond_id":1,"volume_kl":340`,
-  `"kind":"treatment","plant_id":1,"feed_kl":250,"clean_kl":200`,
-  `"kind":"release","pond_id":1,"outlet_id":1,"volume_kl":100`,
-  `"kind":"haul","pond_id":1,"outlet_id":1,"salt_kg":100`,
-  `"kind":"level","pond_id":1,"level_m":0.9`,
-  `"kind":"sample","pond_id":1,"salinity_mg_l":1400`,
-]
-
-test "an opening counts after every earlier record, and before every other of its moment" {
-  entered_after = each(0, 2 * at_the_feed_pond.size)
-  var entries = at_the_feed_pond.flat_map(fields => [(1, fields), (2, fields)])
-  entries.insert(
-    entered_after,
-    (2, `"kind":"opening","pond_id":1,"level_m":0.4,"salinity_mg_l":4000`),
-  )
-  with_field(ann => {
-    for (on_day, fields) in entries { record(ann, on_day, fields) }
-    listed = ann.get("/records?from={february(2)}")
-    expect listed.text_at("items.0.kind") == "opening"
-    expect listed.json_at("items.0.effects.0.held") == load(4_000, 16_000)
-    expect listed.json_at("items.1.effects.0.held") == load(5_000, 25_000)
-  })
-}
-
 // ## Samples
 
 const strong_sample: Str = `"kind":"sample","salinity_mg_l":320000`
 
-test "samples leave a crusted pond's salt alone, until rain dissolves the crust" {
-  with_deep_ponds(() => {
-    _ = enter("09-01", `"kind":"opening","level_m":1,"salinity_mg_l":200000`)
-    _ = enter("09-01", `"kind":"evaporation","mm_per_day":10`)
-    _ = enter("11-30", `"kind":"evaporation","mm_per_day":0`)
-    for on_day in ["12-01", "12-02", "12-03"] {
-      expect enter(on_day, strong_sample).json_at("effects.0.unexplained") == load(0, 0)
-      crusted = admin().get("/balance")
-      expect held(crusted, 0) == load(1_000, 2_000_000)
-      expect crusted.json_at("ponds.0.solid_salt_kg") == "1600000.000000"
-      expect crusted.json_at("unexplained") == load(0, 0)
-    }
-
-    expect admin().get("/records?from={in_2026("12-01")}").int_at("items.size") == 3
-
-    _ = enter("12-04", `"kind":"rain","rain_mm":900`)
-    _ = enter("12-05", `"kind":"sample","salinity_mg_l":190000`)
-    balance = admin().get("/balance")
-    expect held(balance, 0) == load(10_000, 1_900_000)
-    expect balance.json_at("ponds.0.solid_salt_kg") == "0.000000"
-    expect balance.json_at("unexplained") == load(0, 100_000)
-  })
-}
-
-test "a pond that's just saturated loses salt to a sample, and none to the same one again" {
-  with_deep_ponds(() => {
-    _ = enter("12-01", `"kind":"opening","level_m":1,"salinity_mg_l":400000`)
-    expect enter("12-02", strong_sample).json_at("effects.0.unexplained") == load(0, 800_000)
-    expect enter("12-03", strong_sample).json_at("effects.0.unexplained") == load(0, 0)
-  })
-}
-
 fn level(metres: Str) -> Text { `"kind":"level","level_m":` + metres }
-
-// Pond 1 holds 5,000 kL and 4,000,000 kg from 21 October. Half of that salt is solid.
-fn with_crusted_pond(scene: fn()) {
-  with_deep_ponds(() => {
-    _ = enter("09-01", `"kind":"opening","level_m":1,"salinity_mg_l":400000`)
-    _ = enter("09-01", `"kind":"evaporation","mm_per_day":10`)
-    _ = enter("10-21", `"kind":"evaporation","mm_per_day":0`)
-    scene()
-  })
-}
 
 // Adds one record of pond 1 a day, from 1 December.
 fn enter_daily(records: List<Text>) -> List<Reply> {
@@ -265,68 +132,6 @@ fn expect_balance(in_pond: Str, unexplained: Str) {
   expect held(balance, 0) == in_pond
   expect balance.json_at("unexplained") == unexplained
   expect balance.json_at("ponds.0.needs_sample") == "false"
-}
-
-test "samples between a crusted pond's low and normal levels add no salt" {
-  with_crusted_pond(() => {
-    round: List<Text> = [level("0.495"), strong_sample, level("0.5")]
-    added = enter_daily(round + round + round)
-    expect_balance(load(5_000, 4_000_000), unexplained: load(0, 0))
-    expect admin().get("/records?from={in_2026("12-01")}").int_at("items.size") == 9
-
-    for at in [1, 4, 7] {
-      id = added[at].int_at("id")
-      expect admin().post("/records/{id}/void", `{"reason":"Wrong pond"}`).status() == 204
-      expect_balance(load(5_000, 4_000_000), unexplained: load(0, 0))
-    }
-  })
-}
-
-test "only the water beyond what a crusted pond was missing brings salt" {
-  with_crusted_pond(() => {
-    _ = enter_daily([level("0.495"), strong_sample, level("0.51")])
-    expect_balance(load(5_100, 4_040_000), unexplained: load(-100, -40_000))
-  })
-}
-
-test "a crusted pond that read dry and was sampled gets its water back" {
-  with_crusted_pond(() => {
-    _ = enter_daily([level("0"), strong_sample, level("0.5")])
-    expect_balance(load(5_000, 4_000_000), unexplained: load(0, 0))
-  })
-}
-
-test "a sample counts for missing water again once rain has dissolved the crust" {
-  with_crusted_pond(() => {
-    _ = enter_daily([
-      level("0.495"),
-      strong_sample,
-      `"kind":"rain","rain_mm":1505`,
-      `"kind":"sample","salinity_mg_l":190000`,
-      level("2.005"),
-    ])
-    expect_balance(load(20_050, 3_809_500), unexplained: load(0, 190_500))
-  })
-}
-
-test "a crusted pond that needs a sample doesn't after one" {
-  with_crusted_pond(() => {
-    pumped = `"kind":"transfer","pond_id":2,"to_pond_id":1,"volume_kl":100`
-    build("/records", "\{\"at\":\"{in_2026("12-01")}\",{pumped}}")
-    expect admin().get("/balance").json_at("ponds.0.needs_sample") == "true"
-    _ = enter("12-02", strong_sample)
-    expect_balance(load(5_100, 4_000_000), unexplained: load(-100, 0))
-  })
-}
-
-test "water that went missing before a sample of a pond with no crust comes back salty" {
-  with_deep_ponds(() => {
-    added =
-      enter_daily([metre_deep, level("0.99"), `"kind":"sample","salinity_mg_l":4000`, level("1")])
-    expect added[2].json_at("effects.0.unexplained") == load(0, 400)
-    expect added[3].json_at("effects.0.unexplained") == load(-100, -400)
-    expect_balance(load(10_000, 40_000), unexplained: load(0, 0))
-  })
 }
 
 // ## Checkpoints
@@ -830,40 +635,6 @@ fn planned(forecast: Str = big_storm) -> Text {
 
   moved["Spill"] = json.decode<Kilolitres>(plan.json_at("spill_kl"))
   moved.map((name, kl) => "{name}: {kl.text().without_trailing_zeros()}").join(", ")
-}
-
-test "a pond that was sampled while it read dry needs a sample once its water is back" {
-  with_farm(() => {
-    lay_pipe(1, to_farm)
-    _ = enter_daily([opening("3.9", 600), level("0"), sample(5_000)])
-    expect not needs_sample(0)
-
-    _ = enter("12-04", level("3.9"))
-    expect held(admin().get("/balance"), 0) == load(39_000, 23_400)
-    expect planned() == "Spill: 2000" and needs_sample(0)
-
-    _ = enter("12-05", sample(600))
-    expect planned() == "From 1: 2000, Spill: 0"
-  })
-}
-
-test "a plan doesn't release a pond whose sampled crust its own pumping dissolves" {
-  with_farm(() => {
-    lay_pipe(1, to_farm)
-    lay_pipe(2, to_pond(1))
-    _ = enter_daily([opening("0.01", 600), level("0"), sample(5_000)])
-    enter_for(2, "12-04", opening("3.9", 100))
-    expect planned(`{"rain_mm":3900,"hours":48}`) == "From 2: 1000, Spill: 37000"
-  })
-}
-
-test "a plan doesn't release a pond whose sampled crust the wells dissolve" {
-  with_farm(() => {
-    lay_pipe(1, to_farm)
-    _ = enter_daily([opening("0.01", 600), level("0"), sample(5_000)])
-    well = `{"pond_id":1,"kl_per_hour":100,"salinity_mg_l":100}`
-    expect planned(`{"rain_mm":3900,"hours":48,"wells":[` + well + "]}") == "Spill: 3800"
-  })
 }
 
 fn rain(mm: Str) -> Text { `"kind":"rain","rain_mm":` + mm }

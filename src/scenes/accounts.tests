@@ -4,7 +4,7 @@ import ../access { Role }
 import ../main
 import ./helpers {
   add_person, admin, brine, clean, farm, february, feed, haul, inflow, landfill, month, pipe_body,
-  pond_body, post_record, to_outlet, to_pond, with_plant, with_server, with_token,
+  pond_body, post_record, storm, to_outlet, to_pond, with_plant, with_server, with_token,
 }
 
 with main
@@ -58,7 +58,7 @@ test "an operator may enter every kind of record, void one, read the reports and
 
     expect ann.get("/balance?at={february(28)}").body
       == admin().get("/balance?at={february(28)}").body
-    expect ann.post("/plan", `{"rain_mm":100,"hours":24}`).status() == 200
+    expect ann.post("/plan", storm(100, 24)).status() == 200
   })
 }
 
@@ -76,7 +76,7 @@ fn set_up_team(name: Str) -> Customer {
     _ = admin().put("{path}/{admin().post(path, body).int_at("id")}", body)
   }
 
-  _ = operator.post("/plan", `{"rain_mm":100,"hours":24}`)
+  _ = operator.post("/plan", storm(100, 24))
   _ = operator.get("/records?after={operator.get("/records?limit=1").text_at("next")}")
   Customer {
     people: [operator, viewer],

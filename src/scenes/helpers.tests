@@ -4,6 +4,7 @@ import json
 import server/scenarios { Reply, TestClient, as_user }
 import ../database
 import ../main
+import ../units { Kilolitres }
 
 pub fn with_server(scene: fn()) { main.run_after(database.Migrations.steps, [], scene) }
 
@@ -208,6 +209,11 @@ pub fn record(at: Str?, fields: Str) -> ignorable Reply {
   reply
 }
 
+// Adds one a day, from 1 December.
+pub fn record_daily(entries: [Text]) -> ignorable List<Reply> {
+  List.filled_by(entries.size, at => record(december(at + 1), entries[at]))
+}
+
 pub fn void(id: Int) {
   expect admin().post("/records/{id}/void", `{"reason":"A mistake"}`).status() == 204
 }
@@ -230,4 +236,54 @@ pub const month: List<(Int, Text)> = [
 
 pub fn load(water_kl: Int, salt_kg: Int) -> Text {
   "\{\"water_kl\":{water_kl}.000,\"salt_kg\":{salt_kg}.000000}"
+}
+
+// A pond's water and salt, as a `load`.
+pub fn held(pond_id: Int) -> Text {
+  balance = admin().get("/balance")
+  pond = "ponds.{pond_id - 1}"
+  (water, salt) = (balance.json_at("{pond}.water_kl"), balance.json_at("{pond}.salt_kg"))
+  "\{\"water_kl\":{water},\"salt_kg\":{salt}}"
+}
+
+pub fn needs_sample(pond_id: Int) -> Bool {
+  json.decode<Bool>(admin().get("/balance").json_at("ponds.{pond_id - 1}.needs_sample"))
+}
+
+// Pond A holds this and needs no sample, and that's all that the field can't explain.
+pub fn expect_balance(in_pond: Str, unexplained: Str) {
+  expect held(a) == in_pond and not needs_sample(a)
+  expect admin().get("/balance").json_at("unexplained") == unexplained
+}
+
+// ## Plans
+
+pub fn well(pond_id: Int, kl_per_hour: Int, mg_l: Int) -> Text {
+  "\{\"pond_id\":{pond_id},\"kl_per_hour\":{kl_per_hour},\"salinity_mg_l\":{mg_l}}"
+}
+
+pub fn storm(
+  rain_mm: Int = 300,
+  hours: Int = 48,
+  wells: [Text] = [],
+  leaks_since: Str? = none,
+) -> Text {
+  var fields: List<Text> = ["\"rain_mm\":{rain_mm}", "\"hours\":{hours}"]
+  if not wells.is_empty() { fields.push("\"wells\":[{wells.join(",")}]") }
+  if leaks_since is some(since) { fields.push("\"leaks_since\":\"{since}\"") }
+  "\{{fields.join(",")}}"
+}
+
+// The kilolitres that each pipe or plant moves, if any, and then the spill.
+pub fn planned(forecast: Str = storm()) -> Text {
+  plan = admin().post("/plan", forecast)
+  var moved = Map<Text, Kilolitres>()
+  for at in 0..plan.int_at("runs.size") {
+    moved.get_or_insert(plan.text_at("runs.{at}.name"), 0) += json.decode<Kilolitres>(
+      plan.json_at("runs.{at}.volume_kl")
+    )
+  }
+
+  moved["Spill"] = json.decode<Kilolitres>(plan.json_at("spill_kl"))
+  moved.map((name, kl) => "{name}: {kl.text().without_trailing_zeros()}").join(", ")
 }
