@@ -791,9 +791,6 @@ fn accuracy_of(index: Int) -> Text { admin().get("/site").json_at("ponds.{index}
 const default_accuracy: Str =
   `{"level_mm":10,"meter_percent":2,"rain_percent":10,"evaporation_percent":20,"sample_percent":5}`
 
-const odd_accuracy: Str =
-  `{"level_mm":0,"meter_percent":100,"rain_percent":3,"evaporation_percent":7,"sample_percent":1}`
-
 test "a pond that an earlier release saved has the default accuracy" {
   after_upgrade(fifth_release, [old_crust], () => expect accuracy_of(0) == default_accuracy)
 }
@@ -832,232 +829,8 @@ fn finding(pond_id: Int, part: Str, query: Str = "") -> Text {
   panic("every pond is listed")
 }
 
-// A is brine, and its gauge is off. B leaks 5 mm a day.
-fn with_leak(scene: fn()) {
-  with_farm(() => {
-    for (pond_id, opened_mg_l, metres, mg_l) in [
-      (1, 40_000, "2.98", 39_000),
-      (2, 4_500, "2.95", 4_500),
-    ] {
-      enter_for(pond_id, "12-01", opening("3", opened_mg_l))
-      enter_for(pond_id, "12-11", level(metres))
-      enter_for(pond_id, "12-11", sample(mg_l))
-    }
-
-    scene()
-  })
-}
-
-test "a pond is leaking if it loses more than its measurements could be off by" {
-  with_leak(() => {
-    expect leaking() == "B! A C"
-    expect finding(1, "water") == "01 11 200 200 within 2"
-    expect finding(1, "salt") == "01 11 37800 126010 within"
-    report = add_person("eve", "environmental").get("/leaks")
-    expect report.json_at("ponds.0.water")
-      == `{"from":"2026-12-01T00:00:00.000Z","to":"2026-12-11T00:00:00.000Z",`
-        + `"loss_kl":500.000,"tolerance_kl":200.000,"verdict":"loss","mm_per_day":5.00}`
-    expect report.json_at("ponds.0.salt")
-      == `{"from":"2026-12-01T00:00:00.000Z","to":"2026-12-11T00:00:00.000Z",`
-        + `"loss_kg":2250.000000,"tolerance_kg":14288,"verdict":"within"}`
-    expect report.json_at("ponds.2") == `{"pond_id":3,"name":"C","leaking":false}`
-  })
-}
-
 fn books_shown() -> List<Text> {
   ["/balance?at={in_2026("12-31")}", "/losses"].map(path => admin().get(path).body)
-}
-
-test "today's accuracy applies to the past, and changes nothing in the balance or the losses" {
-  with_leak(() => {
-    before = books_shown()
-    expect admin().put("/ponds/1", with_accuracy("A", `{"level_mm":5}`)).status() == 204
-    expect finding(1, "water") == "01 11 200 100 loss 2"
-    expect finding(1, "salt") == "01 11 37800 122060 within"
-    expect leaking() == "A! B! C" and books_shown() == before
-
-    expect admin().put("/ponds/1", with_accuracy("A", odd_accuracy)).status() == 204
-    _ = enter("12-31", rain("0"))
-    expect books_shown() == before
-  })
-}
-
-test "today's surface applies to the past, and a pond that has none has no rate" {
-  with_leak(() => {
-    for (surface, water) in [
-      (20_000, "01 11 200 400 within 1"),
-      (5_000, "01 11 200 200 within 4"),
-      (0, "01 11 200 200 within"),
-    ] {
-      resurvey(1, surface, [("4", 40_000)])
-      expect finding(1, "water") == water
-    }
-  })
-}
-
-// Each mark is in metres and kilolitres.
-fn resurvey(pond_id: Int, surface: Int, marks: [(Str, Int)]) {
-  storage = marks.map(((metres, kl)) => "\{\"level_m\":{metres},\"volume_kl\":{kl}}").join(",")
-  name = ["A", "B", "C"][pond_id - 1]
-  body = "\{\"name\":\"{name}\",\"surface_m2\":{surface},"
-    + "\"catchment_m2\":{max(surface, 10_000)},\"storage\":[{storage}]}"
-  expect admin().put("/ponds/{pond_id}", body).status() == 204
-}
-
-test "the gauge's error goes by the table's widest step, where that's wider than the surface" {
-  with_farm(() => {
-    resurvey(3, 10_000, [("1", 8_000), ("4", 44_000)])
-    enter_for(3, "12-01", opening("3.01", 4_500))
-    enter_for(3, "12-11", level("2.99"))
-    expect finding(3, "water") == "01 11 240 240 within 2.4"
-  })
-}
-
-test "a pond with no surface has its gauge's error, rounded up, in both tolerances" {
-  with_farm(() => {
-    resurvey(2, 0, [("3", 10_000)])
-    enter_for(2, "12-01", opening("3", 4_500))
-    enter_for(2, "12-11", level("2.99"))
-    enter_for(2, "12-11", sample(4_500))
-    expect finding(2, "water") == "01 11 33.334 66.668 within"
-    expect finding(2, "salt") == "01 11 150.003 4793 within"
-  })
-}
-
-test "today's table applies to the past, from the narrowest to the widest" {
-  with_leak(() => {
-    before = admin().get("/losses").body
-    resurvey(1, 0, [("1000", 1)])
-    expect finding(1, "water") == "01 11 200 0.002 loss"
-
-    resurvey(1, 0, [("0.001", 100_000_000)])
-    expect finding(1, "water") == "01 11 200 2000000000 within"
-    expect finding(1, "salt") == "01 11 37800 79000118110 within"
-    expect admin().get("/losses").body == before
-  })
-}
-
-test "water's tolerance allows for the meters, the rain and the evaporation" {
-  with_farm(() => {
-    build(
-      "/plants",
-      `{"name":"Osmosis","feed_pond_id":1,"clean_pond_id":2,"brine_pond_id":3,`
-        + `"kl_per_hour":200,"recovery_percent":80,"rejection_percent":98}`,
-    )
-
-    _ = enter_daily([opening("3", 4_500), inflow(1_000, 4_500), rain("20")])
-    _ = enter("12-01", `"kind":"evaporation","mm_per_day":5`)
-    for pond_id in [2, 3] { enter_for(pond_id, "12-01", opening("0", 0)) }
-    treated = `"kind":"treatment","plant_id":1,"feed_kl":2000,"clean_kl":1600`
-    build("/records", "\{\"at\":\"{in_2026("12-04")}\",{treated}}")
-    for at, metres in ["2.832", "0.19", "0.013"] { enter_for(at + 1, "12-11", level(metres)) }
-
-    expect leaking() == "A B C" and [1, 2, 3].all(pond_id => finding(pond_id, "salt") == "none")
-    expect finding(1, "water") == "01 11 380 380 within 3.8"
-    expect finding(2, "water") == "01 11 -300 232 gain -3"
-    expect finding(3, "water") == "01 11 270 272 within 2.7"
-  })
-}
-
-test "a span starts before its period, and late records and voids correct it" {
-  with_farm(() => {
-    for (on_day, metres) in [("01", "3"), ("08", "2.99"), ("15", "2.94"), ("22", "2.9")] {
-      _ = enter("12-{on_day}", level(metres))
-    }
-
-    expect finding(1, "water", "?from={in_2026("12-10")}&to={in_2026("12-15")}") == "none"
-    period = "?from={in_2026("12-10")}&to={in_2026("12-22")}"
-    expect finding(1, "water", period) == "08 15 500 200 loss 7.14"
-
-    id = enter("12-12", release(490)).int_at("id")
-    expect finding(1, "water", period) == "08 15 10 209.8 within 0.14"
-
-    expect admin().post("/records/{id}/void", `{"reason":"Wrong pond"}`).status() == 204
-    _ = enter("12-11", opening("2.95", 600))
-    expect finding(1, "water", period) == "11 15 100 200 within 2.5"
-  })
-}
-
-test "a loss of salt is a leak, unless water that needed a sample was pumped in" {
-  with_farm(() => {
-    _ = enter("12-01", opening("3", 4_500))
-    _ = enter("12-05", inflow(1_000, 4_500))
-    _ = enter("12-11", sample(4_000))
-    expect finding(1, "water") == "none" and finding(1, "salt") == "01 11 15500 14115 loss"
-    expect leaking() == "A! B C"
-
-    enter_for(2, "12-01", level("1"))
-    enter_for(2, "12-06", "\"kind\":\"transfer\",{to_pond(1)},\"volume_kl\":100")
-    expect finding(1, "salt") == "01 11 15100 14135 unknown" and leaking() == "A B C"
-
-    _ = enter("12-21", sample(5_000))
-    expect finding(1, "salt", "?from={in_2026("12-12")}") == "11 21 -31100 14895 gain"
-  })
-}
-
-test "a crusted pond is judged by its water alone" {
-  with_farm(() => {
-    _ = enter("12-01", opening("0.1", 400_000))
-    _ = enter("12-01", `"kind":"evaporation","mm_per_day":5`)
-    _ = enter("12-11", level("0.05"))
-    _ = enter("12-11", strong_sample)
-    expect finding(1, "water") == "01 11 0 300 within 0" and finding(1, "salt") == "none"
-  })
-}
-
-test "the leaks refuse the periods that the losses do" {
-  with_farm(() => {
-    for (query, status) in [
-      ("from={february(2)}&to={february(1)}", 422),
-      ("from=1969-12-31T23:59:59Z", 422),
-      ("to=2027-03-02T00:00:00Z", 422),
-      ("from=yesterday", 400),
-    ] {
-      reply = admin().get("/leaks?{query}")
-      expect reply.status() == status and reply.body == admin().get("/losses?{query}").body
-    }
-  })
-}
-
-fn storm_with_leaks(since: Str) -> Text { big_storm.replace("}", ",\"leaks_since\":\"{since}\"}") }
-
-fn shown_leaking(forecast: Str) -> List<Bool> {
-  plan = admin().post("/plan", forecast)
-  [0, 1, 2].map(at => json.decode<Bool>(plan.json_at("ponds.{at}.leaking")))
-}
-
-test "a plan pumps nothing into a pond that has been leaking, if it's asked to look" {
-  with_leak(() => {
-    lay_pipe(3, to_pond(2))
-    enter_for(3, "12-01", opening("3.9", 4_500))
-    for forecast in [big_storm, storm_with_leaks(in_2026("12-12"))] {
-      expect planned(forecast) == "From 3: 2000, Spill: 0"
-      expect shown_leaking(forecast) == [false, false, false]
-    }
-
-    for forecast in ["12-01", "12-11"].map(since => storm_with_leaks(in_2026(since))) {
-      expect planned(forecast) == "Spill: 2000" and shown_leaking(forecast) == [false, true, false]
-    }
-  })
-}
-
-test "a plan goes by a loss of salt too, up to this moment" {
-  with_farm(() => {
-    _ = enter("12-01", opening("3", 4_500))
-    build("/records", `{"pond_id":1,` + sample(4_000) + "}")
-    expect shown_leaking(storm_with_leaks(february(1))) == [true, false, false]
-  })
-}
-
-test "a forecast's leaks_since has to be between 1970 and now" {
-  with_farm(() => {
-    for since in ["1969-12-31T23:59:59Z", "2027-03-02T00:00:00Z"] {
-      reply = admin().post("/plan", storm_with_leaks(since))
-      expect reply.status() == 422 and reply.text_at("code") == "bad_time"
-    }
-
-    expect admin().post("/plan", storm_with_leaks("yesterday")).status() == 400
-  })
 }
 
 // The release's own checkpoint has no logbook.
@@ -1330,55 +1103,6 @@ test "a sample of an empty pond calls for another, and is still a reading of its
     expect not needs_sample(0)
     _ = enter("12-02", sample(100))
     expect needs_sample(0) and finding(1, "salt") == "01 02 0 10 within"
-  })
-}
-
-// ## Nearly dry ponds
-
-// Each shower dries up in a day, and each level is 8 mm low.
-fn with_showers(scene: fn()) {
-  with_outlets(() => {
-    _ = open_pond("A", "0", 0)
-    _ = enter("12-01", `"kind":"evaporation","mm_per_day":8`)
-    for on_day in ["12-02", "12-04", "12-06"] {
-      for fields in [rain("8"), level("0")] { _ = enter(on_day, fields) }
-    }
-
-    scene()
-  })
-}
-
-test "showers that a gauge can't see aren't a leak, but a large loss after them is" {
-  with_showers(() => {
-    expect finding(1, "water") == "01 06 240 424 within 4.8"
-    _ = enter("12-03", level("0"))
-    expect finding(1, "water") == "01 06 240 424 within 4.8"
-
-    _ = enter("12-07", inflow(10_000, 100))
-    _ = enter("12-08", level("0.8"))
-    expect finding(1, "water") == "01 08 2160 740 loss 30.85"
-  })
-}
-
-// The level of the 2nd leaves 160 kL, which is gone just as the next is read, unless there's rain.
-test "a span's first level adds nothing, whether or not the pond dries out once the period begins" {
-  (rain_mm, water) = each(("0", "02 06 80 364 within 2"), ("8", "02 06 160 372 within 4"))
-  with_outlets(() => {
-    for name in ["A", "B"] {
-      pond_id = open_pond(name, "0.008", 0)
-      enter_for(pond_id, "12-01", `"kind":"evaporation","mm_per_day":8`)
-      enter_for(pond_id, "12-02", level("0.016"))
-      enter_for(pond_id, "12-03", rain(rain_mm))
-      enter_for(pond_id, "12-04", level("0.008"))
-      enter_for(pond_id, "12-06", rain("16"))
-      enter_for(pond_id, "12-06", level("0"))
-    }
-
-    id = enter("12-03", level("1")).int_at("id")
-    expect admin().post("/records/{id}/void", `{"reason":"Wrong pond"}`).status() == 204
-    for pond_id in [1, 2] {
-      expect finding(pond_id, "water", "?from=2026-12-02T12:00:00Z") == water
-    }
   })
 }
 

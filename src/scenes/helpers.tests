@@ -214,6 +214,13 @@ pub fn record_daily(entries: [Text]) -> ignorable List<Reply> {
   List.filled_by(entries.size, at => record(december(at + 1), entries[at]))
 }
 
+// Adds a deep pond that opens on 1 December.
+pub fn open_pond(name: Str, metres: Str, mg_l: Int) -> ignorable Int {
+  pond_id = add_pond(pond_body(name))
+  record(december(1), opening(pond_id, metres, mg_l))
+  pond_id
+}
+
 pub fn void(id: Int) {
   expect admin().post("/records/{id}/void", `{"reason":"A mistake"}`).status() == 204
 }
@@ -256,6 +263,43 @@ pub fn expect_balance(in_pond: Str, unexplained: Str) {
   expect admin().get("/balance").json_at("unexplained") == unexplained
 }
 
+// The balance at the end of December, and the losses.
+pub fn books_shown() -> List<Text> {
+  ["/balance?at={december(31)}", "/losses"].map(path => admin().get(path).body)
+}
+
+// The ponds in the report's order, with a mark after each that's leaking.
+pub fn leaking(query: Str = "") -> Text {
+  report = admin().get("/leaks{query}")
+  List
+    .filled_by(report.int_at("ponds.size"), at => {
+      mark = if report.json_at("ponds.{at}.leaking") == "true" { "!" } else { "" }
+      report.text_at("ponds.{at}.name") + mark
+    })
+    .join(" ")
+}
+
+// The values of a pond's `water` or `salt`, with times in December as the day of the month.
+pub fn finding(pond_id: Int, part: Str, query: Str = "") -> Text {
+  report = json.parse(admin().get("/leaks{query}").body)
+  for pond in report.at("ponds").items() {
+    if pond.at("pond_id").int() != pond_id { continue }
+    if not pond.entries().any(member => member.name == part) { return "none" }
+    return pond.at(part)
+      .entries()
+      .map(member => {
+        member.value.json()
+          .replace("2026-12-", "")
+          .replace("T00:00:00.000Z", "")
+          .replace(`"`, "")
+          .without_trailing_zeros()
+      })
+      .join(" ")
+  }
+
+  panic("every pond is listed")
+}
+
 // ## Plans
 
 pub fn well(pond_id: Int, kl_per_hour: Int, mg_l: Int) -> Text {
@@ -286,4 +330,10 @@ pub fn planned(forecast: Str = storm()) -> Text {
 
   moved["Spill"] = json.decode<Kilolitres>(plan.json_at("spill_kl"))
   moved.map((name, kl) => "{name}: {kl.text().without_trailing_zeros()}").join(", ")
+}
+
+// Whether the plan shows each of ponds A, B and C as `leaking`, or as `needs_level`.
+pub fn plan_flags(name: Str, forecast: Str = storm()) -> List<Bool> {
+  plan = admin().post("/plan", forecast)
+  [a, b, c].map(pond_id => json.decode<Bool>(plan.json_at("ponds.{pond_id - 1}.{name}")))
 }
