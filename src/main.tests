@@ -122,11 +122,6 @@ const strong_sample: Str = `"kind":"sample","salinity_mg_l":320000`
 
 fn level(metres: Str) -> Text { `"kind":"level","level_m":` + metres }
 
-// Adds one record of pond 1 a day, from 1 December.
-fn enter_daily(records: List<Text>) -> List<Reply> {
-  List.filled_by(records.size, at => enter("12-{(at + 1).zero_pad(2)}", records[at]))
-}
-
 fn expect_balance(in_pond: Str, unexplained: Str) {
   balance = admin().get("/balance")
   expect held(balance, 0) == in_pond
@@ -590,22 +585,9 @@ test "a plan goes by each outlet's own limit as it now stands, and by the latest
 
 // ## What nobody has measured
 
-// Adds a third deep pond, and a farm whose limit is 650 mg/L.
-fn with_farm(scene: fn()) {
-  with_deep_ponds(() => {
-    build("/ponds", pond_body("C").replace(`1,"volume_kl":10000`, `4,"volume_kl":40000`))
-    build("/outlets", `{"name":"Farm","salinity_limit_mg_l":650}`)
-    scene()
-  })
-}
-
 const to_farm: Str = `"outlet_id":1`
 
 fn to_pond(id: Int) -> Text { "\"to_pond_id\":{id}" }
-
-fn lay_pipe(from: Int, to: Str) {
-  build("/pipes", "\{\"name\":\"From {from}\",\"pond_id\":{from},{to},\"kl_per_hour\":150}")
-}
 
 fn opening(metres: Str, mg_l: Int) -> Text {
   "\"kind\":\"opening\",\"level_m\":{metres},\"salinity_mg_l\":{mg_l}"
@@ -639,112 +621,13 @@ fn planned(forecast: Str = big_storm) -> Text {
 
 fn rain(mm: Str) -> Text { `"kind":"rain","rain_mm":` + mm }
 
-test "a drop of rain doesn't vouch for a whole pond" {
-  with_farm(() => {
-    lay_pipe(1, to_farm)
-    _ = enter_daily([rain("0.1"), level("3.9")])
-    expect held(admin().get("/balance"), 0) == load(39_000, 0)
-    expect planned() == "Spill: 2000" and needs_sample(0)
-  })
-}
-
-test "a level may find a tenth more than a pond held and was missing, without a sample" {
-  with_farm(() => {
-    _ = enter_daily([opening("1", 600), level("0.9"), level("1.1")])
-    expect held(admin().get("/balance"), 0) == load(11_000, 6_600) and not needs_sample(0)
-  })
-}
-
-test "a level that finds more than a tenth calls for a sample, until late rain explains it" {
-  with_farm(() => {
-    _ = enter_daily([opening("1", 600), level("0.9"), level("1.101")])
-    expect held(admin().get("/balance"), 0) == load(11_010, 6_606) and needs_sample(0)
-
-    build("/records", `{"at":"2026-12-02T12:00:00Z","pond_id":1,` + rain("100") + "}")
-    expect not needs_sample(0)
-  })
-}
-
-test "pumping over a tenth more than the books hold calls for a sample at both ends" {
-  (kl, salt_kg, is_doubted) = each((1_200, 1_720, true), (1_100, 1_660, false))
-  with_farm(() => {
-    enter_for(1, "12-01", opening("0.1", 600))
-    enter_for(2, "12-02", opening("1", 100))
-    enter_for(1, "12-03", "\"kind\":\"transfer\",{to_pond(2)},\"volume_kl\":{kl}")
-    expect held(admin().get("/balance"), 1) == load(10_000 + kl, salt_kg)
-    expect needs_sample(0) == is_doubted and needs_sample(1) == is_doubted
-  })
-}
-
 fn needs_levels() -> List<Bool> {
   plan = admin().post("/plan", big_storm)
   [0, 1, 2].map(at => plan.json_at("ponds.{at}.needs_level") == "true")
 }
 
-test "a plan pumps nothing into a pond that has neither an opening nor a level" {
-  with_farm(() => {
-    lay_pipe(1, to_pond(2))
-    enter_for(1, "12-01", opening("3.9", 4_500))
-    enter_for(2, "12-02", rain("10"))
-    expect planned() == "Spill: 2000" and needs_levels() == [false, true, true]
-
-    enter_for(2, "12-03", level("0"))
-    expect planned() == "From 1: 2000, Spill: 0" and needs_levels() == [false, false, true]
-
-    expect admin().post("/records/3/void", `{"reason":"Wrong pond"}`).status() == 204
-    expect planned() == "Spill: 2000" and needs_levels() == [false, true, true]
-  })
-}
-
-test "a plant doesn't run until both its clean pond and its brine pond have been gauged" {
-  (first, second) = each((2, 3), (3, 2))
-  with_farm(() => {
-    build(
-      "/plants",
-      `{"name":"Osmosis","feed_pond_id":1,"clean_pond_id":2,"brine_pond_id":3,`
-        + `"kl_per_hour":200,"recovery_percent":80,"rejection_percent":98}`,
-    )
-
-    enter_for(1, "12-01", opening("3.9", 4_500))
-    enter_for(first, "12-02", opening("0", 0))
-    expect planned() == "Spill: 2000"
-
-    enter_for(second, "12-03", opening("0", 0))
-    expect planned() == "Osmosis: 2000, Spill: 0"
-  })
-}
-
-test "a pond that's only been pumped and sampled needs a level, but a plan may pump it out" {
-  with_farm(() => {
-    build("/outlets", creek_body(400_000))
-    lay_pipe(2, `"outlet_id":2`)
-    enter_for(1, "12-01", "\"kind\":\"transfer\",{to_pond(2)},\"volume_kl\":39000")
-    enter_for(2, "12-02", sample(600))
-    expect planned() == "From 2: 2000, Spill: 0" and needs_levels() == [true, true, true]
-  })
-}
-
 fn inflow(kl: Int, mg_l: Int) -> Text {
   "\"kind\":\"inflow\",\"volume_kl\":{kl},\"salinity_mg_l\":{mg_l}"
-}
-
-test "a plan doesn't release a pond that needs a level, even if it has been sampled" {
-  with_farm(() => {
-    lay_pipe(1, to_farm)
-    _ = enter_daily([inflow(39_000, 600), sample(600)])
-    expect planned() == "Spill: 2000" and not needs_sample(0)
-
-    _ = enter("12-03", level("3.9"))
-    expect planned() == "From 1: 2000, Spill: 0"
-  })
-}
-
-test "a plan doesn't release the wells' water from a pond that has no records" {
-  with_farm(() => {
-    lay_pipe(1, to_farm)
-    well = `{"pond_id":1,"kl_per_hour":100,"salinity_mg_l":100}`
-    expect planned(`{"rain_mm":3900,"hours":48,"wells":[` + well + "]}") == "Spill: 3800"
-  })
 }
 
 fn release(kl: Int) -> Text { "\"kind\":\"release\",{to_farm},\"volume_kl\":{kl}" }
@@ -755,29 +638,6 @@ fn farm_shows(query: Str = "") -> Text {
   ["water_kl", "salt_kg", "unsampled_kl"]
     .map(name => balance.json_at("outlets.0.{name}").without_trailing_zeros())
     .join(" ")
-}
-
-test "an outlet shows the water that needed a sample, as late records and voids leave it" {
-  with_farm(() => {
-    expect farm_shows() == "0 0 0"
-    _ = enter_daily([level("1"), release(500), sample(600)])
-    expect farm_shows() == "500 0 500"
-
-    build("/records", `{"at":"2026-12-01T12:00:00Z","pond_id":1,` + sample(600) + "}")
-    expect farm_shows() == "500 300 0"
-
-    expect admin().post("/records/4/void", `{"reason":"Wrong pond"}`).status() == 204
-    expect farm_shows() == "500 0 500"
-  })
-}
-
-test "all of a release that calls for a sample is unsampled, from its own time on" {
-  with_farm(() => {
-    _ = enter_daily([opening("0.1", 600), release(500), release(600)])
-    expect farm_shows() == "1100 660 600"
-    expect farm_shows("?at={in_2026("12-02")}") == "500 300 0"
-    expect admin().get("/balance").json_at("released") == load(1_100, 660)
-  })
 }
 
 // ## Accuracy
@@ -1080,29 +940,6 @@ const old_refill: Sql = """
 test "water that came back after a haul under the last release needs a sample too" {
   after_upgrade(seventh_release, [old_refill], () => {
     expect pond_shows() == "39000 0 0 0" and needs_sample(0)
-  })
-}
-
-test "a sample of a pond that the books have as empty leaves it needing one" {
-  with_outlets(() => {
-    add_pipe("Farm", open_pond("A", "0.1", 100), farm)
-    _ = enter("12-02", "\"kind\":\"release\",{farm},\"volume_kl\":5000")
-    _ = enter("12-03", sample(50_000))
-    _ = enter("12-04", inflow(38_000, 100))
-    expect planned() == "Spill: 1000"
-    expect pond_shows() == "38000 3800 0 100" and needs_sample(0)
-
-    _ = enter("12-05", sample(100))
-    expect planned() == "Farm: 1000, Spill: 0"
-  })
-}
-
-test "a sample of an empty pond calls for another, and is still a reading of its salt" {
-  with_outlets(() => {
-    _ = open_pond("B", "0", 0)
-    expect not needs_sample(0)
-    _ = enter("12-02", sample(100))
-    expect needs_sample(0) and finding(1, "salt") == "01 02 0 10 within"
   })
 }
 

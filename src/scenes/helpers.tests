@@ -257,6 +257,19 @@ pub fn needs_sample(pond_id: Int) -> Bool {
   json.decode<Bool>(admin().get("/balance").json_at("ponds.{pond_id - 1}.needs_sample"))
 }
 
+fn figures(part: Str, names: [Str], query: Str = "") -> Text {
+  balance = admin().get("/balance{query}")
+  names.map(name => balance.json_at("{part}.{name}").without_trailing_zeros()).join(" ")
+}
+
+pub fn pond_shows(id: Int) -> Text {
+  figures("ponds.{id - 1}", ["water_kl", "salt_kg", "solid_salt_kg", "salinity_mg_l"])
+}
+
+pub fn outlet_shows(id: Int, query: Str = "") -> Text {
+  figures("outlets.{id - 1}", ["water_kl", "salt_kg", "unsampled_kl", "hauled_kg"], query)
+}
+
 // Pond A holds this and needs no sample, and that's all that the field can't explain.
 pub fn expect_balance(in_pond: Str, unexplained: Str) {
   expect held(a) == in_pond and not needs_sample(a)
