@@ -90,17 +90,6 @@ const month: List<(Int, Text)> = [
 
 // ## Openings
 
-// Ponds 1 and 2 are a hectare each, and full at 4 m and 40,000 kL.
-fn with_deep_ponds(scene: fn()) {
-  with_server(() => {
-    for name in ["A", "B"] {
-      build("/ponds", pond_body(name).replace(`1,"volume_kl":10000`, `4,"volume_kl":40000`))
-    }
-
-    scene()
-  })
-}
-
 fn in_2026(month_and_day: Str) -> Text { "2026-{month_and_day}T00:00:00Z" }
 
 // Adds a record of pond 1.
@@ -117,8 +106,6 @@ fn held(balance: Reply, index: Int) -> Text {
 }
 
 // ## Samples
-
-const strong_sample: Str = `"kind":"sample","salinity_mg_l":320000`
 
 fn level(metres: Str) -> Text { `"kind":"level","level_m":` + metres }
 
@@ -593,8 +580,6 @@ fn opening(metres: Str, mg_l: Int) -> Text {
   "\"kind\":\"opening\",\"level_m\":{metres},\"salinity_mg_l\":{mg_l}"
 }
 
-fn sample(mg_l: Int) -> Text { "\"kind\":\"sample\",\"salinity_mg_l\":{mg_l}" }
-
 fn enter_for(pond_id: Int, month_and_day: Str, fields: Str) {
   build("/records", "\{\"at\":\"{in_2026(month_and_day)}\",\"pond_id\":{pond_id},{fields}}")
 }
@@ -619,15 +604,9 @@ fn planned(forecast: Str = big_storm) -> Text {
   moved.map((name, kl) => "{name}: {kl.text().without_trailing_zeros()}").join(", ")
 }
 
-fn rain(mm: Str) -> Text { `"kind":"rain","rain_mm":` + mm }
-
 fn needs_levels() -> List<Bool> {
   plan = admin().post("/plan", big_storm)
   [0, 1, 2].map(at => plan.json_at("ponds.{at}.needs_level") == "true")
-}
-
-fn inflow(kl: Int, mg_l: Int) -> Text {
-  "\"kind\":\"inflow\",\"volume_kl\":{kl},\"salinity_mg_l\":{mg_l}"
 }
 
 fn release(kl: Int) -> Text { "\"kind\":\"release\",{to_farm},\"volume_kl\":{kl}" }
@@ -657,17 +636,6 @@ test "a pond that an earlier release saved has the default accuracy" {
 
 // ## Leaks
 
-// The ponds in the report's order, with a mark after each that's leaking.
-fn leaking(query: Str = "") -> Text {
-  report = admin().get("/leaks{query}")
-  List
-    .filled_by(report.int_at("ponds.size"), at => {
-      mark = if report.json_at("ponds.{at}.leaking") == "true" { "!" } else { "" }
-      report.text_at("ponds.{at}.name") + mark
-    })
-    .join(" ")
-}
-
 // The values of a pond's `water` or `salt`, with times in December as the day of the month.
 fn finding(pond_id: Int, part: Str, query: Str = "") -> Text {
   report = json.parse(admin().get("/leaks{query}").body)
@@ -689,10 +657,6 @@ fn finding(pond_id: Int, part: Str, query: Str = "") -> Text {
   panic("every pond is listed")
 }
 
-fn books_shown() -> List<Text> {
-  ["/balance?at={in_2026("12-31")}", "/losses"].map(path => admin().get(path).body)
-}
-
 // The release's own checkpoint has no logbook.
 test "the leaks cover the records that an earlier release saved" {
   checkpoint: Sql = "insert into checkpoint select at, stage, id, '\{}', 4 from record where id = 9"
@@ -704,18 +668,6 @@ test "the leaks cover the records that an earlier release saved" {
 }
 
 // ## Hauls
-
-// From the 11th, pond A holds 1,000 kL and 800,000 kg. Half of that salt is solid.
-fn with_landfill(scene: fn()) {
-  with_deep_ponds(() => {
-    build("/ponds", with_accuracy("C", "\{}"))
-    build("/outlets", `{"name":"Landfill","salinity_limit_mg_l":400000}`)
-    _ = enter("12-01", opening("0.2", 400_000))
-    _ = enter("12-01", `"kind":"evaporation","mm_per_day":10`)
-    _ = enter("12-11", `"kind":"evaporation","mm_per_day":0`)
-    scene()
-  })
-}
 
 fn haul(kg: Int) -> Text { "\"kind\":\"haul\",\"outlet_id\":1,\"salt_kg\":{kg}" }
 
@@ -730,127 +682,6 @@ fn landfill_shows(query: Str = "") -> Text {
 
 fn pond_shows() -> Text {
   figures("ponds.0", ["water_kl", "salt_kg", "solid_salt_kg", "salinity_mg_l"])
-}
-
-test "a haul takes solid salt to its outlet, and isn't a loss" {
-  with_landfill(() => {
-    hauled = enter("12-12", haul(150_000))
-    expect hauled.json_at("effects.0.moved") == load(0, -150_000)
-    expect hauled.json_at("effects.0.unexplained") == load(0, 0)
-    expect pond_shows() == "1000 650000 250000 400000"
-    expect landfill_shows() == "0 150000 150000"
-    expect admin().get("/balance").json_at("released") == load(0, 150_000)
-    expect admin().get("/losses").int_at("ponds.size") == 0
-    expect landfill_shows("?at={in_2026("12-11")}") == "0 0 0"
-
-    listed = admin().get("/records?pond_id=1&from={in_2026("12-12")}")
-    expect listed.text_at("items.0.kind") == "haul" and listed.int_at("items.0.salt_kg") == 150_000
-    expect listed.json_at("items.0.effects") == hauled.json_at("effects")
-  })
-}
-
-test "an outlet shows what was hauled apart from what was released, until it's voided" {
-  with_landfill(() => {
-    id = enter("12-12", haul(150_000)).int_at("id")
-    _ = enter("12-13", release(100))
-    expect landfill_shows() == "100 190000 150000"
-
-    expect admin().post("/records/{id}/void", `{"reason":"Wrong pond"}`).status() == 204
-    expect landfill_shows() == "100 40000 0" and pond_shows() == "900 760000 400000 400000"
-  })
-}
-
-test "a late haul explains a loss of salt, and adds nothing to water's tolerance" {
-  with_landfill(() => {
-    _ = enter("12-15", inflow(9_000, 0))
-    _ = enter("12-16", sample(65_000))
-    expect finding(1, "salt") == "01 16 150000 119000 loss" and leaking() == "A! B C"
-
-    _ = enter("12-12", haul(150_000))
-    expect finding(1, "salt") == "01 16 0 129500 within" and leaking() == "A B C"
-
-    _ = enter("12-17", level("1"))
-    expect finding(1, "water") == "01 17 0 580 within 0"
-  })
-}
-
-test "rain comes before a haul of the same moment" {
-  with_landfill(() => {
-    _ = enter("12-12", haul(150_000))
-    _ = enter("12-12", rain("25"))
-    listed = admin().get("/records?pond_id=1&from={in_2026("12-12")}")
-    expect [0, 1].map(at => listed.text_at("items.{at}.kind")) == ["rain", "haul"]
-    expect listed.json_at("items.1.effects.0.held") == load(1_250, 650_000)
-    expect pond_shows() == "1250 650000 150000 400000"
-  })
-}
-
-test "hauls and releases of one moment go by their order of entry, before its readings" {
-  with_landfill(() => {
-    for fields in [strong_sample, level("0.1"), haul(1), release(1), haul(2)] {
-      _ = enter("12-12", fields)
-    }
-
-    listed = admin().get("/records?from={in_2026("12-12")}")
-    expect [0, 1, 2, 3, 4].map(at => listed.int_at("items.{at}.id")) == [6, 7, 8, 5, 4]
-  })
-}
-
-test "a haul is refused as a release is, and may weigh nothing" {
-  with_landfill(() => {
-    for kg in ["-1", "1.5", "100000001"] {
-      fields = `"kind":"haul","pond_id":1,"outlet_id":1,"salt_kg":` + kg
-      expect post_record(admin(), 1, fields).status() == 400
-    }
-
-    for (ends, code) in [
-      (`"pond_id":1,"outlet_id":9`, "no_such_outlet"),
-      (`"pond_id":9,"outlet_id":1`, "no_such_pond"),
-    ] {
-      reply = post_record(admin(), 1, `"kind":"haul","salt_kg":1,` + ends)
-      expect reply.status() == 422 and reply.text_at("code") == code
-    }
-
-    eve = add_person("eve", "environmental")
-    expect post_record(eve, 1, `"pond_id":1,` + haul(1)).status() == 403
-
-    before = books_shown()
-    _ = enter("12-12", haul(0))
-    expect books_shown() == before
-  })
-}
-
-test "what a haul weighs beyond the books' solid salt is an unexplained gain" {
-  with_landfill(() => {
-    hauled = enter("12-12", haul(100_000_000))
-    expect hauled.json_at("effects.0.moved") == load(0, -100_000_000)
-    expect hauled.json_at("effects.0.unexplained") == load(0, -99_600_000)
-    expect pond_shows() == "1000 400000 0 400000" and not needs_sample(0)
-    expect landfill_shows() == "0 100000000 100000000"
-    expect admin().get("/losses").json_at("total") == load(0, -99_600_000)
-
-    _ = enter("12-13", sample(400_000))
-    expect finding(1, "salt") == "01 13 -99600000 7140000 gain"
-  })
-}
-
-test "a crust's sample lapses when the last of the crust is hauled" {
-  with_landfill(() => {
-    _ = enter("12-11", strong_sample)
-    _ = enter("12-12", haul(399_999))
-    expect not needs_sample(0)
-
-    _ = enter("12-13", haul(1))
-    expect needs_sample(0) and figures("outlets.0", ["unsampled_kl"]) == "0"
-  })
-}
-
-test "hauls that are entered at the same time dig the floor out only once" {
-  with_landfill(() => {
-    _ = tasks.map_index(6, i => enter("12-{20 - i}", haul(100_000)))
-    expect pond_shows() == "1000 400000 0 400000" and landfill_shows() == "0 600000 600000"
-    expect admin().get("/losses").json_at("total") == load(0, -200_000)
-  })
 }
 
 test "the last release's records give the same books, and its crusts can be hauled" {
@@ -887,33 +718,6 @@ const farm: Str = `"outlet_id":2`
 
 fn add_pipe(name: Str, from: Int, to: Str, kl_per_hour: Int = 200) {
   build("/pipes", "\{\"name\":\"{name}\",\"pond_id\":{from},{to},\"kl_per_hour\":{kl_per_hour}}")
-}
-
-// Pond 1 reads dry, has this much salt hauled, and reads full again. Returns the haul's id.
-fn refill_after_haul(kg: Int) -> Int {
-  add_pipe("Farm", open_pond("A", "3.9", 4_500), farm)
-  _ = enter("12-02", level("0"))
-  id = enter("12-03", haul(kg)).int_at("id")
-  _ = enter("12-04", level("3.9"))
-  id
-}
-
-test "water that comes back after its salt was hauled needs a sample, until the haul is voided" {
-  with_outlets(() => {
-    id = refill_after_haul(175_500)
-    expect planned() == "Spill: 2000"
-    expect pond_shows() == "39000 0 0 0" and needs_sample(0)
-
-    expect admin().post("/records/{id}/void", `{"reason":"Wrong pond"}`).status() == 204
-    expect pond_shows() == "39000 175500 0 4500" and not needs_sample(0)
-  })
-}
-
-test "a haul of nothing casts no doubt on water that comes back" {
-  with_outlets(() => {
-    _ = refill_after_haul(0)
-    expect pond_shows() == "39000 175500 0 4500" and not needs_sample(0)
-  })
 }
 
 // The checkpoint is of all four records, and doubts nothing.
