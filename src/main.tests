@@ -8,7 +8,6 @@ import server/scenarios {
   Reply, TestClient, anonymous, as_user, becomes_true, day, kill, start, wait,
 }
 import server/test_db
-import ./units { Kilolitres }
 
 with main
 
@@ -106,8 +105,6 @@ fn held(balance: Reply, index: Int) -> Text {
 }
 
 // ## Samples
-
-fn level(metres: Str) -> Text { `"kind":"level","level_m":` + metres }
 
 fn expect_balance(in_pond: Str, unexplained: Str) {
   balance = admin().get("/balance")
@@ -398,211 +395,20 @@ test "a token that an earlier release gave the first admin is unknown" {
   })
 }
 
-// ## Plans
-
-const nearly_full: Str = `"kind":"opening","pond_id":1,"level_m":0.95,"salinity_mg_l":4000`
-const storm: Str = `{"rain_mm":100,"hours":24}`
-
-fn open_empty(client: TestClient, pond_id: Int) {
-  record(client, 1, "\"pond_id\":{pond_id},{opening("0", 0)}")
-}
-
-test "a plan that's carried out leaves room for the storm" {
-  with_field(ann => {
-    open_empty(ann, 3)
-    record(ann, 1, nearly_full)
-    record(ann, 1, `"kind":"opening","pond_id":2,"level_m":0.9,"salinity_mg_l":80`)
-    plan = add_person("eve", "environmental").post("/plan", storm)
-    expect plan.json_at("leaves_room") == "true" and plan.int_at("runs.size") == 2
-    expect plan.json_at("ponds.0.room_without_plan_kl") == "-500.000"
-    expect plan.json_at("runs.0")
-      == `{"name":"To the farm","pipe_id":1,"start_hour":0,"end_hour":4,`
-        + `"kl_per_hour":100.000,"volume_kl":400.000,"salinity_mg_l":80}`
-    expect plan.json_at("runs.1")
-      == `{"name":"Osmosis","plant_id":1,"start_hour":1,"end_hour":6,`
-        + `"kl_per_hour":100.000,"volume_kl":500.000,"salinity_mg_l":4000}`
-
-    record(ann, 2, `"kind":"release","pond_id":2,"outlet_id":1,"volume_kl":400`)
-    record(ann, 2, `"kind":"treatment","plant_id":1,"feed_kl":500,"clean_kl":400`)
-    for id in 1..=3 {
-      record(ann, 3, `"kind":"rain","rain_mm":100,"pond_id":` + "{id}")
-    }
-
-    balance = ann.get("/balance")
-    expect [0, 1, 2].map(at => balance.json_at("ponds.{at}.room_kl"))
-      == ["0.000", "0.000", "8900.000"]
-  })
-}
-
-test "a salty sample stops a planned release" {
-  with_field(ann => {
-    record(ann, 1, `"kind":"opening","pond_id":2,"level_m":0.95,"salinity_mg_l":80`)
-    expect ann.post("/plan", storm).int_at("runs.size") == 1
-    record(ann, 2, `"kind":"sample","pond_id":2,"salinity_mg_l":1001`)
-    plan = ann.post("/plan", storm)
-    expect plan.int_at("runs.size") == 0 and plan.json_at("leaves_room") == "false"
-    expect plan.json_at("spill_kl") == "500.000"
-  })
-}
-
-fn with_wells(pond_id: Int, count: Int) -> Text {
-  well = `{"kl_per_hour":100000,"salinity_mg_l":400000,"pond_id":` + "{pond_id}}"
-  `{"rain_mm":5000,"hours":336,"wells":[` + List.filled(count, well).join(",") + "]}"
-}
-
-test "a forecast's wells have to fit the site and the books" {
-  with_field(ann => {
-    expect ann.post("/plan", with_wells(9, 1)).text_at("code") == "no_such_pond"
-    expect ann.post("/plan", with_wells(1, 74)).status() == 200
-    expect ann.post("/plan", with_wells(1, 75)).text_at("code") == "too_large"
-  })
-}
-
-test "evaporation since the last record counts against a release" {
-  with_field(ann => {
-    flood = `{"rain_mm":300,"hours":1}`
-    record(ann, 1, `"kind":"opening","pond_id":2,"level_m":1,"salinity_mg_l":900`)
-    expect ann.post("/plan", flood).int_at("runs.size") == 1
-
-    // By now that has taken 1,419 of its 10,000 kL.
-    record(ann, 1, `"kind":"evaporation","pond_id":2,"mm_per_day":5`)
-    expect ann.get("/balance").int_at("ponds.1.salinity_mg_l") == 1_049
-    expect ann.post("/plan", flood).int_at("runs.size") == 0
-  })
-}
-
-// The pond stays at 10,000 kL, so its salinity is 2,000 * (1 - exp(-hours / 20)). That's 956 after
-// 13 hours, and 1,007 after 14.
-test "a release stops before a salty well takes an overflowing pond over the limit" {
-  with_field(ann => {
-    record(ann, 1, `"kind":"opening","pond_id":2,"level_m":1,"salinity_mg_l":0`)
-    well = `{"pond_id":2,"kl_per_hour":500,"salinity_mg_l":2000}`
-    plan = ann.post("/plan", `{"rain_mm":100,"hours":24,"wells":[` + well + "]}")
-    expect plan.int_at("runs.size") == 1
-    expect plan.int_at("runs.0.end_hour") == 13 and plan.int_at("runs.0.salinity_mg_l") == 956
-  })
-}
-
-// The plant waits eleven hours for the clean pond to have room for the rain and more. By then the
-// wells have brought 550 kL to a pond with space for 100.
-test "a plan reports what the wells spill before a pump can start" {
-  with_field(ann => {
-    open_empty(ann, 3)
-    record(ann, 1, `"kind":"opening","pond_id":1,"level_m":0.99,"salinity_mg_l":4500`)
-    record(ann, 1, `"kind":"opening","pond_id":2,"level_m":1,"salinity_mg_l":90`)
-    well = `{"pond_id":1,"kl_per_hour":50,"salinity_mg_l":4500}`
-    plan = ann.post("/plan", `{"rain_mm":100,"hours":48,"wells":[` + well + "]}")
-    expect plan.text_at("runs.1.name") == "Osmosis" and plan.int_at("runs.1.start_hour") == 11
-    expect plan.json_at("leaves_room") == "false" and plan.json_at("spill_kl") == "450.000"
-    expect plan.json_at("ponds.0.room_kl") == "-450.000"
-  })
-}
-
 // ## An uneven field
 // The proofs take the site as it's loaded, so these tests give each part of it figures of its own.
 
 fn creek_body(limit: Int) -> Text { "\{\"name\":\"Creek\",\"salinity_limit_mg_l\":{limit}}" }
 
-// Adds pond 4, with outlet 2 and plant 2. A millimetre of rain is 30 kL, and of evaporation 20 kL.
-fn with_dam(scene: fn(TestClient)) {
-  with_field(ann => {
-    build(
-      "/ponds",
-      `{"name":"Dam","surface_m2":20000,"catchment_m2":30000,`
-        + `"storage":[{"level_m":2,"volume_kl":50000}]}`,
-    )
-
-    build("/outlets", creek_body(200))
-    build("/pipes", `{"name":"To the creek","pond_id":4,"outlet_id":2,"kl_per_hour":50}`)
-    build(
-      "/plants",
-      `{"name":"Still","feed_pond_id":4,"clean_pond_id":3,"brine_pond_id":1,`
-        + `"kl_per_hour":10,"recovery_percent":50,"rejection_percent":90}`,
-    )
-
-    scene(ann)
-  })
-}
-
-test "the books go by each pond's, plant's and outlet's own figures" {
-  with_dam(ann => {
-    record(ann, 1, `"kind":"opening","pond_id":4,"level_m":1,"salinity_mg_l":2000`)
-    record(ann, 2, `"kind":"rain","pond_id":4,"rain_mm":100`)
-    record(ann, 2, `"kind":"evaporation","pond_id":4,"mm_per_day":10`)
-    record(ann, 17, `"kind":"evaporation","pond_id":4,"mm_per_day":0`)  // The rain has gone again.
-    record(ann, 18, `"kind":"treatment","plant_id":2,"feed_kl":1000,"clean_kl":500`)
-    record(ann, 19, `"kind":"release","pond_id":4,"outlet_id":2,"volume_kl":1000`)
-    record(ann, 19, `"kind":"release","pond_id":3,"outlet_id":1,"volume_kl":100`)
-
-    balance = ann.get("/balance")
-    expect [0, 2, 3].map(at => held(balance, at))
-      == [load(500, 1_900), load(400, 80), load(23_000, 46_000)]
-    expect [0, 1].map(at => balance.json_at("outlets.{at}.salt_kg")) == ["20.000000", "2000.000000"]
-    expect balance.json_at("released") == load(1_100, 2_020)
-
-    // The feed pond loses 380 kg, the dam 2,000 kg, and the brine pond only water.
-    for (pond_id, metres) in [(1, "0.04"), (3, "0.02"), (4, "0.88")] {
-      record(ann, 20, "\"pond_id\":{pond_id},{level(metres)}")
-    }
-
-    record(ann, 20, `"kind":"sample","pond_id":1,"salinity_mg_l":3800`)
-    record(ann, 20, `"kind":"sample","pond_id":4,"salinity_mg_l":2000`)
-    losses = ann.get("/losses")
-    expect [0, 1, 2].map(at => losses.text_at("ponds.{at}.name")) == ["Dam", "Feed", "Brine"]
-    expect losses.json_at("total") == load(1_300, 2_380)
-  })
-}
-
-test "a plan goes by each outlet's own limit as it now stands, and by the latest sample" {
-  with_dam(ann => {
-    for pond_id in [1, 3] { open_empty(ann, pond_id) }
-
-    // Of the 300 kL that the dam has no room for, its plant can take 60.
-    shower = `{"rain_mm":10,"hours":6}`
-    record(ann, 1, `"kind":"opening","pond_id":4,"level_m":2,"salinity_mg_l":300`)
-    expect ann.post("/plan", shower).json_at("spill_kl") == "240.000"
-
-    expect admin().put("/outlets/2", creek_body(300)).status() == 204
-    expect ann.post("/plan", shower).json_at("spill_kl") == "0.000"
-
-    expect ann.post("/records", `{"kind":"sample","pond_id":4,"salinity_mg_l":301}`).status() == 201
-    expect ann.post("/plan", shower).json_at("spill_kl") == "240.000"
-  })
-}
-
 // ## What nobody has measured
 
 const to_farm: Str = `"outlet_id":1`
-
-fn to_pond(id: Int) -> Text { "\"to_pond_id\":{id}" }
-
-fn opening(metres: Str, mg_l: Int) -> Text {
-  "\"kind\":\"opening\",\"level_m\":{metres},\"salinity_mg_l\":{mg_l}"
-}
-
-fn enter_for(pond_id: Int, month_and_day: Str, fields: Str) {
-  build("/records", "\{\"at\":\"{in_2026(month_and_day)}\",\"pond_id\":{pond_id},{fields}}")
-}
 
 fn needs_sample(index: Int) -> Bool {
   admin().get("/balance").json_at("ponds.{index}.needs_sample") == "true"
 }
 
 const big_storm: Str = `{"rain_mm":300,"hours":48}`
-
-// The kilolitres that each pipe or plant moves, if any, and then the spill.
-fn planned(forecast: Str = big_storm) -> Text {
-  plan = admin().post("/plan", forecast)
-  var moved = Map<Text, Kilolitres>()
-  for at in 0..plan.int_at("runs.size") {
-    moved.get_or_insert(plan.text_at("runs.{at}.name"), 0) += json.decode<Kilolitres>(
-      plan.json_at("runs.{at}.volume_kl")
-    )
-  }
-
-  moved["Spill"] = json.decode<Kilolitres>(plan.json_at("spill_kl"))
-  moved.map((name, kl) => "{name}: {kl.text().without_trailing_zeros()}").join(", ")
-}
 
 fn needs_levels() -> List<Bool> {
   plan = admin().post("/plan", big_storm)
@@ -620,10 +426,6 @@ fn farm_shows(query: Str = "") -> Text {
 }
 
 // ## Accuracy
-
-fn with_accuracy(name: Str, accuracy: Str) -> Text {
-  pond_body(name).replace(`1,"volume_kl":10000}]`, `4,"volume_kl":40000}],"accuracy":` + accuracy)
-}
 
 fn accuracy_of(index: Int) -> Text { admin().get("/site").json_at("ponds.{index}.accuracy") }
 
@@ -698,28 +500,6 @@ test "the last release's records give the same books, and its crusts can be haul
 
 // ## Water that can't be vouched for
 
-// The field has no ponds yet. Outlet 1 is a landfill, and outlet 2 a farm.
-fn with_outlets(scene: fn()) {
-  with_server(() => {
-    build("/outlets", `{"name":"Landfill","salinity_limit_mg_l":400000}`)
-    build("/outlets", `{"name":"Farm","salinity_limit_mg_l":650}`)
-    scene()
-  })
-}
-
-// Adds a deep pond that opens on 1 December, and returns its id.
-fn open_pond(name: Str, metres: Str, mg_l: Int) -> Int {
-  pond_id = admin().post("/ponds", with_accuracy(name, "\{}")).int_at("id")
-  enter_for(pond_id, "12-01", opening(metres, mg_l))
-  pond_id
-}
-
-const farm: Str = `"outlet_id":2`
-
-fn add_pipe(name: Str, from: Int, to: Str, kl_per_hour: Int = 200) {
-  build("/pipes", "\{\"name\":\"{name}\",\"pond_id\":{from},{to},\"kl_per_hour\":{kl_per_hour}}")
-}
-
 // The checkpoint is of all four records, and doubts nothing.
 const old_refill: Sql = """
   insert into pond (name, surface_m2, catchment_m2, storage)
@@ -747,124 +527,4 @@ test "water that came back after a haul under the last release needs a sample to
   })
 }
 
-// ## Spills that can be avoided
-
-fn add_pair(name: Str, from: (Str, Int), to_metres: Str, farm_kl_per_hour: Int) {
-  salty = open_pond(name, from.0, from.1)
-  irrigation = open_pond("After {name}", to_metres, 100)
-  add_pipe(name, salty, to_pond(irrigation), 100)
-  add_pipe("Farm after {name}", irrigation, farm, farm_kl_per_hour)
-}
-
-test "two pairs of ponds that spill nothing alone spill nothing in one field" {
-  is_brine_first = each(true, false)
-  with_outlets(() => {
-    if is_brine_first { add_pair("Brine", ("3.9", 100_000), "3.9", 200) }
-    add_pair("Feed", ("4", 4_500), "3.8", 100)
-    if not is_brine_first { add_pair("Brine", ("3.9", 100_000), "3.9", 200) }
-    expect planned().ends_with("Spill: 0")
-  })
-}
-
-test "pipes to a farm that can't take a pond's water make no difference" {
-  count = each(3, 4, 30)
-  with_outlets(() => {
-    for (name, metres) in [("A", "0"), ("B", "3.7"), ("C", "3.7"), ("D", "0")] {
-      _ = open_pond(name, metres, 0)
-    }
-
-    _ = enter("12-02", level("1"))
-    _ = enter("12-03", "\"kind\":\"release\",{farm},\"volume_kl\":10000")
-    for from in 1..=3 { add_pipe("From {from}", from, to_pond(from + 1), 2_000) }
-    for n in 0..count { add_pipe("Farm {n}", 1, farm, 2_000) }
-    plan = planned(storm_with_well(1, 1_000, 100))
-    expect plan.ends_with("Spill: 0") and not plan.contains("Farm")
-  })
-}
-
-fn storm_with_well(pond_id: Int, kl_per_hour: Int, mg_l: Int) -> Text {
-  well = "\{\"pond_id\":{pond_id},\"kl_per_hour\":{kl_per_hour},\"salinity_mg_l\":{mg_l}}"
-  big_storm.replace("}", ",\"wells\":[{well}]}")
-}
-
 // ## Irrigation ponds
-
-// Ponds 1, 2 and 3 are Brine, Irrigation and Brine2.
-fn with_irrigation(mg_l: Int, scene: fn()) {
-  with_outlets(() => {
-    _ = open_pond("Brine", "4", 100_000)
-    _ = open_pond("Irrigation", "1", mg_l)
-    _ = open_pond("Brine2", "1", 100_000)
-    scene()
-  })
-}
-
-test "brine that crosses a sump goes on to the brine pond" {
-  (metres, mg_l, moved) = each(("0", 0, 2_630), ("1", 500, 2_730))
-  ends = each([("Irrigation", 2), ("Brine2", 3)], [("Brine2", 3), ("Irrigation", 2)])
-  with_irrigation(100, () => {
-    build(
-      "/ponds",
-      `{"name":"Sump","surface_m2":100,"catchment_m2":100,"storage":[{"level_m":4,"volume_kl":400}]}`,
-    )
-    enter_for(4, "12-01", opening(metres, mg_l))
-    add_pipe("Sump", 1, to_pond(4))
-    for (name, id) in ends { add_pipe(name, 4, to_pond(id)) }
-    add_pipe("Farm", 2, farm)
-    expect planned() == "Sump: 3000, Brine2: {moved}, Spill: 0"
-  })
-}
-
-test "brine stays out of an irrigation pond that can't release right now" {
-  reason = each("header", "shut", "sample", "over")
-  with_irrigation(if reason == "over" { 651 } else { 100 }, () => {
-    add_pipe("Irrigation", 1, to_pond(2))
-    add_pipe("Brine2", 1, to_pond(3))
-    if reason == "header" {
-      add_pipe("Header", 2, to_pond(open_pond("Header", "1", 100)))
-      add_pipe("Farm", 4, farm)
-    } else {
-      add_pipe("Farm", 2, farm, if reason == "shut" { 0 } else { 200 })
-    }
-
-    if reason == "sample" { enter_for(2, "12-02", level("1.11")) }
-    expect planned() == "Brine2: 3000, Spill: 0"
-  })
-}
-
-test "an irrigation pond gets only the brine that would otherwise spill" {
-  with_irrigation(100, () => {
-    add_pipe("Irrigation", 1, to_pond(2))
-    add_pipe("Brine2", 1, to_pond(3), 25)
-    add_pipe("Farm", 2, farm)
-    expect planned() == "Irrigation: 1800, Brine2: 1200, Spill: 0"
-  })
-}
-
-test "water that the forecast's wells make salty stays out of the irrigation pond" {
-  with_outlets(() => {
-    holding = open_pond("Holding", "3.7", 500)
-    add_pipe("Irrigation", holding, to_pond(open_pond("Irrigation", "1", 100)))
-    add_pipe("Spare", holding, to_pond(open_pond("Spare", "1", 4_500)))
-    add_pipe("Farm", 2, farm)
-    expect planned(storm_with_well(holding, 200, 10_000)) == "Spare: 9600, Spill: 0"
-  })
-}
-
-test "feed water is blended into the clean pond, where brine would spoil it" {
-  with_outlets(() => {
-    _ = open_pond("Feed", "3.95", 4_500)
-    _ = open_pond("Clean", "2", 90)
-    _ = open_pond("Brine", "3.7", 40_000)
-    build(
-      "/plants",
-      `{"name":"Osmosis","feed_pond_id":1,"clean_pond_id":2,"brine_pond_id":3,`
-        + `"kl_per_hour":200,"recovery_percent":80,"rejection_percent":98}`,
-    )
-
-    add_pipe("Farm", 2, farm)
-    add_pipe("From Feed", 1, to_pond(2))
-    add_pipe("From Brine", 3, to_pond(2))
-    expect planned() == "From Feed: 2500, Spill: 0"
-  })
-}

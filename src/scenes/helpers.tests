@@ -142,6 +142,24 @@ pub fn with_plant(scene: fn()) {
   })
 }
 
+pub const dam = 4
+pub const creek = 3
+pub const still = 2
+
+// The proofs take the site as it's loaded, so this adds a pond, an outlet and a plant with figures
+// of their own. In the dam, a millimetre of rain is 30 kL, and of evaporation 20 kL.
+pub fn with_dam(scene: fn()) {
+  with_plant(() => {
+    add_pond(pond_body("Dam", [("2", 50_000)], surface_m2: 20_000, catchment_m2: 30_000))
+    add_outlet("Creek", 200)
+    add_pipe("To the creek", dam, to_outlet(creek), 50)
+    add_plant(
+      plant_body("Still", (dam, brine, feed), 10, recovery_percent: 50, rejection_percent: 90)
+    )
+    scene()
+  })
+}
+
 // ## Times
 
 fn timestamp(year_and_month: Str, day: Int, hour: Int = 0) -> Text {
