@@ -1,5 +1,6 @@
 // Starts the real server for the tests in scenes/, whose files say `with main`.
 import keys { FakeKeys }
+import sql
 import server/scenarios
 import server/test_db
 

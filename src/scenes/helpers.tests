@@ -1,12 +1,22 @@
 // What the scenes in this folder share. Each runs the real server beside a database of its own, on
 // a simulated network and clock. The clock starts on 2027-03-01.
 import json
+import sql
+import server/db
 import server/scenarios { Reply, TestClient, as_user }
+import server/test_db
 import ../database
 import ../main
 import ../units { Kilolitres }
 
 pub fn with_server(scene: fn()) { main.run_after(database.Migrations.steps, [], scene) }
+
+// Goes straight to the database, past the server.
+pub fn run_sql(statement: sql.Statement) {
+  with db.Pool = db.new_pool(), db.Db = test_db.of_scene() {
+    db.transaction(tx => tx.execute(statement))
+  }
+}
 
 // ## Callers
 
