@@ -174,3 +174,19 @@ test "a haul of nothing casts no doubt on water that comes back" {
     expect pond_shows(a) == "39000 175500 0 4500" and not needs_sample(a)
   })
 }
+
+// The release halves the pond, and so the 5,000 kL that went missing after the haul. A tenth more
+// than the 7,500 kL that it then accounts for is 8,250.
+test "a release takes its share of the water that went missing since a haul" {
+  (metres, shown, is_doubted) =
+    each(("0.825", "8250 10000 0 1213", false), ("0.826", "8260 10000 0 1211", true))
+  with_outlets(() => {
+    open_pond("A", "2", 1_000)
+    record(december(2), level(a, "1.5"))
+    record(december(3), haul(a, landfill, 1))
+    record(december(4), level(a, "1"))
+    record(december(5), release(a, landfill, 5_000))
+    record(december(6), level(a, metres))
+    expect pond_shows(a) == shown and needs_sample(a) == is_doubted
+  })
+}

@@ -1,8 +1,8 @@
 // How plans keep salty water out of irrigation ponds.
 import ../main
 import ./helpers {
-  add_pipe, add_plant, add_pond, brine, clean, december, farm, feed, level, open_pond, opening,
-  planned, plant_body, pond_body, record, storm, to_outlet, to_pond, well, with_outlets,
+  add_pipe, add_plant, add_pond, brine, clean, december, farm, feed, level, needs_sample, open_pond,
+  opening, planned, plant_body, pond_body, record, storm, to_outlet, to_pond, well, with_outlets,
 }
 
 with main
@@ -60,6 +60,19 @@ test "an irrigation pond gets only the brine that would otherwise spill" {
     add_pipe("Brine2", full_brine, to_pond(spare_brine), 25)
     add_pipe("Farm", irrigation, to_outlet(farm))
     expect planned() == "Irrigation: 1800, Brine2: 1200, Spill: 0"
+  })
+}
+
+test "an irrigation pond gets only the unsampled water that would otherwise spill" {
+  (kl_per_hour, moved) =
+    each((200, "Spare: 2000, Spill: 0"), (25, "Irrigation: 800, Spare: 1200, Spill: 0"))
+  with_outlets(() => {
+    (unknown, fresh) = (open_pond("U", "1", 100), open_pond("Irrigation", "1", 100))
+    record(december(2), level(unknown, "3.9"))
+    add_pipe("Irrigation", unknown, to_pond(fresh))
+    add_pipe("Spare", unknown, to_pond(open_pond("Spare", "1", 4_500)), kl_per_hour)
+    add_pipe("Farm", fresh, to_outlet(farm))
+    expect needs_sample(unknown) and planned() == moved
   })
 }
 

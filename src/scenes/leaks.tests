@@ -206,6 +206,15 @@ test "showers that a gauge can't see aren't a leak, but a large loss after them 
   })
 }
 
+test "showers that a gauge can't see aren't a leak in a later period, or in a plan" {
+  with_showers(() => {
+    expect finding(a, "water", "?from={december(3)}") == "02 06 160 316 within 4"
+
+    add_pipe("From B", open_pond("B", "4", 4_500), to_pond(a))
+    expect planned(storm(leaks_since: december(1))) == "From B: 3000, Spill: 0"
+  })
+}
+
 // The level of the 2nd leaves 160 kL, which is gone just as the next is read, unless there's rain.
 test "a span's first level adds nothing, whether or not the pond dries out once the period begins" {
   (rain_mm, water) = each(("0", "02 06 80 364 within 2"), ("8", "02 06 160 372 within 4"))

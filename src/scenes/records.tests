@@ -5,8 +5,9 @@ import server/scenarios { becomes_true }
 import server/test_db
 import ../main
 import ./helpers {
-  add_person, admin, brine, clean, farm, february, feed, inflow, level, load, month, opening,
-  post_record, record, release, sample, transfer, treatment, with_plant,
+  add_person, admin, brine, c, clean, december, farm, february, feed, inflow, level, load, month,
+  needs_sample, open_pond, opening, pond_shows, post_record, record, release, sample, transfer,
+  treatment, void, with_outlets, with_plant,
 }
 
 with main
@@ -60,6 +61,21 @@ test "water arrives before it's pumped on at the same moment" {
     record(february(1), transfer(feed, brine, 500))
     record(february(1), inflow(feed, 1_000, 4_000))
     expect admin().get("/losses").int_at("ponds.size") == 0
+  })
+}
+
+test "a transfer that's voided and entered again goes last among its moment's pumping" {
+  with_outlets(() => {
+    (source, sump) = (open_pond("Brine", "2", 100_000), open_pond("Sump", "0", 0))
+    open_pond("C", "1", 100)
+    first = record(december(2), transfer(source, sump, 3_000)).int_at("id")
+    record(december(2), transfer(sump, c, 3_000))
+    expect pond_shows(c) == "13000 301000 0 23154" and not needs_sample(c)
+
+    void(first)
+    record(december(2), transfer(source, sump, 3_000))
+    expect pond_shows(c) == "13000 1000 0 77" and needs_sample(c)
+    expect pond_shows(sump) == "3000 300000 0 100000" and needs_sample(sump)
   })
 }
 

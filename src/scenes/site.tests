@@ -1,8 +1,9 @@
 // Ponds, outlets, pipes and plants.
 import ../main
 import ./helpers {
-  a, accuracy_of, add_pond, admin, b, default_accuracy, odd_accuracy, pond_body, replace_pond,
-  with_plant, with_ponds, with_server,
+  a, accuracy_of, add_plant, add_pond, admin, b, brine, clean, december, default_accuracy,
+  evaporation, feed, odd_accuracy, open_pond, plant_body, pond_body, pond_shows, record,
+  replace_pond, sample, treatment, with_outlets, with_plant, with_ponds, with_server,
 }
 
 with main
@@ -68,5 +69,35 @@ test "each figure of an accuracy is a whole number from 0 to 100" {
         expect admin().put("/ponds/{a}", body).status() == 400
       }
     }
+  })
+}
+
+// ## Changes that leave earlier records alone
+
+test "a treatment goes by the plant as it was when it was entered, even after a late sample" {
+  with_outlets(() => {
+    open_pond("Feed", "2", 4_000)
+    for name in ["Clean", "Brine"] { open_pond(name, "0", 0) }
+    add_plant(plant_body("Osmosis", (feed, clean, brine)))
+    record(december(3), treatment(1_000, 800))
+
+    worn = plant_body("Osmosis", (feed, clean, brine), rejection_percent: 90)
+    expect admin().put("/plants/1", worn).status() == 204
+    record(december(4), treatment(1_000, 800))
+    expect pond_shows(clean) == "1600 384 0 240" and pond_shows(brine) == "400 7616 0 19040"
+
+    record(december(2), sample(feed, 5_000))
+    expect pond_shows(clean) == "1600 480 0 300" and pond_shows(brine) == "400 9520 0 23800"
+  })
+}
+
+test "evaporation goes by the surface that the pond had when its rate was entered" {
+  with_outlets(() => {
+    open_pond("A", "1", 850)
+    record(december(1), evaporation(a, 10))
+    replace_pond(a, pond_body("A", surface_m2: 5_000))
+    record(december(11), evaporation(a, 10))
+    record(december(21), evaporation(a, 0))
+    expect pond_shows(a) == "8500 8500 0 1000"
   })
 }
