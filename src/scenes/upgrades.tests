@@ -5,9 +5,9 @@ import server/test_db
 import ../database
 import ../main
 import ./helpers {
-  a, accuracy_of, add_outlet, admin, b, december, default_accuracy, evaporation, expect_balance,
-  farm, finding, haul, held, inflow, load, needs_sample, november, outlet_shows, plan_flags,
-  pond_shows, record, release, run_sql, void, with_token,
+  a, accuracy_of, add_outlet, admin, b, december, default_accuracy, expect_balance, farm, finding,
+  haul, held, load, needs_sample, november, outlet_shows, plan_flags, pond_shows, record, run_sql,
+  void, with_token,
 }
 
 with main
