@@ -3,7 +3,7 @@
 import graph { UnionFind }
 import ./forecast { Forecast }
 import ./irrigation
-import ./pumps { Pump }
+import ./pumps { Pump, release_limits }
 import ./schedule { Schedule, Wait }
 import ./site { PondId }
 import ./trial { Trial }
@@ -15,7 +15,7 @@ pub data Group {
   pumps: List<Pump>,
   places: List<Int>,
   forecast: Forecast,
-  limits: irrigation.Limits,
+  irrigation_limits: irrigation.Limits,
   idle: Schedule,  // It runs no pump, so it shows what the wells and evaporation make of each pond.
 }
 
@@ -24,23 +24,16 @@ pub fn Group.salinity(self, id: PondId) -> Salinity {
   max(@start.salinity(id), @idle.trial.salinity(id))
 }
 
-// The ponds whose water could be released, each with its strictest limit.
+// The ponds whose water is fit to release as the plan starts, each with its strictest limit.
 pub fn Group.fit_for_release(self) -> Map<PondId, Salinity> {
-  var limits = Map<PondId, Salinity>()
-  for pump in @pumps {
-    if pump.limit() is some(limit) and not @start.is_too_salty(pump) {
-      limits[pump.from] = min(limits.get(pump.from) else limit, limit)
-    }
-  }
-
-  limits
+  release_limits(@pumps, (_, pump, _) => not @start.is_too_salty(pump))
 }
 
 // Leaves out any group that has no pump, or has room already.
 pub fn of_field(start: Trial, pumps: [Pump], forecast: Forecast) -> List<Group> {
   working = working_pumps(start, pumps, forecast)
   labels = label_ponds(start, working.map(at => pumps[at]))
-  limits = irrigation.limits(start, pumps)
+  irrigation_limits = irrigation.limits(start, pumps)
   var groups = List<Group>()
   for label, places in working.group_by(at => labels[pumps[at].from]) {
     ids = Set.of(start.pond_ids().filter(id => labels[id] == label))
@@ -49,7 +42,14 @@ pub fn of_field(start: Trial, pumps: [Pump], forecast: Forecast) -> List<Group> 
     own = Forecast { ..forecast, wells: forecast.wells.filter(well => ids.has(well.pond_id)) }
     (quotas, waits) = (places.map(_ => Water(0)), places.map(_ => Wait.until_released))
     idle = Schedule(part, own_pumps, quotas, waits, own)
-    groups.push(Group { start: part, pumps: own_pumps, places, forecast: own, limits, idle })
+    groups.push(Group {
+      start: part,
+      pumps: own_pumps,
+      places,
+      forecast: own,
+      irrigation_limits,
+      idle,
+    })
   }
 
   groups
@@ -106,14 +106,14 @@ fn freshest(start: Trial, pumps: [Pump], forecast: Forecast) -> Map<PondId, Sali
   least
 }
 
-// A pond's salinity if it were drawn down, and then flushed with pure water at every inlet's rate.
+// A pond's salinity if it were drawn down, and then flushed with pure water as fast as it can fill.
 fn once_flushed(start: Trial, pumps: [Pump], forecast: Forecast, id: PondId) -> Salinity {
   // A plan takes no samples, and a sampled crust's pond needs one once it's diluted.
   stock = start.books.stock(id)
   if stock.needs_sample or stock.has_crust_sample { return saturation }
 
-  outlets = pumps.filter(pump => pump.from == id)
-  drawn = outlets.filter(pump => not start.is_too_salty(pump)).sum(pump => pump.kl_per_hour)
+  outgoing = pumps.filter(pump => pump.from == id)
+  drawn = outgoing.filter(pump => not start.is_too_salty(pump)).sum(pump => pump.kl_per_hour)
   kept = min(stock.water, start.brims[id]) - drawn * forecast.hours
   if kept <= 0 { return 0 }
 
@@ -123,6 +123,6 @@ fn once_flushed(start: Trial, pumps: [Pump], forecast: Forecast, id: PondId) -> 
   flushed = diluted.floor().to_int(0, saturation) else panic("it's no saltier than it was")
 
   // If that lets a release start, the pond can be drawn down further.
-  can_start = outlets.any(pump => start.is_too_salty(pump) and (pump.limit() else 0) >= flushed)
+  can_start = outgoing.any(pump => start.is_too_salty(pump) and (pump.limit() else 0) >= flushed)
   if can_start { 0 } else { flushed }
 }

@@ -68,7 +68,7 @@ fn attempt(group: Group, take quotas: List<Water>, wait: Wait) -> Attempt {
     Schedule(copy group.start, group.pumps, copy quotas, waits, group.forecast)
   }
 
-  salting = irrigation.salting(schedule, group.pumps, group.limits)
+  salting = irrigation.salting(schedule, group.pumps, group.irrigation_limits)
   cost = Cost {
     spill: schedule.spills.total(),
     harm: irrigation.harm(group.start, salting.spoiled),
@@ -116,7 +116,7 @@ fn Search.spoil_less(edit self) {
   @effort = effort_against_spoiling
   var all_kept = Caution.for_irrigation(@group)
   for id in @group.start.pond_ids() {
-    if @group.limits.has(id) { all_kept.keep(@group, id) }
+    if @group.irrigation_limits.has(id) { all_kept.keep(@group, id) }
   }
 
   _ = @explore(all_kept, goal: @best.cost.spill)
@@ -197,7 +197,8 @@ fn first_ceilings(group: Group, approach: Approach) -> List<Water> {
   (start, fit_ponds) = (group.start, group.fit_for_release())
   group.pumps.map(pump => {
     is_shut = approach.keeps_ponds_fit
-      and (start.is_too_salty(pump) or pump.would_spoil(start.salinity(pump.from), fit_ponds))
+      and (start.is_too_salty(pump)
+        or pump.delivers_above_limit(start.salinity(pump.from), fit_ponds))
     Water(if is_shut { 0 } else { pump.kl_per_hour * group.forecast.hours })
   })
 }

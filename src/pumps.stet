@@ -78,6 +78,22 @@ pub fn Pump.limit(self) -> Salinity? {
   if @route is :outlet(_, _, limit) { limit } else { none }
 }
 
+// The ponds that the counted releases draw from, each with the strictest of its outlets' limits.
+// `is_counted` is given a release's place in the list, its pump and its limit.
+pub fn release_limits(
+  pumps: [Pump],
+  is_counted: fn(Int, Pump, Salinity) -> Bool,
+) -> Map<PondId, Salinity> {
+  var limits = Map<PondId, Salinity>()
+  for at, pump in pumps {
+    if pump.limit() is some(limit) and is_counted(at, pump, limit) {
+      limits[pump.from] = min(limits.get(pump.from) else limit, limit)
+    }
+  }
+
+  limits
+}
+
 // A pond's share of what's pumped, and how many times saltier that is than the feed.
 pub data Delivery { pond_id: PondId, share: F64, concentration: F64 }
 
@@ -123,6 +139,6 @@ pub fn Pump.net_inflow(self, id: PondId) -> F64 {
 }
 
 // Whether it would send any of these ponds water above that pond's limit.
-pub fn Pump.would_spoil(self, feed: Salinity, limits: Map<PondId, Salinity>) -> Bool {
+pub fn Pump.delivers_above_limit(self, feed: Salinity, limits: Map<PondId, Salinity>) -> Bool {
   @deliveries().any(sent => sent.excess(feed, limits) > 0.0)
 }

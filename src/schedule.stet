@@ -2,7 +2,7 @@
 // quota.
 import ./forecast { Forecast, Well }
 import ./mixing { Mixing }
-import ./pumps { Pump }
+import ./pumps { Pump, release_limits }
 import ./safety { Past, Start }
 import ./site { PondId }
 import ./spills { Spills }
@@ -163,7 +163,7 @@ fn Schedule.run_hour(
     invariant moved.size == at and past.start.allows_hour(past.hours, in_litres(moved))
 
     is_idle = @left[at] == 0
-      or (pump.would_spoil(@mixing.peak(pump.from), releasing)
+      or (pump.delivers_above_limit(@mixing.peak(pump.from), releasing)
         and @keeps_waiting(pump, at, later_hours))
     take_turn(edit @trial, edit moved, pump, if is_idle { 0 } else { @left[at] }, past)
     @mixing.add_pump(pump, moved[at])
@@ -234,18 +234,11 @@ fn Schedule.add_hour(edit self, pumps: [Pump], moved: [Volume], hour: Int) {
   @mixing.end_hour(@trial)
 }
 
-// The ponds that have water to release, each with its strictest limit.
+// The ponds that still have fit water to release, each with its strictest limit.
 fn Schedule.releasing_ponds(self, pumps: [Pump]) -> Map<PondId, Salinity> {
-  var limits = Map<PondId, Salinity>()
-  for at, pump in pumps {
-    limit = pump.limit() else continue
-    has_water = @trial.books.stock(pump.from).water > 0
-    if @left[at] > 0 and has_water and @mixing.peak(pump.from) <= limit {
-      limits[pump.from] = min(limits.get(pump.from) else limit, limit)
-    }
-  }
-
-  limits
+  release_limits(pumps, (at, pump, limit) => {
+    @left[at] > 0 and @trial.books.stock(pump.from).water > 0 and @mixing.peak(pump.from) <= limit
+  })
 }
 
 fn Schedule.add_run(edit self, run: Run, pumps: ProofOnly<[Pump]>) {

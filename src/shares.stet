@@ -1,7 +1,6 @@
 // Shares out a group's pumping by a linear program, which knows nothing of timing, and of salt only
 // what it's told.
 import ./groups { Group }
-import ./irrigation { Limits }
 import ./pumps { Pump }
 import ./schedule { Schedule }
 import ./simplex { Limit }
@@ -25,8 +24,10 @@ const blending_weight = 12.0
 // What the program is told about salt.
 pub type Caution {
   salinities: Map<PondId, Salinity>,  // Of what's pumped out of each pond.
-  limits: Limits,
-  weights: Map<PondId, F64>,  // How much it matters that water above a pond's limit goes there.
+
+  // The ponds that salty water is kept out of, each with the salinity above which it's salty.
+  salty_above: Map<PondId, Salinity>,
+  weights: Map<PondId, F64>,  // How much it matters that salty water goes there.
 
   // For each pond that mustn't be spoiled, the grams of salt beyond its limit that it may be sent.
   allowances: Map<PondId, F64> = Map(),
@@ -34,11 +35,11 @@ pub type Caution {
 
 // Keeps salty water out of the ponds that could release now, since it would stop them.
 pub fn Caution.for_releases(group: Group) -> Caution {
-  limits = group.fit_for_release()
+  fit_ponds = group.fit_for_release()
   Caution {
     salinities: Map.of(group.start.pond_ids(), id => (id, group.start.salinity(id))),
-    limits,
-    weights: Map.of(limits.keys(), id => (id, 1.0)),
+    salty_above: fit_ponds,
+    weights: Map.of(fit_ponds.keys(), id => (id, 1.0)),
   }
 }
 
@@ -48,7 +49,7 @@ pub fn Caution.for_irrigation(group: Group) -> Caution {
   all_kl = F64(ids.sum(id => start.books.stock(id).water) + 1)
   Caution {
     salinities: Map.of(ids, id => (id, group.salinity(id))),
-    limits: group.limits,
+    salty_above: group.irrigation_limits,
     weights: Map.of(ids, id => {
       share = F64(start.books.stock(id).water) / all_kl
       (id, empty_weight + share * (blending_weight - empty_weight))
@@ -58,7 +59,10 @@ pub fn Caution.for_irrigation(group: Group) -> Caution {
 
 // Keeps it out of just these irrigation ponds.
 pub fn Caution.only_for(group: Group, ids: [PondId]) -> Caution {
-  Caution { ..Caution.for_irrigation(group), limits: Map.of(ids, id => (id, group.limits[id])) }
+  Caution {
+    ..Caution.for_irrigation(group),
+    salty_above: Map.of(ids, id => (id, group.irrigation_limits[id])),
+  }
 }
 
 // The pond may only be blended, so it forgets how salty a schedule that spoiled it made it.
@@ -74,13 +78,13 @@ pub fn Caution.keeps(self, id: PondId) -> Bool { @allowances.has(id) }
 // The grams of salt that would bring the pond to its limit, as the schedule leaves it.
 fn Caution.headroom(self, id: PondId, schedule: Schedule) -> F64 {
   stock = schedule.trial.books.stock(id)
-  F64(stock.water) * F64(@limits[id]) - 1_000.0 * F64(stock.salt)
+  F64(stock.water) * F64(@salty_above[id]) - 1_000.0 * F64(stock.salt)
 }
 
 // The grams beyond the pond's limit that it gets with each kilolitre that the pump moves.
 fn Caution.excess(self, pump: Pump, id: PondId) -> F64 {
   sent = pump.deliveries().filter(each => each.pond_id == id)
-  sent.sum(each => each.share * each.excess(@salinities[pump.from], @limits))
+  sent.sum(each => each.share * each.excess(@salinities[pump.from], @salty_above))
 }
 
 // Takes in how salty the schedule found the ponds to get, and how far it overshot any that's kept.
@@ -102,7 +106,7 @@ pub fn Caution.learn(edit self, pumps: [Pump], schedule: Schedule, spoiled: [Pon
 }
 
 fn Caution.cost(self, pump: Pump) -> F64 {
-  salty = pump.deliveries().filter(sent => sent.excess(@salinities[pump.from], @limits) > 0.0)
+  salty = pump.deliveries().filter(sent => sent.excess(@salinities[pump.from], @salty_above) > 0.0)
   max(cost_of_salty * salty.sum(sent => @weight(pump, sent.pond_id)), cost_of_pumping)
 }
 
