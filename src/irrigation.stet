@@ -10,15 +10,15 @@ pub type Limits = Map<PondId, Salinity>
 
 // Each irrigation pond, with its limit. `pumps` has to include those that can't run.
 pub fn limits(start: Trial, pumps: [Pump]) -> Limits {
-  numbers = start.pond_numbers()
+  (ids, numbers) = (start.pond_ids(), start.pond_numbers())
   var pipes = List<(Int, Int)>()
   for pump in pumps {
     if pump.route is :pond(_, to) { pipes.push((numbers[pump.from], numbers[to])) }
   }
 
-  network = Graph.from_edges(numbers.size, pipes) else panic("pipes join the site's ponds")
+  network = Graph.from_edges(ids.size, pipes) else panic("pipes join the site's ponds")
   var found = Limits()
-  for id, number in numbers {
+  for number, id in ids {
     is_reached = network.reached([number])
     salinity = start.books.stock(id).salinity() else 0
     for pump in pumps {
@@ -65,8 +65,11 @@ pub fn salting(schedule: Schedule, pumps: [Pump], limits: Limits) -> Salting {
   found
 }
 
-// What spoiling these ponds costs: first the water that they start with, and then how many they
-// are.
-pub fn harm(start: Trial, ids: [PondId]) -> (Kilolitres, Int) {
-  (ids.sum(id => start.books.stock(id).water), ids.size)
+// What spoiling some ponds costs. The water that they start with counts first.
+pub data Harm { water: Kilolitres, pond_count: Int }
+
+pub Harm is Ordered
+
+pub fn harm(start: Trial, ids: [PondId]) -> Harm {
+  Harm { water: ids.sum(id => start.books.stock(id).water), pond_count: ids.size }
 }

@@ -4,7 +4,7 @@
 // best schedule wins, in each group of ponds.
 import ./forecast { Forecast }
 import ./groups { Group }
-import ./irrigation
+import ./irrigation { Harm }
 import ./pumps { Pump }
 import ./schedule { Schedule, Wait }
 import ./shares { Caution }
@@ -52,7 +52,7 @@ data Attempt {
 // Less is better, and each field only breaks the ties of those before it.
 data Cost {
   spill: Kilolitres,
-  harm: (Kilolitres, Int),
+  harm: Harm,
   salty_litres: Int,  // All that goes to irrigation ponds, if any is spoiled.
   pumped: Kilolitres,
   blended_litres: Int,
@@ -87,8 +87,13 @@ type Search {
   effort: Int = Int.max_value(),  // What's left of it.
 }
 
-// An hour of a schedule takes 1, whatever the group's size, so a field takes about as long however
-// it's divided. This is half of what the search for the least spill may take on the largest.
+// Effort stands in for time, so that a search ends at the same place on any machine. An hour of a
+// schedule takes 1, whatever the group's size, so a field takes about as long however it's divided.
+// A linear program takes 1 for every two ponds. Each also takes this much to set up, so that a
+// small group with a short forecast doesn't get thousands of tries.
+const effort_to_set_up = 8
+
+// This is half of what the search for the least spill may take on the largest field.
 const effort_against_spoiling = 5_000
 
 // It looks for the least spill, and then for a way to spill no more that spoils or pumps less.
@@ -177,13 +182,13 @@ fn Search.explore(edit self, take caution: Caution, goal: Kilolitres) -> Attempt
 fn Search.try_once(edit self, ceilings: [Water], approach: Approach, caution: Caution) -> Attempt? {
   if @effort <= 0 { return none }
   pond_count = @group.start.brims.size
-  @effort -= 8 + pond_count / 2
+  @effort -= effort_to_set_up + pond_count / 2
   quotas = shares.share_out(@group, ceilings, approach.spare, caution)
 
   // Aiming for spare room may have cost a kilolitre in each pond.
   if shares.least_spill(@group, quotas) > F64(@best.cost.spill) + F64(pond_count) { return none }
 
-  @effort -= 8 + @group.forecast.hours
+  @effort -= effort_to_set_up + @group.forecast.hours
   tried = attempt(@group, quotas, approach.wait)
   if tried.cost < @best.cost {
     @best = copy tried

@@ -21,6 +21,10 @@ const given_up_weight = 1.0
 const empty_weight = 2.0
 const blending_weight = 12.0
 
+// Blending weighs 1 for this many mg/L above the pond's limit, where that comes to more. Saturated
+// brine then weighs 2,000 and costs 40, so it's still better blended than spilled.
+const mg_l_per_weight = 200.0
+
 // What the program is told about salt.
 pub type Caution {
   salinities: Map<PondId, Salinity>,  // Of what's pumped out of each pond.
@@ -112,7 +116,7 @@ fn Caution.cost(self, pump: Pump) -> F64 {
 
 // A pond that's kept is best blended with whatever brings it the least salt.
 fn Caution.weight(self, pump: Pump, id: PondId) -> F64 {
-  if @keeps(id) { max(blending_weight, @excess(pump, id) / 200.0) } else { @weights[id] }
+  if @keeps(id) { max(blending_weight, @excess(pump, id) / mg_l_per_weight) } else { @weights[id] }
 }
 
 // The variables are what each pump moves, and then how much each overfull pond is relieved of.
