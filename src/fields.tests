@@ -80,19 +80,23 @@ pub fn Field.plant(
   }
 }
 
-pub fn Field.evaporate(edit self, pond_id: PondId, kl_per_hour: Kilolitres) {
-  @books.apply(:daily_evaporation(PondVolume { pond_id, volume_kl: kl_per_hour * 24 }))
+pub fn Field.evaporate(edit self, pond_id: PondId, kl_per_day: Volume) {
+  @books.apply(:daily_evaporation(PondVolume { pond_id, volume_kl: kl_per_day }))
 }
 
-fn Field.gauge(edit self, pond_id: PondId, volume_kl: Volume) {
+pub fn Field.gauge(edit self, pond_id: PondId, volume_kl: Volume) {
   @books.apply(:level(PondVolume { pond_id, volume_kl }))
+}
+
+pub fn Field.sample(edit self, pond_id: PondId, salinity_mg_l: Salinity) {
+  @books.apply(:sample(Sample { pond_id, salinity_mg_l }))
 }
 
 // Adds a pond with this much saturated water over solid salt, and samples it.
 pub fn Field.sampled_crust(edit self, volume_kl: Volume, solid_kg: Int) -> PondId {
   pond_id = @pond(volume_kl + Kilolitres.units(solid_kg * 5 / 2), 400_000)
   @gauge(pond_id, volume_kl)
-  @books.apply(:sample(Sample { pond_id, salinity_mg_l: 5_000 }))
+  @sample(pond_id, 5_000)
   @sampled_crusts.add(pond_id)
   pond_id
 }
@@ -135,7 +139,7 @@ pub fn Field.add_awkward(edit self, seed: u64) -> Forecast {
   added = List.filled_by(5, at => PondId(first + at))
   for id in added {
     @awkward_pond(edit rng)
-    @evaporate(id, Kilolitres.units(one_of(edit rng, [0, 0, 1, 2_500, 40_000])))
+    @evaporate(id, Kilolitres.units(one_of(edit rng, [0, 0, 24, 60_000, 960_000])))
   }
 
   for _ in 0..8 {

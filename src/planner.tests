@@ -1,5 +1,5 @@
 import random { Rng }
-import ./books { Inflow, PondVolume }
+import ./books { Inflow }
 import ./fields { Field }
 import ./forecast { Well }
 import ./site { Recovery }
@@ -219,8 +219,7 @@ test "a field of any proportions gets a plan" (
 ) {
   var field = Field {}
   for (volume, salinity, daily_kl) in ponds {
-    pond_id = field.pond(volume, salinity)
-    field.books.apply(:daily_evaporation(PondVolume { pond_id, volume_kl: daily_kl }))
+    field.evaporate(field.pond(volume, salinity), daily_kl)
   }
 
   for (at, plant_rate, pipe_rate, recovery, limit) in works {
@@ -352,11 +351,11 @@ test "a pond may be emptied while it's being filled" {
   )
 }
 
-// 2.5 kL an hour is 6 mm a day. It makes the well's 990 mg/L into 1,015.
+// 60 kL a day is 6 mm, and 2.5 kL an hour. It makes the well's 990 mg/L into 1,015.
 test "a well's water isn't released through a dry pond in which it evaporates past the limit" {
   var field = Field {}
   pond_id = field.pond(0, 0)
-  field.evaporate(pond_id, 2.5)
+  field.evaporate(pond_id, 60)
   field.farm(pond_id, 1_000, 200)
   wells = [Well { pond_id, kl_per_hour: 100, salinity_mg_l: 990 }]
   expect safe_plan(field, Forecast { rain_mm: 1_000, hours: 24, wells }).runs.is_empty()
@@ -365,7 +364,7 @@ test "a well's water isn't released through a dry pond in which it evaporates pa
 test "a pond that's evaporating is drawn down, but not to its last salty drops" {
   var field = Field {}
   pond_id = field.pond(500, 900)
-  field.evaporate(pond_id, 2.5)
+  field.evaporate(pond_id, 60)
   field.farm(pond_id, 1_000, 1_000)
   schedule = safe_plan(field, Forecast { rain_mm: 1_000, hours: 24 })
   expect schedule.runs.map(run => run.volume()) == [492.5]
@@ -433,9 +432,7 @@ test "water takes the long way, past any number of farms that turn out not to ta
     else => field.pond(0, 0)
   }
 
-  if reason == "needs a sample" {
-    field.books.apply(:sample(books.Sample { pond_id, salinity_mg_l: 100 }))
-  }
+  if reason == "needs a sample" { field.sample(pond_id, 100) }
 
   (between, other, spare) = (field.pond(9_000, 0), field.pond(9_000, 0), field.pond(0, 0))
   for (from, to) in [(pond_id, between), (between, other), (other, spare)] {
@@ -490,7 +487,7 @@ fn Field.add_taker(edit self, edit rng: Rng, from: PondId, from_mg_l: Int) -> Ta
   id = @pond(Kilolitres(water / 2), mg_l)
   if rng.below(4) == 0 {
     // That's over a tenth more, so it needs a sample.
-    @books.apply(:level(PondVolume { pond_id: id, volume_kl: Kilolitres(water) }))
+    @gauge(id, Kilolitres(water))
   } else {
     more = Inflow { pond_id: id, volume_kl: Kilolitres(water / 2), salinity_mg_l: mg_l }
     @books.apply(:inflow(more))

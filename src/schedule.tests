@@ -1,4 +1,3 @@
-import ./books { PondVolume }
 import ./fields { Field }
 import ./tanks
 
@@ -30,7 +29,7 @@ test "a pump runs flat out, and then finishes its quota" {
 test "a release stops before evaporation takes the pond over the limit" {
   var field = Field {}
   pond_id = field.pond(1_000, 975)
-  field.books.apply(:daily_evaporation(PondVolume { pond_id, volume_kl: 240 }))
+  field.evaporate(pond_id, 240)
   field.farm(pond_id, 1_000, 1)
   expect runs(field, [24]) == ["0: 0-2 at 1"]
 }
@@ -55,7 +54,7 @@ test "a pond doesn't release once brine may have reached it through another" {
 test "fresh water that crosses a salt crust is no longer fresh" {
   var field = Field {}
   (fresh, crusted, clean) = (field.pond(10, 0), field.pond(10, 50_000), field.pond(5_000, 0))
-  field.books.apply(:level(PondVolume { pond_id: crusted, volume_kl: 0 }))
+  field.gauge(crusted, 0)
   field.pipe(fresh, crusted, 10)
   field.pipe(crusted, clean, 10)
   field.farm(clean, 1_000, 10)
@@ -65,7 +64,7 @@ test "fresh water that crosses a salt crust is no longer fresh" {
 test "a pond doesn't release once water that needs a sample may have reached it through another" {
   var field = Field {}
   (unknown, between, clean) = (field.pond(0, 0), field.pond(5_000, 0), field.pond(5_000, 0))
-  field.books.apply(:level(PondVolume { pond_id: unknown, volume_kl: 10 }))
+  field.gauge(unknown, 10)
   field.pipe(between, clean, 10)
   field.pipe(unknown, between, 10)
   field.farm(clean, 1_000, 10)

@@ -1,4 +1,3 @@
-import ./books { PondVolume }
 import ./fields { Field }
 
 // What the field's one pump may move, ahead of 1,000 kL of rain in each pond.
@@ -31,7 +30,7 @@ test "water at the limit may be released, but not once a litre has evaporated" {
   field.farm(pond_id, 1_000, 100)
   expect most_pumped(field) == 100
 
-  field.books.apply(:daily_evaporation(PondVolume { pond_id, volume_kl: 0.001 }))
+  field.evaporate(pond_id, 0.001)
   field.books.advance(field.books.at + 24h)
   expect most_pumped(field) == 0
 }
@@ -40,6 +39,6 @@ test "water that needs a sample isn't released" {
   var field = Field {}
   pond_id = field.pond(0, 0)
   field.farm(pond_id, 1_000, 100)
-  field.books.apply(:level(PondVolume { pond_id, volume_kl: 9_900 }))
+  field.gauge(pond_id, 9_900)
   expect most_pumped(field) == 0
 }
