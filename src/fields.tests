@@ -101,7 +101,55 @@ pub fn Field.sampled_crust(edit self, volume_kl: Volume, solid_kg: Int) -> PondI
   pond_id
 }
 
+// ## Fields from parts
+// There are two makers of random fields. This one takes a test's own parameters, so a field that
+// fails is shrunk to a small one, which can be kept as a plain test. Its ponds are plain, and
+// mostly near the salinity limit.
+
+pub type Place = Int where 0 <= it < 5
+pub type Tenths = Int where 0 <= it <= 11  // Of a pond's 10,000 kL.
+pub type Grade = Int where 0 <= it < 5     // A place in `grades`.
+pub const grades = [0, 900, 1_000, 1_100, 60_000]
+
+pub type Works = pipe(Place, Place, u8) | farm(Place, Grade, u8) | plant(Place, Recovery, u8)
+
+// Each pond is so many tenths short of 11,000 kL, and each flow is a well, in kL an hour.
+pub fn from_parts(
+  ponds: [(Tenths, Grade)],
+  works: [Works],
+  flows: [(Place, u8, Grade)],
+) -> (Field, Forecast) {
+  var field = Field {}
+  for (tenths, grade) in ponds {
+    _ = field.pond(Kilolitres(11_000 - 1_000 * tenths), grades[grade])
+  }
+
+  for built in works {
+    match built {
+      :pipe(from, to, rate) => if from != to {
+        field.pipe(PondId(from), PondId(to), Kilolitres(rate) * 7)
+      }
+      :farm(from, grade, rate) => field.farm(PondId(from), grades[grade], Kilolitres(rate) * 7)
+      :plant(from, recovery, rate) => field.plant(
+        PondId(from),
+        PondId((from + 1) % 5),
+        PondId((from + 2) % 5),
+        Kilolitres(rate) * 7,
+        recovery,
+      )
+    }
+  }
+
+  wells = flows.map(((at, rate, grade)) => {
+    Well { pond_id: PondId(at), kl_per_hour: Kilolitres(rate), salinity_mg_l: grades[grade] }
+  })
+
+  (field, Forecast { rain_mm: 200, hours: 8, wells })
+}
+
 // ## Awkward fields
+// This one takes a seed, which can't be shrunk. In return it has every odd kind of pond and
+// forecast, and the same thousands of fields can be tried on every run.
 
 fn one_of(edit rng: Rng, choices: [Int]) -> Int { choices[rng.below(choices.size)] }
 fn any_salinity(edit rng: Rng) -> Salinity { one_of(edit rng, [0, 500, 990, 1_000, 1_100, 60_000]) }

@@ -1,6 +1,6 @@
 import random { Rng }
 import ./books { Inflow }
-import ./fields { Field }
+import ./fields { Field, Grade, Place, Tenths, Works, grades }
 import ./forecast { Well }
 import ./site { Recovery }
 import ./tanks
@@ -16,6 +16,14 @@ fn planned(field: Field, forecast: Forecast = storm) -> Schedule {
 fn unplanned_spill(field: Field, forecast: Forecast) -> Kilolitres {
   start = field.trial(forecast)
   start.pond_ids().sum(id => max(-start.room(id), 0))
+}
+
+// Like `planned`, and fails unless the plan is safe on the model in tanks.tests.
+fn safe_plan(field: Field, forecast: Forecast) -> ignorable Schedule {
+  schedule = planned(field, forecast)
+  tanks.expect_safe(field, forecast, schedule)
+  expect schedule.spills.total() <= unplanned_spill(field, forecast)
+  schedule
 }
 
 // The plants' volumes, then the pipes', then the farms', and last the spill.
@@ -286,58 +294,27 @@ test "a plan saves as much as taking turns does, or as blending does where that'
 }
 
 // ## Any field
-// Each plan is carried out on the model in tanks.tests.
-
-type Place = Int where 0 <= it < 5
-type Tenths = Int where 0 <= it <= 11
-type Grade = Int where 0 <= it < 5
-const grades = [0, 900, 1_000, 1_100, 60_000]
-
-type Works = pipe(Place, Place, u8) | farm(Place, Grade, u8) | plant(Place, Recovery, u8)
-
-fn drawn_field(ponds: [(Tenths, Grade)], works: [Works]) -> Field {
-  var field = Field {}
-  for (tenths, grade) in ponds {
-    _ = field.pond(Kilolitres(11_000 - 1_000 * tenths), grades[grade])
-  }
-
-  for built in works {
-    match built {
-      :pipe(from, to, rate) => if from != to {
-        field.pipe(PondId(from), PondId(to), Kilolitres(rate) * 7)
-      }
-      :farm(from, grade, rate) => field.farm(PondId(from), grades[grade], Kilolitres(rate) * 7)
-      :plant(from, recovery, rate) => field.plant(
-        PondId(from),
-        PondId((from + 1) % 5),
-        PondId((from + 2) % 5),
-        Kilolitres(rate) * 7,
-        recovery,
-      )
-    }
-  }
-
-  field
-}
 
 test "no plan overfills a pond or sends salty water to a farm" (
   ponds: [(Tenths, Grade); 5],
   works: [Works; 7],
   flows: [(Place, u8, Grade); 2],
 ) {
-  expect_safe_plan(ponds, works, flows)
+  (field, forecast) = fields.from_parts(ponds, works, flows)
+  safe_plan(field, forecast)
 }
 
 test "salt that crosses two ponds in an hour is still counted in later hours" {
-  expect_safe_plan(
+  (field, forecast) = fields.from_parts(
     [(0, 2), (0, 0), (2, 2), (0, 0), (0, 0)],
     [:farm(0, 2, 178), :pipe(2, 0, 90), :pipe(1, 2, 89)],
     [(1, 43, 4), (0, 13, 2)],
   )
+  safe_plan(field, forecast)
 }
 
 test "a pond may be emptied while it's being filled" {
-  expect_safe_plan(
+  (field, forecast) = fields.from_parts(
     [(0, 0), (0, 0), (0, 0), (0, 1), (0, 0)],
     [
       :farm(1, 1, 172),
@@ -349,6 +326,7 @@ test "a pond may be emptied while it's being filled" {
     ],
     [(1, 65, 0), (3, 59, 0)],
   )
+  safe_plan(field, forecast)
 }
 
 // 60 kL a day is 6 mm, and 2.5 kL an hour. It makes the well's 990 mg/L into 1,015.
@@ -370,21 +348,6 @@ test "a pond that's evaporating is drawn down, but not to its last salty drops" 
   expect schedule.runs.map(run => run.volume()) == [492.5]
 }
 
-fn expect_safe_plan(ponds: [(Tenths, Grade)], works: [Works], flows: [(Place, u8, Grade)]) {
-  wells = flows.map(((at, rate, grade)) => {
-    Well { pond_id: PondId(at), kl_per_hour: Kilolitres(rate), salinity_mg_l: grades[grade] }
-  })
-
-  _ = safe_plan(drawn_field(ponds, works), Forecast { rain_mm: 200, hours: 8, wells })
-}
-
-fn safe_plan(field: Field, forecast: Forecast) -> Schedule {
-  schedule = planned(field, forecast)
-  tanks.expect_safe(field, forecast, schedule)
-  expect schedule.spills.total() <= unplanned_spill(field, forecast)
-  schedule
-}
-
 // The seeds are fixed, so that a quick run of the tests tries as many as a thorough one.
 test "plans are safe on thousands of awkward fields, and most of them pump" {
   var pumping = 0
@@ -398,7 +361,7 @@ test "plans are safe on thousands of awkward fields, and most of them pump" {
 
 test "a plan is safe on any awkward field" (seed: u64) {
   (field, forecast) = fields.awkward(seed)
-  _ = safe_plan(field, forecast)
+  safe_plan(field, forecast)
 }
 
 // ## What should make no difference
