@@ -527,7 +527,7 @@ pub fn Books.apply(edit self, event: Event) {
   }
 
   // A sample of a crusted pond leaves no trace in the books, except in when it needs a sample.
-  claim if event is :sample(found) and (old self).stock(found.pond_id).has_solid() {
+  claim if event is :sample(found) and (old self).tally(found.pond_id).is_crusted() {
     identical(self, Books { ..old self, ponds: @ponds })
       and @ponds.size == (old @ponds).size
       and every id, pond in @ponds {

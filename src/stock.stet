@@ -55,7 +55,7 @@ pub spec fn Stock.tally(self) -> Tally {
     lost_litres: @unexplained.water.units,
     lost_mg: @unexplained.salt.units,
     missing_litres: @missing.units,
-    owed_litres: @missing_since_haul.units,
+    missing_since_haul_litres: @missing_since_haul.units,
     needs_sample: @needs_sample,
     has_crust_sample: @has_crust_sample,
     needs_level: @needs_level,
@@ -67,8 +67,6 @@ pub fn Stock.dissolved(self) -> Salt {
 
   if @salt.units / saturation < @water.units { @salt } else { salt_in(@water, saturation) }
 }
-
-pub spec fn Stock.has_solid(self) -> Bool { @salt.units > @water.units * saturation }
 
 // The two differ at most in whether they need a sample, now or once a crust has gone.
 pub spec fn Stock.agrees_with(self, other: Stock) -> Bool {
@@ -228,7 +226,7 @@ pub fn Stock.correct_salt(edit self, measured: Salinity) {
   claim @water == old @water and @unexplained.water == old @unexplained.water
   claim @salt + @unexplained.salt == old @salt + old @unexplained.salt
   claim @needs_sample == ((old self).load() == Load {})
-  claim if not (old self).has_solid() {
+  claim if not (old self).tally().is_crusted() {
     @salt.units == @water.units * measured and @missing == 0
   } else {
     @salt == old @salt and @missing == old @missing
@@ -243,86 +241,4 @@ pub fn Stock.correct_salt(edit self, measured: Salinity) {
     @missing = 0
     @missing_since_haul = 0
   }
-}
-
-// Every way that a Stock can change, for the claims below.
-pub type Change =
-  | receive(Water, Salt)
-  | draw(Water)
-  | evaporate(Water)
-  | haul(Salt)
-  | open(Water, Salinity)
-  | correct_water(Water)
-  | gauge(Water)
-  | correct_salt(Salinity)
-
-// Returns the amount that the change reports. `is_unknown` is for water that it receives.
-fn Stock.undergo(edit self, change: Change, is_unknown: Bool) -> Load {
-  match change {
-    :receive(water, salt) => @receive(Parcel { water, salt, needs_sample: is_unknown })
-    :draw(volume) => return @draw(volume).load()
-    :evaporate(most) => return Load { water: @evaporate(most) }
-    :haul(weighed) => @haul(weighed)
-    :open(water, salinity) => return @open(water, salinity)
-    :correct_water(measured) => @correct_water(measured)
-    :gauge(measured) => @gauge(measured)
-    :correct_salt(measured) => @correct_salt(measured)
-  }
-
-  Load {}
-}
-
-// Whether water needs a sample never changes an amount. So a sample of a crusted pond, which
-// changes nothing else, changes none later either.
-pub fn needs_sample_changes_no_amount(a: Stock, b: Stock, change: Change) -> ProofOnly<Bool> {
-  claim if a.agrees_with(b) { result }
-
-  var first = copy a, second = copy b
-  is_same = first.undergo(change, is_unknown: true) == second.undergo(change, is_unknown: false)
-  proof_only(is_same and first.agrees_with(second))
-}
-
-// A sample of a crusted or an empty pond never vouches for any later water, unless that's
-// saturated.
-pub fn crust_or_doubt_remains(sampled: Stock, measured: Salinity, later: [Change]) -> Bool {
-  require sampled.dissolved() < sampled.salt or sampled.water == 0
-  require later.all(change => change is not :open(_, _) | :correct_salt(_))
-  claim result
-
-  var stock = copy sampled
-  stock.correct_salt(measured)
-  for change in later {
-    invariant stock.has_crust_sample or stock.needs_sample
-
-    _ = stock.undergo(change, is_unknown: false)
-  }
-
-  stock.dissolved() < stock.salt or stock.needs_sample
-}
-
-// Once salt has been hauled, no water that went missing earlier vouches for any that turns up. Only
-// what the pond then held does, and what it has been given or found to hold since.
-pub fn haul_leaves_nothing_owed(before: Stock, weighed: Salt, later: [Change]) -> Bool {
-  require weighed > 0
-  claim result
-
-  var stock = copy before
-  stock.haul(weighed)
-  var known = stock.water
-  for change in later {
-    invariant stock.water + stock.missing_since_haul <= known
-
-    _ = stock.undergo(change, is_unknown: false)
-    match change {
-      :receive(water, _) => known += water
-      :open(water, _) => known = water
-      :correct_water(measured) | :gauge(measured) => {
-        if measured * 10 > known * 11 and not stock.needs_sample { return false }
-        known = max(known, measured)
-      }
-      :draw(_) | :evaporate(_) | :haul(_) | :correct_salt(_) => {}
-    }
-  }
-
-  true
 }

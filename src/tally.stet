@@ -27,8 +27,8 @@ pub spec data Tally {
   mg: Int,
   lost_litres: Int,
   lost_mg: Int,
-  missing_litres: Int,  // Lost since the salt was last measured.
-  owed_litres: Int,     // Lost since then, and since the last haul.
+  missing_litres: Int,             // Lost since the salt was last measured.
+  missing_since_haul_litres: Int,  // How much of that went since the last haul.
   needs_sample: Bool,
   has_crust_sample: Bool,  // It was crusted at its last sample, and hasn't been opened since.
   needs_level: Bool,       // It has had neither an opening nor a level.
@@ -71,19 +71,26 @@ pub spec fn Tally.drawn(self, litres: Int) -> Tally {
     litres: @litres - litres,
     mg: @mg - @mg_in(litres),
     missing_litres: @missing_litres - @missing_litres * litres / @litres,
-    owed_litres: @owed_litres - @owed_litres * litres / @litres,
+    missing_since_haul_litres: @missing_since_haul_litres
+      - @missing_since_haul_litres * litres / @litres,
   }
 }
 
 // Only solid salt can be dug out. If the weighbridge finds more than that, the rest is a gain.
 pub spec fn Tally.hauled(self, mg: Int) -> Tally {
   left = max(@mg - mg, min(@mg, @litres * most_mg_per_litre))
-  owed_litres = if mg > 0 { 0 } else { @owed_litres }
-  Tally { ..self, mg: left, lost_mg: @lost_mg + @mg - mg - left, owed_litres }.lapsed()
+  missing_since_haul_litres = if mg > 0 { 0 } else { @missing_since_haul_litres }
+  Tally {
+    ..self,
+    mg: left,
+    lost_mg: @lost_mg + @mg - mg - left,
+    missing_since_haul_litres,
+  }.lapsed()
 }
 
 // Water that goes missing leaves its salt, and comes back without any. Water beyond that is as
-// salty as the pond. The salinity is unknown if there's over a tenth more than it held and is owed.
+// salty as the pond. The salinity is unknown if there's over a tenth more than it held plus what
+// has gone missing since the last haul.
 pub spec fn Tally.found_to_hold(self, litres: Int) -> Tally {
   known = @litres + @missing_litres
   found_mg = if litres <= known { 0 } else { Tally { ..self, litres: known }.mg_in(litres - known) }
@@ -94,8 +101,8 @@ pub spec fn Tally.found_to_hold(self, litres: Int) -> Tally {
     lost_litres: @lost_litres + @litres - litres,
     lost_mg: @lost_mg - found_mg,
     missing_litres: max(known - litres, 0),
-    owed_litres: max(@litres + @owed_litres - litres, 0),
-    needs_sample: @needs_sample or 10 * litres > 11 * (@litres + @owed_litres),
+    missing_since_haul_litres: max(@litres + @missing_since_haul_litres - litres, 0),
+    needs_sample: @needs_sample or 10 * litres > 11 * (@litres + @missing_since_haul_litres),
   }.lapsed()
 }
 
@@ -124,7 +131,7 @@ pub spec fn Tally.sampled(self, mg_per_litre: Int) -> Tally {
     mg,
     lost_mg: @lost_mg + @mg - mg,
     missing_litres: 0,
-    owed_litres: 0,
+    missing_since_haul_litres: 0,
     needs_sample: @litres == 0,
     has_crust_sample: false,
   }
@@ -138,7 +145,7 @@ pub spec fn Tally.opened(self, litres: Int, mg_per_litre: Int) -> Tally {
     lost_litres: @lost_litres + max(@litres - litres, 0),
     lost_mg: @lost_mg + max(@mg - litres * mg_per_litre, 0),
     missing_litres: 0,
-    owed_litres: 0,
+    missing_since_haul_litres: 0,
     needs_sample: false,
     has_crust_sample: false,
     needs_level: false,
