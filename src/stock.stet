@@ -96,13 +96,19 @@ fn Stock.salt_with(self, volume: Water) -> Salt {
   @dissolved().mul_div(volume.units, @water.units, :floor) else panic("it's at most saturated")
 }
 
+// Any change that may dissolve or remove a crust goes through here, since its sample lapses with
+// it.
+fn Stock.hold(edit self, water: Water, salt: Salt) {
+  @water = water
+  @salt = salt
+  if @has_crust_sample and not is_crusted(water, salt) { @needs_sample = true }
+}
+
 pub fn Stock.receive(edit self, parcel: Parcel) {
   claim @tally() == (old self).tally().filled(parcel.flow())
 
-  @water += parcel.water
-  @salt += parcel.salt
+  @hold(@water + parcel.water, @salt + parcel.salt)
   if parcel.needs_sample { @needs_sample = true }
-  if @has_crust_sample and not is_crusted(@water, @salt) { @needs_sample = true }
 }
 
 pub fn Stock.draw(edit self, volume: Water) -> Parcel {
@@ -148,10 +154,9 @@ pub fn Stock.haul(edit self, weighed: Salt) {
   claim @salt + @unexplained.salt == old @salt + old @unexplained.salt - weighed
 
   dug = min(weighed, @salt - @dissolved())
-  @salt -= dug
+  @hold(@water, @salt - dug)
   @unexplained.salt -= weighed - dug
   if weighed > 0 { @missing_since_haul = 0 }
-  if @has_crust_sample and not is_crusted(@water, @salt) { @needs_sample = true }
 }
 
 // Takes an opening as the truth about all that the pond holds. Returns the water and the salt that
@@ -175,8 +180,6 @@ pub fn Stock.open(edit self, water: Water, salinity: Salinity) -> Load {
 // Takes a measured volume as the truth. Missing water leaves its salt behind, since it may have
 // evaporated. Extra water first makes up for that, so that a gauge's jitter doesn't pile up salt.
 // The rest is taken to be as salty as the pond, since fresh water would hide a breach of a limit.
-// That's a guess, so if it adds more than a tenth, the pond needs a sample. Water that went missing
-// before a haul counts toward that tenth too.
 pub fn Stock.correct_water(edit self, measured: Water) {
   claim @tally() == (old self).tally().found_to_hold(measured.units)
   claim @water == measured
@@ -184,25 +187,26 @@ pub fn Stock.correct_water(edit self, measured: Water) {
   claim @salt + @unexplained.salt == old @salt + old @unexplained.salt
   claim if measured <= old @water { @salt == old @salt } else { @salt >= old @salt }
 
+  // These are the most that it could hold with no new salt, and with no doubt about its salt. Water
+  // that went missing before a haul vouches for nothing, since the haul may have taken its salt.
+  accounted = @water + @missing
   vouched_for = @water + @missing_since_haul
-  if (measured - vouched_for) * 10 > vouched_for { @needs_sample = true }
+  @missing = max(accounted - measured, 0)
   @missing_since_haul = max(vouched_for - measured, 0)
+  if is_over_a_tenth_more(measured, than: vouched_for) { @needs_sample = true }
 
   @unexplained.water += @water - measured
-  accounted = @water + @missing
-  @water = min(measured, accounted)
-  @missing = accounted - @water
-  if @has_crust_sample and not is_crusted(@water, @salt) { @needs_sample = true }
-  if measured == @water { return }
+  @hold(min(measured, accounted), @salt)
+  if measured > accounted { @add_as_salty(measured - accounted) }
+}
 
-  extra = measured - @water
-  if @water > 0 {
-    found = @salt_with(extra)
-    @salt += found
-    @unexplained.salt -= found
-  }
+fn is_over_a_tenth_more(found: Water, than: Water) -> Bool { (found - than) * 10 > than }
 
-  @water = measured
+// Adds water that's as salty as the pond's. Its salt is an unexplained gain.
+fn Stock.add_as_salty(edit self, extra: Water) {
+  found = if @water > 0 { @salt_with(extra) } else { 0 }
+  @hold(@water + extra, @salt + found)
+  @unexplained.salt -= found
 }
 
 // Takes a level as the truth. A meter only shows the least that the pond held.
