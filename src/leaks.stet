@@ -35,8 +35,8 @@ pub data Finding {
 pub Finding is Json
 
 pub fn judge(pond_id: PondId, pond: Pond, stretch: Stretch) -> Finding {
-  water =
-    stretch.water(pond_id).map(span => judge_water(span, stretch.dry_levels(pond_id, span), pond))
+  water = stretch.water(pond_id)
+    .map(span => judge_water(span, stretch.dry_levels_between(pond_id, span), pond))
   salt = stretch.salt(pond_id).map(span => judge_salt(span, pond))
   leaking = water?.verdict == :loss or salt?.verdict == :loss
   Finding { pond_id, name: pond.name, leaking, water, salt }
@@ -60,9 +60,9 @@ pub fn gauge_error(pond: Pond) -> i128 {
   max(mm * pond.surface_m2, storage.litres_at_widest(pond.storage.value, mm))
 }
 
-pub fn judge_water(span: Span<WaterReading>, dry_levels: Size, pond: Pond) -> WaterFinding {
+pub fn judge_water(span: Span<WaterReading>, dry_levels_between: Size, pond: Pond) -> WaterFinding {
   spec covered = span.last.totals().since(span.first.totals())
-  spec exact = 100 * (2 + dry_levels) * gauge_error(pond) + covered.doubt(pond.accuracy)
+  spec exact = 100 * (2 + dry_levels_between) * gauge_error(pond) + covered.doubt(pond.accuracy)
   claim result.loss_kl.units == covered.lost
   claim if exact >= 0 {
     exact <= 100 * result.tolerance_kl.units < exact + 100
@@ -71,7 +71,7 @@ pub fn judge_water(span: Span<WaterReading>, dry_levels: Size, pond: Pond) -> Wa
   }
 
   (first, last, accuracy) = (span.first, span.last, pond.accuracy)
-  hundredths = 100 * gauge_error(pond) * (2 + dry_levels)
+  hundredths = 100 * gauge_error(pond) * (2 + dry_levels_between)
     + i128(accuracy.meter_percent) * (last.metered - first.metered).units
     + i128(accuracy.rain_percent) * (last.rain - first.rain).units
     + i128(accuracy.evaporation_percent) * (last.evaporated - first.evaporated).units

@@ -1,7 +1,7 @@
 import random { Rng }
-import ./books { Books, Event, Haul, Inflow, PondVolume, Release, Sample, Transfer, Treatment }
+import ./books { Event, Haul, Inflow, PondVolume, Release, Sample, Transfer, Treatment }
 import ./hindsight { Judged }
-import ./logbook { Logbook }
+import ./logbook { stretch_of }
 import ./site { Accuracy, OutletId }
 import ./storage { Mark, Storage }
 import ./units { Metres }
@@ -79,35 +79,6 @@ fn any_pond(edit rng: Rng) -> Pond {
   Pond { name: "pond", surface_m2, catchment_m2: 20, storage: json.AsText(marks), accuracy }
 }
 
-fn logbook_before(history: [(Moment, Event)], end: Moment) -> Logbook {
-  var books = Books(), logbook = Logbook()
-  for (at, event) in history {
-    if at >= end { break }
-    books.advance(at)
-    logbook.enter(edit books, event)
-  }
-
-  logbook
-}
-
-fn stretch_of(history: [(Moment, Event)], from: Moment, to: Moment) -> Stretch {
-  var stretch = Stretch {
-    from,
-    before: logbook_before(history, from),
-    after: logbook_before(history, to),
-  }
-
-  for id in stretch.undecided() {
-    next = history.find_where(
-      ((at, event)) => at >= from and event is :level(found) and found.pond_id == id
-    ) else panic("its span ends in the period")
-    stretch.next_levels[id] =
-      logbook_before(history[..next + 1], to).latest_level(id) else panic("it was just read")
-  }
-
-  stretch
-}
-
 fn WaterFinding.judged(self) -> Judged {
   (loss, tolerance) = (@loss_kl.units, @tolerance_kl.units)
   Judged { from: @from, to: @to, loss, tolerance, verdict: @verdict.name }
@@ -171,9 +142,7 @@ test "a still pond is within, wherever its level is on any table" (seed: u64) {
         (Moment.epoch() + 1h * at, Event.level(PondVolume { pond_id: id, volume_kl }))
       })
 
-      after = logbook_before(history, Moment.epoch() + 2h)
-      stretch = Stretch { from: Moment.epoch(), before: Logbook(), after }
-      expect judge(id, pond, stretch).water?.verdict == :within
+      expect judge(id, pond, stretch_of(history)).water?.verdict == :within
     }
   }
 }

@@ -15,7 +15,7 @@ pub data WaterReading {
   metered: Water,
   rain: Water,
   evaporated: Kilolitres,
-  dry_levels: Int,  // Before this one.
+  dry_levels: Int,  // All that came before this one.
 }
 
 // A pond's totals, straight after a sample with no crust or its opening.
@@ -245,30 +245,44 @@ fn extended<Reading: Plain>(span: Span<Reading>?, to: Moment, last: Reading) -> 
 }
 
 // The logbook as a period begins, before any record of that moment, and as it ends.
-pub data Stretch {
+pub type Stretch {
   from: Moment,
   before: Logbook,
   after: Logbook,
-  next_levels: Map<PondId, WaterReading> = Map(),  // The period's first, for each of `undecided`.
+  next_levels: Map<PondId, WaterReading>,  // The period's first, for each pond that's undecided.
 }
 
-// The ponds whose span starts before the period, at a level that may since have proved a dry one.
-pub fn Stretch.undecided(self) -> List<PondId> {
-  @before.ponds.keys().filter(id => @is_undecided(id))
+// The two logbooks don't say all for a few ponds, so `first_levels` is asked for the first level of
+// each of those in the period.
+pub fn Stretch.new<E>(
+  from: Moment,
+  take before: Logbook,
+  take after: Logbook,
+  first_levels: fn(List<PondId>) -> Map<PondId, WaterReading> fails E,
+) -> Stretch {
+  var stretch = Stretch { from, before, after, next_levels: Map() }
+  stretch.next_levels =
+    first_levels(stretch.before.ponds.keys().filter(id => stretch.is_undecided(id)))
+  stretch
 }
 
+// Its span starts before the period, at a level that may since have proved a dry one.
 fn Stretch.is_undecided(self, id: PondId) -> Bool {
   (span, before) = (@water(id) else return false, @before.log(id))
   span.from < @from and before.may_count_level and span.last.dry_levels > before.dry_levels
 }
 
-// How many there are between the two ends of the span that `water` returns.
-pub fn Stretch.dry_levels(self, id: PondId, span: Span<WaterReading>) -> Size {
+// How many dry levels lie between the ends of the span that `water` returns. A reading's running
+// total leaves out that reading itself, so this needs a total that takes in the span's first.
+pub fn Stretch.dry_levels_between(self, id: PondId, span: Span<WaterReading>) -> Size {
   through_first = if @is_undecided(id) {
+    // The pond may have dried out after the period began. By its next level, that's settled.
     @next_levels[id].dry_levels
   } else if span.from < @from {
+    // The first was counted before the period began, or else it hasn't been since.
     @before.log(id).dry_levels
   } else {
+    // The first is the pond's opening or its first level of all, and those are never counted.
     span.first.dry_levels
   }
 

@@ -6,19 +6,29 @@ const third = PondId(3)
 
 fn day(n: Int) -> Moment { Moment.epoch() + 24h * n }
 
-fn logged(history: [(Int, Event)], until: Int) -> Logbook {
+fn logged(history: [(Moment, Event)], until: Moment = day(99)) -> Logbook {
   var books = Books(), logbook = Logbook()
-  for (on_day, event) in history {
-    if on_day >= until { break }
-    books.advance(day(on_day))
+  for (at, event) in history {
+    if at >= until { break }
+    books.advance(at)
     logbook.enter(edit books, event)
   }
 
   logbook
 }
 
-fn stretch(history: [(Int, Event)], from: Int = 0, to: Int = 99) -> Stretch {
-  Stretch { from: day(from), before: logged(history, from), after: logged(history, to) }
+// Like `replay.stretch`, for a history that's in a list.
+pub fn stretch_of(
+  history: [(Moment, Event)],
+  from: Moment = day(0),
+  to: Moment = day(99),
+) -> Stretch {
+  Stretch(from, logged(history, from), logged(history, to), ids => Map.of(ids, id => {
+    next = history.find_where(
+      ((at, event)) => at >= from and event is :level(found) and found.pond_id == id
+    ) else panic("its span ends in the period")
+    (id, logged(history[..next + 1], to).latest_level(id) else panic("it was just read"))
+  }))
 }
 
 fn opening(volume_kl: Kilolitres, salinity_mg_l: Salinity) -> Event {
@@ -34,12 +44,12 @@ fn days<Reading: Plain>(span: Span<Reading>?) -> Text {
 }
 
 test "a span starts at the opening, or else before the period, or else in it" {
-  history: List<(Int, Event)> = [
-    (1, level(9)),
-    (3, level(9)),
-    (5, opening(9, 0)),
-    (7, level(9)),
-    (9, level(9)),
+  history: List<(Moment, Event)> = [
+    (day(1), level(9)),
+    (day(3), level(9)),
+    (day(5), opening(9, 0)),
+    (day(7), level(9)),
+    (day(9), level(9)),
   ]
   for (from, to, span) in [
     (0, 3, "none"),
@@ -53,30 +63,30 @@ test "a span starts at the opening, or else before the period, or else in it" {
     (8, 10, "7-9"),
     (10, 11, "none"),
   ] {
-    expect days(stretch(history, from, to).water(pond_id)) == span
+    expect days(stretch_of(history, day(from), day(to)).water(pond_id)) == span
   }
 }
 
 test "two readings of one moment make no span, and a sample of a crust is no reading" {
-  history: List<(Int, Event)> = [
-    (1, opening(10, 400_000)),
-    (1, level(10)),
-    (2, sample(400_000)),
-    (3, level(9)),
-    (4, sample(1)),
+  history: List<(Moment, Event)> = [
+    (day(1), opening(10, 400_000)),
+    (day(1), level(10)),
+    (day(2), sample(400_000)),
+    (day(3), level(9)),
+    (day(4), sample(1)),
   ]
-  expect days(stretch(history, to: 2).water(pond_id)) == "none"
-  expect days(stretch(history).salt(pond_id)) == "1-2"
+  expect days(stretch_of(history, to: day(2)).water(pond_id)) == "none"
+  expect days(stretch_of(history).salt(pond_id)) == "1-2"
 }
 
 test "only the water that a pond had counts as evaporated" {
-  history: List<(Int, Event)> = [
-    (1, opening(25, 0)),
-    (1, :daily_evaporation(PondVolume { pond_id, volume_kl: 10 })),
-    (8, :rain(PondVolume { pond_id, volume_kl: 15 })),
-    (9, level(4)),
+  history: List<(Moment, Event)> = [
+    (day(1), opening(25, 0)),
+    (day(1), :daily_evaporation(PondVolume { pond_id, volume_kl: 10 })),
+    (day(8), :rain(PondVolume { pond_id, volume_kl: 15 })),
+    (day(9), level(4)),
   ]
-  expect stretch(history).water(pond_id)?.last
+  expect stretch_of(history).water(pond_id)?.last
     == WaterReading { lost: 1, metered: 0, rain: 15, evaporated: 35, dry_levels: 0 }
 }
 
@@ -91,20 +101,22 @@ test "a plant's water of unknown salinity is logged for each pond that gets any"
     rejection_percent: 98,
   }
 
-  logbook = logged([(1, level(10)), (2, :treatment(run))], 99)
+  logbook = logged([(day(1), level(10)), (day(2), :treatment(run))])
   expect [pond_id, other, third].map(id => logbook.log(id).unsampled_inflows)
     == [0, clean_count, brine_count]
 }
 
 test "more salt can be pumped to and fro than the books could hold" {
-  var history: List<(Int, Event)> = [(1, opening(100_000_000, 400_000))]
+  var history: List<(Moment, Event)> = [(day(1), opening(100_000_000, 400_000))]
   for _ in 0..200 {
-    history.push((2, :transfer(Transfer { pond_id, to_pond_id: other, volume_kl: 100_000_000 })))
     history.push(
-      (2, :transfer(Transfer { pond_id: other, to_pond_id: pond_id, volume_kl: 100_000_000 }))
+      (day(2), :transfer(Transfer { pond_id, to_pond_id: other, volume_kl: 100_000_000 }))
+    )
+    history.push(
+      (day(2), :transfer(Transfer { pond_id: other, to_pond_id: pond_id, volume_kl: 100_000_000 }))
     )
   }
 
-  saved = bytes.try_decode<Logbook>(bytes.encode(logged(history, 99))) else panic("it reads back")
+  saved = bytes.try_decode<Logbook>(bytes.encode(logged(history))) else panic("it reads back")
   expect saved.log(pond_id).moved_mg == i128(400) * 40_000_000_000_000_000
 }

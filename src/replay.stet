@@ -8,7 +8,7 @@ import sql { Row }
 import server/db { Tx }
 import ./access { Turn }
 import ./books { Books, Event }
-import ./logbook { Logbook, Stretch }
+import ./logbook { Logbook, Stretch, WaterReading }
 import ./site { PondId }
 
 // A place in the order of the records.
@@ -94,14 +94,16 @@ pub fn books_at(edit tx: Tx, position: Position) -> Books { replay_to(edit tx, p
 
 pub fn stretch(edit tx: Tx, from: Moment, end: Position) -> Stretch {
   var replay = replay_to(edit tx, start_of(from))
-  var found = Stretch { from, before: replay.logbook, after: replay_to(edit tx, end).logbook }
-  for level in first_levels(edit tx, found.undecided(), from) {
-    replay.run_to(edit tx, level.position)
-    found.next_levels[level.pond_id] =
-      replay.logbook.latest_level(level.pond_id) else panic("it was just read")
-  }
+  Stretch(from, replay.logbook, replay_to(edit tx, end).logbook, ids => {
+    var readings = Map<PondId, WaterReading>()
+    for level in first_levels(edit tx, ids, from) {
+      replay.run_to(edit tx, level.position)
+      readings[level.pond_id] =
+        replay.logbook.latest_level(level.pond_id) else panic("it was just read")
+    }
 
-  found
+    readings
+  })
 }
 
 data PondLevel is Row { pond_id: PondId, position: Position }

@@ -184,7 +184,7 @@ pub fn sound_pond_is_within(
   reading: Event,
   held: Int,
   history: [Happening],
-  dry_levels: Size,
+  dry_levels_between: Size,
 ) -> ProofOnly<Bool> {
   proved require reads_true(reading, id, pond, held)
   proved require history.all(happened => happened.fits_a_span(id))
@@ -219,7 +219,7 @@ pub fn sound_pond_is_within(
 
   proof within_gauge_error(pond, error, books.stock(id).water, real)
   last = logbook.latest_level(id) else panic("it has been read")
-  found = leaks.judge_water(Span { from, to: books.at, first, last }, dry_levels, pond)
+  found = leaks.judge_water(Span { from, to: books.at, first, last }, dry_levels_between, pond)
   proof_only(
     if is_accurate and history.last() is some(end) and reads_true(end.event, id, pond, real) {
       found.verdict == :within
@@ -303,7 +303,7 @@ pub fn sound_pond_never_loses(
   }
 
   last = logbook.latest_level(id) else panic("it has been read")
-  dry_levels = last.dry_levels - (second else last).dry_levels
-  found = leaks.judge_water(Span { from, to: books.at, first, last }, dry_levels, pond)
+  dry_levels_between = last.dry_levels - (second else last).dry_levels
+  found = leaks.judge_water(Span { from, to: books.at, first, last }, dry_levels_between, pond)
   proof_only(if is_accurate { found.verdict != :loss })
 }
