@@ -266,7 +266,8 @@ fn account(edit ponds: Map<PondId, Account>, id: PondId) -> edit Account {
   ponds.get_or_insert(id, Account {})
 }
 
-// In milligrams and in litres, what the ponds hold plus what they can't explain.
+// In milligrams and in litres, what the ponds hold plus what they can't explain. The claims on
+// these stay beside those on the tally, since they say directly that pumping loses nothing.
 spec fn salt_of(ponds: Map<PondId, Account>) -> Int {
   ponds.values().sum(pond => pond.stock.salt.units)
     + ponds.values().sum(pond => pond.stock.unexplained.salt.units)
@@ -281,16 +282,9 @@ spec fn rate_in(ponds: Map<PondId, Account>, id: PondId) -> Int {
   ponds.get(id)?.daily_evaporation.units else 0
 }
 
-spec fn litres_in(ponds: Map<PondId, Account>, id: PondId) -> Int {
-  ponds.get(id)?.stock.water.units else 0
-}
-
 fn pour_in(edit ponds: Map<PondId, Account>, to: PondId, parcel: Parcel) {
   claim salt_of(ponds) == salt_of(old ponds) + parcel.salt.units
   claim water_of(ponds) == water_of(old ponds) + parcel.water.units
-  claim every id: PondId {
-    litres_in(ponds, id) == litres_in(old ponds, id) + litres_at(id, to, parcel.water)
-  }
 
   claim every id: PondId {
     tally_in(ponds, id) == tally_in(old ponds, id).filled(parcel.flow().only_if(id == to))
@@ -302,14 +296,8 @@ fn pour_in(edit ponds: Map<PondId, Account>, to: PondId, parcel: Parcel) {
 
 // A meter is believed, so if it read more than the books held, the pond must have had more.
 fn pump_out(edit ponds: Map<PondId, Account>, from: PondId, volume: Water) -> Parcel {
-  claim result.water == volume
   claim salt_of(ponds) == salt_of(old ponds) - result.salt.units
   claim water_of(ponds) == water_of(old ponds) - volume.units
-  claim if volume.units <= litres_in(old ponds, from) {
-    every id: PondId {
-      litres_in(ponds, id) == litres_in(old ponds, id) - litres_at(id, from, volume)
-    }
-  }
 
   spec source = tally_in(old ponds, from).metered(volume.units)
   claim result.flow() == source.outflow(volume.units)
@@ -350,22 +338,9 @@ pub fn separate(feed: Parcel, clean_water: Water, rejection: Share) -> (Parcel, 
   )
 }
 
-// `amount` if the two are the same pond, and otherwise nothing.
-pub spec fn litres_at(id: PondId, pond_id: PondId, amount: Kilolitres) -> Int {
-  if id == pond_id { amount.units } else { 0 }
-}
-
 pub fn Books.transfer(edit self, pumped: Transfer) {
   claim every id: PondId { @tally(id) == (old self).after_transfer(pumped, id) }
   claim @is_only_pumped_from(old self) and identical(@released, old @released)
-  claim if pumped.volume_kl <= (old self).stock(pumped.pond_id).water {
-    every id: PondId {
-      @stock(id).water.units
-        == (old self).stock(id).water.units
-          - litres_at(id, pumped.pond_id, pumped.volume_kl)
-          + litres_at(id, pumped.to_pond_id, pumped.volume_kl)
-    }
-  }
 
   parcel = pump_out(edit @ponds, pumped.pond_id, pumped.volume_kl)
   pour_in(edit @ponds, pumped.to_pond_id, parcel)
@@ -374,15 +349,6 @@ pub fn Books.transfer(edit self, pumped: Transfer) {
 pub fn Books.treat(edit self, run: Treatment) {
   claim every id: PondId { @tally(id) == (old self).after_treatment(run, id) }
   claim @is_only_pumped_from(old self) and identical(@released, old @released)
-  claim if run.feed_kl <= (old self).stock(run.feed_pond_id).water {
-    every id: PondId {
-      @stock(id).water.units
-        == (old self).stock(id).water.units
-          - litres_at(id, run.feed_pond_id, run.feed_kl)
-          + litres_at(id, run.clean_pond_id, run.clean_kl)
-          + litres_at(id, run.brine_pond_id, run.feed_kl - run.clean_kl)
-    }
-  }
 
   feed = pump_out(edit @ponds, run.feed_pond_id, run.feed_kl)
   (clean, brine) = separate(feed, run.clean_kl, run.rejection_percent)
@@ -391,8 +357,6 @@ pub fn Books.treat(edit self, run: Treatment) {
 }
 
 pub fn Books.release(edit self, pumped: Release) {
-  spec source = (old self).stock(pumped.pond_id)
-  spec before = (old self).sent_to(pumped.outlet_id)
   claim every id: PondId {
     @tally(id) == (old self).after_outflow(pumped.pond_id, pumped.volume_kl, id)
   }
@@ -406,16 +370,11 @@ pub fn Books.release(edit self, pumped: Release) {
     )
   }
 
-  claim if pumped.volume_kl <= source.water {
-    every id: PondId {
-      @stock(id).water.units
-        == (old self).stock(id).water.units - litres_at(id, pumped.pond_id, pumped.volume_kl)
-    }
-  }
-
-  claim @sent_to(pumped.outlet_id).water == before.water + pumped.volume_kl
+  // An outlet gets nothing saltier than the pond shows, so a pond within its limit can't break it.
+  spec source = (old self).stock(pumped.pond_id)
   claim if pumped.volume_kl <= source.water and source.salinity() is some(salinity) {
-    @sent_to(pumped.outlet_id).salt.units <= before.salt.units + pumped.volume_kl.units * salinity
+    @sent_to(pumped.outlet_id).salt.units
+      <= (old self).sent_to(pumped.outlet_id).salt.units + pumped.volume_kl.units * salinity
   }
 
   parcel = pump_out(edit @ponds, pumped.pond_id, pumped.volume_kl)

@@ -1,6 +1,6 @@
 // A copy of the books on which pumping is tried. A plan is made only of what `Trial.pump` allowed,
 // so the rules of safety are here, and the planner is free to guess.
-import ./books { Books, Release, Transfer, Treatment, litres_at }
+import ./books { Books, Release, Transfer, Treatment }
 import ./forecast { Forecast, Well }
 import ./pumps { Pump }
 import ./safety { Past, Standing, Start }
@@ -199,6 +199,11 @@ pub fn Trial.accepted(self, pump: Pump, wanted: Water) -> Kilolitres {
 fn Trial.safe_volume(self, pump: Pump, wanted: Water) -> Volume {
   accepted = @accepted(pump, wanted)
   if accepted <= 0 { 0 } else { min(min(accepted, pump.kl_per_hour), @spare(pump.from)) }
+}
+
+// `amount` if the two are the same pond, and otherwise nothing.
+spec fn litres_at(id: PondId, pond_id: PondId, amount: Kilolitres) -> Int {
+  if id == pond_id { amount.units } else { 0 }
 }
 
 fn Trial.add_room(edit self, pond_id: PondId, change: Kilolitres) {
