@@ -138,7 +138,7 @@ It pumps nothing into a pond that needs a level, and shows that pond as `needs_l
 **These are proved too.**
 - Evaporation and each accepted record do to a pond just what src/tally.stet says, by that pond's or plant's own figures. That includes when it needs a sample or a level. A record changes only the ponds and the outlet that it names, and a haul changes no pond's water or salinity.
 - Repeating a sample or a level, with nothing in between, finds no further loss or gain. A sample of a crusted pond changes no amount, and nor does whether a pond needs a sample.
-- After a sample of a crusted or an empty pond, that pond is crusted or needs a sample until its next sample or opening. Water that went missing before a haul vouches for none that turns up after it.
+- After a sample of a crusted or an empty pond, that pond is crusted or needs a sample until its next sample or opening. Water that went missing before any salt was hauled vouches for none that turns up afterwards.
 - A plan runs only the site's pumps, within their rates and their ponds' water, and ends before the rain. It fills no pond that needs a level or that it shows as leaking. Water that needs a sample only goes to an outlet that takes anything. Each pond's `room_kl` is what the runs leave it, and none is negative if `leaves_room` is true.
 - Between two given readings, a pond that loses and gains nothing unrecorded never has the water verdict `loss`, if its measurements are within its accuracy. NOTES.md's rule on sound ponds gives the exact conditions, and src/soundness.stet has the proof. Water's tolerance is just the sum that NOTES.md gives, of the flows and the dry levels that were counted.
 
