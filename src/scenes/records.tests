@@ -1,13 +1,14 @@
 // Entering, listing and voiding records, and their order.
 import error
+import sim
 import server/db
 import server/scenarios { becomes_true }
 import server/test_db
 import ../main
 import ./helpers {
-  add_person, admin, brine, c, clean, december, farm, february, feed, inflow, level, load, month,
-  needs_sample, open_pond, opening, pond_shows, post_record, record, release, sample, transfer,
-  treatment, void, with_outlets, with_plant,
+  add_person, add_pond, admin, brine, c, clean, december, farm, february, feed, inflow, level, load,
+  month, needs_sample, open_pond, opening, pond_body, pond_shows, post_record, record, release,
+  sample, transfer, treatment, void, with_outlets, with_plant, with_server,
 }
 
 with main
@@ -116,12 +117,22 @@ test "each record shows the salt that it moved, and the loss that it found" {
   })
 }
 
+const lost_calls: List<sim.FaultKind> = [:lost_request, :lost_reply, :silence]
+
+// There are too many faults for one simulation to try them all, so it's run for each half.
 test "a record that's sent again with its key is counted once, whatever fails" {
   set_time_limit(5m)
-  with_plant(() => {
+  loses_calls = each(true, false)
+  with_server(() => {
+    pond_id = add_pond(pond_body("A"))
     keyed = add_person("ann", "operator").with_header("idempotency-key", "k")
-    fields = inflow(feed, 1_000, 4_000)
-    _ = simulate(() => post_record(keyed, february(1), fields))
+    fields = inflow(pond_id, 1_000, 4_000)
+    _ = if loses_calls {
+      simulate(only: lost_calls, () => post_record(keyed, february(1), fields))
+    } else {
+      simulate(except: lost_calls, () => post_record(keyed, february(1), fields))
+    }
+
     expect becomes_true(2m, () => post_record(keyed, february(1), fields).end is :status(201))
     expect admin().get("/balance").json_at("wells") == load(1_000, 4_000)
   })
